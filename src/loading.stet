@@ -1,0 +1,154 @@
+// Builds a Network from the day's files. README.md describes them.
+import csv
+import time
+import ./clock { Minutes, Time }
+import ./network { Call, Network, Station, Stop, Times, Train }
+import ./sheet { BadRow, Mistake }
+
+// The contents of each file.
+pub data Files { junction: Text, timetable: Text, walks: Text }
+
+type Name = Text where not it.is_empty(), "can't be blank"
+
+data JunctionRow is csv.Csv { station: Name, date: time.Date }
+
+data CallRow is csv.Csv {
+  train: Name,
+  station: Name,
+  platform: Name,
+  arrives: clock.Written?,
+  departs: clock.Written?,
+  hold_limit: Minutes?,
+}
+
+data WalkRow is csv.Csv { station: Name, from: Name, to: Name, minutes: Minutes }
+
+// The timetable so far, with the position of each name.
+type Draft {
+  stations: List<Station> = [],
+  trains: List<Train> = [],
+  station_ids: Map<Text, Size> = Map(),
+  train_ids: Map<Text, Size> = Map(),
+}
+
+// The key is a station and two of its platforms.
+type Walks = Map<(Text, Text, Text), Minutes>
+
+const wildcard = "*"
+
+pub fn load(files: Files) -> Network {
+  var draft = read_timetable(files.timetable)
+  walks = read_walks(files.walks, draft)
+  for edit station in draft.stations { station.walks = walking_times(station, walks) }
+
+  (junction, date) = read_junction(files.junction, draft)
+  Network { date, junction, stations: draft.stations, trains: draft.trains }
+}
+
+fn read_junction(text: Str, draft: Draft) -> (Size, time.Date) {
+  var rows = List<(Size, time.Date)>()
+  sheet.each_row<JunctionRow>("junction.csv", text, row => {
+    rows.push((draft.station_id(row.station), row.date))
+  })
+
+  [only] = rows else fail Mistake { file: "junction.csv", message: "it needs exactly one row" }
+  only
+}
+
+fn Draft.station_id(self, name: Str) -> Size {
+  @station_ids.get(name) else fail BadRow { message: "no train calls at {name}" }
+}
+
+fn read_timetable(text: Str) -> Draft {
+  var draft = Draft {}
+  sheet.each_row<CallRow>("timetable.csv", text, row => draft.add_call(row))
+  if draft.trains.first_where(train => train.calls.size < 2) is some(train) {
+    fail Mistake { file: "timetable.csv", message: "{train.name} calls at only one station" }
+  }
+
+  draft
+}
+
+fn Draft.add_call(edit self, row: CallRow) {
+  planned = row.times()
+  station_id = @station_ids.get_or_insert(row.station, @stations.size)
+  if station_id == @stations.size { @stations.push(Station { name: row.station }) }
+  train_id = @train_ids.get_or_insert(row.train, @trains.size)
+  if train_id == @trains.size { @trains.push(Train { name: row.train }) }
+
+  edit train = @trains[train_id]
+  if train.calls.any(call => call.station == station_id) {
+    fail BadRow {
+      message: "{row.train} already calls at {row.station}, so give this trip its own name",
+    }
+  }
+
+  if train.calls.last() is some(previous) and planned.arrives < previous.planned.departs {
+    fail BadRow {
+      message: "{row.train} arrives before it has left its last station (write 00:10 after midnight as 24:10)",
+    }
+  }
+
+  edit station = @stations[station_id]
+  station.platforms.push_unique(row.platform)
+  platform = station.platforms.find(row.platform) else panic("it was just added")
+  station.stops.push(Stop { train: train_id, call: train.calls.size })
+  train.calls.push(Call {
+    station: station_id,
+    platform,
+    planned,
+    hold_limit: row.hold_limit else 0,
+  })
+}
+
+// If only one time is given, as at either end of a trip, it stands for both.
+fn CallRow.times(self) -> Times {
+  arrives = (@arrives else @departs) else fail BadRow { message: "a call needs a time" }
+  departs = @departs else arrives
+  if departs.time < arrives.time {
+    fail BadRow { message: "{@train} departs before it arrives" }
+  }
+
+  Times { arrives: arrives.time, departs: departs.time }
+}
+
+fn read_walks(text: Str, draft: Draft) -> Walks {
+  var walks = Walks()
+  sheet.each_row<WalkRow>("walks.csv", text, row => {
+    check_walk(row, draft)
+    key: (Text, Text, Text) = (row.station, row.from, row.to)
+    if walks.has(key) { fail BadRow { message: "this walk is listed twice" } }
+    walks[key] = row.minutes
+  })
+
+  walks
+}
+
+// A misspelled name is refused, since its walk would otherwise get a default that may be too short.
+fn check_walk(row: WalkRow, draft: Draft) {
+  is_default = row.from == wildcard and row.to == wildcard
+  if is_default and row.station == wildcard { return }
+  station = draft.stations[draft.station_id(row.station)]
+  if is_default { return }
+  for platform in [row.from, row.to] {
+    if not station.platforms.has(platform) {
+      fail BadRow { message: "no train uses platform {platform} at {station.name}" }
+    }
+  }
+}
+
+fn walking_times(station: Station, walks: Walks) -> List<List<Minutes>> {
+  station.platforms.map(from => station.platforms.map(to => {
+    walking_time(walks, station.name, from, to) else fail Mistake {
+      file: "walks.csv",
+      message: "there's no time from platform {from} to {to} at {station.name}",
+    }
+  }))
+}
+
+fn walking_time(walks: Walks, station: Text, from: Text, to: Text) -> Minutes? {
+  listed = walks.get((station, from, to)) else walks.get((station, to, from))
+  if listed is not none { return listed }
+  if from == to { return 0 }
+  walks.get((station, wildcard, wildcard)) else walks.get((wildcard, wildcard, wildcard))
+}

@@ -1,0 +1,72 @@
+import ./samples
+
+fn mistake_in(files: Files) -> Text {
+  _ = load(files) catch mistake { return "{mistake}" }
+  "none"
+}
+
+fn with_calls(rows: Str) -> Files {
+  Files { ..samples.files(), timetable: samples.timetable(rows) }
+}
+
+fn with_walks(rows: Str) -> Files {
+  Files { ..samples.files(), walks: "station,from,to,minutes\n{rows}" }
+}
+
+test "a train's calls are read in order, and one time stands for both" {
+  network = samples.network()
+  expect network.stations[network.junction].name == "Junction"
+  expect network.trains[0].calls.map(call => call.planned) == [
+    Times { arrives: 570, departs: 570 },
+    Times { arrives: 600, departs: 601 },
+    Times { arrives: 630, departs: 630 },
+  ]
+  expect network.call(samples.stop(network, "Branch", "Junction")).hold_limit == 5
+}
+
+test "a mistake in the timetable is reported with its line" {
+  expect mistake_in(with_calls("A,X,1,,10:00,\nA,Y,1,9:59,,\n"))
+    .starts_with("timetable.csv, line 3: A arrives before it has left")
+  expect mistake_in(with_calls("A,X,1,10:01,10:00,\n"))
+    == "timetable.csv, line 2: A departs before it arrives"
+  expect mistake_in(with_calls("A,X,1,,,\n")) == "timetable.csv, line 2: a call needs a time"
+  expect mistake_in(with_calls("A,X,1,,noon,\n"))
+    == "timetable.csv, line 2: departs: must be a time such as 17:42"
+  expect mistake_in(with_calls("A,X,1,,10:00,-1\n"))
+    .starts_with("timetable.csv, line 2: hold_limit:")
+  expect mistake_in(with_calls("A,X,1,,10:00,\nA,X,2,10:30,,\n")).contains("already calls at X")
+  expect mistake_in(with_calls("A,X,1,,10:00,\n")) == "timetable.csv: A calls at only one station"
+  expect mistake_in(Files { ..samples.files(), timetable: "" })
+    == "timetable.csv, line 1: there's no column called train"
+}
+
+test "the junction has to be one station of the timetable" {
+  expect mistake_in(Files { ..samples.files(), junction: "station,date\nMars,2027-01-08\n" })
+    == "junction.csv, line 2: no train calls at Mars"
+  expect mistake_in(Files { ..samples.files(), junction: "station,date\n" })
+    == "junction.csv: it needs exactly one row"
+}
+
+test "a walk's own row comes first, then the way back, then the defaults" {
+  network = load(
+    with_walks(
+      "*,*,*,9\nJunction,*,*,7\nJunction,1,2,4\nJunction,1,3,5\nJunction,3,1,6\nJunction,3,3,1\n"
+    )
+  )
+  expect network.stations[network.junction].walks == [[0, 4, 5], [4, 0, 7], [6, 7, 1]]
+  expect network.walk(
+    samples.stop(network, "Branch", "Market"),
+    samples.stop(network, "Coast", "Market"),
+  ) == 9
+}
+
+test "no walking time is guessed" {
+  expect mistake_in(with_walks("Junction,1,2,4\n"))
+    == "walks.csv: there's no time from platform 1 to 3 at Junction"
+  expect mistake_in(with_walks("*,*,*,2\nJunction,1,22,4\n"))
+    == "walks.csv, line 3: no train uses platform 22 at Junction"
+  expect mistake_in(with_walks("*,*,*,2\nJuncton,*,*,4\n"))
+    == "walks.csv, line 3: no train calls at Juncton"
+  expect mistake_in(with_walks("*,*,*,2\n*,*,*,4\n"))
+    == "walks.csv, line 3: this walk is listed twice"
+}
