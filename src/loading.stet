@@ -2,11 +2,11 @@
 import csv
 import time
 import ./clock { Minutes, Time }
-import ./network { Call, Network, Station, Stop, Times, Train }
+import ./network { Call, Group, Leg, Network, Passengers, Station, Stop, Times, Train }
 import ./sheet { BadRow, Mistake }
 
 // The contents of each file.
-pub data Files { junction: Text, timetable: Text, walks: Text }
+pub data Files { junction: Text, timetable: Text, walks: Text, groups: Text }
 
 type Name = Text where not it.is_empty(), "can't be blank"
 
@@ -22,6 +22,8 @@ data CallRow is csv.Csv {
 }
 
 data WalkRow is csv.Csv { station: Name, from: Name, to: Name, minutes: Minutes }
+
+data GroupRow is csv.Csv { passengers: Passengers, journey: Text }
 
 // The timetable so far, with the position of each name.
 type Draft {
@@ -42,7 +44,10 @@ pub fn load(files: Files) -> Network {
   for edit station in draft.stations { station.walks = walking_times(station, walks) }
 
   (junction, date) = read_junction(files.junction, draft)
-  Network { date, junction, stations: draft.stations, trains: draft.trains }
+  Draft { stations, trains, train_ids, .. } = take draft
+  var network = Network { date, junction, stations, trains, train_ids }
+  network.groups = read_groups(files.groups, network)
+  network
 }
 
 fn read_junction(text: Str, draft: Draft) -> (Size, time.Date) {
@@ -151,4 +156,42 @@ fn walking_time(walks: Walks, station: Text, from: Text, to: Text) -> Minutes? {
   if listed is not none { return listed }
   if from == to { return 0 }
   walks.get((station, wildcard, wildcard)) else walks.get((wildcard, wildcard, wildcard))
+}
+
+// A group of nobody is checked like any other, and then left out.
+fn read_groups(text: Str, network: Network) -> List<Group> {
+  var groups = List<Group>()
+  sheet.each_row<GroupRow>("groups.csv", text, row => {
+    legs = read_journey(row.journey, network)
+    if row.passengers > 0 { groups.push(Group { passengers: row.passengers, legs }) }
+  })
+
+  groups
+}
+
+// Reads stations and trains in turn, as in "West > Main > Junction > Branch > Hill".
+fn read_journey(journey: Str, network: Network) -> List<Leg> {
+  names = journey.split('>').map(name => name.trim())
+  if names.size < 3 or names.size % 2 == 0 {
+    fail BadRow { message: "write a journey as station > train > station > train > station" }
+  }
+
+  var legs = List<Leg>(), visited: List<Text> = [names[0]]
+  for at in 1..names.size by 2 {
+    (origin, train, end) = (names[at - 1], names[at], names[at + 1])
+    leg = Leg { from: network.find_stop(train, origin), to: network.find_stop(train, end) }
+    if visited.has(end) { fail BadRow { message: "this journey comes back to {end}" } }
+    if leg.to.call < leg.from.call {
+      fail BadRow { message: "{train} calls at {end} before {origin}" }
+    }
+
+    if legs.last()?.to == some(leg.from) {
+      fail BadRow { message: "staying on {train} isn't a change, so leave out {origin}" }
+    }
+
+    visited.push(end)
+    legs.push(leg)
+  }
+
+  legs
 }

@@ -70,3 +70,26 @@ test "no walking time is guessed" {
   expect mistake_in(with_walks("*,*,*,2\n*,*,*,4\n"))
     == "walks.csv, line 3: this walk is listed twice"
 }
+
+test "a journey becomes a leg for each train" {
+  network = samples.network("20,West > Main > Junction>Branch>Hill\n0,West > Main > East\n")
+  legs = [
+    Leg { from: Stop { train: 0, call: 0 }, to: Stop { train: 0, call: 1 } },
+    Leg { from: Stop { train: 1, call: 0 }, to: Stop { train: 1, call: 2 } },
+  ]
+  expect network.groups == [Group { passengers: 20, legs }]
+  expect network.stations[network.destination(network.groups[0])].name == "Hill"
+}
+
+test "a journey that can't be traveled is refused" {
+  (row, message) = each(
+    ("1,West > Main", "write a journey as"),
+    ("1,West > Express > East", "there's no train called Express"),
+    ("1,West > Main > Hill", "Main doesn't call at Hill"),
+    ("1,East > Main > West", "Main calls at West before East"),
+    ("1,West > Main > West", "this journey comes back to West"),
+    ("1,West > Main > Junction > Main > East", "staying on Main isn't a change"),
+    ("-1,West > Main > East", "passengers:"),
+  )
+  expect mistake_in(samples.files(row)).starts_with("groups.csv, line 2: {message}")
+}

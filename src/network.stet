@@ -2,6 +2,7 @@
 // positions in these lists.
 import time
 import ./clock { Minutes, Time }
+import ./sheet { BadRow }
 
 pub data Network {
   date: time.Date,
@@ -9,6 +10,8 @@ pub data Network {
   junction: Size,
   stations: List<Station>,
   trains: List<Train>,
+  train_ids: Map<Text, Size>,
+  groups: List<Group> = [],
 }
 
 pub data Station {
@@ -30,15 +33,28 @@ pub data Call { station: Size, platform: Size, planned: Times, hold_limit: Minut
 // One call of one train.
 pub data Stop { train: Size, call: Size }
 
-pub fn Network.call(self, stop: Stop) -> Call { @trains[stop.train].calls[stop.call] }
+// A ride on one train.
+pub data Leg { from: Stop, to: Stop }
 
-pub fn Network.find_train(self, name: Str) -> Size? {
-  @trains.find_where(train => train.name == name)
+pub type Passengers = Int where 0 <= it <= 1_000_000
+
+// People who are making the same journey. Each leg begins at the station where the last one ended.
+pub data Group { passengers: Passengers, legs: List<Leg> } where legs.size > 0
+
+pub fn Network.destination(self, group: Group) -> Size {
+  @call(group.legs[group.legs.size - 1].to).station
 }
 
-// Returns where that train calls at the station with that name.
-pub fn Network.find_stop(self, train: Size, station: Str) -> Stop? {
-  call = try @trains[train].calls.find_where(call => @stations[call.station].name == station)
+pub fn Network.call(self, stop: Stop) -> Call { @trains[stop.train].calls[stop.call] }
+
+pub fn Network.find_train(self, name: Str) -> Size {
+  @train_ids.get(name) else fail BadRow { message: "there's no train called {name}" }
+}
+
+pub fn Network.find_stop(self, train_name: Str, station: Str) -> Stop {
+  train = @find_train(train_name)
+  call = @trains[train].calls.find_where(call => @stations[call.station].name == station)
+    else fail BadRow { message: "{train_name} doesn't call at {station}" }
   Stop { train, call }
 }
 

@@ -25,19 +25,20 @@ pub const calls = """
 
 pub fn timetable(rows: Str) -> Text { "train,station,platform,arrives,departs,hold_limit\n{rows}" }
 
-pub fn files() -> Files {
+// Each line of `groups` is a row of groups.csv.
+pub fn files(groups: Str = "") -> Files {
   Files {
     junction: "station,date\nJunction,2027-01-08\n",
     timetable: timetable(calls),
     walks: "station,from,to,minutes\nJunction,*,*,4\n*,*,*,2\n",
+    groups: "passengers,journey\n{groups}",
   }
 }
 
-pub fn network() -> Network {
-  loading.load(files()) catch e { panic("{e}") }
+pub fn network(groups: Str = "") -> Network {
+  loading.load(files(groups)) catch e { panic("{e}") }
 }
 
 pub fn stop(network: Network, train: Str, station: Str) -> Stop {
-  id = network.find_train(train) else panic("there's no {train}")
-  network.find_stop(id, station) else panic("{train} doesn't call at {station}")
+  network.find_stop(train, station) catch e { panic("{e.message}") }
 }
