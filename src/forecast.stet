@@ -1,0 +1,95 @@
+// When each train is expected at each of its calls, given the reported delays and the holds.
+import ./clock { Minutes, Time }
+import ./network { Network, Stop, Times }
+
+// A late train cuts a longer stop down to this many minutes. It makes up no time between stations.
+const shortest_stop = 1
+
+pub type Event = arrives | departs
+
+pub data Report { stop: Stop, event: Event, late: Minutes }
+
+// One train's times, with an entry for each call.
+pub type Run { pub readonly planned: List<Times>, pub readonly expected: List<Times> }
+  // **No train is early,** whatever is reported and whatever is held.
+  claim @expected.size == @planned.size and every i in 0..@planned.size {
+    @expected[i].arrives >= @planned[i].arrives and @expected[i].departs >= @planned[i].departs
+  }
+
+pub data Forecast { runs: List<Run> }
+
+pub fn Forecast.on_time(network: Network) -> Forecast {
+  Forecast { runs: network.trains.map(train => Run.on_time(train.calls.map(call => call.planned))) }
+}
+
+pub fn Forecast.arrival(self, stop: Stop) -> Time { @runs[stop.train].expected[stop.call].arrives }
+
+pub fn Forecast.departure(self, stop: Stop) -> Time {
+  @runs[stop.train].expected[stop.call].departs
+}
+
+pub fn Forecast.apply(edit self, report: Report) {
+  @runs[report.stop.train].report(report.stop.call, report.event, report.late)
+}
+
+pub fn Forecast.hold(edit self, stop: Stop, until: Time) {
+  @runs[stop.train].hold(stop.call, until)
+}
+
+fn Run.on_time(planned: List<Times>) -> Run { Run { planned, expected: planned } }
+
+// The times at a call, for a train that arrives this late.
+fn after_arriving(planned: Times, late: Time) -> Times {
+  arrives = planned.arrives + late
+  stop = min(planned.departs - planned.arrives, shortest_stop)
+  Times { arrives, departs: max(planned.departs, arrives + stop) }
+}
+
+// The newest report replaces what was expected from its call onward.
+fn Run.report(edit self, at: Size, event: Event, late: Minutes) {
+  claim @planned == old @planned
+
+  match event {
+    :arrives => @expected[at] = after_arriving(@planned[at], late)
+    :departs => @expected[at].departs = @planned[at].departs + late
+  }
+
+  for i in at + 1..@planned.size {
+    @expected[i] = after_arriving(@planned[i], @expected[i - 1].departs - @planned[i - 1].departs)
+  }
+
+  // An older report may have the train farther back at a time when this one has it here.
+  var latest = @expected[at].departs
+  for i in reverse 0..at + 1 {
+    edit times = @expected[i]
+    times.departs = max(min(times.departs, latest), @planned[i].departs)
+    times.arrives = max(min(times.arrives, times.departs), @planned[i].arrives)
+    latest = times.arrives
+  }
+}
+
+// Keeps the train at a call until that time, and passes the delay down the line.
+fn Run.hold(edit self, at: Size, until: Time) {
+  require at < @planned.size
+
+  claim @planned == old @planned
+  claim @expected[at].departs == max((old @expected)[at].departs, until)
+
+  // **A hold brings nothing forward.**
+  claim every i in 0..@planned.size {
+    @expected[i].arrives >= (old @expected)[i].arrives
+      and @expected[i].departs >= (old @expected)[i].departs
+  }
+
+  if until <= @expected[at].departs { return }
+  @expected[at].departs = until
+  var late = until - @planned[at].departs
+  for i in at + 1..@planned.size {
+    held = after_arriving(@planned[i], late)
+    late = held.departs - @planned[i].departs
+    @expected[i] = Times {
+      arrives: max(@expected[i].arrives, held.arrives),
+      departs: max(@expected[i].departs, held.departs),
+    }
+  }
+}

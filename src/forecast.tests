@@ -1,0 +1,62 @@
+// The train stops for one minute at its second call, and for six at its third.
+fn sample_run() -> Run {
+  pairs: List<(Time, Time)> = [(0, 0), (10, 11), (20, 26), (40, 40)]
+  Run.on_time(pairs.map(((arrives, departs)) => Times { arrives, departs }))
+}
+
+fn Run.times(self) -> List<Int> {
+  var times = List<Int>()
+  for call in @expected { times.extend([call.arrives, call.departs]) }
+  times
+}
+
+test "a delay carries on down the line, less what a long stop makes up" {
+  var run = sample_run()
+  run.report(0, :departs, 8)
+  expect run.times() == [0, 8, 18, 19, 28, 29, 43, 43]
+  run.report(0, :departs, 3)
+  expect run.times() == [0, 3, 13, 14, 23, 26, 40, 40]
+}
+
+test "a late departure leaves the arrival alone" {
+  var run = sample_run()
+  run.report(2, :departs, 4)
+  expect run.times() == [0, 0, 10, 11, 20, 30, 44, 44]
+}
+
+test "a newer report from farther on overrules an older one" {
+  var run = sample_run()
+  run.report(0, :departs, 90)
+  run.report(2, :arrives, 2)
+  expect run.times() == [0, 22, 22, 22, 22, 26, 40, 40]
+}
+
+test "a hold is passed down the line, and isn't added to a delay" {
+  var run = sample_run()
+  run.hold(1, 18)
+  expect run.times() == [0, 0, 10, 18, 27, 28, 42, 42]
+
+  var late = sample_run()
+  late.report(1, :arrives, 7)
+  late.hold(1, each(0, 15, 18))
+  expect late.times() == [0, 0, 17, 18, 27, 28, 42, 42]
+}
+
+type SampleCall = Int where 0 <= it < 4
+type Step = report(SampleCall, Event, u8) | hold(SampleCall, u8)
+
+test "a train's times stay in order, and the newest report is believed" (steps: List<Step>) {
+  var run = sample_run()
+  for step in steps {
+    match step {
+      :report(at, event, late) => {
+        run.report(at, event, late)
+        position = at * 2 + Int(event)
+        expect run.times()[position] == sample_run().times()[position] + late
+      }
+      :hold(at, until) => run.hold(at, until)
+    }
+
+    expect run.times().is_sorted()
+  }
+}
