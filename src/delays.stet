@@ -1,0 +1,78 @@
+// Reads delays.csv, which another program adds to while the board runs. A bad line mustn't take the
+// board down, so it's skipped and counted.
+import csv
+import ./clock { Minutes, Time }
+import ./forecast { Event, Report }
+import ./network { Network }
+import ./sheet { Mistake }
+
+const file = "delays.csv"
+
+// A train that's ahead of time has negative minutes.
+type Lateness = Int where -9999 <= it <= 9999
+
+data Row is csv.Csv {
+  time: clock.Written,
+  train: Text,
+  station: Text,
+  event: Event,
+  minutes: Lateness,
+}
+
+pub data Entry { reported_at: Time, report: Report }
+
+pub type Feed {
+  pub readonly entries: List<Entry> = [],
+  pub readonly skipped_count: Int = 0,
+  pub readonly last_mistake: Mistake? = none,
+  // The file's contents when it was last read, which may end in part of a line.
+  contents: List<u8> = [],
+  header: Text? = none,
+  line_count: Int = 0,
+}
+
+pub fn Feed.new() -> Feed { Feed {} }
+
+pub fn Feed.is_current(self, contents: [u8]) -> Bool { contents == @contents }
+
+pub fn Feed.has_unfinished_line(self) -> Bool { whole_lines(@contents).size < @contents.size }
+
+// Half of "12" is "1", so a line doesn't count until its line break has been written.
+fn whole_lines(contents: [u8]) -> [u8] {
+  last_break = contents.find_last('\n') else return contents[..0]
+  contents[..last_break + 1]
+}
+
+// Reads the lines that were added, or starts again if the file was changed in another way.
+pub fn Feed.update(edit self, network: Network, take contents: List<u8>) {
+  if not contents.starts_with(@contents) { self = Feed {} }
+  done = whole_lines(@contents).size
+  if whole_lines(contents[done..]).strip_suffix("\n") is some(added) {
+    for line in added.split('\n') {
+      @line_count += 1
+      @add_line(network, line) catch mistake {
+        @skipped_count += 1
+        @last_mistake = Mistake { ..mistake, line: @line_count }
+      }
+    }
+  }
+
+  @contents = contents
+}
+
+// Each line is parsed by itself, so that a stray quote can't swallow the reports after it.
+fn Feed.add_line(edit self, network: Network, bytes: [u8]) {
+  line = bytes.trim().utf8() else fail Mistake { file, message: "it isn't UTF-8" }
+  if line.is_empty() { return }
+  header = @header else {
+    @header = line
+    return sheet.each_row<Row>(file, line, _ => {})
+  }
+
+  sheet.each_row<Row>(file, "{header}\n{line}", row => {
+    // Nobody is promised a connection on the strength of a train running early.
+    late: Minutes = max(row.minutes, 0)
+    report = Report { stop: network.find_stop(row.train, row.station), event: row.event, late }
+    @entries.push(Entry { reported_at: row.time.time, report })
+  })
+}
