@@ -5,6 +5,9 @@
 //              Market ── Harbor
 //                │
 //               Hill
+import random
+import ./clock
+import ./forecast { Forecast, Report }
 import ./loading { Files }
 import ./network { Network, Stop }
 
@@ -41,4 +44,74 @@ pub fn network(groups: Str = "") -> Network {
 
 pub fn stop(network: Network, train: Str, station: Str) -> Stop {
   network.find_stop(train, station) catch e { panic("{e.message}") }
+}
+
+pub fn arriving_late(network: Network, train: Str, station: Str, late: clock.Minutes) -> Forecast {
+  var forecast = Forecast.on_time(network)
+  forecast.apply(Report { stop: stop(network, train, station), event: :arrives, late })
+  forecast
+}
+
+// A crowded railway of five stations, with delays. Many of its times tie, and some of its trips and
+// walks take no time at all. S0 is the junction.
+pub fn random_day(seed: u32) -> (Network, Forecast) {
+  var rng = random.new(seed), rows = "", walks = "station,from,to,minutes\n"
+  var routes = List<List<Int>>()
+  for train in 0..14 {
+    var route: List<Int> = [0, 1, 2, 3, 4], time = 600 + rng.below(50)
+
+    // The first train calls everywhere, so that every station exists.
+    rng.shuffle(edit route)
+    if train > 0 { route.truncate(2 + rng.below(3)) }
+    for station in route {
+      departs = time + rng.below(4)
+      rows.add(
+        "T{train},S{station},{rng.below(3)},{clock.show(time)},{clock.show(departs)},{rng.below(12)}\n"
+      )
+      time = departs + rng.below(10)
+    }
+
+    routes.push(route)
+  }
+
+  for station in 0..5 { walks.add("S{station},*,*,{rng.below(7)}\n") }
+  var groups = "passengers,journey\n"
+  for _ in 0..25 {
+    groups.add("{1 + rng.below(30)},{random_journey(edit rng, routes)}\n")
+  }
+
+  junction = "station,date\nS0,2027-01-08\n"
+  day = loading.load(Files { junction, timetable: timetable(rows), walks, groups }) catch e {
+    panic("{e}")
+  }
+
+  var forecast = Forecast.on_time(day)
+  for _ in 0..6 {
+    train = rng.below(routes.size)
+    at = Stop { train, call: rng.below(routes[train].size) }
+    forecast.apply(Report {
+      stop: at,
+      event: if rng.below(2) == 0 { :arrives } else { :departs },
+      late: rng.below(15),
+    })
+  }
+
+  (day, forecast)
+}
+
+fn random_journey(edit rng: random.Rng, routes: [List<Int>]) -> Text {
+  var train = rng.below(routes.size)
+  var visited: List<Int> = [routes[train][0], routes[train][1]]
+  var journey = "S{visited[0]} > T{train} > S{visited[1]}"
+  for _ in 0..6 {
+    next = rng.below(routes.size)
+    board = routes[next].find(visited[visited.size - 1]) else continue
+    end = routes[next].get(board + 1 + rng.below(2)) else continue
+    if next == train or visited.has(end) { continue }
+    journey.add(" > T{next} > S{end}")
+    visited.push(end)
+    train = next
+  }
+
+  journey
 }

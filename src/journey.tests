@@ -1,0 +1,63 @@
+import ./clock
+import ./model
+import ./samples
+
+// Describes the trip of one group, when Main reaches the junction this late.
+fn trip(journey: Str, late: clock.Minutes) -> Text {
+  network = samples.network("1,{journey}\n")
+  forecast = samples.arriving_late(network, "Main", "Junction", late)
+  outcome = travel(network, forecast, network.groups[0])
+  arrival = outcome.arrival() else return "stranded"
+  trains = if outcome is :rerouted(_, route, _) {
+    route.map(leg => network.trains[leg.from.train].name)
+  } else {
+    []
+  }
+
+  (trains + [clock.show(arrival)]).join(" ")
+}
+
+test "a walk that just fits is made, and one that's a minute short isn't" {
+  expect trip("West > Main > Junction > Branch > Hill", 1) == "10:40"
+  expect trip("West > Main > Junction > Branch > Hill", 2) == "Later 11:10"
+}
+
+test "the next service needs its full walk too" {
+  expect trip("West > Main > Junction > Branch > Hill", 31) == "Later 11:10"
+  expect trip("West > Main > Junction > Branch > Hill", 32) == "stranded"
+}
+
+test "a later train is no use if the last one from farther on has gone" {
+  expect trip("West > Main > Junction > Branch > Market > Coast > Harbor", 2) == "stranded"
+}
+
+test "the check rejects routes that can't be followed" {
+  network = samples.network()
+  forecast = samples.arriving_late(network, "Main", "Junction", 2)
+  start = samples.stop(network, "Main", "Junction")
+  (train, from, to, is_possible) = each(
+    ("Later", "Junction", "Hill", true),
+    ("Branch", "Junction", "Hill", false),
+    ("Later", "Market", "Hill", false),
+    ("Later", "Junction", "Market", false),
+  )
+  leg = Leg { from: samples.stop(network, train, from), to: samples.stop(network, train, to) }
+  hill = network.call(samples.stop(network, "Later", "Hill")).station
+  expect can_follow(network, forecast, start, [leg], hill) == is_possible
+  expect not can_follow(network, forecast, start, [], hill)
+}
+
+test "every group arrives when the model says, with as few changes, or is stranded in both" {
+  (network, forecast) = samples.random_day(u32(each(0..150)))
+  for group in network.groups {
+    outcome = travel(network, forecast, group)
+    changes = if outcome is :rerouted(missed, route, _) {
+      route.count(leg => leg.from != missed.from)
+    } else {
+      0
+    }
+
+    expect outcome.arrival().map(time => (Int(time), Int(changes)))
+      == model.homecoming(network, forecast, group)
+  }
+}
