@@ -1,0 +1,90 @@
+// One train's options at the junction, and which of them the board recommends.
+import ./balance { Balance, Effect }
+import ./clock { Minutes, Time }
+import ./network { Stop }
+
+pub type Plan = go | hold(until: Time)
+
+// The passengers on one arriving train who want to change to this one.
+pub data Connection { feeder: Stop, passengers: Int }
+
+// Waiting just long enough for `connections`. That takes in those of any shorter hold too.
+pub data Hold {
+  until: Time,
+  connections: List<Connection>,
+  effects: List<Effect>,
+  balance: Balance,
+}
+
+// `planned` is the timetabled departure, and `earliest` is when the train leaves if it isn't held.
+pub data Window { planned: Time, earliest: Time, limit: Minutes }
+
+pub fn Window.latest(self) -> Time { @planned + @limit }
+
+pub fn Window.allows(self, until: Time) -> Bool { @planned <= @earliest < until <= @latest() }
+
+// `holds` has the shortest first, and includes those that are over the limit, so that the
+// dispatcher can see what the limit costs. `advised` is a position in it, or none to let the train
+// go.
+pub type Decision {
+  pub readonly stop: Stop,
+  pub readonly window: Window,
+  pub readonly holds: List<Hold>,
+  pub readonly advised: Size?,
+}
+  // **A recommended hold is within the train's limit, and never has it leave early.**
+  claim if @advised is some(i) {
+    i < @holds.size
+      and @holds[i].until - @window.planned <= @window.limit
+      and @holds[i].until > @window.planned
+      and @holds[i].until > @window.earliest
+  }
+  // **It never strands more people than it rescues.**
+  claim if @advised is some(i) {
+    i < @holds.size and @holds[i].balance.stranded <= @holds[i].balance.rescued
+  }
+
+spec fn is_better(a: Balance, b: Balance) -> Bool {
+  (a_people, b_people) = (a.rescued - a.stranded, b.rescued - b.stranded)
+  a_people > b_people or (a_people == b_people and a.saved - a.lost > b.saved - b.lost)
+}
+
+// Between options that are equally good, the train leaves sooner.
+pub fn Decision.new(stop: Stop, window: Window, take holds: List<Hold>) -> Decision {
+  claim result.stop == stop and result.window == window and result.holds == old holds
+
+  // **The advice is the best option within the limit.** Going has a balance of nothing.
+  spec advised = if result.advised is some(i) { result.holds[i].balance } else { Balance {} }
+  claim result.advised is none or is_better(advised, Balance {})
+  claim every hold in result.holds {
+    if window.planned <= window.earliest < hold.until <= window.planned + window.limit {
+      not is_better(hold.balance, advised)
+    }
+  }
+
+  var best = Balance {}, position: Size? = none
+  for i, hold in holds {
+    invariant if position is some(at) {
+      at < i
+        and window.allows(holds[at].until)
+        and best == holds[at].balance
+        and is_better(best, Balance {})
+    } else {
+      best == Balance {}
+    }
+
+    invariant every seen in holds[..i] {
+      not (window.allows(seen.until) and is_better(seen.balance, best))
+    }
+
+    if window.allows(hold.until) and hold.balance.beats(best) {
+      (best, position) = (hold.balance, i)
+    }
+  }
+
+  Decision { stop, window, holds, advised: position }
+}
+
+pub fn Decision.advice(self) -> Plan {
+  if @advised is some(i) { :hold(@holds[i].until) } else { :go }
+}
