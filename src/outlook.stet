@@ -1,0 +1,118 @@
+// How the day will go as things stand, and how it would go if one train were held or let go.
+import ./balance { Balance, Effect }
+import ./clock { Time }
+import ./decision { Connection, Decision, Hold, Window }
+import ./forecast { Forecast }
+import ./journey { Change, Outcome }
+import ./network { Group, Network, Stop }
+
+pub type Outlook {
+  // The trains' times without the dispatcher's holds, and with them.
+  reported: Forecast,
+  pub readonly forecast: Forecast,
+  // There's one for each of the network's groups.
+  pub readonly outcomes: List<Outcome>,
+}
+
+// Someone that a decision could affect, and what becomes of them if the train isn't held.
+data Party { group: Size, if_gone: Outcome }
+
+pub fn Outlook.new(network: Network, take reported: Forecast, holds: Map<Stop, Time>) -> Outlook {
+  var forecast = reported
+  for stop, until in holds { forecast.hold(stop, until) }
+  outcomes = network.groups.map(group => journey.travel(network, forecast, group))
+  Outlook { reported, forecast, outcomes }
+}
+
+// Returns a decision for each train that's still to leave the junction, if it's being held or
+// someone will miss it. The next to leave comes first.
+pub fn Outlook.decisions(self, network: Network, now: Time) -> List<Decision> {
+  missed = Set.of(@outcomes.filter_map(outcome => outcome.missed()?.to))
+  var stops = network.stations[network.junction].stops.filter(stop => {
+    @forecast.departure(stop) > now and (missed.has(stop) or @is_held(stop))
+  })
+
+  stops.sort_by(stop => @forecast.departure(stop))
+  stops.map(stop => @weigh(network, stop, now))
+}
+
+pub fn Outlook.is_held(self, stop: Stop) -> Bool {
+  @forecast.departure(stop) > @reported.departure(stop)
+}
+
+// Other trains keep the holds that they've been given.
+fn Outlook.weigh(self, network: Network, stop: Stop, now: Time) -> Decision {
+  // **The decision is held to the timetable's own departure and limit for this train.**
+  claim result.stop == stop
+  claim result.window.planned == network.trains[stop.train].calls[stop.call].planned.departs
+  claim result.window.limit == network.trains[stop.train].calls[stop.call].hold_limit
+
+  call = network.call(stop)
+  earliest = max(@reported.departure(stop), now)
+  var trial = @forecast
+  trial.runs[stop.train] = @reported.runs[stop.train]
+  trial.hold(stop, earliest)
+
+  var parties = List<Party>()
+  for index, group in network.groups {
+    if could_affect(stop, earliest, group, @outcomes[index]) {
+      parties.push(Party { group: index, if_gone: journey.travel(network, trial, group) })
+    }
+  }
+
+  // Each hold is longer than the last, so it can be laid over it.
+  var holds = List<Hold>()
+  for (until, connections) in threatened(network, trial, stop, parties) {
+    trial.hold(stop, until)
+    effects = parties.filter_map(party => party.effect(network, trial, stop))
+    holds.push(Hold { until, connections, balance: Balance.of(effects), effects })
+  }
+
+  Decision.new(
+    stop,
+    Window { planned: call.planned.departs, earliest, limit: call.hold_limit },
+    holds,
+  )
+}
+
+// Those who planned to ride the train are affected, and so is anyone who might now use it instead
+// of one that they've missed.
+fn could_affect(stop: Stop, earliest: Time, group: Group, outcome: Outcome) -> Bool {
+  group.legs.any(leg => leg.from.train == stop.train) or match outcome {
+    :as_planned(_) => false
+    :rerouted(_, _, arrives) => arrives >= earliest
+    :stranded(_) => true
+  }
+}
+
+// Returns the connections to this train that would be missed, by when their passengers reach its
+// platform, in order.
+fn threatened(
+  network: Network,
+  forecast: Forecast,
+  stop: Stop,
+  parties: [Party],
+) -> List<(Time, List<Connection>)> {
+  var passengers = Map<Stop, Int>()
+  for party in parties {
+    if party.if_gone.missed() is some(change) and change.to == stop {
+      passengers.get_or_insert(change.from, 0) += network.groups[party.group].passengers
+    }
+  }
+
+  var by_time = Map<Time, List<Connection>>()
+  for feeder, count in passengers {
+    ready = Change { from: feeder, to: stop }.ready(network, forecast)
+    by_time.get_or_insert(ready, []).push(Connection { feeder, passengers: count })
+  }
+
+  by_time.map((ready, connections) => (ready, connections)).sorted_by(((ready, _)) => ready)
+}
+
+// Those who miss this train are listed even if the hold does nothing for them.
+fn Party.effect(self, network: Network, held: Forecast, stop: Stop) -> Effect? {
+  group = network.groups[@group]
+  if_held = journey.travel(network, held, group)
+  if if_held == @if_gone and if_held.missed()?.to != some(stop) { return none }
+  Effect { group: @group, passengers: group.passengers, if_gone: @if_gone, if_held }
+}

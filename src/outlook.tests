@@ -1,0 +1,128 @@
+import ./clock
+import ./forecast { Report }
+import ./model
+import ./samples
+
+const to_hill = "West > Main > Junction > Branch > Hill"
+
+// Main reaches the junction this late, and the time is 9:50.
+fn only_decision(groups: [Str], late: clock.Minutes) -> Decision {
+  network = samples.network(groups.join("\n"))
+  reported = samples.arriving_late(network, "Main", "Junction", late)
+  [decision] = Outlook.new(network, reported, Map()).decisions(network, 590)
+    else panic("there should be one decision")
+  decision
+}
+
+test "a few minutes for those on board are weighed against the wait for the next train" {
+  worth_it = only_decision(["10,{to_hill}", "50,Junction > Branch > Hill"], 4)
+  expect worth_it.holds[0].balance == Balance { saved: 10 * 27, lost: 50 * 3 }
+  expect worth_it.advice() == :hold(608)
+  expect only_decision(["10,{to_hill}", "91,Junction > Branch > Hill"], 4).advice() == :go
+}
+
+test "a hold isn't advised if it strands someone farther down the line" {
+  groups: List<Str> = ["500,{to_hill}", "1,Junction > Branch > Market > Coast > Harbor"]
+  expect only_decision(groups, 4).advice() == :hold(608)
+  too_long = only_decision(groups, 5)
+  expect too_long.holds[0].balance == Balance { saved: 500 * 26, stranded: 1 }
+  expect too_long.advice() == :go
+}
+
+test "the last train waits for a few, even though it's full" {
+  groups: List<Str> = ["2,West > Main > Junction > Later > Hill", "900,Junction > Later > Hill"]
+  expect only_decision(groups, 36).advice() == :hold(640)
+  over_limit = only_decision(groups, 37)
+  expect over_limit.holds[0].balance.rescued == 2 and over_limit.advice() == :go
+}
+
+test "there's nothing to decide if everyone makes it, or once the train has left" {
+  network = samples.network("10,{to_hill}")
+  on_time = Outlook.new(network, Forecast.on_time(network), Map())
+  expect on_time.decisions(network, 590).is_empty()
+  late = Outlook.new(network, samples.arriving_late(network, "Main", "Junction", 4), Map())
+  expect late.decisions(network, 604).size == 1 and late.decisions(network, 605).is_empty()
+}
+
+test "a train that's being held can go now, but not in the past" {
+  network = samples.network("10,{to_hill}")
+  holds = Map.of_pairs([(samples.stop(network, "Branch", "Junction"), Time(610))])
+  outlook = Outlook.new(network, samples.arriving_late(network, "Main", "Junction", 6), holds)
+  decision = outlook.decisions(network, 607)[0]
+  expect decision.window.earliest == 607
+  expect decision.holds[0].balance == Balance { saved: 10 * 25 }
+}
+
+// Runs the whole day again from nothing, with this train leaving at that time.
+fn day_with(reported: Forecast, holds: Map<Stop, Time>, stop: Stop, leaves: Time) -> Forecast {
+  var forecast = reported
+  for other, until in holds {
+    if other != stop { forecast.hold(other, until) }
+  }
+
+  forecast.hold(stop, leaves)
+  forecast
+}
+
+fn model_balance(network: Network, gone: Forecast, held: Forecast) -> Balance {
+  var balance = Balance {}
+  for group in network.groups {
+    match (model.homecoming(network, gone, group), model.homecoming(network, held, group)) {
+      (some((without, _)), some((with_hold, _))) => {
+        balance.saved += group.passengers * max(without - with_hold, 0)
+        balance.lost += group.passengers * max(with_hold - without, 0)
+      }
+      (none, some(_)) => balance.rescued += group.passengers
+      (some(_), none) => balance.stranded += group.passengers
+      (none, none) => {}
+    }
+  }
+
+  balance
+}
+
+// Checks every decision against the model, and returns how many holds it compared.
+fn compare_with_model(seed: u32) -> Int {
+  (network, reported) = samples.random_day(seed)
+  now: Time = 595 + seed % 30
+  stops = network.stations[network.junction].stops
+  holds = Map.of(stops.first_items(seed % 4), stop => (stop, Time(reported.departure(stop) + 4)))
+  decisions = Outlook.new(network, reported, holds).decisions(network, now)
+  for decision in decisions {
+    gone = day_with(reported, holds, decision.stop, now)
+    expect gone.departure(decision.stop) == decision.window.earliest
+    for hold in decision.holds {
+      held = day_with(reported, holds, decision.stop, hold.until)
+      expect hold.balance == model_balance(network, gone, held)
+      too_short = day_with(reported, holds, decision.stop, hold.until - 1)
+      for connection in hold.connections {
+        expect model.can_change(network, held, connection.feeder, decision.stop)
+        expect not model.can_change(network, too_short, connection.feeder, decision.stop)
+      }
+    }
+  }
+
+  // Nobody's first missed train is one that the dispatcher wasn't asked about.
+  actual = Outlook.new(network, reported, holds).forecast
+  for group in network.groups {
+    changes = List.filled_by(group.legs.size - 1, i => (group.legs[i].to, group.legs[i + 1].from))
+    (from, to) = changes.first_where(((off, on)) => not model.can_change(network, actual, off, on))
+      else continue
+    if stops.has(to) and actual.departure(to) > now {
+      expect decisions.any(
+        decision => decision.stop == to
+          and decision.holds.any(
+            hold => hold.connections.any(connection => connection.feeder == from)
+          )
+      )
+    }
+  }
+
+  decisions.sum(decision => decision.holds.size)
+}
+
+test "every figure agrees with running the whole day again in the model" {
+  var compared = 0
+  for seed in 0..200 { compared += compare_with_model(u32(seed)) }
+  expect compared > 200
+}
