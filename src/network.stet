@@ -62,3 +62,11 @@ pub fn Network.find_stop(self, train_name: Str, station: Str) -> Stop {
 pub fn Network.walk(self, from: Stop, to: Stop) -> Minutes {
   @stations[@call(from).station].walks[@call(from).platform][@call(to).platform]
 }
+
+pub fn Network.train_name(self, stop: Stop) -> Str { @trains[stop.train].name }
+
+pub fn Network.station_name(self, stop: Stop) -> Str { @stations[@call(stop).station].name }
+
+pub fn Network.platform_name(self, stop: Stop) -> Str {
+  @stations[@call(stop).station].platforms[@call(stop).platform]
+}

@@ -1,0 +1,91 @@
+// What to tell the passengers who will miss a train.
+import ./clock { Time }
+import ./forecast { Forecast }
+import ./journey { Outcome }
+import ./network { Network }
+
+// For this many minutes after their train arrives, stranded passengers stay at the top of the list.
+const urgent_minutes = 30
+
+// Groups that miss the same change on the way to the same place share a notice.
+pub data Notice { destination: Size, outcome: Outcome, passengers: Int }
+
+pub fn stranded_count(notices: [Notice]) -> Int {
+  notices.sum(notice => if notice.outcome is :stranded(_) { notice.passengers } else { 0 })
+}
+
+// `outcomes` has an entry for each of the network's groups.
+pub fn gather(network: Network, outcomes: [Outcome]) -> List<Notice> {
+  require outcomes.size == network.groups.size
+
+  // **Everyone who misses a train has a notice** that says what becomes of them.
+  claim every i, outcome in outcomes {
+    outcome is :as_planned(_) or any notice in result {
+      notice.outcome == outcome and notice.destination == network.destination(network.groups[i])
+    }
+  }
+
+  // **Every stranded passenger is counted, once.**
+  claim result.sum(notice => if notice.outcome is :stranded(_) { notice.passengers } else { 0 })
+    == range_list(0, outcomes.size)
+      .sum(i => if outcomes[i] is :stranded(_) { network.groups[i].passengers } else { 0 })
+
+  var notices = List<Notice>()
+  for i, outcome in outcomes {
+    if outcome is :as_planned(_) { continue }
+    group = network.groups[i]
+    destination = network.destination(group)
+    if notices.find_where(notice => notice.destination == destination and notice.outcome == outcome)
+        is some(at) {
+      notices[at].passengers += group.passengers
+    } else {
+      notices.push(Notice { destination, outcome, passengers: group.passengers })
+    }
+  }
+
+  notices
+}
+
+// Puts the most pressing first. A notice is dropped once the train that it points to has left, so
+// one for stranded passengers never is.
+pub fn current(take notices: List<Notice>, forecast: Forecast, now: Time) -> List<Notice> {
+  claim every notice in old notices {
+    if notice.outcome is :stranded(_) { result.has(notice) }
+  }
+
+  notices.retain(
+    notice => not (notice.outcome is :rerouted(_, route, _)
+      and forecast.departure(route[0].from) <= now)
+  )
+  notices.sort_by(notice => notice.rank(forecast, now))
+  notices
+}
+
+fn Notice.rank(self, forecast: Forecast, now: Time) -> (Int, Time) {
+  missed = @outcome.missed() else panic("a notice is about a missed train")
+  arrives = forecast.arrival(missed.from)
+  if @outcome is not :stranded(_) { return (1, arrives) }
+  (if now - arrives <= urgent_minutes { 0 } else { 2 }, arrives)
+}
+
+// Says who the notice is for, as in "12 for Kelby on IC 204 (Wexford 17:44) miss RB 31."
+pub fn Notice.audience(self, network: Network, forecast: Forecast) -> Text {
+  missed = @outcome.missed() else panic("a notice is about a missed train")
+  (feeder, train) = (network.train_name(missed.from), network.train_name(missed.to))
+  verb = if @passengers == 1 { "misses" } else { "miss" }
+  "{@passengers.with_commas()} for {network.stations[@destination].name} on {feeder} "
+    + "({network.station_name(missed.from)} {clock.show(forecast.arrival(missed.from))}) {verb} {train}."
+}
+
+// Says what they should do instead.
+pub fn Notice.directions(self, network: Network, forecast: Forecast) -> Text {
+  :rerouted(missed, route, arrives) = @outcome else return "There is no later service."
+  steps = route.map(leg => {
+    (train, end) = (network.train_name(leg.from), network.station_name(leg.to))
+    if leg.from == missed.from { return "stay on {train} to {end}" }
+    departs = clock.show(forecast.departure(leg.from))
+    "take {train} at {departs} from platform {network.platform_name(leg.from)} to {end}"
+  })
+
+  "Please {steps.join(", then ")}, arriving {clock.show(arrives)}."
+}
