@@ -5,6 +5,19 @@ import ./network { Stop }
 
 pub type Plan = go | hold(until: Time)
 
+pub Plan is Shown {
+  fn text(self) -> Text {
+    if self is :hold(until) { "hold {clock.show(until)}" } else { "go" }
+  }
+}
+
+pub Plan is FromText {
+  misfit = "must be go, or hold and a time"
+  fn read(text: Str) -> Plan? {
+    if text == "go" { :go } else { :hold(try clock.parse(try text.strip_prefix("hold "))) }
+  }
+}
+
 // The passengers on one arriving train who want to change to this one.
 pub data Connection { feeder: Stop, passengers: Int }
 

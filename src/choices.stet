@@ -1,0 +1,84 @@
+// The record of what the dispatcher has chosen. Nothing is removed from it: a change of mind is
+// another entry.
+import csv
+import ./clock { Time }
+import ./decision { Plan }
+import ./network { Network, Stop }
+import ./sheet { BadRow }
+
+// `advice` is what the board recommended at the time.
+pub data Choice { made_at: Time, stop: Stop, plan: Plan, advice: Plan }
+
+pub type Record { pub readonly choices: List<Choice> }
+
+pub data OutsideLimit { latest: Time }
+
+data Row is csv.Csv { time: clock.Written, train: Text, choice: Plan, advice: Plan }
+
+pub fn Record.new() -> Record { Record { choices: [] } }
+
+// This is the only way in, for a key press or a line of the file.
+pub fn Record.add(edit self, network: Network, choice: Choice) {
+  // **A hold is recorded just when it's after the timetabled departure and within the limit.**
+  spec call = network.trains[choice.stop.train].calls[choice.stop.call]
+  claim fails
+    == (choice.plan is :hold(until) and not 1 <= until - call.planned.departs <= call.hold_limit)
+  claim @choices == if succeeds { old @choices + [choice] } else { old @choices }
+
+  departs = network.call(choice.stop).planned.departs
+  latest = departs + network.call(choice.stop).hold_limit
+  if choice.plan is :hold(until) and (until <= departs or until > latest) {
+    fail OutsideLimit { latest }
+  }
+
+  @choices.push(choice)
+}
+
+pub fn Record.latest(self, stop: Stop) -> Choice? {
+  @choices.last_where(choice => choice.stop == stop)
+}
+
+// Returns when each held train may leave. One that's released has still waited until then.
+pub fn Record.holds(self) -> Map<Stop, Time> {
+  var holds = Map<Stop, Time>()
+  for choice in @choices {
+    match choice.plan {
+      :hold(until) => holds[choice.stop] = until
+      :go => if edit holds.get(choice.stop) is some(until) { until = min(until, choice.made_at) }
+    }
+  }
+
+  holds
+}
+
+pub fn Record.to_csv(self, network: Network) -> Text {
+  var writer = csv.Writer.for_programs(',', line_ending: :lf)
+  writer.write_header<Row>()
+  for choice in @choices {
+    writer.write_row([
+      clock.show(choice.made_at),
+      network.train_name(choice.stop),
+      "{choice.plan}",
+      "{choice.advice}",
+    ])
+  }
+
+  writer.take_text()
+}
+
+pub fn Record.from_csv(network: Network, file: Str, text: Str) -> Record {
+  var record = Record.new()
+  sheet.each_row<Row>(file, text, row => {
+    stop = network.find_stop(row.train, network.stations[network.junction].name)
+    record.add(network, Choice {
+      made_at: row.time.time,
+      stop,
+      plan: row.choice,
+      advice: row.advice,
+    }) catch _ {
+      fail BadRow { message: "the timetable doesn't let {row.train} {row.choice}" }
+    }
+  })
+
+  record
+}
