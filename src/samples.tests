@@ -115,3 +115,8 @@ fn random_journey(edit rng: random.Rng, routes: [List<Int>]) -> Text {
 
   journey
 }
+
+// A delays file with one report, made at 9:40.
+pub fn main_is_late(minutes: Int) -> List<u8> {
+  concat(["time,train,station,event,minutes\n9:40,Main,Junction,arrives,{minutes}\n"])
+}

@@ -1,0 +1,95 @@
+import ./choices { Choice }
+import ./samples
+
+fn new_board(mode: Mode = :live) -> Board {
+  Board.new(samples.network("10,West > Main > Junction > Branch > Hill"), mode, Record.new(), 590)
+}
+
+fn Board.report(edit self, late: Int) { @set_delays(samples.main_is_late(late)) }
+
+fn Board.choose(edit self, plan: Plan) {
+  var record = @record
+  decision = @decisions[0]
+  record.add(@network, Choice {
+    made_at: @now,
+    stop: decision.stop,
+    plan,
+    advice: decision.advice(),
+  })
+
+  @set_record(record)
+}
+
+fn Board.first_status(self) -> Status { @status(@decisions[0]) }
+
+test "a report raises a decision, and a hold takes its passengers off the notices" {
+  var board = new_board()
+  expect board.decisions.is_empty() and board.notices.is_empty()
+  board.report(4)
+  expect board.first_status() == :undecided and board.is_provisional(board.notices[0])
+  board.choose(:hold(608))
+  expect board.first_status() == :settled(:hold(608)) and board.notices.is_empty()
+}
+
+test "a notice is final once the train is let go, has left or can't wait long enough" {
+  var board = new_board()
+  board.report(4)
+  match each(0..3) {
+    0 => board.choose(:go)
+    1 => board.set_time(605)
+    else => board.report(7)
+  }
+
+  expect not board.is_provisional(board.notices[0])
+}
+
+test "a hold needs another look if the late train loses more time, or makes some up" {
+  var board = new_board()
+  board.report(4)
+  board.choose(:hold(608))
+  (late, advice, notice_count) = each((5, Plan.hold(609), 1), (20, Plan.go, 1), (0, Plan.go, 0))
+  board.report(late)
+  expect board.first_status() == :needs_review(:hold(608))
+  expect board.decisions[0].advice() == advice and board.notices.size == notice_count
+}
+
+test "overruling the advice is final until the advice changes" {
+  var board = new_board()
+  board.report(4)
+  board.choose(:go)
+  board.set_time(595)
+  expect board.first_status() == :settled(:go)
+  board.report(2)
+  expect board.first_status() == :needs_review(:go)
+}
+
+test "a held train stays on the board until it leaves or is released" {
+  var board = new_board()
+  board.report(4)
+  board.choose(:hold(608))
+  board.set_time(607)
+  expect board.first_status() == :settled(:hold(608))
+  board.choose(:go)
+  expect board.decisions.is_empty() and board.notices.size == 1
+}
+
+test "only a rehearsal waits for a report's time" {
+  var live = new_board(), rehearsal = new_board(:rehearsal)
+  live.set_time(579)
+  live.report(4)
+  rehearsal.set_time(579)
+  rehearsal.report(4)
+  expect live.decisions.size == 1 and rehearsal.decisions.is_empty()
+  rehearsal.set_time(580)
+  expect rehearsal.decisions.size == 1
+}
+
+test "the day goes on past midnight while a train is still to leave" {
+  var board = new_board()
+  board.set_time(1439)
+  expect not board.is_day_over()
+  board.set_time(1440)
+  expect board.is_day_over()
+  board.report(900)
+  expect not board.is_day_over()
+}
