@@ -70,3 +70,8 @@ pub fn Network.station_name(self, stop: Stop) -> Str { @stations[@call(stop).sta
 pub fn Network.platform_name(self, stop: Stop) -> Str {
   @stations[@call(stop).station].platforms[@call(stop).platform]
 }
+
+// Where the train ends its trip.
+pub fn Network.terminus_name(self, stop: Stop) -> Str {
+  @station_name(Stop { ..stop, call: @trains[stop.train].calls.size - 1 })
+}

@@ -1,0 +1,2 @@
+station,date
+Alder Junction,2027-01-07
