@@ -13,6 +13,8 @@ pub type App {
   skipped: Duration = 0s,
   // The train is remembered, and not its row, since rows move as delays come in.
   selected: Stop? = none,
+  // The time of the hold that the dispatcher has moved to, if any.
+  picked: Time? = none,
   // Why the delays file couldn't be read just now.
   feed_failure: Text? = none,
 }
@@ -47,7 +49,9 @@ pub fn App.read_delays(edit self) {
 }
 
 fn App.keep_selection(edit self) {
-  if @selected_row() is none { @selected = @board.decisions.first()?.stop }
+  if @selected_row() is none {
+    (@selected, @picked) = (@board.decisions.first()?.stop, none)
+  }
 }
 
 pub fn App.selected_row(self) -> Size? {
@@ -56,7 +60,22 @@ pub fn App.selected_row(self) -> Size? {
 
 pub fn App.decision(self) -> read Decision? { @board.decisions[try @selected_row()] }
 
-pub fn App.select_row(edit self, row: Size) { @selected = @board.decisions[row].stop }
+pub fn App.select_row(edit self, row: Size) {
+  (@selected, @picked) = (@board.decisions[row].stop, none)
+}
+
+// Until the dispatcher picks one of the selected train's holds, it's the one that's advised, or
+// else the shortest.
+pub fn App.highlighted_hold(self) -> Size? {
+  decision = try @decision()
+  if decision.holds.is_empty() { return none }
+  (decision.holds.find_where(hold => some(hold.until) == @picked) else decision.advised) else 0
+}
+
+pub fn App.move_highlight(edit self, step: Int) {
+  position = @highlighted_hold() else return
+  if @decision()?.holds.get(position + step) is some(hold) { @picked = hold.until }
+}
 
 // Reasons to doubt what the board shows.
 pub fn App.warnings(self) -> List<Text> {

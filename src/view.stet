@@ -4,12 +4,10 @@ import extra/tui { Run, Style }
 import ./app { App }
 import ./board { Board }
 import ./clock
+import ./comparison
 import ./decision { Decision }
 import ./notices { Notice }
-
-const alarm = Style { color: :red, bold: true }
-const caution = Style { color: :yellow, bold: true }
-const muted = Style { dim: true }
+import ./styles { alarm, caution, muted, plain, strong }
 
 // A countdown turns yellow and then red when it gets this short.
 const caution_time = 3m
@@ -27,7 +25,14 @@ pub fn show(edit app: App) {
   header(app)
   for warning in app.warnings() { ui.label(" {warning}", style: caution) }
   decision_list(edit app)
+  if app.decision() is some(decision) {
+    comparison.show(app.board.network, decision, app.highlighted_hold())
+  }
+
   notice_list(app.board)
+
+  if ui.is_pressed(:left) { app.move_highlight(-1) }
+  if ui.is_pressed(:right) { app.move_highlight(1) }
 
   if app.board.mode is :rehearsal and ui.is_pressed(:char('+'), help: "skip 1 min") {
     app.skip_minute()
@@ -41,7 +46,7 @@ fn header(app: App) {
   network = app.board.network
   stranded = notices.stranded_count(app.board.notices)
   ui.row(gap: 2, padding: (1, 0), () => {
-    ui.label(network.stations[network.junction].name, style: Style { bold: true }, width: :fill)
+    ui.label(network.stations[network.junction].name, style: strong, width: :fill)
     if stranded > 0 {
       ui.label(" {stranded.with_commas()} STRANDED ", style: Style { ..alarm, reverse: true })
     }
@@ -50,7 +55,7 @@ fn header(app: App) {
     ui.label("{network.date}", style: muted)
     ui.label(
       "{clock.show(app.board.now)}:{app.elapsed.seconds().floor_mod(60).zero_pad(2)}",
-      style: Style { bold: true },
+      style: strong,
     )
   })
 }
@@ -83,14 +88,14 @@ fn decision_cell(app: App, decision: Decision, column: Size) {
 
       ui.label(feeders.join(", "))
     }
-    else => ui.label("{decision.advice()}".upper_ascii(), style: Style { bold: true })
+    else => ui.label("{decision.advice()}".upper_ascii(), style: strong)
   }
 }
 
 // This rounds up, so that the countdown and the clock add up to the departure time.
 fn countdown(left: Duration) {
   seconds = left.ms().ceil_div(1000)
-  style = if left <= alarm_time { alarm } else if left <= caution_time { caution } else { Style {} }
+  style = if left <= alarm_time { alarm } else if left <= caution_time { caution } else { plain }
   ui.label("{seconds / 60}:{(seconds % 60).zero_pad(2)}", style: style, align: :right)
 }
 
@@ -105,10 +110,7 @@ fn notice_text(board: Board, notice: Notice) {
   var runs = List<Run>()
   if board.is_provisional(notice) { runs.push(Run { text: "Unless held: ", style: caution }) }
   if notice.outcome is :stranded(_) { runs.push(Run { text: "STRANDED ", style: alarm }) }
-  runs.push(Run {
-    text: notice.audience(board.network, board.outlook.forecast),
-    style: Style { bold: true },
-  })
+  runs.push(Run { text: notice.audience(board.network, board.outlook.forecast), style: strong })
 
   runs.push(Run { text: " {notice.directions(board.network, board.outlook.forecast)}" })
   ui.styled_text(runs)

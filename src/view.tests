@@ -6,6 +6,8 @@ import ./folder
 with Fs, Disk, FileInfo, FileControl = example.disk()
 
 const down = "\x1b[B"
+const right = "\x1b[C"
+const left = "\x1b[D"
 
 type Desk { app: App, session: ui.Session, clock_time: Duration }
 
@@ -46,6 +48,33 @@ test "each threatened train has a countdown and advice, the next to leave first"
   expect rows[0].contains("4:59 RE 7 to Southport IC 204 (12) GO")
   expect rows[1].contains("5:59 RB 31 to Kelby RE 12 (14),") and rows[1].contains("HOLD 17:47")
   expect rows[2].contains("7:59 RB 58 to Port Sill IC 204 (9) HOLD 17:49")
+}
+
+test "a hold's cost includes a connection that it breaks farther down the line" {
+  var desk = Desk.new()
+  screen = desk.press()
+  expect screen.contains("RE 7, platform 2, due 17:41, limit 17:46")
+  expect screen.contains("Go at 17:41, without 12 passengers advised")
+
+  // 12 people save 16 minutes. 190 lose 4, and 45 lose 30.
+  expect screen.contains("> Hold to 17:45 for IC 204 192 2,110 0 0")
+  expect screen.contains("45 Lakeside 18:25 18:55 (misses S 2) +30")
+  expect screen.contains("12 Southport 18:50 by RE 9 18:34 -16")
+}
+
+test "the arrows move between a train's holds, starting at the one that's advised" {
+  var desk = Desk.new()
+  expect desk.press(down).contains("> Hold to 17:47 for IC 204")
+  shorter = desk.press(left + left)
+  expect shorter.contains("> Hold to 17:44 for RE 12") and shorter.contains("If held to 17:44")
+  expect desk.press(right + right).contains("> Hold to 17:47 for IC 204")
+}
+
+test "a hold that's over the limit is shown with the people that it would have rescued" {
+  var desk = Desk.new()
+  screen = desk.press("++++{down}{down}")
+  expect screen.contains("> Hold to 17:50 for IC 204 0 330 9 0 over limit")
+  expect screen.contains("9 Port Sill STRANDED, Alder Junction 18:46")
 }
 
 test "stranded passengers head the notices, and stay after their train has left" {
