@@ -1,9 +1,14 @@
 // The state of the interface, and what the dispatcher can do to it.
 import ./board { Board }
+import ./choices { Choice }
 import ./clock { Time }
-import ./decision { Decision }
+import ./decision { Decision, Plan }
 import ./folder
 import ./network { Stop }
+
+const message_time = 5s
+
+data Message { text: Text, shown_at: Duration }
 
 pub type App {
   pub readonly board: Board,
@@ -17,6 +22,9 @@ pub type App {
   picked: Time? = none,
   // Why the delays file couldn't be read just now.
   feed_failure: Text? = none,
+  // This stays until a choice has been saved.
+  save_failure: Text? = none,
+  message: Message? = none,
 }
 
 pub fn App.new(take board: Board, folder: Path, elapsed: Duration) -> App {
@@ -77,10 +85,61 @@ pub fn App.move_highlight(edit self, step: Int) {
   if @decision()?.holds.get(position + step) is some(hold) { @picked = hold.until }
 }
 
+pub fn App.hold(edit self) {
+  decision = @decision() else return
+  position = @highlighted_hold() else return @say("Nobody needs this train to wait.")
+  @choose(:hold(decision.holds[position].until))
+}
+
+pub fn App.let_go(edit self) { @choose(:go) }
+
+fn App.choose(edit self, plan: Plan) {
+  // **A live board acts on a choice only once it's been saved.**
+  claim before Board.set_record(changed, adopted) {
+    changed.mode is :rehearsal or folder.save_record(record: adopted) returned _
+  }
+
+  decision = @decision() else return
+  train: Text = @board.network.train_name(decision.stop)
+  if @board.status(decision) == :settled(plan) { return @say("Already recorded: {train} {plan}.") }
+
+  var record = @board.record
+  choice = Choice { made_at: @board.now, stop: decision.stop, plan, advice: decision.advice() }
+  record.add(@board.network, choice) catch refusal {
+    return @say("{train} can't be held past {clock.show(refusal.latest)}.")
+  }
+
+  if @board.mode is :live {
+    folder.save_record(@folder, @board.network, record) catch e {
+      @save_failure = "NOT RECORDED: {train} {plan} ({e.reason}). Choose again."
+      return
+    }
+  }
+
+  @save_failure = none
+  @board.set_record(record)
+  @keep_selection()
+  @say("Recorded: {train} {plan}.")
+}
+
+fn App.say(edit self, text: Str) { @message = Message { text, shown_at: @elapsed } }
+
+pub fn App.current_message(self) -> Text? {
+  if @message is some(message) and @is_within(message_time, message.shown_at) {
+    message.text
+  } else {
+    none
+  }
+}
+
+// The clock may have been set back since then.
+fn App.is_within(self, span: Duration, since: Duration) -> Bool { 0s <= @elapsed - since < span }
+
 // Reasons to doubt what the board shows.
 pub fn App.warnings(self) -> List<Text> {
   var warnings = List<Text>()
   feed = @board.feed
+  if @save_failure is some(failure) { warnings.push(failure) }
   if @board.is_day_over() {
     warnings.push("The last train of {@board.network.date} has left.")
   }

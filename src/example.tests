@@ -1,7 +1,7 @@
 // The folder that README.md invites people to try.
 import system { FakeDisk }
 
-const files = embed "../example/"
+pub const files = embed "../example/"
 
 // Returns a disk that has a copy of it, called "day".
 pub fn disk() -> FakeDisk {

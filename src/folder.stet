@@ -1,5 +1,6 @@
 // The files in the day's folder.
 import io
+import ./choices { Record }
 import ./loading { Files }
 import ./network { Network }
 
@@ -13,3 +14,22 @@ pub fn read_network(folder: Path) -> Network {
 }
 
 pub fn read_delays(folder: Path) -> List<u8> { io.read("{folder}/delays.csv") }
+
+// The name has the date, so that yesterday's holds can't be taken for today's.
+fn record_name(network: Network) -> Text { "decisions-{network.date}.csv" }
+
+pub fn read_record(folder: Path, network: Network) -> Record {
+  name = record_name(network)
+  text = io.read_text("{folder}/{name}") catch io.Error { reason: :missing, .. } {
+    return Record.new()
+  }
+
+  Record.from_csv(network, name, text)
+}
+
+// A day's record is small, so it's replaced whole, and a crash can't leave half a line in it.
+pub fn save_record(folder: Path, network: Network, record: Record) {
+  claim if succeeds { io.save returned _ }
+
+  io.save("{folder}/{record_name(network)}", record.to_csv(network))
+}

@@ -10,7 +10,7 @@ import time
 import zone
 import extra/term_ui as ui
 import ./app { App }
-import ./board { Board, Mode }
+import ./board { Board }
 import ./choices { Record }
 import ./clock
 import ./folder
@@ -63,18 +63,20 @@ fn run_on_screen(edit state: App, began: Moment) -> ui.Ending {
   ending
 }
 
-fn run(path: Path, rehearse_from: clock.Time?) -> ui.Ending {
+fn run_live(path: Path) -> ui.Ending {
   network = folder.read_network(path)
-  (mode, began): (Mode, Moment) = if rehearse_from is some(start) {
-    (:rehearsal, Clock.now() - 1m * start)
-  } else {
-    (:live, day_start(network.date, zone.local(system.time_zone())))
+  date = network.date
+  began = day_start(date, zone.local(system.time_zone()))
+
+  // Two boards would overwrite each other's choices.
+  _lock = io.lock("{path}/", 0s) catch io.Error { reason: :busy, .. } {
+    fail Refusal { message: "another board is already running on this folder" }
   }
 
+  record = folder.read_record(path, network)
   elapsed = Clock.now() - began
-  var state = App.new(Board.new(network, mode, Record.new(), app.minute_of(elapsed)), path, elapsed)
-  if mode is :live and (elapsed < 0s or state.board.is_day_over()) {
-    date = state.board.network.date
+  var state = App.new(Board.new(network, :live, record, app.minute_of(elapsed)), path, elapsed)
+  if elapsed < 0s or state.board.is_day_over() {
     fail Refusal {
       message: "this folder is for {date}, so it can only be replayed, by --rehearse TIME",
     }
@@ -83,9 +85,26 @@ fn run(path: Path, rehearse_from: clock.Time?) -> ui.Ending {
   run_on_screen(edit state, began)
 }
 
+// Prints the choices at the end, instead of saving them.
+fn rehearse(path: Path, start: clock.Time) -> ui.Ending {
+  network = folder.read_network(path)
+  var state = App.new(Board.new(network, :rehearsal, Record.new(), start), path, 1m * start)
+  ending = run_on_screen(edit state, Clock.now() - 1m * start)
+  if not state.board.record.choices.is_empty() {
+    Console.print(state.board.record.to_csv(state.board.network).trim_end())
+  }
+
+  ending
+}
+
 fn main() -> u8 {
   options = cli.read<Options>("holdgo") catch e { return cli.report(e) }
-  ending = run(options.folder.path(), options.rehearse?.time) catch e {
+  path = options.folder.path()
+  ending = (if options.rehearse is some(start) {
+    rehearse(path, start.time)
+  } else {
+    run_live(path)
+  }) catch e {
     return io.report(1, "holdgo: {system.unquoted_line("{e}")}")
   }
 

@@ -20,6 +20,13 @@ test "q quits, and the terminal is put back" {
   expect Stdout.out.contains("Alder Junction")
 }
 
+test "a rehearsal prints its choices, and saves nothing" {
+  run_as_written()
+  Stdin.after(1s, "gq")
+  expect main() == 0 and Stdout.out.ends_with("time,train,choice,advice\n17:36,RE 7,go,go\n")
+  expect Fs.files == example.disk().files
+}
+
 test "Ctrl-C isn't a success" {
   run_as_written()
   Stdin.after(1s, "\x03")

@@ -2,12 +2,12 @@
 import extra/term_ui as ui
 import extra/tui { Run, Style }
 import ./app { App }
-import ./board { Board }
+import ./board { Board, Status }
 import ./clock
 import ./comparison
 import ./decision { Decision }
 import ./notices { Notice }
-import ./styles { alarm, caution, muted, plain, strong }
+import ./styles { alarm, caution, good, muted, plain, strong }
 
 // A countdown turns yellow and then red when it gets this short.
 const caution_time = 3m
@@ -18,6 +18,7 @@ const decision_columns = [
   ui.TableColumn { title: "Train" },
   ui.TableColumn { title: "Changing from" },
   ui.TableColumn { title: "Advice", width: :fixed(10) },
+  ui.TableColumn { title: "Your choice", width: :fixed(12) },
 ]
 
 // This runs again after every key or timer, so it changes the state only inside a handler.
@@ -30,16 +31,20 @@ pub fn show(edit app: App) {
   }
 
   notice_list(app.board)
+  status_line(app)
 
+  if ui.is_pressed(:char('h')) { app.hold() }
+  if ui.is_pressed(:char('g')) { app.let_go() }
   if ui.is_pressed(:left) { app.move_highlight(-1) }
   if ui.is_pressed(:right) { app.move_highlight(1) }
+  if app.board.mode is :rehearsal and ui.is_pressed(:char('+')) { app.skip_minute() }
+  if ui.is_pressed(:char('q')) { ui.quit() }
+}
 
-  if app.board.mode is :rehearsal and ui.is_pressed(:char('+'), help: "skip 1 min") {
-    app.skip_minute()
-  }
-
-  if ui.is_pressed(:char('q'), help: "quit") { ui.quit() }
-  ui.key_help()
+fn status_line(app: App) {
+  if app.current_message() is some(message) { return ui.label(" {message}", style: strong) }
+  skip = if app.board.mode is :rehearsal { "  + skip 1 min" } else { "" }
+  ui.label(" h hold  g go  ↑↓ train  ←→ which hold  tab next panel{skip}  q quit", style: muted)
 }
 
 fn header(app: App) {
@@ -88,7 +93,16 @@ fn decision_cell(app: App, decision: Decision, column: Size) {
 
       ui.label(feeders.join(", "))
     }
-    else => ui.label("{decision.advice()}".upper_ascii(), style: strong)
+    3 => ui.label("{decision.advice()}".upper_ascii(), style: strong)
+    else => choice_cell(app.board.status(decision))
+  }
+}
+
+fn choice_cell(status: Status) {
+  match status {
+    :undecided => ui.label("to decide", style: caution)
+    :settled(plan) => ui.label("{plan}", style: good)
+    :needs_review(plan) => ui.label("! {plan}", style: Style { ..alarm, reverse: true })
   }
 }
 

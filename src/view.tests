@@ -1,4 +1,5 @@
 // A Session runs the view with no terminal, on the example's files.
+import ./board { Mode }
 import ./choices { Record }
 import ./example
 import ./folder
@@ -11,9 +12,9 @@ const left = "\x1b[D"
 
 type Desk { app: App, session: ui.Session, clock_time: Duration }
 
-// Starts a rehearsal at 17:36.
-fn Desk.new(size: (Int, Int) = (80, 40)) -> Desk {
-  board = Board.new(folder.read_network("day"), :rehearsal, Record.new(), 1056)
+// Starts at 17:36.
+fn Desk.new(size: (Int, Int) = (100, 40), mode: Mode = :rehearsal) -> Desk {
+  board = Board.new(folder.read_network("day"), mode, Record.new(), 1056)
   Desk { app: App.new(board, "day", 1056m), session: ui.Session.new(size), clock_time: 1056m }
 }
 
@@ -102,6 +103,54 @@ test "trouble with the delays file is shown, and the reports so far are kept" {
   expect screen.contains("Waiting for the last line")
   _ = Fs.files.swap_remove("day/delays.csv")
   expect desk.wait(1s).contains("can't read delays.csv") and desk.app.board.decisions.size == 3
+}
+
+test "h holds the train for the highlighted connection, and g lets it go" {
+  var desk = Desk.new()
+  expect desk.press("g").contains("IC 204 (12) GO go")
+  screen = desk.press("{down}{left}h")
+  expect screen.contains("HOLD 17:47 hold 17:44") and screen.contains("Recorded: RB 31 hold 17:44.")
+  expect not screen.contains("for Kelby on RE 12") and screen.contains("│30 for Kelby on IC 204")
+  expect desk.press("h").contains("Already recorded") and desk.app.board.record.choices.size == 2
+  expect desk.wait(5s).contains("h hold g go")
+}
+
+test "a hold that's overtaken is flagged, and can't be stretched past the limit" {
+  var desk = Desk.new()
+  expect not desk.press("{down}{down}h").contains("9 STRANDED")
+  screen = desk.wait(4m)
+  expect screen.contains("GO ! hold 17:49") and screen.contains("9 STRANDED")
+  _ = desk.wait(5s)
+  expect desk.press("h").contains("RB 58 can't be held past 17:49.")
+  expect desk.app.board.record.choices.size == 1
+}
+
+test "a choice that can't be saved isn't acted on, and can be made again" {
+  var desk = Desk.new(mode: :live)
+  Fs.free_bytes = 0
+  _ = desk.press("{down}h")
+  expect desk.wait(1m).contains("NOT RECORDED: RB 31 hold 17:48")
+  expect desk.app.board.record.choices.is_empty()
+  Fs.free_bytes = 1_000_000
+  expect not desk.press("h").contains("NOT RECORDED")
+  expect Fs.files["day/decisions-2027-01-07.csv"]
+    == "time,train,choice,advice\n17:37,RB 31,hold 17:48,hold 17:48\n"
+}
+
+test "no keys, clicks or waits record a hold that's over its limit" (steps: List<u8>) {
+  var desk = Desk.new()
+  _ = desk.press()
+  for step in steps.first_items(60) {
+    events = desk.session.active_events()
+    desk.session.send_event(events[step % events.size])
+    _ = desk.wait(1s * (step % 7))
+    network = desk.app.board.network
+    for stop in network.stations[network.junction].stops {
+      if not desk.app.board.outlook.is_held(stop) { continue }
+      late = desk.app.board.outlook.forecast.departure(stop) - network.call(stop).planned.departs
+      expect 0 < late <= network.call(stop).hold_limit
+    }
+  }
 }
 
 test "a screen of any size can be drawn" (columns: u8, rows: u8) {
