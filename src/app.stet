@@ -8,6 +8,13 @@ import ./network { Stop }
 
 const message_time = 5s
 
+// If the board changes what h and g would do, it refuses them for this long. A key that was already
+// on its way down was meant for something else.
+const reaction_time = 2s
+
+// What the keys would act on: a train, and the time of its highlighted hold.
+type Target = (Stop?, Time?)
+
 data Message { text: Text, shown_at: Duration }
 
 pub type App {
@@ -20,6 +27,8 @@ pub type App {
   selected: Stop? = none,
   // The time of the hold that the dispatcher has moved to, if any.
   picked: Time? = none,
+  // When the target last changed other than by the arrow keys.
+  shifted_at: Duration? = none,
   // Why the delays file couldn't be read just now.
   feed_failure: Text? = none,
   // This stays until a choice has been saved.
@@ -30,6 +39,7 @@ pub type App {
 pub fn App.new(take board: Board, folder: Path, elapsed: Duration) -> App {
   var app = App { board, folder, elapsed }
   app.read_delays()
+  app.shifted_at = none
   app
 }
 
@@ -38,8 +48,21 @@ pub fn minute_of(elapsed: Duration) -> Time { max(elapsed.seconds(), 0) / 60 }
 
 pub fn App.set_clock(edit self, clock_time: Duration) {
   @elapsed = clock_time + @skipped
-  @board.set_time(minute_of(@elapsed))
-  @keep_selection()
+  now = minute_of(@elapsed)
+  if now == @board.now { return }
+
+  unanswered = @board.decisions.filter(decision => {
+    @board.status(decision) is :undecided
+      and @board.outlook.forecast.departure(decision.stop) <= now
+  })
+
+  previous = @target()
+  @board.set_time(now)
+  @keep_selection(previous)
+  if not unanswered.is_empty() {
+    trains = unanswered.map(decision => @board.network.train_name(decision.stop)).join(", ")
+    @say("Left with no choice recorded: {trains}.")
+  }
 }
 
 pub fn App.skip_minute(edit self) { @skipped += 1m }
@@ -52,14 +75,22 @@ pub fn App.read_delays(edit self) {
   }
 
   @feed_failure = none
+  previous = @target()
   @board.set_delays(contents)
-  @keep_selection()
+  @keep_selection(previous)
 }
 
-fn App.keep_selection(edit self) {
+fn App.target(self) -> Target {
+  position = @highlighted_hold() else return (@selected, none)
+  (@selected, @decision()?.holds.get(position)?.until)
+}
+
+fn App.keep_selection(edit self, previous: Target) {
   if @selected_row() is none {
     (@selected, @picked) = (@board.decisions.first()?.stop, none)
   }
+
+  if @target() != previous { @shifted_at = @elapsed }
 }
 
 pub fn App.selected_row(self) -> Size? {
@@ -100,6 +131,10 @@ fn App.choose(edit self, plan: Plan) {
   }
 
   decision = @decision() else return
+  if @shifted_at is some(time) and @is_within(reaction_time, time) {
+    return @say("Not recorded: the board had just changed. Look, and press again.")
+  }
+
   train: Text = @board.network.train_name(decision.stop)
   if @board.status(decision) == :settled(plan) { return @say("Already recorded: {train} {plan}.") }
 
@@ -117,8 +152,9 @@ fn App.choose(edit self, plan: Plan) {
   }
 
   @save_failure = none
+  previous = @target()
   @board.set_record(record)
-  @keep_selection()
+  @keep_selection(previous)
   @say("Recorded: {train} {plan}.")
 }
 

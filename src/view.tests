@@ -125,6 +125,25 @@ test "a hold that's overtaken is flagged, and can't be stretched past the limit"
   expect desk.app.board.record.choices.size == 1
 }
 
+test "a key that comes just too late doesn't fall on the next train" {
+  var desk = Desk.new()
+  _ = desk.wait(299s)
+  expect desk.selected_train() == "RE 7"
+  expect desk.wait(1s).contains("Left with no choice recorded: RE 7.")
+  expect desk.press(each("g", "h")).contains("the board had just changed")
+  expect desk.app.board.record.choices.is_empty()
+  _ = desk.wait(2s)
+  expect desk.press("h").contains("Recorded: RB 31")
+}
+
+test "h doesn't take a hold that has only just been changed by a report" {
+  var desk = Desk.new()
+  _ = desk.press(down)
+  add_to_delays("17:36,IC 204,Alder Junction,arrives,9\n")
+  _ = desk.wait(1s)
+  expect desk.press("h").contains("the board had just changed")
+}
+
 test "a choice that can't be saved isn't acted on, and can be made again" {
   var desk = Desk.new(mode: :live)
   Fs.free_bytes = 0
