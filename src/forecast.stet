@@ -69,7 +69,7 @@ fn Run.report(edit self, at: Size, event: Event, late: Minutes) {
 }
 
 // Keeps the train at a call until that time, and passes the delay down the line.
-fn Run.hold(edit self, at: Size, until: Time) {
+pub fn Run.hold(edit self, at: Size, until: Time) {
   require at < @planned.size
 
   claim @planned == old @planned

@@ -41,11 +41,17 @@ const wildcard = "*"
 pub fn load(files: Files) -> Network {
   var draft = read_timetable(files.timetable)
   walks = read_walks(files.walks, draft)
-  for edit station in draft.stations { station.walks = walking_times(station, walks) }
+  var platform_count: Size = 0
+  for edit station in draft.stations {
+    station.walks = walking_times(station, walks)
+    station.stops.sort_by(stop => draft.trains[stop.train].calls[stop.call].planned.departs)
+    station.first_platform_id = platform_count
+    platform_count += station.platforms.size
+  }
 
   (junction, date) = read_junction(files.junction, draft)
   Draft { stations, trains, train_ids, .. } = take draft
-  var network = Network { date, junction, stations, trains, train_ids }
+  var network = Network { date, junction, stations, platform_count, trains, train_ids }
   network.groups = read_groups(files.groups, network)
   network
 }

@@ -9,6 +9,7 @@ pub data Network {
   // The station whose board this is.
   junction: Size,
   stations: List<Station>,
+  platform_count: Size,
   trains: List<Train>,
   train_ids: Map<Text, Size>,
   groups: List<Group> = [],
@@ -19,7 +20,9 @@ pub data Station {
   platforms: List<Text> = [],
   // `walks[a][b]` is the time from platform a to platform b.
   walks: List<List<Minutes>> = [],
+  // These are in order of planned departure.
   stops: List<Stop> = [],
+  first_platform_id: Size = 0,
 }
 
 // A train has two calls or more, in order, and no two at one station.
@@ -56,6 +59,11 @@ pub fn Network.find_stop(self, train_name: Str, station: Str) -> Stop {
   call = @trains[train].calls.find_where(call => @stations[call.station].name == station)
     else fail BadRow { message: "{train_name} doesn't call at {station}" }
   Stop { train, call }
+}
+
+// Numbers the platforms of all the stations together, from 0.
+pub fn Network.platform_id(self, stop: Stop) -> Size {
+  @stations[@call(stop).station].first_platform_id + @call(stop).platform
 }
 
 // The time to walk from one train to another at the same station.

@@ -5,6 +5,7 @@ import ./decision { Connection, Decision, Hold, Window }
 import ./forecast { Forecast }
 import ./journey { Change, Outcome }
 import ./network { Group, Network, Stop }
+import ./search
 
 pub type Outlook {
   // The trains' times without the dispatcher's holds, and with them.
@@ -33,7 +34,9 @@ pub fn Outlook.decisions(self, network: Network, now: Time) -> List<Decision> {
   })
 
   stops.sort_by(stop => @forecast.departure(stop))
-  stops.map(stop => @weigh(network, stop, now))
+  var decisions: List<Decision?> = List.filled(stops.size, none)
+  decisions.parallel_each((i, edit decision) => decision = @weigh(network, stops[i], now))
+  decisions.map(decision => decision else panic("each one was weighed"))
 }
 
 pub fn Outlook.is_held(self, stop: Stop) -> Bool {
@@ -55,14 +58,19 @@ fn Outlook.weigh(self, network: Network, stop: Stop, now: Time) -> Decision {
 
   var parties = List<Party>()
   for index, group in network.groups {
-    if could_affect(stop, earliest, group, @outcomes[index]) {
-      parties.push(Party { group: index, if_gone: journey.travel(network, trial, group) })
+    if plans_to_ride(group, stop) { parties.push(Party.new(network, trial, index)) }
+  }
+
+  waits = threatened(network, trial, stop, parties)
+  if waits.last() is some((longest, _)) {
+    for index in @latecomers(network, trial, stop, longest) {
+      parties.push(Party.new(network, trial, index))
     }
   }
 
   // Each hold is longer than the last, so it can be laid over it.
   var holds = List<Hold>()
-  for (until, connections) in threatened(network, trial, stop, parties) {
+  for (until, connections) in waits {
     trial.hold(stop, until)
     effects = parties.filter_map(party => party.effect(network, trial, stop))
     holds.push(Hold { until, connections, balance: Balance.of(effects), effects })
@@ -75,14 +83,39 @@ fn Outlook.weigh(self, network: Network, stop: Stop, now: Time) -> Decision {
   )
 }
 
-// Those who planned to ride the train are affected, and so is anyone who might now use it instead
-// of one that they've missed.
-fn could_affect(stop: Stop, earliest: Time, group: Group, outcome: Outcome) -> Bool {
-  group.legs.any(leg => leg.from.train == stop.train) or match outcome {
-    :as_planned(_) => false
-    :rerouted(_, _, arrives) => arrives >= earliest
-    :stranded(_) => true
+fn Party.new(network: Network, gone: Forecast, group: Size) -> Party {
+  Party { group, if_gone: journey.travel(network, gone, network.groups[group]) }
+}
+
+fn plans_to_ride(group: Group, stop: Stop) -> Bool {
+  group.legs.any(leg => leg.from.train == stop.train)
+}
+
+// Returns the other groups that a hold of up to `longest` could affect: those who have missed a
+// train, and might use this one instead. To keep the searches few, it leaves out anyone whose miss
+// comes after this train's trip is over, or who gets home sooner than it could ever take them.
+fn Outlook.latecomers(
+  self,
+  network: Network,
+  gone: Forecast,
+  stop: Stop,
+  longest: Time,
+) -> List<Size> {
+  soonest = search.arrivals_by_way_of(network, gone, stop)
+  var run = @forecast.runs[stop.train]
+  run.hold(stop.call, longest)
+  trip_ends = run.expected[run.expected.size - 1].arrives
+
+  var groups = List<Size>()
+  for index, outcome in @outcomes {
+    missed = outcome.missed() else continue
+    group = network.groups[index]
+    if gone.arrival(missed.from) > trip_ends or plans_to_ride(group, stop) { continue }
+    at_best = soonest[network.destination(group)] else continue
+    if not (outcome.arrival() is some(arrives) and arrives < at_best) { groups.push(index) }
   }
+
+  groups
 }
 
 // Returns the connections to this train that would be missed, by when their passengers reach its

@@ -9,12 +9,13 @@ import ./network { Leg, Network, Stop }
 data Arrival { stop: Stop, boarded: Stop, previous: Size }
 
 type Search {
-  destination: Size,
+  // With none, the search goes everywhere.
+  destination: Size?,
   // These are explored in order, so routes with fewer changes are found first. The first is the
   // start.
   arrivals: List<Arrival>,
-  // The earliest arrival so far, by station and platform. A later one there can't do better.
-  earliest: Map<(Size, Size), Time> = Map(),
+  // The earliest arrival so far, by `Network.platform_id`. A later one there can't do better.
+  earliest: List<Time?>,
   // For each train, the first call at which it has been boarded, or else its last call.
   boarded_at: List<Size>,
   best: Arrival? = none,
@@ -28,30 +29,56 @@ pub fn quickest_route(
   start: Stop,
   destination: Size,
 ) -> List<Leg>? {
+  var search = Search.from_train(network, forecast, start, destination)
+  search.explore(network, forecast, 0)
+  search.route_to(try search.best)
+}
+
+// Returns the earliest arrival at each station, for someone who leaves on this train.
+pub fn arrivals_by_way_of(network: Network, forecast: Forecast, start: Stop) -> List<Time?> {
+  var search = Search.from_train(network, forecast, start, none)
+  search.explore(network, forecast, 1)
+  network.stations.map(station => {
+    search.earliest[station.first_platform_id..][..station.platforms.size]
+      .filter_map(time => time)
+      .min()
+  })
+}
+
+fn Search.from_train(
+  network: Network,
+  forecast: Forecast,
+  start: Stop,
+  destination: Size?,
+) -> Search {
   var search = Search {
     destination,
     arrivals: [Arrival { stop: start, boarded: start, previous: 0 }],
+    earliest: List.filled(network.platform_count, none),
     boarded_at: network.trains.map(train => train.calls.size - 1),
   }
 
   search.ride(network, forecast, start, 0)
+  search
+}
 
-  var next = 0
-  while next < search.arrivals.size {
-    from = search.arrivals[next].stop
-    if search.could_improve(forecast, forecast.arrival(from)) {
+// Tries every change from the arrivals at this position and after it, including those that it adds.
+fn Search.explore(edit self, network: Network, forecast: Forecast, first: Size) {
+  var next = first
+  while next < @arrivals.size {
+    from = @arrivals[next].stop
+    if @could_improve(forecast, forecast.arrival(from)) {
       for to in network.stations[network.call(from).station].stops {
-        if to.call < search.boarded_at[to.train]
-            and Change { from, to }.is_made(network, forecast) {
-          search.ride(network, forecast, to, next)
+        // The stops are in timetable order, and no train leaves early.
+        if not @could_improve(forecast, network.call(to).planned.departs) { break }
+        if to.call < @boarded_at[to.train] and Change { from, to }.is_made(network, forecast) {
+          @ride(network, forecast, to, next)
         }
       }
     }
 
     next += 1
   }
-
-  search.route_to(try search.best)
 }
 
 fn Search.could_improve(self, forecast: Forecast, time: Time) -> Bool {
@@ -66,11 +93,11 @@ fn Search.ride(edit self, network: Network, forecast: Forecast, boarded: Stop, p
     time = forecast.arrival(stop)
     if not @could_improve(forecast, time) { return }
 
-    call = network.call(stop)
-    if call.station == @destination {
+    platform = network.platform_id(stop)
+    if some(network.call(stop).station) == @destination {
       @best = Arrival { stop, boarded, previous }
-    } else if not (@earliest.get((call.station, call.platform)) is some(known) and known <= time) {
-      @earliest[(call.station, call.platform)] = time
+    } else if not (@earliest[platform] is some(known) and known <= time) {
+      @earliest[platform] = time
       @arrivals.push(Arrival { stop, boarded, previous })
     }
   }
