@@ -27,7 +27,8 @@ pub type App {
   selected: Stop? = none,
   // The time of the hold that the dispatcher has moved to, if any.
   picked: Time? = none,
-  // When the target last changed other than by the arrow keys.
+  // The target on the screen, and when it last changed other than by the arrow keys.
+  shown: Target = (none, none),
   shifted_at: Duration? = none,
   // Why the delays file couldn't be read just now.
   feed_failure: Text? = none,
@@ -39,7 +40,7 @@ pub type App {
 pub fn App.new(take board: Board, folder: Path, elapsed: Duration) -> App {
   var app = App { board, folder, elapsed }
   app.read_delays()
-  app.shifted_at = none
+  app.shown = app.target()
   app
 }
 
@@ -56,9 +57,8 @@ pub fn App.set_clock(edit self, clock_time: Duration) {
       and @board.outlook.forecast.departure(decision.stop) <= now
   })
 
-  previous = @target()
   @board.set_time(now)
-  @keep_selection(previous)
+  @keep_selection()
   if not unanswered.is_empty() {
     trains = unanswered.map(decision => @board.network.train_name(decision.stop)).join(", ")
     @say("Left with no choice recorded: {trains}.")
@@ -75,9 +75,8 @@ pub fn App.read_delays(edit self) {
   }
 
   @feed_failure = none
-  previous = @target()
   @board.set_delays(contents)
-  @keep_selection(previous)
+  @keep_selection()
 }
 
 fn App.target(self) -> Target {
@@ -85,12 +84,16 @@ fn App.target(self) -> Target {
   (@selected, @decision()?.holds.get(position)?.until)
 }
 
-fn App.keep_selection(edit self, previous: Target) {
+// Call this just before drawing. It takes the time afresh, since updating a large board is slow,
+// and the dispatcher can't react until they see it.
+pub fn App.note_target(edit self, clock_time: Duration) {
+  if @target() != @shown { (@shown, @shifted_at) = (@target(), clock_time + @skipped) }
+}
+
+fn App.keep_selection(edit self) {
   if @selected_row() is none {
     (@selected, @picked) = (@board.decisions.first()?.stop, none)
   }
-
-  if @target() != previous { @shifted_at = @elapsed }
 }
 
 pub fn App.selected_row(self) -> Size? {
@@ -101,6 +104,7 @@ pub fn App.decision(self) -> read Decision? { @board.decisions[try @selected_row
 
 pub fn App.select_row(edit self, row: Size) {
   (@selected, @picked) = (@board.decisions[row].stop, none)
+  @shown = @target()
 }
 
 // Until the dispatcher picks one of the selected train's holds, it's the one that's advised, or
@@ -114,6 +118,7 @@ pub fn App.highlighted_hold(self) -> Size? {
 pub fn App.move_highlight(edit self, step: Int) {
   position = @highlighted_hold() else return
   if @decision()?.holds.get(position + step) is some(hold) { @picked = hold.until }
+  @shown = @target()
 }
 
 pub fn App.hold(edit self) {
@@ -152,9 +157,8 @@ fn App.choose(edit self, plan: Plan) {
   }
 
   @save_failure = none
-  previous = @target()
   @board.set_record(record)
-  @keep_selection(previous)
+  @keep_selection()
   @say("Recorded: {train} {plan}.")
 }
 
@@ -169,7 +173,7 @@ pub fn App.current_message(self) -> Text? {
 }
 
 // The clock may have been set back since then.
-fn App.is_within(self, span: Duration, since: Duration) -> Bool { 0s <= @elapsed - since < span }
+fn App.is_within(self, span: Duration, since: Duration) -> Bool { -span < @elapsed - since < span }
 
 // Reasons to doubt what the board shows.
 pub fn App.warnings(self) -> List<Text> {

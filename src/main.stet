@@ -52,6 +52,7 @@ fn run_on_screen(edit state: App, began: Moment) -> ui.Ending {
       _ = ui.every("redraw", redraw_interval)
       state.set_clock(Clock.now() - began)
       if ui.every("poll", poll_interval) { state.read_delays() }
+      state.note_target(Clock.now() - began)
       view.show(edit state)
     })
   }) catch e {

@@ -23,6 +23,7 @@ fn Desk.press(edit self, keys: Str = "") -> Text {
   @session.send_keys(keys)
   frame = @session.render((edit provider) => with ui.View = edit provider {
     @app.set_clock(@clock_time)
+    @app.note_target(@clock_time)
     show(edit @app)
   })
 
@@ -142,6 +143,13 @@ test "h doesn't take a hold that has only just been changed by a report" {
   add_to_delays("17:36,IC 204,Alder Junction,arrives,9\n")
   _ = desk.wait(1s)
   expect desk.press("h").contains("the board had just changed")
+}
+
+test "the time to react starts when a slow update reaches the screen" {
+  var desk = Desk.new()
+  desk.app.set_clock(desk.clock_time + 5m)
+  desk.clock_time += 5m + 10s
+  expect desk.press("g").contains("the board had just changed")
 }
 
 test "a choice that can't be saved isn't acted on, and can be made again" {
