@@ -1,3 +1,4 @@
+import ./loading { Files }
 import ./samples
 
 const header = "time,train,choice,advice\n"
@@ -28,4 +29,14 @@ test "a file can't bring in a hold that's over the limit or before the timetable
 
 test "a train that isn't at the junction, or a choice that isn't one, is refused" {
   expect read(each("9:58,Coast,go,go\n", "9:58,Branch,wait,go\n")) fails sheet.Mistake { .. }
+}
+
+test "the longest hold of the latest train can be read back, whatever the train is called" {
+  name = `"A, ""the last"""`
+  timetable = samples.timetable("{name},Junction,1,,99:59,9999\n{name},Hill,1,99:59,,\n")
+  network = loading.load(Files { ..samples.files(), timetable })
+  var record = Record.new()
+  stop = Stop { train: 0, call: 0 }
+  record.add(network, Choice { made_at: 6000, stop, plan: :hold(5999 + 9999), advice: :go })
+  expect Record.from_csv(network, "decisions.csv", record.to_csv(network)) == record
 }

@@ -10,7 +10,7 @@ pub type Minutes = Int where 0 <= it <= 9999
 // Reads a time such as 7:05, 17:42 or 24:10.
 pub fn parse(text: Str) -> Time? {
   (hour_digits, some(minute_digits)) = text.cut(':') else return none
-  if hour_digits.size > 2 or minute_digits.size != 2 { return none }
+  if hour_digits.size > 3 or minute_digits.size != 2 { return none }
   hours = try hour_digits.parse_digits(10)
   minutes = try minute_digits.parse_digits(10)
   if minutes < 60 { Int(hours) * 60 + Int(minutes) } else { none }
@@ -31,5 +31,5 @@ pub Written is FromText {
 }
 
 expect parse("7:05") == 425 and parse("24:10") == 1450
-expect parse(each("", "17", "17:60", "17:5", "-1:00", "100:00", "17:42:00", ":42")) is none
+expect parse(each("", "17", "17:60", "17:5", "-1:00", "1000:00", "17:42:00", ":42")) is none
 expect show(425) == "07:05" and show(1450) == "24:10"

@@ -38,6 +38,9 @@ type Walks = Map<(Text, Text, Text), Minutes>
 
 const wildcard = "*"
 
+// This leaves room for the longest hold or delay in a time that `clock.parse` can read back.
+const last_time = 99 * 60 + 59
+
 pub fn load(files: Files) -> Network {
   var draft = read_timetable(files.timetable)
   walks = read_walks(files.walks, draft)
@@ -118,6 +121,10 @@ fn CallRow.times(self) -> Times {
   departs = @departs else arrives
   if departs.time < arrives.time {
     fail BadRow { message: "{@train} departs before it arrives" }
+  }
+
+  if departs.time > last_time {
+    fail BadRow { message: "a timetable ends at {clock.show(last_time)}" }
   }
 
   Times { arrives: arrives.time, departs: departs.time }

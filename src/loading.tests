@@ -30,6 +30,7 @@ test "a mistake in the timetable is reported with its line" {
   expect mistake_in(with_calls("A,X,1,10:01,10:00,\n"))
     == "timetable.csv, line 2: A departs before it arrives"
   expect mistake_in(with_calls("A,X,1,,,\n")) == "timetable.csv, line 2: a call needs a time"
+  expect mistake_in(with_calls("A,X,1,,100:00,\n")).ends_with("a timetable ends at 99:59")
   expect mistake_in(with_calls("A,X,1,,noon,\n"))
     == "timetable.csv, line 2: departs: must be a time such as 17:42"
   expect mistake_in(with_calls("A,X,1,,10:00,-1\n"))
