@@ -1,4 +1,5 @@
 import ./choices { Choice }
+import ./loading
 import ./samples
 
 fn new_board(mode: Mode = :live) -> Board {
@@ -92,4 +93,30 @@ test "the day goes on past midnight while a train is still to leave" {
   expect board.is_day_over()
   board.report(900)
   expect not board.is_day_over()
+}
+
+// Whatever loads has to be safe to show.
+test "a damaged file is refused, or else makes a working board" (file: u8, edits: List<(u16, u8)>) {
+  replacements = "0123456789:,>*\n \"-M"
+  var files = samples.files("10,West > Main > Junction > Branch > Market > Coast > Harbor\n")
+  edit text = match file % 3 {
+    0 => files.timetable
+    1 => files.walks
+    else => files.groups
+  }
+
+  var bytes = copy text.bytes
+  for (at, pick) in edits.first_items(2) {
+    bytes[at % bytes.size] = replacements[pick % replacements.size]
+  }
+
+  text = bytes.utf8_lossy()
+
+  network = loading.load(files) catch _ { return }
+  var board = Board.new(network, :live, Record.new(), 0)
+  board.report(4)
+  for notice in board.notices {
+    expect not notice.audience(board.network, board.outlook.forecast).is_empty()
+    expect not notice.directions(board.network, board.outlook.forecast).is_empty()
+  }
 }
