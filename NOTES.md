@@ -13,3 +13,30 @@
 5. The advice is the best option within the limit, and never strands more people than letting the train go.
 6. Everyone who will miss a train is on the list of what to tell passengers.
 7. A choice that the board shows as recorded is still there after a crash or a power cut.
+
+## Other rules
+**Forecasts**
+- The newest report about a train replaces what was expected from that call onward. A train that's reported early counts as on time.
+- A late train makes up no time between stations, but cuts a longer stop down to one minute.
+- A train leaves at its expected time if nobody chooses, and a recorded hold is taken to be carried out.
+- A live board uses a report at once, whatever its `time` says.
+- A line of delays.csv counts once its line break is written. A bad line is skipped, with a warning that stays until the file is mended. If the file can't be read, the board warns and keeps what it had.
+
+**Passengers**
+- A group keeps to its plan until it misses a train. From there it takes the route that arrives first, with the fewest changes in a tie, and that may mean staying on board. Trains never fill up.
+- Changing on the same platform takes no time, unless walks.csv has a row for that platform to itself. Every other pair of platforms needs a time or a default, or the board won't start.
+- Only planned changes at the junction raise a decision. Those who are already on another route are counted in its figures, but no hold is offered just for them.
+- A notice goes when the train that it points to leaves. Stranded passengers stay all day, and move from the top to the bottom 30 minutes after they arrive.
+
+**Choices**
+- Each train is weighed by itself, with the holds already recorded for the others. In a tie, it leaves sooner.
+- A choice can be changed until the train leaves. It's flagged if the advice changes to something else, or if its hold no longer matches a connection.
+- If the board itself changes the selected train or the marked hold, h and g are refused for two seconds.
+- A choice that can't be saved isn't acted on. If the disk failed at the very end of the save, it may still be there after a restart.
+- One live board runs on a folder at a time. It won't start if the day's record is damaged, or has a hold that the timetable doesn't allow.
+
+**Files and the clock**
+- Only delays.csv is read again while the board runs.
+- Times are local, and count from twelve hours before noon on the folder's date, as in GTFS. So they don't jump when the clocks change in the night.
+- A live board won't start before its date, or after it once the last train has left the junction.
+- A train calls at a station once, and a journey doesn't come back to one. Timetables end at 99:59, a delay, walk or limit is at most 9,999 minutes, and a group is at most a million people.
