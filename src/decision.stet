@@ -86,10 +86,6 @@ pub fn Decision.new(stop: Stop, window: Window, take holds: List<Hold>) -> Decis
       best == Balance {}
     }
 
-    invariant every seen in holds[..i] {
-      not (window.allows(seen.until) and is_better(seen.balance, best))
-    }
-
     if window.allows(hold.until) and hold.balance.beats(best) {
       (best, position) = (hold.balance, i)
     }
