@@ -19,6 +19,11 @@ pub type Run { pub readonly planned: List<Times>, pub readonly expected: List<Ti
 pub data Forecast { runs: List<Run> }
 
 pub fn Forecast.on_time(network: Network) -> Forecast {
+  claim result.runs.size == network.trains.size
+  claim every i, train in network.trains {
+    result.runs[i].planned == train.calls.map(call => call.planned)
+  }
+
   Forecast { runs: network.trains.map(train => Run.on_time(train.calls.map(call => call.planned))) }
 }
 

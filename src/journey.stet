@@ -20,19 +20,23 @@ pub fn Change.ready(self, network: Network, forecast: Forecast) -> Time {
 
 pub fn Change.is_made(self, network: Network, forecast: Forecast) -> Bool {
   // **The full walk has to fit.**
-  claim result == (forecast.departure(@to) - forecast.arrival(@from) >= network.walk(@from, @to))
+  spec off = network.trains[@from.train].calls[@from.call]
+  spec on = network.trains[@to.train].calls[@to.call]
+  spec gap = forecast.runs[@to.train].expected[@to.call].departs
+    - forecast.runs[@from.train].expected[@from.call].arrives
+  claim result == (gap >= network.stations[off.station].walks[off.platform][on.platform])
 
   @ready(network, forecast) <= forecast.departure(@to)
 }
 
 // The change that follows one leg of a journey.
-pub fn change_after(legs: [Leg], leg: Size) -> Change {
+fn change_after(legs: [Leg], leg: Size) -> Change {
   Change { from: legs[leg].to, to: legs[leg + 1].from }
 }
 
 pub fn travel(network: Network, forecast: Forecast, group: Group) -> Outcome {
   claim (result is :as_planned(_)) == every leg in 0..group.legs.size - 1 {
-    change_after(group.legs, leg).is_made(network, forecast)
+    Change { from: group.legs[leg].to, to: group.legs[leg + 1].from }.is_made(network, forecast)
   }
 
   claim if result is :rerouted(missed, route, _) {

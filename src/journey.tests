@@ -1,4 +1,5 @@
 import ./clock
+import ./loading { Files }
 import ./model
 import ./samples
 
@@ -20,6 +21,13 @@ fn trip(journey: Str, late: clock.Minutes) -> Text {
 test "a walk that just fits is made, and one that's a minute short isn't" {
   expect trip("West > Main > Junction > Branch > Hill", 1) == "10:40"
   expect trip("West > Main > Junction > Branch > Hill", 2) == "Later 11:10"
+}
+
+test "it's the walk in the passengers' own direction that has to fit" {
+  walks = "station,from,to,minutes\n*,*,*,2\nJunction,1,2,6\nJunction,2,1,1\n"
+  network =
+    loading.load(Files { ..samples.files("1,West > Main > Junction > Branch > Hill"), walks })
+  expect travel(network, Forecast.on_time(network), network.groups[0]).arrival() == 670
 }
 
 test "the next service needs its full walk too" {
