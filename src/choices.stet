@@ -13,7 +13,8 @@ pub type Record { pub readonly choices: List<Choice> }
 
 pub data OutsideLimit { latest: Time }
 
-data Row is csv.Csv { time: clock.Written, train: Text, choice: Plan, advice: Plan }
+data Row { time: clock.Written, train: Text, choice: Plan, advice: Plan }
+Row is csv.Csv { is_saved = true }
 
 pub fn Record.new() -> Record { Record { choices: [] } }
 
