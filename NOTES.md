@@ -30,6 +30,7 @@
 
 **Choices**
 - Each train is weighed by itself, with the holds already recorded for the others. In a tie, it leaves sooner.
+- Trains are listed in the order that they'd leave without holds.
 - A choice can be changed until the train leaves. It's flagged if the advice changes to something else, or if its hold no longer matches a connection.
 - If the board itself changes the selected train or the marked hold, h and g are refused for two seconds.
 - A choice that can't be saved isn't acted on. If the disk failed at the very end of the save, it may still be there after a restart.

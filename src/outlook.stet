@@ -26,14 +26,15 @@ pub fn Outlook.new(network: Network, take reported: Forecast, holds: Map<Stop, T
 }
 
 // Returns a decision for each train that's still to leave the junction, if it's being held or
-// someone will miss it. The next to leave comes first.
+// someone will miss it. They're in the order that they'd leave without holds, so that a choice
+// doesn't shuffle the list under the dispatcher's hands.
 pub fn Outlook.decisions(self, network: Network, now: Time) -> List<Decision> {
   missed = Set.of(@outcomes.filter_map(outcome => outcome.missed()?.to))
   var stops = network.stations[network.junction].stops.filter(stop => {
     @forecast.departure(stop) > now and (missed.has(stop) or @is_held(stop))
   })
 
-  stops.sort_by(stop => @forecast.departure(stop))
+  stops.sort_by(stop => @reported.departure(stop))
   var decisions: List<Decision?> = List.filled(stops.size, none)
   decisions.parallel_each((i, edit decision) => decision = @weigh(network, stops[i], now))
   decisions.map(decision => decision else panic("each one was weighed"))

@@ -15,8 +15,8 @@ const alarm_time = 1m
 
 const decision_columns = [
   ui.TableColumn { title: "Leaves in", width: :fixed(9), align: :right },
-  ui.TableColumn { title: "Train" },
-  ui.TableColumn { title: "Changing from" },
+  ui.TableColumn { title: "Train", width: :weighted(4) },
+  ui.TableColumn { title: "Changing from", width: :weighted(5) },
   ui.TableColumn { title: "Advice", width: :fixed(10) },
   ui.TableColumn { title: "Your choice", width: :fixed(12) },
 ]

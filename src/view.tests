@@ -116,6 +116,14 @@ test "h holds the train for the highlighted connection, and g lets it go" {
   expect desk.wait(5s).contains("h hold g go")
 }
 
+test "the dispatcher can work down the list, since a hold doesn't move its row" {
+  var desk = Desk.new((80, 24))
+  screen = desk.press("g{down}h{down}h")
+  expect screen.lines()[4]
+    .contains("11:00 RB 31 to Kelby RE 12 (14), IC 204 (38) HOLD 17:47 hold 17:47")
+  expect screen.lines()[5].contains("13:00 RB 58 to Port Sill IC 204 (9) HOLD 17:49 hold 17:49")
+}
+
 test "a hold that's overtaken is flagged, and can't be stretched past the limit" {
   var desk = Desk.new()
   expect not desk.press("{down}{down}h").contains("9 STRANDED")
