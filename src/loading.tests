@@ -1,3 +1,4 @@
+import random
 import ./samples
 
 fn mistake_in(files: Files) -> Text {
@@ -59,6 +60,25 @@ test "a walk's own row comes first, then the way back, then the defaults" {
     samples.stop(network, "Branch", "Market"),
     samples.stop(network, "Coast", "Market"),
   ) == 9
+}
+
+// The model takes its walks from the loaded network, so this ties those to the file.
+test "every walk on a generated railway is the one that its file gives" {
+  var rng = random.new(u32(each(0..50)))
+  files = samples.random_files(edit rng)
+  network = load(files)
+  rows = files.walks.lines()
+  for station in network.stations {
+    for a, from in station.platforms {
+      for b, to in station.platforms {
+        name = station.name
+        var keys: List<Text> = ["{name},{from},{to},", "{name},{to},{from},"]
+        if a != b { keys.append(["{name},*,*,", "*,*,*,"]) }
+        times = keys.flat_map(key => rows.filter_map(row => row.strip_prefix(key)?.to_int()))
+        expect station.walks[a][b] == (times.first() else 0)
+      }
+    }
+  }
 }
 
 test "no walking time is guessed" {

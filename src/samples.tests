@@ -52,11 +52,10 @@ pub fn arriving_late(network: Network, train: Str, station: Str, late: clock.Min
   forecast
 }
 
-// A crowded railway of five stations, with delays. Many of its times tie, and some of its trips and
-// walks take no time at all. S0 is the junction.
-pub fn random_day(seed: u32) -> (Network, Forecast) {
-  var rng = random.new(seed), rows = "", walks = "station,from,to,minutes\n"
-  var routes = List<List<Int>>()
+// A crowded railway of five stations. Many of its times tie, and some of its trips and walks take
+// no time at all. S0 is the junction.
+pub fn random_files(edit rng: random.Rng) -> Files {
+  var rows = "", routes = List<List<Int>>(), platforms = List.filled(5, List<Int>())
   for train in 0..14 {
     var route: List<Int> = [0, 1, 2, 3, 4], time = 600 + rng.below(50)
 
@@ -64,9 +63,10 @@ pub fn random_day(seed: u32) -> (Network, Forecast) {
     rng.shuffle(edit route)
     if train > 0 { route.truncate(2 + rng.below(3)) }
     for station in route {
-      departs = time + rng.below(4)
+      (platform, departs) = (rng.below(3), time + rng.below(4))
+      platforms[station].push_unique(platform)
       rows.add(
-        "T{train},S{station},{rng.below(3)},{clock.show(time)},{clock.show(departs)},{rng.below(12)}\n"
+        "T{train},S{station},{platform},{clock.show(time)},{clock.show(departs)},{rng.below(12)}\n"
       )
       time = departs + rng.below(10)
     }
@@ -74,21 +74,23 @@ pub fn random_day(seed: u32) -> (Network, Forecast) {
     routes.push(route)
   }
 
-  for station in 0..5 { walks.add("S{station},*,*,{rng.below(7)}\n") }
   var groups = "passengers,journey\n"
   for _ in 0..25 {
     groups.add("{1 + rng.below(30)},{random_journey(edit rng, routes)}\n")
   }
 
-  junction = "station,date\nS0,2027-01-08\n"
-  day = loading.load(Files { junction, timetable: timetable(rows), walks, groups }) catch e {
-    panic("{e}")
-  }
+  walks = random_walks(edit rng, platforms)
+  Files { junction: "station,date\nS0,2027-01-08\n", timetable: timetable(rows), walks, groups }
+}
 
+// Such a railway, with delays.
+pub fn random_day(seed: u32) -> (Network, Forecast) {
+  var rng = random.new(seed)
+  day = loading.load(random_files(edit rng)) catch e { panic("{e}") }
   var forecast = Forecast.on_time(day)
   for _ in 0..6 {
-    train = rng.below(routes.size)
-    at = Stop { train, call: rng.below(routes[train].size) }
+    train = rng.below(day.trains.size)
+    at = Stop { train, call: rng.below(day.trains[train].calls.size) }
     forecast.apply(Report {
       stop: at,
       event: if rng.below(2) == 0 { :arrives } else { :departs },
@@ -97,6 +99,24 @@ pub fn random_day(seed: u32) -> (Network, Forecast) {
   }
 
   (day, forecast)
+}
+
+// A station may have only a default. At the others, a pair of platforms may be listed one way, both
+// ways or not at all, and so may a platform with itself. The times are unrelated, so the long way
+// round can be quicker.
+fn random_walks(edit rng: random.Rng, platforms: [List<Int>]) -> Text {
+  var walks = "station,from,to,minutes\n*,*,*,{rng.below(7)}\n"
+  for station, used in platforms {
+    if rng.below(4) > 0 { walks.add("S{station},*,*,{rng.below(7)}\n") }
+    if rng.below(4) == 0 { continue }
+    for from in used {
+      for to in used {
+        if rng.below(3) > 0 { walks.add("S{station},{from},{to},{rng.below(12)}\n") }
+      }
+    }
+  }
+
+  walks
 }
 
 fn random_journey(edit rng: random.Rng, routes: [List<Int>]) -> Text {
