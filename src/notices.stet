@@ -2,7 +2,7 @@
 import ./clock { Time }
 import ./forecast { Forecast }
 import ./journey { Outcome }
-import ./network { Network }
+import ./network { Group, Network }
 
 // For this many minutes after their train arrives, stranded passengers stay at the top of the list.
 const urgent_minutes = 30
@@ -10,7 +10,18 @@ const urgent_minutes = 30
 // Groups that miss the same change on the way to the same place share a notice.
 pub data Notice { destination: Size, outcome: Outcome, passengers: Int }
 
+pub spec fn stranded_on(notices: [Notice]) -> Int {
+  notices.sum(notice => if notice.outcome is :stranded(_) { notice.passengers } else { 0 })
+}
+
+pub spec fn stranded_in(groups: [Group], outcomes: [Outcome]) -> Int {
+  range_list(0, min(groups.size, outcomes.size))
+    .sum(i => if outcomes[i] is :stranded(_) { groups[i].passengers } else { 0 })
+}
+
 pub fn stranded_count(notices: [Notice]) -> Int {
+  claim result == stranded_on(notices)
+
   notices.sum(notice => if notice.outcome is :stranded(_) { notice.passengers } else { 0 })
 }
 
@@ -26,9 +37,13 @@ pub fn gather(network: Network, outcomes: [Outcome]) -> List<Notice> {
   }
 
   // **Every stranded passenger is counted, once.**
-  claim result.sum(notice => if notice.outcome is :stranded(_) { notice.passengers } else { 0 })
+  claim stranded_on(result) == stranded_in(network.groups, outcomes)
+
+  // So is everyone else who misses a train, and nobody who doesn't.
+  claim every notice in result { notice.outcome is not :as_planned(_) }
+  claim result.sum(notice => notice.passengers)
     == range_list(0, outcomes.size)
-      .sum(i => if outcomes[i] is :stranded(_) { network.groups[i].passengers } else { 0 })
+      .sum(i => if outcomes[i] is :as_planned(_) { 0 } else { network.groups[i].passengers })
 
   var notices = List<Notice>()
   for i, outcome in outcomes {
@@ -52,6 +67,8 @@ pub fn current(take notices: List<Notice>, forecast: Forecast, now: Time) -> Lis
   claim every notice in old notices {
     if notice.outcome is :stranded(_) { result.has(notice) }
   }
+
+  claim stranded_on(result) == stranded_on(old notices)
 
   notices.retain(
     notice => not (notice.outcome is :rerouted(_, route, _)

@@ -42,6 +42,8 @@ fn Desk.selected_train(self) -> Str {
 
 fn add_to_delays(text: Str) { Fs.files.get_or_insert("day/delays.csv", []).extend(text) }
 
+fn add_to_groups(text: Str) { Fs.files.get_or_insert("day/groups.csv", []).extend(text) }
+
 test "each threatened train has a countdown and advice, the next to leave first" {
   var desk = Desk.new()
   screen = desk.wait(1500ms)
@@ -85,6 +87,16 @@ test "stranded passengers head the notices, and stay after their train has left"
   later = desk.press("+".repeat(10))
   expect later.contains("No connection is threatened.") and later.contains("17:46:00")
   expect later.contains("│STRANDED 9 for Port Sill on IC 204")
+}
+
+test "the header counts the stranded on every notice, at the top of the list or the bottom" {
+  add_to_groups("1000,Stowe > IC 204 > Alder Junction > RB 58 > Dunmoor\n")
+  add_to_groups("1,Norhaven > IC 206 > Alder Junction > RB 33 > Millford\n")
+  var desk = Desk.new()
+  expect desk.press().starts_with("Alder Junction 1,009 STRANDED")
+
+  // IC 206 is now late for the last train to Kelby, too.
+  expect desk.wait(each(20m, 1h, 6h)).starts_with("Alder Junction 1,027 STRANDED")
 }
 
 test "the selection stays with its train when the rows move" {
