@@ -61,6 +61,15 @@ pub fn gather(network: Network, outcomes: [Outcome]) -> List<Notice> {
   notices
 }
 
+// Whether the first train that it points to has left, going by when that's expected to.
+pub spec fn has_expired(outcome: Outcome, forecast: Forecast, now: Int) -> Bool {
+  outcome is :rerouted(_, route, _)
+    and route.first() is some(leg)
+    and forecast.runs.get(leg.from.train) is some(run)
+    and run.expected.get(leg.from.call) is some(times)
+    and times.departs <= now
+}
+
 // Puts the most pressing first. A notice is dropped once the train that it points to has left, so
 // one for stranded passengers never is.
 pub fn current(take notices: List<Notice>, forecast: Forecast, now: Time) -> List<Notice> {
@@ -69,6 +78,13 @@ pub fn current(take notices: List<Notice>, forecast: Forecast, now: Time) -> Lis
   }
 
   claim stranded_on(result) == stranded_on(old notices)
+
+  // **A notice stays just until its train has left,** however late or long held that is.
+  claim every notice in old notices {
+    result.has(notice) == not has_expired(notice.outcome, forecast, now)
+  }
+
+  claim every notice in result { (old notices).has(notice) }
 
   notices.retain(
     notice => not (notice.outcome is :rerouted(_, route, _)

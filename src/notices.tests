@@ -1,3 +1,4 @@
+import ./forecast { Report }
 import ./loading { Files }
 import ./outlook { Outlook }
 import ./samples
@@ -38,4 +39,26 @@ test "passengers are told to stay on board if that's quicker" {
   expect notices_at(network, 600)[1].ends_with(
     "Please stay on Main to East, then take Link at 10:40 from platform 2 to Hill, arriving 10:55."
   )
+}
+
+test "a next train that's late or held is announced for when it will leave, and until then" {
+  network = samples.network("10,West > Main > Junction > Branch > Hill")
+  later = samples.stop(network, "Later", "Junction")
+  var forecast = samples.arriving_late(network, "Main", "Junction", 8)
+  if each(true, false) {
+    forecast.hold(later, 639)
+  } else {
+    forecast.apply(Report { stop: later, event: :departs, late: 4 })
+  }
+
+  notices = gather(network, Outlook.new(network, forecast, Map()).outcomes)
+  expect notices[0].directions(network, forecast)
+    == "Please take Later at 10:39 from platform 3 to Hill, arriving 11:14."
+  expect current(notices, forecast, 638) == notices and current(notices, forecast, 639).is_empty()
+}
+
+test "stranded passengers move to the bottom once they've been there for 30 minutes" {
+  timetable = samples.timetable(samples.calls.replace("10:35", "10:45"))
+  network = loading.load(Files { ..samples.files(groups), timetable })
+  expect notices_at(network, 638)[0] == stranded and notices_at(network, 639)[1] == stranded
 }
