@@ -1,6 +1,6 @@
 // A slow, plain account of where passengers get to, which calls none of the program's logic.
 import ./forecast { Forecast }
-import ./network { Group, Network, Stop }
+import ./network { Group, Network, Stop, Times }
 
 pub fn can_change(network: Network, forecast: Forecast, from: Stop, to: Stop) -> Bool {
   (off, on) = (network.trains[from.train].calls[from.call], network.trains[to.train].calls[to.call])
@@ -39,21 +39,51 @@ pub fn reachable(network: Network, forecast: Forecast, start: Stop) -> Map<Stop,
   }
 }
 
+// The first change that a group can't make: where they get off, and the train that they miss.
+pub fn first_miss(network: Network, forecast: Forecast, group: Group) -> (Stop, Stop)? {
+  for i in 1..group.legs.size {
+    (from, to) = (group.legs[i - 1].to, group.legs[i].from)
+    if not can_change(network, forecast, from, to) { return (from, to) }
+  }
+
+  none
+}
+
 // When a group gets home, and after how many unplanned changes. It's none if they never do.
 pub fn homecoming(network: Network, forecast: Forecast, group: Group) -> (Int, Int)? {
   home = group.legs[group.legs.size - 1].to
-  station = network.trains[home.train].calls[home.call].station
-  for i in 1..group.legs.size {
-    if can_change(network, forecast, group.legs[i - 1].to, group.legs[i].from) { continue }
-    var ways = List<(Int, Int)>()
-    for stop, changes in reachable(network, forecast, group.legs[i - 1].to) {
-      if network.trains[stop.train].calls[stop.call].station == station {
-        ways.push((forecast.runs[stop.train].expected[stop.call].arrives, changes))
-      }
-    }
+  (start, _) = first_miss(network, forecast, group) else return (times(forecast, home).arrives, 0)
 
-    return ways.sorted().first()
+  var ways = List<(Int, Int)>()
+  for stop, changes in reachable(network, forecast, start) {
+    if station(network, stop) == station(network, home) {
+      ways.push((times(forecast, stop).arrives, changes))
+    }
   }
 
-  (forecast.runs[home.train].expected[home.call].arrives, 0)
+  ways.sorted().first()
+}
+
+// People who need the same news. `arrives` is none if they're stranded.
+pub data Party { from: Stop, missed: Stop, home: Text, arrives: Int?, passengers: Int = 0 }
+
+// Everyone who misses a train.
+pub fn parties(network: Network, forecast: Forecast) -> List<Party> {
+  var counts = Map<Party, Int>()
+  for group in network.groups {
+    (from, missed) = first_miss(network, forecast, group) else continue
+    home = station(network, group.legs[group.legs.size - 1].to)
+    arrives = homecoming(network, forecast, group)?.0
+    counts.get_or_insert(Party { from, missed, home, arrives }, 0) += group.passengers
+  }
+
+  counts.map((party, passengers) => Party { ..party, passengers })
+}
+
+pub fn times(forecast: Forecast, stop: Stop) -> Times {
+  forecast.runs[stop.train].expected[stop.call]
+}
+
+pub fn station(network: Network, stop: Stop) -> Text {
+  network.stations[network.trains[stop.train].calls[stop.call].station].name
 }

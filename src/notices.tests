@@ -1,5 +1,7 @@
 import ./forecast { Report }
 import ./loading { Files }
+import ./model { Party }
+import ./network { Stop }
 import ./outlook { Outlook }
 import ./samples
 
@@ -61,4 +63,93 @@ test "stranded passengers move to the bottom once they've been there for 30 minu
   timetable = samples.timetable(samples.calls.replace("10:35", "10:45"))
   network = loading.load(Files { ..samples.files(groups), timetable })
   expect notices_at(network, 638)[0] == stranded and notices_at(network, 639)[1] == stranded
+}
+
+fn audience_of(network: Network, forecast: Forecast, party: Party) -> Text {
+  (feeder, missed) =
+    (network.trains[party.from.train].name, network.trains[party.missed.train].name)
+  place =
+    "{model.station(network, party.from)} {clock.show(model.times(forecast, party.from).arrives)}"
+  verb = if party.passengers == 1 { "misses" } else { "miss" }
+  "{party.passengers} for {party.home} on {feeder} ({place}) {verb} {missed}."
+}
+
+// Does what the words say, as a passenger would, and expects every part of them to be true. Returns
+// when the first train leaves, or none if there's said to be no service.
+fn follow(network: Network, forecast: Forecast, party: Party, directions: Str) -> Time? {
+  arrives = party.arrives else {
+    expect directions == "There is no later service."
+    return none
+  }
+
+  steps = directions.strip_prefix("Please ")?.strip_suffix(", arriving {clock.show(arrives)}.")
+    else panic("they should arrive at {clock.show(arrives)}: {directions}")
+
+  var here = party.from, departures = List<Time>()
+  for step in steps.split_text(", then ") {
+    match step.words().list() {
+      ["stay", "on", train, "to", end] => {
+        expect train == network.trains[here.train].name
+        departures.push(model.times(forecast, here).departs)
+        here = ride(network, here, end)
+      }
+      ["take", train, "at", time, "from", "platform", platform, "to", end] => {
+        boarded = samples.stop(network, train, model.station(network, here))
+        call = network.trains[boarded.train].calls[boarded.call]
+        expect platform == network.stations[call.station].platforms[call.platform]
+        expect time == clock.show(model.times(forecast, boarded).departs)
+        expect model.can_change(network, forecast, here, boarded)
+        departures.push(model.times(forecast, boarded).departs)
+        here = ride(network, boarded, end)
+      }
+      else => panic("nobody could follow this: {step}")
+    }
+  }
+
+  expect model.station(network, here) == party.home
+  expect model.times(forecast, here).arrives == arrives
+  departures[0]
+}
+
+fn ride(network: Network, from: Stop, end: Str) -> Stop {
+  to = samples.stop(network, network.trains[from.train].name, end)
+  expect to.call > from.call
+  to
+}
+
+// Checks the list at every minute against the model, and returns how many notices it followed.
+fn compare_with_model(seed: u32) -> Int {
+  (network, reported) = samples.random_day(seed)
+  stops = network.stations[network.junction].stops.last_items(seed % 5)
+  holds = Map.of(stops, stop => (stop, Time(reported.departure(stop) + 4)))
+  outlook = Outlook.new(network, reported, holds)
+  forecast = outlook.forecast
+  notices = gather(network, outlook.outcomes)
+  parties = model.parties(network, forecast)
+  expect notices.size == parties.size
+
+  // Each party's notice, when they reach the station, and when they leave it again.
+  visits = parties.map(party => {
+    audience = audience_of(network, forecast, party)
+    [notice] = notices.filter(notice => notice.audience(network, forecast) == audience)
+      else panic("there should be one notice: {audience}")
+    leaves = follow(network, forecast, party, notice.directions(network, forecast))
+    (copy notice, model.times(forecast, party.from).arrives, leaves)
+  })
+
+  for now in 595..740 {
+    in_order = visits.sorted_by(((_, arrives, _)) => arrives)
+    fresh = in_order.filter(((_, arrives, leaves)) => leaves is none and now <= arrives + 30)
+    waiting = in_order.filter(((_, _, leaves)) => leaves is some(time) and now < time)
+    stale = in_order.filter(((_, arrives, leaves)) => leaves is none and now > arrives + 30)
+    expect current(notices, forecast, now) == (fresh + waiting + stale).map(visit => visit.0)
+  }
+
+  visits.count(visit => visit.2 is not none)
+}
+
+test "on generated railways, everyone who misses a train is told the truth until they've left" {
+  var followed = 0
+  for seed in 0..100 { followed += compare_with_model(u32(seed)) }
+  expect followed > 200
 }

@@ -105,9 +105,7 @@ fn compare_with_model(seed: u32) -> Int {
   // Nobody's first missed train is one that the dispatcher wasn't asked about.
   actual = Outlook.new(network, reported, holds).forecast
   for group in network.groups {
-    changes = List.filled_by(group.legs.size - 1, i => (group.legs[i].to, group.legs[i + 1].from))
-    (from, to) = changes.first_where(((off, on)) => not model.can_change(network, actual, off, on))
-      else continue
+    (from, to) = model.first_miss(network, actual, group) else continue
     if stops.has(to) and actual.departure(to) > now {
       expect decisions.any(
         decision => decision.stop == to
