@@ -1,7 +1,7 @@
 // One train's options at the junction, and which of them the board recommends.
 import ./balance { Balance, Effect }
 import ./clock { Minutes, Time }
-import ./network { Stop }
+import ./network { Network, Stop }
 
 pub type Plan = go | hold(until: Time)
 
@@ -56,22 +56,47 @@ pub type Decision {
   claim if @advised is some(i) {
     i < @holds.size and @holds[i].balance.stranded <= @holds[i].balance.rescued
   }
+  // **The advice is the best option within the limit.** Going has a balance of nothing.
+  claim if @advised is some(i) {
+    i < @holds.size and is_best(@holds[i], @window, @holds)
+  } else {
+    is_going_best(@window, @holds)
+  }
 
 spec fn is_better(a: Balance, b: Balance) -> Bool {
   (a_people, b_people) = (a.rescued - a.stranded, b.rescued - b.stranded)
   a_people > b_people or (a_people == b_people and a.saved - a.lost > b.saved - b.lost)
 }
 
+spec fn is_within(window: Window, until: Int) -> Bool {
+  window.planned <= window.earliest < until <= window.planned + window.limit
+}
+
+spec fn is_going_best(window: Window, holds: [Hold]) -> Bool {
+  every hold in holds {
+    if is_within(window, hold.until) { not is_better(hold.balance, Balance {}) }
+  }
+}
+
+spec fn is_best(chosen: Hold, window: Window, holds: [Hold]) -> Bool {
+  is_better(chosen.balance, Balance {}) and every hold in holds {
+    if is_within(window, hold.until) { not is_better(hold.balance, chosen.balance) }
+  }
+}
+
+// Whether the departure and the limit are the ones that the timetable gives for this train.
+pub spec fn Decision.follows(self, network: Network) -> Bool {
+  network.listed(@stop) is some(call)
+    and @window.planned == call.planned.departs
+    and @window.limit == call.hold_limit
+}
+
 // Between options that are equally good, the train leaves sooner.
 pub fn Decision.new(stop: Stop, window: Window, take holds: List<Hold>) -> Decision {
   claim result.stop == stop and result.window == window and result.holds == old holds
-
-  // **The advice is the best option within the limit.** Going has a balance of nothing.
-  spec advised = if result.advised is some(i) { result.holds[i].balance } else { Balance {} }
-  claim result.advised is none or is_better(advised, Balance {})
-  claim every hold in result.holds {
-    if window.planned <= window.earliest < hold.until <= window.planned + window.limit {
-      not is_better(hold.balance, advised)
+  claim if result.advised is some(i) {
+    every hold in result.holds[..i] {
+      if is_within(window, hold.until) { is_better(result.holds[i].balance, hold.balance) }
     }
   }
 
@@ -94,6 +119,17 @@ pub fn Decision.new(stop: Stop, window: Window, take holds: List<Hold>) -> Decis
   Decision { stop, window, holds, advised: position }
 }
 
+// This is what the screen shows and the record keeps.
 pub fn Decision.advice(self) -> Plan {
+  // **The time that's shown is within the limit, and is that of the best hold.**
+  claim if result is :hold(until) {
+    @window.earliest < until and 1 <= until - @window.planned <= @window.limit
+  }
+
+  claim match result {
+    :hold(until) => any hold in @holds { hold.until == until and is_best(hold, @window, @holds) }
+    :go => is_going_best(@window, @holds)
+  }
+
   if @advised is some(i) { :hold(@holds[i].until) } else { :go }
 }

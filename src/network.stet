@@ -50,6 +50,11 @@ pub fn Network.destination(self, group: Group) -> Size {
 
 pub fn Network.call(self, stop: Stop) -> Call { @trains[stop.train].calls[stop.call] }
 
+// The same for claims, which keep clear of the helpers that the code uses.
+pub spec fn Network.listed(self, stop: Stop) -> Call? {
+  @trains.get(stop.train)?.calls.get(stop.call)
+}
+
 pub fn Network.find_train(self, name: Str) -> Size {
   @train_ids.get(name) else fail BadRow { message: "there's no train called {name}" }
 }

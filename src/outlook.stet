@@ -29,6 +29,8 @@ pub fn Outlook.new(network: Network, take reported: Forecast, holds: Map<Stop, T
 // someone will miss it. They're in the order that they'd leave without holds, so that a choice
 // doesn't shuffle the list under the dispatcher's hands.
 pub fn Outlook.decisions(self, network: Network, now: Time) -> List<Decision> {
+  claim every decision in result { decision.follows(network) }
+
   missed = Set.of(@outcomes.filter_map(outcome => outcome.missed()?.to))
   var stops = network.stations[network.junction].stops.filter(stop => {
     @forecast.departure(stop) > now and (missed.has(stop) or @is_held(stop))
@@ -48,8 +50,7 @@ pub fn Outlook.is_held(self, stop: Stop) -> Bool {
 fn Outlook.weigh(self, network: Network, stop: Stop, now: Time) -> Decision {
   // **The decision is held to the timetable's own departure and limit for this train.**
   claim result.stop == stop
-  claim result.window.planned == network.trains[stop.train].calls[stop.call].planned.departs
-  claim result.window.limit == network.trains[stop.train].calls[stop.call].hold_limit
+  claim result.follows(network)
 
   call = network.call(stop)
   earliest = max(@reported.departure(stop), now)
