@@ -16,6 +16,16 @@ pub data OutsideLimit { latest: Time }
 data Row { time: clock.Written, train: Text, choice: Plan, advice: Plan }
 Row is csv.Csv { is_saved = true }
 
+pub spec fn is_within_limit(network: Network, stop: Stop, until: Int) -> Bool {
+  network.listed(stop) is some(call) and until - call.planned.departs <= call.hold_limit
+}
+
+pub spec fn Record.keeps_limits(self, network: Network) -> Bool {
+  every choice in @choices {
+    if choice.plan is :hold(until) { is_within_limit(network, choice.stop, until) }
+  }
+}
+
 pub fn Record.new() -> Record { Record { choices: [] } }
 
 // This is the only way in, for a key press or a line of the file.
@@ -41,6 +51,23 @@ pub fn Record.latest(self, stop: Stop) -> Choice? {
 
 // Returns when each held train may leave. One that's released has still waited until then.
 pub fn Record.holds(self) -> Map<Stop, Time> {
+  // **No train waits unless it was held, or for longer than it was held for.**
+  claim every stop, until in result {
+    any choice in @choices {
+      choice.stop == stop and choice.plan is :hold(time) and until <= time
+    }
+  }
+
+  // **A train's latest choice is the one that counts.**
+  claim every i, choice in @choices {
+    if every later in @choices[i + 1..] { later.stop != choice.stop } {
+      match choice.plan {
+        :hold(until) => result.get(choice.stop) == until
+        :go => (result.get(choice.stop) else 0) <= choice.made_at
+      }
+    }
+  }
+
   var holds = Map<Stop, Time>()
   for choice in @choices {
     match choice.plan {
@@ -68,6 +95,8 @@ pub fn Record.to_csv(self, network: Network) -> Text {
 }
 
 pub fn Record.from_csv(network: Network, file: Str, text: Str) -> Record {
+  claim if succeeds { result.keeps_limits(network) }
+
   var record = Record.new()
   sheet.each_row<Row>(file, text, row => {
     stop = network.find_stop(row.train, network.stations[network.junction].name)

@@ -18,6 +18,24 @@ pub type Run { pub readonly planned: List<Times>, pub readonly expected: List<Ti
 
 pub data Forecast { runs: List<Run> }
 
+// The same as `arrival` and `departure`, for claims. They're 0 if there's no such stop.
+pub spec fn Forecast.arrives(self, stop: Stop) -> Int {
+  @runs.get(stop.train)?.expected.get(stop.call)?.arrives else 0
+}
+
+pub spec fn Forecast.departs(self, stop: Stop) -> Int {
+  @runs.get(stop.train)?.expected.get(stop.call)?.departs else 0
+}
+
+// Whether it's for the same timetable, and brings none of the other's times forward.
+pub spec fn Forecast.is_no_earlier_than(self, other: Forecast) -> Bool {
+  @runs.size == other.runs.size
+    and (every train, run in other.runs { @runs[train].planned == run.planned })
+    and every stop: Stop {
+      @arrives(stop) >= other.arrives(stop) and @departs(stop) >= other.departs(stop)
+    }
+}
+
 pub fn Forecast.on_time(network: Network) -> Forecast {
   claim result.runs.size == network.trains.size
   claim every i, train in network.trains {
@@ -38,6 +56,15 @@ pub fn Forecast.apply(edit self, report: Report) {
 }
 
 pub fn Forecast.hold(edit self, stop: Stop, until: Time) {
+  claim @is_no_earlier_than(old self)
+  claim @departs(stop) == max((old self).departs(stop), until)
+  claim @arrives(stop) == (old self).arrives(stop)
+  claim every other: Stop {
+    if other.train != stop.train or other.call < stop.call {
+      @arrives(other) == (old self).arrives(other) and @departs(other) == (old self).departs(other)
+    }
+  }
+
   @runs[stop.train].hold(stop.call, until)
 }
 
@@ -79,6 +106,10 @@ pub fn Run.hold(edit self, at: Size, until: Time) {
 
   claim @planned == old @planned
   claim @expected[at].departs == max((old @expected)[at].departs, until)
+
+  // It changes nothing that comes before that departure.
+  claim every i in 0..at { @expected[i] == (old @expected)[i] }
+  claim @expected[at].arrives == (old @expected)[at].arrives
 
   // **A hold brings nothing forward.**
   claim every i in 0..@planned.size {

@@ -18,9 +18,39 @@ pub type Outlook {
 // Someone that a decision could affect, and what becomes of them if the train isn't held.
 data Party { group: Size, if_gone: Outcome }
 
+// Whether `held` is `reported` with these holds. A train runs as reported, and leaves a call where
+// it's held when that hold ends, unless a hold farther back has made it late.
+pub spec fn is_held_by(held: Forecast, reported: Forecast, holds: Map<Stop, Time>) -> Bool {
+  held.is_no_earlier_than(reported) and every stop: Stop {
+    (held.arrives(stop) == reported.arrives(stop)
+        and held.departs(stop) == max(reported.departs(stop), holds.get(stop) else 0))
+      or any other, _ in holds { other.train == stop.train and other.call < stop.call }
+  }
+}
+
 pub fn Outlook.new(network: Network, take reported: Forecast, holds: Map<Stop, Time>) -> Outlook {
+  // **A hold keeps its train until the time that was chosen, and moves no other train.**
+  claim result.reported == old reported and is_held_by(result.forecast, result.reported, holds)
+
+  // Every group's journey is followed on those times.
+  claim result.outcomes.size == network.groups.size
+  claim every i, group in network.groups {
+    result.outcomes[i] == journey.travel(network, result.forecast, group)
+  }
+
   var forecast = reported
-  for stop, until in holds { forecast.hold(stop, until) }
+  for stop, until in holds {
+    invariant forecast.is_no_earlier_than(reported)
+    invariant every at: Stop {
+      applied = if _rest.has(at) { 0 } else { holds.get(at) else 0 }
+      (forecast.arrives(at) == reported.arrives(at)
+          and forecast.departs(at) == max(reported.departs(at), applied))
+        or any other, _ in holds { other.train == at.train and other.call < at.call }
+    }
+
+    forecast.hold(stop, until)
+  }
+
   outcomes = network.groups.map(group => journey.travel(network, forecast, group))
   Outlook { reported, forecast, outcomes }
 }
