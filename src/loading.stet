@@ -2,7 +2,10 @@
 import csv
 import time
 import ./clock { Minutes, Time }
-import ./network { Call, Group, Leg, Network, Passengers, Station, Stop, Times, Train }
+import ./network {
+  Call, Group, Leg, Network, Passengers, Station, Stop, Times, Train, are_in_order,
+  are_platforms_numbered, are_stops_listed,
+}
 import ./sheet { BadRow, Mistake }
 
 // The contents of each file.
@@ -33,6 +36,10 @@ type Draft {
   train_ids: Map<Text, Size> = Map(),
 }
 
+spec fn Draft.is_sound(self) -> Bool {
+  (every train in @trains { train.is_sound() }) and are_stops_listed(@stations, @trains)
+}
+
 // The key is a station and two of its platforms.
 type Walks = Map<(Text, Text, Text), Minutes>
 
@@ -42,10 +49,27 @@ const wildcard = "*"
 const last_time = 99 * 60 + 59
 
 pub fn load(files: Files) -> Network {
+  claim if succeeds { result.is_sound() }
+
   var draft = read_timetable(files.timetable)
   walks = read_walks(files.walks, draft)
   var platform_count: Size = 0
-  for edit station in draft.stations {
+  spec unsorted = draft
+  for done, edit station in draft.stations {
+    invariant draft.trains == unsorted.trains and draft.stations.size == unsorted.stations.size
+    invariant are_stops_listed(draft.stations, draft.trains)
+    invariant every j in 0..done {
+      are_in_order(draft.stations[j].stops, draft.trains)
+        and draft.stations[j].first_platform_id + draft.stations[j].platforms.size <= platform_count
+    }
+
+    invariant every j in 0..done {
+      every i in 0..j {
+        draft.stations[i].first_platform_id + draft.stations[i].platforms.size
+          <= draft.stations[j].first_platform_id
+      }
+    }
+
     station.walks = walking_times(station, walks)
     station.stops.sort_by(stop => draft.trains[stop.train].calls[stop.call].planned.departs)
     station.first_platform_id = platform_count
@@ -74,6 +98,8 @@ fn Draft.station_id(self, name: Str) -> Size {
 }
 
 fn read_timetable(text: Str) -> Draft {
+  claim if succeeds { result.is_sound() }
+
   var draft = Draft {}
   sheet.each_row<CallRow>("timetable.csv", text, row => draft.add_call(row))
   if draft.trains.first_where(train => train.calls.size < 2) is some(train) {
@@ -84,6 +110,8 @@ fn read_timetable(text: Str) -> Draft {
 }
 
 fn Draft.add_call(edit self, row: CallRow) {
+  claim if (old self).is_sound() { @is_sound() }
+
   planned = row.times()
   station_id = @station_ids.get_or_insert(row.station, @stations.size)
   if station_id == @stations.size { @stations.push(Station { name: row.station }) }

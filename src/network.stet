@@ -44,6 +44,60 @@ pub type Passengers = Int where 0 <= it <= 1_000_000
 // People who are making the same journey. Each leg begins at the station where the last one ended.
 pub data Group { passengers: Passengers, legs: List<Leg> } where legs.size > 0
 
+// What the rest of the program takes for granted. `loading.load` is proved to give it.
+pub spec fn Network.is_sound(self) -> Bool {
+  (every train in @trains { train.is_sound() })
+    and are_stops_listed(@stations, @trains)
+    and are_platforms_numbered(@stations)
+    and every station in @stations { are_in_order(station.stops, @trains) }
+}
+
+// Its times are in order, and it calls at no station twice.
+pub spec fn Train.is_sound(self) -> Bool {
+  every j, call in @calls {
+    call.planned.arrives <= call.planned.departs and every i in 0..j {
+      @calls[i].planned.departs <= call.planned.arrives and @calls[i].station != call.station
+    }
+  }
+}
+
+// Each station lists all the calls that are made there, and no others.
+pub spec fn are_stops_listed(stations: [Station], trains: [Train]) -> Bool {
+  (every stop: Stop {
+    if call_at(trains, stop) is some(call) {
+      stations.get(call.station) is some(station)
+        and station.stops.has(stop)
+        and call.platform < station.platforms.size
+    }
+  })
+    and every id, station in stations {
+      every stop in station.stops { call_at(trains, stop)?.station == id }
+    }
+}
+
+// No two platforms share a number.
+pub spec fn are_platforms_numbered(stations: [Station]) -> Bool {
+  every j, station in stations {
+    every i in 0..j {
+      stations[i].first_platform_id + stations[i].platforms.size <= station.first_platform_id
+    }
+  }
+}
+
+pub spec fn are_in_order(stops: [Stop], trains: [Train]) -> Bool {
+  every j, stop in stops {
+    every i in 0..j { due_out(trains, stops[i]) <= due_out(trains, stop) }
+  }
+}
+
+pub spec fn call_at(trains: [Train], stop: Stop) -> Call? {
+  trains.get(stop.train)?.calls.get(stop.call)
+}
+
+pub spec fn due_out(trains: [Train], stop: Stop) -> Int {
+  call_at(trains, stop)?.planned.departs else 0
+}
+
 pub fn Network.destination(self, group: Group) -> Size {
   @call(group.legs[group.legs.size - 1].to).station
 }
@@ -51,9 +105,7 @@ pub fn Network.destination(self, group: Group) -> Size {
 pub fn Network.call(self, stop: Stop) -> Call { @trains[stop.train].calls[stop.call] }
 
 // The same for claims, which keep clear of the helpers that the code uses.
-pub spec fn Network.listed(self, stop: Stop) -> Call? {
-  @trains.get(stop.train)?.calls.get(stop.call)
-}
+pub spec fn Network.listed(self, stop: Stop) -> Call? { call_at(@trains, stop) }
 
 pub fn Network.find_train(self, name: Str) -> Size {
   @train_ids.get(name) else fail BadRow { message: "there's no train called {name}" }
