@@ -15,6 +15,13 @@ pub type Run { pub readonly planned: List<Times>, pub readonly expected: List<Ti
   claim @expected.size == @planned.size and every i in 0..@planned.size {
     @expected[i].arrives >= @planned[i].arrives and @expected[i].departs >= @planned[i].departs
   }
+  // **A train's times stay in order,** so it never reaches a station before it has left the last.
+  claim if is_in_order(@planned) { is_in_order(@expected) }
+
+pub spec fn is_in_order(calls: [Times]) -> Bool {
+  (every times in calls { times.arrives <= times.departs })
+    and every i in 1..calls.size { calls[i - 1].departs <= calls[i].arrives }
+}
 
 pub data Forecast { runs: List<Run> }
 
@@ -77,22 +84,56 @@ fn after_arriving(planned: Times, late: Time) -> Times {
   Times { arrives, departs: max(planned.departs, arrives + stop) }
 }
 
+spec fn carries_on(planned: [Times], expected: [Times], i: Int) -> Bool {
+  0 < i < min(planned.size, expected.size)
+    and expected[i].arrives - planned[i].arrives == expected[i - 1].departs - planned[i - 1].departs
+    and expected[i].departs == max(
+      planned[i].departs,
+      expected[i].arrives + min(planned[i].departs - planned[i].arrives, 1),
+    )
+}
+
 // The newest report replaces what was expected from its call onward.
 fn Run.report(edit self, at: Size, event: Event, late: Minutes) {
   claim @planned == old @planned
+  claim if is_in_order(@planned) {
+    match event {
+      :arrives => @expected[at].arrives == @planned[at].arrives + late
+      :departs => @expected[at].departs == @planned[at].departs + late
+    }
+  }
+
+  // **The delay carries to the end of the line.** Only a stop of over a minute makes any of it up.
+  claim every i in at + 1..@planned.size { carries_on(@planned, @expected, i) }
 
   match event {
     :arrives => @expected[at] = after_arriving(@planned[at], late)
     :departs => @expected[at].departs = @planned[at].departs + late
   }
 
+  spec reported = @expected[at]
   for i in at + 1..@planned.size {
+    invariant @expected[at] == reported
+    invariant every j in at + 1..i { carries_on(@planned, @expected, j) }
+
     @expected[i] = after_arriving(@planned[i], @expected[i - 1].departs - @planned[i - 1].departs)
   }
 
   // An older report may have the train farther back at a time when this one has it here.
   var latest = @expected[at].departs
+  spec carried = @expected
   for i in reverse 0..at + 1 {
+    invariant every j in at + 1..@planned.size { @expected[j] == carried[j] }
+    invariant @expected[at].departs == reported.departs
+    invariant if i == at + 1 { latest == reported.departs } else { latest == @expected[i].arrives }
+    invariant if reported.arrives <= reported.departs { @expected[at] == reported }
+    invariant if is_in_order(@planned) {
+      (every j in i..@planned.size { @expected[j].arrives <= @expected[j].departs })
+        and every j in max(min(i, at), 0) + 1..@planned.size {
+          @expected[j - 1].departs <= @expected[j].arrives
+        }
+    }
+
     edit times = @expected[i]
     times.departs = max(min(times.departs, latest), @planned[i].departs)
     times.arrives = max(min(times.arrives, times.departs), @planned[i].arrives)
