@@ -2,6 +2,7 @@
 import ./clock { Time }
 import ./forecast { Forecast }
 import ./network { Group, Leg, Network, Stop }
+import ./routes { end_of, is_route, leads_to, walk_fits }
 import ./search
 
 // Getting off one train and onto another, at the same station.
@@ -12,6 +13,36 @@ pub type Outcome =
   | as_planned(arrives: Time)
   | rerouted(missed: Change, route: List<Leg>, arrives: Time)
   | stranded(missed: Change)
+
+// Whether this is the first of the journey's changes that the full walk doesn't fit.
+pub spec fn is_first_miss(
+  network: Network,
+  forecast: Forecast,
+  legs: [Leg],
+  missed: Change,
+) -> Bool {
+  any i in 1..legs.size {
+    missed.from == legs[i - 1].to
+      and missed.to == legs[i].from
+      and not walk_fits(network, forecast, missed.from, missed.to)
+      and every j in 1..i { walk_fits(network, forecast, legs[j - 1].to, legs[j].from) }
+  }
+}
+
+// Whether this is what becomes of the group.
+pub spec fn Outcome.is_right(self, network: Network, forecast: Forecast, group: Group) -> Bool {
+  legs = group.legs
+  end = legs[legs.size - 1].to
+  match self {
+    :as_planned(arrives) => arrives == forecast.arrives(end)
+      and every i in 1..legs.size { walk_fits(network, forecast, legs[i - 1].to, legs[i].from) }
+    :rerouted(missed, route, arrives) => is_first_miss(network, forecast, legs, missed)
+      and network.listed(end) is some(home)
+      and leads_to(network, forecast, missed.from, route, home.station)
+      and arrives == forecast.arrives(end_of(missed.from, route))
+    :stranded(missed) => is_first_miss(network, forecast, legs, missed)
+  }
+}
 
 // When the passengers reach the platform of the train that they're changing to.
 pub fn Change.ready(self, network: Network, forecast: Forecast) -> Time {
@@ -25,6 +56,7 @@ pub fn Change.is_made(self, network: Network, forecast: Forecast) -> Bool {
   spec gap = forecast.runs[@to.train].expected[@to.call].departs
     - forecast.runs[@from.train].expected[@from.call].arrives
   claim result == (gap >= network.stations[off.station].walks[off.platform][on.platform])
+  claim result == walk_fits(network, forecast, @from, @to)
 
   @ready(network, forecast) <= forecast.departure(@to)
 }
@@ -42,6 +74,9 @@ pub fn travel(network: Network, forecast: Forecast, group: Group) -> Outcome {
   claim if result is :rerouted(missed, route, _) {
     can_follow(network, forecast, missed.from, route, network.destination(group))
   }
+
+  // **No journey, planned or offered, has a change that the full walk doesn't fit.**
+  claim result.is_right(network, forecast, group)
 
   for leg in 0..group.legs.size - 1 {
     change = change_after(group.legs, leg)
@@ -69,8 +104,15 @@ fn can_follow(
   route: [Leg],
   destination: Size,
 ) -> Bool {
+  claim if route.size > 0 {
+    result == leads_to(network, forecast, start, route, destination)
+  }
+
   var here = start
-  for leg in route {
+  for done, leg in route {
+    invariant here == end_of(start, route[..done])
+      and is_route(network, forecast, start, route[..done])
+
     change = Change { from: here, to: leg.from }
     can_board = leg.from == here
       or (network.call(here).station == network.call(leg.from).station
