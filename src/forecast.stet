@@ -34,6 +34,13 @@ pub spec fn Forecast.departs(self, stop: Stop) -> Int {
   @runs.get(stop.train)?.expected.get(stop.call)?.departs else 0
 }
 
+// Whether it was made from this timetable.
+pub spec fn Forecast.is_for(self, network: Network) -> Bool {
+  @runs.size == network.trains.size and every i, train in network.trains {
+    @runs[i].planned == train.calls.map(call => call.planned)
+  }
+}
+
 // Whether it's for the same timetable, and brings none of the other's times forward.
 pub spec fn Forecast.is_no_earlier_than(self, other: Forecast) -> Bool {
   @runs.size == other.runs.size

@@ -44,6 +44,21 @@ pub spec fn Outcome.is_right(self, network: Network, forecast: Forecast, group: 
   }
 }
 
+// Whether those who miss a train have no better way home: none at all if they're called stranded.
+pub spec fn Outcome.is_best(self, network: Network, forecast: Forecast, group: Group) -> Bool {
+  home =
+    network.listed(group.legs[group.legs.size - 1].to)?.station else return self is :as_planned(_)
+  every route: List<Leg> {
+    match self {
+      :as_planned(_) => true
+      :rerouted(missed, _, arrives) => if leads_to(network, forecast, missed.from, route, home) {
+        arrives <= forecast.arrives(end_of(missed.from, route))
+      }
+      :stranded(missed) => not leads_to(network, forecast, missed.from, route, home)
+    }
+  }
+}
+
 // When the passengers reach the platform of the train that they're changing to.
 pub fn Change.ready(self, network: Network, forecast: Forecast) -> Time {
   forecast.arrival(@from) + network.walk(@from, @to)
@@ -77,6 +92,11 @@ pub fn travel(network: Network, forecast: Forecast, group: Group) -> Outcome {
 
   // **No journey, planned or offered, has a change that the full walk doesn't fit.**
   claim result.is_right(network, forecast, group)
+
+  // **Nobody is called stranded who could still get there,** or sent by a slower way than need be.
+  claim if network.is_sound() and forecast.is_for(network) {
+    result.is_best(network, forecast, group)
+  }
 
   for leg in 0..group.legs.size - 1 {
     change = change_after(group.legs, leg)

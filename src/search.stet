@@ -1,8 +1,11 @@
 // Finds the next available service for passengers who have missed a train.
+part proofs/search
+
 import ./clock { Time }
-import ./forecast { Forecast }
+import ./forecast { Forecast, is_in_order }
 import ./journey { Change }
-import ./network { Leg, Network, Stop }
+import ./network { Call, Leg, Network, Stop, Times }
+import ./routes { can_change, can_ride, end_of, is_route, leads_to }
 
 // A stop where the passengers could get off. `previous` is the position of the arrival from which
 // they walked to `boarded`.
@@ -29,8 +32,28 @@ pub fn quickest_route(
   start: Stop,
   destination: Size,
 ) -> List<Leg>? {
+  // **If there's any route, it finds one, and no other arrives sooner.**
+  claim if network.is_sound() and forecast.is_for(network) {
+    every other: List<Leg> {
+      if leads_to(network, forecast, start, other, destination) {
+        result is some(found)
+          and forecast.arrives(end_of(start, found)) <= forecast.arrives(end_of(start, other))
+      }
+    }
+  }
+
+  proof forecast_is_searchable(network, forecast)
   var search = Search.from_train(network, forecast, start, destination)
   search.explore(network, forecast, 0)
+  prove every other: List<Leg> {
+    if search.is_finished(network, forecast, start)
+        and leads_to(network, forecast, start, other, destination) {
+      not search.is_open(forecast, forecast.arrives(end_of(start, other)))
+    }
+  } by {
+    covers_route(search, network, forecast, start, other, other.size)
+  }
+
   search.route_to(try search.best)
 }
 
@@ -51,6 +74,10 @@ fn Search.from_train(
   start: Stop,
   destination: Size?,
 ) -> Search {
+  claim result.destination == destination and result.has_boarded(start)
+  claim result.arrivals.first()?.stop == start
+  claim if is_searchable(network, forecast) { result.is_sound(network, forecast) }
+
   var search = Search {
     destination,
     arrivals: [Arrival { stop: start, boarded: start, previous: 0 }],
@@ -64,20 +91,54 @@ fn Search.from_train(
 
 // Tries every change from the arrivals at this position and after it, including those that it adds.
 fn Search.explore(edit self, network: Network, forecast: Forecast, first: Size) {
+  claim @builds_on(forecast, old self)
+  claim if (old self).is_sound(network, forecast) {
+    @is_sound(network, forecast)
+      and every i in first..@arrivals.size { @has_explored(network, forecast, @arrivals[i].stop) }
+  }
+
+  spec was_sound = @is_sound(network, forecast)
   var next = first
   while next < @arrivals.size {
-    from = @arrivals[next].stop
-    if @could_improve(forecast, forecast.arrival(from)) {
-      for to in network.stations[network.call(from).station].stops {
-        // The stops are in timetable order, and no train leaves early.
-        if not @could_improve(forecast, network.call(to).planned.departs) { break }
-        if to.call < @boarded_at[to.train] and Change { from, to }.is_made(network, forecast) {
-          @ride(network, forecast, to, next)
-        }
+    invariant @builds_on(forecast, old self)
+    invariant if was_sound { @is_sound(network, forecast) }
+    invariant if was_sound {
+      every i in first..min(next, @arrivals.size) {
+        @has_explored(network, forecast, @arrivals[i].stop)
       }
     }
 
+    invariant next == first or next <= @arrivals.size
+
+    @change_trains(network, forecast, next)
     next += 1
+  }
+}
+
+// Rides each train that can be reached from the arrival at this position.
+fn Search.change_trains(edit self, network: Network, forecast: Forecast, position: Size) {
+  claim position < old @arrivals.size and @builds_on(forecast, old self)
+  claim if (old self).is_sound(network, forecast) {
+    @is_sound(network, forecast) and @has_explored(network, forecast, @arrivals[position].stop)
+  }
+
+  from = @arrivals[position].stop
+  if not @could_improve(forecast, forecast.arrival(from)) { return }
+  stops = network.stations[network.call(from).station].stops
+  for done, to in stops {
+    invariant @builds_on(forecast, old self)
+    invariant if (old self).is_sound(network, forecast) { @is_sound(network, forecast) }
+    invariant if (old self).is_sound(network, forecast) {
+      every i in 0..done {
+        if can_change(network, forecast, from, stops[i]) { @has_boarded(stops[i]) }
+      }
+    }
+
+    // The stops are in timetable order, and no train leaves early.
+    if not @could_improve(forecast, network.call(to).planned.departs) { return }
+    if to.call < @boarded_at[to.train] and Change { from, to }.is_made(network, forecast) {
+      @ride(network, forecast, to, position)
+    }
   }
 }
 
@@ -87,8 +148,26 @@ fn Search.could_improve(self, forecast: Forecast, time: Time) -> Bool {
 
 // Notes an arrival at each later call of the train, as far as where it was boarded before.
 fn Search.ride(edit self, network: Network, forecast: Forecast, boarded: Stop, previous: Size) {
+  claim @has_boarded(boarded)
+    and @destination == old @destination
+    and (old @arrivals).is_prefix_of(@arrivals)
+  claim if boarded.call <= (old @boarded_at)[boarded.train] { @builds_on(forecast, old self) }
+  claim if (old self).is_sound(network, forecast) { @is_sound(network, forecast) }
+
   last = replace(edit @boarded_at[boarded.train], boarded.call)
+  spec entered = self
   for index in boarded.call + 1..=last {
+    invariant @builds_on(forecast, entered) and @boarded_at == entered.boarded_at
+    invariant if (old self).is_sound(network, forecast) { @is_earliest_real(network, forecast) }
+    invariant if (old self).is_sound(network, forecast) {
+      every at: Stop {
+        if (old self).covers(network, forecast, at)
+            or (at.train == boarded.train and boarded.call < at.call < index) {
+          @covers(network, forecast, at)
+        }
+      }
+    }
+
     stop = Stop { train: boarded.train, call: index }
     time = forecast.arrival(stop)
     if not @could_improve(forecast, time) { return }
@@ -104,8 +183,12 @@ fn Search.ride(edit self, network: Network, forecast: Forecast, boarded: Stop, p
 }
 
 fn Search.route_to(self, end: Arrival) -> List<Leg> {
+  claim result.last()?.to == end.stop
+
   var legs = List<Leg>(), arrival = end
   loop {
+    invariant (legs.first()?.to else arrival.stop) == end.stop
+
     legs.push(Leg { from: arrival.boarded, to: arrival.stop })
     if arrival.previous == 0 { return legs.reversed() }
     arrival = @arrivals[arrival.previous]

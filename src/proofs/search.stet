@@ -1,0 +1,138 @@
+// Why the search misses nothing. It keeps track of every call that could beat its best route so
+// far, and by the end it has tried every change from those. So no route can leave what it has
+// covered.
+part of search
+
+// What the search relies on: a sound timetable, and trains that run in order and never early.
+spec fn is_searchable(network: Network, forecast: Forecast) -> Bool {
+  network.is_sound()
+    and (every stop: Stop {
+      if network.listed(stop) is some(call) {
+        call.planned.departs <= forecast.departs(stop)
+          and forecast.arrives(stop) <= forecast.departs(stop)
+      }
+    })
+    and every a: Stop {
+      every b: Stop {
+        if a.train == b.train and a.call < b.call and network.listed(b) is not none {
+          forecast.departs(a) <= forecast.arrives(b)
+        }
+      }
+    }
+}
+
+proof fn forecast_is_searchable(network: Network, forecast: Forecast) {
+  claim if network.is_sound() and forecast.is_for(network) { is_searchable(network, forecast) }
+
+  prove every run in forecast.runs {
+    if is_in_order(run.expected) {
+      every j in 0..run.expected.size {
+        every i in 0..j { run.expected[i].departs <= run.expected[j].arrives }
+      }
+    }
+  } by {
+    all_in_order(run.expected)
+  }
+}
+
+proof fn all_in_order(calls: [Times]) {
+  claim if is_in_order(calls) {
+    every j in 0..calls.size {
+      every i in 0..j { calls[i].departs <= calls[j].arrives }
+    }
+  }
+}
+
+// Whether something at this time could still lead to a better route.
+spec fn Search.is_open(self, forecast: Forecast, time: Int) -> Bool {
+  if @best is some(best) { time < forecast.arrives(best.stop) }
+}
+
+// Whether the passengers are known to reach this call's platform by that time.
+spec fn Search.reaches(self, network: Network, forecast: Forecast, call: Call, time: Int) -> Bool {
+  any arrival in @arrivals {
+    network.listed(arrival.stop) is some(known)
+      and known.station == call.station
+      and known.platform == call.platform
+      and forecast.arrives(arrival.stop) <= time
+  }
+}
+
+// Whether getting off here is too late to matter, or no better than an arrival that's been noted.
+spec fn Search.covers(self, network: Network, forecast: Forecast, stop: Stop) -> Bool {
+  if network.listed(stop) is some(call) and @is_open(forecast, forecast.arrives(stop)) {
+    some(call.station) != @destination and @reaches(network, forecast, call, forecast.arrives(stop))
+  }
+}
+
+spec fn Search.is_earliest_real(self, network: Network, forecast: Forecast) -> Bool {
+  every stop: Stop {
+    if network.listed(stop) is some(call)
+        and network.stations.get(call.station) is some(station)
+        and @earliest.get(station.first_platform_id + call.platform) is some(some(time)) {
+      @reaches(network, forecast, call, time)
+    }
+  }
+}
+
+spec fn Search.has_boarded(self, stop: Stop) -> Bool {
+  @boarded_at.get(stop.train) is some(call) and call <= stop.call
+}
+
+// Whether it covers every call of each train after the one where that was boarded.
+spec fn Search.is_sound(self, network: Network, forecast: Forecast) -> Bool {
+  is_searchable(network, forecast) and @is_earliest_real(network, forecast) and every stop: Stop {
+    if @boarded_at.get(stop.train) is some(call) and call < stop.call {
+      @covers(network, forecast, stop)
+    }
+  }
+}
+
+// Whether it has boarded every train that's worth changing to from here.
+spec fn Search.has_explored(self, network: Network, forecast: Forecast, from: Stop) -> Bool {
+  every to: Stop {
+    if can_change(network, forecast, from, to) and @is_open(forecast, forecast.departs(to)) {
+      @has_boarded(to)
+    }
+  }
+}
+
+// Whether it has kept all that an earlier state of it had found.
+spec fn Search.builds_on(self, forecast: Forecast, earlier: Search) -> Bool {
+  @destination == earlier.destination
+    and earlier.arrivals.is_prefix_of(@arrivals)
+    and @boarded_at.size == earlier.boarded_at.size
+    and (every train, call in earlier.boarded_at { @boarded_at[train] <= call })
+    and if earlier.best is some(was) { not @is_open(forecast, forecast.arrives(was.stop)) }
+}
+
+spec fn Search.is_finished(self, network: Network, forecast: Forecast, start: Stop) -> Bool {
+  @is_sound(network, forecast)
+    and @has_boarded(start)
+    and @has_explored(network, forecast, start)
+    and every arrival in @arrivals { @has_explored(network, forecast, arrival.stop) }
+}
+
+// A route that arrives early enough to matter only uses trains that the search has boarded.
+proof fn covers_route(
+  search: Search,
+  network: Network,
+  forecast: Forecast,
+  start: Stop,
+  route: [Leg],
+  count: Int,
+) {
+  require search.is_finished(network, forecast, start)
+  require is_route(network, forecast, start, route), 0 < count <= route.size
+
+  spec leg = route[count - 1]
+  claim if network.listed(leg.to) is not none
+      and search.is_open(forecast, forecast.arrives(leg.to)) {
+    search.has_boarded(leg.from)
+  }
+
+  if count > 1 {
+    covers_route(search, network, forecast, start, route, count - 1)
+    prove can_ride(network, forecast, route[count - 2].to, leg)
+  }
+}
