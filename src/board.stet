@@ -5,7 +5,7 @@ import ./clock { Time }
 import ./decision { Decision, Plan }
 import ./delays { Feed }
 import ./forecast { Forecast }
-import ./network { Network }
+import ./network { Network, Stop, lists_own_stops }
 import ./notices { Notice }
 import ./outlook { Outlook }
 
@@ -19,48 +19,145 @@ pub type Board {
   pub readonly feed: Feed,
   pub readonly record: Record,
   pub readonly now: Time,
-  // The rest follows from those, by `refresh`.
+  // The rest follows from those, by `Board.of`.
   pub readonly outlook: Outlook,
-  pub readonly decisions: List<Decision> = [],
-  pub readonly notices: List<Notice> = [],
+  pub readonly decisions: List<Decision>,
+  pub readonly notices: List<Notice>,
 }
+  claim @network.is_sound() and @record.is_for(@network)
+
+  // It's never behind the reports that it has read.
+  claim @outlook.reported == as_reported(@network, @mode, @feed, @now)
+
+  // **No train is expected to leave before its timetable, or before the reports say that it can.**
+  claim every stop: Stop {
+    if @network.listed(stop) is some(call) {
+      call.planned.departs <= @outlook.reported.departs(stop) <= @outlook.forecast.departs(stop)
+    }
+  }
+
+  // **No countdown runs past the train's limit,** unless the train is that late by itself.
+  claim every stop: Stop {
+    if @network.listed(stop) is some(call) and call.station == @network.junction {
+      @outlook.forecast.departs(stop)
+        <= max(@outlook.reported.departs(stop), call.planned.departs + call.hold_limit)
+    }
+  }
+
+  // **The countdown is to what the dispatcher last chose.**
+  claim every i, choice in @record.choices {
+    if every later in @record.choices[i + 1..] { later.stop != choice.stop } {
+      (reported, leaves) =
+        (@outlook.reported.departs(choice.stop), @outlook.forecast.departs(choice.stop))
+      match choice.plan {
+        :hold(until) => leaves == max(reported, until)
+        :go => leaves <= max(reported, choice.made_at)
+      }
+    }
+  }
+
+  // A train that the dispatcher has never held runs as reported.
+  claim every stop: Stop {
+    @outlook.forecast.departs(stop) == @outlook.reported.departs(stop)
+      or any choice in @record.choices {
+        choice.stop.train == stop.train and choice.plan is :hold(_)
+      }
+  }
+
+  // **Advice is held to the timetable's limit for that train,** and is never for a time gone by.
+  claim every decision in @decisions {
+    @outlook.is_basis_of(decision, @network, @now)
+      and @network.listed(decision.stop)?.station == @network.junction
+  }
+
+  // **The dispatcher is asked about every train that someone will miss here,** until it has left.
+  claim every outcome in @outlook.outcomes {
+    if outcome is :rerouted(missed, _, _) | :stranded(missed)
+        and @network.listed(missed.to)?.station == @network.junction
+        and @outlook.forecast.departs(missed.to) > @now {
+      any decision in @decisions { decision.stop == missed.to }
+    }
+  }
+
+  // **Each group's journey is right for the times that are shown.**
+  claim @outlook.outcomes.size == @network.groups.size and every i, group in @network.groups {
+    @outlook.outcomes[i].is_right(@network, @outlook.forecast, group)
+      and @outlook.outcomes[i].is_best(@network, @outlook.forecast, group)
+  }
+
+  // **Everyone who misses a train is on the list,** until the one that they should take has left.
+  claim @outlook.outcomes.size == @network.groups.size and every i, outcome in @outlook.outcomes {
+    outcome is :as_planned(_)
+      or notices.has_expired(outcome, @outlook.forecast, @now)
+      or any notice in @notices {
+        notice.outcome == outcome
+          and @network.listed(@network.groups[i].last_stop())?.station == notice.destination
+      }
+  }
+
+  // **The list has every stranded passenger, once.**
+  claim notices.stranded_on(@notices) == notices.stranded_in(@network.groups, @outlook.outcomes)
 
 pub type Status = undecided | settled(Plan) | needs_review(Plan)
 
 pub fn Board.new(take network: Network, mode: Mode, take record: Record, now: Time) -> Board {
-  outlook = Outlook.new(network, Forecast.on_time(network), Map())
-  var board = Board { network, mode, feed: Feed.new(), record, now, outlook }
-  board.refresh()
-  board
+  proved require network.is_sound() and record.is_for(network)
+
+  Board.of(network, mode, Feed.new(), record, now)
 }
 
 pub fn Board.set_time(edit self, now: Time) {
+  claim @now == now and @record == old @record
+
   if now == @now { return }
-  @now = now
-  @refresh()
+  self = Board.of(@network, @mode, @feed, @record, now)
 }
 
 // Takes the whole contents of the delays file.
 pub fn Board.set_delays(edit self, take contents: List<u8>) {
+  claim @record == old @record and @now == old @now
+
   if @feed.is_current(contents) { return }
-  @feed.update(@network, contents)
-  @refresh()
+  var feed = @feed
+  feed.update(@network, contents)
+  self = Board.of(@network, @mode, feed, @record, @now)
 }
 
 pub fn Board.set_record(edit self, take record: Record) {
-  @record = record
-  @refresh()
+  proved require record.is_for(@network)
+  claim @record == old record and @now == old @now
+
+  self = Board.of(@network, @mode, @feed, record, @now)
 }
 
-fn Board.refresh(edit self) {
-  var reported = Forecast.on_time(@network)
-  for entry in @feed.entries {
-    if @mode is :live or entry.reported_at <= @now { reported.apply(entry.report) }
+fn Board.of(
+  take network: Network,
+  mode: Mode,
+  take feed: Feed,
+  take record: Record,
+  now: Time,
+) -> Board {
+  proved require network.is_sound() and record.is_for(network)
+
+  outlook = Outlook.new(network, as_reported(network, mode, feed, now), record.holds())
+  decisions = outlook.decisions(network, now)
+
+  // Without this step, the claims about decisions take a long search.
+  proof lists_own_stops(network, network.junction)
+
+  listed = notices.current(notices.gather(network, outlook.outcomes), outlook.forecast, now)
+  Board { network, mode, feed, record, now, outlook, decisions, notices: listed }
+}
+
+fn as_reported(network: Network, mode: Mode, feed: Feed, now: Time) -> Forecast {
+  claim result.is_for(network)
+
+  var reported = Forecast.on_time(network)
+  for entry in feed.entries {
+    if mode is :live or entry.reported_at <= now { reported.apply(entry.report) }
   }
 
-  @outlook = Outlook.new(@network, reported, @record.holds())
-  @decisions = @outlook.decisions(@network, @now)
-  @notices = notices.current(notices.gather(@network, @outlook.outcomes), @outlook.forecast, @now)
+  reported
 }
 
 // The dispatcher may overrule the advice, and is only asked again if the facts have changed:

@@ -16,13 +16,12 @@ pub data OutsideLimit { latest: Time }
 data Row { time: clock.Written, train: Text, choice: Plan, advice: Plan }
 Row is csv.Csv { is_saved = true }
 
-pub spec fn is_within_limit(network: Network, stop: Stop, until: Int) -> Bool {
-  network.listed(stop) is some(call) and until - call.planned.departs <= call.hold_limit
-}
-
-pub spec fn Record.keeps_limits(self, network: Network) -> Bool {
+// Whether every choice is about a train at the junction, and every hold is within its limit.
+pub spec fn Record.is_for(self, network: Network) -> Bool {
   every choice in @choices {
-    if choice.plan is :hold(until) { is_within_limit(network, choice.stop, until) }
+    network.listed(choice.stop) is some(call)
+      and call.station == network.junction
+      and if choice.plan is :hold(until) { until - call.planned.departs <= call.hold_limit }
   }
 }
 
@@ -95,7 +94,7 @@ pub fn Record.to_csv(self, network: Network) -> Text {
 }
 
 pub fn Record.from_csv(network: Network, file: Str, text: Str) -> Record {
-  claim if succeeds { result.keeps_limits(network) }
+  claim if succeeds and network.is_sound() { result.is_for(network) }
 
   var record = Record.new()
   sheet.each_row<Row>(file, text, row => {

@@ -1,7 +1,7 @@
 // One train's options at the junction, and which of them the board recommends.
 import ./balance { Balance, Effect }
 import ./clock { Minutes, Time }
-import ./network { Network, Stop }
+import ./network { Stop }
 
 pub type Plan = go | hold(until: Time)
 
@@ -82,13 +82,6 @@ spec fn is_best(chosen: Hold, window: Window, holds: [Hold]) -> Bool {
   is_better(chosen.balance, Balance {}) and every hold in holds {
     if is_within(window, hold.until) { not is_better(hold.balance, chosen.balance) }
   }
-}
-
-// Whether the departure and the limit are the ones that the timetable gives for this train.
-pub spec fn Decision.follows(self, network: Network) -> Bool {
-  network.listed(@stop) is some(call)
-    and @window.planned == call.planned.departs
-    and @window.limit == call.hold_limit
 }
 
 // Between options that are equally good, the train leaves sooner.

@@ -31,8 +31,7 @@ pub spec fn is_first_miss(
 
 // Whether this is what becomes of the group.
 pub spec fn Outcome.is_right(self, network: Network, forecast: Forecast, group: Group) -> Bool {
-  legs = group.legs
-  end = legs[legs.size - 1].to
+  (legs, end) = (group.legs, group.last_stop())
   match self {
     :as_planned(arrives) => arrives == forecast.arrives(end)
       and every i in 1..legs.size { walk_fits(network, forecast, legs[i - 1].to, legs[i].from) }
@@ -46,8 +45,7 @@ pub spec fn Outcome.is_right(self, network: Network, forecast: Forecast, group: 
 
 // Whether those who miss a train have no better way home: none at all if they're called stranded.
 pub spec fn Outcome.is_best(self, network: Network, forecast: Forecast, group: Group) -> Bool {
-  home =
-    network.listed(group.legs[group.legs.size - 1].to)?.station else return self is :as_planned(_)
+  home = network.listed(group.last_stop())?.station else return self is :as_planned(_)
   every route: List<Leg> {
     match self {
       :as_planned(_) => true

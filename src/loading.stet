@@ -37,7 +37,9 @@ type Draft {
 }
 
 spec fn Draft.is_sound(self) -> Bool {
-  (every train in @trains { train.is_sound() }) and are_stops_listed(@stations, @trains)
+  (every train in @trains { train.is_sound() })
+    and are_stops_listed(@stations, @trains)
+    and every id, station in @stations { @station_ids.get(station.name) == id }
 }
 
 // The key is a station and two of its platforms.
@@ -57,6 +59,7 @@ pub fn load(files: Files) -> Network {
   spec unsorted = draft
   for done, edit station in draft.stations {
     invariant draft.trains == unsorted.trains and draft.stations.size == unsorted.stations.size
+    invariant every i, named in unsorted.stations { draft.stations[i].name == named.name }
     invariant are_stops_listed(draft.stations, draft.trains)
     invariant every j in 0..done {
       are_in_order(draft.stations[j].stops, draft.trains)

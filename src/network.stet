@@ -49,6 +49,9 @@ pub spec fn Network.is_sound(self) -> Bool {
   (every train in @trains { train.is_sound() })
     and are_stops_listed(@stations, @trains)
     and are_platforms_numbered(@stations)
+    and (every j, station in @stations {
+      every i in 0..j { @stations[i].name != station.name }
+    })
     and every station in @stations { are_in_order(station.stops, @trains) }
 }
 
@@ -98,9 +101,21 @@ pub spec fn due_out(trains: [Train], stop: Stop) -> Int {
   call_at(trains, stop)?.planned.departs else 0
 }
 
+pub proof fn lists_own_stops(network: Network, id: Size) {
+  require network.is_sound()
+
+  claim if network.stations.get(id) is some(station) {
+    every stop: Stop {
+      station.stops.has(stop) == (network.listed(stop)?.station == id)
+    }
+  }
+}
+
 pub fn Network.destination(self, group: Group) -> Size {
   @call(group.legs[group.legs.size - 1].to).station
 }
+
+pub spec fn Group.last_stop(self) -> Stop { @legs[@legs.size - 1].to }
 
 pub fn Network.call(self, stop: Stop) -> Call { @trains[stop.train].calls[stop.call] }
 

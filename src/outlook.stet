@@ -9,7 +9,7 @@ import ./search
 
 pub type Outlook {
   // The trains' times without the dispatcher's holds, and with them.
-  reported: Forecast,
+  pub readonly reported: Forecast,
   pub readonly forecast: Forecast,
   // There's one for each of the network's groups.
   pub readonly outcomes: List<Outcome>,
@@ -34,8 +34,11 @@ pub fn Outlook.new(network: Network, take reported: Forecast, holds: Map<Stop, T
 
   // Every group's journey is followed on those times.
   claim result.outcomes.size == network.groups.size
-  claim every i, group in network.groups {
-    result.outcomes[i] == journey.travel(network, result.forecast, group)
+  claim if network.is_sound() and result.reported.is_for(network) {
+    every i, group in network.groups {
+      result.outcomes[i].is_right(network, result.forecast, group)
+        and result.outcomes[i].is_best(network, result.forecast, group)
+    }
   }
 
   var forecast = reported
@@ -55,11 +58,32 @@ pub fn Outlook.new(network: Network, take reported: Forecast, holds: Map<Stop, T
   Outlook { reported, forecast, outcomes }
 }
 
+// Whether the decision has the timetable's departure and limit for its train, and has that train go
+// no sooner than it's reported to, or than now.
+pub spec fn Outlook.is_basis_of(self, decision: Decision, network: Network, now: Int) -> Bool {
+  network.listed(decision.stop) is some(call)
+    and decision.window.planned == call.planned.departs
+    and decision.window.limit == call.hold_limit
+    and decision.window.earliest == max(@reported.departs(decision.stop), now)
+}
+
 // Returns a decision for each train that's still to leave the junction, if it's being held or
 // someone will miss it. They're in the order that they'd leave without holds, so that a choice
 // doesn't shuffle the list under the dispatcher's hands.
 pub fn Outlook.decisions(self, network: Network, now: Time) -> List<Decision> {
-  claim every decision in result { decision.follows(network) }
+  claim every decision in result {
+    @is_basis_of(decision, network, now)
+      and network.stations[network.junction].stops.has(decision.stop)
+  }
+
+  // **The dispatcher is asked about every train that someone will miss,** until it has left.
+  claim every outcome in @outcomes {
+    if outcome is :rerouted(missed, _, _) | :stranded(missed)
+        and network.stations[network.junction].stops.has(missed.to)
+        and @forecast.departs(missed.to) > now {
+      any decision in result { decision.stop == missed.to }
+    }
+  }
 
   missed = Set.of(@outcomes.filter_map(outcome => outcome.missed()?.to))
   var stops = network.stations[network.junction].stops.filter(stop => {
@@ -68,8 +92,24 @@ pub fn Outlook.decisions(self, network: Network, now: Time) -> List<Decision> {
 
   stops.sort_by(stop => @reported.departure(stop))
   var decisions: List<Decision?> = List.filled(stops.size, none)
-  decisions.parallel_each((i, edit decision) => decision = @weigh(network, stops[i], now))
-  decisions.map(decision => decision else panic("each one was weighed"))
+  decisions.parallel_each((i, edit decision) => {
+    invariant decisions.size == stops.size and every j in 0..i {
+      decisions[j] is some(done) and done.stop == stops[j] and @is_basis_of(done, network, now)
+    }
+
+    decision = @weigh(network, stops[i], now)
+  })
+
+  var weighed = List<Decision>()
+  for i, decision in take decisions {
+    invariant weighed.size == i and every j in 0..i {
+      weighed[j].stop == stops[j] and @is_basis_of(weighed[j], network, now)
+    }
+
+    weighed.push(decision else panic("each one was weighed"))
+  }
+
+  weighed
 }
 
 pub fn Outlook.is_held(self, stop: Stop) -> Bool {
@@ -80,7 +120,7 @@ pub fn Outlook.is_held(self, stop: Stop) -> Bool {
 fn Outlook.weigh(self, network: Network, stop: Stop, now: Time) -> Decision {
   // **The decision is held to the timetable's own departure and limit for this train.**
   claim result.stop == stop
-  claim result.follows(network)
+  claim @is_basis_of(result, network, now)
 
   call = network.call(stop)
   earliest = max(@reported.departure(stop), now)
