@@ -25,12 +25,31 @@ spec fn net_minutes(effect: Effect) -> Int {
   }
 }
 
+// Whether each of the four figures is its own total, with nothing set off against it.
+pub spec fn Balance.adds_up(self, effects: [Effect]) -> Bool {
+  @saved == effects.sum(effect => max(net_minutes(effect), 0))
+    and @lost == effects.sum(effect => max(-net_minutes(effect), 0))
+    and @rescued == effects.sum(effect => if effect.if_held is :stranded(_) {
+      0
+    } else {
+      stranded_count(effect, effect.if_gone)
+    })
+    and @stranded == effects.sum(effect => if effect.if_gone is :stranded(_) {
+      0
+    } else {
+      stranded_count(effect, effect.if_held)
+    })
+}
+
 pub fn Balance.of(effects: [Effect]) -> Balance {
   // **Stranded passengers are counted as people, and never as minutes.**
   claim result.rescued - result.stranded == effects.sum(
     effect => stranded_count(effect, effect.if_gone) - stranded_count(effect, effect.if_held)
   )
   claim result.saved - result.lost == effects.sum(effect => net_minutes(effect))
+
+  // **Those whom a hold strands are never hidden behind those whom it rescues.**
+  claim result.adds_up(effects)
 
   var balance = Balance {}
   for effect in effects {

@@ -5,6 +5,7 @@ import ./decision { Connection, Decision, Hold, Window }
 import ./forecast { Forecast }
 import ./journey { Change, Outcome }
 import ./network { Group, Network, Stop }
+import ./routes { walk_time }
 import ./search
 
 pub type Outlook {
@@ -122,6 +123,9 @@ fn Outlook.weigh(self, network: Network, stop: Stop, now: Time) -> Decision {
   claim result.stop == stop
   claim @is_basis_of(result, network, now)
 
+  // A hold's figures are the totals for the groups that are listed with it.
+  claim every hold in result.holds { hold.balance.adds_up(hold.effects) }
+
   call = network.call(stop)
   earliest = max(@reported.departure(stop), now)
   var trial = @forecast
@@ -190,6 +194,18 @@ fn Outlook.latecomers(
   groups
 }
 
+spec fn is_just_enough(
+  network: Network,
+  forecast: Forecast,
+  stop: Stop,
+  until: Int,
+  connections: [Connection],
+) -> Bool {
+  every connection in connections {
+    walk_time(network, connection.feeder, stop) == until - forecast.arrives(connection.feeder)
+  }
+}
+
 // Returns the connections to this train that would be missed, by when their passengers reach its
 // platform, in order.
 fn threatened(
@@ -198,6 +214,9 @@ fn threatened(
   stop: Stop,
   parties: [Party],
 ) -> List<(Time, List<Connection>)> {
+  // **A hold is just long enough for the full walk of each connection that it's for.**
+  claim every wait in result { is_just_enough(network, forecast, stop, wait.0, wait.1) }
+
   var passengers = Map<Stop, Int>()
   for party in parties {
     if party.if_gone.missed() is some(change) and change.to == stop {
@@ -207,6 +226,10 @@ fn threatened(
 
   var by_time = Map<Time, List<Connection>>()
   for feeder, count in passengers {
+    invariant every time, connections in by_time {
+      is_just_enough(network, forecast, stop, time, connections)
+    }
+
     ready = Change { from: feeder, to: stop }.ready(network, forecast)
     by_time.get_or_insert(ready, []).push(Connection { feeder, passengers: count })
   }

@@ -3,10 +3,13 @@
 import ./forecast { Forecast }
 import ./network { Leg, Network, Stop }
 
+pub spec fn walk_time(network: Network, from: Stop, to: Stop) -> Int? {
+  (off, on) = (try network.listed(from), try network.listed(to))
+  Int(try network.stations.get(off.station)?.walks.get(off.platform)?.get(on.platform))
+}
+
 pub spec fn walk_fits(network: Network, forecast: Forecast, from: Stop, to: Stop) -> Bool {
-  network.listed(from) is some(off)
-    and network.listed(to) is some(on)
-    and network.stations.get(off.station)?.walks.get(off.platform)?.get(on.platform) is some(walk)
+  walk_time(network, from, to) is some(walk)
     and forecast.departs(to) - forecast.arrives(from) >= walk
 }
 
