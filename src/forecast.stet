@@ -148,12 +148,37 @@ fn Run.report(edit self, at: Size, event: Event, late: Minutes) {
   }
 }
 
+// How late a train leaves call `i`, if it left call `at` this late.
+spec fn still_late(planned: [Times], at: Size, late: Int, i: Int) -> Int {
+  if i <= at or i >= planned.size { return late }
+  spare = max(planned[i].departs - planned[i].arrives - 1, 0)
+  max(still_late(planned, at, late, i - 1) - spare, 0)
+}
+
+// Whether a call's times are the later of what was expected and what a hold makes them.
+spec fn Run.passes_on(self, was: [Times], at: Size, late: Int, i: Int) -> Bool {
+  0 <= i < min(was.size, @planned.size)
+    and @expected[i].arrives
+      == max(was[i].arrives, @planned[i].arrives + still_late(@planned, at, late, i - 1))
+    and @expected[i].departs
+      == max(was[i].departs, @planned[i].departs + still_late(@planned, at, late, i))
+}
+
 // Keeps the train at a call until that time, and passes the delay down the line.
 pub fn Run.hold(edit self, at: Size, until: Time) {
   require at < @planned.size
 
   claim @planned == old @planned
   claim @expected[at].departs == max((old @expected)[at].departs, until)
+
+  // **Its cost reaches the end of the line,** and isn't added to a delay that's already expected.
+  claim if until > (old @expected)[at].departs {
+    every i in at + 1..@planned.size {
+      @passes_on(old @expected, at, until - @planned[at].departs, i)
+    }
+  } else {
+    @expected == old @expected
+  }
 
   // It changes nothing that comes before that departure.
   claim every i in 0..at { @expected[i] == (old @expected)[i] }
@@ -169,6 +194,8 @@ pub fn Run.hold(edit self, at: Size, until: Time) {
   @expected[at].departs = until
   var late = until - @planned[at].departs
   for i in at + 1..@planned.size {
+    invariant late == still_late(@planned, at, until - @planned[at].departs, i - 1)
+
     held = after_arriving(@planned[i], late)
     late = held.departs - @planned[i].departs
     @expected[i] = Times {

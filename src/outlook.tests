@@ -81,6 +81,38 @@ fn model_balance(network: Network, gone: Forecast, held: Forecast) -> Balance {
   balance
 }
 
+// A hold lists each group that it makes a difference to, and each that misses its train.
+fn check_groups(network: Network, gone: Forecast, held: Forecast, stop: Stop, hold: Hold) {
+  for index, group in network.groups {
+    arrivals =
+      (model.homecoming(network, gone, group)?.0, model.homecoming(network, held, group)?.0)
+    match hold.effects.filter(effect => effect.group == index) {
+      [] => expect arrivals.0 == arrivals.1 and model.first_miss(network, gone, group)?.1 != stop
+      [effect] => {
+        expect effect.passengers == group.passengers
+        expect effect.if_gone.arrival() == arrivals.0 and effect.if_held.arrival() == arrivals.1
+      }
+      else => panic("group {index} is listed twice")
+    }
+  }
+}
+
+// Everyone who'd miss the train is under just one of its holds, and the shortest hold comes first.
+fn check_connections(network: Network, gone: Forecast, decision: Decision) {
+  var missing = Map<Stop, Int>()
+  for group in network.groups {
+    if model.first_miss(network, gone, group) is some((from, to)) and to == decision.stop {
+      missing.get_or_insert(from, 0) += group.passengers
+    }
+  }
+
+  connections = decision.holds.flat_map(hold => hold.connections)
+  expect connections.size == missing.size
+  expect Map.of(connections, connection => (connection.feeder, connection.passengers)) == missing
+  times = decision.holds.map(hold => hold.until)
+  expect times.is_sorted() and Set.of(times).size == times.size
+}
+
 // Checks every decision against the model, and returns how many holds it compared.
 fn compare_with_model(seed: u32) -> Int {
   (network, reported) = samples.random_day(seed)
@@ -91,9 +123,11 @@ fn compare_with_model(seed: u32) -> Int {
   for decision in decisions {
     gone = day_with(reported, holds, decision.stop, now)
     expect gone.departure(decision.stop) == decision.window.earliest
+    check_connections(network, gone, decision)
     for hold in decision.holds {
       held = day_with(reported, holds, decision.stop, hold.until)
       expect hold.balance == model_balance(network, gone, held)
+      check_groups(network, gone, held, decision.stop, hold)
       too_short = day_with(reported, holds, decision.stop, hold.until - 1)
       for connection in hold.connections {
         expect model.can_change(network, held, connection.feeder, decision.stop)
@@ -102,8 +136,15 @@ fn compare_with_model(seed: u32) -> Int {
     }
   }
 
-  // Nobody's first missed train is one that the dispatcher wasn't asked about.
+  // The list has the trains that are held or will be missed, in the order that they'd leave unheld.
   actual = Outlook.new(network, reported, holds).forecast
+  missed = network.groups.filter_map(group => model.first_miss(network, actual, group)?.1)
+  listed =
+    stops.filter(stop => actual.departure(stop) > now and (holds.has(stop) or missed.has(stop)))
+  expect decisions.map(decision => decision.stop)
+    == listed.sorted_by(stop => reported.departure(stop))
+
+  // Nobody's first missed train is one that the dispatcher wasn't asked about.
   for group in network.groups {
     (from, to) = model.first_miss(network, actual, group) else continue
     if stops.has(to) and actual.departure(to) > now {
