@@ -1,4 +1,5 @@
 // A slow, plain account of where passengers get to, which calls none of the program's logic.
+import ./balance { Balance }
 import ./forecast { Forecast }
 import ./network { Group, Network, Stop, Times }
 
@@ -62,6 +63,24 @@ pub fn homecoming(network: Network, forecast: Forecast, group: Group) -> (Int, I
   }
 
   ways.sorted().first()
+}
+
+// What everyone gains and loses between two forecasts.
+pub fn weigh(network: Network, gone: Forecast, held: Forecast) -> Balance {
+  var balance = Balance {}
+  for group in network.groups {
+    match (homecoming(network, gone, group), homecoming(network, held, group)) {
+      (some((without, _)), some((with_hold, _))) => {
+        balance.saved += group.passengers * max(without - with_hold, 0)
+        balance.lost += group.passengers * max(with_hold - without, 0)
+      }
+      (none, some(_)) => balance.rescued += group.passengers
+      (some(_), none) => balance.stranded += group.passengers
+      (none, none) => {}
+    }
+  }
+
+  balance
 }
 
 // People who need the same news. `arrives` is none if they're stranded.

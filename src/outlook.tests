@@ -64,23 +64,6 @@ fn day_with(reported: Forecast, holds: Map<Stop, Time>, stop: Stop, leaves: Time
   forecast
 }
 
-fn model_balance(network: Network, gone: Forecast, held: Forecast) -> Balance {
-  var balance = Balance {}
-  for group in network.groups {
-    match (model.homecoming(network, gone, group), model.homecoming(network, held, group)) {
-      (some((without, _)), some((with_hold, _))) => {
-        balance.saved += group.passengers * max(without - with_hold, 0)
-        balance.lost += group.passengers * max(with_hold - without, 0)
-      }
-      (none, some(_)) => balance.rescued += group.passengers
-      (some(_), none) => balance.stranded += group.passengers
-      (none, none) => {}
-    }
-  }
-
-  balance
-}
-
 // A hold lists each group that it makes a difference to, and each that misses its train.
 fn check_groups(network: Network, gone: Forecast, held: Forecast, stop: Stop, hold: Hold) {
   for index, group in network.groups {
@@ -126,7 +109,7 @@ fn compare_with_model(seed: u32) -> Int {
     check_connections(network, gone, decision)
     for hold in decision.holds {
       held = day_with(reported, holds, decision.stop, hold.until)
-      expect hold.balance == model_balance(network, gone, held)
+      expect hold.balance == model.weigh(network, gone, held)
       check_groups(network, gone, held, decision.stop, hold)
       too_short = day_with(reported, holds, decision.stop, hold.until - 1)
       for connection in hold.connections {

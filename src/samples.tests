@@ -74,13 +74,22 @@ pub fn random_files(edit rng: random.Rng) -> Files {
     routes.push(route)
   }
 
-  var groups = "passengers,journey\n"
-  for _ in 0..25 {
-    groups.add("{1 + rng.below(30)},{random_journey(edit rng, routes)}\n")
+  var files = Files {
+    junction: "station,date\nS0,2027-01-08\n",
+    timetable: timetable(rows),
+    walks: random_walks(edit rng, platforms),
+    groups: "passengers,journey\n",
   }
 
-  walks = random_walks(edit rng, platforms)
-  Files { junction: "station,date\nS0,2027-01-08\n", timetable: timetable(rows), walks, groups }
+  for _ in 0..25 {
+    files.groups.add("{1 + rng.below(30)},{random_journey(edit rng, routes)}\n")
+  }
+
+  for journey in tight_journeys(edit rng, files) {
+    files.groups.add("{1 + rng.below(30)},{journey}\n")
+  }
+
+  files
 }
 
 // Such a railway, with delays.
@@ -88,17 +97,17 @@ pub fn random_day(seed: u32) -> (Network, Forecast) {
   var rng = random.new(seed)
   day = loading.load(random_files(edit rng)) catch e { panic("{e}") }
   var forecast = Forecast.on_time(day)
-  for _ in 0..6 {
-    train = rng.below(day.trains.size)
-    at = Stop { train, call: rng.below(day.trains[train].calls.size) }
-    forecast.apply(Report {
-      stop: at,
-      event: if rng.below(2) == 0 { :arrives } else { :departs },
-      late: rng.below(15),
-    })
-  }
-
+  for _ in 0..6 { forecast.apply(random_report(edit rng, day)) }
   (day, forecast)
+}
+
+pub fn random_report(edit rng: random.Rng, network: Network) -> Report {
+  train = rng.below(network.trains.size)
+  Report {
+    stop: Stop { train, call: rng.below(network.trains[train].calls.size) },
+    event: if rng.below(2) == 0 { :arrives } else { :departs },
+    late: rng.below(15),
+  }
 }
 
 // A station may have only a default. At the others, a pair of platforms may be listed one way, both
@@ -117,6 +126,28 @@ fn random_walks(edit rng: random.Rng, platforms: [List<Int>]) -> Text {
   }
 
   walks
+}
+
+// A random journey usually misses its train by far more than any limit. These few change at the
+// junction with minutes to spare or to find, so that there are holds worth advising.
+fn tight_journeys(edit rng: random.Rng, files: Files) -> List<Text> {
+  day = loading.load(files) catch e { panic("{e}") }
+  stops = day.stations[day.junction].stops
+  var journeys = List<Text>()
+  for from in stops {
+    for to in stops {
+      gap = day.call(to).planned.departs - day.call(from).planned.arrives
+      if from.call == 0 or from == to or not -3 <= gap <= 8 { continue }
+      origin = day.station_name(Stop { ..from, call: 0 })
+      end = day.terminus_name(to)
+      if end == origin or end == "S0" { continue }
+      journeys.push("{origin} > {day.train_name(from)} > S0 > {day.train_name(to)} > {end}")
+    }
+  }
+
+  rng.shuffle(edit journeys)
+  journeys.truncate(8)
+  journeys
 }
 
 fn random_journey(edit rng: random.Rng, routes: [List<Int>]) -> Text {

@@ -1,44 +1,8 @@
-// A Session runs the view with no terminal, on the example's files.
-import ./board { Mode }
-import ./choices { Record }
+// The screen and the keys, on the example's files.
+import ./desk { Desk, down, left, right }
 import ./example
-import ./folder
 
 with Fs, Disk, FileInfo, FileControl = example.disk()
-
-const down = "\x1b[B"
-const right = "\x1b[C"
-const left = "\x1b[D"
-
-type Desk { app: App, session: ui.Session, clock_time: Duration }
-
-// Starts at 17:36.
-fn Desk.new(size: (Int, Int) = (100, 40), mode: Mode = :rehearsal) -> Desk {
-  board = Board.new(folder.read_network("day"), mode, Record.new(), 1056)
-  Desk { app: App.new(board, "day", 1056m), session: ui.Session.new(size), clock_time: 1056m }
-}
-
-// Types the keys, and returns the screen with each run of spaces as one.
-fn Desk.press(edit self, keys: Str = "") -> Text {
-  @session.send_keys(keys)
-  frame = @session.render((edit provider) => with ui.View = edit provider {
-    @app.set_clock(@clock_time)
-    @app.note_target(@clock_time)
-    show(edit @app)
-  })
-
-  frame.text().lines().map(line => line.words().list().join(" ")).join("\n")
-}
-
-fn Desk.wait(edit self, time: Duration) -> Text {
-  @clock_time += time
-  @app.read_delays()
-  @press()
-}
-
-fn Desk.selected_train(self) -> Str {
-  @app.board.network.train_name((@app.decision() else panic("nothing is selected")).stop)
-}
 
 fn add_to_delays(text: Str) { Fs.files.get_or_insert("day/delays.csv", []).extend(text) }
 

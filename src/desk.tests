@@ -1,0 +1,45 @@
+// A dispatcher's desk for the tests. It runs the view with no terminal, on the folder called "day".
+import extra/term_ui as ui
+import ./app { App }
+import ./board { Board, Mode }
+import ./choices { Record }
+import ./clock { Time }
+import ./folder
+import ./view
+
+pub const up = "\x1b[A"
+pub const down = "\x1b[B"
+pub const right = "\x1b[C"
+pub const left = "\x1b[D"
+
+pub data Desk { app: App, session: ui.Session, clock_time: Duration }
+
+// The default time is 17:36. A live board carries on from the folder's record.
+pub fn Desk.new(size: (Int, Int) = (100, 40), mode: Mode = :rehearsal, now: Time = 1056) -> Desk {
+  network = folder.read_network("day")
+  record = if mode is :live { folder.read_record("day", network) } else { Record.new() }
+  app = App.new(Board.new(network, mode, record, now), "day", 1m * now)
+  Desk { app, session: ui.Session.new(size), clock_time: 1m * now }
+}
+
+// Types the keys, and returns the screen with each run of spaces as one.
+pub fn Desk.press(edit self, keys: Str = "") -> Text {
+  @session.send_keys(keys)
+  frame = @session.render((edit provider) => with ui.View = edit provider {
+    @app.set_clock(@clock_time)
+    @app.note_target(@clock_time)
+    view.show(edit @app)
+  })
+
+  frame.text().lines().map(line => line.words().list().join(" ")).join("\n")
+}
+
+pub fn Desk.wait(edit self, time: Duration) -> Text {
+  @clock_time += time
+  @app.read_delays()
+  @press()
+}
+
+pub fn Desk.selected_train(self) -> Str {
+  @app.board.network.train_name((@app.decision() else panic("nothing is selected")).stop)
+}

@@ -1,0 +1,202 @@
+// Works a dispatcher's shift on generated railways, from the files to the screen. The test keeps
+// its own note of the reports and the holds, and after every step it checks the screen against
+// those.
+import random
+import system { FakeDisk }
+import ./balance { Balance }
+import ./clock { Time }
+import ./decision { Decision, Hold }
+import ./desk { Desk, down, left, right, up }
+import ./forecast { Forecast, Report }
+import ./model
+import ./network { Group, Network, Stop }
+import ./samples
+
+with Fs, Disk, FileInfo, FileControl = FakeDisk.new()
+
+// Nothing has to scroll or wrap at this size, apart from the list of trains.
+const size = (220, 120)
+
+type Shift {
+  desk: Desk,
+  network: Network,
+  reported: Forecast,
+  holds: Map<Stop, Time> = Map(),
+  refusals: Int = 0,
+}
+
+fn Shift.new(edit rng: random.Rng) -> Shift {
+  files = samples.random_files(edit rng)
+  Fs.files = Map.of_pairs([
+    ("day/junction.csv", concat([files.junction])),
+    ("day/timetable.csv", concat([files.timetable])),
+    ("day/walks.csv", concat([files.walks])),
+    ("day/groups.csv", concat([files.groups])),
+    ("day/delays.csv", concat(["time,train,station,event,minutes\n"])),
+  ])
+
+  desk = Desk.new(size, :live, 595)
+  network = copy desk.app.board.network
+  Shift { desk, reported: Forecast.on_time(network), network }
+}
+
+fn Shift.now(self) -> Time { @desk.clock_time.seconds() / 60 }
+
+fn Shift.step(edit self, edit rng: random.Rng) {
+  match rng.below(10) {
+    0..=1 => @report(samples.random_report(edit rng, @network))
+    2..=3 => @desk.clock_time += 1s * rng.below(600)
+    4 => @desk = Desk.new(size, :live, @now() + 1)
+    else => {
+      // Most holds here are over the limit, so usually move on to a train that has one that isn't.
+      decisions = @desk.app.board.decisions
+      start = rng.below(decisions.size + 1)
+      skipped = decisions[start..].find_where(
+        decision => decision.holds.any(hold => decision.window.allows(hold.until))
+      )
+      rows = up.repeat(decisions.size) + down.repeat(start + (skipped else 0))
+      _ = @desk.press(rows + ["", "", left, right][rng.below(4)])
+      @choose(is_hold: rng.below(4) > 0)
+    }
+  }
+}
+
+fn Shift.report(edit self, report: Report) {
+  @reported.apply(report)
+  place = "{@network.trains[report.stop.train].name},{model.station(@network, report.stop)}"
+  Fs.files["day/delays.csv"].extend(
+    "{clock.show(@now())},{place},{report.event.name},{report.late}\n"
+  )
+}
+
+// Presses h or g, and notes what that should do, going by what was on the screen.
+fn Shift.choose(edit self, is_hold: Bool) {
+  stop = @desk.app.decision()?.stop else return
+  marked = marked_time(@desk.press())
+  screen = @desk.press(if is_hold { "h" } else { "g" })
+  call = @network.trains[stop.train].calls[stop.call]
+  if not is_hold {
+    if @holds.get(stop) is some(until) { @holds[stop] = min(until, @now()) }
+    return
+  }
+
+  until = marked else return
+  if until <= call.planned.departs + call.hold_limit {
+    @holds[stop] = until
+  } else {
+    expect screen.contains(
+      "can't be held past {clock.show(call.planned.departs + call.hold_limit)}"
+    )
+    @refusals += 1
+  }
+}
+
+fn marked_time(screen: Str) -> Time? {
+  clock.parse((try screen.cut_text("> Hold to ").1).first_bytes(5))
+}
+
+// The day with every hold so far, or with one train leaving at another time.
+fn Shift.forecast(self, instead: (Stop, Time)? = none) -> Forecast {
+  var forecast = @reported, holds = copy @holds
+  if instead is some((stop, until)) { holds[stop] = until }
+  for stop, until in holds { forecast.hold(stop, until) }
+  forecast
+}
+
+// Returns whether it had a decision to check.
+fn Shift.check(edit self) -> Bool {
+  // Leave the time to react, with no new minute in it, so that the next key isn't refused.
+  _ = @desk.wait(0s)
+  if @desk.clock_time.seconds() % 60 >= 57 { _ = @desk.wait(3s) }
+  screen = @desk.wait(3s)
+  board = @desk.app.board
+  forecast = @forecast()
+  expect board.outlook.forecast == forecast
+
+  stranded = model.parties(@network, forecast)
+    .sum(party => if party.arrives is none { party.passengers } else { 0 })
+  expect screen.starts_with(if stranded > 0 { "S0 {stranded} STRANDED 2027" } else { "S0 2027" })
+  expect screen.contains("Tell the passengers ({board.notices.size})")
+  for notice in board.notices {
+    mark = if notice.outcome is :stranded(_) { "STRANDED " } else { "" }
+    words = "{notice.audience(@network, forecast)} {notice.directions(@network, forecast)}"
+    expect screen.contains("│{mark}{words}") or screen.contains("│Unless held: {mark}{words}")
+  }
+
+  decision = @desk.app.decision() else return false
+  @check_decision(screen, decision)
+  true
+}
+
+fn Shift.check_decision(self, screen: Str, decision: Decision) {
+  stop = decision.stop
+  call = @network.trains[stop.train].calls[stop.call]
+  latest = call.planned.departs + call.hold_limit
+  gone = @forecast((stop, @now()))
+  var advised: Time? = none, best = (0, 0)
+  for hold in decision.holds {
+    balance = model.weigh(@network, gone, @forecast((stop, hold.until)))
+    worth = (balance.rescued - balance.stranded, balance.saved - balance.lost)
+    if hold.until <= latest and worth > best { (advised, best) = (hold.until, worth) }
+  }
+
+  seconds = model.times(@forecast(), stop).departs * 60 - @desk.clock_time.seconds()
+  countdown = "{seconds / 60}:{(seconds % 60).zero_pad(2)}"
+  train_row = row(screen, "{countdown} {@network.trains[stop.train].name} to ")
+  expect train_row.contains(
+    if advised is some(time) { " HOLD {clock.show(time)} " } else { " GO " }
+  )
+  go_row = row(screen, "Go at {clock.show(model.times(gone, stop).departs)}")
+  expect go_row.contains("advised") == (advised is none)
+
+  until = marked_time(screen) else {
+    expect decision.holds.is_empty()
+    return
+  }
+
+  held = @forecast((stop, until))
+  Balance { saved, lost, rescued, stranded } = model.weigh(@network, gone, held)
+  figures = [saved, lost, rescued, stranded].map(figure => figure.with_commas()).join(" ")
+  verdict = if until > latest { " over limit" } else if advised == until { " advised" } else { " " }
+  expect row(screen, "> Hold to").ends_with(" {figures}{verdict}│")
+  check_groups(screen, @network, gone, held)
+}
+
+// Each group that the hold matters to has a row, with when they arrive either way.
+fn check_groups(screen: Str, network: Network, gone: Forecast, held: Forecast) {
+  for group in network.groups {
+    (without, with_hold) = (arrival(network, gone, group), arrival(network, held, group))
+    if without == with_hold { continue }
+    home = model.station(network, group.legs[group.legs.size - 1].to)
+    expect screen.lines().any(line => {
+      line.strip_prefix("│ {group.passengers} {home} {without}") is some(rest)
+        and rest.contains(with_hold)
+    })
+  }
+}
+
+fn arrival(network: Network, forecast: Forecast, group: Group) -> Text {
+  clock.show(model.homecoming(network, forecast, group)?.0 else return "STRANDED")
+}
+
+fn row(screen: Str, text: Str) -> Str {
+  screen.lines().first_where(line => line.contains(text)) else panic("no \"{text}\" in\n{screen}")
+}
+
+test "through a shift, the screen agrees with the model, and a restart loses nothing" {
+  set_time_limit(120s)
+  var decisions = 0, holds = 0, refusals = 0
+  for seed in 0..20 {
+    var rng = random.new(u32(seed))
+    var shift = Shift.new(edit rng)
+    for _ in 0..30 {
+      if shift.check() { decisions += 1 }
+      shift.step(edit rng)
+    }
+
+    holds += shift.holds.size
+    refusals += shift.refusals
+  }
+
+  expect decisions > 300 and holds > 20 and refusals > 20
+}
