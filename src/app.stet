@@ -135,6 +135,10 @@ fn App.choose(edit self, plan: Plan) {
     changed.mode is :rehearsal or folder.save_record(record: adopted) returned _
   }
 
+  // A rehearsal never touches the day's record, and no earlier choice is dropped from it.
+  claim if (old @board).mode is :rehearsal { folder.save_record never called }
+  claim (old @board).record.choices.is_prefix_of(@board.record.choices)
+
   decision = @decision() else return
   if @shifted_at is some(time) and @is_within(reaction_time, time) {
     return @say("Not recorded: the board had just changed. Look, and press again.")

@@ -29,7 +29,12 @@ pub fn read_record(folder: Path, network: Network) -> Record {
 
 // A day's record is small, so it's replaced whole, and a crash can't leave half a line in it.
 pub fn save_record(folder: Path, network: Network, record: Record) {
-  claim if succeeds { io.save returned _ }
+  // **It only returns once this record is on the disk for good.**
+  claim if succeeds {
+    any io.save(_, contents, durable) returned _ {
+      durable and contents == record.to_csv(network).bytes
+    }
+  }
 
   io.save("{folder}/{record_name(network)}", record.to_csv(network))
 }

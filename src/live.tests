@@ -1,7 +1,8 @@
 // These tests run the real main as a live board, on a simulated machine.
+import sim
 import extra/tui
 import server/scenarios {
-  HostProcess, becomes_true, move_clock, power_loss, read_file, start_command, write_file,
+  HostProcess, becomes_true, move_clock, power_loss, read_file, start_command, wait, write_file,
 }
 import ./example
 import ./main
@@ -16,12 +17,14 @@ fn set_up_live_day() {
   move_clock(8h + 36m)
 }
 
+fn screen(board: HostProcess) -> Text {
+  var pane = tui.Pane.new(80, 24, 0)
+  _ = pane.push(board.terminal_output().bytes)
+  pane.frame(0).text()
+}
+
 fn shows(board: HostProcess, text: Str) -> Bool {
-  becomes_true(3s, () => {
-    var pane = tui.Pane.new(80, 24, 0)
-    _ = pane.push(board.terminal_output().bytes)
-    pane.frame(0).text().contains(text)
-  })
+  becomes_true(3s, () => screen(board).contains(text))
 }
 
 fn open_board() -> HostProcess {
@@ -53,6 +56,30 @@ test "a recorded hold outlasts a power cut" with scenarios {
   })
 }
 
+test "whenever it's killed or the disk fails, a choice that it showed as recorded is kept"
+    with scenarios {
+  scenarios.run(main.main, autostart: false, () => {
+    set_up_live_day()
+    board = open_board()
+    board.type_text("g\x1b[B")
+    expect shows(board, "Recorded: RE 7 go.") and shows(board, "RB 31, platform 4")
+    was_shown = simulate(() => {
+      board.type_text("h")
+      wait(100ms)
+      screen(board).contains("Recorded: RB 31")
+    })
+
+    expect was_shown or Sim.has_faults()
+
+    // A choice that wasn't shown may have been kept too, but never a part of it.
+    power_loss()
+    earlier = "time,train,choice,advice\n17:36,RE 7,go,go\n"
+    expect read_file(record_file) == "{earlier}17:36,RB 31,hold 17:47,hold 17:47\n"
+      or (not was_shown and read_file(record_file) == earlier)
+    _ = open_board()
+  })
+}
+
 test "only one live board runs on a folder, though anyone may rehearse" with scenarios {
   scenarios.run(main.main, autostart: false, () => {
     set_up_live_day()
@@ -73,5 +100,13 @@ test "a damaged record is left alone" with scenarios {
     write_file(record_file, "shopping list")
     expect start_command("day", has_terminal: true).wait_for_exit(1s) == 1
     expect read_file(record_file) == "shopping list"
+  })
+}
+
+test "a record that can't be read isn't taken for a day with no choices" with scenarios {
+  scenarios.run(main.main, autostart: false, () => {
+    set_up_live_day()
+    write_file(record_file, concat(["time,train,choice,advice\n17:36,RE 7,go,go\n", [u8(0xff)]]))
+    expect start_command("day", has_terminal: true).wait_for_exit(1s) == 1
   })
 }

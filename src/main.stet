@@ -16,6 +16,11 @@ import ./clock
 import ./folder
 import ./view
 
+// **Only a key press changes the record,** and that's the only file that the program writes.
+claim never uses Board.set_record except [App.choose]
+claim never uses folder.save_record except [App.choose]
+claim never uses files except [files.read, io.lock, folder.save_record]
+
 // Weighs holding a train for a late connection against letting it go.
 data Options {
   folder: cli.File,          // the day's timetable, walks, groups and delays
