@@ -54,6 +54,21 @@ test "a hold needs another look if the late train loses more time, or makes some
   expect board.decisions[0].advice() == advice and board.notices.size == notice_count
 }
 
+test "a hold that matches no connection is flagged, even if the advice is the same" {
+  var board = new_board()
+  board.report(4)
+  board.choose(:hold(609))
+  expect board.first_status() == :needs_review(:hold(609))
+}
+
+test "a notice may change again once its choice has been overtaken" {
+  var board = new_board()
+  board.report(4)
+  board.choose(:go)
+  board.report(3)
+  expect board.first_status() == :needs_review(:go) and board.is_provisional(board.notices[0])
+}
+
 test "overruling the advice is final until the advice changes" {
   var board = new_board()
   board.report(4)

@@ -25,6 +25,11 @@ test "a train's calls are read in order, and one time stands for both" {
   expect network.call(samples.stop(network, "Branch", "Junction")).hold_limit == 5
 }
 
+test "a blank limit allows no hold" {
+  network = samples.network()
+  expect network.call(samples.stop(network, "Main", "Junction")).hold_limit == 0
+}
+
 test "a mistake in the timetable is reported with its line" {
   expect mistake_in(with_calls("A,X,1,,10:00,\nA,Y,1,9:59,,\n"))
     .starts_with("timetable.csv, line 3: A arrives before it has left")

@@ -63,6 +63,36 @@ test "the header counts the stranded on every notice, at the top of the list or 
   expect desk.wait(each(20m, 1h, 6h)).starts_with("Alder Junction 1,027 STRANDED")
 }
 
+test "one stranded passenger is enough for the header" {
+  Fs.files["day/groups.csv"] = concat(["passengers,journey\n"])
+  add_to_groups("1,Stowe > IC 204 > Alder Junction > RB 58 > Dunmoor\n")
+  var desk = Desk.new()
+  expect desk.press().starts_with("Alder Junction 1 STRANDED")
+}
+
+test "the stranded head a hold's groups, however many minutes the others have at stake" {
+  var desk = Desk.new()
+  (_, some(groups)) = desk.press("{down}{down}").cut_text("If it goes") else panic("there's a list")
+  expect groups.lines()[1].contains("9 Port Sill STRANDED, Alder Junction 18:45")
+}
+
+test "the keys record nothing when there's nothing to choose" {
+  var desk = Desk.new(now: 1440)
+  expect desk.press("hg{left}{right}").contains("The last train of 2027-01-07 has left.")
+  expect desk.app.board.record.choices.is_empty()
+}
+
+test "a train that's held for nobody can be released, but not held again" {
+  var desk = Desk.new()
+  _ = desk.press("{down}{down}h")
+  add_to_delays("17:36,IC 204,Alder Junction,arrives,0\n")
+  _ = desk.wait(1s)
+  expect desk.wait(2s).contains("GO ! hold 17:49")
+  expect desk.press("h").contains("│ Nobody needs this train to wait now.")
+  expect desk.app.board.record.choices.size == 1
+  expect desk.press("g").contains("Recorded: RB 58 go.")
+}
+
 test "the selection stays with its train when the rows move" {
   var desk = Desk.new()
   _ = desk.press(down)
