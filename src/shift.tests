@@ -148,6 +148,10 @@ fn Shift.check_decision(self, screen: Str, decision: Decision) {
   )
   go_row = row(screen, "Go at {clock.show(model.times(gone, stop).departs)}")
   expect go_row.contains("advised") == (advised is none)
+  missing = model.parties(@network, gone)
+    .filter(party => party.missed == stop)
+    .sum(party => party.passengers)
+  expect go_row.contains(if missing > 0 { ", without {missing} passenger" } else { "advised" })
 
   until = marked_time(screen) else {
     expect decision.holds.is_empty()

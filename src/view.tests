@@ -38,6 +38,31 @@ test "the arrows move between a train's holds, starting at the one that's advise
   expect desk.press(right + right).contains("> Hold to 17:47 for IC 204")
 }
 
+test "the marked hold stays in view when a train has more than fit" {
+  rows = [
+    "Feeder 1,Brook,1,,17:00,",
+    "Feeder 1,Alder Junction,3,17:48,,",
+    "Feeder 2,Brook,1,,17:00,",
+    "Feeder 2,Alder Junction,3,17:49,,",
+  ]
+  for row in rows { Fs.files["day/timetable.csv"].extend("{row}\n") }
+  for train in 1..=2 {
+    add_to_groups("1,Brook > Feeder {train} > Alder Junction > RB 31 > Kelby\n")
+  }
+
+  var desk = Desk.new()
+  expect desk.press(down + left).contains("> Hold to 17:44 for RE 12")
+  for hold in ["17:47 for IC 204", "17:50 for Feeder 1", "17:51 for Feeder 2"] {
+    expect desk.press(right).contains("> Hold to {hold}")
+  }
+}
+
+test "those who miss the train are shown with the first train of their new route" {
+  add_to_groups("3,Stowe > IC 204 > Alder Junction > RE 7 > Fenby > S 2 > Lakeside\n")
+  var desk = Desk.new()
+  expect desk.press().contains("3 Lakeside 18:55 by RE 9 18:55 (misses S 2) 0")
+}
+
 test "a hold that's over the limit is shown with the people that it would have rescued" {
   var desk = Desk.new()
   screen = desk.press("++++{down}{down}")
