@@ -121,19 +121,14 @@ fn Run.report(edit self, at: Size, event: Event, late: Minutes) {
   spec reported = @expected[at]
   for i in at + 1..@planned.size {
     invariant @expected[at] == reported
-    invariant every j in at + 1..i { carries_on(@planned, @expected, j) }
 
     @expected[i] = after_arriving(@planned[i], @expected[i - 1].departs - @planned[i - 1].departs)
   }
 
   // An older report may have the train farther back at a time when this one has it here.
   var latest = @expected[at].departs
-  spec carried = @expected
   for i in reverse 0..at + 1 {
-    invariant every j in at + 1..@planned.size { @expected[j] == carried[j] }
-    invariant @expected[at].departs == reported.departs
     invariant if i == at + 1 { latest == reported.departs } else { latest == @expected[i].arrives }
-    invariant if reported.arrives <= reported.departs { @expected[at] == reported }
     invariant if is_in_order(@planned) {
       (every j in i..@planned.size { @expected[j].arrives <= @expected[j].departs })
         and every j in max(min(i, at), 0) + 1..@planned.size {

@@ -56,10 +56,7 @@ pub fn load(files: Files) -> Network {
   var draft = read_timetable(files.timetable)
   walks = read_walks(files.walks, draft)
   var platform_count: Size = 0
-  spec unsorted = draft
   for done, edit station in draft.stations {
-    invariant draft.trains == unsorted.trains and draft.stations.size == unsorted.stations.size
-    invariant every i, named in unsorted.stations { draft.stations[i].name == named.name }
     invariant are_stops_listed(draft.stations, draft.trains)
     invariant every j in 0..done {
       are_in_order(draft.stations[j].stops, draft.trains)

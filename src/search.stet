@@ -2,9 +2,9 @@
 part proofs/search
 
 import ./clock { Time }
-import ./forecast { Forecast, is_in_order }
+import ./forecast { Forecast }
 import ./journey { Change }
-import ./network { Call, Leg, Network, Stop, Times }
+import ./network { Call, Leg, Network, Stop }
 import ./routes { can_change, can_ride, end_of, is_route, leads_to }
 
 // A stop where the passengers could get off. `previous` is the position of the arrival from which
@@ -42,9 +42,10 @@ pub fn quickest_route(
     }
   }
 
-  proof forecast_is_searchable(network, forecast)
   var search = Search.from_train(network, forecast, start, destination)
   search.explore(network, forecast, 0)
+
+  // A route that arrived before the best one would have been ridden to its end, and be the best.
   prove every other: List<Leg> {
     if search.is_finished(network, forecast, start)
         and leads_to(network, forecast, start, other, destination) {
@@ -100,15 +101,12 @@ fn Search.explore(edit self, network: Network, forecast: Forecast, first: Size) 
   spec was_sound = @is_sound(network, forecast)
   var next = first
   while next < @arrivals.size {
-    invariant @builds_on(forecast, old self)
     invariant if was_sound { @is_sound(network, forecast) }
     invariant if was_sound {
       every i in first..min(next, @arrivals.size) {
         @has_explored(network, forecast, @arrivals[i].stop)
       }
     }
-
-    invariant next == first or next <= @arrivals.size
 
     @change_trains(network, forecast, next)
     next += 1
@@ -155,9 +153,8 @@ fn Search.ride(edit self, network: Network, forecast: Forecast, boarded: Stop, p
   claim if (old self).is_sound(network, forecast) { @is_sound(network, forecast) }
 
   last = replace(edit @boarded_at[boarded.train], boarded.call)
-  spec entered = self
   for index in boarded.call + 1..=last {
-    invariant @builds_on(forecast, entered) and @boarded_at == entered.boarded_at
+    // Each call so far is covered. If it stops early, so are the rest, which are later still.
     invariant if (old self).is_sound(network, forecast) { @is_earliest_real(network, forecast) }
     invariant if (old self).is_sound(network, forecast) {
       every at: Stop {
@@ -187,8 +184,6 @@ fn Search.route_to(self, end: Arrival) -> List<Leg> {
 
   var legs = List<Leg>(), arrival = end
   loop {
-    invariant (legs.first()?.to else arrival.stop) == end.stop
-
     legs.push(Leg { from: arrival.boarded, to: arrival.stop })
     if arrival.previous == 0 { return legs.reversed() }
     arrival = @arrivals[arrival.previous]

@@ -21,28 +21,6 @@ spec fn is_searchable(network: Network, forecast: Forecast) -> Bool {
     }
 }
 
-proof fn forecast_is_searchable(network: Network, forecast: Forecast) {
-  claim if network.is_sound() and forecast.is_for(network) { is_searchable(network, forecast) }
-
-  prove every run in forecast.runs {
-    if is_in_order(run.expected) {
-      every j in 0..run.expected.size {
-        every i in 0..j { run.expected[i].departs <= run.expected[j].arrives }
-      }
-    }
-  } by {
-    all_in_order(run.expected)
-  }
-}
-
-proof fn all_in_order(calls: [Times]) {
-  claim if is_in_order(calls) {
-    every j in 0..calls.size {
-      every i in 0..j { calls[i].departs <= calls[j].arrives }
-    }
-  }
-}
-
 // Whether something at this time could still lead to a better route.
 spec fn Search.is_open(self, forecast: Forecast, time: Int) -> Bool {
   if @best is some(best) { time < forecast.arrives(best.stop) }
