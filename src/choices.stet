@@ -21,7 +21,7 @@ pub spec fn Record.is_for(self, network: Network) -> Bool {
   every choice in @choices {
     network.listed(choice.stop) is some(call)
       and call.station == network.junction
-      and if choice.plan is :hold(until) { until - call.planned.departs <= call.hold_limit }
+      and if choice.plan is :hold(until) { 1 <= until - call.planned.departs <= call.hold_limit }
   }
 }
 
