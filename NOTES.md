@@ -4,6 +4,7 @@
 - **What is a hold limit measured from?** Here it's the timetabled departure, so a train that's already late has that much less to give. Measuring from the expected departure would allow longer holds.
 - **How much is a stranded passenger worth in minutes?** Here, no number. Stranding fewer people always wins, and minutes only decide between options that strand equally many.
 - **May the dispatcher hold a train past its limit?** Here the board shows what that would do, but won't record it.
+- **What if a report says that a held train didn't wait?** delays.csv doesn't tell a forecast from a fact, so here the hold wins: the train stays as late as its hold makes it, all the way down the line, and those it was held for get no notice. The dispatcher can release the hold, but only until it ends.
 
 ## Rules that must always hold
 1. A connection counts as made only when the full walking time fits, at the junction, farther down the line and on any service that's offered instead.

@@ -89,6 +89,16 @@ test "a held train stays on the board until it leaves or is released" {
   expect board.decisions.is_empty() and board.notices.size == 1
 }
 
+test "a recorded hold is taken to be carried out, even if a report says otherwise" {
+  var board = new_board()
+  board.report(4)
+  board.choose(:hold(608))
+  board.set_time(607)
+  board.set_delays(concat([samples.main_is_late(4), "10:05,Branch,Junction,departs,0\n"]))
+  expect board.feed.entries.size == 2 and board.notices.is_empty()
+  expect board.outlook.forecast.departure(samples.stop(board.network, "Branch", "Market")) == 624
+}
+
 test "only a rehearsal waits for a report's time" {
   var live = new_board(), rehearsal = new_board(:rehearsal)
   live.set_time(579)
