@@ -72,6 +72,7 @@ pub spec fn Outlook.is_basis_of(self, decision: Decision, network: Network, now:
 // someone will miss it. They're in the order that they'd leave without holds, so that a choice
 // doesn't shuffle the list under the dispatcher's hands.
 pub fn Outlook.decisions(self, network: Network, now: Time) -> List<Decision> {
+  claim network.junction < network.stations.size
   claim every decision in result {
     @is_basis_of(decision, network, now)
       and network.stations[network.junction].stops.has(decision.stop)
