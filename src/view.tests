@@ -127,6 +127,18 @@ test "the selection stays with its train when the rows move" {
   expect desk.selected_train() == "RB 31" and desk.app.selected_row() == 2
 }
 
+test "the arrows still choose a train after a spell with nothing to decide" {
+  var desk = Desk.new()
+  _ = desk.press()
+  expect desk.wait(10m).contains("No connection is threatened.")
+  add_to_delays("17:46,RE 7,Alder Junction,departs,9\n17:46,RB 31,Alder Junction,departs,9\n")
+  add_to_delays("17:46,IC 204,Alder Junction,arrives,14\n")
+  _ = desk.wait(1s)
+  expect desk.selected_train() == "RE 7"
+  _ = desk.press(down)
+  expect desk.selected_train() == "RB 31"
+}
+
 test "trouble with the delays file is shown, and the reports so far are kept" {
   var desk = Desk.new()
   add_to_delays("17:36,IC 999,Stowe,departs,3\n17:36,IC 2")
