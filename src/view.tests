@@ -1,5 +1,6 @@
 // The screen and the keys, on the example's files.
-import ./desk { Desk, down, left, right }
+import random
+import ./desk { Desk, down, left, right, up }
 import ./example
 
 with Fs, Disk, FileInfo, FileControl = example.disk()
@@ -137,6 +138,22 @@ test "the arrows still choose a train after a spell with nothing to decide" {
   expect desk.selected_train() == "RE 7"
   _ = desk.press(down)
   expect desk.selected_train() == "RB 31"
+}
+
+test "until Tab is pressed, the arrows choose a train, whatever panels come and go" {
+  var rng = random.new(u32(each(0..20)))
+  var desk = Desk.new(now: 1056 + rng.below(12))
+  for _ in 0..20 {
+    train = ["IC 204", "RE 7", "RB 31", "RB 58"][rng.below(4)]
+    add_to_delays("17:40,{train},Alder Junction,arrives,{rng.below(4) * 10}\n")
+    _ = desk.wait(1m * rng.below(3))
+    row = desk.app.selected_row() else continue
+    below = min(row + 1, desk.app.board.decisions.size - 1)
+    _ = desk.press(down)
+    expect desk.app.selected_row() == below
+    _ = desk.press(up)
+    expect desk.app.selected_row() == max(below - 1, 0)
+  }
 }
 
 test "trouble with the delays file is shown, and the reports so far are kept" {
