@@ -69,6 +69,9 @@ fn decision_list(edit app: App) {
   count = app.board.decisions.size
   ui.panel("Hold or go", height: :fit, () => {
     row = app.selected_row() else return ui.label("No connection is threatened.", style: muted)
+
+    // While there was no list, the focus went to the notices.
+    ui.autofocus("decisions")
     chosen = ui.table_list(
       "decisions",
       decision_columns,
