@@ -102,6 +102,13 @@ test "the stranded head a hold's groups, however many minutes the others have at
   expect groups.lines()[1].contains("9 Port Sill STRANDED, Alder Junction 18:45")
 }
 
+test "scrolling one train's groups doesn't hide the stranded of the next" {
+  add_to_groups("1,Alder Junction > RB 58 > Dunmoor\n".repeat(3))
+  var desk = Desk.new((80, 24))
+  expect not desk.press("{down}\t{down.repeat(9)}").contains("30 Kelby 19:19 by RB 33")
+  expect desk.press("\t\t{down}").contains("9 Port Sill STRANDED, Alder Junction")
+}
+
 test "the keys record nothing when there's nothing to choose" {
   var desk = Desk.new(now: 1440)
   expect desk.press("hg{left}{right}").contains("The last train of 2027-01-07 has left.")
