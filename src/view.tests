@@ -109,6 +109,28 @@ test "scrolling one train's groups doesn't hide the stranded of the next" {
   expect desk.press("\t\t{down}").contains("9 Port Sill STRANDED, Alder Junction")
 }
 
+fn first_group(screen: Str) -> Str? { screen.cut_text("If it goes").1?.lines().get(1) }
+
+test "each hold's groups open at the top, whether a key, a report or the clock brought it up" {
+  for train in ["RE 7 > Fenby", "RB 31 > Kelby", "RB 58 > Dunmoor"] {
+    for size in 1..=6 { add_to_groups("{size},Alder Junction > {train}\n") }
+  }
+
+  // Only one of the two desks scrolls its groups.
+  (first, keys, report, wait) = each(
+    ("", down, "", 0m),
+    (down, left, "", 0m),
+    (down, "", "17:36,IC 204,Alder Junction,arrives,9\n", 0m),
+    ("", "", "", 5m),
+  )
+  var scrolled = Desk.new((80, 24)), untouched = Desk.new((80, 24))
+  expect first_group(scrolled.press("{first}\t{down}{down}\t\t"))
+    != first_group(untouched.press(first))
+  add_to_delays(report)
+  _ = (scrolled.press(keys), untouched.press(keys))
+  expect first_group(scrolled.wait(wait)) == first_group(untouched.wait(wait))
+}
+
 test "the keys record nothing when there's nothing to choose" {
   var desk = Desk.new(now: 1440)
   expect desk.press("hg{left}{right}").contains("The last train of 2027-01-07 has left.")
