@@ -117,6 +117,8 @@ fn group_list(network: Network, decision: Decision, hold: Hold) {
     ui.label(" ")
   })
 
+  // Another hold's list starts at the top, where the stranded are.
+  if ui.has_changed("hold", "{decision.stop} {hold.until}") { ui.scroll_to("groups", 0) }
   ui.scroll_list(
     "groups",
     effects.size,
