@@ -157,6 +157,21 @@ test "the selection stays with its train when the rows move" {
   expect desk.selected_train() == "RB 31" and desk.app.selected_row() == 2
 }
 
+test "a train that's about to leave has a countdown, even if its row is out of sight" {
+  for train in 1..=3 {
+    Fs.files["day/timetable.csv"].extend(
+      "U {train},Alder Junction,2,,17:45,\nU {train},Fenby,1,18:30,,\n"
+    )
+    add_to_groups("5,Stowe > IC 204 > Alder Junction > U {train} > Fenby\n")
+  }
+
+  Fs.files["day/delays.csv"] = concat(["time,train,station,event,minutes\n"])
+  add_to_delays("17:00,IC 206,Norhaven,departs,6\n17:37,IC 204,Stowe,departs,11\n")
+  var desk = Desk.new((80, 24))
+  expect desk.press().contains("66:00 RB 33 to Kelby")
+  expect desk.wait(1m).lines().any(line => line.contains("RE 7") and line.contains("4:00"))
+}
+
 test "the arrows still choose a train after a spell with nothing to decide" {
   var desk = Desk.new()
   _ = desk.press()
