@@ -123,9 +123,21 @@ fn Shift.check(edit self) -> Bool {
     expect screen.contains("│{mark}{words}") or screen.contains("│Unless held: {mark}{words}")
   }
 
+  // Wherever the list has scrolled to, the next choice to be made is counted down to.
+  waiting = board.decisions.filter(decision => board.status(decision) is not :settled(_))
+  if waiting.min_by(decision => model.times(forecast, decision.stop).departs) is some(next) {
+    (train, countdown) = (@network.trains[next.stop.train].name, @countdown(next.stop))
+    expect screen.contains("{countdown} {train} to ") or screen.contains("{train} in {countdown} ")
+  }
+
   decision = @desk.app.decision() else return false
   @check_decision(screen, decision)
   true
+}
+
+fn Shift.countdown(self, stop: Stop) -> Text {
+  seconds = model.times(@forecast(), stop).departs * 60 - @desk.clock_time.seconds()
+  "{seconds / 60}:{(seconds % 60).zero_pad(2)}"
 }
 
 fn Shift.check_decision(self, screen: Str, decision: Decision) {
@@ -140,9 +152,7 @@ fn Shift.check_decision(self, screen: Str, decision: Decision) {
     if hold.until <= latest and worth > best { (advised, best) = (hold.until, worth) }
   }
 
-  seconds = model.times(@forecast(), stop).departs * 60 - @desk.clock_time.seconds()
-  countdown = "{seconds / 60}:{(seconds % 60).zero_pad(2)}"
-  train_row = row(screen, "{countdown} {@network.trains[stop.train].name} to ")
+  train_row = row(screen, "{@countdown(stop)} {@network.trains[stop.train].name} to ")
   expect train_row.contains(
     if advised is some(time) { " HOLD {clock.show(time)} " } else { " GO " }
   )
