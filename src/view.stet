@@ -6,6 +6,7 @@ import ./board { Board, Status }
 import ./clock
 import ./comparison
 import ./decision { Decision }
+import ./network { Stop }
 import ./notices { Notice }
 import ./styles { alarm, caution, good, muted, plain, strong }
 
@@ -67,7 +68,7 @@ fn header(app: App) {
 
 fn decision_list(edit app: App) {
   count = app.board.decisions.size
-  ui.panel("Hold or go", height: :fit, () => {
+  ui.panel(list_title(app), height: :fit, () => {
     row = app.selected_row() else return ui.label("No connection is threatened.", style: muted)
 
     // While there was no list, the focus went to the notices.
@@ -84,10 +85,24 @@ fn decision_list(edit app: App) {
   })
 }
 
+// The list scrolls, so its title counts down to the next choice that's needed.
+fn list_title(app: App) -> Text {
+  board = app.board
+  waiting = board.decisions.filter_map(decision => if board.status(decision) is :settled(_) {
+    none
+  } else {
+    decision.stop
+  })
+
+  next = waiting.min_by(stop => board.outlook.forecast.departure(stop)) else return "Hold or go"
+  left = countdown_text(time_left(app, next))
+  "Hold or go: {waiting.size} to decide, next {board.network.train_name(next)} in {left}"
+}
+
 fn decision_cell(app: App, decision: Decision, column: Size) {
   network = app.board.network
   match column {
-    0 => countdown(1m * app.board.outlook.forecast.departure(decision.stop) - app.elapsed)
+    0 => countdown(time_left(app, decision.stop))
     1 => ui.label("{network.train_name(decision.stop)} to {network.terminus_name(decision.stop)}")
     2 => {
       feeders = decision.holds.flat_map(hold => hold.connections.map(connection => {
@@ -109,11 +124,19 @@ fn choice_cell(status: Status) {
   }
 }
 
-// This rounds up, so that the countdown and the clock add up to the departure time.
+fn time_left(app: App, stop: Stop) -> Duration {
+  1m * app.board.outlook.forecast.departure(stop) - app.elapsed
+}
+
 fn countdown(left: Duration) {
-  seconds = left.ms().ceil_div(1000)
   style = if left <= alarm_time { alarm } else if left <= caution_time { caution } else { plain }
-  ui.label("{seconds / 60}:{(seconds % 60).zero_pad(2)}", style: style, align: :right)
+  ui.label(countdown_text(left), style: style, align: :right)
+}
+
+// This rounds up, so that the countdown and the clock add up to the departure time.
+fn countdown_text(left: Duration) -> Text {
+  seconds = left.ms().ceil_div(1000)
+  "{seconds / 60}:{(seconds % 60).zero_pad(2)}"
 }
 
 fn notice_list(board: Board) {

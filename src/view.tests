@@ -169,7 +169,7 @@ test "a train that's about to leave has a countdown, even if its row is out of s
   add_to_delays("17:00,IC 206,Norhaven,departs,6\n17:37,IC 204,Stowe,departs,11\n")
   var desk = Desk.new((80, 24))
   expect desk.press().contains("66:00 RB 33 to Kelby")
-  expect desk.wait(1m).lines().any(line => line.contains("RE 7") and line.contains("4:00"))
+  expect desk.wait(1m).contains("Hold or go: 7 to decide, next RE 7 in 4:00")
 }
 
 test "the arrows still choose a train after a spell with nothing to decide" {
