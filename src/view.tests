@@ -210,6 +210,12 @@ test "trouble with the delays file is shown, and the reports so far are kept" {
   expect desk.wait(1s).contains("can't read delays.csv") and desk.app.board.decisions.size == 3
 }
 
+test "a delays file that's been emptied isn't taken for good news without a warning" {
+  var desk = Desk.new()
+  Fs.files["day/delays.csv"] = concat([each("", "time,train,station,event,minutes\n")])
+  expect desk.wait(1s).contains("delays.csv has 5 fewer reports than it had")
+}
+
 test "h holds the train for the highlighted connection, and g lets it go" {
   var desk = Desk.new()
   expect desk.press("g").contains("IC 204 (12) GO go")
