@@ -216,6 +216,19 @@ test "a delays file that's been emptied isn't taken for good news without a warn
   expect desk.wait(1s).contains("delays.csv has 5 fewer reports than it had")
 }
 
+test "wherever the delays file is cut, there's a warning until it's put back" {
+  var desk = Desk.new()
+  whole = copy Fs.files["day/delays.csv"]
+  for size in 0..whole.size {
+    Fs.files["day/delays.csv"] = copy whole[..size]
+    desk.app.read_delays()
+    expect not desk.app.warnings().is_empty()
+    Fs.files["day/delays.csv"] = whole
+    desk.app.read_delays()
+    expect desk.app.warnings().is_empty()
+  }
+}
+
 test "h holds the train for the highlighted connection, and g lets it go" {
   var desk = Desk.new()
   expect desk.press("g").contains("IC 204 (12) GO go")
