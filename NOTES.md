@@ -22,6 +22,7 @@
 - A train leaves at its expected time if nobody chooses, and a recorded hold is taken to be carried out.
 - A live board uses a report at once, whatever its `time` says.
 - A line of delays.csv counts once its line break is written. A bad line is skipped, with a warning that stays until the file is mended. If the file can't be read, the board warns and keeps what it had.
+- If delays.csv is rewritten, the board goes by what it now says. It warns for as long as the file has fewer reports than it has had since the board started.
 
 **Passengers**
 - A group keeps to its plan until it misses a train. From there it takes the route that arrives first, with the fewest changes in a tie, and that may mean staying on board. Trains never fill up.
@@ -31,8 +32,9 @@
 
 **Choices**
 - Each train is weighed by itself, with the holds already recorded for the others. In a tie, it leaves sooner.
-- Trains are listed in the order that they'd leave without holds.
+- Trains are listed in the order that they'd leave without holds, five at a time. The list's title counts down to the next that needs a choice.
 - A choice can be changed until the train leaves. It's flagged if the advice changes to something else, or if its hold no longer matches a connection.
+- When there's a train to decide on after a spell with none, ↑ ↓ go back to choosing trains.
 - If the board itself changes the selected train or the marked hold, h and g are refused for two seconds.
 - A choice that can't be saved isn't acted on. If the disk failed at the very end of the save, it may still be there after a restart.
 - One live board runs on a folder at a time. It won't start if the day's record is damaged, or has a hold that the timetable doesn't allow.

@@ -192,6 +192,11 @@ pub fn App.warnings(self) -> List<Text> {
     warnings.push("No new delays: can't read delays.csv ({reason}).")
   }
 
+  if feed.lost_count() > 0 {
+    lost = feed.lost_count().with_noun("fewer report", "fewer reports")
+    warnings.push("delays.csv has {lost} than it had. Late trains may show as on time.")
+  }
+
   if feed.last_mistake is some(mistake) {
     warnings.push("Skipped {feed.skipped_count.with_noun("line", "lines")}. {mistake}")
   }

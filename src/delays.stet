@@ -29,6 +29,8 @@ pub type Feed {
   contents: List<u8> = [],
   header: Text? = none,
   line_count: Int = 0,
+  // The most entries that any version of the file has had.
+  most_entries: Size = 0,
 }
 
 pub fn Feed.new() -> Feed { Feed {} }
@@ -36,6 +38,9 @@ pub fn Feed.new() -> Feed { Feed {} }
 pub fn Feed.is_current(self, contents: [u8]) -> Bool { contents == @contents }
 
 pub fn Feed.has_unfinished_line(self) -> Bool { whole_lines(@contents).size < @contents.size }
+
+// The file should only grow, so if this isn't 0, it may have been cut short or replaced.
+pub fn Feed.lost_count(self) -> Int { @most_entries - @entries.size }
 
 // Half of "12" is "1", so a line doesn't count until its line break has been written.
 fn whole_lines(contents: [u8]) -> [u8] {
@@ -45,7 +50,7 @@ fn whole_lines(contents: [u8]) -> [u8] {
 
 // Reads the lines that were added, or starts again if the file was changed in another way.
 pub fn Feed.update(edit self, network: Network, take contents: List<u8>) {
-  if not contents.starts_with(@contents) { self = Feed {} }
+  if not contents.starts_with(@contents) { self = Feed { most_entries: @most_entries } }
   done = whole_lines(@contents).size
   if whole_lines(contents[done..]).strip_suffix("\n") is some(added) {
     for line in added.split('\n') {
@@ -58,6 +63,7 @@ pub fn Feed.update(edit self, network: Network, take contents: List<u8>) {
   }
 
   @contents = contents
+  @most_entries = max(@most_entries, @entries.size)
 }
 
 // Each line is parsed by itself, so that a stray quote can't swallow the reports after it.
