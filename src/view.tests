@@ -79,6 +79,31 @@ test "stranded passengers head the notices, and stay after their train has left"
   expect later.contains("│STRANDED 9 for Port Sill on IC 204")
 }
 
+test "those who are still waiting aren't taken to have caught a train that they let go by" {
+  Fs.files["day/timetable.csv"].extend("X 1,Alder Junction,2,,18:10,\nX 1,Southport,1,18:40,,\n")
+  add_to_delays("18:05,X 1,Alder Junction,departs,60\n")
+  var desk = Desk.new((160, 40), now: 18 * 60)
+  expect desk.press().contains("miss RE 7. Please take X 1 at 18:10")
+
+  // RE 9 would now have been quicker, but it left at 18:01.
+  expect desk.wait(5m).contains("miss RE 7. Please take X 1 at 19:10")
+}
+
+test "those who took the train that they were told to can be stranded farther on" {
+  Fs.files["day/timetable.csv"].extend("L 1,Alder Junction,2,,18:30,\nL 1,Lakeside,1,19:10,,\n")
+  add_to_groups("3,Stowe > IC 204 > Alder Junction > RE 7 > Fenby > S 2 > Lakeside\n")
+  add_to_delays("18:10,RE 9,Fenby,arrives,20\n")
+  var desk = Desk.new((160, 40), now: 18 * 60)
+  expect desk.press().contains("Please take RE 9 at 18:01 from platform 2 to Fenby, then take S 4")
+
+  // L 1 is no use to them now. A board that has only just started knows that too.
+  var restarted = Desk.new((160, 40), now: 18 * 60 + 10)
+  for screen in [desk.wait(10m), restarted.press()] {
+    expect screen.contains("STRANDED 3 for Lakeside on RE 9 (Fenby 18:40) miss S 4.")
+    expect not screen.contains("L 1")
+  }
+}
+
 test "the header counts the stranded on every notice, at the top of the list or the bottom" {
   add_to_groups("1000,Stowe > IC 204 > Alder Junction > RB 58 > Dunmoor\n")
   add_to_groups("1,Norhaven > IC 206 > Alder Junction > RB 33 > Millford\n")
