@@ -85,6 +85,13 @@ pub type Board {
       and @outlook.outcomes[i].is_best(@network, @outlook.forecast, group)
   }
 
+  // **Nobody is sent to a train that has already left.**
+  claim every outcome in @outlook.outcomes {
+    if outcome is :rerouted(_, route, _) {
+      every leg in route { @outlook.forecast.departs(leg.from) > @now }
+    }
+  }
+
   // **Everyone who misses a train is on the list,** until the one that they should take has left.
   claim @outlook.outcomes.size == @network.groups.size and every i, outcome in @outlook.outcomes {
     outcome is :as_planned(_)

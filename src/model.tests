@@ -1,7 +1,46 @@
 // A slow, plain account of where passengers get to, which calls none of the program's logic.
 import ./balance { Balance }
 import ./forecast { Forecast }
+import ./journey { Outcome }
 import ./network { Group, Network, Stop, Times }
+
+// The whole journey of a group that gets off at `from` and takes the train at `to`.
+data Directions { from: Stop, to: Stop, journey: Group }
+
+// Passengers who do as the board tells them. By default, the day hasn't begun.
+pub type Crowd { now: Int = -1, told: Map<Group, List<Directions>> = Map() }
+
+pub fn Crowd.new(now: Int = -1) -> Crowd { Crowd { now } }
+
+// Ends a minute, with these outcomes on the board. They replace any directions that are still to be
+// acted on.
+pub fn Crowd.listen(edit self, network: Network, forecast: Forecast, outcomes: [Outcome]) {
+  var told = Map<Group, List<Directions>>()
+  for i, group in network.groups {
+    told[group] = @obeyed(network, forecast, group)
+    :rerouted(missed, route, _) = outcomes[i] else continue
+    legs = @journey(network, forecast, group).legs
+    last = legs.find_where(leg => leg.to == missed.from) else panic("they aren't on that train")
+    journey = Group { ..group, legs: legs[..last + 1] + route }
+    told[group].push(Directions { from: missed.from, to: route[0].from, journey })
+  }
+
+  self = Crowd { now: @now + 1, told }
+}
+
+fn Crowd.obeyed(self, network: Network, forecast: Forecast, group: Group) -> List<Directions> {
+  told = @told.get(group) else return []
+  told.filter(directions => {
+    times(forecast, directions.to).departs <= @now
+      and (directions.from == directions.to
+        or can_change(network, forecast, directions.from, directions.to))
+  })
+}
+
+// The trains that a group has taken, and those that it means to.
+pub fn Crowd.journey(self, network: Network, forecast: Forecast, group: Group) -> Group {
+  @obeyed(network, forecast, group).last()?.journey else group
+}
 
 pub fn can_change(network: Network, forecast: Forecast, from: Stop, to: Stop) -> Bool {
   (off, on) = (network.trains[from.train].calls[from.call], network.trains[to.train].calls[to.call])
@@ -11,11 +50,13 @@ pub fn can_change(network: Network, forecast: Forecast, from: Stop, to: Stop) ->
     and gap >= network.stations[off.station].walks[off.platform][on.platform]
 }
 
-// Lists every stop that someone could arrive at, with the number of changes that it takes.
-pub fn reachable(network: Network, forecast: Forecast, start: Stop) -> Map<Stop, Int> {
+// Lists every stop that someone could still arrive at, with the number of changes that it takes.
+pub fn reachable(network: Network, forecast: Forecast, start: Stop, now: Int) -> Map<Stop, Int> {
   var reached = Map<Stop, Int>(), changes = 0
   for call in start.call..network.trains[start.train].calls.size {
-    reached[Stop { ..start, call }] = 0
+    if call == start.call or times(forecast, start).departs > now {
+      reached[Stop { ..start, call }] = 0
+    }
   }
 
   loop {
@@ -23,12 +64,9 @@ pub fn reachable(network: Network, forecast: Forecast, start: Stop) -> Map<Stop,
     changes += 1
     for train, details in network.trains {
       for board in 0..details.calls.size {
-        if not before.any(from => can_change(network, forecast, from, Stop {
-          train,
-          call: board,
-        })) {
-          continue
-        }
+        to = Stop { train, call: board }
+        if times(forecast, to).departs <= now { continue }
+        if not before.any(from => can_change(network, forecast, from, to)) { continue }
 
         for call in board + 1..details.calls.size {
           _ = reached.get_or_insert(Stop { train, call }, changes)
@@ -41,22 +79,36 @@ pub fn reachable(network: Network, forecast: Forecast, start: Stop) -> Map<Stop,
 }
 
 // The first change that a group can't make: where they get off, and the train that they miss.
-pub fn first_miss(network: Network, forecast: Forecast, group: Group) -> (Stop, Stop)? {
-  for i in 1..group.legs.size {
-    (from, to) = (group.legs[i - 1].to, group.legs[i].from)
-    if not can_change(network, forecast, from, to) { return (from, to) }
+pub fn first_miss(
+  network: Network,
+  forecast: Forecast,
+  group: Group,
+  crowd: Crowd = Crowd {},
+) -> (Stop, Stop)? {
+  legs = crowd.journey(network, forecast, group).legs
+  for i in 1..legs.size {
+    (from, to) = (legs[i - 1].to, legs[i].from)
+    if from != to and not can_change(network, forecast, from, to) { return (from, to) }
   }
 
   none
 }
 
 // When a group gets home, and after how many unplanned changes. It's none if they never do.
-pub fn homecoming(network: Network, forecast: Forecast, group: Group) -> (Int, Int)? {
+pub fn homecoming(
+  network: Network,
+  forecast: Forecast,
+  group: Group,
+  crowd: Crowd = Crowd {},
+) -> (Int, Int)? {
   home = group.legs[group.legs.size - 1].to
-  (start, _) = first_miss(network, forecast, group) else return (times(forecast, home).arrives, 0)
+  (start, _) = first_miss(network, forecast, group, crowd) else {
+    legs = crowd.journey(network, forecast, group).legs
+    return (times(forecast, legs[legs.size - 1].to).arrives, 0)
+  }
 
   var ways = List<(Int, Int)>()
-  for stop, changes in reachable(network, forecast, start) {
+  for stop, changes in reachable(network, forecast, start, crowd.now) {
     if station(network, stop) == station(network, home) {
       ways.push((times(forecast, stop).arrives, changes))
     }
@@ -66,10 +118,10 @@ pub fn homecoming(network: Network, forecast: Forecast, group: Group) -> (Int, I
 }
 
 // What everyone gains and loses between two forecasts.
-pub fn weigh(network: Network, gone: Forecast, held: Forecast) -> Balance {
+pub fn weigh(network: Network, gone: Forecast, held: Forecast, crowd: Crowd = Crowd {}) -> Balance {
   var balance = Balance {}
   for group in network.groups {
-    match (homecoming(network, gone, group), homecoming(network, held, group)) {
+    match (homecoming(network, gone, group, crowd), homecoming(network, held, group, crowd)) {
       (some((without, _)), some((with_hold, _))) => {
         balance.saved += group.passengers * max(without - with_hold, 0)
         balance.lost += group.passengers * max(with_hold - without, 0)
@@ -87,12 +139,12 @@ pub fn weigh(network: Network, gone: Forecast, held: Forecast) -> Balance {
 pub data Party { from: Stop, missed: Stop, home: Text, arrives: Int?, passengers: Int = 0 }
 
 // Everyone who misses a train.
-pub fn parties(network: Network, forecast: Forecast) -> List<Party> {
+pub fn parties(network: Network, forecast: Forecast, crowd: Crowd = Crowd {}) -> List<Party> {
   var counts = Map<Party, Int>()
   for group in network.groups {
-    (from, missed) = first_miss(network, forecast, group) else continue
+    (from, missed) = first_miss(network, forecast, group, crowd) else continue
     home = station(network, group.legs[group.legs.size - 1].to)
-    arrives = homecoming(network, forecast, group)?.0
+    arrives = homecoming(network, forecast, group, crowd)?.0
     counts.get_or_insert(Party { from, missed, home, arrives }, 0) += group.passengers
   }
 

@@ -1,6 +1,6 @@
 // Works a dispatcher's shift on generated railways, from the files to the screen. The test keeps
-// its own note of the reports and the holds, and after every step it checks the screen against
-// those.
+// its own note of the reports, the holds and where the passengers were sent, and after every step
+// it checks the screen against those.
 import random
 import system { FakeDisk }
 import ./balance { Balance }
@@ -8,8 +8,9 @@ import ./clock { Time }
 import ./decision { Decision, Hold }
 import ./desk { Desk, down, left, right, up }
 import ./forecast { Forecast, Report }
-import ./model
+import ./model { Crowd, Party }
 import ./network { Group, Network, Stop }
+import ./notices { Notice }
 import ./samples
 
 with Fs, Disk, FileInfo, FileControl = FakeDisk.new()
@@ -22,6 +23,7 @@ type Shift {
   network: Network,
   reported: Forecast,
   holds: Map<Stop, Time> = Map(),
+  crowd: Crowd,
   refusals: Int = 0,
 }
 
@@ -37,7 +39,7 @@ fn Shift.new(edit rng: random.Rng) -> Shift {
 
   desk = Desk.new(size, :live, 595)
   network = copy desk.app.board.network
-  Shift { desk, reported: Forecast.on_time(network), network }
+  Shift { desk, reported: Forecast.on_time(network), network, crowd: Crowd.new(595) }
 }
 
 fn Shift.now(self) -> Time { @desk.clock_time.seconds() / 60 }
@@ -45,8 +47,11 @@ fn Shift.now(self) -> Time { @desk.clock_time.seconds() / 60 }
 fn Shift.step(edit self, edit rng: random.Rng) {
   match rng.below(10) {
     0..=1 => @report(samples.random_report(edit rng, @network))
-    2..=3 => @desk.clock_time += 1s * rng.below(600)
-    4 => @desk = Desk.new(size, :live, @now() + 1)
+    2..=3 => @pass(1s * rng.below(600))
+    4 => {
+      @pass(1m)
+      @desk = Desk.new(size, :live, @now())
+    }
     else => {
       // Most holds here are over the limit, so usually move on to a train that has one that isn't.
       decisions = @desk.app.board.decisions
@@ -58,6 +63,16 @@ fn Shift.step(edit self, edit rng: random.Rng) {
       _ = @desk.press(rows + ["", "", left, right][rng.below(4)])
       @choose(is_hold: rng.below(4) > 0)
     }
+  }
+}
+
+// The passengers hear what the board has for them at the end of each minute.
+fn Shift.pass(edit self, time: Duration) {
+  before = @now()
+  @desk.clock_time += time
+  for minute in before..@now() {
+    @crowd.listen(@network, @forecast(), @desk.app.board.outlook.outcomes)
+    @desk.app.set_clock(1m * (minute + 1))
   }
 }
 
@@ -107,14 +122,21 @@ fn Shift.forecast(self, instead: (Stop, Time)? = none) -> Forecast {
 fn Shift.check(edit self) -> Bool {
   // Leave the time to react, with no new minute in it, so that the next key isn't refused.
   _ = @desk.wait(0s)
-  if @desk.clock_time.seconds() % 60 >= 57 { _ = @desk.wait(3s) }
+  if @desk.clock_time.seconds() % 60 >= 57 {
+    @pass(3s)
+    _ = @desk.press()
+  }
+
   screen = @desk.wait(3s)
   board = @desk.app.board
   forecast = @forecast()
   expect board.outlook.forecast == forecast
 
-  stranded = model.parties(@network, forecast)
-    .sum(party => if party.arrives is none { party.passengers } else { 0 })
+  // **Everyone who's waiting for another train, or is stranded, has a notice that's true for
+  // them.**
+  parties = model.parties(@network, forecast, @crowd)
+  expect Set.of(board.notices.map(notice => party_of(@network, notice))) == Set.of(parties)
+  stranded = parties.sum(party => if party.arrives is none { party.passengers } else { 0 })
   expect screen.starts_with(if stranded > 0 { "S0 {stranded} STRANDED 2027" } else { "S0 2027" })
   expect screen.contains("Tell the passengers ({board.notices.size})")
   for notice in board.notices {
@@ -135,6 +157,17 @@ fn Shift.check(edit self) -> Bool {
   true
 }
 
+fn party_of(network: Network, notice: Notice) -> Party {
+  missed = notice.outcome.missed() else panic("a notice is about a missed train")
+  Party {
+    from: missed.from,
+    missed: missed.to,
+    home: network.stations[notice.destination].name,
+    arrives: notice.outcome.arrival().map(time => Int(time)),
+    passengers: notice.passengers,
+  }
+}
+
 fn Shift.countdown(self, stop: Stop) -> Text {
   seconds = model.times(@forecast(), stop).departs * 60 - @desk.clock_time.seconds()
   "{seconds / 60}:{(seconds % 60).zero_pad(2)}"
@@ -147,7 +180,7 @@ fn Shift.check_decision(self, screen: Str, decision: Decision) {
   gone = @forecast((stop, @now()))
   var advised: Time? = none, best = (0, 0)
   for hold in decision.holds {
-    balance = model.weigh(@network, gone, @forecast((stop, hold.until)))
+    balance = model.weigh(@network, gone, @forecast((stop, hold.until)), @crowd)
     worth = (balance.rescued - balance.stranded, balance.saved - balance.lost)
     if hold.until <= latest and worth > best { (advised, best) = (hold.until, worth) }
   }
@@ -158,7 +191,7 @@ fn Shift.check_decision(self, screen: Str, decision: Decision) {
   )
   go_row = row(screen, "Go at {clock.show(model.times(gone, stop).departs)}")
   expect go_row.contains("advised") == (advised is none)
-  missing = model.parties(@network, gone)
+  missing = model.parties(@network, gone, @crowd)
     .filter(party => party.missed == stop)
     .sum(party => party.passengers)
   expect go_row.contains(if missing > 0 { ", without {missing} passenger" } else { "advised" })
@@ -169,19 +202,19 @@ fn Shift.check_decision(self, screen: Str, decision: Decision) {
   }
 
   held = @forecast((stop, until))
-  Balance { saved, lost, rescued, stranded } = model.weigh(@network, gone, held)
+  Balance { saved, lost, rescued, stranded } = model.weigh(@network, gone, held, @crowd)
   figures = [saved, lost, rescued, stranded].map(figure => figure.with_commas()).join(" ")
   verdict = if until > latest { " over limit" } else if advised == until { " advised" } else { " " }
   expect row(screen, "> Hold to").ends_with(" {figures}{verdict}│")
-  check_groups(screen, @network, gone, held)
+  @check_groups(screen, gone, held)
 }
 
 // Each group that the hold matters to has a row, with when they arrive either way.
-fn check_groups(screen: Str, network: Network, gone: Forecast, held: Forecast) {
-  for group in network.groups {
-    (without, with_hold) = (arrival(network, gone, group), arrival(network, held, group))
+fn Shift.check_groups(self, screen: Str, gone: Forecast, held: Forecast) {
+  for group in @network.groups {
+    (without, with_hold) = (@arrival(gone, group), @arrival(held, group))
     if without == with_hold { continue }
-    home = model.station(network, group.legs[group.legs.size - 1].to)
+    home = model.station(@network, group.legs[group.legs.size - 1].to)
     expect screen.lines().any(line => {
       line.strip_prefix("│ {group.passengers} {home} {without}") is some(rest)
         and rest.contains(with_hold)
@@ -189,8 +222,8 @@ fn check_groups(screen: Str, network: Network, gone: Forecast, held: Forecast) {
   }
 }
 
-fn arrival(network: Network, forecast: Forecast, group: Group) -> Text {
-  clock.show(model.homecoming(network, forecast, group)?.0 else return "STRANDED")
+fn Shift.arrival(self, forecast: Forecast, group: Group) -> Text {
+  clock.show(model.homecoming(@network, forecast, group, @crowd)?.0 else return "STRANDED")
 }
 
 fn row(screen: Str, text: Str) -> Str {
