@@ -10,9 +10,9 @@
 1. A connection counts as made only when the full walking time fits, at the junction, farther down the line and on any service that's offered instead.
 2. No hold that the board recommends or records exceeds that train's limit.
 3. No train leaves early: not before its timetable, and a hold never brings anything forward.
-4. Passengers with no later service are shown as stranded, and are never turned into minutes. Nobody is called stranded who could still get there.
+4. Passengers with no later service are shown as stranded, and are never turned into minutes. Nobody is called stranded who could still get there from where they miss their train.
 5. The advice is the best option within the limit, and never strands more people than letting the train go.
-6. Everyone who will miss a train is on the list of what to tell passengers.
+6. Everyone who will miss a train is on the list of what to tell passengers, and nobody is sent to a train that has left.
 7. A choice that the board shows as recorded is still there after a crash or a power cut.
 
 ## Other rules
@@ -25,9 +25,11 @@
 - If delays.csv is rewritten, the board goes by what it now says. It warns for as long as the file has fewer reports than it has had since the board started.
 
 **Passengers**
-- A group keeps to its plan until it misses a train. From there it takes the route that arrives first, with the fewest changes in a tie, and that may mean staying on board. Trains never fill up.
+- A group keeps to its plan until it misses a train. From there it's given the route that arrives first, by trains that are still to leave and with the fewest changes in a tie. That may mean staying on board. Trains never fill up.
+- Passengers do as they're told. Once the first train of their route has left, that route is their plan, and they get a new notice if they miss a change on it. The board works out what they were told from the `time` of each report and choice.
 - Changing on the same platform takes no time, unless walks.csv has a row for that platform to itself. Every other pair of platforms needs a time or a default, or the board won't start.
-- Only planned changes at the junction raise a decision. Those who are already on another route are counted in its figures, but no hold is offered just for them.
+- Only planned changes at the junction raise a decision. Those who have missed a train and are waiting for another are counted in its figures, but no hold is offered just for them.
+- A decision goes early if all those that it was for leave by another train first, as when they're told to stay on board.
 - A notice goes when the train that it points to leaves. Stranded passengers stay all day, and move from the top to the bottom 30 minutes after they arrive.
 
 **Choices**

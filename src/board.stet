@@ -4,6 +4,7 @@ import ./choices { Record }
 import ./clock { Time }
 import ./decision { Decision, Plan }
 import ./delays { Feed }
+import ./detours { Detours, has_same_ends }
 import ./forecast { Forecast }
 import ./network { Network, Stop, lists_own_stops }
 import ./notices { Notice }
@@ -28,6 +29,7 @@ pub type Board {
 
   // It's never behind the reports that it has read.
   claim @outlook.reported == as_reported(@network, @mode, @feed, @now)
+  claim @outlook.forecast.now == @now
 
   // **No train is expected to leave before its timetable, or before the reports say that it can.**
   claim every stop: Stop {
@@ -66,7 +68,7 @@ pub type Board {
 
   // **Advice is held to the timetable's limit for that train,** and is never for a time gone by.
   claim every decision in @decisions {
-    @outlook.is_basis_of(decision, @network, @now)
+    @outlook.is_basis_of(decision, @network)
       and @network.listed(decision.stop)?.station == @network.junction
   }
 
@@ -80,9 +82,15 @@ pub type Board {
   }
 
   // **Each group's journey is right for the times that are shown.**
-  claim @outlook.outcomes.size == @network.groups.size and every i, group in @network.groups {
-    @outlook.outcomes[i].is_right(@network, @outlook.forecast, group)
-      and @outlook.outcomes[i].is_best(@network, @outlook.forecast, group)
+  claim @outlook.outcomes.size == @network.groups.size and every i, outcome in @outlook.outcomes {
+    group = @outlook.detours.journey(@network, @outlook.forecast, i)
+    outcome.is_right(@network, @outlook.forecast, group)
+      and outcome.is_best(@network, @outlook.forecast, group)
+  }
+
+  // A detour never changes where a group is going.
+  claim every i, plan in @network.groups {
+    has_same_ends(@network, @outlook.detours.journey(@network, @outlook.forecast, i), plan)
   }
 
   // **Nobody is sent to a train that has already left.**
@@ -92,14 +100,12 @@ pub type Board {
     }
   }
 
-  // **Everyone who misses a train is on the list,** until the one that they should take has left.
+  // **Everyone who misses a train is on the list,** until they've left by another.
   claim @outlook.outcomes.size == @network.groups.size and every i, outcome in @outlook.outcomes {
-    outcome is :as_planned(_)
-      or notices.has_expired(outcome, @outlook.forecast, @now)
-      or any notice in @notices {
-        notice.outcome == outcome
-          and @network.listed(@network.groups[i].last_stop())?.station == notice.destination
-      }
+    outcome is :as_planned(_) or any notice in @notices {
+      notice.outcome == outcome
+        and @network.listed(@network.groups[i].last_stop())?.station == notice.destination
+    }
   }
 
   // **The list has every stranded passenger, once.**
@@ -146,20 +152,21 @@ fn Board.of(
 ) -> Board {
   proved require network.is_sound() and record.is_for(network)
 
-  outlook = Outlook.new(network, as_reported(network, mode, feed, now), record.holds())
-  decisions = outlook.decisions(network, now)
+  detours = Detours.replay(network, feed, record, now)
+  outlook = Outlook.new(network, as_reported(network, mode, feed, now), record.holds(), detours)
+  decisions = outlook.decisions(network)
 
   // Without this step, the claims about decisions take a long search.
   proof lists_own_stops(network, network.junction)
 
-  listed = notices.current(notices.gather(network, outlook.outcomes), outlook.forecast, now)
+  listed = notices.in_order(notices.gather(network, outlook.outcomes), outlook.forecast)
   Board { network, mode, feed, record, now, outlook, decisions, notices: listed }
 }
 
 fn as_reported(network: Network, mode: Mode, feed: Feed, now: Time) -> Forecast {
-  claim result.is_for(network)
+  claim result.is_for(network) and result.now == now
 
-  var reported = Forecast.on_time(network)
+  var reported = Forecast { ..Forecast.on_time(network), now }
   for entry in feed.entries {
     if mode is :live or entry.reported_at <= now { reported.apply(entry.report) }
   }

@@ -89,6 +89,21 @@ test "a held train stays on the board until it leaves or is released" {
   expect board.decisions.is_empty() and board.notices.size == 1
 }
 
+test "a decision goes once its passengers have left by another train, unless it's held for them" {
+  files = samples.files("10,West > Main > Junction > Branch > Hill")
+  timetable = "{files.timetable}Link,East,2,,10:40,\nLink,Hill,1,10:55,,\n"
+  var board =
+    Board.new(loading.load(loading.Files { ..files, timetable }), :live, Record.new(), 602)
+  board.report(2)
+  is_held = each(true, false)
+  if is_held { board.choose(:hold(606)) }
+
+  // Main leaves, and the board had said to stay on it.
+  board.set_time(603)
+  expect board.decisions.is_empty() != is_held and board.notices.is_empty()
+  expect board.outlook.outcomes[0].arrival() == if is_held { 641 } else { 655 }
+}
+
 test "a recorded hold is taken to be carried out, even if a report says otherwise" {
   var board = new_board()
   board.report(4)

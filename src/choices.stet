@@ -48,6 +48,10 @@ pub fn Record.latest(self, stop: Stop) -> Choice? {
   @choices.last_where(choice => choice.stop == stop)
 }
 
+pub fn Record.as_of(self, time: Time) -> Record {
+  Record { choices: @choices.filter(choice => choice.made_at <= time) }
+}
+
 // Returns when each held train may leave. One that's released has still waited until then.
 pub fn Record.holds(self) -> Map<Stop, Time> {
   // **No train waits unless it was held, or for longer than it was held for.**

@@ -23,7 +23,8 @@ pub spec fn is_in_order(calls: [Times]) -> Bool {
     and every i in 1..calls.size { calls[i - 1].departs <= calls[i].arrives }
 }
 
-pub data Forecast { runs: List<Run> }
+// `now` is when it was made.
+pub data Forecast { runs: List<Run>, now: Time = 0 }
 
 // The same as `arrival` and `departure`, for claims. They're 0 if there's no such stop.
 pub spec fn Forecast.arrives(self, stop: Stop) -> Int {
@@ -41,9 +42,10 @@ pub spec fn Forecast.is_for(self, network: Network) -> Bool {
   }
 }
 
-// Whether it's for the same timetable, and brings none of the other's times forward.
+// Whether it's for the same timetable and minute, and brings none of the other's times forward.
 pub spec fn Forecast.is_no_earlier_than(self, other: Forecast) -> Bool {
-  @runs.size == other.runs.size
+  @now == other.now
+    and @runs.size == other.runs.size
     and (every train, run in other.runs { @runs[train].planned == run.planned })
     and every stop: Stop {
       @arrives(stop) >= other.arrives(stop) and @departs(stop) >= other.departs(stop)
@@ -64,6 +66,8 @@ pub fn Forecast.arrival(self, stop: Stop) -> Time { @runs[stop.train].expected[s
 pub fn Forecast.departure(self, stop: Stop) -> Time {
   @runs[stop.train].expected[stop.call].departs
 }
+
+pub fn Forecast.has_left(self, stop: Stop) -> Bool { @departure(stop) <= @now }
 
 pub fn Forecast.apply(edit self, report: Report) {
   @runs[report.stop.train].report(report.stop.call, report.event, report.late)

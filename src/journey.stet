@@ -8,7 +8,8 @@ import ./search
 // Getting off one train and onto another, at the same station.
 pub data Change { from: Stop, to: Stop }
 
-// A group keeps to its plan until it misses a train. It then takes the quickest route from there.
+// A group keeps to its plan until it misses a train. It then takes the quickest route from there,
+// by trains that are still to leave.
 pub type Outcome =
   | as_planned(arrives: Time)
   | rerouted(missed: Change, route: List<Leg>, arrives: Time)
@@ -135,9 +136,8 @@ fn can_follow(
     can_board = leg.from == here
       or (network.call(here).station == network.call(leg.from).station
         and change.is_made(network, forecast))
-    if not can_board or leg.from.train != leg.to.train or leg.from.call >= leg.to.call {
-      return false
-    }
+    if not can_board or forecast.has_left(leg.from) { return false }
+    if leg.from.train != leg.to.train or leg.from.call >= leg.to.call { return false }
 
     here = leg.to
   }

@@ -61,44 +61,21 @@ pub fn gather(network: Network, outcomes: [Outcome]) -> List<Notice> {
   notices
 }
 
-// Whether the first train that it points to has left, going by when that's expected to.
-pub spec fn has_expired(outcome: Outcome, forecast: Forecast, now: Int) -> Bool {
-  outcome is :rerouted(_, route, _)
-    and route.first() is some(leg)
-    and forecast.runs.get(leg.from.train) is some(run)
-    and run.expected.get(leg.from.call) is some(times)
-    and times.departs <= now
-}
-
-// Puts the most pressing first. A notice is dropped once the train that it points to has left, so
-// one for stranded passengers never is.
-pub fn current(take notices: List<Notice>, forecast: Forecast, now: Time) -> List<Notice> {
-  claim every notice in old notices {
-    if notice.outcome is :stranded(_) { result.has(notice) }
-  }
-
+// Puts the most pressing first.
+pub fn in_order(take notices: List<Notice>, forecast: Forecast) -> List<Notice> {
+  claim every notice in old notices { result.has(notice) }
+  claim every notice in result { (old notices).has(notice) }
   claim stranded_on(result) == stranded_on(old notices)
 
-  // **A notice stays just until its train has left,** however late or long held that is.
-  claim every notice in old notices {
-    result.has(notice) == not has_expired(notice.outcome, forecast, now)
-  }
-
-  claim every notice in result { (old notices).has(notice) }
-
-  notices.retain(
-    notice => not (notice.outcome is :rerouted(_, route, _)
-      and forecast.departure(route[0].from) <= now)
-  )
-  notices.sort_by(notice => notice.rank(forecast, now))
+  notices.sort_by(notice => notice.rank(forecast))
   notices
 }
 
-fn Notice.rank(self, forecast: Forecast, now: Time) -> (Int, Time) {
+fn Notice.rank(self, forecast: Forecast) -> (Int, Time) {
   missed = @outcome.missed() else panic("a notice is about a missed train")
   arrives = forecast.arrival(missed.from)
   if @outcome is not :stranded(_) { return (1, arrives) }
-  (if now - arrives <= urgent_minutes { 0 } else { 2 }, arrives)
+  (if forecast.now - arrives <= urgent_minutes { 0 } else { 2 }, arrives)
 }
 
 // Says who the notice is for, as in "12 for Kelby on IC 204 (Wexford 17:44) miss RB 31."

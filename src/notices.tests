@@ -1,4 +1,5 @@
-import ./forecast { Report }
+import ./board { Board }
+import ./choices { Choice, Record }
 import ./loading { Files }
 import ./model { Party }
 import ./network { Stop }
@@ -13,12 +14,25 @@ const groups = """
   """
 
 // Main reaches the junction at 10:08.
-fn notices_at(network: Network, now: Time) -> List<Text> {
-  outlook = Outlook.new(network, samples.arriving_late(network, "Main", "Junction", 8), Map())
-  current(gather(network, outlook.outcomes), outlook.forecast, now).map(notice => {
-    "{notice.audience(network, outlook.forecast)} {notice.directions(network, outlook.forecast)}"
-  })
+fn board_at(
+  network: Network,
+  now: Time,
+  take record: Record = Record.new(),
+  reports: Str = "",
+) -> Board {
+  var board = Board.new(network, :live, record, now)
+  board.set_delays(concat([samples.main_is_late(8), reports]))
+  board
 }
+
+fn words(board: Board) -> List<Text> {
+  (network, forecast) = (board.network, board.outlook.forecast)
+  board.notices.map(
+    notice => "{notice.audience(network, forecast)} {notice.directions(network, forecast)}"
+  )
+}
+
+fn notices_at(network: Network, now: Time) -> List<Text> { words(board_at(network, now)) }
 
 const stranded = "1 for Harbor on Main (Junction 10:08) misses Branch. There is no later service."
 
@@ -46,17 +60,17 @@ test "passengers are told to stay on board if that's quicker" {
 test "a next train that's late or held is announced for when it will leave, and until then" {
   network = samples.network("10,West > Main > Junction > Branch > Hill")
   later = samples.stop(network, "Later", "Junction")
-  var forecast = samples.arriving_late(network, "Main", "Junction", 8)
+  var record = Record.new(), reports = ""
   if each(true, false) {
-    forecast.hold(later, 639)
+    record.add(network, Choice { made_at: 600, stop: later, plan: :hold(639), advice: :go })
   } else {
-    forecast.apply(Report { stop: later, event: :departs, late: 4 })
+    // The second comes just after it should have left.
+    reports = "{each("10:00", "10:37")},Later,Junction,departs,4\n"
   }
 
-  notices = gather(network, Outlook.new(network, forecast, Map()).outcomes)
-  expect notices[0].directions(network, forecast)
-    == "Please take Later at 10:39 from platform 3 to Hill, arriving 11:14."
-  expect current(notices, forecast, 638) == notices and current(notices, forecast, 639).is_empty()
+  [notice] = words(board_at(network, 638, record, reports)) else panic("there should be one")
+  expect notice.ends_with("Please take Later at 10:39 from platform 3 to Hill, arriving 11:14.")
+  expect board_at(network, 639, record, reports).notices.is_empty()
 }
 
 test "stranded passengers move to the bottom once they've been there for 30 minutes" {
@@ -117,7 +131,8 @@ fn ride(network: Network, from: Stop, end: Str) -> Stop {
   to
 }
 
-// Checks the list at every minute against the model, and returns how many notices it followed.
+// Checks the notices against the model, and their order at every minute, and returns how many
+// notices it followed.
 fn compare_with_model(seed: u32) -> Int {
   (network, reported) = samples.random_day(seed)
   stops = network.stations[network.junction].stops.last_items(seed % 5)
@@ -138,17 +153,19 @@ fn compare_with_model(seed: u32) -> Int {
   })
 
   for now in 595..740 {
-    in_order = visits.sorted_by(((_, arrives, _)) => arrives)
-    fresh = in_order.filter(((_, arrives, leaves)) => leaves is none and now <= arrives + 30)
-    waiting = in_order.filter(((_, _, leaves)) => leaves is some(time) and now < time)
-    stale = in_order.filter(((_, arrives, leaves)) => leaves is none and now > arrives + 30)
-    expect current(notices, forecast, now) == (fresh + waiting + stale).map(visit => visit.0)
+    by_arrival = visits.sorted_by(((_, arrives, _)) => arrives)
+    fresh = by_arrival.filter(((_, arrives, leaves)) => leaves is none and now <= arrives + 30)
+    waiting = by_arrival.filter(((_, _, leaves)) => leaves is some(time) and now < time)
+    stale = by_arrival.filter(((_, arrives, leaves)) => leaves is none and now > arrives + 30)
+    listed = visits.filter(((_, _, leaves)) => not (leaves is some(time) and time <= now))
+    expect in_order(listed.map(visit => visit.0), Forecast { ..forecast, now })
+      == (fresh + waiting + stale).map(visit => visit.0)
   }
 
   visits.count(visit => visit.2 is not none)
 }
 
-test "on generated railways, everyone who misses a train is told the truth until they've left" {
+test "on generated railways, everyone who misses a train is told the truth, most pressing first" {
   var followed = 0
   for seed in 0..100 { followed += compare_with_model(u32(seed)) }
   expect followed > 200

@@ -2,9 +2,10 @@
 import ./balance { Balance, Effect }
 import ./clock { Time }
 import ./decision { Connection, Decision, Hold, Window }
+import ./detours { Detours }
 import ./forecast { Forecast }
 import ./journey { Change, Outcome }
-import ./network { Group, Network, Stop }
+import ./network { Network, Stop }
 import ./routes { walk_time }
 import ./search
 
@@ -12,6 +13,7 @@ pub type Outlook {
   // The trains' times without the dispatcher's holds, and with them.
   pub readonly reported: Forecast,
   pub readonly forecast: Forecast,
+  pub readonly detours: Detours,
   // There's one for each of the network's groups.
   pub readonly outcomes: List<Outcome>,
 }
@@ -29,16 +31,23 @@ pub spec fn is_held_by(held: Forecast, reported: Forecast, holds: Map<Stop, Time
   }
 }
 
-pub fn Outlook.new(network: Network, take reported: Forecast, holds: Map<Stop, Time>) -> Outlook {
+pub fn Outlook.new(
+  network: Network,
+  take reported: Forecast,
+  holds: Map<Stop, Time>,
+  take detours: Detours = Detours.new(),
+) -> Outlook {
   // **A hold keeps its train until the time that was chosen, and moves no other train.**
   claim result.reported == old reported and is_held_by(result.forecast, result.reported, holds)
 
   // Every group's journey is followed on those times.
+  claim identical(result.detours, old detours)
   claim result.outcomes.size == network.groups.size
   claim if network.is_sound() and result.reported.is_for(network) {
-    every i, group in network.groups {
-      result.outcomes[i].is_right(network, result.forecast, group)
-        and result.outcomes[i].is_best(network, result.forecast, group)
+    every i, outcome in result.outcomes {
+      group = result.detours.journey(network, result.forecast, i)
+      outcome.is_right(network, result.forecast, group)
+        and outcome.is_best(network, result.forecast, group)
     }
   }
 
@@ -55,57 +64,59 @@ pub fn Outlook.new(network: Network, take reported: Forecast, holds: Map<Stop, T
     forecast.hold(stop, until)
   }
 
-  outcomes = network.groups.map(group => journey.travel(network, forecast, group))
-  Outlook { reported, forecast, outcomes }
+  outcomes = List.filled_by(
+    network.groups.size,
+    group => journey.travel(network, forecast, detours.journey(network, forecast, group)),
+  )
+  Outlook { reported, forecast, detours, outcomes }
 }
 
 // Whether the decision has the timetable's departure and limit for its train, and has that train go
 // no sooner than it's reported to, or than now.
-pub spec fn Outlook.is_basis_of(self, decision: Decision, network: Network, now: Int) -> Bool {
+pub spec fn Outlook.is_basis_of(self, decision: Decision, network: Network) -> Bool {
   network.listed(decision.stop) is some(call)
     and decision.window.planned == call.planned.departs
     and decision.window.limit == call.hold_limit
-    and decision.window.earliest == max(@reported.departs(decision.stop), now)
+    and decision.window.earliest == max(@reported.departs(decision.stop), @forecast.now)
 }
 
 // Returns a decision for each train that's still to leave the junction, if it's being held or
 // someone will miss it. They're in the order that they'd leave without holds, so that a choice
 // doesn't shuffle the list under the dispatcher's hands.
-pub fn Outlook.decisions(self, network: Network, now: Time) -> List<Decision> {
+pub fn Outlook.decisions(self, network: Network) -> List<Decision> {
   claim network.junction < network.stations.size
   claim every decision in result {
-    @is_basis_of(decision, network, now)
-      and network.stations[network.junction].stops.has(decision.stop)
+    @is_basis_of(decision, network) and network.stations[network.junction].stops.has(decision.stop)
   }
 
   // **The dispatcher is asked about every train that someone will miss,** until it has left.
   claim every outcome in @outcomes {
     if outcome is :rerouted(missed, _, _) | :stranded(missed)
         and network.stations[network.junction].stops.has(missed.to)
-        and @forecast.departs(missed.to) > now {
+        and @forecast.departs(missed.to) > @forecast.now {
       any decision in result { decision.stop == missed.to }
     }
   }
 
   missed = Set.of(@outcomes.filter_map(outcome => outcome.missed()?.to))
   var stops = network.stations[network.junction].stops.filter(stop => {
-    @forecast.departure(stop) > now and (missed.has(stop) or @is_held(stop))
+    not @forecast.has_left(stop) and (missed.has(stop) or @is_held(stop))
   })
 
   stops.sort_by(stop => @reported.departure(stop))
   var decisions: List<Decision?> = List.filled(stops.size, none)
   decisions.parallel_each((i, edit decision) => {
     invariant decisions.size == stops.size and every j in 0..i {
-      decisions[j] is some(done) and done.stop == stops[j] and @is_basis_of(done, network, now)
+      decisions[j] is some(done) and done.stop == stops[j] and @is_basis_of(done, network)
     }
 
-    decision = @weigh(network, stops[i], now)
+    decision = @weigh(network, stops[i])
   })
 
   var weighed = List<Decision>()
   for i, decision in take decisions {
     invariant weighed.size == i and every j in 0..i {
-      weighed[j].stop == stops[j] and @is_basis_of(weighed[j], network, now)
+      weighed[j].stop == stops[j] and @is_basis_of(weighed[j], network)
     }
 
     weighed.push(decision else panic("each one was weighed"))
@@ -119,29 +130,29 @@ pub fn Outlook.is_held(self, stop: Stop) -> Bool {
 }
 
 // Other trains keep the holds that they've been given.
-fn Outlook.weigh(self, network: Network, stop: Stop, now: Time) -> Decision {
+fn Outlook.weigh(self, network: Network, stop: Stop) -> Decision {
   // **The decision is held to the timetable's own departure and limit for this train.**
   claim result.stop == stop
-  claim @is_basis_of(result, network, now)
+  claim @is_basis_of(result, network)
 
   // A hold's figures are the totals for the groups that are listed with it.
   claim every hold in result.holds { hold.balance.adds_up(hold.effects) }
 
   call = network.call(stop)
-  earliest = max(@reported.departure(stop), now)
+  earliest = max(@reported.departure(stop), @forecast.now)
   var trial = @forecast
   trial.runs[stop.train] = @reported.runs[stop.train]
   trial.hold(stop, earliest)
 
   var parties = List<Party>()
-  for index, group in network.groups {
-    if plans_to_ride(group, stop) { parties.push(Party.new(network, trial, index)) }
+  for group in 0..network.groups.size {
+    if @detours.may_ride(network, group, stop.train) { parties.push(@party(network, trial, group)) }
   }
 
   waits = threatened(network, trial, stop, parties)
   if waits.last() is some((longest, _)) {
-    for index in @latecomers(network, trial, stop, longest) {
-      parties.push(Party.new(network, trial, index))
+    for group in @latecomers(network, trial, stop, longest) {
+      parties.push(@party(network, trial, group))
     }
   }
 
@@ -149,7 +160,7 @@ fn Outlook.weigh(self, network: Network, stop: Stop, now: Time) -> Decision {
   var holds = List<Hold>()
   for (until, connections) in waits {
     trial.hold(stop, until)
-    effects = parties.filter_map(party => party.effect(network, trial, stop))
+    effects = parties.filter_map(party => @effect(network, trial, stop, party))
     holds.push(Hold { until, connections, balance: Balance.of(effects), effects })
   }
 
@@ -160,12 +171,8 @@ fn Outlook.weigh(self, network: Network, stop: Stop, now: Time) -> Decision {
   )
 }
 
-fn Party.new(network: Network, gone: Forecast, group: Size) -> Party {
-  Party { group, if_gone: journey.travel(network, gone, network.groups[group]) }
-}
-
-fn plans_to_ride(group: Group, stop: Stop) -> Bool {
-  group.legs.any(leg => leg.from.train == stop.train)
+fn Outlook.party(self, network: Network, gone: Forecast, group: Size) -> Party {
+  Party { group, if_gone: journey.travel(network, gone, @detours.journey(network, gone, group)) }
 }
 
 // Returns the other groups that a hold of up to `longest` could affect: those who have missed a
@@ -186,9 +193,9 @@ fn Outlook.latecomers(
   var groups = List<Size>()
   for index, outcome in @outcomes {
     missed = outcome.missed() else continue
-    group = network.groups[index]
-    if gone.arrival(missed.from) > trip_ends or plans_to_ride(group, stop) { continue }
-    at_best = soonest[network.destination(group)] else continue
+    if gone.arrival(missed.from) > trip_ends { continue }
+    if @detours.may_ride(network, index, stop.train) { continue }
+    at_best = soonest[network.destination(network.groups[index])] else continue
     if not (outcome.arrival() is some(arrives) and arrives < at_best) { groups.push(index) }
   }
 
@@ -239,9 +246,9 @@ fn threatened(
 }
 
 // Those who miss this train are listed even if the hold does nothing for them.
-fn Party.effect(self, network: Network, held: Forecast, stop: Stop) -> Effect? {
-  group = network.groups[@group]
-  if_held = journey.travel(network, held, group)
-  if if_held == @if_gone and if_held.missed()?.to != some(stop) { return none }
-  Effect { group: @group, passengers: group.passengers, if_gone: @if_gone, if_held }
+fn Outlook.effect(self, network: Network, held: Forecast, stop: Stop, party: Party) -> Effect? {
+  Party { group, if_gone } = party
+  if_held = journey.travel(network, held, @detours.journey(network, held, group))
+  if if_held == if_gone and if_held.missed()?.to != some(stop) { return none }
+  Effect { group, passengers: network.groups[group].passengers, if_gone, if_held }
 }

@@ -1,16 +1,24 @@
 import ./clock
 import ./forecast { Report }
-import ./model
+import ./model { Crowd }
 import ./samples
 
 const to_hill = "West > Main > Junction > Branch > Hill"
+
+fn decisions_at(
+  now: Time,
+  network: Network,
+  reported: Forecast,
+  holds: Map<Stop, Time> = Map(),
+) -> List<Decision> {
+  Outlook.new(network, Forecast { ..reported, now }, holds).decisions(network)
+}
 
 // Main reaches the junction this late, and the time is 9:50.
 fn only_decision(groups: [Str], late: clock.Minutes) -> Decision {
   network = samples.network(groups.join("\n"))
   reported = samples.arriving_late(network, "Main", "Junction", late)
-  [decision] = Outlook.new(network, reported, Map()).decisions(network, 590)
-    else panic("there should be one decision")
+  [decision] = decisions_at(590, network, reported) else panic("there should be one decision")
   decision
 }
 
@@ -38,17 +46,16 @@ test "the last train waits for a few, even though it's full" {
 
 test "there's nothing to decide if everyone makes it, or once the train has left" {
   network = samples.network("10,{to_hill}")
-  on_time = Outlook.new(network, Forecast.on_time(network), Map())
-  expect on_time.decisions(network, 590).is_empty()
-  late = Outlook.new(network, samples.arriving_late(network, "Main", "Junction", 4), Map())
-  expect late.decisions(network, 604).size == 1 and late.decisions(network, 605).is_empty()
+  expect decisions_at(590, network, Forecast.on_time(network)).is_empty()
+  late = samples.arriving_late(network, "Main", "Junction", 4)
+  expect decisions_at(604, network, late).size == 1 and decisions_at(605, network, late).is_empty()
 }
 
 test "a train that's being held can go now, but not in the past" {
   network = samples.network("10,{to_hill}")
   holds = Map.of_pairs([(samples.stop(network, "Branch", "Junction"), Time(610))])
-  outlook = Outlook.new(network, samples.arriving_late(network, "Main", "Junction", 6), holds)
-  decision = outlook.decisions(network, 607)[0]
+  late = samples.arriving_late(network, "Main", "Junction", 6)
+  decision = decisions_at(607, network, late, holds)[0]
   expect decision.window.earliest == 607
   expect decision.holds[0].balance == Balance { saved: 10 * 25 }
 }
@@ -65,10 +72,19 @@ fn day_with(reported: Forecast, holds: Map<Stop, Time>, stop: Stop, leaves: Time
 }
 
 // A hold lists each group that it makes a difference to, and each that misses its train.
-fn check_groups(network: Network, gone: Forecast, held: Forecast, stop: Stop, hold: Hold) {
+fn check_groups(
+  network: Network,
+  gone: Forecast,
+  held: Forecast,
+  crowd: Crowd,
+  stop: Stop,
+  hold: Hold,
+) {
   for index, group in network.groups {
-    arrivals =
-      (model.homecoming(network, gone, group)?.0, model.homecoming(network, held, group)?.0)
+    arrivals = (
+      model.homecoming(network, gone, group, crowd)?.0,
+      model.homecoming(network, held, group, crowd)?.0,
+    )
     match hold.effects.filter(effect => effect.group == index) {
       [] => expect arrivals.0 == arrivals.1 and model.first_miss(network, gone, group)?.1 != stop
       [effect] => {
@@ -100,17 +116,18 @@ fn check_connections(network: Network, gone: Forecast, decision: Decision) {
 fn compare_with_model(seed: u32) -> Int {
   (network, reported) = samples.random_day(seed)
   now: Time = 595 + seed % 30
+  crowd = Crowd.new(now)
   stops = network.stations[network.junction].stops
   holds = Map.of(stops.first_items(seed % 4), stop => (stop, Time(reported.departure(stop) + 4)))
-  decisions = Outlook.new(network, reported, holds).decisions(network, now)
+  decisions = decisions_at(now, network, reported, holds)
   for decision in decisions {
     gone = day_with(reported, holds, decision.stop, now)
     expect gone.departure(decision.stop) == decision.window.earliest
     check_connections(network, gone, decision)
     for hold in decision.holds {
       held = day_with(reported, holds, decision.stop, hold.until)
-      expect hold.balance == model.weigh(network, gone, held)
-      check_groups(network, gone, held, decision.stop, hold)
+      expect hold.balance == model.weigh(network, gone, held, crowd)
+      check_groups(network, gone, held, crowd, decision.stop, hold)
       too_short = day_with(reported, holds, decision.stop, hold.until - 1)
       for connection in hold.connections {
         expect model.can_change(network, held, connection.feeder, decision.stop)

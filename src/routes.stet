@@ -18,9 +18,11 @@ pub spec fn can_change(network: Network, forecast: Forecast, from: Stop, to: Sto
     and walk_fits(network, forecast, from, to)
 }
 
-// Whether someone who arrives at `here` can ride this leg, by staying on board or by changing.
+// Whether someone who arrives at `here` can still ride this leg, by staying on board or by
+// changing.
 pub spec fn can_ride(network: Network, forecast: Forecast, here: Stop, leg: Leg) -> Bool {
   (leg.from == here or can_change(network, forecast, here, leg.from))
+    and forecast.departs(leg.from) > forecast.now
     and leg.from.train == leg.to.train
     and leg.from.call < leg.to.call
 }

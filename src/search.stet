@@ -25,7 +25,7 @@ type Search {
 }
 
 // Returns the route that arrives first, with the fewest changes if several do. The passengers are
-// on the train that arrives at `start`, and may stay on it.
+// on the train that arrives at `start`, and may stay on it. No train that has left is any use.
 pub fn quickest_route(
   network: Network,
   forecast: Forecast,
@@ -42,7 +42,13 @@ pub fn quickest_route(
     }
   }
 
-  var search = Search.from_train(network, forecast, start, destination)
+  // This is the usual way to be stranded, and it would take the longest search to find that out.
+  if network.stations[destination].stops.all(stop => forecast.arrival(stop) <= forecast.now) {
+    return none
+  }
+
+  var search = Search.new(network, start, destination)
+  if not forecast.has_left(start) { search.ride(network, forecast, start, 0) }
   search.explore(network, forecast, 0)
 
   // A route that arrived before the best one would have been ridden to its end, and be the best.
@@ -60,7 +66,8 @@ pub fn quickest_route(
 
 // Returns the earliest arrival at each station, for someone who leaves on this train.
 pub fn arrivals_by_way_of(network: Network, forecast: Forecast, start: Stop) -> List<Time?> {
-  var search = Search.from_train(network, forecast, start, none)
+  var search = Search.new(network, start, none)
+  search.ride(network, forecast, start, 0)
   search.explore(network, forecast, 1)
   network.stations.map(station => {
     search.earliest[station.first_platform_id..][..station.platforms.size]
@@ -69,25 +76,13 @@ pub fn arrivals_by_way_of(network: Network, forecast: Forecast, start: Stop) -> 
   })
 }
 
-fn Search.from_train(
-  network: Network,
-  forecast: Forecast,
-  start: Stop,
-  destination: Size?,
-) -> Search {
-  claim result.destination == destination and result.has_boarded(start)
-  claim result.arrivals.first()?.stop == start
-  claim if is_searchable(network, forecast) { result.is_sound(network, forecast) }
-
-  var search = Search {
+fn Search.new(network: Network, start: Stop, destination: Size?) -> Search {
+  Search {
     destination,
     arrivals: [Arrival { stop: start, boarded: start, previous: 0 }],
     earliest: List.filled(network.platform_count, none),
     boarded_at: network.trains.map(train => train.calls.size - 1),
   }
-
-  search.ride(network, forecast, start, 0)
-  search
 }
 
 // Tries every change from the arrivals at this position and after it, including those that it adds.
@@ -128,15 +123,14 @@ fn Search.change_trains(edit self, network: Network, forecast: Forecast, positio
     invariant if (old self).is_sound(network, forecast) { @is_sound(network, forecast) }
     invariant if (old self).is_sound(network, forecast) {
       every i in 0..done {
-        if can_change(network, forecast, from, stops[i]) { @has_boarded(stops[i]) }
+        if can_catch(network, forecast, from, stops[i]) { @has_boarded(stops[i]) }
       }
     }
 
     // The stops are in timetable order, and no train leaves early.
     if not @could_improve(forecast, network.call(to).planned.departs) { return }
-    if to.call < @boarded_at[to.train] and Change { from, to }.is_made(network, forecast) {
-      @ride(network, forecast, to, position)
-    }
+    if to.call >= @boarded_at[to.train] or forecast.has_left(to) { continue }
+    if Change { from, to }.is_made(network, forecast) { @ride(network, forecast, to, position) }
   }
 }
 

@@ -112,7 +112,7 @@ fn marked_time(screen: Str) -> Time? {
 
 // The day with every hold so far, or with one train leaving at another time.
 fn Shift.forecast(self, instead: (Stop, Time)? = none) -> Forecast {
-  var forecast = @reported, holds = copy @holds
+  var forecast = Forecast { ..@reported, now: @now() }, holds = copy @holds
   if instead is some((stop, until)) { holds[stop] = until }
   for stop, until in holds { forecast.hold(stop, until) }
   forecast

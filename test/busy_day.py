@@ -64,10 +64,12 @@ def groups():
         yield f"{random.randrange(1, 40)},{journey}"
 
 
-def reports():
+def reports(is_on_the_way=False):
     for _ in range(50_000):
         line, trip = random.randrange(LINES), random.randrange(TRIPS)
-        yield f"05:00,T{line}-{trip},{station(line, random.randrange(ARM))},departs,{random.randrange(20)}"
+        position = random.randrange(ARM)
+        made_at = at_hub(line, trip) + (position - ARM) * 5 if is_on_the_way else 5 * 60
+        yield f"{clock(made_at)},T{line}-{trip},{station(line, position)},departs,{random.randrange(20)}"
 
 
 # In this time zone it's between 5:00 and 6:00, so that every decision is still to be made.
@@ -109,3 +111,8 @@ with Desk("day", zone=zone) as desk:
     desk.wait_for("Already recorded:")
     desk.press("q")
     assert desk.wait_for_exit() == 0
+
+# Late in the day, with news in every minute, there's the most to replay.
+write("delays.csv", "time,train,station,event,minutes", reports(is_on_the_way=True))
+with Desk("day", "--rehearse", "23:30") as desk:
+    timed("starting late in the day", desk, "Please take")

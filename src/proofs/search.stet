@@ -66,10 +66,14 @@ spec fn Search.is_sound(self, network: Network, forecast: Forecast) -> Bool {
   }
 }
 
+spec fn can_catch(network: Network, forecast: Forecast, from: Stop, to: Stop) -> Bool {
+  can_change(network, forecast, from, to) and forecast.departs(to) > forecast.now
+}
+
 // Whether it has boarded every train that's worth changing to from here.
 spec fn Search.has_explored(self, network: Network, forecast: Forecast, from: Stop) -> Bool {
   every to: Stop {
-    if can_change(network, forecast, from, to) and @is_open(forecast, forecast.departs(to)) {
+    if can_catch(network, forecast, from, to) and @is_open(forecast, forecast.departs(to)) {
       @has_boarded(to)
     }
   }
@@ -86,7 +90,7 @@ spec fn Search.builds_on(self, forecast: Forecast, earlier: Search) -> Bool {
 
 spec fn Search.is_finished(self, network: Network, forecast: Forecast, start: Stop) -> Bool {
   @is_sound(network, forecast)
-    and @has_boarded(start)
+    and (forecast.departs(start) <= forecast.now or @has_boarded(start))
     and @has_explored(network, forecast, start)
     and every arrival in @arrivals { @has_explored(network, forecast, arrival.stop) }
 }

@@ -1,0 +1,138 @@
+// Where the passengers who missed a train have gone since. They're taken to do as the board said at
+// the time, so a later report can't put them on a train that they let go by, or take them off one.
+import ./choices { Record }
+import ./clock { Time }
+import ./delays { Feed }
+import ./forecast { Forecast }
+import ./journey { Change }
+import ./network { Group, Leg, Network }
+
+// Directions that a group was given. They begin with `change`, whose two stops are the same if it's
+// to stay on board. `journey` is their whole trip, if they follow them.
+data Detour { change: Change, journey: Group }
+
+// By the group's position in the network, and oldest first. Only the last may be yet to begin.
+pub type Detours { by_group: Map<Size, List<Detour>> }
+
+// Whether the two journeys set off on the same train from the same station, and end at one station.
+pub spec fn has_same_ends(network: Network, a: Group, b: Group) -> Bool {
+  a.legs[0].from == b.legs[0].from
+    and network.listed(a.last_stop())?.station == network.listed(b.last_stop())?.station
+}
+
+spec fn all_lead_home(network: Network, group: Group, detours: [Detour]) -> Bool {
+  every detour in detours { has_same_ends(network, detour.journey, group) }
+}
+
+pub spec fn Detours.is_for(self, network: Network) -> Bool {
+  every i, detours in @by_group {
+    network.groups.get(i) is some(group) and all_lead_home(network, group, detours)
+  }
+}
+
+pub fn Detours.new() -> Detours { Detours { by_group: Map() } }
+
+// Goes through the day up to this minute, with each report and choice made at its own time. That
+// takes only the files, so a board that's restarted knows as much as one that never stopped.
+pub fn Detours.replay(network: Network, feed: Feed, record: Record, now: Time) -> Detours {
+  claim result.is_for(network)
+
+  on_time = Forecast.on_time(network)
+  reports = feed.entries.group_by(entry => entry.report.stop.train)
+  news = trains_with_news(feed, record)
+  var forecast = copy on_time, given = List.filled(network.groups.size, List<Detour>())
+  for minute in 0..now {
+    invariant given.size == network.groups.size
+      and every i, detours in given { all_lead_home(network, network.groups[i], detours) }
+
+    forecast.now = minute
+    if news.get(minute) is some(trains) {
+      for train in trains {
+        forecast.runs[train] = on_time.runs[train]
+        entries = reports.get(train) else continue
+        for entry in entries {
+          if entry.reported_at <= minute { forecast.apply(entry.report) }
+        }
+      }
+
+      for stop, until in record.as_of(minute).holds() { forecast.hold(stop, until) }
+    }
+
+    given.parallel_each(
+      (i, edit detours) => direct(network, forecast, network.groups[i], edit detours)
+    )
+  }
+
+  var by_group = Map<Size, List<Detour>>()
+  for group, detours in take given {
+    if not detours.is_empty() { by_group[group] = detours }
+  }
+
+  Detours { by_group }
+}
+
+fn trains_with_news(feed: Feed, record: Record) -> Map<Time, Set<Size>> {
+  var trains = Map<Time, Set<Size>>()
+  for entry in feed.entries {
+    trains.get_or_insert(entry.reported_at, Set()).add(entry.report.stop.train)
+  }
+
+  for choice in record.choices {
+    trains.get_or_insert(choice.made_at, Set()).add(choice.stop.train)
+  }
+
+  trains
+}
+
+// Gives a group this minute's directions, in place of any that they haven't acted on.
+fn direct(network: Network, forecast: Forecast, group: Group, edit detours: List<Detour>) {
+  claim if all_lead_home(network, group, old detours) { all_lead_home(network, group, detours) }
+
+  // No train is early, so until then they can't act on anything.
+  if network.call(group.legs[0].to).planned.arrives > forecast.now + 1 { return }
+
+  detours.retain(detour => detour.has_begun(network, forecast))
+  current = detours.last()?.journey else group
+  :rerouted(missed, route, _) = journey.travel(network, forecast, current) else return
+  detours.push(Detour.new(current, missed, route))
+}
+
+fn Detour.new(group: Group, missed: Change, route: [Leg]) -> Detour {
+  claim result.journey.legs[0].from == group.legs[0].from
+  claim route.last()?.to == result.journey.last_stop()
+
+  last = group.legs.find_where(leg => leg.to == missed.from) else panic("it's one of their changes")
+  legs = if route[0].from == missed.from {
+    group.legs[..last] + [Leg { ..group.legs[last], to: route[0].to }] + route[1..]
+  } else {
+    group.legs[..=last] + route
+  }
+
+  Detour { change: Change { ..missed, to: route[0].from }, journey: Group { ..group, legs } }
+}
+
+// Whether its first train has left, with them on it.
+fn Detour.has_begun(self, network: Network, forecast: Forecast) -> Bool {
+  forecast.has_left(@change.to)
+    and (@change.from == @change.to or @change.is_made(network, forecast))
+}
+
+// The trip that a group is on: their plan, until they leave by another route.
+pub fn Detours.journey(self, network: Network, forecast: Forecast, group: Size) -> Group {
+  claim if @is_for(network) and network.groups.get(group) is some(plan) {
+    has_same_ends(network, result, plan)
+  }
+
+  detours = @by_group.get(group) else return network.groups[group]
+  detours.last_where(detour => detour.has_begun(network, forecast))?.journey
+    else network.groups[group]
+}
+
+// Whether the train is in a group's plan, or in directions that they've been given.
+pub fn Detours.may_ride(self, network: Network, group: Size, train: Size) -> Bool {
+  rides(network.groups[group], train)
+    or (@by_group.get(group) is some(detours)
+      and detours.any(detour => rides(detour.journey, train)))
+}
+
+fn rides(group: Group, train: Size) -> Bool { group.legs.any(leg => leg.from.train == train) }

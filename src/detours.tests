@@ -1,0 +1,78 @@
+// Runs generated days to their end, a minute at a time, with a crowd that does as it's told.
+import random
+import ./board { Board }
+import ./choices { Choice }
+import ./clock
+import ./decision { Plan }
+import ./loading
+import ./model { Crowd }
+import ./network { Stop }
+import ./samples
+
+fn report_line(edit rng: random.Rng, board: Board) -> Text {
+  network = board.network
+  report = samples.random_report(edit rng, network)
+  place = "{network.trains[report.stop.train].name},{model.station(network, report.stop)}"
+  "{clock.show(board.now)},{place},{report.event.name},{report.late}\n"
+}
+
+// Holds a train as long as it may be, or releases it.
+fn choose(edit rng: random.Rng, edit board: Board) {
+  decision = rng.choice(board.decisions) else return
+  latest = decision.window.latest()
+  is_hold = decision.window.allows(latest) and not board.outlook.is_held(decision.stop)
+  plan: Plan = if is_hold { :hold(latest) } else { :go }
+  var record = board.record
+  record.add(board.network, Choice { made_at: board.now, stop: decision.stop, plan, advice: :go })
+  board.set_record(record)
+}
+
+fn leaving_at(board: Board, stop: Stop, time: Time) -> Forecast {
+  var forecast = board.outlook.reported, holds = board.record.holds()
+  holds[stop] = time
+  for held, until in holds { forecast.hold(held, until) }
+  forecast
+}
+
+// Returns how many groups are on a detour that has gone wrong in its turn.
+fn check(board: Board, crowd: Crowd) -> Int {
+  (network, forecast) = (board.network, board.outlook.forecast)
+  var twice_missed = 0
+  for i, group in network.groups {
+    outcome = board.outlook.outcomes[i]
+    missed = model.first_miss(network, forecast, group, crowd)
+    expect outcome.missed().map(change => (change.from, change.to)) == missed
+    expect outcome.arrival() == model.homecoming(network, forecast, group, crowd)?.0
+    if missed is not none and crowd.journey(network, forecast, group) != group { twice_missed += 1 }
+  }
+
+  for decision in board.decisions {
+    gone = leaving_at(board, decision.stop, board.now)
+    for hold in decision.holds {
+      held = leaving_at(board, decision.stop, hold.until)
+      expect hold.balance == model.weigh(network, gone, held, crowd)
+    }
+  }
+
+  twice_missed
+}
+
+test "all day, each group is where the board's directions have taken it" {
+  set_time_limit(120s)
+  var twice_missed = 0
+  for seed in 0..20 {
+    var rng = random.new(u32(seed)), delays = "time,train,station,event,minutes\n"
+    network = loading.load(samples.random_files(edit rng))
+    var board = Board.new(network, :live, Record.new(), 595), crowd = Crowd.new(595)
+    for now in 596..700 {
+      if rng.below(2) == 0 { delays.add(report_line(edit rng, board)) }
+      board.set_delays(copy delays.bytes)
+      if rng.below(4) == 0 { choose(edit rng, edit board) }
+      twice_missed += check(board, crowd)
+      crowd.listen(network, board.outlook.forecast, board.outlook.outcomes)
+      board.set_time(now)
+    }
+  }
+
+  expect twice_missed > 100
+}
