@@ -64,6 +64,8 @@ test "whenever it's killed or the disk fails, a choice that it showed as recorde
     board.type_text("g\x1b[B")
     expect shows(board, "Recorded: RE 7 go.") and shows(board, "RB 31, platform 4")
     was_shown = simulate(() => {
+      // Otherwise it may pause the board mid-save for longer than the wait, which isn't a fault.
+      sim.set_max_delay(5ms)
       board.type_text("h")
       wait(100ms)
       screen(board).contains("Recorded: RB 31")
