@@ -28,30 +28,31 @@ It holds one day, as CSV files with these columns. [example/](example) has one o
 | timetable.csv | train, station, platform, arrives, departs, hold_limit | A row for each call, in each train's order. The limit is in minutes after `departs`, and blank means no hold. |
 | walks.csv | station, from, to, minutes | Between platforms, and the same both ways unless both are listed. `Fenby,*,*,3` is a station's default, and `*,*,*,3` is everyone's. |
 | groups.csv | passengers, journey | As in `30,Norhaven > IC 204 > Alder Junction > RB 31 > Kelby`. List those who don't change trains too, since they're the ones that a hold delays. |
-| delays.csv | time, train, station, event, minutes | The event is `arrives` or `departs`. Keep adding lines: it's read every second. |
+| delays.csv | time, train, station, event, minutes | The event is `arrives` or `departs`. Keep adding lines, in order of `time`: it's read every second. |
 | decisions-DATE.csv | time, train, choice, advice | The board writes this, and carries on from it after a restart. |
 
 [NOTES.md](NOTES.md) has the finer rules.
 
 ## What's proved
-The proofs begin at the timetable, walks and groups as they were read, and at the times that the reports give each train. They end at the values that the screen is drawn from. They hold after every report, choice and minute, but don't say that the program never panics.
+The proofs begin at the timetable, walks and groups as they were read, at the times that the reports give each train, and at the journey that each group is on. That's their plan, until they leave by a route that the board gave them, and it's only proved to start and end where the plan does. The proofs end at the values that the screen is drawn from. They hold after every report, choice and minute, but don't say that the program never panics.
 
 - **Walks.** A group is counted as traveling to plan exactly when the full walk fits at every one of its changes. Any route that's offered instead is checked for the same on every call, and the board stops if one fails.
-- **The next service.** From where a group first misses a train, no route arrives sooner than the one that's offered. They're only called stranded if there's no route at all.
+- **The next service.** From where a group first misses a train, they're only offered trains that are still to leave, and no route by those arrives sooner. They're only called stranded if there's no such route. Getting off at an earlier station isn't considered.
 - **Limits.** A hold that's advised or recorded is after the timetabled departure and within that train's limit. No train's departure from the junction is put past its limit, unless it's reported to be that late anyway.
 - **Holds.** A held train is expected to leave at the time that was last chosen, or later if it's reported later. A train that was never held leaves every station as reported.
 - **No train is early.** None is expected to leave before its timetable, and a hold brings none of its times forward. A report or a hold carries to the end of the line, less what long stops make up.
 - **Advice.** If the first train that a group will miss is at the junction, it has a decision until it leaves. A hold's four figures are the totals for the groups that are listed with it, and count stranded passengers as people, never as minutes. Of the holds that were weighed and are within the limit, the advice is the best, or else to go, and it strands no more people than it rescues. Finding the holds and their groups is only tested.
-- **Notices.** Everyone who misses a train has a notice, until the train that it points to is expected to leave, however late or long held that is. A stranded group's never goes, and the STRANDED count has each stranded passenger once.
+- **Notices.** Everyone who misses a train has a notice for as long as they're stranded or waiting for another, and the STRANDED count has each stranded passenger once.
 - **Saving.** A live board acts on a key's choice only once the record has been saved and synced. A key drops no earlier choice, a rehearsal saves nothing, and no other file is written.
 
 ## What's only tested
 - **Against a slow model, on generated railways** whose walks differ by platform and direction:
+  - which groups have left by another route, and so when their notice goes
   - which holds are weighed, in what order, which groups each affects, and what becomes of them either way
   - that every line of delays.csv is applied to its train
   - that a route has the fewest changes in a tie
   - a notice's words, its number of passengers and its place in the list
-  - that the screen shows the STRANDED count, the notices, and the selected train's countdown, advice and figures, through a shift of reports, keys and restarts
+  - that the screen shows the STRANDED count, the notices, the countdown to the next choice, and the selected train's countdown, advice and figures, through a shift of reports, keys and restarts
 - **By examples and damaged files:** reading the files, which reports a rehearsal lets in, the `!` and "Unless held" marks, the clock, and the rest of the screen and the keys.
 - **By simulation:** that a choice which was shown as recorded reads back after a kill, a power cut or a disk failure during its save.
-- **Speed.** With 1,800 trains, 10,000 groups and a whole day's delays at once, an update takes about a second on four cores, and the screen waits for it. The script prints that time, and only fails after a minute.
+- **Speed.** With 1,800 trains, 10,000 groups and a whole day's delays at once, an update takes about a second on four cores, early or late in the day, and the screen waits for it. The script prints those times, and only fails after a minute.
