@@ -1,0 +1,37 @@
+// Which reports the board believes, on the example's files with some lines added.
+import ./board { Mode }
+import ./clock { Time }
+import ./desk { Desk }
+import ./example
+
+with Fs, Disk, FileInfo, FileControl = example.disk()
+
+fn add_report(line: Str) { Fs.files["day/delays.csv"].extend("{line}\n") }
+
+fn at(time: Str) -> Time { clock.parse(time) else panic("that's no time") }
+
+// No notice wraps at this size.
+const size = (160, 40)
+
+fn rehearse(time: Str) -> Desk { Desk.new(size, now: at(time)) }
+
+test "an old report that's written late doesn't overrule a newer one" {
+  // A live board already has the 17:56 report, which strands 17 more.
+  (mode, stranded) = each((Mode.rehearsal, 9), (Mode.live, 26))
+  var without = Desk.new(size, mode, at("17:40"))
+  add_report("17:10,IC 204,Norhaven,departs,1")
+  var desk = Desk.new(size, mode, at("17:40"))
+  screen = desk.press()
+  expect screen == without.press() and screen.starts_with("Alder Junction {stranded} STRANDED")
+  expect screen.contains("RE 7 to Southport IC 204 (12) GO")
+  expect screen.contains("RB 31 to Kelby RE 12 (14), IC 204 (38) HOLD 17:48")
+  expect screen.contains("RB 58 to Port Sill IC 204 (9) GO")
+}
+
+test "of two reports with the same time, the later line wins" {
+  add_report("17:40,IC 204,Alder Junction,arrives,1")
+  var desk = rehearse("17:40")
+  screen = desk.press()
+  expect not screen.contains("STRANDED") and desk.app.board.decisions.size == 1
+  expect screen.contains("RB 31 to Kelby RE 12 (14) HOLD 17:44")
+}
