@@ -32,6 +32,8 @@ pub type Feed {
   // The most entries that any version of the file has had.
   most_entries: Size = 0,
 }
+  // **Reports are in order of time,** whatever order they were written in.
+  claim every j, entry in @entries { every i in 0..j { @entries[i].reported_at <= entry.reported_at } }
 
 pub fn Feed.new() -> Feed { Feed {} }
 

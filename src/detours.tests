@@ -1,19 +1,20 @@
 // Runs generated days to their end, a minute at a time, with a crowd that does as it's told.
 import random
-import ./board { Board }
+import ./board { Board, Mode }
 import ./choices { Choice }
 import ./clock
 import ./decision { Plan }
 import ./loading
 import ./model { Crowd }
-import ./network { Stop }
+import ./network { Network, Stop }
 import ./samples
 
-fn report_line(edit rng: random.Rng, board: Board) -> Text {
-  network = board.network
+const header = "time,train,station,event,minutes\n"
+
+fn report_line(edit rng: random.Rng, network: Network, time: Time) -> Text {
   report = samples.random_report(edit rng, network)
   place = "{network.trains[report.stop.train].name},{model.station(network, report.stop)}"
-  "{clock.show(board.now)},{place},{report.event.name},{report.late}\n"
+  "{clock.show(time)},{place},{report.event.name},{report.late}\n"
 }
 
 // Holds a train as long as it may be, or releases it.
@@ -61,11 +62,11 @@ test "all day, each group is where the board's directions have taken it" {
   set_time_limit(120s)
   var twice_missed = 0
   for seed in 0..20 {
-    var rng = random.new(u32(seed)), delays = "time,train,station,event,minutes\n"
+    var rng = random.new(u32(seed)), delays: Text = header
     network = loading.load(samples.random_files(edit rng))
     var board = Board.new(network, :live, Record.new(), 595), crowd = Crowd.new(595)
     for now in 596..700 {
-      if rng.below(2) == 0 { delays.add(report_line(edit rng, board)) }
+      if rng.below(2) == 0 { delays.add(report_line(edit rng, network, board.now)) }
       board.set_delays(copy delays.bytes)
       if rng.below(4) == 0 { choose(edit rng, edit board) }
       twice_missed += check(board, crowd)
@@ -75,4 +76,28 @@ test "all day, each group is where the board's directions have taken it" {
   }
 
   expect twice_missed > 100
+}
+
+test "if reports have different times, the order of their lines changes nothing" {
+  var rng = random.new(u32(each(0..20)))
+  network = loading.load(samples.random_files(edit rng))
+  var lines = List.filled_by(50, i => report_line(edit rng, network, 595 + i))
+  var in_order = Board.new(network, each(Mode.all), Record.new(), 600)
+  var shuffled = copy in_order
+  in_order.set_delays(concat([header, lines.join("")]))
+
+  // The other file is read in two parts, so that old reports come after newer ones have been used.
+  rng.shuffle(edit lines)
+  for count in [25, 50] {
+    shuffled.set_delays(concat([header, lines[..count].join("")]))
+  }
+
+  for now in 600..660 by 10 {
+    in_order.set_time(now)
+    choose(edit rng, edit in_order)
+    shuffled.set_time(now)
+    shuffled.set_record(in_order.record)
+    expect shuffled.outlook == in_order.outlook
+    expect shuffled.decisions == in_order.decisions and shuffled.notices == in_order.notices
+  }
 }
