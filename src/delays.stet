@@ -19,7 +19,7 @@ data Row is csv.Csv {
   minutes: Lateness,
 }
 
-pub data Entry { reported_at: Time, report: Report }
+pub data Entry { line: Int, reported_at: Time, report: Report }
 
 pub type Feed {
   pub readonly entries: List<Entry> = [],
@@ -32,8 +32,13 @@ pub type Feed {
   // The most entries that any version of the file has had.
   most_entries: Size = 0,
 }
-  // **Reports are in order of time,** whatever order they were written in.
-  claim every j, entry in @entries { every i in 0..j { @entries[i].reported_at <= entry.reported_at } }
+  // **Reports are in order of time,** and in a tie the later line is newer.
+  claim every j, newer in @entries {
+    every older in @entries[..j] {
+      older.reported_at < newer.reported_at
+        or (older.reported_at == newer.reported_at and older.line <= newer.line)
+    }
+  }
 
 pub fn Feed.new() -> Feed { Feed {} }
 
@@ -54,22 +59,25 @@ fn whole_lines(contents: [u8]) -> [u8] {
 pub fn Feed.update(edit self, network: Network, take contents: List<u8>) {
   if not contents.starts_with(@contents) { self = Feed { most_entries: @most_entries } }
   done = whole_lines(@contents).size
+  var entries = @entries
   if whole_lines(contents[done..]).strip_suffix("\n") is some(added) {
     for line in added.split('\n') {
       @line_count += 1
-      @add_line(network, line) catch mistake {
+      @read_line(network, line, edit entries) catch mistake {
         @skipped_count += 1
         @last_mistake = Mistake { ..mistake, line: @line_count }
       }
     }
   }
 
+  entries.sort_by(entry => (entry.reported_at, entry.line))
+  @entries = entries
   @contents = contents
   @most_entries = max(@most_entries, @entries.size)
 }
 
 // Each line is parsed by itself, so that a stray quote can't swallow the reports after it.
-fn Feed.add_line(edit self, network: Network, bytes: [u8]) {
+fn Feed.read_line(edit self, network: Network, bytes: [u8], edit entries: List<Entry>) {
   line = bytes.trim().utf8() else fail Mistake { file, message: "it isn't UTF-8" }
   if line.is_empty() { return }
   header = @header else {
@@ -81,6 +89,6 @@ fn Feed.add_line(edit self, network: Network, bytes: [u8]) {
     // Nobody is promised a connection on the strength of a train running early.
     late: Minutes = max(row.minutes, 0)
     report = Report { stop: network.find_stop(row.train, row.station), event: row.event, late }
-    @entries.push(Entry { reported_at: row.time.time, report })
+    entries.push(Entry { line: @line_count, reported_at: row.time.time, report })
   })
 }

@@ -11,7 +11,7 @@ test "a report names a train, a station and an event" {
   feed.read("\u{feff}{header}9:40, Main, Junction, arrives, 6\r\n\n")
   stop = samples.stop(samples.network(), "Main", "Junction")
   expect feed.entries
-    == [Entry { reported_at: 580, report: Report { stop, event: :arrives, late: 6 } }]
+    == [Entry { line: 2, reported_at: 580, report: Report { stop, event: :arrives, late: 6 } }]
   expect feed.skipped_count == 0
 }
 
