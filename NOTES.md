@@ -26,6 +26,7 @@
 - A late train is expected to make up no time between stations, but cuts a longer stop down to one minute.
 - A train leaves at its expected time if nobody chooses, and a recorded hold is taken to be carried out.
 - A live board uses a report at once, whatever its `time` says. But passengers are only taken to have heard of it from that time, so a sender's clock that's fast can show them as still waiting.
+- While any report's `time` is more than five minutes ahead of a live board's clock, the board warns and gives the first such line's number, since a mistyped time could hide later news.
 - A line of delays.csv counts once its line break is written. A bad line is skipped, with a warning that stays until the file is mended. If the file can't be read, the board warns and keeps what it had.
 - If delays.csv is rewritten, the board goes by what it now says. It warns for as long as the file has fewer reports than it has had since the board started.
 

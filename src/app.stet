@@ -12,6 +12,9 @@ const message_time = 5s
 // on its way down was meant for something else.
 const reaction_time = 2s
 
+// A report that's dated further ahead of a live board's clock than this may have been mistyped.
+const minutes_ahead = 5
+
 // What the keys would act on: a train, and the time of its highlighted hold.
 type Target = (Stop?, Time?)
 
@@ -195,6 +198,12 @@ pub fn App.warnings(self) -> List<Text> {
   if feed.lost_count() > 0 {
     lost = feed.lost_count().with_noun("fewer report", "fewer reports")
     warnings.push("delays.csv has {lost} than it had. Late trains may show as on time.")
+  }
+
+  if @board.mode is :live and feed.first_line_after(@board.now + minutes_ahead) is some(line) {
+    warnings.push(
+      "delays.csv, line {line}: its time is ahead of the clock, and may hide later news."
+    )
   }
 
   if feed.last_mistake is some(mistake) {

@@ -49,6 +49,19 @@ pub fn Feed.has_unfinished_line(self) -> Bool { whole_lines(@contents).size < @c
 // The file should only grow, so if this isn't 0, it may have been cut short or replaced.
 pub fn Feed.lost_count(self) -> Int { @most_entries - @entries.size }
 
+// Returns the number of the first line whose `time` is after this one.
+pub fn Feed.first_line_after(self, time: Int) -> Int? {
+  claim (result is none) == every entry in @entries { entry.reported_at <= time }
+  claim if result is some(line) {
+    (any entry in @entries { entry.line == line and entry.reported_at > time })
+      and every entry in @entries {
+        if entry.reported_at > time { line <= entry.line }
+      }
+  }
+
+  @entries.filter(entry => entry.reported_at > time).min_by(entry => entry.line)?.line
+}
+
 // Half of "12" is "1", so a line doesn't count until its line break has been written.
 fn whole_lines(contents: [u8]) -> [u8] {
   last_break = contents.find_last('\n') else return contents[..0]

@@ -35,3 +35,21 @@ test "of two reports with the same time, the later line wins" {
   expect not screen.contains("STRANDED") and desk.app.board.decisions.size == 1
   expect screen.contains("RB 31 to Kelby RE 12 (14) HOLD 17:44")
 }
+
+test "a live board uses a report from the future, and warns while it's over five minutes ahead" {
+  var desk = Desk.new(size, :live, at("17:50"))
+  for screen in [desk.press(), desk.wait(59s)] {
+    expect screen.contains("17 for Kelby on IC 206 (Alder Junction 18:41) miss RB 33.")
+    expect screen.contains("delays.csv, line 6: its time is ahead of the clock")
+  }
+
+  expect not desk.wait(1s).contains("delays.csv")
+}
+
+test "the warning names the first such line in the file, and a rehearsal never gives it" {
+  add_report("\n19:00,RE 9,Fenby,arrives,1\n18:30,RE 9,Fenby,arrives,2\n19:30,RE 9,Fenby,arrives,3")
+  (time, line) = each(("17:50", 6), ("17:51", 8), ("18:54", 8), ("18:55", 10))
+  var live = Desk.new(size, :live, at(time))
+  expect live.press().contains("delays.csv, line {line}: its time is ahead")
+  expect rehearse(time).app.warnings().is_empty()
+}
