@@ -53,3 +53,30 @@ test "the warning names the first such line in the file, and a rehearsal never g
   expect live.press().contains("delays.csv, line {line}: its time is ahead")
   expect rehearse(time).app.warnings().is_empty()
 }
+
+// The notices for RB 31's 52 passengers, once it has left without them.
+const left_behind = [
+  "│30 for Kelby on IC 204 (Alder Junction 17:44) miss RB 31. Please take RB 33 at 18:42",
+  "│8 for Millford on IC 204 (Alder Junction 17:44) miss RB 31. Please take RB 33 at 18:42",
+  "│14 for Kelby on RE 12 (Alder Junction 17:42) miss RB 31. Please take RB 33 at 18:42",
+]
+
+fn notices_shown(screen: Str) -> List<Bool> { left_behind.map(notice => screen.contains(notice)) }
+
+// When RB 31 is taken to leave a station.
+fn departure(desk: Desk, station: Str = "Alder Junction") -> Text {
+  board = desk.app.board
+  clock.show(board.outlook.forecast.departure(board.network.find_stop("RB 31", station)))
+}
+
+test "a train that's reported on time farther on didn't get there in no minutes" {
+  add_report("17:40,RB 31,Alder Junction,departs,20\n17:55,RB 31,Millford,arrives,0")
+  var desk = rehearse("17:55")
+  expect departure(desk) == "17:42" and notices_shown(desk.press()) == [true, true, true]
+}
+
+test "a train that made up time still left when it was reported to" {
+  add_report("17:40,RB 31,Alder Junction,departs,6\n17:58,RB 31,Millford,arrives,3")
+  var desk = rehearse("17:58")
+  expect departure(desk) == "17:48" and not desk.press().contains("miss RB 31")
+}
