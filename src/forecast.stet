@@ -17,6 +17,14 @@ pub type Run { pub readonly planned: List<Times>, pub readonly expected: List<Ti
   }
   // **A train's times stay in order,** so it never reaches a station before it has left the last.
   claim if is_in_order(@planned) { is_in_order(@expected) }
+  // **No trip takes no minutes,** unless it does in the timetable.
+  claim if is_in_order(@planned) {
+    every i in 1..@planned.size {
+      if @planned[i - 1].departs < @planned[i].arrives {
+        @expected[i - 1].departs < @expected[i].arrives
+      }
+    }
+  }
 
 pub spec fn is_in_order(calls: [Times]) -> Bool {
   (every times in calls { times.arrives <= times.departs })
