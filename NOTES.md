@@ -5,7 +5,6 @@
 - **How much is a stranded passenger worth in minutes?** Here, no number. Stranding fewer people always wins, and minutes only decide between options that strand equally many.
 - **May the dispatcher hold a train past its limit?** Here the board shows what that would do, but won't record it.
 - **What if a report says that a held train didn't wait?** delays.csv doesn't tell a forecast from a fact, so here the hold wins: the train stays as late as its hold makes it, all the way down the line, and those it was held for get no notice. The dispatcher can release the hold, but only until it ends. The alternative is to believe a report whose `time` is after the departure that it gives.
-- **What if a report from farther on contradicts an older one?** Here the train is put at its earlier calls as late as it could have been. Say RB 31 is to leave 20 minutes late, and is then reported on time at Millford. It's taken to have left the junction at the minute that it reached Millford, so people who really missed it get no notice. The alternative is to carry the newer delay back, which would be wrong for a train that did make up time.
 - **Should a hold be offered for people who've already missed their own train?** Here it isn't. So they can be shown as stranded when a minute's hold of the last train would get them home.
 - **Should people be told to get off before the station where they'll miss a train?** Here they aren't. So they can be shown as stranded when a change at an earlier stop would get them home.
 - **Do passengers do as they're told, and nothing else?** Here they do. If a report comes after the last train that they could have taken, they're shown as stranded, though they may have found it by themselves. If they're told "Unless held: stay on", and no hold has been chosen when their train moves on, they've gone with it.
@@ -23,6 +22,7 @@
 ## Other rules
 **Forecasts**
 - Reports count in order of `time`, and in a tie the later line is newer. The newest about a train replaces what was expected from that call onward. A train that's reported early counts as on time.
+- Working back from a newer report, wherever the train would leave a station at or after its arrival at the next, it's taken to have left one timetabled running time before that arrival. It arrived there no later than it left.
 - A late train is expected to make up no time between stations, but cuts a longer stop down to one minute.
 - A train leaves at its expected time if nobody chooses, and a recorded hold is taken to be carried out.
 - A live board uses a report at once, whatever its `time` says. But passengers are only taken to have heard of it from that time, so a sender's clock that's fast can show them as still waiting.

@@ -31,6 +31,9 @@ It holds one day, as CSV files with these columns. [example/](example) has one o
 | delays.csv | time, train, station, event, minutes | The event is `arrives` or `departs`. Keep adding lines: it's read every second. They count in order of `time`. |
 | decisions-DATE.csv | time, train, choice, advice | The board writes this, and carries on from it after a restart. |
 
+## Limits
+- If a newer report has a train reach a station no later than it was to leave the one before, it's taken to have left one timetabled running time earlier, and to have arrived by then. Any departure before that arrival stands, however quick it makes the trip. So a train can be shown doing a 13-minute run in one, and people who missed it can be counted on board.
+
 [NOTES.md](NOTES.md) has the finer rules.
 
 ## What's proved
@@ -41,6 +44,7 @@ The proofs begin at the timetable, walks and groups as they were read, at the ti
 - **Limits.** A hold that's advised or recorded is after the timetabled departure and within that train's limit. No train's departure from the junction is put past its limit, unless it's reported to be that late anyway.
 - **Holds.** A held train is expected to leave at the time that was last chosen, or later if it's reported later. A train that was never held leaves every station as reported.
 - **No train is early.** None is expected to leave before its timetable, and a hold brings none of its times forward. A report or a hold carries to the end of the line, less what long stops make up.
+- **Trips.** No trip between stations takes no minutes, unless it does in the timetable. A report changes the times before its station only as Limits says.
 - **Advice.** If the first train that a group will miss is at the junction, it has a decision until it leaves. A hold's four figures are the totals for the groups that are listed with it, and count stranded passengers as people, never as minutes. Of the holds that were weighed and are within the limit, the advice is the best, or else to go, and it strands no more people than it rescues. Finding the holds and their groups is only tested.
 - **Notices.** Everyone who misses a train has a notice for as long as they're stranded or waiting for another, and the STRANDED count has each stranded passenger once.
 - **Saving.** A live board acts on a key's choice only once the record has been saved and synced. A key drops no earlier choice, a rehearsal saves nothing, and no other file is written.

@@ -103,6 +103,11 @@ fn after_arriving(planned: Times, late: Time) -> Times {
   Times { arrives, departs: max(planned.departs, arrives + stop) }
 }
 
+// The times at a call, for a train that leaves then. It arrived no later than it left.
+fn leaving_at(planned: Times, expected: Times, departs: Time) -> Times {
+  Times { arrives: max(min(expected.arrives, departs), planned.arrives), departs }
+}
+
 spec fn carries_on(planned: [Times], expected: [Times], i: Int) -> Bool {
   0 < i < min(planned.size, expected.size)
     and expected[i].arrives - planned[i].arrives == expected[i - 1].departs - planned[i - 1].departs
@@ -110,6 +115,19 @@ spec fn carries_on(planned: [Times], expected: [Times], i: Int) -> Bool {
       planned[i].departs,
       expected[i].arrives + min(planned[i].departs - planned[i].arrives, 1),
     )
+}
+
+// Whether a call's times are as they were, or else, if the train would leave no sooner than it
+// reaches the next call, have it leave as late as it arrives there.
+spec fn Run.is_worked_back(self, was: [Times], i: Int) -> Bool {
+  0 <= i < min(was.size, @planned.size) - 1
+    and @expected[i].arrives == min(was[i].arrives, @expected[i].departs)
+    and if was[i].departs < @expected[i + 1].arrives {
+      @expected[i].departs == was[i].departs
+    } else {
+      @expected[i].departs - @planned[i].departs
+        == @expected[i + 1].arrives - @planned[i + 1].arrives
+    }
 }
 
 // The newest report replaces what was expected from its call onward.
@@ -125,9 +143,14 @@ fn Run.report(edit self, at: Size, event: Event, late: Minutes) {
   // **The delay carries to the end of the line.** Only a stop of over a minute makes any of it up.
   claim every i in at + 1..@planned.size { carries_on(@planned, @expected, i) }
 
+  // **An earlier departure stands, unless it's too late to be true.**
+  claim if is_in_order(@planned) {
+    every i in 0..at { @is_worked_back(old @expected, i) }
+  }
+
   match event {
     :arrives => @expected[at] = after_arriving(@planned[at], late)
-    :departs => @expected[at].departs = @planned[at].departs + late
+    :departs => @expected[at] = leaving_at(@planned[at], @expected[at], @planned[at].departs + late)
   }
 
   spec reported = @expected[at]
@@ -138,20 +161,19 @@ fn Run.report(edit self, at: Size, event: Event, late: Minutes) {
   }
 
   // An older report may have the train farther back at a time when this one has it here.
-  var latest = @expected[at].departs
-  for i in reverse 0..at + 1 {
-    invariant if i == at + 1 { latest == reported.departs } else { latest == @expected[i].arrives }
+  for i in reverse 0..at {
+    invariant @expected[at] == reported
+    invariant every j in 0..i { @expected[j] == (old @expected)[j] }
     invariant if is_in_order(@planned) {
-      (every j in i..@planned.size { @expected[j].arrives <= @expected[j].departs })
-        and every j in max(min(i, at), 0) + 1..@planned.size {
-          @expected[j - 1].departs <= @expected[j].arrives
-        }
+      every j in i..at { @is_worked_back(old @expected, j) }
     }
 
-    edit times = @expected[i]
-    times.departs = max(min(times.departs, latest), @planned[i].departs)
-    times.arrives = max(min(times.arrives, times.departs), @planned[i].arrives)
-    latest = times.arrives
+    var departs = @expected[i].departs
+    if departs >= @expected[i + 1].arrives {
+      departs = @expected[i + 1].arrives - (@planned[i + 1].arrives - @planned[i].departs)
+    }
+
+    @expected[i] = leaving_at(@planned[i], @expected[i], departs)
   }
 }
 

@@ -28,7 +28,15 @@ test "a newer report from farther on overrules an older one" {
   var run = sample_run()
   run.report(0, :departs, 90)
   run.report(2, :arrives, 2)
-  expect run.times() == [0, 22, 22, 22, 22, 26, 40, 40]
+  expect run.times() == [0, 3, 13, 13, 22, 26, 40, 40]
+}
+
+test "an earlier departure stands, however quick that makes the trip" {
+  var run = sample_run()
+  run.report(1, :departs, 10)
+  (late, left) = each((2, 21), (1, 12))
+  run.report(2, :arrives, late)
+  expect run.times() == [0, 0, 10, left, 20 + late, 26, 40, 40]
 }
 
 test "a hold is passed down the line, and isn't added to a delay" {
