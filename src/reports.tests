@@ -1,7 +1,7 @@
 // Which reports the board believes, on the example's files with some lines added.
 import ./board { Mode }
 import ./clock { Time }
-import ./desk { Desk }
+import ./desk { Desk, down }
 import ./example
 
 with Fs, Disk, FileInfo, FileControl = example.disk()
@@ -79,4 +79,85 @@ test "a train that made up time still left when it was reported to" {
   add_report("17:40,RB 31,Alder Junction,departs,6\n17:58,RB 31,Millford,arrives,3")
   var desk = rehearse("17:58")
   expect departure(desk) == "17:48" and not desk.press().contains("miss RB 31")
+}
+
+fn holding_rb_31(mode: Mode = :rehearsal) -> Desk {
+  var desk = Desk.new(size, mode, at("17:40"))
+  expect desk.press("{down}h").contains("Recorded: RB 31 hold 17:48.")
+  desk
+}
+
+test "a held train that's reported gone has gone, and the choice stays in the record" {
+  (time, wait) = each(("17:43", 3m), ("17:42", 2m))
+  add_report("{time},RB 31,Alder Junction,departs,0")
+  var desk = holding_rb_31()
+  expect notices_shown(desk.wait(wait - 1m)) == [false, false, false]
+  screen = desk.wait(1m)
+  expect notices_shown(screen) == [true, true, true] and not screen.contains("RB 31 to Kelby")
+  expect departure(desk, "Millford") == "18:00"
+  expect desk.app.board.record.to_csv(desk.app.board.network)
+    == "time,train,choice,advice\n17:40,RB 31,hold 17:48,hold 17:48\n"
+}
+
+test "a forecast, or any other report, leaves the hold standing" {
+  add_report(
+    each(
+      "17:41,RB 31,Alder Junction,departs,0",
+      "17:43,RB 31,Alder Junction,arrives,0",
+      "17:43,RB 31,Millford,departs,0",
+    )
+  )
+  var desk = holding_rb_31()
+  screen = desk.wait(3m)
+  expect screen.contains("5:00 RB 31 to Kelby") and not screen.contains("miss RB 31")
+}
+
+test "a held train that left part way through its hold took those who were there by then" {
+  add_report("17:45,RB 31,Alder Junction,departs,2")
+  var desk = holding_rb_31()
+  screen = desk.wait(5m)
+  expect departure(desk) == "17:44" and notices_shown(screen) == [true, true, false]
+  expect not screen.contains("on RE 12")
+}
+
+test "on a live board, the hold is beaten from the minute of the departure" {
+  add_report("17:45,RB 31,Alder Junction,departs,1")
+  var desk = holding_rb_31(:live)
+  _ = desk.wait(2m)
+  expect departure(desk) == "17:48"
+  expect notices_shown(desk.wait(1m)) == [true, true, true] and departure(desk) == "17:43"
+}
+
+test "the hold stands again once a newer report replaces that departure" {
+  (report, leaves) = each(
+    ("17:44,RB 31,Alder Junction,departs,5", "17:48"),
+    ("17:43,RB 31,Alder Junction,arrives,0", "17:48"),
+    ("17:41,RB 31,Alder Junction,departs,5", "17:42"),
+    ("17:44,RB 31,Millford,arrives,3", "17:42"),
+    ("17:44,RB 31,Alder Junction,departs,1", "17:43"),
+  )
+  add_report("17:43,RB 31,Alder Junction,departs,0\n{report}")
+  var desk = holding_rb_31()
+  _ = desk.wait(4m)
+  expect departure(desk) == leaves
+}
+
+test "a train that's reported to have left early has gone, from its timetabled minute" {
+  add_report("17:41,RB 31,Alder Junction,departs,-1")
+  var desk = holding_rb_31()
+  _ = desk.wait(1m)
+  expect departure(desk) == "17:48"
+  expect notices_shown(desk.wait(1m)) == [true, true, true] and departure(desk) == "17:42"
+}
+
+test "those who were sent to a held train after it had gone aren't counted on board" {
+  Fs.files["day/timetable.csv"].extend("K 1,Alder Junction,6,,17:41,\nK 1,Kelby,1,18:10,,\n")
+  Fs.files["day/timetable.csv"].extend("F 1,Brook,1,,17:00,\nF 1,Alder Junction,4,17:35,,\n")
+  Fs.files["day/groups.csv"].extend("5,Brook > F 1 > Alder Junction > K 1 > Kelby\n")
+  add_report("17:44,F 1,Alder Junction,arrives,5\n17:46,RB 31,Alder Junction,departs,0")
+  var desk = holding_rb_31()
+
+  // They were in the station at 17:42, but nobody had told them to take RB 31.
+  expect desk.wait(4m).contains("miss K 1. Please take RB 31 at 17:48")
+  expect desk.wait(2m).contains("miss K 1. Please take RB 33 at 18:42")
 }
