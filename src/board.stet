@@ -3,7 +3,7 @@
 import ./choices { Record }
 import ./clock { Time }
 import ./decision { Decision, Plan }
-import ./delays { Feed }
+import ./delays { Entry, Feed, is_reported_gone }
 import ./detours { Detours, has_same_ends }
 import ./forecast { Forecast }
 import ./network { Network, Stop, lists_own_stops }
@@ -54,6 +54,19 @@ pub type Board {
       match choice.plan {
         :hold(until) => leaves == max(reported, until)
         :go => leaves <= max(reported, choice.made_at)
+      }
+    }
+  }
+
+  // **A train that's reported gone runs as reported,** all down the line, whatever was chosen.
+  claim every junction: Stop {
+    if is_reported_gone(@network, counted(@mode, @feed, @now), junction, @now)
+        and @network.listed(junction)?.station == @network.junction {
+      every stop: Stop {
+        if stop.train == junction.train {
+          @outlook.forecast.arrives(stop) == @outlook.reported.arrives(stop)
+            and @outlook.forecast.departs(stop) == @outlook.reported.departs(stop)
+        }
       }
     }
   }
@@ -163,13 +176,16 @@ fn Board.of(
   Board { network, mode, feed, record, now, outlook, decisions, notices: listed }
 }
 
+// The reports that the board goes by.
+fn counted(mode: Mode, feed: Feed, now: Time) -> [Entry] {
+  if mode is :live { feed.entries } else { feed.as_of(now) }
+}
+
 fn as_reported(network: Network, mode: Mode, feed: Feed, now: Time) -> Forecast {
   claim result.is_for(network) and result.now == now
 
   var reported = Forecast { ..Forecast.on_time(network), now }
-  for entry in feed.entries {
-    if mode is :live or entry.reported_at <= now { reported.apply(entry.report) }
-  }
+  for entry in counted(mode, feed, now) { reported.apply(entry.report) }
 
   reported
 }

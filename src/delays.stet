@@ -3,7 +3,7 @@
 import csv
 import ./clock { Minutes, Time }
 import ./forecast { Event, Report }
-import ./network { Network }
+import ./network { Network, Stop }
 import ./sheet { Mistake }
 
 const file = "delays.csv"
@@ -19,7 +19,22 @@ data Row is csv.Csv {
   minutes: Lateness,
 }
 
-pub data Entry { line: Int, reported_at: Time, report: Report }
+// `early` is by how much the line has the train ahead of time, which `report` leaves out.
+pub data Entry { line: Int, reported_at: Time, report: Report, early: Minutes = 0 }
+
+// Whether one of these says that the train had left this stop when it was made, that minute has
+// come, and no newer one replaces the departure.
+pub spec fn is_reported_gone(network: Network, entries: [Entry], stop: Stop, now: Int) -> Bool {
+  network.listed(stop) is some(call) and any i, entry in entries {
+    entry.report.stop == stop
+      and entry.report.event is :departs
+      and call.planned.departs + entry.report.late - entry.early <= entry.reported_at
+      and call.planned.departs + entry.report.late <= now
+      and every newer in entries[i + 1..] {
+        newer.report.stop.train != stop.train or newer.report.stop.call > stop.call
+      }
+  }
+}
 
 pub type Feed {
   pub readonly entries: List<Entry> = [],
@@ -48,6 +63,14 @@ pub fn Feed.has_unfinished_line(self) -> Bool { whole_lines(@contents).size < @c
 
 // The file should only grow, so if this isn't 0, it may have been cut short or replaced.
 pub fn Feed.lost_count(self) -> Int { @most_entries - @entries.size }
+
+// The reports that had been made by then.
+pub fn Feed.as_of(self, time: Time) -> [Entry] {
+  claim result.is_prefix_of(@entries)
+  claim every i, entry in @entries { (i < result.size) == (entry.reported_at <= time) }
+
+  @entries[..@entries.find_where(entry => entry.reported_at > time) else @entries.size]
+}
 
 // Returns the number of the first line whose `time` is after this one.
 pub fn Feed.first_line_after(self, time: Int) -> Int? {
@@ -101,7 +124,8 @@ fn Feed.read_line(edit self, network: Network, bytes: [u8], edit entries: List<E
   sheet.each_row<Row>(file, "{header}\n{line}", row => {
     // Nobody is promised a connection on the strength of a train running early.
     late: Minutes = max(row.minutes, 0)
+    early: Minutes = max(-row.minutes, 0)
     report = Report { stop: network.find_stop(row.train, row.station), event: row.event, late }
-    entries.push(Entry { line: @line_count, reported_at: row.time.time, report })
+    entries.push(Entry { line: @line_count, reported_at: row.time.time, report, early })
   })
 }

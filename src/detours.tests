@@ -4,6 +4,7 @@ import ./board { Board, Mode }
 import ./choices { Choice }
 import ./clock
 import ./decision { Plan }
+import ./forecast { Report }
 import ./loading
 import ./model { Crowd }
 import ./network { Network, Stop }
@@ -11,8 +12,7 @@ import ./samples
 
 const header = "time,train,station,event,minutes\n"
 
-fn report_line(edit rng: random.Rng, network: Network, time: Time) -> Text {
-  report = samples.random_report(edit rng, network)
+fn report_line(network: Network, time: Time, report: Report) -> Text {
   place = "{network.trains[report.stop.train].name},{model.station(network, report.stop)}"
   "{clock.show(time)},{place},{report.event.name},{report.late}\n"
 }
@@ -28,9 +28,12 @@ fn choose(edit rng: random.Rng, edit board: Board) {
   board.set_record(record)
 }
 
-fn leaving_at(board: Board, stop: Stop, time: Time) -> Forecast {
-  var forecast = board.outlook.reported, holds = board.record.holds()
-  holds[stop] = time
+// The day with every hold that stands, or with one train leaving at another time.
+fn day(board: Board, instead: (Stop, Time)? = none) -> Forecast {
+  reports = board.feed.entries.map(entry => (entry.reported_at, entry.report))
+  var forecast = board.outlook.reported
+  var holds = model.standing_holds(board.network, board.record.holds(), reports)
+  if instead is some((stop, until)) { holds[stop] = until }
   for held, until in holds { forecast.hold(held, until) }
   forecast
 }
@@ -38,6 +41,7 @@ fn leaving_at(board: Board, stop: Stop, time: Time) -> Forecast {
 // Returns how many groups are on a detour that has gone wrong in its turn.
 fn check(board: Board, crowd: Crowd) -> Int {
   (network, forecast) = (board.network, board.outlook.forecast)
+  expect forecast == day(board)
   var twice_missed = 0
   for i, group in network.groups {
     outcome = board.outlook.outcomes[i]
@@ -48,9 +52,9 @@ fn check(board: Board, crowd: Crowd) -> Int {
   }
 
   for decision in board.decisions {
-    gone = leaving_at(board, decision.stop, board.now)
+    gone = day(board, (decision.stop, board.now))
     for hold in decision.holds {
-      held = leaving_at(board, decision.stop, hold.until)
+      held = day(board, (decision.stop, hold.until))
       expect hold.balance == model.weigh(network, gone, held, crowd)
     }
   }
@@ -66,7 +70,15 @@ test "all day, each group is where the board's directions have taken it" {
     network = loading.load(samples.random_files(edit rng))
     var board = Board.new(network, :live, Record.new(), 595), crowd = Crowd.new(595)
     for now in 596..700 {
-      if rng.below(2) == 0 { delays.add(report_line(edit rng, network, board.now)) }
+      if rng.below(2) == 0 {
+        delays.add(report_line(network, board.now, samples.random_report(edit rng, network)))
+      }
+
+      if rng.below(6) == 0 and rng.choice(board.record.choices.last_items(2)) is some(choice) {
+        report = samples.random_departure(edit rng, network, choice.stop, board.now)
+        delays.add(report_line(network, board.now, report))
+      }
+
       board.set_delays(copy delays.bytes)
       if rng.below(4) == 0 { choose(edit rng, edit board) }
       twice_missed += check(board, crowd)
@@ -81,7 +93,8 @@ test "all day, each group is where the board's directions have taken it" {
 test "if reports have different times, the order of their lines changes nothing" {
   var rng = random.new(u32(each(0..20)))
   network = loading.load(samples.random_files(edit rng))
-  var lines = List.filled_by(50, i => report_line(edit rng, network, 595 + i))
+  var lines =
+    List.filled_by(50, i => report_line(network, 595 + i, samples.random_report(edit rng, network)))
   var in_order = Board.new(network, each(Mode.all), Record.new(), 600)
   var shuffled = copy in_order
   in_order.set_delays(concat([header, lines.join("")]))

@@ -1,11 +1,35 @@
 // A slow, plain account of where passengers get to, which calls none of the program's logic.
 import ./balance { Balance }
-import ./forecast { Forecast }
+import ./clock { Time }
+import ./forecast { Forecast, Report }
 import ./journey { Outcome }
 import ./network { Group, Network, Stop, Times }
 
-// The whole journey of a group that gets off at `from` and takes the train at `to`.
-data Directions { from: Stop, to: Stop, journey: Group }
+// The holds that still stand after these reports, which are oldest first and have all been made.
+pub fn standing_holds(
+  network: Network,
+  holds: Map<Stop, Time>,
+  reports: [(Time, Report)],
+) -> Map<Stop, Time> {
+  var standing = holds
+  for (time, report) in reports {
+    for stop, until in holds {
+      if stop.train != report.stop.train or stop.call < report.stop.call { continue }
+      departure = network.trains[stop.train].calls[stop.call].planned.departs + report.late
+      if stop == report.stop and report.event is :departs and time >= departure {
+        _ = standing.swap_remove(stop)
+      } else {
+        standing[stop] = until
+      }
+    }
+  }
+
+  standing
+}
+
+// The whole journey of a group that gets off at `from` and takes the train at `to`. They've been
+// told to make that change in every minute `since` then.
+data Directions { from: Stop, to: Stop, journey: Group, since: Int }
 
 // Passengers who do as the board tells them. By default, the day hasn't begun.
 pub type Crowd { now: Int = -1, told: Map<Group, List<Directions>> = Map() }
@@ -22,7 +46,9 @@ pub fn Crowd.listen(edit self, network: Network, forecast: Forecast, outcomes: [
     legs = @journey(network, forecast, group).legs
     last = legs.find_where(leg => leg.to == missed.from) else panic("they aren't on that train")
     journey = Group { ..group, legs: legs[..last + 1] + route }
-    told[group].push(Directions { from: missed.from, to: route[0].from, journey })
+    (from, to) = (missed.from, route[0].from)
+    same = @told.get(group)?.first_where(earlier => earlier.from == from and earlier.to == to)
+    told[group].push(Directions { from, to, journey, since: same?.since else @now })
   }
 
   self = Crowd { now: @now + 1, told }
@@ -30,11 +56,15 @@ pub fn Crowd.listen(edit self, network: Network, forecast: Forecast, outcomes: [
 
 fn Crowd.obeyed(self, network: Network, forecast: Forecast, group: Group) -> List<Directions> {
   told = @told.get(group) else return []
-  told.filter(directions => {
-    times(forecast, directions.to).departs <= @now
-      and (directions.from == directions.to
-        or can_change(network, forecast, directions.from, directions.to))
-  })
+  var obeyed = List<Directions>()
+  for directions in told {
+    (from, to) = (directions.from, directions.to)
+    if not directions.since < times(forecast, to).departs <= @now { break }
+    if from != to and not can_change(network, forecast, from, to) { break }
+    obeyed.push(directions)
+  }
+
+  obeyed
 }
 
 // The trains that a group has taken, and those that it means to.

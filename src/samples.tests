@@ -110,6 +110,12 @@ pub fn random_report(edit rng: random.Rng, network: Network) -> Report {
   }
 }
 
+// Says that the train left this stop at some time up to now, or is just about to.
+pub fn random_departure(edit rng: random.Rng, network: Network, stop: Stop, now: Int) -> Report {
+  overdue = max(now - network.call(stop).planned.departs, 0)
+  Report { stop, event: :departs, late: rng.below(overdue + 2) }
+}
+
 // A station may have only a default. At the others, a pair of platforms may be listed one way, both
 // ways or not at all, and so may a platform with itself. The times are unrelated, so the long way
 // round can be quicker.

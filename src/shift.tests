@@ -22,6 +22,7 @@ type Shift {
   desk: Desk,
   network: Network,
   reported: Forecast,
+  reports: List<(Time, Report)> = [],
   holds: Map<Stop, Time> = Map(),
   crowd: Crowd,
   refusals: Int = 0,
@@ -45,12 +46,15 @@ fn Shift.new(edit rng: random.Rng) -> Shift {
 fn Shift.now(self) -> Time { @desk.clock_time.seconds() / 60 }
 
 fn Shift.step(edit self, edit rng: random.Rng) {
-  match rng.below(10) {
+  match rng.below(11) {
     0..=1 => @report(samples.random_report(edit rng, @network))
     2..=3 => @pass(1s * rng.below(600))
     4 => {
       @pass(1m)
       @desk = Desk.new(size, :live, @now())
+    }
+    5 => if rng.choice(@holds.keys()) is some(stop) {
+      @report(samples.random_departure(edit rng, @network, stop, @now()))
     }
     else => {
       // Most holds here are over the limit, so usually move on to a train that has one that isn't.
@@ -78,6 +82,7 @@ fn Shift.pass(edit self, time: Duration) {
 
 fn Shift.report(edit self, report: Report) {
   @reported.apply(report)
+  @reports.push((@now(), report))
   place = "{@network.trains[report.stop.train].name},{model.station(@network, report.stop)}"
   Fs.files["day/delays.csv"].extend(
     "{clock.show(@now())},{place},{report.event.name},{report.late}\n"
@@ -110,9 +115,10 @@ fn marked_time(screen: Str) -> Time? {
   clock.parse((try screen.cut_text("> Hold to ").1).first_bytes(5))
 }
 
-// The day with every hold so far, or with one train leaving at another time.
+// The day with every hold that stands, or with one train leaving at another time.
 fn Shift.forecast(self, instead: (Stop, Time)? = none) -> Forecast {
-  var forecast = Forecast { ..@reported, now: @now() }, holds = copy @holds
+  var forecast = Forecast { ..@reported, now: @now() }
+  var holds = model.standing_holds(@network, @holds, @reports)
   if instead is some((stop, until)) { holds[stop] = until }
   for stop, until in holds { forecast.hold(stop, until) }
   forecast
@@ -232,18 +238,20 @@ fn row(screen: Str, text: Str) -> Str {
 
 test "through a shift, the screen agrees with the model, and a restart loses nothing" {
   set_time_limit(120s)
-  var decisions = 0, holds = 0, refusals = 0
+  var decisions = 0, holds = 0, refusals = 0, beaten = 0
   for seed in 0..20 {
     var rng = random.new(u32(seed))
     var shift = Shift.new(edit rng)
-    for _ in 0..30 {
+    for _ in 0..33 {
       if shift.check() { decisions += 1 }
       shift.step(edit rng)
     }
 
     holds += shift.holds.size
     refusals += shift.refusals
+    beaten += shift.holds.size
+      - model.standing_holds(shift.network, shift.holds, shift.reports).size
   }
 
-  expect decisions > 300 and holds > 20 and refusals > 20
+  expect decisions > 300 and holds > 20 and refusals > 20 and beaten > 5
 }
