@@ -4,7 +4,8 @@
 - **What is a hold limit measured from?** Here it's the timetabled departure, so a train that's already late has that much less to give. Measuring from the expected departure would allow longer holds.
 - **How much is a stranded passenger worth in minutes?** Here, no number. Stranding fewer people always wins, and minutes only decide between options that strand equally many.
 - **May the dispatcher hold a train past its limit?** Here the board shows what that would do, but won't record it.
-- **What if a report says that a held train didn't wait?** delays.csv doesn't tell a forecast from a fact, so here the hold wins: the train stays as late as its hold makes it, all the way down the line, and those it was held for get no notice. The dispatcher can release the hold, but only until it ends. The alternative is to believe a report whose `time` is after the departure that it gives.
+- **Can a report from farther down the line bring a beaten hold back?** Here it can't, even if it moves the departure from the junction earlier, since the train has still gone. Only a newer report for the junction or an earlier call replaces that departure.
+- **Has a held train gone if it's reported to have left early,** as in `17:41,RB 31,Alder Junction,departs,-1`? Here it has, from its timetabled minute. Counting that line as on time would make it a forecast, and leave the hold standing.
 - **Should a hold be offered for people who've already missed their own train?** Here it isn't. So they can be shown as stranded when a minute's hold of the last train would get them home.
 - **Should people be told to get off before the station where they'll miss a train?** Here they aren't. So they can be shown as stranded when a change at an earlier stop would get them home.
 - **Do passengers do as they're told, and nothing else?** Here they do. If a report comes after the last train that they could have taken, they're shown as stranded, though they may have found it by themselves. If they're told "Unless held: stay on", and no hold has been chosen when their train moves on, they've gone with it.
@@ -18,13 +19,15 @@
 6. Everyone who will miss a train is on the list of what to tell passengers, and nobody is sent to a train that has left.
 7. A choice that the board shows as recorded is still there after a crash or a power cut.
 8. If reports have different times, the order of their lines changes no time, advice or notice.
+9. Once a train is reported gone from the junction, nobody is counted as catching it on the strength of a hold.
 
 ## Other rules
 **Forecasts**
 - Reports count in order of `time`, and in a tie the later line is newer. The newest about a train replaces what was expected from that call onward. A train that's reported early counts as on time.
 - Working back from a newer report, wherever the train would leave a station at or after its arrival at the next, it's taken to have left one timetabled running time before that arrival. It arrived there no later than it left.
 - A late train is expected to make up no time between stations, but cuts a longer stop down to one minute.
-- A train leaves at its expected time if nobody chooses, and a recorded hold is taken to be carried out.
+- A train leaves at its expected time if nobody chooses, and a recorded hold is taken to be carried out, unless the train is reported gone.
+- A `departs` report for the junction says that the train has gone if its `time` is at or after the departure that it gives. From the minute of that departure, it beats the hold, at the junction and all down the line, until a newer report replaces that departure. The choice stays in the record.
 - A live board uses a report at once, whatever its `time` says. But passengers are only taken to have heard of it from that time, so a sender's clock that's fast can show them as still waiting.
 - While any report's `time` is more than five minutes ahead of a live board's clock, the board warns and gives the first such line's number, since a mistyped time could hide later news.
 - A line of delays.csv counts once its line break is written. A bad line is skipped, with a warning that stays until the file is mended. If the file can't be read, the board warns and keeps what it had.
@@ -33,6 +36,7 @@
 **Passengers**
 - A group keeps to its plan until it misses a train. From there it's given the route that arrives first, by trains that are still to leave and with the fewest changes in a tie. That may mean staying on board. Trains never fill up.
 - Passengers do as they're told. Once the first train of their route has left, that route is their plan, and they get a new notice if they miss a change on it. The board works out what they were told from the `time` of each report and choice.
+- If a train turns out to have left before a group was told to take it, they weren't on it, even if they were in the station.
 - Changing on the same platform takes no time, unless walks.csv has a row for that platform to itself. Every other pair of platforms needs a time or a default, or the board won't start.
 - Only planned changes at the junction raise a decision. Those who have missed a train and are waiting for another are counted in its figures, but no hold is offered just for them.
 - A decision goes early if all those that it was for leave by another train first, as when they're told to stay on board.

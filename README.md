@@ -42,7 +42,7 @@ The proofs begin at the timetable, walks and groups as they were read, at the ti
 - **Walks.** A group is counted as traveling to plan exactly when the full walk fits at every one of its changes. Any route that's offered instead is checked for the same on every call, and the board stops if one fails.
 - **The next service.** From where a group first misses a train, they're only offered trains that are still to leave, and no route by those arrives sooner. They're only called stranded if there's no such route. Getting off at an earlier station isn't considered.
 - **Limits.** A hold that's advised or recorded is after the timetabled departure and within that train's limit. No train's departure from the junction is put past its limit, unless it's reported to be that late anyway.
-- **Holds.** A held train is expected to leave at the time that was last chosen, or later if it's reported later. A train that was never held leaves every station as reported.
+- **Holds.** A held train is expected to leave at the time that was last chosen, or later if it's reported later, unless it's reported gone from the junction. From the minute of that departure, and until a newer report replaces it, it runs as reported at every station, as does a train that was never held.
 - **No train is early.** None is expected to leave before its timetable, and a hold brings none of its times forward. A report or a hold carries to the end of the line, less what long stops make up.
 - **Trips.** No trip between stations takes no minutes, unless it does in the timetable. A report changes the times before its station only as Limits says.
 - **Advice.** If the first train that a group will miss is at the junction, it has a decision until it leaves. A hold's four figures are the totals for the groups that are listed with it, and count stranded passengers as people, never as minutes. Of the holds that were weighed and are within the limit, the advice is the best, or else to go, and it strands no more people than it rescues. Finding the holds and their groups is only tested.

@@ -3,7 +3,7 @@
 import ./choices { Record }
 import ./clock { Time }
 import ./decision { Decision, Plan }
-import ./delays { Entry, Feed, is_reported_gone }
+import ./delays { Entry, Feed, has_gone, is_reported_gone }
 import ./detours { Detours, has_same_ends }
 import ./forecast { Forecast }
 import ./network { Network, Stop, lists_own_stops }
@@ -46,13 +46,14 @@ pub type Board {
     }
   }
 
-  // **The countdown is to what the dispatcher last chose.**
+  // **The countdown is to what the dispatcher last chose,** unless the train is reported gone.
   claim every i, choice in @record.choices {
     if every later in @record.choices[i + 1..] { later.stop != choice.stop } {
       (reported, leaves) =
         (@outlook.reported.departs(choice.stop), @outlook.forecast.departs(choice.stop))
       match choice.plan {
         :hold(until) => leaves == max(reported, until)
+          or is_reported_gone(@network, counted(@mode, @feed, @now), choice.stop, @now)
         :go => leaves <= max(reported, choice.made_at)
       }
     }
@@ -166,7 +167,13 @@ fn Board.of(
   proved require network.is_sound() and record.is_for(network)
 
   detours = Detours.replay(network, feed, record, now)
-  outlook = Outlook.new(network, as_reported(network, mode, feed, now), record.holds(), detours)
+  var holds = record.holds()
+  holds.retain((stop, _) => not has_gone(network, counted(mode, feed, now), stop, now))
+  outlook = Outlook.new(network, as_reported(network, mode, feed, now), holds, detours)
+  prove every i, plan in network.groups {
+    has_same_ends(network, outlook.detours.journey(network, outlook.forecast, i), plan)
+  }
+
   decisions = outlook.decisions(network)
 
   // Without this step, the claims about decisions take a long search.

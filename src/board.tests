@@ -104,14 +104,16 @@ test "a decision goes once its passengers have left by another train, unless it'
   expect board.outlook.outcomes[0].arrival() == if is_held { 641 } else { 655 }
 }
 
-test "a recorded hold is taken to be carried out, even if a report says otherwise" {
+test "a recorded hold is taken to be carried out, unless a report says that the train has gone" {
   var board = new_board()
   board.report(4)
   board.choose(:hold(608))
   board.set_time(607)
-  board.set_delays(concat([samples.main_is_late(4), "10:05,Branch,Junction,departs,0\n"]))
-  expect board.feed.entries.size == 2 and board.notices.is_empty()
-  expect board.outlook.forecast.departure(samples.stop(board.network, "Branch", "Market")) == 624
+  (time, notice_count, leaves_market) = each(("10:04", 0, 624), ("10:05", 1, 621))
+  board.set_delays(concat([samples.main_is_late(4), "{time},Branch,Junction,departs,0\n"]))
+  expect board.feed.entries.size == 2 and board.notices.size == notice_count
+  expect board.outlook.forecast.departure(samples.stop(board.network, "Branch", "Market"))
+    == leaves_market
 }
 
 test "only a rehearsal waits for a report's time" {

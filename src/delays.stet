@@ -36,6 +36,21 @@ pub spec fn is_reported_gone(network: Network, entries: [Entry], stop: Stop, now
   }
 }
 
+// Whether a hold at this stop has been beaten by a report. The entries are oldest first.
+pub fn has_gone(network: Network, entries: [Entry], stop: Stop, now: Time) -> Bool {
+  claim result == is_reported_gone(network, entries, stop, now)
+
+  planned = network.call(stop).planned.departs
+  newest = entries.last_where(
+    entry => entry.report.stop.train == stop.train and entry.report.stop.call <= stop.call
+  ) else return false
+  departs = planned + newest.report.late
+  newest.report.stop == stop
+    and newest.report.event is :departs
+    and departs - newest.early <= newest.reported_at
+    and departs <= now
+}
+
 pub type Feed {
   pub readonly entries: List<Entry> = [],
   pub readonly skipped_count: Int = 0,

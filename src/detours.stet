@@ -2,14 +2,15 @@
 // the time, so a later report can't put them on a train that they let go by, or take them off one.
 import ./choices { Record }
 import ./clock { Time }
-import ./delays { Feed }
+import ./delays { Entry, Feed, has_gone }
 import ./forecast { Forecast }
 import ./journey { Change }
 import ./network { Group, Leg, Network }
 
 // Directions that a group was given. They begin with `change`, whose two stops are the same if it's
-// to stay on board. `journey` is their whole trip, if they follow them.
-data Detour { change: Change, journey: Group }
+// to stay on board. `journey` is their whole trip, if they follow them. `since` is when they were
+// first told to make that change.
+data Detour { change: Change, journey: Group, since: Time }
 
 // By the group's position in the network, and oldest first. Only the last may be yet to begin.
 pub type Detours { by_group: Map<Size, List<Detour>> }
@@ -39,7 +40,7 @@ pub fn Detours.replay(network: Network, feed: Feed, record: Record, now: Time) -
 
   on_time = Forecast.on_time(network)
   reports = feed.entries.group_by(entry => entry.report.stop.train)
-  news = trains_with_news(feed, record)
+  news = trains_with_news(network, feed, record)
   var forecast = copy on_time, given = List.filled(network.groups.size, List<Detour>())
   for minute in 0..now {
     invariant given.size == network.groups.size
@@ -49,13 +50,15 @@ pub fn Detours.replay(network: Network, feed: Feed, record: Record, now: Time) -
     if news.get(minute) is some(trains) {
       for train in trains {
         forecast.runs[train] = on_time.runs[train]
-        entries = reports.get(train) else continue
-        for entry in entries {
-          if entry.reported_at <= minute { forecast.apply(entry.report) }
-        }
+        for entry in made_by(reports, train, minute) { forecast.apply(entry.report) }
       }
 
-      for stop, until in record.as_of(minute).holds() { forecast.hold(stop, until) }
+      for stop, until in record.as_of(minute).holds() {
+        if trains.has(stop.train)
+            and not has_gone(network, made_by(reports, stop.train, minute), stop, minute) {
+          forecast.hold(stop, until)
+        }
+      }
     }
 
     given.parallel_each(
@@ -71,10 +74,22 @@ pub fn Detours.replay(network: Network, feed: Feed, record: Record, now: Time) -
   Detours { by_group }
 }
 
-fn trains_with_news(feed: Feed, record: Record) -> Map<Time, Set<Size>> {
+// `reports` has each train's, oldest first.
+fn made_by(reports: Map<Size, List<Entry>>, train: Size, minute: Time) -> [Entry] {
+  entries = reports.get(train) else return []
+  entries[..entries.partition_point(entry => entry.reported_at <= minute)]
+}
+
+fn trains_with_news(network: Network, feed: Feed, record: Record) -> Map<Time, Set<Size>> {
   var trains = Map<Time, Set<Size>>()
   for entry in feed.entries {
-    trains.get_or_insert(entry.reported_at, Set()).add(entry.report.stop.train)
+    stop = entry.report.stop
+    trains.get_or_insert(entry.reported_at, Set()).add(stop.train)
+
+    // A train that's reported to have left early only counts as gone when it's due out.
+    if entry.early > 0 {
+      trains.get_or_insert(network.call(stop).planned.departs, Set()).add(stop.train)
+    }
   }
 
   for choice in record.choices {
@@ -91,13 +106,18 @@ fn direct(network: Network, forecast: Forecast, group: Group, edit detours: List
   // No train is early, so until then they can't act on anything.
   if network.call(group.legs[0].to).planned.arrives > forecast.now + 1 { return }
 
-  detours.retain(detour => detour.has_begun(network, forecast))
+  unused = detours.split_off(begun_count(network, forecast, detours))
   current = detours.last()?.journey else group
   :rerouted(missed, route, _) = journey.travel(network, forecast, current) else return
-  detours.push(Detour.new(current, missed, route))
+  var next = Detour.new(current, missed, route, forecast.now)
+  if unused.first_where(detour => detour.change == next.change) is some(same) {
+    next.since = same.since
+  }
+
+  detours.push(next)
 }
 
-fn Detour.new(group: Group, missed: Change, route: [Leg]) -> Detour {
+fn Detour.new(group: Group, missed: Change, route: [Leg], since: Time) -> Detour {
   claim result.journey.legs[0].from == group.legs[0].from
   claim route.last()?.to == result.journey.last_stop()
 
@@ -108,13 +128,22 @@ fn Detour.new(group: Group, missed: Change, route: [Leg]) -> Detour {
     group.legs[..=last] + route
   }
 
-  Detour { change: Change { ..missed, to: route[0].from }, journey: Group { ..group, legs } }
+  Detour { change: Change { ..missed, to: route[0].from }, journey: Group { ..group, legs }, since }
 }
 
-// Whether its first train has left, with them on it.
+// Whether its first train has left, with them on it. It may turn out to have gone before they were
+// told to take it.
 fn Detour.has_begun(self, network: Network, forecast: Forecast) -> Bool {
-  forecast.has_left(@change.to)
+  @since < forecast.departure(@change.to)
+    and forecast.has_left(@change.to)
     and (@change.from == @change.to or @change.is_made(network, forecast))
+}
+
+// Each detour sets off from the one before, so it only counts if that one does.
+fn begun_count(network: Network, forecast: Forecast, detours: [Detour]) -> Size {
+  claim result <= detours.size
+
+  detours.find_where(detour => not detour.has_begun(network, forecast)) else detours.size
 }
 
 // The trip that a group is on: their plan, until they leave by another route.
@@ -124,8 +153,7 @@ pub fn Detours.journey(self, network: Network, forecast: Forecast, group: Size) 
   }
 
   detours = @by_group.get(group) else return network.groups[group]
-  detours.last_where(detour => detour.has_begun(network, forecast))?.journey
-    else network.groups[group]
+  detours[..begun_count(network, forecast, detours)].last()?.journey else network.groups[group]
 }
 
 // Whether the train is in a group's plan, or in directions that they've been given.

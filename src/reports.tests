@@ -148,6 +148,9 @@ test "a train that's reported to have left early has gone, from its timetabled m
   _ = desk.wait(1m)
   expect departure(desk) == "17:48"
   expect notices_shown(desk.wait(1m)) == [true, true, true] and departure(desk) == "17:42"
+
+  // They were told about RB 33, so they leave on it.
+  expect not desk.wait(1h).contains("miss RB 31")
 }
 
 test "those who were sent to a held train after it had gone aren't counted on board" {

@@ -54,6 +54,7 @@ fn Shift.step(edit self, edit rng: random.Rng) {
       @desk = Desk.new(size, :live, @now())
     }
     5 => if rng.choice(@holds.keys()) is some(stop) {
+      @pass(1m * max(@network.call(stop).planned.departs - @now(), 0))
       @report(samples.random_departure(edit rng, @network, stop, @now()))
     }
     else => {
