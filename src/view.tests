@@ -340,3 +340,55 @@ test "a screen of any size can be drawn" (columns: u8, rows: u8) {
   var desk = Desk.new((Int(columns), Int(rows)))
   _ = desk.press(down)
 }
+
+// IC 204's passengers have long missed their trains, and RB 33 is the last to Millford and Kelby.
+fn desk_at_18_30(late: Int) -> Desk {
+  add_to_delays("17:41,IC 204,Alder Junction,arrives,{late}\n17:57,IC 206,Norhaven,departs,0\n")
+  Desk.new((160, 40), now: 18 * 60 + 30)
+}
+
+test "a hold is offered for people who've already missed their own train" {
+  var desk = desk_at_18_30(64)
+  screen = desk.press()
+  expect screen.starts_with("Alder Junction 59 STRANDED")
+  expect screen.contains("RB 33 to Kelby IC 204 (38) HOLD 18:43 to decide")
+  expect screen.contains("Go at 18:42, without 38 passengers") and screen.count("Hold to") == 1
+  expect screen.contains("> Hold to 18:43 for IC 204 0 0 38 0 advised")
+  for notice in ["30 for Kelby", "8 for Millford"] {
+    expect screen.contains("│Unless held: STRANDED {notice}")
+  }
+
+  for notice in ["12 for Southport", "9 for Port Sill"] {
+    expect screen.contains("│STRANDED {notice}")
+  }
+
+  held = desk.press("h")
+  expect held.starts_with("Alder Junction 21 STRANDED") and held.contains("HOLD 18:43 hold 18:43")
+  expect held.contains("Please take RB 33 at 18:43 from platform 4 to Kelby, arriving 19:19.")
+  expect held.contains("Please take RB 33 at 18:43 from platform 4 to Millford, arriving 18:56.")
+  expect not held.contains("Unless held")
+
+  // The choice isn't flagged while the train waits, and they leave on it.
+  expect desk.wait(12m).contains("HOLD 18:43 hold 18:43")
+  gone = desk.wait(1m)
+  expect gone.starts_with("Alder Junction 21 STRANDED") and not gone.contains("miss RB 31")
+}
+
+test "such a hold may run right up to the limit, and isn't shown past it" {
+  late = each(69, 70)
+  var desk = desk_at_18_30(late)
+  screen = desk.press()
+  expect screen.contains("> Hold to 18:48 for IC 204 0 112 38 0 advised") == (late == 69)
+  expect screen.contains("No connection is threatened.") == (late == 70)
+  expect screen.contains("Unless held") == (late == 69)
+}
+
+test "their notice says Unless held only while a hold that they need is still to be chosen" {
+  var desk = desk_at_18_30(65)
+  expect desk.press().contains("Unless held")
+  expect not desk.press("g").contains("Unless held") and not desk.press("h").contains("Unless held")
+  (late, is_needed) = each((66, true), (64, false))
+  add_to_delays("18:30,IC 204,Alder Junction,arrives,{late}\n")
+  screen = desk.wait(1s)
+  expect screen.contains("! hold 18:44") and screen.contains("Unless held") == is_needed
+}
