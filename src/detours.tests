@@ -62,9 +62,41 @@ fn check(board: Board, crowd: Crowd) -> Int {
   twice_missed
 }
 
-test "all day, each group is where the board's directions have taken it" {
+// Tries every hold of every train for those who are stranded at the junction, and expects to be
+// offered each train that would get them home. Returns how many of those aren't their own train.
+fn check_rescues(board: Board, crowd: Crowd) -> Int {
+  (network, forecast) = (board.network, board.outlook.forecast)
+  var rescues = 0
+  for i, group in network.groups {
+    :stranded(missed) = board.outlook.outcomes[i] else continue
+    if network.call(missed.from).station != network.junction { continue }
+    for stop in network.stations[network.junction].stops {
+      (call, leaves) = (network.call(stop), model.times(forecast, stop).departs)
+      if leaves <= board.now { continue }
+      for until in leaves + 1..=call.planned.departs + call.hold_limit {
+        held = day(board, (stop, until))
+        if not model.can_change(network, held, missed.from, stop) { continue }
+        if model.homecoming(network, held, group, crowd) is none { continue }
+        expect board.decisions.any(
+          decision => decision.stop == stop and decision.holds.any(hold => {
+            hold.until <= until
+              and hold.effects.any(
+                effect => effect.group == i and effect.if_held.arrival() is not none
+              )
+          })
+        )
+        if stop != missed.to { rescues += 1 }
+        break
+      }
+    }
+  }
+
+  rescues
+}
+
+test "all day, each group is where the board's directions have taken it, and no rescue is missed" {
   set_time_limit(120s)
-  var twice_missed = 0
+  var twice_missed = 0, rescues = 0
   for seed in 0..20 {
     var rng = random.new(u32(seed)), delays: Text = header
     network = loading.load(samples.random_files(edit rng))
@@ -82,12 +114,13 @@ test "all day, each group is where the board's directions have taken it" {
       board.set_delays(copy delays.bytes)
       if rng.below(4) == 0 { choose(edit rng, edit board) }
       twice_missed += check(board, crowd)
+      rescues += check_rescues(board, crowd)
       crowd.listen(network, board.outlook.forecast, board.outlook.outcomes)
       board.set_time(now)
     }
   }
 
-  expect twice_missed > 100
+  expect twice_missed > 100 and rescues > 100
 }
 
 test "if reports have different times, the order of their lines changes nothing" {

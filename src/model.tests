@@ -165,6 +165,44 @@ pub fn weigh(network: Network, gone: Forecast, held: Forecast, crowd: Crowd = Cr
   balance
 }
 
+// A group that gets off at `from`, and reaches another train's platform when it's `ready`.
+pub data Waiting { group: Group, from: Stop, ready: Time }
+
+// Everyone that the train could be held for: those who'd miss it, and those who miss another at the
+// junction and would do better if it waited for them within its limit.
+pub fn waiting_for(
+  network: Network,
+  stop: Stop,
+  gone: Forecast,
+  crowd: Crowd,
+  held_until: fn(Time) -> Forecast,
+) -> List<Waiting> {
+  call = network.trains[stop.train].calls[stop.call]
+  var waiting = List<Waiting>()
+  for group in network.groups {
+    (from, missed) = first_miss(network, gone, group, crowd) else continue
+    off = network.trains[from.train].calls[from.call]
+    if off.station != network.junction { continue }
+    ready: Time =
+      times(gone, from).arrives + network.stations[off.station].walks[off.platform][call.platform]
+    if missed != stop {
+      if from == stop { continue }
+      if not times(gone, stop).departs < ready <= call.planned.departs + call.hold_limit {
+        continue
+      }
+
+      (with_hold, _) = homecoming(network, held_until(ready), group, crowd) else continue
+      if homecoming(network, gone, group, crowd) is some((without, _)) and without <= with_hold {
+        continue
+      }
+    }
+
+    waiting.push(Waiting { group, from, ready })
+  }
+
+  waiting
+}
+
 // People who need the same news. `arrives` is none if they're stranded.
 pub data Party { from: Stop, missed: Stop, home: Text, arrives: Int?, passengers: Int = 0 }
 

@@ -1,6 +1,6 @@
 import ./clock
 import ./forecast { Report }
-import ./model { Crowd }
+import ./model { Crowd, Waiting }
 import ./samples
 
 const to_hill = "West > Main > Junction > Branch > Hill"
@@ -96,13 +96,11 @@ fn check_groups(
   }
 }
 
-// Everyone who'd miss the train is under just one of its holds, and the shortest hold comes first.
-fn check_connections(network: Network, gone: Forecast, decision: Decision) {
+// Everyone that the train could wait for is under just one of its holds, the shortest first.
+fn check_connections(waiting: [Waiting], decision: Decision) {
   var missing = Map<Stop, Int>()
-  for group in network.groups {
-    if model.first_miss(network, gone, group) is some((from, to)) and to == decision.stop {
-      missing.get_or_insert(from, 0) += group.passengers
-    }
+  for party in waiting {
+    missing.get_or_insert(party.from, 0) += party.group.passengers
   }
 
   connections = decision.holds.flat_map(hold => hold.connections)
@@ -120,10 +118,24 @@ fn compare_with_model(seed: u32) -> Int {
   stops = network.stations[network.junction].stops
   holds = Map.of(stops.first_items(seed % 4), stop => (stop, Time(reported.departure(stop) + 4)))
   decisions = decisions_at(now, network, reported, holds)
+  waiting = Map.of(stops, stop => {
+    gone = day_with(reported, holds, stop, now)
+    (
+      stop,
+      model.waiting_for(
+        network,
+        stop,
+        gone,
+        crowd,
+        until => day_with(reported, holds, stop, until),
+      ),
+    )
+  })
+
   for decision in decisions {
     gone = day_with(reported, holds, decision.stop, now)
     expect gone.departure(decision.stop) == decision.window.earliest
-    check_connections(network, gone, decision)
+    check_connections(waiting[decision.stop], decision)
     for hold in decision.holds {
       held = day_with(reported, holds, decision.stop, hold.until)
       expect hold.balance == model.weigh(network, gone, held, crowd)
@@ -136,11 +148,11 @@ fn compare_with_model(seed: u32) -> Int {
     }
   }
 
-  // The list has the trains that are held or will be missed, in the order that they'd leave unheld.
+  // The list has the trains that are held or could be, in the order that they'd leave unheld.
   actual = Outlook.new(network, reported, holds).forecast
-  missed = network.groups.filter_map(group => model.first_miss(network, actual, group)?.1)
-  listed =
-    stops.filter(stop => actual.departure(stop) > now and (holds.has(stop) or missed.has(stop)))
+  listed = stops.filter(
+    stop => actual.departure(stop) > now and (holds.has(stop) or not waiting[stop].is_empty())
+  )
   expect decisions.map(decision => decision.stop)
     == listed.sorted_by(stop => reported.departure(stop))
 

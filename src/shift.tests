@@ -8,7 +8,7 @@ import ./clock { Time }
 import ./decision { Decision, Hold }
 import ./desk { Desk, down, left, right, up }
 import ./forecast { Forecast, Report }
-import ./model { Crowd, Party }
+import ./model { Crowd, Party, Waiting }
 import ./network { Group, Network, Stop }
 import ./notices { Notice }
 import ./samples
@@ -146,10 +146,13 @@ fn Shift.check(edit self) -> Bool {
   stranded = parties.sum(party => if party.arrives is none { party.passengers } else { 0 })
   expect screen.starts_with(if stranded > 0 { "S0 {stranded} STRANDED 2027" } else { "S0 2027" })
   expect screen.contains("Tell the passengers ({board.notices.size})")
+  hopeful = @hopeful(forecast)
   for notice in board.notices {
+    party = party_of(@network, notice)
+    unless = if hopeful.has((party.from, party.missed, party.home)) { "Unless held: " } else { "" }
     mark = if notice.outcome is :stranded(_) { "STRANDED " } else { "" }
     words = "{notice.audience(@network, forecast)} {notice.directions(@network, forecast)}"
-    expect screen.contains("│{mark}{words}") or screen.contains("│Unless held: {mark}{words}")
+    expect screen.contains("│{unless}{mark}{words}")
   }
 
   // Wherever the list has scrolled to, the next choice to be made is counted down to.
@@ -162,6 +165,30 @@ fn Shift.check(edit self) -> Bool {
   decision = @desk.app.decision() else return false
   @check_decision(screen, decision)
   true
+}
+
+fn Shift.waiting_for(self, stop: Stop) -> List<Waiting> {
+  gone = @forecast((stop, @now()))
+  model.waiting_for(@network, stop, gone, @crowd, until => @forecast((stop, until)))
+}
+
+// Those whom a choice that's still to be made could help: their train, the one that they miss, and
+// their home.
+fn Shift.hopeful(self, forecast: Forecast) -> Set<(Stop, Stop, Text)> {
+  board = @desk.app.board
+  var hopeful = Set<(Stop, Stop, Text)>()
+  for decision in board.decisions {
+    if board.status(decision) is :settled(_) { continue }
+    call = @network.trains[decision.stop.train].calls[decision.stop.call]
+    for Waiting { group, ready, .. } in @waiting_for(decision.stop) {
+      leaves = model.times(forecast, decision.stop).departs
+      if not leaves < ready <= call.planned.departs + call.hold_limit { continue }
+      (from, missed) = model.first_miss(@network, forecast, group, @crowd) else continue
+      hopeful.add((from, missed, model.station(@network, group.legs[group.legs.size - 1].to)))
+    }
+  }
+
+  hopeful
 }
 
 fn party_of(network: Network, notice: Notice) -> Party {
@@ -198,9 +225,7 @@ fn Shift.check_decision(self, screen: Str, decision: Decision) {
   )
   go_row = row(screen, "Go at {clock.show(model.times(gone, stop).departs)}")
   expect go_row.contains("advised") == (advised is none)
-  missing = model.parties(@network, gone, @crowd)
-    .filter(party => party.missed == stop)
-    .sum(party => party.passengers)
+  missing = @waiting_for(stop).sum(party => party.group.passengers)
   expect go_row.contains(if missing > 0 { ", without {missing} passenger" } else { "advised" })
 
   until = marked_time(screen) else {
