@@ -6,7 +6,6 @@
 - **May the dispatcher hold a train past its limit?** Here the board shows what that would do, but won't record it.
 - **Can a report from farther down the line bring a beaten hold back?** Here it can't, even if it moves the departure from the junction earlier, since the train has still gone. Only a newer report for the junction or an earlier call replaces that departure.
 - **Has a held train gone if it's reported to have left early,** as in `17:41,RB 31,Alder Junction,departs,-1`? Here it has, from its timetabled minute. Counting that line as on time would make it a forecast, and leave the hold standing.
-- **Should a hold be offered for people who've already missed their own train?** Here it isn't. So they can be shown as stranded when a minute's hold of the last train would get them home.
 - **Should people be told to get off before the station where they'll miss a train?** Here they aren't. So they can be shown as stranded when a change at an earlier stop would get them home.
 - **Do passengers do as they're told, and nothing else?** Here they do. If a report comes after the last train that they could have taken, they're shown as stranded, though they may have found it by themselves. If they're told "Unless held: stay on", and no hold has been chosen when their train moves on, they've gone with it.
 
@@ -20,6 +19,7 @@
 7. A choice that the board shows as recorded is still there after a crash or a power cut.
 8. If reports have different times, the order of their lines changes no time, advice or notice.
 9. Once a train is reported gone from the junction, nobody is counted as catching it on the strength of a hold.
+10. If people are stranded at the junction, and a train that waited there for them within its limit would get them home, the dispatcher is offered that hold.
 
 ## Other rules
 **Forecasts**
@@ -38,7 +38,8 @@
 - Passengers do as they're told. Once the first train of their route has left, that route is their plan, and they get a new notice if they miss a change on it. The board works out what they were told from the `time` of each report and choice.
 - If a train turns out to have left before a group was told to take it, they weren't on it, even if they were in the station.
 - Changing on the same platform takes no time, unless walks.csv has a row for that platform to itself. Every other pair of platforms needs a time or a default, or the board won't start.
-- Only planned changes at the junction raise a decision. Those who have missed a train and are waiting for another are counted in its figures, but no hold is offered just for them.
+- When a group misses its train at the junction, the board considers every other train that's still to leave there before they can reach its platform. It weighs a hold until they do, if that's within the train's limit and gets them home sooner, or at all. They're counted among those that the hold is for, and it's never shown past the limit for their sake.
+- A notice says "Unless held" while a hold for that group is within the limit and still to be chosen, but not if the train is already held long enough for them.
 - A decision goes early if all those that it was for leave by another train first, as when they're told to stay on board.
 - A notice goes when the train that it points to leaves. Stranded passengers stay all day, and move from the top to the bottom 30 minutes after they arrive.
 

@@ -33,6 +33,7 @@ It holds one day, as CSV files with these columns. [example/](example) has one o
 
 ## Limits
 - If a newer report has a train reach a station no later than it was to leave the one before, it's taken to have left one timetabled running time earlier, and to have arrived by then. Any departure before that arrival stands, however quick it makes the trip. So a train can be shown doing a 13-minute run in one, and people who missed it can be counted on board.
+- People who miss their train at the junction are offered a hold of any other train there that would get them home sooner, or at all, within its limit. A miss at another station raises no such hold.
 
 [NOTES.md](NOTES.md) has the finer rules.
 
@@ -53,10 +54,11 @@ The proofs begin at the timetable, walks and groups as they were read, at the ti
 - **Against a slow model, on generated railways** whose walks differ by platform and direction:
   - which groups have left by another route, and so when their notice goes
   - which holds are weighed, in what order, which groups each affects, and what becomes of them either way
+  - that those who are stranded at the junction are offered every train that could wait for them and get them home
   - that every line of delays.csv is applied to its train
   - that a route has the fewest changes in a tie
-  - a notice's words, its number of passengers and its place in the list
+  - a notice's words, its "Unless held" mark, its number of passengers and its place in the list
   - that the screen shows the STRANDED count, the notices, the countdown to the next choice, and the selected train's countdown, advice and figures, through a shift of reports, keys and restarts
-- **By examples and damaged files:** reading the files, which reports a rehearsal lets in, the `!` and "Unless held" marks, the clock, and the rest of the screen and the keys.
+- **By examples and damaged files:** reading the files, which reports a rehearsal lets in, the `!` mark, the clock, and the rest of the screen and the keys.
 - **By simulation:** that a choice which was shown as recorded reads back after a kill, a power cut or a disk failure during its save.
 - **Speed.** With 1,800 trains, 10,000 groups and a whole day's delays at once, an update takes about a second on four cores, early or late in the day, and the screen waits for it. The script prints those times, and only fails after a minute.

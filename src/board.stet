@@ -2,7 +2,7 @@
 // passes. There are no ports here.
 import ./choices { Record }
 import ./clock { Time }
-import ./decision { Decision, Plan }
+import ./decision { Connection, Decision, Plan }
 import ./delays { Entry, Feed, has_gone, is_reported_gone }
 import ./detours { Detours, has_same_ends }
 import ./forecast { Forecast }
@@ -212,10 +212,22 @@ pub fn Board.status(self, decision: Decision) -> Status {
 
 // Whether the notice depends on a choice that the dispatcher still has to make.
 pub fn Board.is_provisional(self, notice: Notice) -> Bool {
-  missed = notice.outcome.missed() else return false
-  decision = @decisions.first_where(decision => decision.stop == missed.to) else return false
-  @status(decision) is not :settled(_)
-    and decision.window.allows(missed.ready(@network, @outlook.forecast))
+  @decisions.any(decision => {
+    leaves = @outlook.forecast.departure(decision.stop)
+    decision.holds.any(hold => {
+      hold.until > leaves
+        and decision.window.allows(hold.until)
+        and hold.connections.any(connection => @is_for(notice, connection))
+        and @status(decision) is not :settled(_)
+    })
+  })
+}
+
+fn Board.is_for(self, notice: Notice, connection: Connection) -> Bool {
+  connection.groups.any(group => {
+    @outlook.outcomes[group] == notice.outcome
+      and @network.destination(@network.groups[group]) == notice.destination
+  })
 }
 
 // Whether it's past midnight, and every train has left the junction.

@@ -18,8 +18,9 @@ pub Plan is FromText {
   }
 }
 
-// The passengers on one arriving train who want to change to this one.
-pub data Connection { feeder: Stop, passengers: Int }
+// The passengers on one arriving train who want to change to this one, by plan or because they miss
+// their own. `groups` has their positions in the network's list.
+pub data Connection { feeder: Stop, passengers: Int = 0, groups: List<Size> = [] }
 
 // Waiting just long enough for `connections`. That takes in those of any shorter hold too.
 pub data Hold {

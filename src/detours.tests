@@ -120,7 +120,7 @@ test "all day, each group is where the board's directions have taken it, and no 
     }
   }
 
-  expect twice_missed > 100 and rescues > 100
+  expect twice_missed > 100 and rescues > 30
 }
 
 test "if reports have different times, the order of their lines changes nothing" {

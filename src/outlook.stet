@@ -80,9 +80,10 @@ pub spec fn Outlook.is_basis_of(self, decision: Decision, network: Network) -> B
     and decision.window.earliest == max(@reported.departs(decision.stop), @forecast.now)
 }
 
-// Returns a decision for each train that's still to leave the junction, if it's being held or
-// someone will miss it. They're in the order that they'd leave without holds, so that a choice
-// doesn't shuffle the list under the dispatcher's hands.
+// Returns a decision for each train that's still to leave the junction, if it's being held,
+// someone will miss it, or it could wait for someone who misses another. They're in the order that
+// they'd leave without holds, so that a choice doesn't shuffle the list under the dispatcher's
+// hands.
 pub fn Outlook.decisions(self, network: Network) -> List<Decision> {
   claim network.junction < network.stations.size
   claim every decision in result {
@@ -99,8 +100,14 @@ pub fn Outlook.decisions(self, network: Network) -> List<Decision> {
   }
 
   missed = Set.of(@outcomes.filter_map(outcome => outcome.missed()?.to))
+  feeders = Set.of(@outcomes.filter_map(outcome => outcome.missed()?.from))
   var stops = network.stations[network.junction].stops.filter(stop => {
-    not @forecast.has_left(stop) and (missed.has(stop) or @is_held(stop))
+    not @forecast.has_left(stop)
+      and (missed.has(stop)
+        or @is_held(stop)
+        or feeders.any(
+          from => @wait_for(network, @forecast, Change { from, to: stop }) is not none
+        ))
   })
 
   stops.sort_by(stop => @reported.departure(stop))
@@ -122,7 +129,32 @@ pub fn Outlook.decisions(self, network: Network) -> List<Decision> {
     weighed.push(decision else panic("each one was weighed"))
   }
 
+  // A train that could wait for someone is only listed if that turns out to help them.
+  spec all_weighed = weighed
+  weighed.retain(
+    decision => missed.has(decision.stop)
+      or @is_held(decision.stop)
+      or not decision.holds.is_empty()
+  )
+  prove every i, stop in stops {
+    if missed.has(stop) { weighed.has(all_weighed[i]) }
+  }
+
   weighed
+}
+
+fn Outlook.window(self, network: Network, stop: Stop) -> Window {
+  call = network.call(stop)
+  earliest = max(@reported.departure(stop), @forecast.now)
+  Window { planned: call.planned.departs, earliest, limit: call.hold_limit }
+}
+
+// Returns the end of the hold that this change needs, if it's at one station and the limit allows.
+fn Outlook.wait_for(self, network: Network, gone: Forecast, change: Change) -> Time? {
+  if change.from == change.to { return none }
+  if network.call(change.from).station != network.call(change.to).station { return none }
+  ready = change.ready(network, gone)
+  if @window(network, change.to).allows(ready) { ready } else { none }
 }
 
 pub fn Outlook.is_held(self, stop: Stop) -> Bool {
@@ -138,23 +170,28 @@ fn Outlook.weigh(self, network: Network, stop: Stop) -> Decision {
   // A hold's figures are the totals for the groups that are listed with it.
   claim every hold in result.holds { hold.balance.adds_up(hold.effects) }
 
-  call = network.call(stop)
-  earliest = max(@reported.departure(stop), @forecast.now)
+  window = @window(network, stop)
   var trial = @forecast
   trial.runs[stop.train] = @reported.runs[stop.train]
-  trial.hold(stop, earliest)
+  trial.hold(stop, window.earliest)
 
   var parties = List<Party>()
   for group in 0..network.groups.size {
     if @detours.may_ride(network, group, stop.train) { parties.push(@party(network, trial, group)) }
   }
 
-  waits = threatened(network, trial, stop, parties)
-  if waits.last() is some((longest, _)) {
-    for group in @latecomers(network, trial, stop, longest) {
-      parties.push(@party(network, trial, group))
+  var longest = window.latest()
+  for party in parties {
+    if party.if_gone.missed() is some(change) and change.to == stop {
+      longest = max(longest, change.ready(network, trial))
     }
   }
+
+  for group in @latecomers(network, trial, stop, longest) {
+    parties.push(@party(network, trial, group))
+  }
+
+  waits = by_ready_time(network, trial, stop, @connections(network, trial, stop, parties))
 
   // Each hold is longer than the last, so it can be laid over it.
   var holds = List<Hold>()
@@ -164,15 +201,15 @@ fn Outlook.weigh(self, network: Network, stop: Stop) -> Decision {
     holds.push(Hold { until, connections, balance: Balance.of(effects), effects })
   }
 
-  Decision.new(
-    stop,
-    Window { planned: call.planned.departs, earliest, limit: call.hold_limit },
-    holds,
-  )
+  Decision.new(stop, window, holds)
 }
 
 fn Outlook.party(self, network: Network, gone: Forecast, group: Size) -> Party {
-  Party { group, if_gone: journey.travel(network, gone, @detours.journey(network, gone, group)) }
+  Party { group, if_gone: @outcome(network, gone, group) }
+}
+
+fn Outlook.outcome(self, network: Network, forecast: Forecast, group: Size) -> Outcome {
+  journey.travel(network, forecast, @detours.journey(network, forecast, group))
 }
 
 // Returns the other groups that a hold of up to `longest` could affect: those who have missed a
@@ -202,6 +239,34 @@ fn Outlook.latecomers(
   groups
 }
 
+// Returns those that this train could be held for: everyone who'd miss it, and anyone who misses
+// another train here and would get home sooner, or at all, if this one waited within its limit.
+fn Outlook.connections(
+  self,
+  network: Network,
+  gone: Forecast,
+  stop: Stop,
+  parties: [Party],
+) -> List<Connection> {
+  var by_feeder = Map<Stop, Connection>(), held = copy gone
+  for Party { group, if_gone } in parties {
+    missed = if_gone.missed() else continue
+    if missed.to != stop {
+      until = @wait_for(network, gone, Change { ..missed, to: stop }) else continue
+      held.runs[stop.train] = gone.runs[stop.train]
+      held.hold(stop, until)
+      arrives = @outcome(network, held, group).arrival() else continue
+      if if_gone.arrival() is some(otherwise) and otherwise <= arrives { continue }
+    }
+
+    edit connection = by_feeder.get_or_insert(missed.from, Connection { feeder: missed.from })
+    connection.passengers += network.groups[group].passengers
+    connection.groups.push(group)
+  }
+
+  by_feeder.values()
+}
+
 spec fn is_just_enough(
   network: Network,
   forecast: Forecast,
@@ -214,41 +279,33 @@ spec fn is_just_enough(
   }
 }
 
-// Returns the connections to this train that would be missed, by when their passengers reach its
-// platform, in order.
-fn threatened(
+// Groups the connections to this train by when their passengers reach its platform, in order.
+fn by_ready_time(
   network: Network,
   forecast: Forecast,
   stop: Stop,
-  parties: [Party],
+  connections: [Connection],
 ) -> List<(Time, List<Connection>)> {
   // **A hold is just long enough for the full walk of each connection that it's for.**
   claim every wait in result { is_just_enough(network, forecast, stop, wait.0, wait.1) }
 
-  var passengers = Map<Stop, Int>()
-  for party in parties {
-    if party.if_gone.missed() is some(change) and change.to == stop {
-      passengers.get_or_insert(change.from, 0) += network.groups[party.group].passengers
-    }
-  }
-
   var by_time = Map<Time, List<Connection>>()
-  for feeder, count in passengers {
-    invariant every time, connections in by_time {
-      is_just_enough(network, forecast, stop, time, connections)
+  for connection in connections {
+    invariant every time, together in by_time {
+      is_just_enough(network, forecast, stop, time, together)
     }
 
-    ready = Change { from: feeder, to: stop }.ready(network, forecast)
-    by_time.get_or_insert(ready, []).push(Connection { feeder, passengers: count })
+    ready = Change { from: connection.feeder, to: stop }.ready(network, forecast)
+    by_time.get_or_insert(ready, []).push(connection)
   }
 
-  by_time.map((ready, connections) => (ready, connections)).sorted_by(((ready, _)) => ready)
+  by_time.map((ready, together) => (ready, together)).sorted_by(((ready, _)) => ready)
 }
 
 // Those who miss this train are listed even if the hold does nothing for them.
 fn Outlook.effect(self, network: Network, held: Forecast, stop: Stop, party: Party) -> Effect? {
   Party { group, if_gone } = party
-  if_held = journey.travel(network, held, @detours.journey(network, held, group))
+  if_held = @outcome(network, held, group)
   if if_held == if_gone and if_held.missed()?.to != some(stop) { return none }
   Effect { group, passengers: network.groups[group].passengers, if_gone, if_held }
 }
