@@ -1,13 +1,8 @@
 # Notes
 
 ## Open questions about the spec
-- **What is a hold limit measured from?** Here it's the timetabled departure, so a train that's already late has that much less to give. Measuring from the expected departure would allow longer holds.
-- **How much is a stranded passenger worth in minutes?** Here, no number. Stranding fewer people always wins, and minutes only decide between options that strand equally many.
-- **May the dispatcher hold a train past its limit?** Here the board shows what that would do, but won't record it.
 - **Can a report from farther down the line bring a beaten hold back?** Here it can't, even if it moves the departure from the junction earlier, since the train has still gone. Only a newer report for the junction or an earlier call replaces that departure.
 - **Has a held train gone if it's reported to have left early,** as in `17:41,RB 31,Alder Junction,departs,-1`? Here it has, from its timetabled minute. Counting that line as on time would make it a forecast, and leave the hold standing.
-- **Should people be told to get off before the station where they'll miss a train?** Here they aren't. So they can be shown as stranded when a change at an earlier stop would get them home.
-- **Do passengers do as they're told, and nothing else?** Here they do. If a report comes after the last train that they could have taken, they're shown as stranded, though they may have found it by themselves. If they're told "Unless held: stay on", and no hold has been chosen when their train moves on, they've gone with it.
 
 ## Rules that must always hold
 1. A connection counts as made only when the full walking time fits, at the junction, farther down the line and on any service that's offered instead.
@@ -35,7 +30,9 @@
 
 **Passengers**
 - A group keeps to its plan until it misses a train. From there it's given the route that arrives first, by trains that are still to leave and with the fewest changes in a tie. That may mean staying on board. Trains never fill up.
-- Passengers do as they're told. Once the first train of their route has left, that route is their plan, and they get a new notice if they miss a change on it. The board works out what they were told from the `time` of each report and choice.
+- Nobody is told to get off before the station where they'll miss a train, even if a change at an earlier stop would get them home.
+- Passengers do as they're told, and nothing else. Once the first train of their route has left, that route is their plan, and they get a new notice if they miss a change on it. The board works out what they were told from the `time` of each report and choice.
+- If a report comes after the last train that a group could have taken, they're shown as stranded. If they're told "Unless held: stay on", and no hold has been chosen when their train moves on, they've gone with it.
 - If a train turns out to have left before a group was told to take it, they weren't on it, even if they were in the station.
 - Changing on the same platform takes no time, unless walks.csv has a row for that platform to itself. Every other pair of platforms needs a time or a default, or the board won't start.
 - When a group misses its train at the junction, the board considers every other train that's still to leave there before they can reach its platform. It weighs a hold until they do, if that's within the train's limit and gets them home sooner, or at all. They're counted among those that the hold is for, and it's never shown past the limit for their sake.
@@ -44,6 +41,9 @@
 - A notice goes when the train that it points to leaves. Stranded passengers stay all day, and move from the top to the bottom 30 minutes after they arrive.
 
 **Choices**
+- A hold limit counts from the timetabled departure, so a train that's already late has that much less to give.
+- Stranding fewer people always wins. Minutes only decide between options that strand equally many.
+- A hold past the limit is never recorded. The board shows what it would do for those who planned to take that train.
 - Each train is weighed by itself, with the holds already recorded for the others. In a tie, it leaves sooner.
 - Trains are listed in the order that they'd leave without holds, five at a time. The list's title counts down to the next that needs a choice.
 - A choice can be changed until the train leaves. It's flagged if the advice changes to something else, or if its hold no longer matches a connection.
