@@ -170,6 +170,8 @@ fn Board.of(
   var holds = record.holds()
   holds.retain((stop, _) => not has_gone(network, counted(mode, feed, now), stop, now))
   outlook = Outlook.new(network, as_reported(network, mode, feed, now), holds, detours)
+
+  // The search for this reaches its limit if it's left until the end.
   prove every i, plan in network.groups {
     has_same_ends(network, outlook.detours.journey(network, outlook.forecast, i), plan)
   }

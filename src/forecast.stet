@@ -162,7 +162,7 @@ fn Run.report(edit self, at: Size, event: Event, late: Minutes) {
 
   // An older report may have the train farther back at a time when this one has it here.
   for i in reverse 0..at {
-    invariant @expected[at] == reported
+    // The calls before this one are as they were, and those after it have been worked back.
     invariant every j in 0..i { @expected[j] == (old @expected)[j] }
     invariant if is_in_order(@planned) {
       every j in i..at { @is_worked_back(old @expected, j) }

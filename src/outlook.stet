@@ -100,6 +100,10 @@ pub fn Outlook.decisions(self, network: Network) -> List<Decision> {
   }
 
   missed = Set.of(@outcomes.filter_map(outcome => outcome.missed()?.to))
+  prove every outcome in @outcomes {
+    if outcome is :rerouted(change, _, _) | :stranded(change) { missed.has(change.to) }
+  }
+
   feeders = Set.of(@outcomes.filter_map(outcome => outcome.missed()?.from))
   var stops = network.stations[network.junction].stops.filter(stop => {
     not @forecast.has_left(stop)
@@ -136,8 +140,16 @@ pub fn Outlook.decisions(self, network: Network) -> List<Decision> {
       or @is_held(decision.stop)
       or not decision.holds.is_empty()
   )
+
+  // Without these steps, the claim about missed trains takes a long search.
   prove every i, stop in stops {
     if missed.has(stop) { weighed.has(all_weighed[i]) }
+  }
+
+  prove every stop in stops {
+    if missed.has(stop) {
+      any decision in weighed { decision.stop == stop }
+    }
   }
 
   weighed
