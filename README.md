@@ -31,7 +31,7 @@ It holds one day, as CSV files with these columns. [example/](example) has one o
 | delays.csv | time, train, station, event, minutes | The event is `arrives` or `departs`. Keep adding lines: it's read every second. They count in order of `time`. |
 | decisions-DATE.csv | time, train, choice, advice | The board writes this, and carries on from it after a restart. |
 
-## Limits
+## Where it falls short
 - If a newer report has a train reach a station no later than it was to leave the one before, it's taken to have left one timetabled running time earlier, and to have arrived by then. Any departure before that arrival stands, however quick it makes the trip. So a train can be shown doing a 13-minute run in one, and people who missed it can be counted on board.
 - People who miss their train at the junction are offered a hold of any other train there that would get them home sooner, or at all, within its limit. A miss at another station raises no such hold.
 
@@ -44,21 +44,23 @@ The proofs begin at the timetable, walks and groups as they were read, at the ti
 - **The next service.** From where a group first misses a train, they're only offered trains that are still to leave, and no route by those arrives sooner. They're only called stranded if there's no such route. Getting off at an earlier station isn't considered.
 - **Limits.** A hold that's advised or recorded is after the timetabled departure and within that train's limit. No train's departure from the junction is put past its limit, unless it's reported to be that late anyway.
 - **Holds.** A held train is expected to leave at the time that was last chosen, or later if it's reported later, unless it's reported gone from the junction. From the minute of that departure, and until a newer report replaces it, it runs as reported at every station, as does a train that was never held.
-- **No train is early.** None is expected to leave before its timetable, and a hold brings none of its times forward. A report or a hold carries to the end of the line, less what long stops make up.
-- **Trips.** No trip between stations takes no minutes, unless it does in the timetable. A report changes the times before its station only as Limits says.
+- **No train is early.** None is expected to leave before its timetable, and a hold brings none of its times forward. A report or a standing hold carries to the end of the line, less what long stops make up.
+- **Reports.** They're kept in order of `time`, and in a tie the later line is newer.
+- **Trips.** No trip between stations takes no minutes, unless it does in the timetable. A report changes the times before its station only by the rule above, for a train that would leave no sooner than it arrives.
 - **Advice.** If the first train that a group will miss is at the junction, it has a decision until it leaves. A hold's four figures are the totals for the groups that are listed with it, and count stranded passengers as people, never as minutes. Of the holds that were weighed and are within the limit, the advice is the best, or else to go, and it strands no more people than it rescues. Finding the holds and their groups is only tested.
 - **Notices.** Everyone who misses a train has a notice for as long as they're stranded or waiting for another, and the STRANDED count has each stranded passenger once.
 - **Saving.** A live board acts on a key's choice only once the record has been saved and synced. A key drops no earlier choice, a rehearsal saves nothing, and no other file is written.
 
 ## What's only tested
 - **Against a slow model, on generated railways** whose walks differ by platform and direction:
-  - which groups have left by another route, and so when their notice goes
+  - which groups have left by another route, and so when their notice goes, and that nobody is put on a train that had gone before they were told of it
   - which holds are weighed, in what order, which groups each affects, and what becomes of them either way
   - that those who are stranded at the junction are offered every train that could wait for them and get them home
   - that every line of delays.csv is applied to its train
+  - that the order of lines with different times changes nothing (this compares two boards)
   - that a route has the fewest changes in a tie
   - a notice's words, its "Unless held" mark, its number of passengers and its place in the list
   - that the screen shows the STRANDED count, the notices, the countdown to the next choice, and the selected train's countdown, advice and figures, through a shift of reports, keys and restarts
-- **By examples and damaged files:** reading the files, which reports a rehearsal lets in, the `!` mark, the clock, and the rest of the screen and the keys.
+- **By examples and damaged files:** reading the files, which reports a rehearsal lets in, the warning about a report from the future, the `!` mark, the clock, and the rest of the screen and the keys.
 - **By simulation:** that a choice which was shown as recorded reads back after a kill, a power cut or a disk failure during its save.
-- **Speed.** With 1,800 trains, 10,000 groups and a whole day's delays at once, an update takes about a second on four cores, early or late in the day, and the screen waits for it. The script prints those times, and only fails after a minute.
+- **Speed.** With 1,800 trains, 10,000 groups and a whole day's delays at once, an update takes one or two seconds on four cores early in the day, and three to five late in it, and the screen waits for it. The script prints those times, and only fails after a minute. Its hold limits are 5 minutes, and longer ones mean more holds to weigh: measured by hand, an hour for every train takes 5 seconds, four hours takes 30, and 9,999 minutes takes over a minute.
