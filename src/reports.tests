@@ -153,14 +153,30 @@ test "a train that's reported to have left early has gone, from its timetabled m
   expect not desk.wait(1h).contains("miss RB 31")
 }
 
-test "those who were sent to a held train after it had gone aren't counted on board" {
-  Fs.files["day/timetable.csv"].extend("K 1,Alder Junction,6,,17:41,\nK 1,Kelby,1,18:10,,\n")
+// Five people reach RB 31's platform at 17:40 and miss K 1, but the board only hears so at 17:44.
+fn add_late_news(home: Str) {
+  Fs.files["day/timetable.csv"].extend("K 1,Alder Junction,6,,17:41,\nK 1,{home},1,18:10,,\n")
   Fs.files["day/timetable.csv"].extend("F 1,Brook,1,,17:00,\nF 1,Alder Junction,4,17:35,,\n")
-  Fs.files["day/groups.csv"].extend("5,Brook > F 1 > Alder Junction > K 1 > Kelby\n")
-  add_report("17:44,F 1,Alder Junction,arrives,5\n17:46,RB 31,Alder Junction,departs,0")
+  Fs.files["day/groups.csv"].extend("5,Brook > F 1 > Alder Junction > K 1 > {home}\n")
+  add_report("17:44,F 1,Alder Junction,arrives,5")
+}
+
+test "those who were sent to a held train after it had gone aren't counted on board" {
+  add_late_news("Kelby")
+  add_report("17:46,RB 31,Alder Junction,departs,0")
   var desk = holding_rb_31()
 
   // They were in the station at 17:42, but nobody had told them to take RB 31.
   expect desk.wait(4m).contains("miss K 1. Please take RB 31 at 17:48")
   expect desk.wait(2m).contains("miss K 1. Please take RB 33 at 18:42")
+}
+
+test "nor are they counted on a train that they were later sent to from that one" {
+  add_late_news("Seaview")
+  Fs.files["day/timetable.csv"].extend("M 1,Millford,1,,18:05,\nM 1,Seaview,1,18:25,,\n")
+  Fs.files["day/timetable.csv"].extend("M 2,Millford,1,,18:15,\nM 2,Seaview,1,18:35,,\n")
+  add_report("17:50,RB 31,Millford,arrives,12\n18:20,RB 31,Alder Junction,departs,0")
+  var desk = holding_rb_31()
+  expect desk.wait(10m).contains("miss M 1. Please take M 2 at 18:15")
+  expect desk.wait(30m).contains("STRANDED 5 for Seaview on F 1 (Alder Junction 17:40) miss K 1.")
 }
