@@ -1,8 +1,8 @@
 # Notes
 
 ## Open questions about the spec
-- **Can a report from farther down the line bring a beaten hold back?** Here it can't, even if it moves the departure from the junction earlier, since the train has still gone. Only a newer report for the junction or an earlier call replaces that departure.
-- **Has a held train gone if it's reported to have left early,** as in `17:41,RB 31,Alder Junction,departs,-1`? Here it has, from its timetabled minute. Counting that line as on time would make it a forecast, and leave the hold standing.
+- **Are people on a train that's restored after its expected departure?** The train is taken to have left, but here those who'd been told that it was cancelled aren't on it. They keep their notice, which still gives that reason. Counting them on board would take people who are standing on the platform off the list.
+- **What if a train turns out to have left later than the board thought, and so after a report that it ends short or is late?** Here those whom the board had on board at that minute stay on board, since nobody told them to let it go. If it ends short, they get their notice where it ends.
 
 ## Rules that must always hold
 1. A connection counts as made only when the full walking time fits, at the junction, farther down the line and on any service that's offered instead.
@@ -15,27 +15,39 @@
 8. If reports have different times, the order of their lines changes no time, advice or notice.
 9. Once a train is reported gone from the junction, nobody is counted as catching it on the strength of a hold.
 10. If people are stranded at the junction, and a train that waited there for them within its limit would get them home, the dispatcher is offered that hold.
+11. Nobody is sent on, or counted as riding, a cancelled part of a train's run.
+12. Everyone who loses a train has a notice until they leave that station, and nobody is called stranded who could still get home from there.
+13. On a day with no cancellation and no train 20 minutes late, nobody loses a train, so the rules about that change no time, advice or notice.
 
 ## Other rules
 **Forecasts**
-- Reports count in order of `time`, and in a tie the later line is newer. The newest about a train replaces what was expected from that call onward. A train that's reported early counts as on time.
+- Reports count in order of `time`, and in a tie the later line is newer. The newest `arrives` or `departs` for a train replaces what was expected from that call onward. A train that's reported early counts as on time.
 - Working back from a newer report, wherever the train would leave a station at or after its arrival at the next, it's taken to have left one timetabled running time before that arrival. It arrived there no later than it left.
 - A late train is expected to make up no time between stations, but cuts a longer stop down to one minute.
 - A train leaves at its expected time if nobody chooses, and a recorded hold is taken to be carried out, unless the train is reported gone.
 - A `departs` report for the junction says that the train has gone if its `time` is at or after the departure that it gives. From the minute of that departure, it beats the hold, at the junction and all down the line, until a newer report replaces that departure. The choice stays in the record.
+- Only a newer `arrives` or `departs` for the junction or an earlier call replaces that departure. One from farther down the line doesn't bring the hold back, even if it moves the departure earlier.
+- A train that's reported to have left early, as in `17:41,RB 31,Alder Junction,departs,-1`, has gone, from its timetabled minute.
+- For each departure, the newest `cancelled` or `restored` for that station or an earlier one decides. Neither changes or replaces an expected time, and no delay report restores a train. Either is a bad line if it has minutes, or is for the train's last station.
 - A live board uses a report at once, whatever its `time` says. But passengers are only taken to have heard of it from that time, so a sender's clock that's fast can show them as still waiting.
 - While any report's `time` is more than five minutes ahead of a live board's clock, the board warns and gives the first such line's number, since a mistyped time could hide later news.
 - A line of delays.csv counts once its line break is written. A bad line is skipped, with a warning that stays until the file is mended. If the file can't be read, the board warns and keeps what it had.
 - If delays.csv is rewritten, the board goes by what it now says. It warns for as long as the file has fewer reports than it has had since the board started.
 
 **Passengers**
-- A group keeps to its plan until it misses a train. From there it's given the route that arrives first, by trains that are still to leave and with the fewest changes in a tie. That may mean staying on board. Trains never fill up.
-- Nobody is told to get off before the station where they'll miss a train, even if a change at an earlier stop would get them home.
-- Passengers do as they're told, and nothing else. Once the first train of their route has left, that route is their plan, and they get a new notice if they miss a change on it. The board works out what they were told from the `time` of each report and choice.
+- A group keeps to its plan until it misses or loses a train. From there it's given the route that arrives first, by trains that are still to leave and with the fewest changes in a tie. That may mean staying on board. Trains never fill up.
+- A group loses a train, at any station, in whichever of these ways it comes to first:
+  1. Where it was to board, if that departure is cancelled, whether or not the walk fits.
+  2. Where it was to board and could, if the train ends short of the group's stop, or leaves there 20 minutes late or more. That's as last reported before the minute that it leaves, and holds don't count as lateness. The group's route may use the same train. If it doesn't, or there's none, they let that train go and aren't on it afterward.
+  3. On board, where the train ends short.
+- A group whose journey starts there needs no walk to its own train. For any other, it sets off from its own train's platform at the timetabled departure. That time stands for its arrival, on its notice and in the list's order.
+- A notice gives the reason for a lost train. If the train both ends short and is late, it says that it ends short.
+- Nobody is told to get off before the station where they'll miss or lose a train, even if a change at an earlier stop would get them home.
+- Passengers do as they're told, and nothing else. Once the first train of their route has left, that route is their plan, and they get a new notice if they miss or lose a train on it. The board works out what they were told from the `time` of each report and choice.
 - If a report comes after the last train that a group could have taken, they're shown as stranded. If they're told "Unless held: stay on", and no hold has been chosen when their train moves on, they've gone with it.
 - If a train turns out to have left before a group was told to take it, they weren't on it, even if they were in the station.
 - Changing on the same platform takes no time, unless walks.csv has a row for that platform to itself. Every other pair of platforms needs a time or a default, or the board won't start.
-- When a group misses its train at the junction, the board considers every other train that's still to leave there before they can reach its platform. It weighs a hold until they do, if that's within the train's limit and gets them home sooner, or at all. They're counted among those that the hold is for, and it's never shown past the limit for their sake.
+- When a group misses or loses its train at the junction, the board considers every other train that's still to leave there before they can reach its platform. It weighs a hold until they do, if that's within the train's limit and gets them home sooner, or at all. They're counted among those that the hold is for, and it's never shown past the limit for their sake. Those starting out are listed as changing from the train that they lost.
 - A notice says "Unless held" while a hold for that group is within the limit and still to be chosen, but not if the train is already held long enough for them.
 - A decision goes early if all those that it was for leave by another train first, as when they're told to stay on board.
 - A notice goes when the train that it points to leaves. Stranded passengers stay all day, and move from the top to the bottom 30 minutes after they arrive.
@@ -43,6 +55,8 @@
 **Choices**
 - A hold limit counts from the timetabled departure, so a train that's already late has that much less to give.
 - Stranding fewer people always wins. Minutes only decide between options that strand equally many.
+- A train that's cancelled at the junction is off the list, and its hold does nothing anywhere. The choice stays in the record, and counts again if the train is restored.
+- Losing a train doesn't put that train on the list. A hold's figures count everyone it affects, including those who lose a train.
 - A hold past the limit is never recorded. The board shows what it would do for those who planned to take that train.
 - Each train is weighed by itself, with the holds already recorded for the others. In a tie, it leaves sooner.
 - Trains are listed in the order that they'd leave without holds, five at a time. The list's title counts down to the next that needs a choice.
