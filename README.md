@@ -28,7 +28,7 @@ It holds one day, as CSV files with these columns. [example/](example) has one o
 | timetable.csv | train, station, platform, arrives, departs, hold_limit | A row for each call, in each train's order. The limit is in minutes after `departs`, and blank means no hold. |
 | walks.csv | station, from, to, minutes | Between platforms, and the same both ways unless both are listed. `Fenby,*,*,3` is a station's default, and `*,*,*,3` is everyone's. |
 | groups.csv | passengers, journey | As in `30,Norhaven > IC 204 > Alder Junction > RB 31 > Kelby`. List those who don't change trains too, since they're the ones that a hold delays. |
-| delays.csv | time, train, station, event, minutes | The event is `arrives` or `departs`. Keep adding lines: it's read every second. They count in order of `time`. |
+| delays.csv | time, train, station, event, minutes | The event is `arrives` or `departs`, or else `cancelled` or `restored` with `minutes` blank. Those two apply to the departure from that station and every later one, so a train can end short or start partway. Keep adding lines: it's read every second. They count in order of `time`. |
 | decisions-DATE.csv | time, train, choice, advice | The board writes this, and carries on from it after a restart. |
 
 ## Where it falls short

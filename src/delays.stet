@@ -4,19 +4,31 @@ import csv
 import ./clock { Minutes, Time }
 import ./forecast { Event, Report }
 import ./network { Network, Stop }
-import ./sheet { Mistake }
+import ./sheet { BadRow, Mistake }
 
 const file = "delays.csv"
 
 // A train that's ahead of time has negative minutes.
 type Lateness = Int where -9999 <= it <= 9999
 
+// An event in the file, with a message that names them all.
+data WrittenEvent { event: Event }
+
+WrittenEvent is Shown {
+  fn text(self) -> Text { @event.name }
+}
+
+WrittenEvent is FromText {
+  misfit = "must be arrives, departs, cancelled or restored"
+  fn read(text: Str) -> WrittenEvent? { WrittenEvent { event: try Event.from_name(text) } }
+}
+
 data Row is csv.Csv {
   time: clock.Written,
   train: Text,
   station: Text,
-  event: Event,
-  minutes: Lateness,
+  event: WrittenEvent,
+  minutes: Lateness?,
 }
 
 // `early` is by how much the line has the train ahead of time, which `report` leaves out.
@@ -31,7 +43,9 @@ pub spec fn is_reported_gone(network: Network, entries: [Entry], stop: Stop, now
       and call.planned.departs + entry.report.late - entry.early <= entry.reported_at
       and call.planned.departs + entry.report.late <= now
       and every newer in entries[i + 1..] {
-        newer.report.stop.train != stop.train or newer.report.stop.call > stop.call
+        newer.report.stop.train != stop.train
+          or newer.report.stop.call > stop.call
+          or newer.report.event is :cancelled | :restored
       }
   }
 }
@@ -41,9 +55,12 @@ pub fn has_gone(network: Network, entries: [Entry], stop: Stop, now: Time) -> Bo
   claim result == is_reported_gone(network, entries, stop, now)
 
   planned = network.call(stop).planned.departs
-  newest = entries.last_where(
-    entry => entry.report.stop.train == stop.train and entry.report.stop.call <= stop.call
-  ) else return false
+  newest = entries.last_where(entry => {
+    entry.report.stop.train == stop.train
+      and entry.report.stop.call <= stop.call
+      and entry.report.event.is_timed()
+  }) else return false
+
   departs = planned + newest.report.late
   newest.report.stop == stop
     and newest.report.event is :departs
@@ -137,10 +154,28 @@ fn Feed.read_line(edit self, network: Network, bytes: [u8], edit entries: List<E
   }
 
   sheet.each_row<Row>(file, "{header}\n{line}", row => {
-    // Nobody is promised a connection on the strength of a train running early.
-    late: Minutes = max(row.minutes, 0)
-    early: Minutes = max(-row.minutes, 0)
-    report = Report { stop: network.find_stop(row.train, row.station), event: row.event, late }
-    entries.push(Entry { line: @line_count, reported_at: row.time.time, report, early })
+    entries.push(row.entry(network, @line_count))
   })
+}
+
+fn Row.entry(self, network: Network, line: Int) -> Entry {
+  (stop, event) = (network.find_stop(@train, @station), @event.event)
+  entry = Entry { line, reported_at: @time.time, report: Report { stop, event } }
+  if event.is_timed() {
+    minutes = @minutes else fail BadRow { message: "minutes: is empty, but must be a whole number" }
+
+    // Nobody is promised a connection on the strength of a train running early.
+    report = Report { ..entry.report, late: max(minutes, 0) }
+    return Entry { ..entry, report, early: max(-minutes, 0) }
+  }
+
+  if @minutes is not none {
+    fail BadRow { message: "minutes: must be blank for {event.name}" }
+  }
+
+  if stop.call == network.trains[stop.train].calls.size - 1 {
+    fail BadRow { message: "{@station} is {@train}'s last station" }
+  }
+
+  entry
 }

@@ -5,12 +5,20 @@ import ./network { Network, Stop, Times }
 // A late train cuts a longer stop down to this many minutes. It makes up no time between stations.
 const shortest_stop = 1
 
-pub type Event = arrives | departs
+pub type Event = arrives | departs | cancelled | restored
 
-pub data Report { stop: Stop, event: Event, late: Minutes }
+// Whether it says how late the train is. The others say whether it runs, and have no minutes.
+pub fn Event.is_timed(self) -> Bool { self is :arrives | :departs }
 
-// One train's times, with an entry for each call.
-pub type Run { pub readonly planned: List<Times>, pub readonly expected: List<Times> }
+pub data Report { stop: Stop, event: Event, late: Minutes = 0 }
+
+// One train's times, with an entry for each call. They carry on where it's cancelled.
+pub type Run {
+  pub readonly planned: List<Times>,
+  pub readonly expected: List<Times>,
+  // The calls that it doesn't leave.
+  pub readonly cancelled: List<Size> = [],
+}
   // **No train is early,** whatever is reported and whatever is held.
   claim @expected.size == @planned.size and every i in 0..@planned.size {
     @expected[i].arrives >= @planned[i].arrives and @expected[i].departs >= @planned[i].departs
@@ -43,6 +51,11 @@ pub spec fn Forecast.departs(self, stop: Stop) -> Int {
   @runs.get(stop.train)?.expected.get(stop.call)?.departs else 0
 }
 
+// The same as `is_cancelled`, for claims.
+pub spec fn Forecast.cancels(self, stop: Stop) -> Bool {
+  @runs.get(stop.train) is some(run) and run.cancelled.has(stop.call)
+}
+
 // Whether it was made from this timetable.
 pub spec fn Forecast.is_for(self, network: Network) -> Bool {
   @runs.size == network.trains.size and every i, train in network.trains {
@@ -50,11 +63,14 @@ pub spec fn Forecast.is_for(self, network: Network) -> Bool {
   }
 }
 
-// Whether it's for the same timetable and minute, and brings none of the other's times forward.
+// Whether it's for the same timetable, minute and cancellations, and brings none of the other's
+// times forward.
 pub spec fn Forecast.is_no_earlier_than(self, other: Forecast) -> Bool {
   @now == other.now
     and @runs.size == other.runs.size
-    and (every train, run in other.runs { @runs[train].planned == run.planned })
+    and (every train, run in other.runs {
+      @runs[train].planned == run.planned and @runs[train].cancelled == run.cancelled
+    })
     and every stop: Stop {
       @arrives(stop) >= other.arrives(stop) and @departs(stop) >= other.departs(stop)
     }
@@ -77,8 +93,37 @@ pub fn Forecast.departure(self, stop: Stop) -> Time {
 
 pub fn Forecast.has_left(self, stop: Stop) -> Bool { @departure(stop) <= @now }
 
+pub fn Forecast.is_cancelled(self, stop: Stop) -> Bool {
+  @runs[stop.train].cancelled.has(stop.call)
+}
+
 pub fn Forecast.apply(edit self, report: Report) {
-  @runs[report.stop.train].report(report.stop.call, report.event, report.late)
+  // **The newest `cancelled` or `restored` decides for its own departure and every later one,** and
+  // no other report cancels or restores anything.
+  claim every train, run in @runs {
+    every call in 0..run.planned.size {
+      run.cancelled.has(call)
+        == if report.event is :cancelled | :restored
+            and train == report.stop.train
+            and call >= report.stop.call {
+              report.event is :cancelled
+            } else {
+              (old @runs)[train].cancelled.has(call)
+            }
+    }
+  }
+
+  // **Neither changes an expected time.**
+  claim if report.event is :cancelled | :restored {
+    every train, run in @runs { run.expected == (old @runs)[train].expected }
+  }
+
+  edit run = @runs[report.stop.train]
+  match report.event {
+    :arrives | :departs => run.report(report.stop.call, report.event, report.late)
+    :cancelled => run.cancel(report.stop.call)
+    :restored => run.restore(report.stop.call)
+  }
 }
 
 pub fn Forecast.hold(edit self, stop: Stop, until: Time) {
@@ -95,6 +140,12 @@ pub fn Forecast.hold(edit self, stop: Stop, until: Time) {
 }
 
 fn Run.on_time(planned: List<Times>) -> Run { Run { planned, expected: planned } }
+
+fn Run.cancel(edit self, from: Size) {
+  for call in from..@planned.size { @cancelled.push_unique(call) }
+}
+
+fn Run.restore(edit self, from: Size) { @cancelled.retain(call => call < from) }
 
 // The times at a call, for a train that arrives this late.
 fn after_arriving(planned: Times, late: Time) -> Times {
@@ -132,11 +183,14 @@ spec fn Run.is_worked_back(self, was: [Times], i: Int) -> Bool {
 
 // The newest report replaces what was expected from its call onward.
 fn Run.report(edit self, at: Size, event: Event, late: Minutes) {
-  claim @planned == old @planned
+  require event.is_timed()
+
+  claim @planned == old @planned and @cancelled == old @cancelled
   claim if is_in_order(@planned) {
-    match event {
-      :arrives => @expected[at].arrives == @planned[at].arrives + late
-      :departs => @expected[at].departs == @planned[at].departs + late
+    if event is :arrives {
+      @expected[at].arrives == @planned[at].arrives + late
+    } else {
+      @expected[at].departs == @planned[at].departs + late
     }
   }
 
@@ -148,9 +202,10 @@ fn Run.report(edit self, at: Size, event: Event, late: Minutes) {
     every i in 0..at { @is_worked_back(old @expected, i) }
   }
 
-  match event {
-    :arrives => @expected[at] = after_arriving(@planned[at], late)
-    :departs => @expected[at] = leaving_at(@planned[at], @expected[at], @planned[at].departs + late)
+  @expected[at] = if event is :arrives {
+    after_arriving(@planned[at], late)
+  } else {
+    leaving_at(@planned[at], @expected[at], @planned[at].departs + late)
   }
 
   spec reported = @expected[at]
@@ -197,7 +252,7 @@ spec fn Run.passes_on(self, was: [Times], at: Size, late: Int, i: Int) -> Bool {
 pub fn Run.hold(edit self, at: Size, until: Time) {
   require at < @planned.size
 
-  claim @planned == old @planned
+  claim @planned == old @planned and @cancelled == old @cancelled
   claim @expected[at].departs == max((old @expected)[at].departs, until)
 
   // **Its cost reaches the end of the line,** and isn't added to a delay that's already expected.

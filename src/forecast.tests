@@ -51,7 +51,8 @@ test "a hold is passed down the line, and isn't added to a delay" {
 }
 
 type SampleCall = Int where 0 <= it < 4
-type Step = report(SampleCall, Event, u8) | hold(SampleCall, u8)
+type Timed = Event where it.is_timed()
+type Step = report(SampleCall, Timed, u8) | hold(SampleCall, u8)
 
 test "a train's times stay in order, and the newest report is believed" (steps: List<Step>) {
   var run = sample_run()
@@ -66,5 +67,21 @@ test "a train's times stay in order, and the newest report is believed" (steps: 
     }
 
     expect run.times().is_sorted()
+  }
+}
+
+test "the newest cancellation or restoration at or before a call decides, and moves no time" (
+  reports: List<(SampleCall, Event, u8)>,
+) {
+  var forecast = Forecast { runs: [sample_run()] }, only_delayed = sample_run()
+  for (call, event, late) in reports {
+    forecast.apply(Report { stop: Stop { train: 0, call }, event, late })
+    if event is :arrives | :departs { only_delayed.report(call, event, late) }
+  }
+
+  expect forecast.runs[0].times() == only_delayed.times()
+  for call in 0..4 {
+    newest = reports.last_where(((at, event, _)) => at <= call and event is :cancelled | :restored)
+    expect forecast.is_cancelled(Stop { train: 0, call }) == (newest?.1 == :cancelled)
   }
 }

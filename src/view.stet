@@ -25,7 +25,7 @@ const decision_columns = [
 // This runs again after every key or timer, so it changes the state only inside a handler.
 pub fn show(edit app: App) {
   header(app)
-  for warning in app.warnings() { ui.label(" {warning}", style: caution) }
+  for warning in app.warnings() { warning_text(warning) }
   decision_list(edit app)
   if app.decision() is some(decision) {
     comparison.show(app.board.network, decision, app.highlighted_hold())
@@ -40,6 +40,14 @@ pub fn show(edit app: App) {
   if ui.is_pressed(:right) { app.move_highlight(1) }
   if app.board.mode is :rehearsal and ui.is_pressed(:char('+')) { app.skip_minute() }
   if ui.is_pressed(:char('q')) { ui.quit() }
+}
+
+// A long warning wraps, but only once, since a bad line could otherwise fill the screen.
+fn warning_text(warning: Str) {
+  ui.row(height: :at_most(2), () => {
+    ui.label(" ")
+    ui.text(warning, style: caution, width: :fill)
+  })
 }
 
 fn status_line(app: App) {

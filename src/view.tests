@@ -392,3 +392,9 @@ test "their notice says Unless held only while a hold that they need is still to
   screen = desk.wait(1s)
   expect screen.contains("! hold 18:44") and screen.contains("Unless held") == is_needed
 }
+
+test "a very long bad line leaves room for the board" {
+  add_to_delays("17:36,{"Ghost ".repeat(500)},Stowe,departs,3\n")
+  var desk = Desk.new((80, 24))
+  expect desk.press().lines()[3].contains("Hold or go: 3 to decide")
+}
