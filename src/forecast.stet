@@ -1,6 +1,6 @@
 // When each train is expected at each of its calls, given the reported delays and the holds.
 import ./clock { Minutes, Time }
-import ./network { Network, Stop, Times }
+import ./network { Leg, Network, Stop, Times }
 
 // A late train cuts a longer stop down to this many minutes. It makes up no time between stations.
 const shortest_stop = 1
@@ -56,6 +56,17 @@ pub spec fn Forecast.cancels(self, stop: Stop) -> Bool {
   @runs.get(stop.train) is some(run) and run.cancelled.has(stop.call)
 }
 
+// Whether no part of this leg is cancelled.
+pub spec fn Forecast.runs_through(self, leg: Leg) -> Bool {
+  every stop: Stop {
+    if leg.leaves(stop) { not @cancels(stop) }
+  }
+}
+
+pub spec fn Forecast.is_first_cancelled(self, leg: Leg, end: Stop) -> Bool {
+  leg.leaves(end) and @cancels(end) and @runs_through(Leg { ..leg, to: end })
+}
+
 // Whether it was made from this timetable.
 pub spec fn Forecast.is_for(self, network: Network) -> Bool {
   @runs.size == network.trains.size and every i, train in network.trains {
@@ -95,6 +106,20 @@ pub fn Forecast.has_left(self, stop: Stop) -> Bool { @departure(stop) <= @now }
 
 pub fn Forecast.is_cancelled(self, stop: Stop) -> Bool {
   @runs[stop.train].cancelled.has(stop.call)
+}
+
+// Returns the first call on this leg that the train doesn't leave, if there's one before its end.
+pub fn Forecast.ends_at(self, leg: Leg) -> Stop? {
+  claim (result is none) == @runs_through(leg)
+  claim if result is some(end) { @is_first_cancelled(leg, end) }
+
+  run = @runs[leg.from.train]
+  if run.cancelled.is_empty() { return none }
+  for call in leg.from.call..leg.to.call {
+    if run.cancelled.has(call) { return Stop { ..leg.from, call } }
+  }
+
+  none
 }
 
 pub fn Forecast.apply(edit self, report: Report) {

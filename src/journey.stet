@@ -138,6 +138,7 @@ fn can_follow(
         and change.is_made(network, forecast))
     if not can_board or forecast.has_left(leg.from) { return false }
     if leg.from.train != leg.to.train or leg.from.call >= leg.to.call { return false }
+    if forecast.ends_at(leg) is not none { return false }
 
     here = leg.to
   }

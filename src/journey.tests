@@ -1,4 +1,5 @@
 import ./clock
+import ./forecast { Report }
 import ./loading { Files }
 import ./model
 import ./samples
@@ -55,8 +56,36 @@ test "the check rejects routes that can't be followed" {
   expect not can_follow(network, forecast, start, [], hill)
 }
 
+test "no route has a cancelled part, but a train can be boarded where it starts again" {
+  rows = """
+    Slow,Junction,1,,10:10,
+    Slow,Market,1,10:22,10:23,
+    Slow,Harbor,1,10:50,10:51,
+    Slow,Hill,1,11:00,,
+    """
+  files = samples.files("1,West > Main > Junction > Branch > Hill")
+  network = loading.load(Files { ..files, timetable: files.timetable + rows })
+  stop_at =
+    ["Junction", "Market", "Harbor", "Hill"].map(name => samples.stop(network, "Slow", name))
+  var forecast = samples.arriving_late(network, "Main", "Junction", 2)
+  forecast.apply(Report { stop: stop_at[1], event: :cancelled })
+  expect travel(network, forecast, network.groups[0]).arrival() == 670
+  expect not can_follow(
+    network,
+    forecast,
+    samples.stop(network, "Main", "Junction"),
+    [Leg { from: stop_at[0], to: stop_at[3] }],
+    network.call(stop_at[3]).station,
+  )
+
+  // Coast bridges the gap.
+  forecast.apply(Report { stop: stop_at[2], event: :restored })
+  :rerouted(_, route, 660) = travel(network, forecast, network.groups[0]) else panic("it's quicker")
+  expect route.map(leg => network.train_name(leg.from)) == ["Slow", "Coast", "Slow"]
+}
+
 test "every group arrives when the model says, with as few changes, or is stranded in both" {
-  (network, forecast) = samples.random_day(u32(each(0..150)))
+  (network, forecast) = samples.random_day(u32(each(0..150)), each(false, true))
   for group in network.groups {
     outcome = travel(network, forecast, group)
     changes = if outcome is :rerouted(missed, route, _) {

@@ -87,6 +87,8 @@ pub fn reachable(network: Network, forecast: Forecast, start: Stop, now: Int) ->
     if call == start.call or times(forecast, start).departs > now {
       reached[Stop { ..start, call }] = 0
     }
+
+    if is_cancelled(forecast, Stop { ..start, call }) { break }
   }
 
   loop {
@@ -99,6 +101,7 @@ pub fn reachable(network: Network, forecast: Forecast, start: Stop, now: Int) ->
         if not before.any(from => can_change(network, forecast, from, to)) { continue }
 
         for call in board + 1..details.calls.size {
+          if is_cancelled(forecast, Stop { train, call: call - 1 }) { break }
           _ = reached.get_or_insert(Stop { train, call }, changes)
         }
       }
@@ -221,6 +224,10 @@ pub fn parties(network: Network, forecast: Forecast, crowd: Crowd = Crowd {}) ->
 
 pub fn times(forecast: Forecast, stop: Stop) -> Times {
   forecast.runs[stop.train].expected[stop.call]
+}
+
+pub fn is_cancelled(forecast: Forecast, stop: Stop) -> Bool {
+  forecast.runs[stop.train].cancelled.has(stop.call)
 }
 
 pub fn station(network: Network, stop: Stop) -> Text {

@@ -39,6 +39,11 @@ pub data Stop { train: Size, call: Size }
 // A ride on one train.
 pub data Leg { from: Stop, to: Stop }
 
+// Whether the ride takes in the departure from this stop.
+pub spec fn Leg.leaves(self, stop: Stop) -> Bool {
+  stop.train == @from.train and @from.call <= stop.call < @to.call
+}
+
 pub type Passengers = Int where 0 <= it <= 1_000_000
 
 // People who are making the same journey. Each leg begins at the station where the last one ended.

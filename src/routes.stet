@@ -25,6 +25,7 @@ pub spec fn can_ride(network: Network, forecast: Forecast, here: Stop, leg: Leg)
     and forecast.departs(leg.from) > forecast.now
     and leg.from.train == leg.to.train
     and leg.from.call < leg.to.call
+    and forecast.runs_through(leg)
 }
 
 pub spec fn end_of(start: Stop, route: [Leg]) -> Stop { route.last()?.to else start }

@@ -92,13 +92,29 @@ pub fn random_files(edit rng: random.Rng) -> Files {
   files
 }
 
-// Such a railway, with delays.
-pub fn random_day(seed: u32) -> (Network, Forecast) {
+// Such a railway, with delays, and on a bad day with worse.
+pub fn random_day(seed: u32, is_bad: Bool = false) -> (Network, Forecast) {
   var rng = random.new(seed)
   day = loading.load(random_files(edit rng)) catch e { panic("{e}") }
   var forecast = Forecast.on_time(day)
   for _ in 0..6 { forecast.apply(random_report(edit rng, day)) }
+  if is_bad {
+    for _ in 0..12 { forecast.apply(random_disruption(edit rng, day)) }
+  }
+
   (day, forecast)
+}
+
+// A cancellation, a restoration, or a delay of around 20 minutes. The first train has the most
+// calls, so it gets more than its share, and often has a gap in its run.
+pub fn random_disruption(edit rng: random.Rng, network: Network) -> Report {
+  train = if rng.below(4) == 0 { 0 } else { rng.below(network.trains.size) }
+  stop = Stop { train, call: rng.below(network.trains[train].calls.size - 1) }
+  match rng.below(5) {
+    0..=1 => Report { stop, event: :cancelled }
+    2..=3 => Report { stop, event: :restored }
+    else => Report { stop, event: :departs, late: 18 + rng.below(8) }
+  }
 }
 
 pub fn random_report(edit rng: random.Rng, network: Network) -> Report {

@@ -19,13 +19,15 @@ type Search {
   arrivals: List<Arrival>,
   // The earliest arrival so far, by `Network.platform_id`. A later one there can't do better.
   earliest: List<Time?>,
-  // For each train, the first call at which it has been boarded, or else its last call.
+  // For each train, the first call from which it has been ridden to the end of the line, or else
+  // its last call.
   boarded_at: List<Size>,
   best: Arrival? = none,
 }
 
 // Returns the route that arrives first, with the fewest changes if several do. The passengers are
-// on the train that arrives at `start`, and may stay on it. No train that has left is any use.
+// on the train that arrives at `start`, and may stay on it. No train that has left is any use, and
+// nor is a cancelled part of a run.
 pub fn quickest_route(
   network: Network,
   forecast: Forecast,
@@ -64,10 +66,16 @@ pub fn quickest_route(
   search.route_to(try search.best)
 }
 
-// Returns the earliest arrival at each station, for someone who leaves on this train.
+// Returns the earliest arrival at each station, for someone who leaves on this train, here or where
+// it starts again after a cancelled part.
 pub fn arrivals_by_way_of(network: Network, forecast: Forecast, start: Stop) -> List<Time?> {
   var search = Search.new(network, start, none)
-  search.ride(network, forecast, start, 0)
+  for call in start.call..network.trains[start.train].calls.size {
+    if call == start.call or forecast.is_cancelled(Stop { ..start, call: call - 1 }) {
+      search.ride(network, forecast, Stop { ..start, call }, 0)
+    }
+  }
+
   search.explore(network, forecast, 1)
   network.stations.map(station => {
     search.earliest[station.first_platform_id..][..station.platforms.size]
@@ -123,7 +131,7 @@ fn Search.change_trains(edit self, network: Network, forecast: Forecast, positio
     invariant if (old self).is_sound(network, forecast) { @is_sound(network, forecast) }
     invariant if (old self).is_sound(network, forecast) {
       every i in 0..done {
-        if can_catch(network, forecast, from, stops[i]) { @has_boarded(stops[i]) }
+        if can_catch(network, forecast, from, stops[i]) { @has_ridden(network, forecast, stops[i]) }
       }
     }
 
@@ -138,15 +146,19 @@ fn Search.could_improve(self, forecast: Forecast, time: Time) -> Bool {
   if @best is some(best) { time < forecast.arrival(best.stop) } else { true }
 }
 
-// Notes an arrival at each later call of the train, as far as where it was boarded before.
+// Notes an arrival at each later call of the train, as far as where it was boarded before, or where
+// it ends short.
 fn Search.ride(edit self, network: Network, forecast: Forecast, boarded: Stop, previous: Size) {
-  claim @has_boarded(boarded)
-    and @destination == old @destination
-    and (old @arrivals).is_prefix_of(@arrivals)
+  claim @destination == old @destination and (old @arrivals).is_prefix_of(@arrivals)
   claim if boarded.call <= (old @boarded_at)[boarded.train] { @builds_on(forecast, old self) }
-  claim if (old self).is_sound(network, forecast) { @is_sound(network, forecast) }
+  claim if (old self).is_sound(network, forecast) {
+    @is_sound(network, forecast) and @has_ridden(network, forecast, boarded)
+  }
 
-  last = replace(edit @boarded_at[boarded.train], boarded.call)
+  // A train that ends short may start again, so it can still be worth boarding farther on.
+  unridden = Leg { from: boarded, to: Stop { ..boarded, call: @boarded_at[boarded.train] } }
+  last =
+    forecast.ends_at(unridden)?.call else replace(edit @boarded_at[boarded.train], boarded.call)
   for index in boarded.call + 1..=last {
     // Each call so far is covered. If it stops early, so are the rest, which are later still.
     invariant if (old self).is_sound(network, forecast) { @is_earliest_real(network, forecast) }

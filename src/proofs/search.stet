@@ -53,8 +53,13 @@ spec fn Search.is_earliest_real(self, network: Network, forecast: Forecast) -> B
   }
 }
 
-spec fn Search.has_boarded(self, stop: Stop) -> Bool {
-  @boarded_at.get(stop.train) is some(call) and call <= stop.call
+// Whether it covers every call that the train runs through to from this one.
+spec fn Search.has_ridden(self, network: Network, forecast: Forecast, from: Stop) -> Bool {
+  every to: Stop {
+    if to.train == from.train and to.call > from.call and forecast.runs_through(Leg { from, to }) {
+      @covers(network, forecast, to)
+    }
+  }
 }
 
 // Whether it covers every call of each train after the one where that was boarded.
@@ -74,7 +79,7 @@ spec fn can_catch(network: Network, forecast: Forecast, from: Stop, to: Stop) ->
 spec fn Search.has_explored(self, network: Network, forecast: Forecast, from: Stop) -> Bool {
   every to: Stop {
     if can_catch(network, forecast, from, to) and @is_open(forecast, forecast.departs(to)) {
-      @has_boarded(to)
+      @has_ridden(network, forecast, to)
     }
   }
 }
@@ -90,7 +95,7 @@ spec fn Search.builds_on(self, forecast: Forecast, earlier: Search) -> Bool {
 
 spec fn Search.is_finished(self, network: Network, forecast: Forecast, start: Stop) -> Bool {
   @is_sound(network, forecast)
-    and (forecast.departs(start) <= forecast.now or @has_boarded(start))
+    and (forecast.departs(start) <= forecast.now or @has_ridden(network, forecast, start))
     and @has_explored(network, forecast, start)
     and every arrival in @arrivals { @has_explored(network, forecast, arrival.stop) }
 }
@@ -110,7 +115,7 @@ proof fn covers_route(
   spec leg = route[count - 1]
   claim if network.listed(leg.to) is not none
       and search.is_open(forecast, forecast.arrives(leg.to)) {
-    search.has_boarded(leg.from)
+    search.has_ridden(network, forecast, leg.from)
   }
 
   if count > 1 {
