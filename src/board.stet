@@ -46,7 +46,8 @@ pub type Board {
     }
   }
 
-  // **The countdown is to what the dispatcher last chose,** unless the train is reported gone.
+  // **The countdown is to what the dispatcher last chose,** unless the train is reported gone or
+  // cancelled.
   claim every i, choice in @record.choices {
     if every later in @record.choices[i + 1..] { later.stop != choice.stop } {
       (reported, leaves) =
@@ -54,14 +55,17 @@ pub type Board {
       match choice.plan {
         :hold(until) => leaves == max(reported, until)
           or is_reported_gone(@network, counted(@mode, @feed, @now), choice.stop, @now)
+          or @outlook.reported.cancels(choice.stop)
         :go => leaves <= max(reported, choice.made_at)
       }
     }
   }
 
-  // **A train that's reported gone runs as reported,** all down the line, whatever was chosen.
+  // **A train that's reported gone, or is cancelled here, runs as reported,** all down the line,
+  // whatever was chosen.
   claim every junction: Stop {
-    if is_reported_gone(@network, counted(@mode, @feed, @now), junction, @now)
+    if (is_reported_gone(@network, counted(@mode, @feed, @now), junction, @now)
+          or @outlook.reported.cancels(junction))
         and @network.listed(junction)?.station == @network.junction {
       every stop: Stop {
         if stop.train == junction.train {
@@ -86,10 +90,14 @@ pub type Board {
       and @network.listed(decision.stop)?.station == @network.junction
   }
 
+  // **A train that's cancelled here is off the list.**
+  claim every decision in @decisions { not @outlook.reported.cancels(decision.stop) }
+
   // **The dispatcher is asked about every train that someone will miss here,** until it has left.
   claim every outcome in @outlook.outcomes {
     if outcome is :rerouted(missed, _, _) | :stranded(missed)
         and @network.listed(missed.to)?.station == @network.junction
+        and not @outlook.forecast.cancels(missed.to)
         and @outlook.forecast.departs(missed.to) > @now {
       any decision in @decisions { decision.stop == missed.to }
     }
@@ -167,9 +175,13 @@ fn Board.of(
   proved require network.is_sound() and record.is_for(network)
 
   detours = Detours.replay(network, feed, record, now)
+  reported = as_reported(network, mode, feed, now)
   var holds = record.holds()
-  holds.retain((stop, _) => not has_gone(network, counted(mode, feed, now), stop, now))
-  outlook = Outlook.new(network, as_reported(network, mode, feed, now), holds, detours)
+  holds.retain((stop, _) => {
+    not has_gone(network, counted(mode, feed, now), stop, now) and not reported.is_cancelled(stop)
+  })
+
+  outlook = Outlook.new(network, reported, holds, detours)
 
   // The search for this reaches its limit if it's left until the end.
   prove every i, plan in network.groups {

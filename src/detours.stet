@@ -55,6 +55,7 @@ pub fn Detours.replay(network: Network, feed: Feed, record: Record, now: Time) -
 
       for stop, until in record.as_of(minute).holds() {
         if trains.has(stop.train)
+            and not forecast.is_cancelled(stop)
             and not has_gone(network, made_by(reports, stop.train, minute), stop, minute) {
           forecast.hold(stop, until)
         }

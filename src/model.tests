@@ -12,9 +12,15 @@ pub fn standing_holds(
   reports: [(Time, Report)],
 ) -> Map<Stop, Time> {
   var standing = holds
+  var cancelled = Map<Stop, Bool>()
   for (time, report) in reports {
     for stop, until in holds {
       if stop.train != report.stop.train or stop.call < report.stop.call { continue }
+      if report.event is :cancelled | :restored {
+        cancelled[stop] = report.event is :cancelled
+        continue
+      }
+
       departure = network.trains[stop.train].calls[stop.call].planned.departs + report.late
       if stop == report.stop and report.event is :departs and time >= departure {
         _ = standing.swap_remove(stop)
@@ -24,6 +30,7 @@ pub fn standing_holds(
     }
   }
 
+  standing.retain((stop, _) => cancelled.get(stop) != true)
   standing
 }
 

@@ -90,10 +90,13 @@ pub fn Outlook.decisions(self, network: Network) -> List<Decision> {
     @is_basis_of(decision, network) and network.stations[network.junction].stops.has(decision.stop)
   }
 
+  claim every decision in result { not @forecast.cancels(decision.stop) }
+
   // **The dispatcher is asked about every train that someone will miss,** until it has left.
   claim every outcome in @outcomes {
     if outcome is :rerouted(missed, _, _) | :stranded(missed)
         and network.stations[network.junction].stops.has(missed.to)
+        and not @forecast.cancels(missed.to)
         and @forecast.departs(missed.to) > @forecast.now {
       any decision in result { decision.stop == missed.to }
     }
@@ -107,6 +110,7 @@ pub fn Outlook.decisions(self, network: Network) -> List<Decision> {
   feeders = Set.of(@outcomes.filter_map(outcome => outcome.missed()?.from))
   var stops = network.stations[network.junction].stops.filter(stop => {
     not @forecast.has_left(stop)
+      and not @forecast.is_cancelled(stop)
       and (missed.has(stop)
         or @is_held(stop)
         or feeders.any(

@@ -203,3 +203,19 @@ test "a bad cancellation or event is skipped, with a warning that can be read at
   expect desk.press().replace("\n", " ").contains("Skipped 1 line. delays.csv, line 7: {reason} ")
   expect desk.app.board.outlook == without.outlook
 }
+
+test "a train that's cancelled here is off the list, and its hold does nothing until it's restored" {
+  add_report("17:43,RB 31,Alder Junction,cancelled,\n17:45,RB 31,Alder Junction,restored,")
+  var desk = holding_rb_31()
+  expect departure(desk, "Millford") == "18:02"
+  expect not desk.wait(3m).contains("RB 31 to Kelby")
+  expect departure(desk) == "17:42" and departure(desk, "Millford") == "18:00"
+  expect desk.wait(2m).contains("3:00 RB 31 to Kelby IC 204 (38) HOLD 17:48 hold 17:48")
+  expect departure(desk, "Millford") == "18:02"
+}
+
+test "a train that's cancelled isn't said to have left with no choice recorded" {
+  add_report("{each("17:40", "17:41")},RE 7,Alder Junction,cancelled,")
+  var desk = rehearse("17:39")
+  for screen in [desk.wait(1m), desk.wait(1m)] { expect not screen.contains("Left with no choice") }
+}
