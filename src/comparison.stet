@@ -72,7 +72,8 @@ fn go_row(decision: Decision) {
 
 fn hold_row(network: Network, decision: Decision, index: Size, is_highlighted: Bool) {
   hold = decision.holds[index]
-  feeders = hold.connections.map(connection => network.train_name(connection.feeder)).join(", ")
+  feeders =
+    hold.connections.map(connection => network.train_name(connection.feeder.stop)).join(", ")
   (mark, style) = if is_highlighted { (">", styles.strong) } else { (" ", styles.plain) }
   name = "{mark} Hold to {clock.show(hold.until)} for {feeders}"
   figures = [
@@ -175,6 +176,6 @@ fn outcome_cell(network: Network, stop: Stop, outcome: Outcome) -> (Text, Style)
 
       ("{clock.show(arrives)} {how}", styles.caution)
     }
-    :stranded(missed) => ("STRANDED, {network.station_name(missed.from)}", styles.alarm)
+    :stranded(missed) => ("STRANDED, {network.station_name(missed.from.stop)}", styles.alarm)
   }
 }

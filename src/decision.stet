@@ -1,7 +1,7 @@
 // One train's options at the junction, and which of them the board recommends.
 import ./balance { Balance, Effect }
 import ./clock { Minutes, Time }
-import ./network { Stop }
+import ./network { Place, Stop }
 
 pub type Plan = go | hold(until: Time)
 
@@ -20,7 +20,7 @@ pub Plan is FromText {
 
 // The passengers on one arriving train who want to change to this one, by plan or because they miss
 // their own. `groups` has their positions in the network's list.
-pub data Connection { feeder: Stop, passengers: Int = 0, groups: List<Size> = [] }
+pub data Connection { feeder: Place, passengers: Int = 0, groups: List<Size> = [] }
 
 // Waiting just long enough for `connections`. That takes in those of any shorter hold too.
 pub data Hold {

@@ -122,8 +122,9 @@ fn Detour.new(group: Group, missed: Change, route: [Leg], since: Time) -> Detour
   claim result.journey.legs[0].from == group.legs[0].from
   claim route.last()?.to == result.journey.last_stop()
 
-  last = group.legs.find_where(leg => leg.to == missed.from) else panic("it's one of their changes")
-  legs = if route[0].from == missed.from {
+  last =
+    group.legs.find_where(leg => leg.to == missed.from.stop) else panic("it's one of their changes")
+  legs = if route[0].from == missed.from.stop {
     group.legs[..last] + [Leg { ..group.legs[last], to: route[0].to }] + route[1..]
   } else {
     group.legs[..=last] + route
@@ -137,7 +138,7 @@ fn Detour.new(group: Group, missed: Change, route: [Leg], since: Time) -> Detour
 fn Detour.has_begun(self, network: Network, forecast: Forecast) -> Bool {
   @since < forecast.departure(@change.to)
     and forecast.has_left(@change.to)
-    and (@change.from == @change.to or @change.is_made(network, forecast))
+    and (@change.from.stop == @change.to or @change.is_made(network, forecast))
 }
 
 // Each detour sets off from the one before, so it only counts if that one does.

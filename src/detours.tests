@@ -69,7 +69,7 @@ fn check_rescues(board: Board, crowd: Crowd) -> Int {
   var rescues = 0
   for i, group in network.groups {
     :stranded(missed) = board.outlook.outcomes[i] else continue
-    if network.call(missed.from).station != network.junction { continue }
+    if network.call(missed.from.stop).station != network.junction { continue }
     for stop in network.stations[network.junction].stops {
       (call, leaves) = (network.call(stop), model.times(forecast, stop).departs)
       if leaves <= board.now { continue }

@@ -1,6 +1,6 @@
 // When each train is expected at each of its calls, given the reported delays and the holds.
 import ./clock { Minutes, Time }
-import ./network { Leg, Network, Stop, Times }
+import ./network { Leg, Network, Place, Stop, Times }
 
 // A late train cuts a longer stop down to this many minutes. It makes up no time between stations.
 const shortest_stop = 1
@@ -100,6 +100,11 @@ pub fn Forecast.arrival(self, stop: Stop) -> Time { @runs[stop.train].expected[s
 
 pub fn Forecast.departure(self, stop: Stop) -> Time {
   @runs[stop.train].expected[stop.call].departs
+}
+
+// When passengers are there, and can set off for another train.
+pub fn Forecast.time_at(self, network: Network, place: Place) -> Time {
+  if place.is_origin { network.call(place.stop).planned.departs } else { @arrival(place.stop) }
 }
 
 pub fn Forecast.has_left(self, stop: Stop) -> Bool { @departure(stop) <= @now }

@@ -1,12 +1,12 @@
 // What becomes of a group of passengers, if the trains run as forecast.
 import ./clock { Time }
 import ./forecast { Forecast }
-import ./network { Group, Leg, Network, Stop }
-import ./routes { end_of, is_route, leads_to, walk_fits }
+import ./network { Group, Leg, Network, Place, Stop }
+import ./routes { end_of, is_route, leads_to, sets_off, walk_fits }
 import ./search
 
-// Getting off one train and onto another, at the same station.
-pub data Change { from: Stop, to: Stop }
+// Going from one train to another, at the same station.
+pub data Change { from: Place, to: Stop }
 
 // A group keeps to its plan until it misses a train. It then takes the quickest route from there,
 // by trains that are still to leave.
@@ -23,10 +23,12 @@ pub spec fn is_first_miss(
   missed: Change,
 ) -> Bool {
   any i in 1..legs.size {
-    missed.from == legs[i - 1].to
+    missed.from == Place { stop: legs[i - 1].to }
       and missed.to == legs[i].from
       and not walk_fits(network, forecast, missed.from, missed.to)
-      and every j in 1..i { walk_fits(network, forecast, legs[j - 1].to, legs[j].from) }
+      and every j in 1..i {
+        walk_fits(network, forecast, Place { stop: legs[j - 1].to }, legs[j].from)
+      }
   }
 }
 
@@ -34,12 +36,13 @@ pub spec fn is_first_miss(
 pub spec fn Outcome.is_right(self, network: Network, forecast: Forecast, group: Group) -> Bool {
   (legs, end) = (group.legs, group.last_stop())
   match self {
-    :as_planned(arrives) => arrives == forecast.arrives(end)
-      and every i in 1..legs.size { walk_fits(network, forecast, legs[i - 1].to, legs[i].from) }
+    :as_planned(arrives) => arrives == forecast.arrives(end) and every i in 1..legs.size {
+      walk_fits(network, forecast, Place { stop: legs[i - 1].to }, legs[i].from)
+    }
     :rerouted(missed, route, arrives) => is_first_miss(network, forecast, legs, missed)
       and network.listed(end) is some(home)
       and leads_to(network, forecast, missed.from, route, home.station)
-      and arrives == forecast.arrives(end_of(missed.from, route))
+      and arrives == forecast.arrives(end_of(missed.from.stop, route))
     :stranded(missed) => is_first_miss(network, forecast, legs, missed)
   }
 }
@@ -51,7 +54,7 @@ pub spec fn Outcome.is_best(self, network: Network, forecast: Forecast, group: G
     match self {
       :as_planned(_) => true
       :rerouted(missed, _, arrives) => if leads_to(network, forecast, missed.from, route, home) {
-        arrives <= forecast.arrives(end_of(missed.from, route))
+        arrives <= forecast.arrives(end_of(missed.from.stop, route))
       }
       :stranded(missed) => not leads_to(network, forecast, missed.from, route, home)
     }
@@ -60,15 +63,15 @@ pub spec fn Outcome.is_best(self, network: Network, forecast: Forecast, group: G
 
 // When the passengers reach the platform of the train that they're changing to.
 pub fn Change.ready(self, network: Network, forecast: Forecast) -> Time {
-  forecast.arrival(@from) + network.walk(@from, @to)
+  forecast.time_at(network, @from) + network.walk(@from.stop, @to)
 }
 
 pub fn Change.is_made(self, network: Network, forecast: Forecast) -> Bool {
   // **The full walk has to fit.**
-  spec off = network.trains[@from.train].calls[@from.call]
+  spec off = network.trains[@from.stop.train].calls[@from.stop.call]
   spec on = network.trains[@to.train].calls[@to.call]
-  spec gap = forecast.runs[@to.train].expected[@to.call].departs
-    - forecast.runs[@from.train].expected[@from.call].arrives
+  spec gap =
+    forecast.runs[@to.train].expected[@to.call].departs - sets_off(network, forecast, @from)
   claim result == (gap >= network.stations[off.station].walks[off.platform][on.platform])
   claim result == walk_fits(network, forecast, @from, @to)
 
@@ -77,12 +80,14 @@ pub fn Change.is_made(self, network: Network, forecast: Forecast) -> Bool {
 
 // The change that follows one leg of a journey.
 fn change_after(legs: [Leg], leg: Size) -> Change {
-  Change { from: legs[leg].to, to: legs[leg + 1].from }
+  Change { from: Place { stop: legs[leg].to }, to: legs[leg + 1].from }
 }
 
 pub fn travel(network: Network, forecast: Forecast, group: Group) -> Outcome {
   claim (result is :as_planned(_)) == every leg in 0..group.legs.size - 1 {
-    Change { from: group.legs[leg].to, to: group.legs[leg + 1].from }.is_made(network, forecast)
+    Change { from: Place { stop: group.legs[leg].to }, to: group.legs[leg + 1].from }.is_made(
+      network, forecast,
+    )
   }
 
   claim if result is :rerouted(missed, route, _) {
@@ -114,12 +119,12 @@ pub fn travel(network: Network, forecast: Forecast, group: Group) -> Outcome {
   :as_planned(forecast.arrival(group.legs[group.legs.size - 1].to))
 }
 
-// Whether someone who arrives at `start` reaches the destination by this route. Its first leg may
-// be to stay on board.
+// Whether someone who's at `start` reaches the destination by this route. Its first leg may be on
+// their own train.
 fn can_follow(
   network: Network,
   forecast: Forecast,
-  start: Stop,
+  start: Place,
   route: [Leg],
   destination: Size,
 ) -> Bool {
@@ -129,21 +134,21 @@ fn can_follow(
 
   var here = start
   for done, leg in route {
-    invariant here == end_of(start, route[..done])
+    invariant here == (if done == 0 { start } else { Place { stop: route[done - 1].to } })
       and is_route(network, forecast, start, route[..done])
 
     change = Change { from: here, to: leg.from }
-    can_board = leg.from == here
-      or (network.call(here).station == network.call(leg.from).station
+    can_board = leg.from == here.stop
+      or (network.call(here.stop).station == network.call(leg.from).station
         and change.is_made(network, forecast))
     if not can_board or forecast.has_left(leg.from) { return false }
     if leg.from.train != leg.to.train or leg.from.call >= leg.to.call { return false }
     if forecast.ends_at(leg) is not none { return false }
 
-    here = leg.to
+    here = Place { stop: leg.to }
   }
 
-  network.call(here).station == destination
+  network.call(here.stop).station == destination
 }
 
 pub fn Outcome.missed(self) -> Change? {

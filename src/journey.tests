@@ -43,7 +43,7 @@ test "a later train is no use if the last one from farther on has gone" {
 test "the check rejects routes that can't be followed" {
   network = samples.network()
   forecast = samples.arriving_late(network, "Main", "Junction", 2)
-  start = samples.stop(network, "Main", "Junction")
+  start = Place { stop: samples.stop(network, "Main", "Junction") }
   (train, from, to, is_possible) = each(
     ("Later", "Junction", "Hill", true),
     ("Branch", "Junction", "Hill", false),
@@ -73,7 +73,7 @@ test "no route has a cancelled part, but a train can be boarded where it starts 
   expect not can_follow(
     network,
     forecast,
-    samples.stop(network, "Main", "Junction"),
+    Place { stop: samples.stop(network, "Main", "Junction") },
     [Leg { from: stop_at[0], to: stop_at[3] }],
     network.call(stop_at[3]).station,
   )
@@ -84,12 +84,25 @@ test "no route has a cancelled part, but a train can be boarded where it starts 
   expect route.map(leg => network.train_name(leg.from)) == ["Slow", "Coast", "Slow"]
 }
 
+test "those starting out need no walk to their own train, and leave its platform at its time" {
+  (walk, late, arrives) = each((30, 99, 670), (31, 99, 739), (99, 0, 640))
+  walks = "station,from,to,minutes\n*,*,*,2\nJunction,2,2,99\nJunction,2,3,{walk}\n"
+  network = loading.load(Files { ..samples.files("1,Junction > Branch > Hill"), walks })
+  start = Place { stop: samples.stop(network, "Branch", "Junction"), is_origin: true }
+  var forecast = Forecast.on_time(network)
+  forecast.apply(Report { stop: start.stop, event: :departs, late })
+  hill = network.destination(network.groups[0])
+  some([leg]) =
+    search.quickest_route(network, forecast, start, hill) else panic("one train will do")
+  expect forecast.arrival(leg.to) == arrives and can_follow(network, forecast, start, [leg], hill)
+}
+
 test "every group arrives when the model says, with as few changes, or is stranded in both" {
   (network, forecast) = samples.random_day(u32(each(0..150)), each(false, true))
   for group in network.groups {
     outcome = travel(network, forecast, group)
     changes = if outcome is :rerouted(missed, route, _) {
-      route.count(leg => leg.from != missed.from)
+      route.count(leg => leg.from != missed.from.stop)
     } else {
       0
     }

@@ -3,7 +3,7 @@ import ./balance { Balance }
 import ./clock { Time }
 import ./forecast { Forecast, Report }
 import ./journey { Outcome }
-import ./network { Group, Network, Stop, Times }
+import ./network { Group, Network, Place, Stop, Times }
 
 // The holds that still stand after these reports, which are oldest first and have all been made.
 pub fn standing_holds(
@@ -36,7 +36,7 @@ pub fn standing_holds(
 
 // The whole journey of a group that gets off at `from` and takes the train at `to`. They've been
 // told to make that change in every minute `since` then.
-data Directions { from: Stop, to: Stop, journey: Group, since: Int }
+data Directions { from: Place, to: Stop, journey: Group, since: Int }
 
 // Passengers who do as the board tells them. By default, the day hasn't begun.
 pub type Crowd { now: Int = -1, told: Map<Group, List<Directions>> = Map() }
@@ -51,7 +51,8 @@ pub fn Crowd.listen(edit self, network: Network, forecast: Forecast, outcomes: [
     told[group] = @obeyed(network, forecast, group)
     :rerouted(missed, route, _) = outcomes[i] else continue
     legs = @journey(network, forecast, group).legs
-    last = legs.find_where(leg => leg.to == missed.from) else panic("they aren't on that train")
+    last =
+      legs.find_where(leg => leg.to == missed.from.stop) else panic("they aren't on that train")
     journey = Group { ..group, legs: legs[..last + 1] + route }
     (from, to) = (missed.from, route[0].from)
     same = @told.get(group)?.first_where(earlier => earlier.from == from and earlier.to == to)
@@ -67,7 +68,7 @@ fn Crowd.obeyed(self, network: Network, forecast: Forecast, group: Group) -> Lis
   for directions in told {
     (from, to) = (directions.from, directions.to)
     if not directions.since < times(forecast, to).departs <= @now { break }
-    if from != to and not can_change(network, forecast, from, to) { break }
+    if from.stop != to and not can_change(network, forecast, from, to) { break }
     obeyed.push(directions)
   }
 
@@ -79,27 +80,35 @@ pub fn Crowd.journey(self, network: Network, forecast: Forecast, group: Group) -
   @obeyed(network, forecast, group).last()?.journey else group
 }
 
-pub fn can_change(network: Network, forecast: Forecast, from: Stop, to: Stop) -> Bool {
-  (off, on) = (network.trains[from.train].calls[from.call], network.trains[to.train].calls[to.call])
-  gap = forecast.runs[to.train].expected[to.call].departs
-    - forecast.runs[from.train].expected[from.call].arrives
+// Their arrival, or the timetabled departure if they're starting out.
+pub fn time_at(network: Network, forecast: Forecast, place: Place) -> Time {
+  Place { stop, is_origin } = place
+  if is_origin {
+    return network.trains[stop.train].calls[stop.call].planned.departs
+  }
+
+  times(forecast, stop).arrives
+}
+
+pub fn can_change(network: Network, forecast: Forecast, from: Place, to: Stop) -> Bool {
+  off = network.trains[from.stop.train].calls[from.stop.call]
+  on = network.trains[to.train].calls[to.call]
+  gap = times(forecast, to).departs - time_at(network, forecast, from)
   off.station == on.station
     and gap >= network.stations[off.station].walks[off.platform][on.platform]
 }
 
 // Lists every stop that someone could still arrive at, with the number of changes that it takes.
-pub fn reachable(network: Network, forecast: Forecast, start: Stop, now: Int) -> Map<Stop, Int> {
+pub fn reachable(network: Network, forecast: Forecast, start: Place, now: Int) -> Map<Stop, Int> {
   var reached = Map<Stop, Int>(), changes = 0
-  for call in start.call..network.trains[start.train].calls.size {
-    if call == start.call or times(forecast, start).departs > now {
-      reached[Stop { ..start, call }] = 0
-    }
-
-    if is_cancelled(forecast, Stop { ..start, call }) { break }
+  own = start.stop
+  for call in own.call + 1..network.trains[own.train].calls.size {
+    if is_cancelled(forecast, Stop { ..own, call: call - 1 }) { break }
+    if times(forecast, own).departs > now { reached[Stop { ..own, call }] = 0 }
   }
 
   loop {
-    before = reached.keys()
+    before = reached.keys().map(stop => Place { stop }) + [start]
     changes += 1
     for train, details in network.trains {
       for board in 0..details.calls.size {
@@ -114,7 +123,7 @@ pub fn reachable(network: Network, forecast: Forecast, start: Stop, now: Int) ->
       }
     }
 
-    if reached.size == before.size { return reached }
+    if reached.size + 1 == before.size { return reached }
   }
 }
 
@@ -124,11 +133,11 @@ pub fn first_miss(
   forecast: Forecast,
   group: Group,
   crowd: Crowd = Crowd {},
-) -> (Stop, Stop)? {
+) -> (Place, Stop)? {
   legs = crowd.journey(network, forecast, group).legs
   for i in 1..legs.size {
-    (from, to) = (legs[i - 1].to, legs[i].from)
-    if from != to and not can_change(network, forecast, from, to) { return (from, to) }
+    (from, to) = (Place { stop: legs[i - 1].to }, legs[i].from)
+    if from.stop != to and not can_change(network, forecast, from, to) { return (from, to) }
   }
 
   none
@@ -176,7 +185,7 @@ pub fn weigh(network: Network, gone: Forecast, held: Forecast, crowd: Crowd = Cr
 }
 
 // A group that gets off at `from`, and reaches another train's platform when it's `ready`.
-pub data Waiting { group: Group, from: Stop, ready: Time }
+pub data Waiting { group: Group, from: Place, ready: Time }
 
 // Everyone that the train could be held for: those who'd miss it, and those who miss another at the
 // junction and would do better if it waited for them within its limit.
@@ -191,12 +200,12 @@ pub fn waiting_for(
   var waiting = List<Waiting>()
   for group in network.groups {
     (from, missed) = first_miss(network, gone, group, crowd) else continue
-    off = network.trains[from.train].calls[from.call]
+    off = network.trains[from.stop.train].calls[from.stop.call]
     if off.station != network.junction { continue }
-    ready: Time =
-      times(gone, from).arrives + network.stations[off.station].walks[off.platform][call.platform]
+    ready: Time = time_at(network, gone, from)
+      + network.stations[off.station].walks[off.platform][call.platform]
     if missed != stop {
-      if from == stop { continue }
+      if from.stop == stop { continue }
       if not times(gone, stop).departs < ready <= call.planned.departs + call.hold_limit {
         continue
       }
@@ -214,7 +223,7 @@ pub fn waiting_for(
 }
 
 // People who need the same news. `arrives` is none if they're stranded.
-pub data Party { from: Stop, missed: Stop, home: Text, arrives: Int?, passengers: Int = 0 }
+pub data Party { from: Place, missed: Stop, home: Text, arrives: Int?, passengers: Int = 0 }
 
 // Everyone who misses a train.
 pub fn parties(network: Network, forecast: Forecast, crowd: Crowd = Crowd {}) -> List<Party> {

@@ -36,6 +36,10 @@ pub data Call { station: Size, platform: Size, planned: Times, hold_limit: Minut
 // One call of one train.
 pub data Stop { train: Size, call: Size }
 
+// Where passengers set off from to find a train. They've arrived on this one, or else their journey
+// starts here, and they're on its platform at its timetabled departure.
+pub data Place { stop: Stop, is_origin: Bool = false }
+
 // A ride on one train.
 pub data Leg { from: Stop, to: Stop }
 

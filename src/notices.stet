@@ -73,7 +73,7 @@ pub fn in_order(take notices: List<Notice>, forecast: Forecast) -> List<Notice> 
 
 fn Notice.rank(self, forecast: Forecast) -> (Int, Time) {
   missed = @outcome.missed() else panic("a notice is about a missed train")
-  arrives = forecast.arrival(missed.from)
+  arrives = forecast.arrival(missed.from.stop)
   if @outcome is not :stranded(_) { return (1, arrives) }
   (if forecast.now - arrives <= urgent_minutes { 0 } else { 2 }, arrives)
 }
@@ -81,10 +81,10 @@ fn Notice.rank(self, forecast: Forecast) -> (Int, Time) {
 // Says who the notice is for, as in "12 for Kelby on IC 204 (Wexford 17:44) miss RB 31."
 pub fn Notice.audience(self, network: Network, forecast: Forecast) -> Text {
   missed = @outcome.missed() else panic("a notice is about a missed train")
-  (feeder, train) = (network.train_name(missed.from), network.train_name(missed.to))
+  (feeder, train) = (network.train_name(missed.from.stop), network.train_name(missed.to))
   verb = if @passengers == 1 { "misses" } else { "miss" }
   "{@passengers.with_commas()} for {network.stations[@destination].name} on {feeder} "
-    + "({network.station_name(missed.from)} {clock.show(forecast.arrival(missed.from))}) {verb} {train}."
+    + "({network.station_name(missed.from.stop)} {clock.show(forecast.arrival(missed.from.stop))}) {verb} {train}."
 }
 
 // Says what they should do instead.
@@ -92,7 +92,7 @@ pub fn Notice.directions(self, network: Network, forecast: Forecast) -> Text {
   :rerouted(missed, route, arrives) = @outcome else return "There is no later service."
   steps = route.map(leg => {
     (train, end) = (network.train_name(leg.from), network.station_name(leg.to))
-    if leg.from == missed.from { return "stay on {train} to {end}" }
+    if leg.from == missed.from.stop { return "stay on {train} to {end}" }
     departs = clock.show(forecast.departure(leg.from))
     "take {train} at {departs} from platform {network.platform_name(leg.from)} to {end}"
   })

@@ -2,7 +2,7 @@ import ./board { Board }
 import ./choices { Choice, Record }
 import ./loading { Files }
 import ./model { Party }
-import ./network { Stop }
+import ./network { Place, Stop }
 import ./outlook { Outlook }
 import ./samples
 
@@ -81,9 +81,8 @@ test "stranded passengers move to the bottom once they've been there for 30 minu
 
 fn audience_of(network: Network, forecast: Forecast, party: Party) -> Text {
   (feeder, missed) =
-    (network.trains[party.from.train].name, network.trains[party.missed.train].name)
-  place =
-    "{model.station(network, party.from)} {clock.show(model.times(forecast, party.from).arrives)}"
+    (network.trains[party.from.stop.train].name, network.trains[party.missed.train].name)
+  place = "{model.station(network, party.from.stop)} {clock.show(model.time_at(network, forecast, party.from))}"
   verb = if party.passengers == 1 { "misses" } else { "miss" }
   "{party.passengers} for {party.home} on {feeder} ({place}) {verb} {missed}."
 }
@@ -103,12 +102,12 @@ fn follow(network: Network, forecast: Forecast, party: Party, directions: Str) -
   for step in steps.split_text(", then ") {
     match step.words().list() {
       ["stay", "on", train, "to", end] => {
-        expect train == network.trains[here.train].name
-        departures.push(model.times(forecast, here).departs)
-        here = ride(network, here, end)
+        expect train == network.trains[here.stop.train].name
+        departures.push(model.times(forecast, here.stop).departs)
+        here = ride(network, here.stop, end)
       }
       ["take", train, "at", time, "from", "platform", platform, "to", end] => {
-        boarded = samples.stop(network, train, model.station(network, here))
+        boarded = samples.stop(network, train, model.station(network, here.stop))
         call = network.trains[boarded.train].calls[boarded.call]
         expect platform == network.stations[call.station].platforms[call.platform]
         expect time == clock.show(model.times(forecast, boarded).departs)
@@ -120,15 +119,15 @@ fn follow(network: Network, forecast: Forecast, party: Party, directions: Str) -
     }
   }
 
-  expect model.station(network, here) == party.home
-  expect model.times(forecast, here).arrives == arrives
+  expect model.station(network, here.stop) == party.home
+  expect model.times(forecast, here.stop).arrives == arrives
   departures[0]
 }
 
-fn ride(network: Network, from: Stop, end: Str) -> Stop {
+fn ride(network: Network, from: Stop, end: Str) -> Place {
   to = samples.stop(network, network.trains[from.train].name, end)
   expect to.call > from.call
-  to
+  Place { stop: to }
 }
 
 // Checks the notices against the model, and their order at every minute, and returns how many
@@ -149,7 +148,7 @@ fn compare_with_model(seed: u32) -> Int {
     [notice] = notices.filter(notice => notice.audience(network, forecast) == audience)
       else panic("there should be one notice: {audience}")
     leaves = follow(network, forecast, party, notice.directions(network, forecast))
-    (copy notice, model.times(forecast, party.from).arrives, leaves)
+    (copy notice, model.time_at(network, forecast, party.from), leaves)
   })
 
   for now in 595..740 {

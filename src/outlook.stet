@@ -5,8 +5,8 @@ import ./decision { Connection, Decision, Hold, Window }
 import ./detours { Detours }
 import ./forecast { Forecast }
 import ./journey { Change, Outcome }
-import ./network { Network, Stop }
-import ./routes { walk_time }
+import ./network { Network, Place, Stop }
+import ./routes { sets_off, walk_time }
 import ./search
 
 pub type Outlook {
@@ -167,8 +167,8 @@ fn Outlook.window(self, network: Network, stop: Stop) -> Window {
 
 // Returns the end of the hold that this change needs, if it's at one station and the limit allows.
 fn Outlook.wait_for(self, network: Network, gone: Forecast, change: Change) -> Time? {
-  if change.from == change.to { return none }
-  if network.call(change.from).station != network.call(change.to).station { return none }
+  if change.from.stop == change.to { return none }
+  if network.call(change.from.stop).station != network.call(change.to).station { return none }
   ready = change.ready(network, gone)
   if @window(network, change.to).allows(ready) { ready } else { none }
 }
@@ -246,7 +246,7 @@ fn Outlook.latecomers(
   var groups = List<Size>()
   for index, outcome in @outcomes {
     missed = outcome.missed() else continue
-    if gone.arrival(missed.from) > trip_ends { continue }
+    if gone.time_at(network, missed.from) > trip_ends { continue }
     if @detours.may_ride(network, index, stop.train) { continue }
     at_best = soonest[network.destination(network.groups[index])] else continue
     if not (outcome.arrival() is some(arrives) and arrives < at_best) { groups.push(index) }
@@ -264,7 +264,7 @@ fn Outlook.connections(
   stop: Stop,
   parties: [Party],
 ) -> List<Connection> {
-  var by_feeder = Map<Stop, Connection>(), held = copy gone
+  var by_feeder = Map<Place, Connection>(), held = copy gone
   for Party { group, if_gone } in parties {
     missed = if_gone.missed() else continue
     if missed.to != stop {
@@ -291,7 +291,8 @@ spec fn is_just_enough(
   connections: [Connection],
 ) -> Bool {
   every connection in connections {
-    walk_time(network, connection.feeder, stop) == until - forecast.arrives(connection.feeder)
+    walk_time(network, connection.feeder.stop, stop)
+      == until - sets_off(network, forecast, connection.feeder)
   }
 }
 

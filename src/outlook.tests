@@ -98,7 +98,7 @@ fn check_groups(
 
 // Everyone that the train could wait for is under just one of its holds, the shortest first.
 fn check_connections(waiting: [Waiting], decision: Decision) {
-  var missing = Map<Stop, Int>()
+  var missing = Map<Place, Int>()
   for party in waiting {
     missing.get_or_insert(party.from, 0) += party.group.passengers
   }

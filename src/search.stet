@@ -4,12 +4,12 @@ part proofs/search
 import ./clock { Time }
 import ./forecast { Forecast }
 import ./journey { Change }
-import ./network { Call, Leg, Network, Stop }
-import ./routes { can_change, can_ride, end_of, is_route, leads_to }
+import ./network { Call, Leg, Network, Place, Stop }
+import ./routes { can_change, can_ride, end_of, is_route, leads_to, sets_off }
 
 // A stop where the passengers could get off. `previous` is the position of the arrival from which
 // they walked to `boarded`.
-data Arrival { stop: Stop, boarded: Stop, previous: Size }
+data Arrival { place: Place, boarded: Stop, previous: Size }
 
 type Search {
   // With none, the search goes everywhere.
@@ -25,13 +25,13 @@ type Search {
   best: Arrival? = none,
 }
 
-// Returns the route that arrives first, with the fewest changes if several do. The passengers are
-// on the train that arrives at `start`, and may stay on it. No train that has left is any use, and
-// nor is a cancelled part of a run.
+// Returns the route that arrives first, with the fewest changes if several do. The passengers need
+// no walk to their own train, at `start`. No train that has left is any use, and nor is a cancelled
+// part of a run.
 pub fn quickest_route(
   network: Network,
   forecast: Forecast,
-  start: Stop,
+  start: Place,
   destination: Size,
 ) -> List<Leg>? {
   // **If there's any route, it finds one, and no other arrives sooner.**
@@ -39,7 +39,8 @@ pub fn quickest_route(
     every other: List<Leg> {
       if leads_to(network, forecast, start, other, destination) {
         result is some(found)
-          and forecast.arrives(end_of(start, found)) <= forecast.arrives(end_of(start, other))
+          and forecast.arrives(end_of(start.stop, found))
+            <= forecast.arrives(end_of(start.stop, other))
       }
     }
   }
@@ -50,14 +51,14 @@ pub fn quickest_route(
   }
 
   var search = Search.new(network, start, destination)
-  if not forecast.has_left(start) { search.ride(network, forecast, start, 0) }
+  if not forecast.has_left(start.stop) { search.ride(network, forecast, start.stop, 0) }
   search.explore(network, forecast, 0)
 
   // A route that arrived before the best one would have been ridden to its end, and be the best.
   prove every other: List<Leg> {
     if search.is_finished(network, forecast, start)
         and leads_to(network, forecast, start, other, destination) {
-      not search.is_open(forecast, forecast.arrives(end_of(start, other)))
+      not search.is_open(forecast, forecast.arrives(end_of(start.stop, other)))
     }
   } by {
     covers_route(search, network, forecast, start, other, other.size)
@@ -69,7 +70,7 @@ pub fn quickest_route(
 // Returns the earliest arrival at each station, for someone who leaves on this train, here or where
 // it starts again after a cancelled part.
 pub fn arrivals_by_way_of(network: Network, forecast: Forecast, start: Stop) -> List<Time?> {
-  var search = Search.new(network, start, none)
+  var search = Search.new(network, Place { stop: start }, none)
   for call in start.call..network.trains[start.train].calls.size {
     if call == start.call or forecast.is_cancelled(Stop { ..start, call: call - 1 }) {
       search.ride(network, forecast, Stop { ..start, call }, 0)
@@ -84,10 +85,10 @@ pub fn arrivals_by_way_of(network: Network, forecast: Forecast, start: Stop) -> 
   })
 }
 
-fn Search.new(network: Network, start: Stop, destination: Size?) -> Search {
+fn Search.new(network: Network, start: Place, destination: Size?) -> Search {
   Search {
     destination,
-    arrivals: [Arrival { stop: start, boarded: start, previous: 0 }],
+    arrivals: [Arrival { place: start, boarded: start.stop, previous: 0 }],
     earliest: List.filled(network.platform_count, none),
     boarded_at: network.trains.map(train => train.calls.size - 1),
   }
@@ -98,7 +99,7 @@ fn Search.explore(edit self, network: Network, forecast: Forecast, first: Size) 
   claim @builds_on(forecast, old self)
   claim if (old self).is_sound(network, forecast) {
     @is_sound(network, forecast)
-      and every i in first..@arrivals.size { @has_explored(network, forecast, @arrivals[i].stop) }
+      and every i in first..@arrivals.size { @has_explored(network, forecast, @arrivals[i].place) }
   }
 
   spec was_sound = @is_sound(network, forecast)
@@ -107,7 +108,7 @@ fn Search.explore(edit self, network: Network, forecast: Forecast, first: Size) 
     invariant if was_sound { @is_sound(network, forecast) }
     invariant if was_sound {
       every i in first..min(next, @arrivals.size) {
-        @has_explored(network, forecast, @arrivals[i].stop)
+        @has_explored(network, forecast, @arrivals[i].place)
       }
     }
 
@@ -120,12 +121,12 @@ fn Search.explore(edit self, network: Network, forecast: Forecast, first: Size) 
 fn Search.change_trains(edit self, network: Network, forecast: Forecast, position: Size) {
   claim position < old @arrivals.size and @builds_on(forecast, old self)
   claim if (old self).is_sound(network, forecast) {
-    @is_sound(network, forecast) and @has_explored(network, forecast, @arrivals[position].stop)
+    @is_sound(network, forecast) and @has_explored(network, forecast, @arrivals[position].place)
   }
 
-  from = @arrivals[position].stop
-  if not @could_improve(forecast, forecast.arrival(from)) { return }
-  stops = network.stations[network.call(from).station].stops
+  from = @arrivals[position].place
+  if not @could_improve(forecast, forecast.time_at(network, from)) { return }
+  stops = network.stations[network.call(from.stop).station].stops
   for done, to in stops {
     invariant @builds_on(forecast, old self)
     invariant if (old self).is_sound(network, forecast) { @is_sound(network, forecast) }
@@ -143,7 +144,7 @@ fn Search.change_trains(edit self, network: Network, forecast: Forecast, positio
 }
 
 fn Search.could_improve(self, forecast: Forecast, time: Time) -> Bool {
-  if @best is some(best) { time < forecast.arrival(best.stop) } else { true }
+  if @best is some(best) { time < forecast.arrival(best.place.stop) } else { true }
 }
 
 // Notes an arrival at each later call of the train, as far as where it was boarded before, or where
@@ -177,20 +178,20 @@ fn Search.ride(edit self, network: Network, forecast: Forecast, boarded: Stop, p
 
     platform = network.platform_id(stop)
     if some(network.call(stop).station) == @destination {
-      @best = Arrival { stop, boarded, previous }
+      @best = Arrival { place: Place { stop }, boarded, previous }
     } else if not (@earliest[platform] is some(known) and known <= time) {
       @earliest[platform] = time
-      @arrivals.push(Arrival { stop, boarded, previous })
+      @arrivals.push(Arrival { place: Place { stop }, boarded, previous })
     }
   }
 }
 
 fn Search.route_to(self, end: Arrival) -> List<Leg> {
-  claim result.last()?.to == end.stop
+  claim result.last()?.to == end.place.stop
 
   var legs = List<Leg>(), arrival = end
   loop {
-    legs.push(Leg { from: arrival.boarded, to: arrival.stop })
+    legs.push(Leg { from: arrival.boarded, to: arrival.place.stop })
     if arrival.previous == 0 { return legs.reversed() }
     arrival = @arrivals[arrival.previous]
   }

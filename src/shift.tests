@@ -9,7 +9,7 @@ import ./decision { Decision, Hold }
 import ./desk { Desk, down, left, right, up }
 import ./forecast { Forecast, Report }
 import ./model { Crowd, Party, Waiting }
-import ./network { Group, Network, Stop }
+import ./network { Group, Network, Place, Stop }
 import ./notices { Notice }
 import ./samples
 
@@ -174,9 +174,9 @@ fn Shift.waiting_for(self, stop: Stop) -> List<Waiting> {
 
 // Those whom a choice that's still to be made could help: their train, the one that they miss, and
 // their home.
-fn Shift.hopeful(self, forecast: Forecast) -> Set<(Stop, Stop, Text)> {
+fn Shift.hopeful(self, forecast: Forecast) -> Set<(Place, Stop, Text)> {
   board = @desk.app.board
-  var hopeful = Set<(Stop, Stop, Text)>()
+  var hopeful = Set<(Place, Stop, Text)>()
   for decision in board.decisions {
     if board.status(decision) is :settled(_) { continue }
     call = @network.trains[decision.stop.train].calls[decision.stop.call]

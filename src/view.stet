@@ -114,7 +114,7 @@ fn decision_cell(app: App, decision: Decision, column: Size) {
     1 => ui.label("{network.train_name(decision.stop)} to {network.terminus_name(decision.stop)}")
     2 => {
       feeders = decision.holds.flat_map(hold => hold.connections.map(connection => {
-        "{network.train_name(connection.feeder)} ({connection.passengers.with_commas()})"
+        "{network.train_name(connection.feeder.stop)} ({connection.passengers.with_commas()})"
       }))
 
       ui.label(feeders.join(", "))

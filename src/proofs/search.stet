@@ -23,16 +23,16 @@ spec fn is_searchable(network: Network, forecast: Forecast) -> Bool {
 
 // Whether something at this time could still lead to a better route.
 spec fn Search.is_open(self, forecast: Forecast, time: Int) -> Bool {
-  if @best is some(best) { time < forecast.arrives(best.stop) }
+  if @best is some(best) { time < forecast.arrives(best.place.stop) }
 }
 
 // Whether the passengers are known to reach this call's platform by that time.
 spec fn Search.reaches(self, network: Network, forecast: Forecast, call: Call, time: Int) -> Bool {
   any arrival in @arrivals {
-    network.listed(arrival.stop) is some(known)
+    network.listed(arrival.place.stop) is some(known)
       and known.station == call.station
       and known.platform == call.platform
-      and forecast.arrives(arrival.stop) <= time
+      and sets_off(network, forecast, arrival.place) <= time
   }
 }
 
@@ -71,12 +71,12 @@ spec fn Search.is_sound(self, network: Network, forecast: Forecast) -> Bool {
   }
 }
 
-spec fn can_catch(network: Network, forecast: Forecast, from: Stop, to: Stop) -> Bool {
+spec fn can_catch(network: Network, forecast: Forecast, from: Place, to: Stop) -> Bool {
   can_change(network, forecast, from, to) and forecast.departs(to) > forecast.now
 }
 
 // Whether it has boarded every train that's worth changing to from here.
-spec fn Search.has_explored(self, network: Network, forecast: Forecast, from: Stop) -> Bool {
+spec fn Search.has_explored(self, network: Network, forecast: Forecast, from: Place) -> Bool {
   every to: Stop {
     if can_catch(network, forecast, from, to) and @is_open(forecast, forecast.departs(to)) {
       @has_ridden(network, forecast, to)
@@ -90,14 +90,14 @@ spec fn Search.builds_on(self, forecast: Forecast, earlier: Search) -> Bool {
     and earlier.arrivals.is_prefix_of(@arrivals)
     and @boarded_at.size == earlier.boarded_at.size
     and (every train, call in earlier.boarded_at { @boarded_at[train] <= call })
-    and if earlier.best is some(was) { not @is_open(forecast, forecast.arrives(was.stop)) }
+    and if earlier.best is some(was) { not @is_open(forecast, forecast.arrives(was.place.stop)) }
 }
 
-spec fn Search.is_finished(self, network: Network, forecast: Forecast, start: Stop) -> Bool {
+spec fn Search.is_finished(self, network: Network, forecast: Forecast, start: Place) -> Bool {
   @is_sound(network, forecast)
-    and (forecast.departs(start) <= forecast.now or @has_ridden(network, forecast, start))
+    and (forecast.departs(start.stop) <= forecast.now or @has_ridden(network, forecast, start.stop))
     and @has_explored(network, forecast, start)
-    and every arrival in @arrivals { @has_explored(network, forecast, arrival.stop) }
+    and every arrival in @arrivals { @has_explored(network, forecast, arrival.place) }
 }
 
 // A route that arrives early enough to matter only uses trains that the search has boarded.
@@ -105,7 +105,7 @@ proof fn covers_route(
   search: Search,
   network: Network,
   forecast: Forecast,
-  start: Stop,
+  start: Place,
   route: [Leg],
   count: Int,
 ) {
@@ -120,6 +120,6 @@ proof fn covers_route(
 
   if count > 1 {
     covers_route(search, network, forecast, start, route, count - 1)
-    prove can_ride(network, forecast, route[count - 2].to, leg)
+    prove can_ride(network, forecast, Place { stop: route[count - 2].to }, leg)
   }
 }
