@@ -1,6 +1,6 @@
 import ./clock { Time }
-import ./journey { Change }
 import ./network { Place, Stop }
+import ./setbacks { Setback }
 
 fn effect(passengers: Passengers, if_gone: Time?, if_held: Time?) -> Effect {
   Effect { group: 0, passengers, if_gone: outcome(if_gone), if_held: outcome(if_held) }
@@ -8,7 +8,8 @@ fn effect(passengers: Passengers, if_gone: Time?, if_held: Time?) -> Effect {
 
 fn outcome(arrival: Time?) -> Outcome {
   stop = Stop { train: 0, call: 0 }
-  :as_planned(arrival else return :stranded(Change { from: Place { stop }, to: stop }))
+  :as_planned(arrival
+    else return :stranded(Setback { from: Place { stop }, to: stop, cause: :missed }))
 }
 
 test "gains, losses and stranded passengers are each kept apart" {

@@ -95,11 +95,11 @@ pub type Board {
 
   // **The dispatcher is asked about every train that someone will miss here,** until it has left.
   claim every outcome in @outlook.outcomes {
-    if outcome is :rerouted(missed, _, _) | :stranded(missed)
-        and @network.listed(missed.to)?.station == @network.junction
-        and not @outlook.forecast.cancels(missed.to)
-        and @outlook.forecast.departs(missed.to) > @now {
-      any decision in @decisions { decision.stop == missed.to }
+    if outcome is :rerouted(setback, _, _) | :stranded(setback)
+        and setback.cause is :missed
+        and @network.listed(setback.to)?.station == @network.junction
+        and @outlook.forecast.departs(setback.to) > @now {
+      any decision in @decisions { decision.stop == setback.to }
     }
   }
 
@@ -115,14 +115,25 @@ pub type Board {
     has_same_ends(@network, @outlook.detours.journey(@network, @outlook.forecast, i), plan)
   }
 
-  // **Nobody is sent to a train that has already left.**
+  // **Nobody is sent to a train that has already left, or on a cancelled part of a run.**
   claim every outcome in @outlook.outcomes {
     if outcome is :rerouted(_, route, _) {
-      every leg in route { @outlook.forecast.departs(leg.from) > @now }
+      every leg in route {
+        @outlook.forecast.departs(leg.from) > @now and @outlook.reported.runs_through(leg)
+      }
     }
   }
 
-  // **Everyone who misses a train is on the list,** until they've left by another.
+  // **Nobody is counted as riding a cancelled part of a run.**
+  claim every i, outcome in @outlook.outcomes {
+    if outcome is :as_planned(_) {
+      every leg in @outlook.detours.journey(@network, @outlook.forecast, i).legs {
+        @outlook.reported.runs_through(leg)
+      }
+    }
+  }
+
+  // **Everyone who misses or loses a train is on the list,** until they've left by another.
   claim @outlook.outcomes.size == @network.groups.size and every i, outcome in @outlook.outcomes {
     outcome is :as_planned(_) or any notice in @notices {
       notice.outcome == outcome
@@ -193,7 +204,7 @@ fn Board.of(
   // Without this step, the claims about decisions take a long search.
   proof lists_own_stops(network, network.junction)
 
-  listed = notices.in_order(notices.gather(network, outlook.outcomes), outlook.forecast)
+  listed = notices.in_order(notices.gather(network, outlook.outcomes), network, outlook.forecast)
   Board { network, mode, feed, record, now, outlook, decisions, notices: listed }
 }
 

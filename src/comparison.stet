@@ -163,19 +163,21 @@ fn group_row(
   })
 }
 
-// Those who miss this train are shown with their next service, and others with what they miss.
+// Those who miss or lose this train are shown with their next service, and others with what they
+// miss or lose.
 fn outcome_cell(network: Network, stop: Stop, outcome: Outcome) -> (Text, Style) {
   match outcome {
     :as_planned(arrives) => (clock.show(arrives), styles.plain)
-    :rerouted(missed, route, arrives) => {
-      how = if missed.to == stop {
+    :rerouted(setback, route, arrives) => {
+      how = if setback.to == stop {
         "by {network.train_name(route[0].from)}"
       } else {
-        "(misses {network.train_name(missed.to)})"
+        verb = if setback.cause is :missed { "misses" } else { "loses" }
+        "({verb} {network.train_name(setback.to)})"
       }
 
       ("{clock.show(arrives)} {how}", styles.caution)
     }
-    :stranded(missed) => ("STRANDED, {network.station_name(missed.from.stop)}", styles.alarm)
+    :stranded(setback) => ("STRANDED, {network.station_name(setback.from.stop)}", styles.alarm)
   }
 }

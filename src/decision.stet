@@ -18,8 +18,9 @@ pub Plan is FromText {
   }
 }
 
-// The passengers on one arriving train who want to change to this one, by plan or because they miss
-// their own. `groups` has their positions in the network's list.
+// The passengers on one arriving train, or who were to start out on one, who want to change to this
+// one, by plan or because they miss or lose their own. `groups` has their positions in the
+// network's list.
 pub data Connection { feeder: Place, passengers: Int = 0, groups: List<Size> = [] }
 
 // Waiting just long enough for `connections`. That takes in those of any shorter hold too.

@@ -1,23 +1,25 @@
-// Where the passengers who missed a train have gone since. They're taken to do as the board said at
-// the time, so a later report can't put them on a train that they let go by, or take them off one.
+// Where the passengers who missed or lost a train have gone since. They're taken to do as the board
+// said at the time, so a later report can't put them on a train that they let go by, or take them
+// off one.
 import ./choices { Record }
 import ./clock { Time }
 import ./delays { Entry, Feed, has_gone }
 import ./forecast { Forecast }
 import ./journey { Change }
-import ./network { Group, Leg, Network }
+import ./network { Group, Leg, Network, Place }
+import ./setbacks
 
 // Directions that a group was given. They begin with `change`, whose two stops are the same if it's
-// to stay on board. `journey` is their whole trip, if they follow them. `since` is when they were
-// first told to make that change.
+// to take their own train. `journey` is their whole trip, if they follow them. `since` is when they
+// were first told to make that change.
 data Detour { change: Change, journey: Group, since: Time }
 
 // By the group's position in the network, and oldest first. Only the last may be yet to begin.
 pub type Detours { by_group: Map<Size, List<Detour>> }
 
-// Whether the two journeys set off on the same train from the same station, and end at one station.
+// Whether the two journeys set off from one station, and end at one station.
 pub spec fn has_same_ends(network: Network, a: Group, b: Group) -> Bool {
-  a.legs[0].from == b.legs[0].from
+  network.listed(a.legs[0].from)?.station == network.listed(b.legs[0].from)?.station
     and network.listed(a.last_stop())?.station == network.listed(b.last_stop())?.station
 }
 
@@ -104,13 +106,12 @@ fn trains_with_news(network: Network, feed: Feed, record: Record) -> Map<Time, S
 fn direct(network: Network, forecast: Forecast, group: Group, edit detours: List<Detour>) {
   claim if all_lead_home(network, group, old detours) { all_lead_home(network, group, detours) }
 
-  // No train is early, so until then they can't act on anything.
-  if network.call(group.legs[0].to).planned.arrives > forecast.now + 1 { return }
+  if detours.is_empty() and is_too_soon(network, forecast, group) { return }
 
   unused = detours.split_off(begun_count(network, forecast, detours))
   current = detours.last()?.journey else group
-  :rerouted(missed, route, _) = journey.travel(network, forecast, current) else return
-  var next = Detour.new(current, missed, route, forecast.now)
+  :rerouted(setback, route, _) = journey.travel(network, forecast, current) else return
+  var next = Detour.new(current, setback.from, route, forecast.now)
   if unused.first_where(detour => detour.change == next.change) is some(same) {
     next.since = same.since
   }
@@ -118,26 +119,42 @@ fn direct(network: Network, forecast: Forecast, group: Group, edit detours: List
   detours.push(next)
 }
 
-fn Detour.new(group: Group, missed: Change, route: [Leg], since: Time) -> Detour {
-  claim result.journey.legs[0].from == group.legs[0].from
+// No train is early, so they can't act on anything until their first is due out, and until it's due
+// in, only on losing it.
+fn is_too_soon(network: Network, forecast: Forecast, group: Group) -> Bool {
+  network.call(group.legs[0].from).planned.departs > forecast.now + 1
+    or (network.call(group.legs[0].to).planned.arrives > forecast.now + 1
+      and setbacks.first(network, forecast, group.legs[..1]) is none)
+}
+
+fn Detour.new(group: Group, from: Place, route: [Leg], since: Time) -> Detour {
+  claim result.journey.legs[0].from
+    == if from.is_origin { route[0].from } else { group.legs[0].from }
   claim route.last()?.to == result.journey.last_stop()
 
-  last =
-    group.legs.find_where(leg => leg.to == missed.from.stop) else panic("it's one of their changes")
-  legs = if route[0].from == missed.from.stop {
-    group.legs[..last] + [Leg { ..group.legs[last], to: route[0].to }] + route[1..]
-  } else {
-    group.legs[..=last] + route
+  change = Change { from, to: route[0].from }
+  if from.is_origin {
+    return Detour { change, journey: Group { ..group, legs: copy route }, since }
   }
 
-  Detour { change: Change { ..missed, to: route[0].from }, journey: Group { ..group, legs }, since }
+  last = group.legs.find_where(
+    leg => leg.from.train == from.stop.train and leg.from.call < from.stop.call <= leg.to.call
+  ) else panic("they're on that train")
+  legs = if route[0].from == from.stop {
+    group.legs[..last] + [Leg { ..group.legs[last], to: route[0].to }] + route[1..]
+  } else {
+    group.legs[..last] + [Leg { ..group.legs[last], to: from.stop }] + route
+  }
+
+  Detour { change, journey: Group { ..group, legs }, since }
 }
 
 // Whether its first train has left, with them on it. It may turn out to have gone before they were
-// told to take it.
+// told to take it, or not to have run.
 fn Detour.has_begun(self, network: Network, forecast: Forecast) -> Bool {
   @since < forecast.departure(@change.to)
     and forecast.has_left(@change.to)
+    and not forecast.is_cancelled(@change.to)
     and (@change.from.stop == @change.to or @change.is_made(network, forecast))
 }
 

@@ -2,20 +2,13 @@
 import random
 import ./board { Board, Mode }
 import ./choices { Choice }
-import ./clock
 import ./decision { Plan }
-import ./forecast { Report }
 import ./loading
 import ./model { Crowd }
 import ./network { Network, Stop }
-import ./samples
+import ./samples { report_line }
 
 const header = "time,train,station,event,minutes\n"
-
-fn report_line(network: Network, time: Time, report: Report) -> Text {
-  place = "{network.trains[report.stop.train].name},{model.station(network, report.stop)}"
-  "{clock.show(time)},{place},{report.event.name},{report.late}\n"
-}
 
 // Holds a train as long as it may be, or releases it.
 fn choose(edit rng: random.Rng, edit board: Board) {
@@ -45,10 +38,12 @@ fn check(board: Board, crowd: Crowd) -> Int {
   var twice_missed = 0
   for i, group in network.groups {
     outcome = board.outlook.outcomes[i]
-    missed = model.first_miss(network, forecast, group, crowd)
-    expect outcome.missed().map(change => (change.from, change.to)) == missed
+    setback = model.first_setback(network, forecast, group, crowd)
+    expect outcome.setback() == setback
     expect outcome.arrival() == model.homecoming(network, forecast, group, crowd)?.0
-    if missed is not none and crowd.journey(network, forecast, group) != group { twice_missed += 1 }
+    if setback is not none and crowd.journey(network, forecast, group) != group {
+      twice_missed += 1
+    }
   }
 
   for decision in board.decisions {
@@ -68,14 +63,14 @@ fn check_rescues(board: Board, crowd: Crowd) -> Int {
   (network, forecast) = (board.network, board.outlook.forecast)
   var rescues = 0
   for i, group in network.groups {
-    :stranded(missed) = board.outlook.outcomes[i] else continue
-    if network.call(missed.from.stop).station != network.junction { continue }
+    :stranded(setback) = board.outlook.outcomes[i] else continue
+    if network.call(setback.from.stop).station != network.junction { continue }
     for stop in network.stations[network.junction].stops {
       (call, leaves) = (network.call(stop), model.times(forecast, stop).departs)
-      if leaves <= board.now { continue }
+      if leaves <= board.now or model.is_cancelled(forecast, stop) { continue }
       for until in leaves + 1..=call.planned.departs + call.hold_limit {
         held = day(board, (stop, until))
-        if not model.can_change(network, held, missed.from, stop) { continue }
+        if not model.can_change(network, held, setback.from, stop) { continue }
         if model.homecoming(network, held, group, crowd) is none { continue }
         expect board.decisions.any(
           decision => decision.stop == stop and decision.holds.any(hold => {
@@ -85,7 +80,7 @@ fn check_rescues(board: Board, crowd: Crowd) -> Int {
               )
           })
         )
-        if stop != missed.to { rescues += 1 }
+        if stop != setback.to { rescues += 1 }
         break
       }
     }
@@ -96,6 +91,7 @@ fn check_rescues(board: Board, crowd: Crowd) -> Int {
 
 test "all day, each group is where the board's directions have taken it, and no rescue is missed" {
   set_time_limit(120s)
+  is_bad = each(false, true)
   var twice_missed = 0, rescues = 0
   for seed in 0..20 {
     var rng = random.new(u32(seed)), delays: Text = header
@@ -103,7 +99,7 @@ test "all day, each group is where the board's directions have taken it, and no 
     var board = Board.new(network, :live, Record.new(), 595), crowd = Crowd.new(595)
     for now in 596..700 {
       if rng.below(2) == 0 {
-        delays.add(report_line(network, board.now, samples.random_report(edit rng, network)))
+        delays.add(report_line(network, board.now, samples.random_news(edit rng, network, is_bad)))
       }
 
       if rng.below(6) == 0 and rng.choice(board.record.choices.last_items(2)) is some(choice) {
@@ -124,10 +120,13 @@ test "all day, each group is where the board's directions have taken it, and no 
 }
 
 test "if reports have different times, the order of their lines changes nothing" {
+  is_bad = each(false, true)
   var rng = random.new(u32(each(0..20)))
   network = loading.load(samples.random_files(edit rng))
-  var lines =
-    List.filled_by(50, i => report_line(network, 595 + i, samples.random_report(edit rng, network)))
+  var lines = List.filled_by(
+    50,
+    i => report_line(network, 595 + i, samples.random_news(edit rng, network, is_bad)),
+  )
   var in_order = Board.new(network, each(Mode.all), Record.new(), 600)
   var shuffled = copy in_order
   in_order.set_delays(concat([header, lines.join("")]))

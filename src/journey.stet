@@ -4,59 +4,43 @@ import ./forecast { Forecast }
 import ./network { Group, Leg, Network, Place, Stop }
 import ./routes { end_of, is_route, leads_to, sets_off, walk_fits }
 import ./search
+import ./setbacks { Setback, is_clear }
 
 // Going from one train to another, at the same station.
 pub data Change { from: Place, to: Stop }
 
-// A group keeps to its plan until it misses a train. It then takes the quickest route from there,
-// by trains that are still to leave.
+// A group keeps to its plan until it misses or loses a train. It then takes the quickest route from
+// there, by trains that are still to leave.
 pub type Outcome =
   | as_planned(arrives: Time)
-  | rerouted(missed: Change, route: List<Leg>, arrives: Time)
-  | stranded(missed: Change)
-
-// Whether this is the first of the journey's changes that the full walk doesn't fit.
-pub spec fn is_first_miss(
-  network: Network,
-  forecast: Forecast,
-  legs: [Leg],
-  missed: Change,
-) -> Bool {
-  any i in 1..legs.size {
-    missed.from == Place { stop: legs[i - 1].to }
-      and missed.to == legs[i].from
-      and not walk_fits(network, forecast, missed.from, missed.to)
-      and every j in 1..i {
-        walk_fits(network, forecast, Place { stop: legs[j - 1].to }, legs[j].from)
-      }
-  }
-}
+  | rerouted(setback: Setback, route: List<Leg>, arrives: Time)
+  | stranded(setback: Setback)
 
 // Whether this is what becomes of the group.
 pub spec fn Outcome.is_right(self, network: Network, forecast: Forecast, group: Group) -> Bool {
   (legs, end) = (group.legs, group.last_stop())
   match self {
-    :as_planned(arrives) => arrives == forecast.arrives(end) and every i in 1..legs.size {
-      walk_fits(network, forecast, Place { stop: legs[i - 1].to }, legs[i].from)
-    }
-    :rerouted(missed, route, arrives) => is_first_miss(network, forecast, legs, missed)
+    :as_planned(arrives) => arrives == forecast.arrives(end)
+      and every i in 0..legs.size { is_clear(network, forecast, legs, i) }
+    :rerouted(setback, route, arrives) => setback.is_first(network, forecast, legs)
       and network.listed(end) is some(home)
-      and leads_to(network, forecast, missed.from, route, home.station)
-      and arrives == forecast.arrives(end_of(missed.from.stop, route))
-    :stranded(missed) => is_first_miss(network, forecast, legs, missed)
+      and leads_to(network, forecast, setback.from, route, home.station)
+      and arrives == forecast.arrives(end_of(setback.from.stop, route))
+    :stranded(setback) => setback.is_first(network, forecast, legs)
   }
 }
 
-// Whether those who miss a train have no better way home: none at all if they're called stranded.
+// Whether those who miss or lose a train have no better way home: none at all if they're called
+// stranded.
 pub spec fn Outcome.is_best(self, network: Network, forecast: Forecast, group: Group) -> Bool {
   home = network.listed(group.last_stop())?.station else return self is :as_planned(_)
   every route: List<Leg> {
     match self {
       :as_planned(_) => true
-      :rerouted(missed, _, arrives) => if leads_to(network, forecast, missed.from, route, home) {
-        arrives <= forecast.arrives(end_of(missed.from.stop, route))
+      :rerouted(setback, _, arrives) => if leads_to(network, forecast, setback.from, route, home) {
+        arrives <= forecast.arrives(end_of(setback.from.stop, route))
       }
-      :stranded(missed) => not leads_to(network, forecast, missed.from, route, home)
+      :stranded(setback) => not leads_to(network, forecast, setback.from, route, home)
     }
   }
 }
@@ -78,23 +62,16 @@ pub fn Change.is_made(self, network: Network, forecast: Forecast) -> Bool {
   @ready(network, forecast) <= forecast.departure(@to)
 }
 
-// The change that follows one leg of a journey.
-fn change_after(legs: [Leg], leg: Size) -> Change {
-  Change { from: Place { stop: legs[leg].to }, to: legs[leg + 1].from }
-}
-
 pub fn travel(network: Network, forecast: Forecast, group: Group) -> Outcome {
-  claim (result is :as_planned(_)) == every leg in 0..group.legs.size - 1 {
-    Change { from: Place { stop: group.legs[leg].to }, to: group.legs[leg + 1].from }.is_made(
-      network, forecast,
-    )
+  claim (result is :as_planned(_))
+    == every i in 0..group.legs.size { is_clear(network, forecast, group.legs, i) }
+
+  claim if result is :rerouted(setback, route, _) {
+    can_follow(network, forecast, setback.from, route, network.destination(group))
   }
 
-  claim if result is :rerouted(missed, route, _) {
-    can_follow(network, forecast, missed.from, route, network.destination(group))
-  }
-
-  // **No journey, planned or offered, has a change that the full walk doesn't fit.**
+  // **No journey, planned or offered, has a change that the full walk doesn't fit, or a cancelled
+  // part.**
   claim result.is_right(network, forecast, group)
 
   // **Nobody is called stranded who could still get there,** or sent by a slower way than need be.
@@ -102,21 +79,17 @@ pub fn travel(network: Network, forecast: Forecast, group: Group) -> Outcome {
     result.is_best(network, forecast, group)
   }
 
-  for leg in 0..group.legs.size - 1 {
-    change = change_after(group.legs, leg)
-    if change.is_made(network, forecast) { continue }
+  setback = setbacks.first(network, forecast, group.legs)
+    else return :as_planned(forecast.arrival(group.legs[group.legs.size - 1].to))
 
-    destination = network.destination(group)
-    route = search.quickest_route(network, forecast, change.from, destination)
-      else return :stranded(change)
-    if not can_follow(network, forecast, change.from, route, destination) {
-      panic("the search found a route that can't be followed")
-    }
-
-    return :rerouted(change, route, forecast.arrival(route[route.size - 1].to))
+  destination = network.destination(group)
+  route = search.quickest_route(network, forecast, setback.from, destination)
+    else return :stranded(setback)
+  if not can_follow(network, forecast, setback.from, route, destination) {
+    panic("the search found a route that can't be followed")
   }
 
-  :as_planned(forecast.arrival(group.legs[group.legs.size - 1].to))
+  :rerouted(setback, route, forecast.arrival(route[route.size - 1].to))
 }
 
 // Whether someone who's at `start` reaches the destination by this route. Its first leg may be on
@@ -151,11 +124,16 @@ fn can_follow(
   network.call(here.stop).station == destination
 }
 
-pub fn Outcome.missed(self) -> Change? {
+pub fn Outcome.setback(self) -> Setback? {
   match self {
     :as_planned(_) => none
-    :rerouted(missed, _, _) | :stranded(missed) => missed
+    :rerouted(setback, _, _) | :stranded(setback) => setback
   }
+}
+
+// It's none for a train that's lost.
+pub fn Outcome.missed_train(self) -> Stop? {
+  if @setback() is some(setback) and setback.cause is :missed { setback.to } else { none }
 }
 
 // Stranded passengers have no arrival time, so they can't be counted in minutes by mistake.

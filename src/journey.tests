@@ -101,8 +101,8 @@ test "every group arrives when the model says, with as few changes, or is strand
   (network, forecast) = samples.random_day(u32(each(0..150)), each(false, true))
   for group in network.groups {
     outcome = travel(network, forecast, group)
-    changes = if outcome is :rerouted(missed, route, _) {
-      route.count(leg => leg.from != missed.from.stop)
+    changes = if outcome is :rerouted(setback, route, _) {
+      route.count(leg => leg.from != setback.from.stop)
     } else {
       0
     }

@@ -3,7 +3,8 @@ import ./balance { Balance }
 import ./clock { Time }
 import ./forecast { Forecast, Report }
 import ./journey { Outcome }
-import ./network { Group, Network, Place, Stop, Times }
+import ./network { Group, Leg, Network, Place, Stop, Times }
+import ./setbacks { Setback }
 
 // The holds that still stand after these reports, which are oldest first and have all been made.
 pub fn standing_holds(
@@ -49,12 +50,13 @@ pub fn Crowd.listen(edit self, network: Network, forecast: Forecast, outcomes: [
   var told = Map<Group, List<Directions>>()
   for i, group in network.groups {
     told[group] = @obeyed(network, forecast, group)
-    :rerouted(missed, route, _) = outcomes[i] else continue
-    legs = @journey(network, forecast, group).legs
-    last =
-      legs.find_where(leg => leg.to == missed.from.stop) else panic("they aren't on that train")
-    journey = Group { ..group, legs: legs[..last + 1] + route }
-    (from, to) = (missed.from, route[0].from)
+    :rerouted(setback, route, _) = outcomes[i] else continue
+    (from, to) = (setback.from, route[0].from)
+    journey = Group {
+      ..group,
+      legs: as_far_as(@journey(network, forecast, group).legs, from) + route,
+    }
+
     same = @told.get(group)?.first_where(earlier => earlier.from == from and earlier.to == to)
     told[group].push(Directions { from, to, journey, since: same?.since else @now })
   }
@@ -62,12 +64,30 @@ pub fn Crowd.listen(edit self, network: Network, forecast: Forecast, outcomes: [
   self = Crowd { now: @now + 1, told }
 }
 
+// The part of a journey that takes them to this place.
+fn as_far_as(legs: [Leg], place: Place) -> List<Leg> {
+  var done = List<Leg>()
+  if place.is_origin { return done }
+  for leg in legs {
+    for call in leg.from.call + 1..=leg.to.call {
+      if place.stop == Stop { ..leg.from, call } { return done + [Leg { ..leg, to: place.stop }] }
+    }
+
+    done.push(leg)
+  }
+
+  panic("they aren't on that train")
+}
+
 fn Crowd.obeyed(self, network: Network, forecast: Forecast, group: Group) -> List<Directions> {
   told = @told.get(group) else return []
   var obeyed = List<Directions>()
   for directions in told {
     (from, to) = (directions.from, directions.to)
-    if not directions.since < times(forecast, to).departs <= @now { break }
+    if not directions.since < times(forecast, to).departs <= @now or is_cancelled(forecast, to) {
+      break
+    }
+
     if from.stop != to and not can_change(network, forecast, from, to) { break }
     obeyed.push(directions)
   }
@@ -127,17 +147,29 @@ pub fn reachable(network: Network, forecast: Forecast, start: Place, now: Int) -
   }
 }
 
-// The first change that a group can't make: where they get off, and the train that they miss.
-pub fn first_miss(
+// Follows a group from call to call, until it misses or loses a train.
+pub fn first_setback(
   network: Network,
   forecast: Forecast,
   group: Group,
   crowd: Crowd = Crowd {},
-) -> (Place, Stop)? {
+) -> Setback? {
   legs = crowd.journey(network, forecast, group).legs
-  for i in 1..legs.size {
-    (from, to) = (Place { stop: legs[i - 1].to }, legs[i].from)
-    if from.stop != to and not can_change(network, forecast, from, to) { return (from, to) }
+  var from = Place { stop: legs[0].from, is_origin: true }
+  for leg in legs {
+    to = leg.from
+    if is_cancelled(forecast, to) { return Setback { from, to, cause: :cancelled } }
+    if from.stop != to and not can_change(network, forecast, from, to) {
+      return Setback { from, to, cause: :missed }
+    }
+
+    for call in to.call + 1..=leg.to.call {
+      stop = Stop { ..to, call }
+      from = Place { stop }
+      if stop != leg.to and is_cancelled(forecast, stop) {
+        return Setback { from, to: stop, cause: :ends_short(stop) }
+      }
+    }
   }
 
   none
@@ -151,7 +183,7 @@ pub fn homecoming(
   crowd: Crowd = Crowd {},
 ) -> (Int, Int)? {
   home = group.legs[group.legs.size - 1].to
-  (start, _) = first_miss(network, forecast, group, crowd) else {
+  start = first_setback(network, forecast, group, crowd)?.from else {
     legs = crowd.journey(network, forecast, group).legs
     return (times(forecast, legs[legs.size - 1].to).arrives, 0)
   }
@@ -187,8 +219,8 @@ pub fn weigh(network: Network, gone: Forecast, held: Forecast, crowd: Crowd = Cr
 // A group that gets off at `from`, and reaches another train's platform when it's `ready`.
 pub data Waiting { group: Group, from: Place, ready: Time }
 
-// Everyone that the train could be held for: those who'd miss it, and those who miss another at the
-// junction and would do better if it waited for them within its limit.
+// Everyone that the train could be held for: those who'd miss it, and those who miss or lose
+// another at the junction and would do better if it waited for them within its limit.
 pub fn waiting_for(
   network: Network,
   stop: Stop,
@@ -198,13 +230,14 @@ pub fn waiting_for(
 ) -> List<Waiting> {
   call = network.trains[stop.train].calls[stop.call]
   var waiting = List<Waiting>()
+  if is_cancelled(gone, stop) { return waiting }
   for group in network.groups {
-    (from, missed) = first_miss(network, gone, group, crowd) else continue
+    Setback { from, to, cause } = first_setback(network, gone, group, crowd) else continue
     off = network.trains[from.stop.train].calls[from.stop.call]
     if off.station != network.junction { continue }
     ready: Time = time_at(network, gone, from)
       + network.stations[off.station].walks[off.platform][call.platform]
-    if missed != stop {
+    if to != stop or cause != :missed {
       if from.stop == stop { continue }
       if not times(gone, stop).departs < ready <= call.planned.departs + call.hold_limit {
         continue
@@ -223,16 +256,16 @@ pub fn waiting_for(
 }
 
 // People who need the same news. `arrives` is none if they're stranded.
-pub data Party { from: Place, missed: Stop, home: Text, arrives: Int?, passengers: Int = 0 }
+pub data Party { setback: Setback, home: Text, arrives: Int?, passengers: Int = 0 }
 
-// Everyone who misses a train.
+// Everyone who misses or loses a train.
 pub fn parties(network: Network, forecast: Forecast, crowd: Crowd = Crowd {}) -> List<Party> {
   var counts = Map<Party, Int>()
   for group in network.groups {
-    (from, missed) = first_miss(network, forecast, group, crowd) else continue
+    setback = first_setback(network, forecast, group, crowd) else continue
     home = station(network, group.legs[group.legs.size - 1].to)
     arrives = homecoming(network, forecast, group, crowd)?.0
-    counts.get_or_insert(Party { from, missed, home, arrives }, 0) += group.passengers
+    counts.get_or_insert(Party { setback, home, arrives }, 0) += group.passengers
   }
 
   counts.map((party, passengers) => Party { ..party, passengers })

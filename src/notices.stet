@@ -1,13 +1,14 @@
-// What to tell the passengers who will miss a train.
+// What to tell the passengers who will miss or lose a train.
 import ./clock { Time }
 import ./forecast { Forecast }
 import ./journey { Outcome }
 import ./network { Group, Network }
+import ./setbacks { Setback }
 
 // For this many minutes after their train arrives, stranded passengers stay at the top of the list.
 const urgent_minutes = 30
 
-// Groups that miss the same change on the way to the same place share a notice.
+// Groups that have the same setback on the way to the same place share a notice.
 pub data Notice { destination: Size, outcome: Outcome, passengers: Int }
 
 pub spec fn stranded_on(notices: [Notice]) -> Int {
@@ -29,7 +30,7 @@ pub fn stranded_count(notices: [Notice]) -> Int {
 pub fn gather(network: Network, outcomes: [Outcome]) -> List<Notice> {
   require outcomes.size == network.groups.size
 
-  // **Everyone who misses a train has a notice** that says what becomes of them.
+  // **Everyone who misses or loses a train has a notice** that says what becomes of them.
   claim every i, outcome in outcomes {
     outcome is :as_planned(_) or any notice in result {
       notice.outcome == outcome and notice.destination == network.destination(network.groups[i])
@@ -39,7 +40,7 @@ pub fn gather(network: Network, outcomes: [Outcome]) -> List<Notice> {
   // **Every stranded passenger is counted, once.**
   claim stranded_on(result) == stranded_in(network.groups, outcomes)
 
-  // So is everyone else who misses a train, and nobody who doesn't.
+  // So is everyone else who misses or loses a train, and nobody who doesn't.
   claim every notice in result { notice.outcome is not :as_planned(_) }
   claim result.sum(notice => notice.passengers)
     == range_list(0, outcomes.size)
@@ -62,37 +63,50 @@ pub fn gather(network: Network, outcomes: [Outcome]) -> List<Notice> {
 }
 
 // Puts the most pressing first.
-pub fn in_order(take notices: List<Notice>, forecast: Forecast) -> List<Notice> {
+pub fn in_order(take notices: List<Notice>, network: Network, forecast: Forecast) -> List<Notice> {
   claim every notice in old notices { result.has(notice) }
   claim every notice in result { (old notices).has(notice) }
   claim stranded_on(result) == stranded_on(old notices)
 
-  notices.sort_by(notice => notice.rank(forecast))
+  notices.sort_by(notice => notice.rank(network, forecast))
   notices
 }
 
-fn Notice.rank(self, forecast: Forecast) -> (Int, Time) {
-  missed = @outcome.missed() else panic("a notice is about a missed train")
-  arrives = forecast.arrival(missed.from.stop)
+fn Notice.rank(self, network: Network, forecast: Forecast) -> (Int, Time) {
+  setback = @outcome.setback() else panic("a notice is about a setback")
+  arrives = forecast.time_at(network, setback.from)
   if @outcome is not :stranded(_) { return (1, arrives) }
   (if forecast.now - arrives <= urgent_minutes { 0 } else { 2 }, arrives)
 }
 
-// Says who the notice is for, as in "12 for Kelby on IC 204 (Wexford 17:44) miss RB 31."
+// Says who the notice is for and why, as in "12 for Kelby on IC 204 (Wexford 17:44) miss RB 31."
 pub fn Notice.audience(self, network: Network, forecast: Forecast) -> Text {
-  missed = @outcome.missed() else panic("a notice is about a missed train")
-  (feeder, train) = (network.train_name(missed.from.stop), network.train_name(missed.to))
-  verb = if @passengers == 1 { "misses" } else { "miss" }
-  "{@passengers.with_commas()} for {network.stations[@destination].name} on {feeder} "
-    + "({network.station_name(missed.from.stop)} {clock.show(forecast.arrival(missed.from.stop))}) {verb} {train}."
+  Setback { from, to, cause } = @outcome.setback() else panic("a notice is about a setback")
+  (station, time) = (network.station_name(from.stop), clock.show(forecast.time_at(network, from)))
+  place = if from.is_origin {
+    "starting at {station} ({time})"
+  } else {
+    "on {network.train_name(from.stop)} ({station} {time})"
+  }
+
+  who = "{@passengers.with_commas()} for {network.stations[@destination].name} {place}"
+  train = network.train_name(to)
+  match cause {
+    :missed => "{who} {if @passengers == 1 { "misses" } else { "miss" }} {train}."
+    :cancelled => "{who}: {train} is cancelled."
+    :ends_short(end) => "{who}: {train} ends at {network.station_name(end)}."
+  }
 }
 
 // Says what they should do instead.
 pub fn Notice.directions(self, network: Network, forecast: Forecast) -> Text {
-  :rerouted(missed, route, arrives) = @outcome else return "There is no later service."
+  :rerouted(setback, route, arrives) = @outcome else return "There is no later service."
   steps = route.map(leg => {
     (train, end) = (network.train_name(leg.from), network.station_name(leg.to))
-    if leg.from == missed.from.stop { return "stay on {train} to {end}" }
+    if leg.from == setback.from.stop and not setback.from.is_origin {
+      return "stay on {train} to {end}"
+    }
+
     departs = clock.show(forecast.departure(leg.from))
     "take {train} at {departs} from platform {network.platform_name(leg.from)} to {end}"
   })

@@ -5,6 +5,7 @@ import ./model { Party }
 import ./network { Place, Stop }
 import ./outlook { Outlook }
 import ./samples
+import ./setbacks { Setback }
 
 const groups = """
   10,West > Main > Junction > Branch > Hill
@@ -80,11 +81,22 @@ test "stranded passengers move to the bottom once they've been there for 30 minu
 }
 
 fn audience_of(network: Network, forecast: Forecast, party: Party) -> Text {
-  (feeder, missed) =
-    (network.trains[party.from.stop.train].name, network.trains[party.missed.train].name)
-  place = "{model.station(network, party.from.stop)} {clock.show(model.time_at(network, forecast, party.from))}"
-  verb = if party.passengers == 1 { "misses" } else { "miss" }
-  "{party.passengers} for {party.home} on {feeder} ({place}) {verb} {missed}."
+  Setback { from, to, cause } = party.setback
+  (feeder, train) = (network.trains[from.stop.train].name, network.trains[to.train].name)
+  (station, time) =
+    (model.station(network, from.stop), clock.show(model.time_at(network, forecast, from)))
+  place = if from.is_origin {
+    "starting at {station} ({time})"
+  } else {
+    "on {feeder} ({station} {time})"
+  }
+
+  "{party.passengers} for {party.home} {place}" + match cause {
+    :missed if party.passengers == 1 => " misses {train}."
+    :missed => " miss {train}."
+    :cancelled => ": {train} is cancelled."
+    :ends_short(end) => ": {train} ends at {model.station(network, end)}."
+  }
 }
 
 // Does what the words say, as a passenger would, and expects every part of them to be true. Returns
@@ -98,22 +110,23 @@ fn follow(network: Network, forecast: Forecast, party: Party, directions: Str) -
   steps = directions.strip_prefix("Please ")?.strip_suffix(", arriving {clock.show(arrives)}.")
     else panic("they should arrive at {clock.show(arrives)}: {directions}")
 
-  var here = party.from, departures = List<Time>()
+  var here = party.setback.from, departures = List<Time>()
   for step in steps.split_text(", then ") {
     match step.words().list() {
       ["stay", "on", train, "to", end] => {
-        expect train == network.trains[here.stop.train].name
+        expect train == network.trains[here.stop.train].name and not here.is_origin
         departures.push(model.times(forecast, here.stop).departs)
-        here = ride(network, here.stop, end)
+        here = ride(network, forecast, here.stop, end)
       }
       ["take", train, "at", time, "from", "platform", platform, "to", end] => {
         boarded = samples.stop(network, train, model.station(network, here.stop))
         call = network.trains[boarded.train].calls[boarded.call]
         expect platform == network.stations[call.station].platforms[call.platform]
         expect time == clock.show(model.times(forecast, boarded).departs)
-        expect model.can_change(network, forecast, here, boarded)
+        expect here == Place { stop: boarded, is_origin: true }
+          or model.can_change(network, forecast, here, boarded)
         departures.push(model.times(forecast, boarded).departs)
-        here = ride(network, boarded, end)
+        here = ride(network, forecast, boarded, end)
       }
       else => panic("nobody could follow this: {step}")
     }
@@ -124,16 +137,20 @@ fn follow(network: Network, forecast: Forecast, party: Party, directions: Str) -
   departures[0]
 }
 
-fn ride(network: Network, from: Stop, end: Str) -> Place {
+fn ride(network: Network, forecast: Forecast, from: Stop, end: Str) -> Place {
   to = samples.stop(network, network.trains[from.train].name, end)
   expect to.call > from.call
+  for call in from.call..to.call {
+    expect not model.is_cancelled(forecast, Stop { ..from, call })
+  }
+
   Place { stop: to }
 }
 
 // Checks the notices against the model, and their order at every minute, and returns how many
 // notices it followed.
-fn compare_with_model(seed: u32) -> Int {
-  (network, reported) = samples.random_day(seed)
+fn compare_with_model(seed: u32, is_bad: Bool) -> Int {
+  (network, reported) = samples.random_day(seed, is_bad)
   stops = network.stations[network.junction].stops.last_items(seed % 5)
   holds = Map.of(stops, stop => (stop, Time(reported.departure(stop) + 4)))
   outlook = Outlook.new(network, reported, holds)
@@ -148,7 +165,7 @@ fn compare_with_model(seed: u32) -> Int {
     [notice] = notices.filter(notice => notice.audience(network, forecast) == audience)
       else panic("there should be one notice: {audience}")
     leaves = follow(network, forecast, party, notice.directions(network, forecast))
-    (copy notice, model.time_at(network, forecast, party.from), leaves)
+    (copy notice, model.time_at(network, forecast, party.setback.from), leaves)
   })
 
   for now in 595..740 {
@@ -157,7 +174,7 @@ fn compare_with_model(seed: u32) -> Int {
     waiting = by_arrival.filter(((_, _, leaves)) => leaves is some(time) and now < time)
     stale = by_arrival.filter(((_, arrives, leaves)) => leaves is none and now > arrives + 30)
     listed = visits.filter(((_, _, leaves)) => not (leaves is some(time) and time <= now))
-    expect in_order(listed.map(visit => visit.0), Forecast { ..forecast, now })
+    expect in_order(listed.map(visit => visit.0), network, Forecast { ..forecast, now })
       == (fresh + waiting + stale).map(visit => visit.0)
   }
 
@@ -165,7 +182,8 @@ fn compare_with_model(seed: u32) -> Int {
 }
 
 test "on generated railways, everyone who misses a train is told the truth, most pressing first" {
+  is_bad = each(false, true)
   var followed = 0
-  for seed in 0..100 { followed += compare_with_model(u32(seed)) }
+  for seed in 0..100 { followed += compare_with_model(u32(seed), is_bad) }
   expect followed > 200
 }

@@ -81,9 +81,9 @@ pub spec fn Outlook.is_basis_of(self, decision: Decision, network: Network) -> B
 }
 
 // Returns a decision for each train that's still to leave the junction, if it's being held,
-// someone will miss it, or it could wait for someone who misses another. They're in the order that
-// they'd leave without holds, so that a choice doesn't shuffle the list under the dispatcher's
-// hands.
+// someone will miss it, or it could wait for someone who misses or loses another. They're in the
+// order that they'd leave without holds, so that a choice doesn't shuffle the list under the
+// dispatcher's hands.
 pub fn Outlook.decisions(self, network: Network) -> List<Decision> {
   claim network.junction < network.stations.size
   claim every decision in result {
@@ -94,20 +94,23 @@ pub fn Outlook.decisions(self, network: Network) -> List<Decision> {
 
   // **The dispatcher is asked about every train that someone will miss,** until it has left.
   claim every outcome in @outcomes {
-    if outcome is :rerouted(missed, _, _) | :stranded(missed)
-        and network.stations[network.junction].stops.has(missed.to)
-        and not @forecast.cancels(missed.to)
-        and @forecast.departs(missed.to) > @forecast.now {
-      any decision in result { decision.stop == missed.to }
+    if outcome is :rerouted(setback, _, _) | :stranded(setback)
+        and setback.cause is :missed
+        and network.stations[network.junction].stops.has(setback.to)
+        and not @forecast.cancels(setback.to)
+        and @forecast.departs(setback.to) > @forecast.now {
+      any decision in result { decision.stop == setback.to }
     }
   }
 
-  missed = Set.of(@outcomes.filter_map(outcome => outcome.missed()?.to))
+  missed = Set.of(@outcomes.filter_map(outcome => outcome.missed_train()))
   prove every outcome in @outcomes {
-    if outcome is :rerouted(change, _, _) | :stranded(change) { missed.has(change.to) }
+    if outcome is :rerouted(setback, _, _) | :stranded(setback) and setback.cause is :missed {
+      missed.has(setback.to)
+    }
   }
 
-  feeders = Set.of(@outcomes.filter_map(outcome => outcome.missed()?.from))
+  feeders = Set.of(@outcomes.filter_map(outcome => outcome.setback()?.from))
   var stops = network.stations[network.junction].stops.filter(stop => {
     not @forecast.has_left(stop)
       and not @forecast.is_cancelled(stop)
@@ -198,8 +201,8 @@ fn Outlook.weigh(self, network: Network, stop: Stop) -> Decision {
 
   var longest = window.latest()
   for party in parties {
-    if party.if_gone.missed() is some(change) and change.to == stop {
-      longest = max(longest, change.ready(network, trial))
+    if party.if_gone.setback() is some(setback) and party.if_gone.missed_train() == some(stop) {
+      longest = max(longest, Change { from: setback.from, to: stop }.ready(network, trial))
     }
   }
 
@@ -228,9 +231,10 @@ fn Outlook.outcome(self, network: Network, forecast: Forecast, group: Size) -> O
   journey.travel(network, forecast, @detours.journey(network, forecast, group))
 }
 
-// Returns the other groups that a hold of up to `longest` could affect: those who have missed a
-// train, and might use this one instead. To keep the searches few, it leaves out anyone whose miss
-// comes after this train's trip is over, or who gets home sooner than it could ever take them.
+// Returns the other groups that a hold of up to `longest` could affect: those who have missed or
+// lost a train, and might use this one instead. To keep the searches few, it leaves out anyone
+// whose setback comes after this train's trip is over, or who gets home sooner than it could ever
+// take them.
 fn Outlook.latecomers(
   self,
   network: Network,
@@ -245,8 +249,8 @@ fn Outlook.latecomers(
 
   var groups = List<Size>()
   for index, outcome in @outcomes {
-    missed = outcome.missed() else continue
-    if gone.time_at(network, missed.from) > trip_ends { continue }
+    setback = outcome.setback() else continue
+    if gone.time_at(network, setback.from) > trip_ends { continue }
     if @detours.may_ride(network, index, stop.train) { continue }
     at_best = soonest[network.destination(network.groups[index])] else continue
     if not (outcome.arrival() is some(arrives) and arrives < at_best) { groups.push(index) }
@@ -255,8 +259,9 @@ fn Outlook.latecomers(
   groups
 }
 
-// Returns those that this train could be held for: everyone who'd miss it, and anyone who misses
-// another train here and would get home sooner, or at all, if this one waited within its limit.
+// Returns those that this train could be held for: everyone who'd miss it, and anyone who misses or
+// loses another train here and would get home sooner, or at all, if this one waited within its
+// limit.
 fn Outlook.connections(
   self,
   network: Network,
@@ -266,16 +271,16 @@ fn Outlook.connections(
 ) -> List<Connection> {
   var by_feeder = Map<Place, Connection>(), held = copy gone
   for Party { group, if_gone } in parties {
-    missed = if_gone.missed() else continue
-    if missed.to != stop {
-      until = @wait_for(network, gone, Change { ..missed, to: stop }) else continue
+    setback = if_gone.setback() else continue
+    if if_gone.missed_train() != some(stop) {
+      until = @wait_for(network, gone, Change { from: setback.from, to: stop }) else continue
       held.runs[stop.train] = gone.runs[stop.train]
       held.hold(stop, until)
       arrives = @outcome(network, held, group).arrival() else continue
       if if_gone.arrival() is some(otherwise) and otherwise <= arrives { continue }
     }
 
-    edit connection = by_feeder.get_or_insert(missed.from, Connection { feeder: missed.from })
+    edit connection = by_feeder.get_or_insert(setback.from, Connection { feeder: setback.from })
     connection.passengers += network.groups[group].passengers
     connection.groups.push(group)
   }
@@ -323,6 +328,6 @@ fn by_ready_time(
 fn Outlook.effect(self, network: Network, held: Forecast, stop: Stop, party: Party) -> Effect? {
   Party { group, if_gone } = party
   if_held = @outcome(network, held, group)
-  if if_held == if_gone and if_held.missed()?.to != some(stop) { return none }
+  if if_held == if_gone and if_held.missed_train() != some(stop) { return none }
   Effect { group, passengers: network.groups[group].passengers, if_gone, if_held }
 }

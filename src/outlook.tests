@@ -2,6 +2,7 @@ import ./clock
 import ./forecast { Report }
 import ./model { Crowd, Waiting }
 import ./samples
+import ./setbacks { Setback }
 
 const to_hill = "West > Main > Junction > Branch > Hill"
 
@@ -86,7 +87,10 @@ fn check_groups(
       model.homecoming(network, held, group, crowd)?.0,
     )
     match hold.effects.filter(effect => effect.group == index) {
-      [] => expect arrivals.0 == arrivals.1 and model.first_miss(network, gone, group)?.1 != stop
+      [] => {
+        setback = model.first_setback(network, gone, group)
+        expect arrivals.0 == arrivals.1 and not (setback?.to == stop and setback?.cause == :missed)
+      }
       [effect] => {
         expect effect.passengers == group.passengers
         expect effect.if_gone.arrival() == arrivals.0 and effect.if_held.arrival() == arrivals.1
@@ -111,11 +115,12 @@ fn check_connections(waiting: [Waiting], decision: Decision) {
 }
 
 // Checks every decision against the model, and returns how many holds it compared.
-fn compare_with_model(seed: u32) -> Int {
-  (network, reported) = samples.random_day(seed)
+fn compare_with_model(seed: u32, is_bad: Bool) -> Int {
+  (network, reported) = samples.random_day(seed, is_bad)
   now: Time = 595 + seed % 30
   crowd = Crowd.new(now)
-  stops = network.stations[network.junction].stops
+  stops =
+    network.stations[network.junction].stops.filter(stop => not model.is_cancelled(reported, stop))
   holds = Map.of(stops.first_items(seed % 4), stop => (stop, Time(reported.departure(stop) + 4)))
   decisions = decisions_at(now, network, reported, holds)
   waiting = Map.of(stops, stop => {
@@ -158,8 +163,10 @@ fn compare_with_model(seed: u32) -> Int {
 
   // Nobody's first missed train is one that the dispatcher wasn't asked about.
   for group in network.groups {
-    (from, to) = model.first_miss(network, actual, group) else continue
-    if stops.has(to) and actual.departure(to) > now {
+    Setback { from, to, cause } = model.first_setback(network, actual, group) else continue
+    if cause is :missed
+        and network.call(to).station == network.junction
+        and actual.departure(to) > now {
       expect decisions.any(
         decision => decision.stop == to
           and decision.holds.any(
@@ -173,7 +180,8 @@ fn compare_with_model(seed: u32) -> Int {
 }
 
 test "every figure agrees with running the whole day again in the model" {
+  is_bad = each(false, true)
   var compared = 0
-  for seed in 0..200 { compared += compare_with_model(u32(seed)) }
+  for seed in 0..200 { compared += compare_with_model(u32(seed), is_bad) }
   expect compared > 200
 }

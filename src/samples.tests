@@ -126,6 +126,19 @@ pub fn random_report(edit rng: random.Rng, network: Network) -> Report {
   }
 }
 
+// On a bad day, half of the reports are disruptions.
+pub fn random_news(edit rng: random.Rng, network: Network, is_bad: Bool) -> Report {
+  if is_bad and rng.below(2) == 0 { return random_disruption(edit rng, network) }
+  random_report(edit rng, network)
+}
+
+// A line of delays.csv.
+pub fn report_line(network: Network, time: clock.Time, report: Report) -> Text {
+  place = "{network.train_name(report.stop)},{network.station_name(report.stop)}"
+  minutes = if report.event is :arrives | :departs { "{report.late}" } else { "" }
+  "{clock.show(time)},{place},{report.event.name},{minutes}\n"
+}
+
 // Says that the train left this stop at some time up to now, or is just about to.
 pub fn random_departure(edit rng: random.Rng, network: Network, stop: Stop, now: Int) -> Report {
   overdue = max(now - network.call(stop).planned.departs, 0)

@@ -9,9 +9,10 @@ import ./decision { Decision, Hold }
 import ./desk { Desk, down, left, right, up }
 import ./forecast { Forecast, Report }
 import ./model { Crowd, Party, Waiting }
-import ./network { Group, Network, Place, Stop }
+import ./network { Group, Network, Stop }
 import ./notices { Notice }
 import ./samples
+import ./setbacks { Setback }
 
 with Fs, Disk, FileInfo, FileControl = FakeDisk.new()
 
@@ -45,9 +46,9 @@ fn Shift.new(edit rng: random.Rng) -> Shift {
 
 fn Shift.now(self) -> Time { @desk.clock_time.seconds() / 60 }
 
-fn Shift.step(edit self, edit rng: random.Rng) {
+fn Shift.step(edit self, edit rng: random.Rng, is_bad: Bool) {
   match rng.below(11) {
-    0..=1 => @report(samples.random_report(edit rng, @network))
+    0..=1 => @report(samples.random_news(edit rng, @network, is_bad))
     2..=3 => @pass(1s * rng.below(600))
     4 => {
       @pass(1m)
@@ -84,10 +85,7 @@ fn Shift.pass(edit self, time: Duration) {
 fn Shift.report(edit self, report: Report) {
   @reported.apply(report)
   @reports.push((@now(), report))
-  place = "{@network.trains[report.stop.train].name},{model.station(@network, report.stop)}"
-  Fs.files["day/delays.csv"].extend(
-    "{clock.show(@now())},{place},{report.event.name},{report.late}\n"
-  )
+  Fs.files["day/delays.csv"].extend(samples.report_line(@network, @now(), report))
 }
 
 // Presses h or g, and notes what that should do, going by what was on the screen.
@@ -149,7 +147,7 @@ fn Shift.check(edit self) -> Bool {
   hopeful = @hopeful(forecast)
   for notice in board.notices {
     party = party_of(@network, notice)
-    unless = if hopeful.has((party.from, party.missed, party.home)) { "Unless held: " } else { "" }
+    unless = if hopeful.has((party.setback, party.home)) { "Unless held: " } else { "" }
     mark = if notice.outcome is :stranded(_) { "STRANDED " } else { "" }
     words = "{notice.audience(@network, forecast)} {notice.directions(@network, forecast)}"
     expect screen.contains("│{unless}{mark}{words}")
@@ -172,19 +170,18 @@ fn Shift.waiting_for(self, stop: Stop) -> List<Waiting> {
   model.waiting_for(@network, stop, gone, @crowd, until => @forecast((stop, until)))
 }
 
-// Those whom a choice that's still to be made could help: their train, the one that they miss, and
-// their home.
-fn Shift.hopeful(self, forecast: Forecast) -> Set<(Place, Stop, Text)> {
+// Those whom a choice that's still to be made could help: their setback and their home.
+fn Shift.hopeful(self, forecast: Forecast) -> Set<(Setback, Text)> {
   board = @desk.app.board
-  var hopeful = Set<(Place, Stop, Text)>()
+  var hopeful = Set<(Setback, Text)>()
   for decision in board.decisions {
     if board.status(decision) is :settled(_) { continue }
     call = @network.trains[decision.stop.train].calls[decision.stop.call]
     for Waiting { group, ready, .. } in @waiting_for(decision.stop) {
       leaves = model.times(forecast, decision.stop).departs
       if not leaves < ready <= call.planned.departs + call.hold_limit { continue }
-      (from, missed) = model.first_miss(@network, forecast, group, @crowd) else continue
-      hopeful.add((from, missed, model.station(@network, group.legs[group.legs.size - 1].to)))
+      setback = model.first_setback(@network, forecast, group, @crowd) else continue
+      hopeful.add((setback, model.station(@network, group.legs[group.legs.size - 1].to)))
     }
   }
 
@@ -192,10 +189,8 @@ fn Shift.hopeful(self, forecast: Forecast) -> Set<(Place, Stop, Text)> {
 }
 
 fn party_of(network: Network, notice: Notice) -> Party {
-  missed = notice.outcome.missed() else panic("a notice is about a missed train")
   Party {
-    from: missed.from,
-    missed: missed.to,
+    setback: notice.outcome.setback() else panic("a notice is about a setback"),
     home: network.stations[notice.destination].name,
     arrives: notice.outcome.arrival().map(time => Int(time)),
     passengers: notice.passengers,
@@ -264,13 +259,14 @@ fn row(screen: Str, text: Str) -> Str {
 
 test "through a shift, the screen agrees with the model, and a restart loses nothing" {
   set_time_limit(120s)
+  is_bad = each(false, true)
   var decisions = 0, holds = 0, refusals = 0, beaten = 0
   for seed in 0..20 {
     var rng = random.new(u32(seed))
     var shift = Shift.new(edit rng)
     for _ in 0..33 {
       if shift.check() { decisions += 1 }
-      shift.step(edit rng)
+      shift.step(edit rng, is_bad)
     }
 
     holds += shift.holds.size
