@@ -38,6 +38,13 @@ pub type Board {
     }
   }
 
+  // **Holds don't count as lateness.**
+  claim every stop: Stop {
+    if @network.listed(stop) is some(call) {
+      @outlook.forecast.late_by(stop) == @outlook.reported.departs(stop) - call.planned.departs
+    }
+  }
+
   // **No countdown runs past the train's limit,** unless the train is that late by itself.
   claim every stop: Stop {
     if @network.listed(stop) is some(call) and call.station == @network.junction {
@@ -106,7 +113,7 @@ pub type Board {
   // **Each group's journey is right for the times that are shown.**
   claim @outlook.outcomes.size == @network.groups.size and every i, outcome in @outlook.outcomes {
     group = @outlook.detours.journey(@network, @outlook.forecast, i)
-    outcome.is_right(@network, @outlook.forecast, group)
+    outcome.is_right(@network, @outlook.forecast, group, @outlook.detours.let_go(i))
       and outcome.is_best(@network, @outlook.forecast, group)
   }
 

@@ -5,17 +5,20 @@ import ./choices { Record }
 import ./clock { Time }
 import ./delays { Entry, Feed, has_gone }
 import ./forecast { Forecast }
-import ./journey { Change }
+import ./journey { Change, Outcome }
 import ./network { Group, Leg, Network, Place }
-import ./setbacks
+import ./setbacks { LetGo, Setback }
 
 // Directions that a group was given. They begin with `change`, whose two stops are the same if it's
 // to take their own train. `journey` is their whole trip, if they follow them. `since` is when they
 // were first told to make that change.
 data Detour { change: Change, journey: Group, since: Time }
 
-// By the group's position in the network, and oldest first. Only the last may be yet to begin.
-pub type Detours { by_group: Map<Size, List<Detour>> }
+// What one group has been told, oldest first. Only the last detour may be yet to begin.
+data Told { detours: List<Detour> = [], let_go: List<LetGo> = [] }
+
+// By the group's position in the network.
+pub type Detours { by_group: Map<Size, Told> }
 
 // Whether the two journeys set off from one station, and end at one station.
 pub spec fn has_same_ends(network: Network, a: Group, b: Group) -> Bool {
@@ -28,8 +31,8 @@ spec fn all_lead_home(network: Network, group: Group, detours: [Detour]) -> Bool
 }
 
 pub spec fn Detours.is_for(self, network: Network) -> Bool {
-  every i, detours in @by_group {
-    network.groups.get(i) is some(group) and all_lead_home(network, group, detours)
+  every i, told in @by_group {
+    network.groups.get(i) is some(group) and all_lead_home(network, group, told.detours)
   }
 }
 
@@ -43,10 +46,10 @@ pub fn Detours.replay(network: Network, feed: Feed, record: Record, now: Time) -
   on_time = Forecast.on_time(network)
   reports = feed.entries.group_by(entry => entry.report.stop.train)
   news = trains_with_news(network, feed, record)
-  var forecast = copy on_time, given = List.filled(network.groups.size, List<Detour>())
+  var forecast = copy on_time, given = List.filled(network.groups.size, Told {})
   for minute in 0..now {
     invariant given.size == network.groups.size
-      and every i, detours in given { all_lead_home(network, network.groups[i], detours) }
+      and every i, told in given { all_lead_home(network, network.groups[i], told.detours) }
 
     forecast.now = minute
     if news.get(minute) is some(trains) {
@@ -64,14 +67,12 @@ pub fn Detours.replay(network: Network, feed: Feed, record: Record, now: Time) -
       }
     }
 
-    given.parallel_each(
-      (i, edit detours) => direct(network, forecast, network.groups[i], edit detours)
-    )
+    given.parallel_each((i, edit told) => direct(network, forecast, network.groups[i], edit told))
   }
 
-  var by_group = Map<Size, List<Detour>>()
-  for group, detours in take given {
-    if not detours.is_empty() { by_group[group] = detours }
+  var by_group = Map<Size, Told>()
+  for group, told in take given {
+    if not (told.detours.is_empty() and told.let_go.is_empty()) { by_group[group] = told }
   }
 
   Detours { by_group }
@@ -103,28 +104,54 @@ fn trains_with_news(network: Network, feed: Feed, record: Record) -> Map<Time, S
 }
 
 // Gives a group this minute's directions, in place of any that they haven't acted on.
-fn direct(network: Network, forecast: Forecast, group: Group, edit detours: List<Detour>) {
-  claim if all_lead_home(network, group, old detours) { all_lead_home(network, group, detours) }
+fn direct(network: Network, forecast: Forecast, group: Group, edit told: Told) {
+  claim if all_lead_home(network, group, old told.detours) {
+    all_lead_home(network, group, told.detours)
+  }
 
-  if detours.is_empty() and is_too_soon(network, forecast, group) { return }
+  if told.detours.is_empty() and is_too_soon(network, forecast, group, told.let_go) { return }
 
-  unused = detours.split_off(begun_count(network, forecast, detours))
-  current = detours.last()?.journey else group
-  :rerouted(setback, route, _) = journey.travel(network, forecast, current) else return
+  unused = told.detours.split_off(begun_count(network, forecast, told.detours))
+  current = told.detours.last()?.journey else group
+  outcome = journey.travel(network, forecast, current, told.let_go)
+  note_let_go(forecast, current, outcome, edit told.let_go)
+  :rerouted(setback, route, _) = outcome else return
   var next = Detour.new(current, setback.from, route, forecast.now)
   if unused.first_where(detour => detour.change == next.change) is some(same) {
     next.since = same.since
   }
 
-  detours.push(next)
+  told.detours.push(next)
+}
+
+// Notes that the group is to let a train go in this minute, if it has lost one that its route
+// doesn't use.
+fn note_let_go(forecast: Forecast, group: Group, outcome: Outcome, edit let_go: List<LetGo>) {
+  Setback { to: stop, cause: reason, .. } = outcome.setback() else return
+  if outcome is :rerouted(_, route, _) and route.any(leg => leg.from == stop) { return }
+
+  // If it turns out that they didn't miss it, they may still have lost it.
+  cause = if reason is :missed {
+    leg = group.legs.first_where(leg => leg.from == stop) else panic("they were to board there")
+    setbacks.drawback(forecast, leg) else return
+  } else {
+    reason
+  }
+
+  if edit let_go.last() is some(last)
+      and (last.stop, last.cause, last.until) == (stop, cause, forecast.now) {
+    last.until += 1
+  } else {
+    let_go.push(LetGo { stop, cause, since: forecast.now, until: forecast.now + 1 })
+  }
 }
 
 // No train is early, so they can't act on anything until their first is due out, and until it's due
 // in, only on losing it.
-fn is_too_soon(network: Network, forecast: Forecast, group: Group) -> Bool {
+fn is_too_soon(network: Network, forecast: Forecast, group: Group, let_go: [LetGo]) -> Bool {
   network.call(group.legs[0].from).planned.departs > forecast.now + 1
     or (network.call(group.legs[0].to).planned.arrives > forecast.now + 1
-      and setbacks.first(network, forecast, group.legs[..1]) is none)
+      and setbacks.first(network, forecast, group.legs[..1], let_go) is none)
 }
 
 fn Detour.new(group: Group, from: Place, route: [Leg], since: Time) -> Detour {
@@ -171,15 +198,21 @@ pub fn Detours.journey(self, network: Network, forecast: Forecast, group: Size) 
     has_same_ends(network, result, plan)
   }
 
-  detours = @by_group.get(group) else return network.groups[group]
+  detours = @by_group.get(group)?.detours else return network.groups[group]
   detours[..begun_count(network, forecast, detours)].last()?.journey else network.groups[group]
+}
+
+// The trains that a group has been told to let go, and when.
+pub fn Detours.let_go(self, group: Size) -> [LetGo] {
+  told = @by_group.get(group) else return []
+  told.let_go
 }
 
 // Whether the train is in a group's plan, or in directions that they've been given.
 pub fn Detours.may_ride(self, network: Network, group: Size, train: Size) -> Bool {
   rides(network.groups[group], train)
-    or (@by_group.get(group) is some(detours)
-      and detours.any(detour => rides(detour.journey, train)))
+    or (@by_group.get(group) is some(told)
+      and told.detours.any(detour => rides(detour.journey, train)))
 }
 
 fn rides(group: Group, train: Size) -> Bool { group.legs.any(leg => leg.from.train == train) }

@@ -16,6 +16,8 @@ pub data Report { stop: Stop, event: Event, late: Minutes = 0 }
 pub type Run {
   pub readonly planned: List<Times>,
   pub readonly expected: List<Times>,
+  // How late it's reported to leave each call. A hold doesn't add to this.
+  pub readonly lateness: List<Int>,
   // The calls that it doesn't leave.
   pub readonly cancelled: List<Size> = [],
 }
@@ -51,6 +53,11 @@ pub spec fn Forecast.departs(self, stop: Stop) -> Int {
   @runs.get(stop.train)?.expected.get(stop.call)?.departs else 0
 }
 
+// The same as `lateness`, for claims.
+pub spec fn Forecast.late_by(self, stop: Stop) -> Int {
+  @runs.get(stop.train)?.lateness.get(stop.call) else 0
+}
+
 // The same as `is_cancelled`, for claims.
 pub spec fn Forecast.cancels(self, stop: Stop) -> Bool {
   @runs.get(stop.train) is some(run) and run.cancelled.has(stop.call)
@@ -74,13 +81,15 @@ pub spec fn Forecast.is_for(self, network: Network) -> Bool {
   }
 }
 
-// Whether it's for the same timetable, minute and cancellations, and brings none of the other's
-// times forward.
+// Whether it's for the same timetable, minute, lateness and cancellations, and brings none of the
+// other's times forward.
 pub spec fn Forecast.is_no_earlier_than(self, other: Forecast) -> Bool {
   @now == other.now
     and @runs.size == other.runs.size
     and (every train, run in other.runs {
-      @runs[train].planned == run.planned and @runs[train].cancelled == run.cancelled
+      @runs[train].planned == run.planned
+        and @runs[train].cancelled == run.cancelled
+        and @runs[train].lateness == run.lateness
     })
     and every stop: Stop {
       @arrives(stop) >= other.arrives(stop) and @departs(stop) >= other.departs(stop)
@@ -108,6 +117,8 @@ pub fn Forecast.time_at(self, network: Network, place: Place) -> Time {
 }
 
 pub fn Forecast.has_left(self, stop: Stop) -> Bool { @departure(stop) <= @now }
+
+pub fn Forecast.lateness(self, stop: Stop) -> Int { @runs[stop.train].lateness[stop.call] }
 
 pub fn Forecast.is_cancelled(self, stop: Stop) -> Bool {
   @runs[stop.train].cancelled.has(stop.call)
@@ -169,7 +180,9 @@ pub fn Forecast.hold(edit self, stop: Stop, until: Time) {
   @runs[stop.train].hold(stop.call, until)
 }
 
-fn Run.on_time(planned: List<Times>) -> Run { Run { planned, expected: planned } }
+fn Run.on_time(planned: List<Times>) -> Run {
+  Run { planned, expected: planned, lateness: List.filled(planned.size, 0) }
+}
 
 fn Run.cancel(edit self, from: Size) {
   for call in from..@planned.size { @cancelled.push_unique(call) }
@@ -260,6 +273,8 @@ fn Run.report(edit self, at: Size, event: Event, late: Minutes) {
 
     @expected[i] = leaving_at(@planned[i], @expected[i], departs)
   }
+
+  @lateness = List.filled_by(@planned.size, i => @expected[i].departs - @planned[i].departs)
 }
 
 // How late a train leaves call `i`, if it left call `at` this late.
@@ -282,7 +297,7 @@ spec fn Run.passes_on(self, was: [Times], at: Size, late: Int, i: Int) -> Bool {
 pub fn Run.hold(edit self, at: Size, until: Time) {
   require at < @planned.size
 
-  claim @planned == old @planned and @cancelled == old @cancelled
+  claim @planned == old @planned and @cancelled == old @cancelled and @lateness == old @lateness
   claim @expected[at].departs == max((old @expected)[at].departs, until)
 
   // **Its cost reaches the end of the line,** and isn't added to a delay that's already expected.

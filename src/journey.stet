@@ -4,7 +4,7 @@ import ./forecast { Forecast }
 import ./network { Group, Leg, Network, Place, Stop }
 import ./routes { end_of, is_route, leads_to, sets_off, walk_fits }
 import ./search
-import ./setbacks { Setback, is_clear }
+import ./setbacks { LetGo, Setback, is_clear }
 
 // Going from one train to another, at the same station.
 pub data Change { from: Place, to: Stop }
@@ -17,16 +17,22 @@ pub type Outcome =
   | stranded(setback: Setback)
 
 // Whether this is what becomes of the group.
-pub spec fn Outcome.is_right(self, network: Network, forecast: Forecast, group: Group) -> Bool {
+pub spec fn Outcome.is_right(
+  self,
+  network: Network,
+  forecast: Forecast,
+  group: Group,
+  let_go: [LetGo],
+) -> Bool {
   (legs, end) = (group.legs, group.last_stop())
   match self {
     :as_planned(arrives) => arrives == forecast.arrives(end)
-      and every i in 0..legs.size { is_clear(network, forecast, legs, i) }
-    :rerouted(setback, route, arrives) => setback.is_first(network, forecast, legs)
+      and every i in 0..legs.size { is_clear(network, forecast, legs, let_go, i) }
+    :rerouted(setback, route, arrives) => setback.is_first(network, forecast, legs, let_go)
       and network.listed(end) is some(home)
       and leads_to(network, forecast, setback.from, route, home.station)
       and arrives == forecast.arrives(end_of(setback.from.stop, route))
-    :stranded(setback) => setback.is_first(network, forecast, legs)
+    :stranded(setback) => setback.is_first(network, forecast, legs, let_go)
   }
 }
 
@@ -62,9 +68,9 @@ pub fn Change.is_made(self, network: Network, forecast: Forecast) -> Bool {
   @ready(network, forecast) <= forecast.departure(@to)
 }
 
-pub fn travel(network: Network, forecast: Forecast, group: Group) -> Outcome {
+pub fn travel(network: Network, forecast: Forecast, group: Group, let_go: [LetGo] = []) -> Outcome {
   claim (result is :as_planned(_))
-    == every i in 0..group.legs.size { is_clear(network, forecast, group.legs, i) }
+    == every i in 0..group.legs.size { is_clear(network, forecast, group.legs, let_go, i) }
 
   claim if result is :rerouted(setback, route, _) {
     can_follow(network, forecast, setback.from, route, network.destination(group))
@@ -72,14 +78,14 @@ pub fn travel(network: Network, forecast: Forecast, group: Group) -> Outcome {
 
   // **No journey, planned or offered, has a change that the full walk doesn't fit, or a cancelled
   // part.**
-  claim result.is_right(network, forecast, group)
+  claim result.is_right(network, forecast, group, let_go)
 
   // **Nobody is called stranded who could still get there,** or sent by a slower way than need be.
   claim if network.is_sound() and forecast.is_for(network) {
     result.is_best(network, forecast, group)
   }
 
-  setback = setbacks.first(network, forecast, group.legs)
+  setback = setbacks.first(network, forecast, group.legs, let_go)
     else return :as_planned(forecast.arrival(group.legs[group.legs.size - 1].to))
 
   destination = network.destination(group)

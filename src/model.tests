@@ -4,7 +4,7 @@ import ./clock { Time }
 import ./forecast { Forecast, Report }
 import ./journey { Outcome }
 import ./network { Group, Leg, Network, Place, Stop, Times }
-import ./setbacks { Setback }
+import ./setbacks { Cause, Setback }
 
 // The holds that still stand after these reports, which are oldest first and have all been made.
 pub fn standing_holds(
@@ -40,7 +40,12 @@ pub fn standing_holds(
 data Directions { from: Place, to: Stop, journey: Group, since: Int }
 
 // Passengers who do as the board tells them. By default, the day hasn't begun.
-pub type Crowd { now: Int = -1, told: Map<Group, List<Directions>> = Map() }
+pub type Crowd {
+  now: Int = -1,
+  told: Map<Group, List<Directions>> = Map(),
+  // Why a group wasn't to be on a train if it left in the given minute.
+  warned: Map<(Group, Stop, Int), Cause> = Map(),
+}
 
 pub fn Crowd.new(now: Int = -1) -> Crowd { Crowd { now } }
 
@@ -50,7 +55,14 @@ pub fn Crowd.listen(edit self, network: Network, forecast: Forecast, outcomes: [
   var told = Map<Group, List<Directions>>()
   for i, group in network.groups {
     told[group] = @obeyed(network, forecast, group)
-    :rerouted(setback, route, _) = outcomes[i] else continue
+    setback = outcomes[i].setback() else continue
+    route = if outcomes[i] is :rerouted(_, legs, _) { legs } else { [] }
+    if not route.any(leg => leg.from == setback.to)
+        and @reason_to_avoid(network, forecast, group, setback) is some(cause) {
+      @warned[(group, setback.to, @now + 1)] = cause
+    }
+
+    if route.is_empty() { continue }
     (from, to) = (setback.from, route[0].from)
     journey = Group {
       ..group,
@@ -61,7 +73,34 @@ pub fn Crowd.listen(edit self, network: Network, forecast: Forecast, outcomes: [
     told[group].push(Directions { from, to, journey, since: same?.since else @now })
   }
 
-  self = Crowd { now: @now + 1, told }
+  (@now, @told) = (@now + 1, told)
+}
+
+fn Crowd.reason_to_avoid(
+  self,
+  network: Network,
+  forecast: Forecast,
+  group: Group,
+  setback: Setback,
+) -> Cause? {
+  if setback.cause != :missed { return setback.cause }
+  legs = @journey(network, forecast, group).legs
+  reason_not_to_board(forecast, try legs.first_where(leg => leg.from == setback.to))
+}
+
+// Why a group wasn't on a train that has left this stop, if they were there.
+fn Crowd.warning(self, forecast: Forecast, group: Group, stop: Stop) -> Cause? {
+  @warned.get((group, stop, times(forecast, stop).departs))
+}
+
+fn reason_not_to_board(forecast: Forecast, leg: Leg) -> Cause? {
+  for call in leg.from.call + 1..leg.to.call {
+    stop = Stop { ..leg.from, call }
+    if is_cancelled(forecast, stop) { return :ends_short(stop) }
+  }
+
+  late = forecast.runs[leg.from.train].lateness[leg.from.call]
+  if late < 20 { none } else { :late(late) }
 }
 
 // The part of a journey that takes them to this place.
@@ -163,10 +202,21 @@ pub fn first_setback(
       return Setback { from, to, cause: :missed }
     }
 
+    is_to_come = times(forecast, to).departs > crowd.now
+    reason = if is_to_come {
+      reason_not_to_board(forecast, leg)
+    } else {
+      crowd.warning(forecast, group, to)
+    }
+
+    if reason is some(cause) { return Setback { from, to, cause } }
+
     for call in to.call + 1..=leg.to.call {
       stop = Stop { ..to, call }
       from = Place { stop }
-      if stop != leg.to and is_cancelled(forecast, stop) {
+      if stop != leg.to
+          and (is_cancelled(forecast, stop)
+            or crowd.warning(forecast, group, stop) == :ends_short(stop)) {
         return Setback { from, to: stop, cause: :ends_short(stop) }
       }
     }

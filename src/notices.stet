@@ -95,6 +95,7 @@ pub fn Notice.audience(self, network: Network, forecast: Forecast) -> Text {
     :missed => "{who} {if @passengers == 1 { "misses" } else { "miss" }} {train}."
     :cancelled => "{who}: {train} is cancelled."
     :ends_short(end) => "{who}: {train} ends at {network.station_name(end)}."
+    :late(minutes) => "{who}: {train} is {minutes} minutes late."
   }
 }
 

@@ -96,6 +96,7 @@ fn audience_of(network: Network, forecast: Forecast, party: Party) -> Text {
     :missed => " miss {train}."
     :cancelled => ": {train} is cancelled."
     :ends_short(end) => ": {train} ends at {model.station(network, end)}."
+    :late(minutes) => ": {train} is {minutes} minutes late."
   }
 }
 

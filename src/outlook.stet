@@ -46,7 +46,7 @@ pub fn Outlook.new(
   claim if network.is_sound() and result.reported.is_for(network) {
     every i, outcome in result.outcomes {
       group = result.detours.journey(network, result.forecast, i)
-      outcome.is_right(network, result.forecast, group)
+      outcome.is_right(network, result.forecast, group, result.detours.let_go(i))
         and outcome.is_best(network, result.forecast, group)
     }
   }
@@ -66,7 +66,12 @@ pub fn Outlook.new(
 
   outcomes = List.filled_by(
     network.groups.size,
-    group => journey.travel(network, forecast, detours.journey(network, forecast, group)),
+    group => journey.travel(
+      network,
+      forecast,
+      detours.journey(network, forecast, group),
+      detours.let_go(group),
+    ),
   )
   Outlook { reported, forecast, detours, outcomes }
 }
@@ -228,7 +233,12 @@ fn Outlook.party(self, network: Network, gone: Forecast, group: Size) -> Party {
 }
 
 fn Outlook.outcome(self, network: Network, forecast: Forecast, group: Size) -> Outcome {
-  journey.travel(network, forecast, @detours.journey(network, forecast, group))
+  journey.travel(
+    network,
+    forecast,
+    @detours.journey(network, forecast, group),
+    @detours.let_go(group),
+  )
 }
 
 // Returns the other groups that a hold of up to `longest` could affect: those who have missed or

@@ -88,7 +88,7 @@ fn check_groups(
     )
     match hold.effects.filter(effect => effect.group == index) {
       [] => {
-        setback = model.first_setback(network, gone, group)
+        setback = model.first_setback(network, gone, group, crowd)
         expect arrivals.0 == arrivals.1 and not (setback?.to == stop and setback?.cause == :missed)
       }
       [effect] => {
@@ -163,7 +163,7 @@ fn compare_with_model(seed: u32, is_bad: Bool) -> Int {
 
   // Nobody's first missed train is one that the dispatcher wasn't asked about.
   for group in network.groups {
-    Setback { from, to, cause } = model.first_setback(network, actual, group) else continue
+    Setback { from, to, cause } = model.first_setback(network, actual, group, crowd) else continue
     if cause is :missed
         and network.call(to).station == network.junction
         and actual.departure(to) > now {

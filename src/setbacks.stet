@@ -1,15 +1,37 @@
 // Where a journey first goes wrong, and why.
+import ./clock { Time }
 import ./forecast { Forecast }
 import ./journey { Change }
 import ./network { Leg, Network, Place, Stop }
 import ./routes { walk_fits }
 
+// Those who are about to board a train that's this many minutes late are given a route afresh.
+const long_delay = 20
+
 // A train is missed if the walk doesn't fit. For any other cause, it's lost.
-pub type Cause = missed | cancelled | ends_short(at: Stop)
+pub type Cause = missed | cancelled | ends_short(at: Stop) | late(minutes: Int)
 
 // Passengers at `from` can't go on as they meant to, by the departure at `to`. Those are the same
 // stop if they're starting out, or are on board where the train ends short.
 pub data Setback { from: Place, to: Stop, cause: Cause }
+
+// In each minute from `since` until just before `until`, a group was to let this departure go
+// without them. If the train left straight after one of those, they weren't on it, whatever has
+// been reported since.
+pub data LetGo { stop: Stop, cause: Cause, since: Time, until: Time }
+
+fn LetGo.stands(self, forecast: Forecast) -> Bool { @since < forecast.departure(@stop) <= @until }
+
+spec fn LetGo.applies(self, forecast: Forecast, stop: Stop) -> Bool {
+  @stop == stop and @since < forecast.departs(stop) <= @until
+}
+
+// Whether they were told that their train ended here, and it has gone on without them.
+spec fn got_off_at(forecast: Forecast, let_go: [LetGo], stop: Stop) -> Bool {
+  any told in let_go {
+    told.applies(forecast, stop) and told.cause == :ends_short(stop)
+  }
+}
 
 // Where they are before this leg.
 spec fn comes_from(legs: [Leg], i: Int, from: Place) -> Bool {
@@ -25,46 +47,97 @@ spec fn can_board(network: Network, forecast: Forecast, legs: [Leg], i: Int) -> 
     and (i == 0 or walk_fits(network, forecast, Place { stop: legs[i - 1].to }, legs[i].from))
 }
 
+// Whether those who can board keep to this train.
+spec fn is_kept(forecast: Forecast, let_go: [LetGo], leg: Leg) -> Bool {
+  if forecast.departs(leg.from) > forecast.now {
+    forecast.runs_through(leg) and forecast.late_by(leg.from) < 20
+  } else {
+    every told in let_go { not told.applies(forecast, leg.from) }
+  }
+}
+
+// Whether this is why they don't.
+spec fn is_reason(forecast: Forecast, let_go: [LetGo], leg: Leg, cause: Cause) -> Bool {
+  if forecast.departs(leg.from) <= forecast.now {
+    return any told in let_go { told.applies(forecast, leg.from) and told.cause == cause }
+  }
+
+  match cause {
+    :ends_short(end) => forecast.is_first_cancelled(leg, end)
+    :late(minutes) =>
+      forecast.runs_through(leg) and minutes == forecast.late_by(leg.from) and minutes >= 20
+    :missed | :cancelled => false
+  }
+}
+
 // Whether they ride the whole of this leg.
-pub spec fn is_clear(network: Network, forecast: Forecast, legs: [Leg], i: Int) -> Bool {
-  can_board(network, forecast, legs, i) and forecast.runs_through(legs[i])
+pub spec fn is_clear(
+  network: Network,
+  forecast: Forecast,
+  legs: [Leg],
+  let_go: [LetGo],
+  i: Int,
+) -> Bool {
+  can_board(network, forecast, legs, i)
+    and is_kept(forecast, let_go, legs[i])
+    and forecast.runs_through(legs[i])
+    and every stop: Stop {
+      if legs[i].leaves(stop) and stop != legs[i].from { not got_off_at(forecast, let_go, stop) }
+    }
 }
 
 // Whether this is the first thing to go wrong on that leg.
-spec fn Setback.is_on(self, network: Network, forecast: Forecast, legs: [Leg], i: Int) -> Bool {
+spec fn Setback.is_on(
+  self,
+  network: Network,
+  forecast: Forecast,
+  legs: [Leg],
+  let_go: [LetGo],
+  i: Int,
+) -> Bool {
   leg = legs.get(i) else return false
   is_boarding = comes_from(legs, i, @from) and @to == leg.from
-  match @cause {
-    :cancelled => is_boarding and forecast.cancels(@to)
-    :missed =>
-      is_boarding and not forecast.cancels(@to) and not can_board(network, forecast, legs, i)
-    :ends_short(end) => can_board(network, forecast, legs, i)
-      and forecast.is_first_cancelled(leg, end)
-      and @from == Place { stop: end }
-      and @to == end
+  if forecast.cancels(leg.from) { return is_boarding and @cause is :cancelled }
+  if not can_board(network, forecast, legs, i) { return is_boarding and @cause is :missed }
+  if not is_kept(forecast, let_go, leg) {
+    return is_boarding and is_reason(forecast, let_go, leg, @cause)
   }
+
+  @cause == :ends_short(@to)
+    and @from == Place { stop: @to }
+    and leg.leaves(@to)
+    and @to != leg.from
+    and forecast.runs_through(Leg { ..leg, to: @to })
+    and (forecast.cancels(@to) or got_off_at(forecast, let_go, @to))
 }
 
-pub spec fn Setback.is_first(self, network: Network, forecast: Forecast, legs: [Leg]) -> Bool {
+pub spec fn Setback.is_first(
+  self,
+  network: Network,
+  forecast: Forecast,
+  legs: [Leg],
+  let_go: [LetGo],
+) -> Bool {
   any i in 0..legs.size {
-    @is_on(network, forecast, legs, i) and every j in 0..i { is_clear(network, forecast, legs, j) }
+    @is_on(network, forecast, legs, let_go, i)
+      and every j in 0..i { is_clear(network, forecast, legs, let_go, j) }
   }
 }
 
-pub fn first(network: Network, forecast: Forecast, legs: [Leg]) -> Setback? {
-  claim (result is none) == every i in 0..legs.size { is_clear(network, forecast, legs, i) }
-  claim if result is some(setback) { setback.is_first(network, forecast, legs) }
+pub fn first(network: Network, forecast: Forecast, legs: [Leg], let_go: [LetGo]) -> Setback? {
+  claim (result is none) == every i in 0..legs.size { is_clear(network, forecast, legs, let_go, i) }
+  claim if result is some(setback) { setback.is_first(network, forecast, legs, let_go) }
 
   for i in 0..legs.size {
-    if on_leg(network, forecast, legs, i) is some(setback) { return setback }
+    if on_leg(network, forecast, legs, let_go, i) is some(setback) { return setback }
   }
 
   none
 }
 
-fn on_leg(network: Network, forecast: Forecast, legs: [Leg], i: Size) -> Setback? {
-  claim (result is none) == is_clear(network, forecast, legs, i)
-  claim if result is some(setback) { setback.is_on(network, forecast, legs, i) }
+fn on_leg(network: Network, forecast: Forecast, legs: [Leg], let_go: [LetGo], i: Size) -> Setback? {
+  claim (result is none) == is_clear(network, forecast, legs, let_go, i)
+  claim if result is some(setback) { setback.is_on(network, forecast, legs, let_go, i) }
 
   (leg, to) = (legs[i], legs[i].from)
   from = if i == 0 { Place { stop: to, is_origin: true } } else { Place { stop: legs[i - 1].to } }
@@ -73,6 +146,31 @@ fn on_leg(network: Network, forecast: Forecast, legs: [Leg], i: Size) -> Setback
     return Setback { from, to, cause: :missed }
   }
 
-  end = try forecast.ends_at(leg)
+  reason = if forecast.has_left(to) {
+    let_go.first_where(told => told.stop == to and told.stands(forecast))?.cause
+  } else {
+    drawback(forecast, leg)
+  }
+
+  if reason is some(cause) { return Setback { from, to, cause } }
+
+  // They're on board. A train that's restored after it was to go on has gone on without them.
+  short = forecast.ends_at(leg)
+  last = short?.call else leg.to.call
+  got_off = let_go.first_where(told => {
+    told.cause == :ends_short(told.stop)
+      and told.stop.train == to.train
+      and to.call < told.stop.call < last
+      and told.stands(forecast)
+  })
+
+  end = got_off?.stop else try short
   Setback { from: Place { stop: end }, to: end, cause: :ends_short(end) }
+}
+
+// Returns why someone who could board this leg's train would lose it, as the reports stand.
+pub fn drawback(forecast: Forecast, leg: Leg) -> Cause? {
+  if forecast.ends_at(leg) is some(end) { return :ends_short(end) }
+  minutes = forecast.lateness(leg.from)
+  if minutes >= long_delay { :late(minutes) } else { none }
 }
