@@ -3,6 +3,7 @@ import random
 import ./board { Board, Mode }
 import ./choices { Choice }
 import ./decision { Plan }
+import ./forecast { Report }
 import ./loading
 import ./model { Crowd }
 import ./network { Network, Stop }
@@ -89,15 +90,40 @@ fn check_rescues(board: Board, crowd: Crowd) -> Int {
   rescues
 }
 
+// Lets a minute pass with no news, and expects it to take away only the notices of those whose next
+// train leaves in it. Returns how many groups saw the train that they'd lost go without them.
+fn check_notices_stay(edit board: Board) -> Int {
+  before = copy board.outlook.outcomes
+  board.set_time(board.now + 1)
+  var left_behind = 0
+  for i, was in before {
+    setback = was.setback() else continue
+    outcome = board.outlook.outcomes[i]
+    if was is :rerouted(_, route, _)
+        and model.times(board.outlook.forecast, route[0].from).departs == board.now {
+      expect outcome.setback() != setback
+      continue
+    }
+
+    expect outcome.setback() == setback and outcome.arrival() == was.arrival()
+    if setback.cause is :ends_short(_) | :late(_)
+        and model.times(board.outlook.forecast, setback.to).departs == board.now {
+      left_behind += 1
+    }
+  }
+
+  left_behind
+}
+
 test "all day, each group is where the board's directions have taken it, and no rescue is missed" {
   set_time_limit(120s)
   is_bad = each(false, true)
-  var twice_missed = 0, rescues = 0
+  var twice_missed = 0, rescues = 0, left_behind = 0
   for seed in 0..20 {
     var rng = random.new(u32(seed)), delays: Text = header
     network = loading.load(samples.random_files(edit rng))
     var board = Board.new(network, :live, Record.new(), 595), crowd = Crowd.new(595)
-    for now in 596..700 {
+    for _ in 596..700 {
       if rng.below(2) == 0 {
         delays.add(report_line(network, board.now, samples.random_news(edit rng, network, is_bad)))
       }
@@ -112,11 +138,12 @@ test "all day, each group is where the board's directions have taken it, and no 
       twice_missed += check(board, crowd)
       rescues += check_rescues(board, crowd)
       crowd.listen(network, board.outlook.forecast, board.outlook.outcomes)
-      board.set_time(now)
+      left_behind += check_notices_stay(edit board)
     }
   }
 
   expect twice_missed > 100 and rescues > 30
+  if is_bad { expect left_behind > 10 }
 }
 
 test "if reports have different times, the order of their lines changes nothing" {
@@ -144,5 +171,19 @@ test "if reports have different times, the order of their lines changes nothing"
     shuffled.set_record(in_order.record)
     expect shuffled.outlook == in_order.outlook
     expect shuffled.decisions == in_order.decisions and shuffled.notices == in_order.notices
+  }
+}
+
+test "nobody loses a train on a day with no cancellation and no train 20 minutes late" {
+  var rng = random.new(u32(each(0..20)))
+  network = loading.load(samples.random_files(edit rng))
+  var board = Board.new(network, :live, Record.new(), 595), delays: Text = header
+  for now in 596..700 by 3 {
+    report = Report { ..samples.random_report(edit rng, network), late: min(rng.below(25), 19) }
+    delays.add(report_line(network, board.now, report))
+    board.set_delays(copy delays.bytes)
+    choose(edit rng, edit board)
+    board.set_time(now)
+    expect board.notices.all(notice => notice.outcome.setback()?.cause == :missed)
   }
 }
