@@ -46,7 +46,7 @@ pub fn quickest_route(
   }
 
   // This is the usual way to be stranded, and it would take the longest search to find that out.
-  if network.stations[destination].stops.all(stop => forecast.arrival(stop) <= forecast.now) {
+  if not network.stations[destination].stops.any(stop => is_still_to_arrive(forecast, stop)) {
     return none
   }
 
@@ -65,6 +65,12 @@ pub fn quickest_route(
   }
 
   search.route_to(try search.best)
+}
+
+fn is_still_to_arrive(forecast: Forecast, stop: Stop) -> Bool {
+  stop.call > 0
+    and forecast.arrival(stop) > forecast.now
+    and not forecast.is_cancelled(Stop { ..stop, call: stop.call - 1 })
 }
 
 // Returns the earliest arrival at each station, for someone who leaves on this train, here or where
@@ -125,7 +131,8 @@ fn Search.change_trains(edit self, network: Network, forecast: Forecast, positio
   }
 
   from = @arrivals[position].place
-  if not @could_improve(forecast, forecast.time_at(network, from)) { return }
+  time = forecast.time_at(network, from)
+  if not @could_improve(forecast, time) { return }
   stops = network.stations[network.call(from.stop).station].stops
   for done, to in stops {
     invariant @builds_on(forecast, old self)
@@ -138,7 +145,10 @@ fn Search.change_trains(edit self, network: Network, forecast: Forecast, positio
 
     // The stops are in timetable order, and no train leaves early.
     if not @could_improve(forecast, network.call(to).planned.departs) { return }
-    if to.call >= @boarded_at[to.train] or forecast.has_left(to) { continue }
+    if to.call >= @boarded_at[to.train] or forecast.has_left(to) or forecast.departure(to) < time {
+      continue
+    }
+
     if Change { from, to }.is_made(network, forecast) { @ride(network, forecast, to, position) }
   }
 }

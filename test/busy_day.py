@@ -116,3 +116,14 @@ with Desk("day", zone=zone) as desk:
 write("delays.csv", "time,train,station,event,minutes", reports(is_on_the_way=True))
 with Desk("day", "--rehearse", "23:30") as desk:
     timed("starting late in the day", desk, "Please take")
+
+# It's worse still if half of the trains are 20 minutes late, and a tenth are cancelled partway.
+with open("day/delays.csv", "a") as file:
+    for line in range(LINES):
+        for trip in range(TRIPS):
+            made_at, train = clock(at_hub(line, trip) - 4), f"T{line}-{trip}"
+            file.write(f"{made_at},{train},Hub,departs,{random.randrange(40)}\n")
+            if random.random() < 0.1:
+                file.write(f"{made_at},{train},{station(line, random.randrange(2 * ARM))},cancelled,\n")
+with Desk("day", "--rehearse", "23:30") as desk:
+    timed("starting late on a day of lost trains", desk, "is cancelled.")
