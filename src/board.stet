@@ -38,6 +38,11 @@ pub type Board {
     }
   }
 
+  // A hold cancels nothing, and restores nothing.
+  claim every stop: Stop {
+    @outlook.forecast.cancels(stop) == @outlook.reported.cancels(stop)
+  }
+
   // **Holds don't count as lateness.**
   claim every stop: Stop {
     if @network.listed(stop) is some(call) {
@@ -126,7 +131,7 @@ pub type Board {
   claim every outcome in @outlook.outcomes {
     if outcome is :rerouted(_, route, _) {
       every leg in route {
-        @outlook.forecast.departs(leg.from) > @now and @outlook.reported.runs_through(leg)
+        @outlook.forecast.departs(leg.from) > @now and @outlook.forecast.runs_through(leg)
       }
     }
   }
@@ -135,7 +140,7 @@ pub type Board {
   claim every i, outcome in @outlook.outcomes {
     if outcome is :as_planned(_) {
       every leg in @outlook.detours.journey(@network, @outlook.forecast, i).legs {
-        @outlook.reported.runs_through(leg)
+        @outlook.forecast.runs_through(leg)
       }
     }
   }
@@ -222,6 +227,7 @@ fn counted(mode: Mode, feed: Feed, now: Time) -> [Entry] {
 
 fn as_reported(network: Network, mode: Mode, feed: Feed, now: Time) -> Forecast {
   claim result.is_for(network) and result.now == now
+  claim every run in result.runs { run.is_unheld() }
 
   var reported = Forecast { ..Forecast.on_time(network), now }
   for entry in counted(mode, feed, now) { reported.apply(entry.report) }

@@ -41,6 +41,12 @@ pub spec fn is_in_order(calls: [Times]) -> Bool {
     and every i in 1..calls.size { calls[i - 1].departs <= calls[i].arrives }
 }
 
+// Whether all that it's expected to be late by has been reported.
+pub spec fn Run.is_unheld(self) -> Bool {
+  @lateness.size == @planned.size
+    and every i in 0..@planned.size { @lateness[i] == @expected[i].departs - @planned[i].departs }
+}
+
 // `now` is when it was made.
 pub data Forecast { runs: List<Run>, now: Time = 0 }
 
@@ -97,7 +103,7 @@ pub spec fn Forecast.is_no_earlier_than(self, other: Forecast) -> Bool {
 }
 
 pub fn Forecast.on_time(network: Network) -> Forecast {
-  claim result.runs.size == network.trains.size
+  claim result.runs.size == network.trains.size and every run in result.runs { run.is_unheld() }
   claim every i, train in network.trains {
     result.runs[i].planned == train.calls.map(call => call.planned)
   }
@@ -185,6 +191,10 @@ fn Run.on_time(planned: List<Times>) -> Run {
 }
 
 fn Run.cancel(edit self, from: Size) {
+  claim every call: Size {
+    @cancelled.has(call) == ((old @cancelled).has(call) or from <= call < @planned.size)
+  }
+
   for call in from..@planned.size { @cancelled.push_unique(call) }
 }
 
@@ -236,6 +246,8 @@ fn Run.report(edit self, at: Size, event: Event, late: Minutes) {
       @expected[at].departs == @planned[at].departs + late
     }
   }
+
+  claim @is_unheld()
 
   // **The delay carries to the end of the line.** Only a stop of over a minute makes any of it up.
   claim every i in at + 1..@planned.size { carries_on(@planned, @expected, i) }

@@ -68,6 +68,8 @@ pub fn quickest_route(
 }
 
 fn is_still_to_arrive(forecast: Forecast, stop: Stop) -> Bool {
+  claim result == can_arrive(forecast, stop)
+
   stop.call > 0
     and forecast.arrival(stop) > forecast.now
     and not forecast.is_cancelled(Stop { ..stop, call: stop.call - 1 })

@@ -128,6 +128,12 @@ pub fn first(network: Network, forecast: Forecast, legs: [Leg], let_go: [LetGo])
   claim (result is none) == every i in 0..legs.size { is_clear(network, forecast, legs, let_go, i) }
   claim if result is some(setback) { setback.is_first(network, forecast, legs, let_go) }
 
+  // **Nobody loses a train on an ordinary day.**
+  claim if let_go.is_empty()
+      and every stop: Stop { not forecast.cancels(stop) and forecast.late_by(stop) < 20 } {
+    if result is some(setback) { setback.cause is :missed }
+  }
+
   for i in 0..legs.size {
     if on_leg(network, forecast, legs, let_go, i) is some(setback) { return setback }
   }

@@ -21,6 +21,12 @@ spec fn is_searchable(network: Network, forecast: Forecast) -> Bool {
     }
 }
 
+spec fn can_arrive(forecast: Forecast, stop: Stop) -> Bool {
+  stop.call > 0
+    and forecast.arrives(stop) > forecast.now
+    and not forecast.cancels(Stop { ..stop, call: stop.call - 1 })
+}
+
 // Whether something at this time could still lead to a better route.
 spec fn Search.is_open(self, forecast: Forecast, time: Int) -> Bool {
   if @best is some(best) { time < forecast.arrives(best.place.stop) }
