@@ -1,4 +1,4 @@
-// Finds the next available service for passengers who have missed a train.
+// Finds the next available service for passengers who have missed or lost a train.
 part proofs/search
 
 import ./clock { Time }
