@@ -97,6 +97,8 @@ test "those whose train ends short of their stop let it go, and a hold is weighe
   expect notices_with(screen, "starting at") == [sent_to_rb_33]
   expect screen.contains("Hold to 17:44 for RE 12 0 110 0 0 │")
   expect screen.contains("> Hold to 17:47 for IC 204 440 275 0 0 advised")
+  expect screen.contains("30 Kelby 19:19 by RB 33 19:19 by RB 33 0")
+    and not screen.contains("40 Kelby")
   expect notices_with(desk.wait(9m), "starting at") == [sent_to_rb_33]
 }
 
@@ -202,4 +204,23 @@ test "those who lose their train at the junction are offered a hold of another" 
     "190 for Southport starting at Alder Junction (17:41): RE 7 is cancelled. "
       + "Please take RE 5 at 17:46 from platform 6 to Southport, arriving 18:28.",
   ]
+}
+
+test "they're offered one even if their own train comes in after the other's trip is over" {
+  add("timetable", "X 1,Alder Junction,1,,17:36,5\nX 1,Eastcliff,1,18:10,,")
+  add("groups", "7,Alder Junction > IC 204 > Eastcliff")
+  add("delays", "17:31,IC 204,Alder Junction,arrives,90")
+  var desk = rehearse("17:32")
+  expect desk.press().contains("> Hold to 17:37 for IC 204 413 0 0 0 advised")
+}
+
+test "nobody counts on the hold of a cancelled train where it starts again" {
+  add("timetable", "M 1,Millford,1,,18:01,\nM 1,Kelby,1,18:30,,")
+  add("groups", "6,Millford > M 1 > Kelby")
+  add("delays", "17:43,RB 31,Alder Junction,cancelled,\n17:43,RB 31,Millford,restored,")
+  add("delays", "17:43,M 1,Millford,cancelled,")
+  var desk = rehearse("17:40")
+  expect desk.press("{down}h").contains("Recorded: RB 31 hold 17:48.")
+  expect desk.wait(3m).contains("M 1 is cancelled. Please take RB 33 at 19:00")
+  expect not desk.wait(77m).contains("M 1")
 }
