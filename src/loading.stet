@@ -57,6 +57,7 @@ pub fn load(files: Files) -> Network {
   walks = read_walks(files.walks, draft)
   var platform_count: Size = 0
   for done, edit station in draft.stations {
+    // Sorting a station's stops neither adds nor drops one.
     invariant are_stops_listed(draft.stations, draft.trains)
     invariant every j in 0..done {
       are_in_order(draft.stations[j].stops, draft.trains)

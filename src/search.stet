@@ -137,6 +137,7 @@ fn Search.change_trains(edit self, network: Network, forecast: Forecast, positio
   if not @could_improve(forecast, time) { return }
   stops = network.stations[network.call(from.stop).station].stops
   for done, to in stops {
+    // Riding another train loses nothing that has been found.
     invariant @builds_on(forecast, old self)
     invariant if (old self).is_sound(network, forecast) { @is_sound(network, forecast) }
     invariant if (old self).is_sound(network, forecast) {
