@@ -1,11 +1,11 @@
 # Notes
 
 ## Open questions about the spec
-- **Are people on a train that's restored after its expected departure?** The train is taken to have left, but here those who'd been told that it was cancelled aren't on it. They keep their notice, which still gives that reason. Counting them on board would take people who are standing on the platform off the list.
-- **What if a train turns out to have left later than the board thought, and so after a report that it ends short or is late?** Here those whom the board had on board at that minute stay on board, since nobody told them to let it go. If it ends short, they get their notice where it ends.
+- **Does a platform change alter the walk?** The ticket only names the screen, but rule 1 needs the full walk to fit. So here every walk is between the platforms that the two trains now use, and a change can make or break a connection, and alter a hold, the advice or a route.
+- **When does the walk start, if a train is moved after its passengers have arrived?** Here it still starts at their arrival, from the platform that they arrived at, however late the report comes. So people who were already waiting at the old platform aren't given a second walk, and nor are those whose journey starts on the moved train.
 
 ## Rules that must always hold
-1. A connection counts as made only when the full walking time fits, at the junction, farther down the line and on any service that's offered instead.
+1. A connection counts as made only when the full walking time fits, at the junction, farther down the line and on any service that's offered instead. The walk is between the platforms that the trains use, as last reported.
 2. No hold that the board recommends or records exceeds that train's limit.
 3. No train leaves early: not before its timetable, and a hold never brings anything forward.
 4. Passengers with no later service are shown as stranded, and are never turned into minutes. Nobody is called stranded who could still get there from where they miss their train.
@@ -18,6 +18,8 @@
 11. Nobody is sent on, or counted as riding, a cancelled part of a train's run.
 12. Everyone who loses a train has a notice until they leave that station, and nobody is called stranded who could still get home from there.
 13. On a day with no cancellation and no train 20 minutes late, nobody loses a train, so the rules about that change no time, advice or notice.
+14. Every platform on the screen is the one last reported for that train at that station, or else the timetable's.
+15. On a day with no platform report, every train uses the timetable's platforms, so the rules about them change no time, advice or notice.
 
 ## Other rules
 **Forecasts**
@@ -29,6 +31,7 @@
 - Only a newer `arrives` or `departs` for the junction or an earlier call replaces that departure. One from farther down the line doesn't bring the hold back, even if it moves the departure earlier.
 - A train that's reported to have left early, as in `17:41,RB 31,Alder Junction,departs,-1`, has gone, from its timetabled minute.
 - For each departure, the newest `cancelled` or `restored` for that station or an earlier one decides. Neither changes or replaces an expected time, and no delay report restores a train. Either is a bad line if it has minutes, or is for the train's last station.
+- A `platform` report is for that train at that one station, which may be its last, and for both its arrival and its departure. The newest decides. It neither changes nor replaces an expected time, neither cancels nor restores the train, and no other kind of report undoes it. It's a bad line if it has minutes, has no name, or names a platform that the timetable doesn't have at that station.
 - A live board uses a report at once, whatever its `time` says. But passengers are only taken to have heard of it from that time, so a sender's clock that's fast can show them as still waiting.
 - While any report's `time` is more than five minutes ahead of a live board's clock, the board warns and gives the first such line's number, since a mistyped time could hide later news.
 - A line of delays.csv counts once its line break is written. A bad line is skipped, with a warning that stays until the file is mended. A warning takes two rows at most. If the file can't be read, the board warns and keeps what it had.
@@ -42,6 +45,9 @@
   3. On board, where the train ends short.
 - A group whose journey starts there needs no walk to its own train. For any other, it sets off from its own train's platform at the timetabled departure. That time stands for its arrival, on its notice and in the list's order.
 - A notice gives the reason for a lost train. If the train both ends short and is late, it says that it ends short.
+- A train that's restored after its expected departure is taken to have left, without those who'd been told that it was cancelled. They keep their notice, which still gives that reason.
+- If a train turns out to have left later than the board thought, and so after a report that it ends short or is late, those whom the board had on board at that minute stay on board. If it ends short, they get their notice where it ends.
+- A notice's directions and the title of a train's comparison give a moved train's new platform and then the timetable's, as in "platform 3 (not 2)". There are no brackets if the newest report names the timetable's own. A platform change has no kind of notice of its own.
 - Nobody is told to get off before the station where they'll miss or lose a train, even if a change at an earlier stop would get them home.
 - Passengers do as they're told, and nothing else. Once the first train of their route has left, that route is their plan, and they get a new notice if they miss or lose a train on it. The board works out what they were told from the `time` of each report and choice.
 - If a report comes after the last train that a group could have taken, they're shown as stranded. If they're told "Unless held: stay on", and no hold has been chosen when their train moves on, they've gone with it.
