@@ -11,16 +11,22 @@ const file = "delays.csv"
 // A train that's ahead of time has negative minutes.
 type Lateness = Int where -9999 <= it <= 9999
 
-// An event in the file, with a message that names them all.
-data WrittenEvent { event: Event }
+// An event in the file, with a message that names them all. Only `platform` is followed by a name.
+data WrittenEvent { event: Event, platform: Text = "" }
 
 WrittenEvent is Shown {
-  fn text(self) -> Text { @event.name }
+  fn text(self) -> Text { "{@event.name} {@platform}".trim_end() }
 }
 
 WrittenEvent is FromText {
-  misfit = "must be arrives, departs, cancelled or restored"
-  fn read(text: Str) -> WrittenEvent? { WrittenEvent { event: try Event.from_name(text) } }
+  misfit = "must be arrives, departs, cancelled, restored or platform"
+  fn read(text: Str) -> WrittenEvent? {
+    if text.strip_prefix("platform ") is some(name) {
+      return WrittenEvent { event: :platform, platform: name.trim() }
+    }
+
+    WrittenEvent { event: try Event.from_name(text) }
+  }
 }
 
 data Row is csv.Csv {
@@ -45,7 +51,7 @@ pub spec fn is_reported_gone(network: Network, entries: [Entry], stop: Stop, now
       and every newer in entries[i + 1..] {
         newer.report.stop.train != stop.train
           or newer.report.stop.call > stop.call
-          or newer.report.event is :cancelled | :restored
+          or newer.report.event is :cancelled | :restored | :platform
       }
   }
 }
@@ -169,8 +175,17 @@ fn Row.entry(self, network: Network, line: Int) -> Entry {
     return Entry { ..entry, report, early: max(-minutes, 0) }
   }
 
+  if event is :platform and @event.platform.is_empty() {
+    fail BadRow { message: "event: platform needs a name after it, as in platform 3" }
+  }
+
   if @minutes is not none {
     fail BadRow { message: "minutes: must be blank for {event.name}" }
+  }
+
+  if event is :platform {
+    platform = network.stations[network.call(stop).station].find_platform(@event.platform)
+    return Entry { ..entry, report: Report { ..entry.report, platform } }
   }
 
   if stop.call == network.trains[stop.train].calls.size - 1 {

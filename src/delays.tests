@@ -1,3 +1,4 @@
+import ./loading { Files }
 import ./samples
 
 const header = "time,train,station,event,minutes\n"
@@ -13,6 +14,17 @@ test "a report names a train, a station and an event" {
   expect feed.entries
     == [Entry { line: 2, reported_at: 580, report: Report { stop, event: :arrives, late: 6 } }]
   expect feed.skipped_count == 0
+}
+
+test "a platform's name follows the event, and may have spaces in it" {
+  files = samples.files()
+  timetable = files.timetable.replace("Later,Junction,3", "Later,Junction,3 north")
+  network = loading.load(Files { ..files, timetable })
+  var feed = Feed.new()
+  event = each("platform 3 north", " platform  3 north ")
+  feed.update(network, concat([header, "9:40,Main,Junction,{event},\n"]))
+  stop = samples.stop(network, "Main", "Junction")
+  expect feed.entries.map(entry => entry.report) == [Report { stop, event: :platform, platform: 2 }]
 }
 
 test "an early train counts as on time" {

@@ -1,16 +1,17 @@
-// When each train is expected at each of its calls, given the reported delays and the holds.
+// When and where each train is expected at each of its calls, given the reports and the holds.
 import ./clock { Minutes, Time }
-import ./network { Leg, Network, Place, Stop, Times }
+import ./network { Call, Leg, Network, Place, Stop, Times }
 
 // A late train cuts a longer stop down to this many minutes. It makes up no time between stations.
 const shortest_stop = 1
 
-pub type Event = arrives | departs | cancelled | restored
+pub type Event = arrives | departs | cancelled | restored | platform
 
-// Whether it says how late the train is. The others say whether it runs, and have no minutes.
+// Whether it says how late the train is. The others have no minutes.
 pub fn Event.is_timed(self) -> Bool { self is :arrives | :departs }
 
-pub data Report { stop: Stop, event: Event, late: Minutes = 0 }
+// `platform` goes with that event, and is a position in the station's list.
+pub data Report { stop: Stop, event: Event, late: Minutes = 0, platform: Size = 0 }
 
 // One train's times, with an entry for each call. They carry on where it's cancelled.
 pub type Run {
@@ -20,6 +21,8 @@ pub type Run {
   pub readonly lateness: List<Int>,
   // The calls that it doesn't leave.
   pub readonly cancelled: List<Size> = [],
+  // The platform that it uses at each call.
+  pub readonly platforms: List<Size>,
 }
   // **No train is early,** whatever is reported and whatever is held.
   claim @expected.size == @planned.size and every i in 0..@planned.size {
@@ -108,7 +111,7 @@ pub fn Forecast.on_time(network: Network) -> Forecast {
     result.runs[i].planned == train.calls.map(call => call.planned)
   }
 
-  Forecast { runs: network.trains.map(train => Run.on_time(train.calls.map(call => call.planned))) }
+  Forecast { runs: network.trains.map(train => Run.on_time(train.calls)) }
 }
 
 pub fn Forecast.arrival(self, stop: Stop) -> Time { @runs[stop.train].expected[stop.call].arrives }
@@ -125,6 +128,8 @@ pub fn Forecast.time_at(self, network: Network, place: Place) -> Time {
 pub fn Forecast.has_left(self, stop: Stop) -> Bool { @departure(stop) <= @now }
 
 pub fn Forecast.lateness(self, stop: Stop) -> Int { @runs[stop.train].lateness[stop.call] }
+
+pub fn Forecast.platform(self, stop: Stop) -> Size { @runs[stop.train].platforms[stop.call] }
 
 pub fn Forecast.is_cancelled(self, stop: Stop) -> Bool {
   @runs[stop.train].cancelled.has(stop.call)
@@ -170,6 +175,7 @@ pub fn Forecast.apply(edit self, report: Report) {
     :arrives | :departs => run.report(report.stop.call, report.event, report.late)
     :cancelled => run.cancel(report.stop.call)
     :restored => run.restore(report.stop.call)
+    :platform => run.platforms[report.stop.call] = report.platform
   }
 }
 
@@ -186,8 +192,9 @@ pub fn Forecast.hold(edit self, stop: Stop, until: Time) {
   @runs[stop.train].hold(stop.call, until)
 }
 
-fn Run.on_time(planned: List<Times>) -> Run {
-  Run { planned, expected: planned, lateness: List.filled(planned.size, 0) }
+fn Run.on_time(calls: [Call]) -> Run {
+  (planned, platforms) = (calls.map(call => call.planned), calls.map(call => call.platform))
+  Run { planned, expected: planned, lateness: List.filled(planned.size, 0), platforms }
 }
 
 fn Run.cancel(edit self, from: Size) {

@@ -1,7 +1,9 @@
 // The train stops for one minute at its second call, and for six at its third.
 fn sample_run() -> Run {
   pairs: List<(Time, Time)> = [(0, 0), (10, 11), (20, 26), (40, 40)]
-  Run.on_time(pairs.map(((arrives, departs)) => Times { arrives, departs }))
+  Run.on_time(pairs.map(((arrives, departs)) => {
+    Call { station: arrives, platform: 1, planned: Times { arrives, departs }, hold_limit: 0 }
+  }))
 }
 
 fn Run.times(self) -> List<Int> {
@@ -83,5 +85,21 @@ test "the newest cancellation or restoration at or before a call decides, and mo
   for call in 0..4 {
     newest = reports.last_where(((at, event, _)) => at <= call and event is :cancelled | :restored)
     expect forecast.is_cancelled(Stop { train: 0, call }) == (newest?.1 == :cancelled)
+  }
+}
+
+test "the newest platform report for a call decides, and no other report or hold does" (
+  reports: List<(SampleCall, Event, u8)>,
+  held_until: u8,
+) {
+  var forecast = Forecast { runs: [sample_run()] }
+  for (call, event, platform) in reports {
+    forecast.apply(Report { stop: Stop { train: 0, call }, event, platform })
+  }
+
+  forecast.hold(Stop { train: 0, call: 1 }, held_until)
+  for call in 0..4 {
+    newest = reports.last_where(((at, event, _)) => at == call and event is :platform)
+    expect forecast.platform(Stop { train: 0, call }) == (newest?.2 else 1)
   }
 }

@@ -142,6 +142,11 @@ pub fn Network.find_stop(self, train_name: Str, station: Str) -> Stop {
   Stop { train, call }
 }
 
+pub fn Station.find_platform(self, name: Str) -> Size {
+  @platforms.find_where(platform => platform == name)
+    else fail BadRow { message: "the timetable has no platform {name} at {@name}" }
+}
+
 // Numbers the platforms of all the stations together, from 0.
 pub fn Network.platform_id(self, stop: Stop) -> Size {
   @stations[@call(stop).station].first_platform_id + @call(stop).platform

@@ -181,6 +181,12 @@ test "nor are they counted on a train that they were later sent to from that one
   expect desk.wait(30m).contains("STRANDED 5 for Seaview on F 1 (Alder Junction 17:40) miss K 1.")
 }
 
+test "a platform change doesn't replace the report that a held train has gone" {
+  add_report("17:43,RB 31,Alder Junction,departs,0\n17:44,RB 31,Alder Junction,platform 4,")
+  var desk = holding_rb_31()
+  expect notices_shown(desk.wait(4m)) == [true, true, true] and departure(desk) == "17:42"
+}
+
 test "a cancellation that's taken back doesn't replace the report that a held train has gone" {
   add_report("17:43,RB 31,Alder Junction,departs,0")
   add_report("17:44,RB 31,Alder Junction,cancelled,\n17:44,RB 31,Alder Junction,restored,")
@@ -195,7 +201,7 @@ test "a bad cancellation or event is skipped, with a warning that can be read at
     ("Southport,cancelled,", "Southport is RE 7's last station"),
     ("Southport,restored,", "Southport is RE 7's last station"),
     ("Fenby,departs,", "minutes: is empty, but must be a whole number"),
-    ("Fenby,canceled,", "event: must be arrives, departs, cancelled or restored"),
+    ("Fenby,canceled,", "event: must be arrives, departs, cancelled, restored or platform"),
   )
   without = Desk.new().app.board
   add_report("17:30,RE 7,{line}")
