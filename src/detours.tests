@@ -7,7 +7,7 @@ import ./forecast { Report }
 import ./loading
 import ./model { Crowd }
 import ./network { Network, Stop }
-import ./samples { report_line }
+import ./samples { Day, report_line }
 
 const header = "time,train,station,event,minutes\n"
 
@@ -117,7 +117,7 @@ fn check_notices_stay(edit board: Board) -> Int {
 
 test "all day, each group is where the board's directions have taken it, and no rescue is missed" {
   set_time_limit(120s)
-  is_bad = each(false, true)
+  kind = each(Day.all)
   var twice_missed = 0, rescues = 0, left_behind = 0
   for seed in 0..20 {
     var rng = random.new(u32(seed)), delays: Text = header
@@ -125,7 +125,7 @@ test "all day, each group is where the board's directions have taken it, and no 
     var board = Board.new(network, :live, Record.new(), 595), crowd = Crowd.new(595)
     for _ in 596..700 {
       if rng.below(2) == 0 {
-        delays.add(report_line(network, board.now, samples.random_news(edit rng, network, is_bad)))
+        delays.add(report_line(network, board.now, samples.random_news(edit rng, network, kind)))
       }
 
       if rng.below(6) == 0 and rng.choice(board.record.choices.last_items(2)) is some(choice) {
@@ -143,16 +143,16 @@ test "all day, each group is where the board's directions have taken it, and no 
   }
 
   expect twice_missed > 100 and rescues > 30
-  if is_bad { expect left_behind > 10 }
+  if kind is :bad | :chaotic { expect left_behind > 10 }
 }
 
 test "if reports have different times, the order of their lines changes nothing" {
-  is_bad = each(false, true)
+  kind = each(Day.all)
   var rng = random.new(u32(each(0..20)))
   network = loading.load(samples.random_files(edit rng))
   var lines = List.filled_by(
     50,
-    i => report_line(network, 595 + i, samples.random_news(edit rng, network, is_bad)),
+    i => report_line(network, 595 + i, samples.random_news(edit rng, network, kind)),
   )
   var in_order = Board.new(network, each(Mode.all), Record.new(), 600)
   var shuffled = copy in_order

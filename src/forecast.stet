@@ -67,6 +67,11 @@ pub spec fn Forecast.late_by(self, stop: Stop) -> Int {
   @runs.get(stop.train)?.lateness.get(stop.call) else 0
 }
 
+// The same as `platform`, for claims.
+pub spec fn Forecast.stands_at(self, stop: Stop) -> Size? {
+  @runs.get(stop.train)?.platforms.get(stop.call)
+}
+
 // The same as `is_cancelled`, for claims.
 pub spec fn Forecast.cancels(self, stop: Stop) -> Bool {
   @runs.get(stop.train) is some(run) and run.cancelled.has(stop.call)
@@ -130,6 +135,16 @@ pub fn Forecast.has_left(self, stop: Stop) -> Bool { @departure(stop) <= @now }
 pub fn Forecast.lateness(self, stop: Stop) -> Int { @runs[stop.train].lateness[stop.call] }
 
 pub fn Forecast.platform(self, stop: Stop) -> Size { @runs[stop.train].platforms[stop.call] }
+
+// Numbers the platforms of all the stations together, from 0.
+pub fn Forecast.platform_id(self, network: Network, stop: Stop) -> Size {
+  network.stations[network.call(stop).station].first_platform_id + @platform(stop)
+}
+
+// The time to walk from one train to another at the same station.
+pub fn Forecast.walk(self, network: Network, from: Stop, to: Stop) -> Minutes {
+  network.stations[network.call(from).station].walks[@platform(from)][@platform(to)]
+}
 
 pub fn Forecast.is_cancelled(self, stop: Stop) -> Bool {
   @runs[stop.train].cancelled.has(stop.call)

@@ -53,16 +53,17 @@ pub spec fn Outcome.is_best(self, network: Network, forecast: Forecast, group: G
 
 // When the passengers reach the platform of the train that they're changing to.
 pub fn Change.ready(self, network: Network, forecast: Forecast) -> Time {
-  forecast.time_at(network, @from) + network.walk(@from.stop, @to)
+  forecast.time_at(network, @from) + forecast.walk(network, @from.stop, @to)
 }
 
 pub fn Change.is_made(self, network: Network, forecast: Forecast) -> Bool {
-  // **The full walk has to fit.**
-  spec off = network.trains[@from.stop.train].calls[@from.stop.call]
-  spec on = network.trains[@to.train].calls[@to.call]
+  // **The full walk has to fit,** between the platforms that the trains use.
+  spec station = network.trains[@from.stop.train].calls[@from.stop.call].station
+  spec off = forecast.runs[@from.stop.train].platforms[@from.stop.call]
+  spec on = forecast.runs[@to.train].platforms[@to.call]
   spec gap =
     forecast.runs[@to.train].expected[@to.call].departs - sets_off(network, forecast, @from)
-  claim result == (gap >= network.stations[off.station].walks[off.platform][on.platform])
+  claim result == (gap >= network.stations[station].walks[off][on])
   claim result == walk_fits(network, forecast, @from, @to)
 
   @ready(network, forecast) <= forecast.departure(@to)

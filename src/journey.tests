@@ -2,7 +2,7 @@ import ./clock
 import ./forecast { Report }
 import ./loading { Files }
 import ./model
-import ./samples
+import ./samples { Day }
 
 // Describes the trip of one group, when Main reaches the junction this late.
 fn trip(journey: Str, late: clock.Minutes) -> Text {
@@ -98,7 +98,7 @@ test "those starting out need no walk to their own train, and leave its platform
 }
 
 test "every group arrives when the model says, with as few changes, or is stranded in both" {
-  (network, forecast) = samples.random_day(u32(each(0..150)), each(false, true))
+  (network, forecast) = samples.random_day(u32(each(0..150)), each(Day.all))
   for group in network.groups {
     outcome = travel(network, forecast, group)
     changes = if outcome is :rerouted(setback, route, _) {

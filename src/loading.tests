@@ -1,4 +1,5 @@
 import random
+import ./forecast { Forecast }
 import ./samples
 
 fn mistake_in(files: Files) -> Text {
@@ -61,7 +62,8 @@ test "a walk's own row comes first, then the way back, then the defaults" {
     )
   )
   expect network.stations[network.junction].walks == [[0, 4, 5], [4, 0, 7], [6, 7, 1]]
-  expect network.walk(
+  expect Forecast.on_time(network).walk(
+    network,
     samples.stop(network, "Branch", "Market"),
     samples.stop(network, "Coast", "Market"),
   ) == 9

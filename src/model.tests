@@ -17,6 +17,7 @@ pub fn standing_holds(
   for (time, report) in reports {
     for stop, until in holds {
       if stop.train != report.stop.train or stop.call < report.stop.call { continue }
+      if report.event is :platform { continue }
       if report.event is :cancelled | :restored {
         cancelled[stop] = report.event is :cancelled
         continue
@@ -150,11 +151,14 @@ pub fn time_at(network: Network, forecast: Forecast, place: Place) -> Time {
 }
 
 pub fn can_change(network: Network, forecast: Forecast, from: Place, to: Stop) -> Bool {
-  off = network.trains[from.stop.train].calls[from.stop.call]
-  on = network.trains[to.train].calls[to.call]
   gap = times(forecast, to).departs - time_at(network, forecast, from)
-  off.station == on.station
-    and gap >= network.stations[off.station].walks[off.platform][on.platform]
+  station(network, from.stop) == station(network, to)
+    and gap >= walk(network, forecast, from.stop, to)
+}
+
+fn walk(network: Network, forecast: Forecast, from: Stop, to: Stop) -> Int {
+  here = network.stations[network.trains[from.train].calls[from.call].station]
+  here.walks[platform(forecast, from)][platform(forecast, to)]
 }
 
 // Lists every stop that someone could still arrive at, with the number of changes that it takes.
@@ -285,8 +289,7 @@ pub fn waiting_for(
     Setback { from, to, cause } = first_setback(network, gone, group, crowd) else continue
     off = network.trains[from.stop.train].calls[from.stop.call]
     if off.station != network.junction { continue }
-    ready: Time = time_at(network, gone, from)
-      + network.stations[off.station].walks[off.platform][call.platform]
+    ready: Time = time_at(network, gone, from) + walk(network, gone, from.stop, stop)
     if to != stop or cause != :missed {
       if from.stop == stop { continue }
       if not times(gone, stop).departs < ready <= call.planned.departs + call.hold_limit {
@@ -323,6 +326,10 @@ pub fn parties(network: Network, forecast: Forecast, crowd: Crowd = Crowd {}) ->
 
 pub fn times(forecast: Forecast, stop: Stop) -> Times {
   forecast.runs[stop.train].expected[stop.call]
+}
+
+pub fn platform(forecast: Forecast, stop: Stop) -> Size {
+  forecast.runs[stop.train].platforms[stop.call]
 }
 
 pub fn is_cancelled(forecast: Forecast, stop: Stop) -> Bool {

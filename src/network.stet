@@ -30,7 +30,8 @@ pub data Train { name: Text, calls: List<Call> = [] }
 
 pub data Times { arrives: Time, departs: Time }
 
-// `hold_limit` counts from the planned departure.
+// `platform` is the timetable's, and a forecast has the one in use. `hold_limit` counts from the
+// planned departure.
 pub data Call { station: Size, platform: Size, planned: Times, hold_limit: Minutes }
 
 // One call of one train.
@@ -145,16 +146,6 @@ pub fn Network.find_stop(self, train_name: Str, station: Str) -> Stop {
 pub fn Station.find_platform(self, name: Str) -> Size {
   @platforms.find_where(platform => platform == name)
     else fail BadRow { message: "the timetable has no platform {name} at {@name}" }
-}
-
-// Numbers the platforms of all the stations together, from 0.
-pub fn Network.platform_id(self, stop: Stop) -> Size {
-  @stations[@call(stop).station].first_platform_id + @call(stop).platform
-}
-
-// The time to walk from one train to another at the same station.
-pub fn Network.walk(self, from: Stop, to: Stop) -> Minutes {
-  @stations[@call(from).station].walks[@call(from).platform][@call(to).platform]
 }
 
 pub fn Network.train_name(self, stop: Stop) -> Str { @trains[stop.train].name }

@@ -151,7 +151,7 @@ fn ride(network: Network, forecast: Forecast, from: Stop, end: Str) -> Place {
 // Checks the notices against the model, and their order at every minute, and returns how many
 // notices it followed.
 fn compare_with_model(seed: u32, is_bad: Bool) -> Int {
-  (network, reported) = samples.random_day(seed, is_bad)
+  (network, reported) = samples.random_day(seed, if is_bad { :bad } else { :ordinary })
   stops = network.stations[network.junction].stops.last_items(seed % 5)
   holds = Map.of(stops, stop => (stop, Time(reported.departure(stop) + 4)))
   outlook = Outlook.new(network, reported, holds)

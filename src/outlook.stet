@@ -306,7 +306,7 @@ spec fn is_just_enough(
   connections: [Connection],
 ) -> Bool {
   every connection in connections {
-    walk_time(network, connection.feeder.stop, stop)
+    walk_time(network, forecast, connection.feeder.stop, stop)
       == until - sets_off(network, forecast, connection.feeder)
   }
 }

@@ -1,7 +1,7 @@
 import ./clock
 import ./forecast { Report }
 import ./model { Crowd, Waiting }
-import ./samples
+import ./samples { Day }
 import ./setbacks { Setback }
 
 const to_hill = "West > Main > Junction > Branch > Hill"
@@ -115,8 +115,8 @@ fn check_connections(waiting: [Waiting], decision: Decision) {
 }
 
 // Checks every decision against the model, and returns how many holds it compared.
-fn compare_with_model(seed: u32, is_bad: Bool) -> Int {
-  (network, reported) = samples.random_day(seed, is_bad)
+fn compare_with_model(seed: u32, kind: Day) -> Int {
+  (network, reported) = samples.random_day(seed, kind)
   now: Time = 595 + seed % 30
   crowd = Crowd.new(now)
   stops =
@@ -180,8 +180,8 @@ fn compare_with_model(seed: u32, is_bad: Bool) -> Int {
 }
 
 test "every figure agrees with running the whole day again in the model" {
-  is_bad = each(false, true)
+  kind = each(Day.all)
   var compared = 0
-  for seed in 0..200 { compared += compare_with_model(u32(seed), is_bad) }
+  for seed in 0..200 { compared += compare_with_model(u32(seed), kind) }
   expect compared > 200
 }

@@ -1,10 +1,16 @@
 // Trains that change platform, on the example's files with some lines added.
-import ./desk { Desk }
+import ./clock
+import ./desk { Desk, down }
 import ./example
 
 with Fs, Disk, FileInfo, FileControl = example.disk()
 
 fn add(file: Str, lines: Str) { Fs.files["day/{file}.csv"].extend("{lines}\n") }
+
+// No notice wraps at this size.
+fn rehearse(time: Str) -> Desk {
+  Desk.new((220, 50), now: clock.parse(time) else panic("that's no time"))
+}
 
 test "a bad platform report is skipped, with a warning that can be read at 80 columns" {
   unknown = "event: must be arrives, departs, cancelled, restored or platform"
@@ -33,7 +39,54 @@ test "a platform can be reported at a train's last station" {
 
 test "a platform report doesn't restore a train" {
   add("delays", "17:30,RE 9,Alder Junction,cancelled,\n17:31,RE 9,Alder Junction,platform 3,")
-  var desk = Desk.new((220, 50))
+  var desk = rehearse("17:36")
   screen = desk.press()
   expect screen.starts_with("Alder Junction 141 STRANDED") and screen.contains("RE 9 is cancelled.")
+}
+
+test "a move can save a connection" {
+  missed = "12 for Southport on IC 204 (Alder Junction 17:43) miss RE 7."
+  add("delays", "17:30,RE 7,Alder Junction,departs,2")
+  add(
+    "delays",
+    "17:37,{each("RE 7,Alder Junction,platform 1", "IC 204,Alder Junction,platform 2")},",
+  )
+  var desk = rehearse("17:36")
+  expect desk.press().contains(missed) and not desk.wait(1m).contains("miss RE 7")
+}
+
+test "a move can break a connection, on a train's last call or farther down the line" {
+  add("delays", "17:31,RE 12,Alder Junction,arrives,1\n17:31,RE 7,Alder Junction,departs,4")
+  add("delays", "17:31,RE 7,Fenby,platform 2,")
+  (report, missed) = each(
+    ("RE 12,Alder Junction,platform 6", "14 for Kelby on RE 12 (Alder Junction 17:38) miss RB 31."),
+    ("S 2,Fenby,platform 1", "45 for Lakeside on RE 7 (Fenby 18:04) miss S 2."),
+  )
+  add("delays", "17:37,{report},")
+  var desk = rehearse("17:36")
+  expect not desk.press().contains(missed) and desk.wait(1m).contains(missed)
+}
+
+test "nobody is sent to a train that has moved out of their reach" {
+  (walk, is_stranded) = each((18, false), (19, true))
+  add("walks", "Alder Junction,1,3,{walk}")
+  add("delays", "17:30,RE 9,Alder Junction,platform 3,")
+  var desk = rehearse("17:36")
+  expect desk.press().contains("STRANDED 12 for Southport on IC 204") == is_stranded
+}
+
+test "a hold is weighed for the new walk, and one that's now too short is flagged" {
+  add("delays", "17:41,RB 31,Alder Junction,platform 6,")
+  var desk = rehearse("17:40")
+  expect desk.press("{down}h").contains("Recorded: RB 31 hold 17:48.")
+  screen = desk.wait(1m)
+  expect screen.contains("! hold 17:48") and screen.contains("Hold to 17:50 for IC 204")
+  expect screen.contains("30 for Kelby on IC 204 (Alder Junction 17:44) miss RB 31.")
+}
+
+test "those starting out set off from the platform that their own train was moved to" {
+  add("timetable", "RE 5,Alder Junction,6,,17:43,5\nRE 5,Southport,1,18:25,,")
+  add("delays", "17:30,RE 7,Alder Junction,platform 6,\n17:31,RE 7,Alder Junction,cancelled,")
+  var desk = rehearse("17:36")
+  expect desk.press().contains("(17:41): RE 7 is cancelled. Please take RE 5 at 17:43")
 }

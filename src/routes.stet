@@ -3,9 +3,10 @@
 import ./forecast { Forecast }
 import ./network { Leg, Network, Place, Stop, due_out }
 
-pub spec fn walk_time(network: Network, from: Stop, to: Stop) -> Int? {
-  (off, on) = (try network.listed(from), try network.listed(to))
-  Int(try network.stations.get(off.station)?.walks.get(off.platform)?.get(on.platform))
+pub spec fn walk_time(network: Network, forecast: Forecast, from: Stop, to: Stop) -> Int? {
+  (call, _) = (try network.listed(from), try network.listed(to))
+  (off, on) = (try forecast.stands_at(from), try forecast.stands_at(to))
+  Int(try network.stations.get(call.station)?.walks.get(off)?.get(on))
 }
 
 pub spec fn sets_off(network: Network, forecast: Forecast, from: Place) -> Int {
@@ -13,7 +14,7 @@ pub spec fn sets_off(network: Network, forecast: Forecast, from: Place) -> Int {
 }
 
 pub spec fn walk_fits(network: Network, forecast: Forecast, from: Place, to: Stop) -> Bool {
-  walk_time(network, from.stop, to) is some(walk)
+  walk_time(network, forecast, from.stop, to) is some(walk)
     and forecast.departs(to) - sets_off(network, forecast, from) >= walk
 }
 

@@ -92,14 +92,21 @@ pub fn random_files(edit rng: random.Rng) -> Files {
   files
 }
 
-// Such a railway, with delays, and on a bad day with worse.
-pub fn random_day(seed: u32, is_bad: Bool = false) -> (Network, Forecast) {
+// A bad day has cancellations and long delays. On a chaotic one, trains change platform too.
+pub type Day = ordinary | bad | chaotic
+
+// Such a railway, with a day's reports.
+pub fn random_day(seed: u32, kind: Day = :ordinary) -> (Network, Forecast) {
   var rng = random.new(seed)
   day = loading.load(random_files(edit rng)) catch e { panic("{e}") }
   var forecast = Forecast.on_time(day)
   for _ in 0..6 { forecast.apply(random_report(edit rng, day)) }
-  if is_bad {
+  if kind is :bad | :chaotic {
     for _ in 0..12 { forecast.apply(random_disruption(edit rng, day)) }
+  }
+
+  if kind is :chaotic {
+    for _ in 0..20 { forecast.apply(random_move(edit rng, day)) }
   }
 
   (day, forecast)
@@ -126,9 +133,20 @@ pub fn random_report(edit rng: random.Rng, network: Network) -> Report {
   }
 }
 
-// On a bad day, half of the reports are disruptions.
-pub fn random_news(edit rng: random.Rng, network: Network, is_bad: Bool) -> Report {
-  if is_bad and rng.below(2) == 0 { return random_disruption(edit rng, network) }
+// Half of these are at the junction. Some name the platform that the train has already.
+fn random_move(edit rng: random.Rng, network: Network) -> Report {
+  station = network.stations[
+    if rng.below(2) == 0 { network.junction } else { rng.below(network.stations.size) }
+  ]
+  stop = station.stops[rng.below(station.stops.size)]
+  Report { stop, event: :platform, platform: rng.below(station.platforms.size) }
+}
+
+// On a chaotic day, half of the reports are platform changes. Unless the day is ordinary, half of
+// the others are disruptions.
+pub fn random_news(edit rng: random.Rng, network: Network, kind: Day) -> Report {
+  if kind is :chaotic and rng.below(2) == 0 { return random_move(edit rng, network) }
+  if kind is :bad | :chaotic and rng.below(2) == 0 { return random_disruption(edit rng, network) }
   random_report(edit rng, network)
 }
 
@@ -136,7 +154,9 @@ pub fn random_news(edit rng: random.Rng, network: Network, is_bad: Bool) -> Repo
 pub fn report_line(network: Network, time: clock.Time, report: Report) -> Text {
   place = "{network.train_name(report.stop)},{network.station_name(report.stop)}"
   minutes = if report.event is :arrives | :departs { "{report.late}" } else { "" }
-  "{clock.show(time)},{place},{report.event.name},{minutes}\n"
+  platforms = network.stations[network.call(report.stop).station].platforms
+  name = if report.event is :platform { " {platforms[report.platform]}" } else { "" }
+  "{clock.show(time)},{place},{report.event.name}{name},{minutes}\n"
 }
 
 // Says that the train left this stop at some time up to now, or is just about to.

@@ -17,7 +17,7 @@ type Search {
   // These are explored in order, so routes with fewer changes are found first. The first is the
   // start.
   arrivals: List<Arrival>,
-  // The earliest arrival so far, by `Network.platform_id`. A later one there can't do better.
+  // The earliest arrival so far, by `Forecast.platform_id`. A later one there can't do better.
   earliest: List<Time?>,
   // For each train, the first call from which it has been ridden to the end of the line, or else
   // its last call.
@@ -189,7 +189,7 @@ fn Search.ride(edit self, network: Network, forecast: Forecast, boarded: Stop, p
     time = forecast.arrival(stop)
     if not @could_improve(forecast, time) { return }
 
-    platform = network.platform_id(stop)
+    platform = forecast.platform_id(network, stop)
     if some(network.call(stop).station) == @destination {
       @best = Arrival { place: Place { stop }, boarded, previous }
     } else if not (@earliest[platform] is some(known) and known <= time) {

@@ -11,7 +11,7 @@ import ./forecast { Forecast, Report }
 import ./model { Crowd, Party, Waiting }
 import ./network { Group, Network, Stop }
 import ./notices { Notice }
-import ./samples
+import ./samples { Day }
 import ./setbacks { Setback }
 
 with Fs, Disk, FileInfo, FileControl = FakeDisk.new()
@@ -46,9 +46,9 @@ fn Shift.new(edit rng: random.Rng) -> Shift {
 
 fn Shift.now(self) -> Time { @desk.clock_time.seconds() / 60 }
 
-fn Shift.step(edit self, edit rng: random.Rng, is_bad: Bool) {
+fn Shift.step(edit self, edit rng: random.Rng, kind: Day) {
   match rng.below(11) {
-    0..=1 => @report(samples.random_news(edit rng, @network, is_bad))
+    0..=1 => @report(samples.random_news(edit rng, @network, kind))
     2..=3 => @pass(1s * rng.below(600))
     4 => {
       @pass(1m)
@@ -259,14 +259,14 @@ fn row(screen: Str, text: Str) -> Str {
 
 test "through a shift, the screen agrees with the model, and a restart loses nothing" {
   set_time_limit(120s)
-  is_bad = each(false, true)
+  kind = each(Day.all)
   var decisions = 0, holds = 0, refusals = 0, beaten = 0
   for seed in 0..20 {
     var rng = random.new(u32(seed))
     var shift = Shift.new(edit rng)
     for _ in 0..33 {
       if shift.check() { decisions += 1 }
-      shift.step(edit rng, is_bad)
+      shift.step(edit rng, kind)
     }
 
     holds += shift.holds.size
