@@ -5,6 +5,7 @@ import extra/tui { Style }
 import ./balance { Effect }
 import ./clock
 import ./decision { Decision, Hold }
+import ./forecast { Forecast }
 import ./journey { Outcome }
 import ./network { Network, Stop }
 import ./styles
@@ -13,8 +14,8 @@ import ./styles
 const listed_holds = 3
 
 // `highlighted` is a position in the decision's holds, and is none only if there aren't any.
-pub fn show(network: Network, decision: Decision, highlighted: Size?) {
-  ui.panel(title(network, decision), height: :weighted(2), () => {
+pub fn show(network: Network, forecast: Forecast, decision: Decision, highlighted: Size?) {
+  ui.panel(title(network, forecast, decision), height: :weighted(2), () => {
     totals_row(
       "Option",
       styles.muted,
@@ -35,10 +36,11 @@ pub fn show(network: Network, decision: Decision, highlighted: Size?) {
   })
 }
 
-fn title(network: Network, decision: Decision) -> Text {
+fn title(network: Network, forecast: Forecast, decision: Decision) -> Text {
   (stop, window) = (decision.stop, decision.window)
   limit = if window.limit == 0 { "may not be held" } else { "limit {clock.show(window.latest())}" }
-  "{network.train_name(stop)}, platform {network.platform_name(stop)}, due {clock.show(window.planned)}, {limit}"
+  platform = forecast.platform_text(network, stop)
+  "{network.train_name(stop)}, platform {platform}, due {clock.show(window.planned)}, {limit}"
 }
 
 fn totals_row(name: Str, style: Style, figures: [Text], verdict: Str, verdict_style: Style) {

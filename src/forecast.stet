@@ -136,6 +136,13 @@ pub fn Forecast.lateness(self, stop: Stop) -> Int { @runs[stop.train].lateness[s
 
 pub fn Forecast.platform(self, stop: Stop) -> Size { @runs[stop.train].platforms[stop.call] }
 
+// As in "2", or "3 (not 2)" for a train that has been moved.
+pub fn Forecast.platform_text(self, network: Network, stop: Stop) -> Text {
+  (call, used) = (network.call(stop), @platform(stop))
+  names = network.stations[call.station].platforms
+  if used == call.platform { names[used] } else { "{names[used]} (not {names[call.platform]})" }
+}
+
 // Numbers the platforms of all the stations together, from 0.
 pub fn Forecast.platform_id(self, network: Network, stop: Stop) -> Size {
   network.stations[network.call(stop).station].first_platform_id + @platform(stop)

@@ -328,7 +328,15 @@ pub fn times(forecast: Forecast, stop: Stop) -> Times {
   forecast.runs[stop.train].expected[stop.call]
 }
 
-pub fn platform(forecast: Forecast, stop: Stop) -> Size {
+// What the screen should call a train's platform.
+pub fn platform_words(network: Network, forecast: Forecast, stop: Stop) -> Text {
+  call = network.trains[stop.train].calls[stop.call]
+  names = network.stations[call.station].platforms
+  (actual, timetabled) = (names[platform(forecast, stop)], names[call.platform])
+  actual + if actual == timetabled { "" } else { " (not {timetabled})" }
+}
+
+fn platform(forecast: Forecast, stop: Stop) -> Size {
   forecast.runs[stop.train].platforms[stop.call]
 }
 

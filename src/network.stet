@@ -152,10 +152,6 @@ pub fn Network.train_name(self, stop: Stop) -> Str { @trains[stop.train].name }
 
 pub fn Network.station_name(self, stop: Stop) -> Str { @stations[@call(stop).station].name }
 
-pub fn Network.platform_name(self, stop: Stop) -> Str {
-  @stations[@call(stop).station].platforms[@call(stop).platform]
-}
-
 // Where the train ends its trip.
 pub fn Network.terminus_name(self, stop: Stop) -> Str {
   @station_name(Stop { ..stop, call: @trains[stop.train].calls.size - 1 })

@@ -109,7 +109,7 @@ pub fn Notice.directions(self, network: Network, forecast: Forecast) -> Text {
     }
 
     departs = clock.show(forecast.departure(leg.from))
-    "take {train} at {departs} from platform {network.platform_name(leg.from)} to {end}"
+    "take {train} at {departs} from platform {forecast.platform_text(network, leg.from)} to {end}"
   })
 
   "Please {steps.join(", then ")}, arriving {clock.show(arrives)}."

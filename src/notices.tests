@@ -4,7 +4,7 @@ import ./loading { Files }
 import ./model { Party }
 import ./network { Place, Stop }
 import ./outlook { Outlook }
-import ./samples
+import ./samples { Day }
 import ./setbacks { Setback }
 
 const groups = """
@@ -119,10 +119,10 @@ fn follow(network: Network, forecast: Forecast, party: Party, directions: Str) -
         departures.push(model.times(forecast, here.stop).departs)
         here = ride(network, forecast, here.stop, end)
       }
-      ["take", train, "at", time, "from", "platform", platform, "to", end] => {
+      ["take", train, "at", time, "from", "platform", .., "to", end] => {
         boarded = samples.stop(network, train, model.station(network, here.stop))
-        call = network.trains[boarded.train].calls[boarded.call]
-        expect platform == network.stations[call.station].platforms[call.platform]
+        platform = model.platform_words(network, forecast, boarded)
+        expect step == "take {train} at {time} from platform {platform} to {end}"
         expect time == clock.show(model.times(forecast, boarded).departs)
         expect here == Place { stop: boarded, is_origin: true }
           or model.can_change(network, forecast, here, boarded)
@@ -150,8 +150,8 @@ fn ride(network: Network, forecast: Forecast, from: Stop, end: Str) -> Place {
 
 // Checks the notices against the model, and their order at every minute, and returns how many
 // notices it followed.
-fn compare_with_model(seed: u32, is_bad: Bool) -> Int {
-  (network, reported) = samples.random_day(seed, if is_bad { :bad } else { :ordinary })
+fn compare_with_model(seed: u32, kind: Day) -> Int {
+  (network, reported) = samples.random_day(seed, kind)
   stops = network.stations[network.junction].stops.last_items(seed % 5)
   holds = Map.of(stops, stop => (stop, Time(reported.departure(stop) + 4)))
   outlook = Outlook.new(network, reported, holds)
@@ -183,8 +183,8 @@ fn compare_with_model(seed: u32, is_bad: Bool) -> Int {
 }
 
 test "on generated railways, everyone who misses a train is told the truth, most pressing first" {
-  is_bad = each(false, true)
+  kind = each(Day.all)
   var followed = 0
-  for seed in 0..100 { followed += compare_with_model(u32(seed), is_bad) }
+  for seed in 0..100 { followed += compare_with_model(u32(seed), kind) }
   expect followed > 200
 }

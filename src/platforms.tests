@@ -12,6 +12,82 @@ fn rehearse(time: Str) -> Desk {
   Desk.new((220, 50), now: clock.parse(time) else panic("that's no time"))
 }
 
+const moved = "17:30,RE 9,Alder Junction,platform 3,"
+
+// What the 12 for Southport on IC 204 are told.
+fn sent_to_re_9(platform: Str) -> Text {
+  "miss RE 7. Please take RE 9 at 18:01 from platform {platform} to Southport, arriving 18:50."
+}
+
+test "directions give the new platform and then the timetable's, and there's no other notice" {
+  add("delays", moved)
+  var desk = rehearse("17:36")
+  screen = desk.press()
+  expect screen.contains(
+    "12 for Southport on IC 204 (Alder Junction 17:43) {sent_to_re_9("3 (not 2)")}"
+  )
+  expect screen.contains("Tell the passengers (5)") and screen.contains("RE 7, platform 2, due")
+}
+
+test "the newest report decides, and has no brackets if it names the timetable's platform" {
+  add("delays", "17:39,RE 9,Alder Junction,platform 2,\n17:38,RE 9,Alder Junction,platform 4,")
+  add("delays", moved)
+  var desk = rehearse("17:36")
+  expect desk.press().contains(sent_to_re_9("3 (not 2)"))
+  expect desk.wait(2m).contains(sent_to_re_9("4 (not 2)"))
+  expect desk.wait(1m).contains(sent_to_re_9("2"))
+}
+
+test "a live board uses a report at once, and in a tie the later line wins" {
+  add("delays", "17:38,RE 9,Alder Junction,platform 4,\n17:38,RE 9,Alder Junction,platform 3,")
+  var desk = Desk.new((220, 50), :live)
+  expect desk.press().contains(sent_to_re_9("3 (not 2)"))
+}
+
+test "a later train on a route has its new platform too" {
+  add("delays", "17:30,RE 7,Alder Junction,cancelled,\n17:30,S 4,Fenby,platform 1,")
+  var desk = rehearse("17:36")
+  expect desk.press().contains(
+    "45 for Lakeside starting at Alder Junction (17:41): RE 7 is cancelled. "
+      + "Please take RE 9 at 18:01 from platform 2 to Fenby, "
+      + "then take S 4 at 18:35 from platform 1 (not 2) to Lakeside, arriving 18:55."
+  )
+}
+
+test "a report is for one station alone" {
+  add("delays", "17:30,RB 33,Alder Junction,platform 6,\n17:45,RB 31,Millford,cancelled,")
+  var desk = rehearse("17:45")
+  screen = desk.press()
+  at_junction = "Please take RB 33 at 18:42 from platform 6 (not 4) to"
+  (who, directions) = each(
+    ("14 for Kelby", at_junction),
+    ("30 for Kelby", at_junction),
+    ("8 for Millford", at_junction),
+    ("40 for Kelby on RB 31", "Please take RB 33 at 19:00 from platform 1 to"),
+  )
+  expect screen.lines().any(line => line.starts_with("│{who}") and line.contains(directions))
+}
+
+test "a train's title gives its new platform, as do the directions once it's held" {
+  add("timetable", "RE 5,Alder Junction,6,,17:43,5\nRE 5,Southport,1,18:25,,")
+  add("delays", "17:30,RE 7,Alder Junction,cancelled,\n17:30,RE 5,Alder Junction,platform 3,")
+  var desk = rehearse("17:40")
+  expect desk.press(down).contains("RE 5, platform 3 (not 6), due 17:43, limit 17:48")
+  expect desk.press("h").contains(
+    "190 for Southport starting at Alder Junction (17:41): RE 7 is cancelled. "
+      + "Please take RE 5 at 17:46 from platform 3 (not 6) to Southport, arriving 18:28."
+  )
+}
+
+test "a platform report keeps a delay, and outlasts a cancellation" {
+  add("delays", "17:30,RE 9,Alder Junction,departs,4\n17:31,RE 9,Alder Junction,platform 3,")
+  add("delays", "17:32,RE 9,Alder Junction,cancelled,\n17:33,RE 9,Alder Junction,restored,")
+  var desk = rehearse("17:36")
+  expect desk.press().contains(
+    "miss RE 7. Please take RE 9 at 18:05 from platform 3 (not 2) to Southport, arriving 18:54."
+  )
+}
+
 test "a bad platform report is skipped, with a warning that can be read at 80 columns" {
   unknown = "event: must be arrives, departs, cancelled, restored or platform"
   nameless = "event: platform needs a name after it, as in platform 3"
@@ -70,7 +146,7 @@ test "a move can break a connection, on a train's last call or farther down the 
 test "nobody is sent to a train that has moved out of their reach" {
   (walk, is_stranded) = each((18, false), (19, true))
   add("walks", "Alder Junction,1,3,{walk}")
-  add("delays", "17:30,RE 9,Alder Junction,platform 3,")
+  add("delays", moved)
   var desk = rehearse("17:36")
   expect desk.press().contains("STRANDED 12 for Southport on IC 204") == is_stranded
 }

@@ -214,6 +214,9 @@ fn Shift.check_decision(self, screen: Str, decision: Decision) {
     if hold.until <= latest and worth > best { (advised, best) = (hold.until, worth) }
   }
 
+  platform = model.platform_words(@network, @reported, stop)
+  expect screen.contains("{@network.trains[stop.train].name}, platform {platform}, due ")
+
   train_row = row(screen, "{@countdown(stop)} {@network.trains[stop.train].name} to ")
   expect train_row.contains(
     if advised is some(time) { " HOLD {clock.show(time)} " } else { " GO " }

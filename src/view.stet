@@ -28,7 +28,7 @@ pub fn show(edit app: App) {
   for warning in app.warnings() { warning_text(warning) }
   decision_list(edit app)
   if app.decision() is some(decision) {
-    comparison.show(app.board.network, decision, app.highlighted_hold())
+    comparison.show(app.board.network, app.board.outlook.forecast, decision, app.highlighted_hold())
   }
 
   notice_list(app.board)
