@@ -127,3 +127,12 @@ with open("day/delays.csv", "a") as file:
                 file.write(f"{made_at},{train},{station(line, random.randrange(2 * ARM))},cancelled,\n")
 with Desk("day", "--rehearse", "23:30") as desk:
     timed("starting late on a day of lost trains", desk, "is cancelled.")
+
+# On top of that, every train changes platform at the junction just before it's due in.
+with open("day/delays.csv", "a") as file:
+    for line in range(LINES):
+        for trip in range(TRIPS):
+            made_at, train = clock(at_hub(line, trip) - 2), f"T{line}-{trip}"
+            file.write(f"{made_at},{train},Hub,platform {random.randrange(LINES)},\n")
+with Desk("day", "--rehearse", "23:30") as desk:
+    timed("starting late on a day of platform changes", desk, "(not ")
