@@ -3,7 +3,7 @@
 import ./choices { Record }
 import ./clock { Time }
 import ./decision { Connection, Decision, Plan }
-import ./delays { Entry, Feed, has_gone, is_reported_gone }
+import ./delays { Entry, Feed, has_gone, is_reported_gone, name_real_platforms, reported_platform }
 import ./detours { Detours, has_same_ends }
 import ./forecast { Forecast }
 import ./network { Network, Stop, lists_own_stops }
@@ -26,6 +26,7 @@ pub type Board {
   pub readonly notices: List<Notice>,
 }
   claim @network.is_sound() and @record.is_for(@network)
+  claim name_real_platforms(@network, @feed.entries)
 
   // It's never behind the reports that it has read.
   claim @outlook.reported == as_reported(@network, @mode, @feed, @now)
@@ -42,6 +43,18 @@ pub type Board {
   claim every stop: Stop {
     @outlook.forecast.cancels(stop) == @outlook.reported.cancels(stop)
   }
+
+  // **Each train is at the platform last reported for it at that station, or else the
+  // timetable's.**
+  claim every stop: Stop {
+    if @network.listed(stop) is some(call) {
+      @outlook.forecast.stands_at(stop)
+        == (reported_platform(counted(@mode, @feed, @now), stop) else call.platform)
+    }
+  }
+
+  // Nobody is sent to a platform that the station doesn't have.
+  claim @outlook.forecast.is_for(@network)
 
   // **Holds don't count as lateness.**
   claim every stop: Stop {
@@ -196,6 +209,7 @@ fn Board.of(
   now: Time,
 ) -> Board {
   proved require network.is_sound() and record.is_for(network)
+  proved require name_real_platforms(network, feed.entries)
 
   detours = Detours.replay(network, feed, record, now)
   reported = as_reported(network, mode, feed, now)
@@ -209,6 +223,12 @@ fn Board.of(
   // The search for this reaches its limit if it's left until the end.
   prove every i, plan in network.groups {
     has_same_ends(network, outlook.detours.journey(network, outlook.forecast, i), plan)
+  }
+
+  // The claim about the countdown needs this step to stay within the search's limit.
+  prove every choice in record.choices {
+    outlook.forecast.departs(choice.stop)
+      == max(outlook.reported.departs(choice.stop), holds.get(choice.stop) else 0)
   }
 
   decisions = outlook.decisions(network)
@@ -226,11 +246,29 @@ fn counted(mode: Mode, feed: Feed, now: Time) -> [Entry] {
 }
 
 fn as_reported(network: Network, mode: Mode, feed: Feed, now: Time) -> Forecast {
-  claim result.is_for(network) and result.now == now
-  claim every run in result.runs { run.is_unheld() }
+  claim if network.is_sound() and name_real_platforms(network, feed.entries) {
+    result.is_for(network)
+  }
+
+  claim result.now == now and every run in result.runs { run.is_unheld() }
+  claim every stop: Stop {
+    if network.listed(stop) is some(call) {
+      result.stands_at(stop)
+        == (reported_platform(counted(mode, feed, now), stop) else call.platform)
+    }
+  }
 
   var reported = Forecast { ..Forecast.on_time(network), now }
-  for entry in counted(mode, feed, now) { reported.apply(entry.report) }
+  entries = counted(mode, feed, now)
+  for done, entry in entries {
+    invariant every stop: Stop {
+      if network.listed(stop) is some(call) {
+        reported.stands_at(stop) == (reported_platform(entries[..done], stop) else call.platform)
+      }
+    }
+
+    reported.apply(entry.report)
+  }
 
   reported
 }

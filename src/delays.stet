@@ -56,6 +56,25 @@ pub spec fn is_reported_gone(network: Network, entries: [Entry], stop: Stop, now
   }
 }
 
+// The platform that the newest of these gives for this stop, if any does. They're oldest first.
+pub spec fn reported_platform(entries: [Entry], stop: Stop) -> Size? {
+  newest = try entries.last()
+  if newest.report.stop == stop and newest.report.event is :platform {
+    return newest.report.platform
+  }
+
+  reported_platform(entries[..entries.size - 1], stop)
+}
+
+// Whether every platform that they name is one that its station has.
+pub spec fn name_real_platforms(network: Network, entries: [Entry]) -> Bool {
+  every entry in entries {
+    if entry.report.event is :platform {
+      network.has_platform(entry.report.stop, entry.report.platform)
+    }
+  }
+}
+
 // Whether a hold at this stop has been beaten by a report. The entries are oldest first.
 pub fn has_gone(network: Network, entries: [Entry], stop: Stop, now: Time) -> Bool {
   claim result == is_reported_gone(network, entries, stop, now)
@@ -131,6 +150,8 @@ fn whole_lines(contents: [u8]) -> [u8] {
 
 // Reads the lines that were added, or starts again if the file was changed in another way.
 pub fn Feed.update(edit self, network: Network, take contents: List<u8>) {
+  claim if name_real_platforms(network, old @entries) { name_real_platforms(network, @entries) }
+
   if not contents.starts_with(@contents) { self = Feed { most_entries: @most_entries } }
   done = whole_lines(@contents).size
   var entries = @entries
@@ -152,6 +173,8 @@ pub fn Feed.update(edit self, network: Network, take contents: List<u8>) {
 
 // Each line is parsed by itself, so that a stray quote can't swallow the reports after it.
 fn Feed.read_line(edit self, network: Network, bytes: [u8], edit entries: List<Entry>) {
+  claim if name_real_platforms(network, old entries) { name_real_platforms(network, entries) }
+
   line = bytes.trim().utf8() else fail Mistake { file, message: "it isn't UTF-8" }
   if line.is_empty() { return }
   header = @header else {
@@ -165,6 +188,8 @@ fn Feed.read_line(edit self, network: Network, bytes: [u8], edit entries: List<E
 }
 
 fn Row.entry(self, network: Network, line: Int) -> Entry {
+  claim if succeeds { name_real_platforms(network, [result]) }
+
   (stop, event) = (network.find_stop(@train, @station), @event.event)
   entry = Entry { line, reported_at: @time.time, report: Report { stop, event } }
   if event.is_timed() {

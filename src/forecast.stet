@@ -88,15 +88,21 @@ pub spec fn Forecast.is_first_cancelled(self, leg: Leg, end: Stop) -> Bool {
   leg.leaves(end) and @cancels(end) and @runs_through(Leg { ..leg, to: end })
 }
 
-// Whether it was made from this timetable.
+// Whether it was made from this timetable, and has each train at a platform that its station has.
 pub spec fn Forecast.is_for(self, network: Network) -> Bool {
-  @runs.size == network.trains.size and every i, train in network.trains {
-    @runs[i].planned == train.calls.map(call => call.planned)
-  }
+  @runs.size == network.trains.size
+    and (every i, train in network.trains {
+      @runs[i].planned == train.calls.map(call => call.planned)
+    })
+    and every stop: Stop {
+      if network.listed(stop) is not none {
+        @stands_at(stop) is some(platform) and network.has_platform(stop, platform)
+      }
+    }
 }
 
-// Whether it's for the same timetable, minute, lateness and cancellations, and brings none of the
-// other's times forward.
+// Whether it's for the same timetable, minute, lateness, cancellations and platforms, and brings
+// none of the other's times forward.
 pub spec fn Forecast.is_no_earlier_than(self, other: Forecast) -> Bool {
   @now == other.now
     and @runs.size == other.runs.size
@@ -104,6 +110,7 @@ pub spec fn Forecast.is_no_earlier_than(self, other: Forecast) -> Bool {
       @runs[train].planned == run.planned
         and @runs[train].cancelled == run.cancelled
         and @runs[train].lateness == run.lateness
+        and @runs[train].platforms == run.platforms
     })
     and every stop: Stop {
       @arrives(stop) >= other.arrives(stop) and @departs(stop) >= other.departs(stop)
@@ -115,6 +122,8 @@ pub fn Forecast.on_time(network: Network) -> Forecast {
   claim every i, train in network.trains {
     result.runs[i].planned == train.calls.map(call => call.planned)
   }
+
+  claim every stop: Stop { result.stands_at(stop) == network.listed(stop)?.platform }
 
   Forecast { runs: network.trains.map(train => Run.on_time(train.calls)) }
 }
@@ -187,8 +196,18 @@ pub fn Forecast.apply(edit self, report: Report) {
     }
   }
 
-  // **Neither changes an expected time.**
-  claim if report.event is :cancelled | :restored {
+  // **A platform report moves that train at that station alone,** and no other report moves any.
+  claim every stop: Stop {
+    @stands_at(stop)
+      == if report.event is :platform and stop == report.stop {
+        some(report.platform)
+      } else {
+        (old self).stands_at(stop)
+      }
+  }
+
+  // **None of the three changes an expected time.**
+  claim if report.event is :cancelled | :restored | :platform {
     every train, run in @runs { run.expected == (old @runs)[train].expected }
   }
 
@@ -267,7 +286,7 @@ spec fn Run.is_worked_back(self, was: [Times], i: Int) -> Bool {
 fn Run.report(edit self, at: Size, event: Event, late: Minutes) {
   require event.is_timed()
 
-  claim @planned == old @planned and @cancelled == old @cancelled
+  claim @planned == old @planned and @cancelled == old @cancelled and @platforms == old @platforms
   claim if is_in_order(@planned) {
     if event is :arrives {
       @expected[at].arrives == @planned[at].arrives + late
@@ -339,6 +358,7 @@ pub fn Run.hold(edit self, at: Size, until: Time) {
   require at < @planned.size
 
   claim @planned == old @planned and @cancelled == old @cancelled and @lateness == old @lateness
+  claim @platforms == old @platforms
   claim @expected[at].departs == max((old @expected)[at].departs, until)
 
   // **Its cost reaches the end of the line,** and isn't added to a delay that's already expected.

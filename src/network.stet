@@ -132,6 +132,13 @@ pub fn Network.call(self, stop: Stop) -> Call { @trains[stop.train].calls[stop.c
 // The same for claims, which keep clear of the helpers that the code uses.
 pub spec fn Network.listed(self, stop: Stop) -> Call? { call_at(@trains, stop) }
 
+// Whether the timetable has this platform at the stop's station.
+pub spec fn Network.has_platform(self, stop: Stop, platform: Size) -> Bool {
+  @listed(stop) is some(call)
+    and @stations.get(call.station) is some(station)
+    and platform < station.platforms.size
+}
+
 pub fn Network.find_train(self, name: Str) -> Size {
   @train_ids.get(name) else fail BadRow { message: "there's no train called {name}" }
 }

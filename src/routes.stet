@@ -4,7 +4,7 @@ import ./forecast { Forecast }
 import ./network { Leg, Network, Place, Stop, due_out }
 
 pub spec fn walk_time(network: Network, forecast: Forecast, from: Stop, to: Stop) -> Int? {
-  (call, _) = (try network.listed(from), try network.listed(to))
+  call = try network.listed(from)
   (off, on) = (try forecast.stands_at(from), try forecast.stands_at(to))
   Int(try network.stations.get(call.station)?.walks.get(off)?.get(on))
 }

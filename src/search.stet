@@ -4,7 +4,7 @@ part proofs/search
 import ./clock { Time }
 import ./forecast { Forecast }
 import ./journey { Change }
-import ./network { Call, Leg, Network, Place, Stop }
+import ./network { Leg, Network, Place, Stop }
 import ./routes { can_change, can_ride, end_of, is_route, leads_to, sets_off }
 
 // A stop where the passengers could get off. `previous` is the position of the arrival from which

@@ -3,13 +3,16 @@
 // covered.
 part of search
 
-// What the search relies on: a sound timetable, and trains that run in order and never early.
+// What the search relies on: a sound timetable, and trains that run in order, never early, and at
+// platforms that their stations have.
 spec fn is_searchable(network: Network, forecast: Forecast) -> Bool {
   network.is_sound()
     and (every stop: Stop {
       if network.listed(stop) is some(call) {
         call.planned.departs <= forecast.departs(stop)
           and forecast.arrives(stop) <= forecast.departs(stop)
+          and forecast.stands_at(stop) is some(platform)
+          and network.has_platform(stop, platform)
       }
     })
     and every a: Stop {
@@ -32,12 +35,12 @@ spec fn Search.is_open(self, forecast: Forecast, time: Int) -> Bool {
   if @best is some(best) { time < forecast.arrives(best.place.stop) }
 }
 
-// Whether the passengers are known to reach this call's platform by that time.
-spec fn Search.reaches(self, network: Network, forecast: Forecast, call: Call, time: Int) -> Bool {
+// Whether the passengers are known to reach this stop's platform by that time.
+spec fn Search.reaches(self, network: Network, forecast: Forecast, stop: Stop, time: Int) -> Bool {
   any arrival in @arrivals {
     network.listed(arrival.place.stop) is some(known)
-      and known.station == call.station
-      and known.platform == call.platform
+      and network.listed(stop)?.station == known.station
+      and forecast.stands_at(arrival.place.stop) == forecast.stands_at(stop)
       and sets_off(network, forecast, arrival.place) <= time
   }
 }
@@ -45,7 +48,7 @@ spec fn Search.reaches(self, network: Network, forecast: Forecast, call: Call, t
 // Whether getting off here is too late to matter, or no better than an arrival that's been noted.
 spec fn Search.covers(self, network: Network, forecast: Forecast, stop: Stop) -> Bool {
   if network.listed(stop) is some(call) and @is_open(forecast, forecast.arrives(stop)) {
-    some(call.station) != @destination and @reaches(network, forecast, call, forecast.arrives(stop))
+    some(call.station) != @destination and @reaches(network, forecast, stop, forecast.arrives(stop))
   }
 }
 
@@ -53,8 +56,9 @@ spec fn Search.is_earliest_real(self, network: Network, forecast: Forecast) -> B
   every stop: Stop {
     if network.listed(stop) is some(call)
         and network.stations.get(call.station) is some(station)
-        and @earliest.get(station.first_platform_id + call.platform) is some(some(time)) {
-      @reaches(network, forecast, call, time)
+        and forecast.stands_at(stop) is some(platform)
+        and @earliest.get(station.first_platform_id + platform) is some(some(time)) {
+      @reaches(network, forecast, stop, time)
     }
   }
 }
