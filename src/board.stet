@@ -9,6 +9,7 @@ import ./forecast { Forecast }
 import ./network { Network, Stop, lists_own_stops }
 import ./notices { Notice }
 import ./outlook { Outlook }
+import ./routes { is_route }
 
 // A rehearsal replays the delays file, so each report waits for its time. On a live board it counts
 // at once, in case its sender's clock is fast.
@@ -229,6 +230,13 @@ fn Board.of(
   prove every choice in record.choices {
     outlook.forecast.departs(choice.stop)
       == max(outlook.reported.departs(choice.stop), holds.get(choice.stop) else 0)
+  }
+
+  // So does the claim that nobody is sent to a train that has left.
+  prove every outcome in outlook.outcomes {
+    if outcome is :rerouted(setback, route, _) {
+      is_route(network, outlook.forecast, setback.from, route)
+    }
   }
 
   decisions = outlook.decisions(network)
