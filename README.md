@@ -4,6 +4,8 @@ A live board for a junction's dispatcher. When a late train threatens a connecti
 
 Passengers *lose* a train if it's cancelled, ends short of their stop, or will leave 20 minutes late or more. They get a notice with the reason and the quickest route from there, which may still be that train.
 
+If a train changes platform, its title and any directions say so, as in "platform 3 (not 2)". Walks are to and from the new platform, so a change can make or break a connection.
+
     stet build
     tmp/main example --rehearse 17:36    # try it: IC 204 is late, and three trains are about to leave
 
@@ -30,21 +32,24 @@ It holds one day, as CSV files with these columns. [example/](example) has one o
 | timetable.csv | train, station, platform, arrives, departs, hold_limit | A row for each call, in each train's order. The limit is in minutes after `departs`, and blank means no hold. |
 | walks.csv | station, from, to, minutes | Between platforms, and the same both ways unless both are listed. `Fenby,*,*,3` is a station's default, and `*,*,*,3` is everyone's. |
 | groups.csv | passengers, journey | As in `30,Norhaven > IC 204 > Alder Junction > RB 31 > Kelby`. List those who don't change trains too, since they're the ones that a hold delays. |
-| delays.csv | time, train, station, event, minutes | The event is `arrives` or `departs`, or else `cancelled` or `restored` with `minutes` blank. Those two apply to the departure from that station and every later one, so a train can end short or start partway. Keep adding lines: it's read every second. They count in order of `time`. |
+| delays.csv | time, train, station, event, minutes | The event is `arrives` or `departs`, or else `cancelled` or `restored` with `minutes` blank. Those two apply to the departure from that station and every later one, so a train can end short or start partway. Or it's `platform` and a name, as in `platform 3`, with `minutes` blank, which moves the train at that one station. Keep adding lines: it's read every second. They count in order of `time`. |
 | decisions-DATE.csv | time, train, choice, advice | The board writes this, and carries on from it after a restart. |
 
 ## Where it falls short
 - If a newer report has a train reach a station no later than it was to leave the one before, it's taken to have left one timetabled running time earlier, and to have arrived by then. Any departure before that arrival stands, however quick it makes the trip. So a train can be shown doing a 13-minute run in one, and people who missed it can be counted on board.
 - `cancelled` and `restored` change no expected time. So a train that's restored after its expected departure is taken to have left, without those who'd been told that it was cancelled. If it's still to leave, add a `departs` line that says when.
+- A train can only be moved to a platform that the timetable has at that station. A report that names any other is skipped with a warning, and the board keeps the platform that it had.
+- A walk always starts when the passengers arrive. If their train is moved while they're waiting for it, no time is added for a second walk.
 - People who miss or lose their train at the junction are offered a hold of any other train there that would get them home sooner, or at all, within its limit. Missing or losing one at another station raises no such hold.
 
 [NOTES.md](NOTES.md) has the finer rules.
 
 ## What's proved
-The proofs begin at the timetable, walks and groups as they were read, at the times and cancellations that the reports give each train, at the journey that each group is on, and at the trains that it was told to let go. That journey is their plan, until they leave by a route that the board gave them, and it's only proved to start and end at the plan's stations. The proofs end at the values that the screen is drawn from. They hold after every report, choice and minute, but don't say that the program never panics.
+The proofs begin at the timetable, walks and groups as they were read, at the platform reports as they were read, at the times and cancellations that the reports give each train, at the journey that each group is on, and at the trains that it was told to let go. That journey is their plan, until they leave by a route that the board gave them, and it's only proved to start and end at the plan's stations. The proofs end at the values that the screen is drawn from. They hold after every report, choice and minute, but don't say that the program never panics.
 
-- **Walks.** A group is counted as traveling to plan exactly when the full walk fits at every one of its changes, and it loses no train. Any route that's offered instead is checked for its walks on every call, and the board stops if one fails.
+- **Walks.** A group is counted as traveling to plan exactly when the full walk fits at every one of its changes, between the platforms that the trains now use, and it loses no train. Any route that's offered instead is checked for its walks on every call, and the board stops if one fails.
 - **Cancellations.** Each `cancelled` or `restored` decides for its departure and every later one, and changes no time. No other report, and no hold, cancels or restores anything. Nobody is counted as riding a cancelled part of a run, and any route that's offered is checked for one on every call. A train that's cancelled at the junction is off the list, and runs as reported whatever was chosen.
+- **Platforms.** Each train is at the platform last reported for it at that station, or else the timetable's, whatever else is reported or held, and it's always one that the timetable has there. A platform report changes no expected time. Putting the platform into words is only tested.
 - **Losing a train.** A group is stopped at the first train that it misses or loses, in the order that NOTES.md gives, and for the right reason. Holds don't count as lateness. Once a train has left, that goes by whether they were told to let it go, which is only tested. With no cancellation, no train 20 minutes late and none let go, nobody loses one.
 - **The next service.** From where a group first misses or loses a train, they're only offered trains that are still to leave, and no route by those arrives sooner. They're only called stranded if there's no such route. Getting off at an earlier station isn't considered.
 - **Limits.** A hold that's advised or recorded is after the timetabled departure and within that train's limit. No train's departure from the junction is put past its limit, unless it's reported to be that late anyway.
@@ -57,7 +62,7 @@ The proofs begin at the timetable, walks and groups as they were read, at the ti
 - **Saving.** A live board acts on a key's choice only once the record has been saved and synced. A key drops no earlier choice, a rehearsal saves nothing, and no other file is written.
 
 ## What's only tested
-- **Against a slow model, on generated railways** whose walks differ by platform and direction, on ordinary days and on days with cancellations and long delays:
+- **Against a slow model, on generated railways** whose walks differ by platform and direction, on ordinary days, on days with cancellations and long delays, and on days with platform changes too:
   - which groups have left by another route, and so when their notice goes, and that nobody is put on a train that had gone before they were told of it
   - which groups have let a train go, and that with no news, a notice stays until their next train leaves
   - which holds are weighed, in what order, which groups each affects, and what becomes of them either way
@@ -66,7 +71,7 @@ The proofs begin at the timetable, walks and groups as they were read, at the ti
   - that the order of lines with different times changes nothing (this compares two boards)
   - that a route has the fewest changes in a tie
   - a notice's words, its "Unless held" mark, its number of passengers and its place in the list
-  - that the screen shows the STRANDED count, the notices, the countdown to the next choice, and the selected train's countdown, advice and figures, through a shift of reports, keys and restarts
+  - that the screen shows the STRANDED count, the notices, the countdown to the next choice, and the selected train's platform, countdown, advice and figures, through a shift of reports, keys and restarts
 - **By examples and damaged files:** reading the files, the comparison's "loses", which reports a rehearsal lets in, the warning about a report from the future, the `!` mark, the clock, and the rest of the screen and the keys.
 - **By simulation:** that a choice which was shown as recorded reads back after a kill, a power cut or a disk failure during its save.
-- **Speed.** With 1,800 trains, 10,000 groups and a whole day's delays at once, an update takes one or two seconds on four cores early in the day, and three to five late in it, and the screen waits for it. Each group that loses a train needs a route too, so with half of the trains 20 minutes late and a tenth cancelled, late in the day it takes about twice as long, and measured by hand, with delays of up to an hour everywhere or every train cancelled partway, about ten times. The script prints those times, and only fails after a minute. Its hold limits are 5 minutes, and longer ones mean more holds to weigh: measured by hand, an hour for every train takes 5 seconds, four hours takes 30, and 9,999 minutes takes over a minute.
+- **Speed.** With 1,800 trains, 10,000 groups and a whole day's delays at once, an update takes one or two seconds on four cores early in the day, and three to five late in it, and the screen waits for it. Each group that loses a train needs a route too, so with half of the trains 20 minutes late and a tenth cancelled, late in the day it takes about twice as long, and measured by hand, with delays of up to an hour everywhere or every train cancelled partway, about ten times. Moving every train to another platform at the junction adds little. The script prints those times, and only fails after a minute. Its hold limits are 5 minutes, and longer ones mean more holds to weigh: measured by hand, an hour for every train takes 5 seconds, four hours takes 30, and 9,999 minutes takes over a minute.
