@@ -45,21 +45,28 @@ It holds one day, as CSV files with these columns. [example/](example) has one o
 [NOTES.md](NOTES.md) has the finer rules.
 
 ## What's proved
-The proofs begin at the timetable, walks and groups as they were read, at the platform reports as they were read, at the times and cancellations that the reports give each train, at the journey that each group is on, and at the trains that it was told to let go. That journey is their plan, until they leave by a route that the board gave them, and it's only proved to start and end at the plan's stations. The proofs end at the values that the screen is drawn from. They hold after every report, choice and minute, but don't say that the program never panics.
+These rules hold after every report, choice and minute. They share four gaps:
+- Reading the files, choosing which reports count so far, turning them into each train's times and cancellations, and putting the results into words on the screen are only tested. What each single report does is proved, as below.
+- A group follows its plan until it leaves by a route that the board gave it. Working out who has left that way, or has let a train go, is only tested. It's only proved that their journey still starts and ends at the plan's stations.
+- A walk is counted from the passengers' arrival, between the platforms as they're reported now. That goes for a change that's already over too, so moving a train later can alter who's counted as having caught another.
+- It isn't proved that the program never crashes.
 
-- **Walks.** A group is counted as traveling to plan exactly when the full walk fits at every one of its changes, between the platforms that the trains now use, and it loses no train. Any route that's offered instead is checked for its walks on every call, and the board stops if one fails.
-- **Cancellations.** Each `cancelled` or `restored` decides for its departure and every later one, and changes no time. No other report, and no hold, cancels or restores anything. Nobody is counted as riding a cancelled part of a run, and any route that's offered is checked for one on every call. A train that's cancelled at the junction is off the list, and runs as reported whatever was chosen.
-- **Platforms.** Each train is at the platform last reported for it at that station, or else the timetable's, whatever else is reported or held, and it's always one that the timetable has there. A platform report changes no expected time. Putting the platform into words is only tested.
-- **Losing a train.** A group is stopped at the first train that it misses or loses, in the order that NOTES.md gives, and for the right reason. Holds don't count as lateness. Once a train has left, that goes by whether they were told to let it go, which is only tested. With no cancellation, no train 20 minutes late and none let go, nobody loses one.
-- **The next service.** From where a group first misses or loses a train, they're only offered trains that are still to leave, and no route by those arrives sooner. They're only called stranded if there's no such route. Getting off at an earlier station isn't considered.
+The rules:
+- **Walks.** A group is counted as traveling to plan exactly when the full walk fits at every change, and it loses no train. Any route that's offered instead is checked for its walks on every call, and the board stops if one fails.
+- **Cancellations.** Each `cancelled` or `restored` decides for its departure and every later one, and changes no time. No other report, and no hold, cancels or restores anything. Nobody is counted as riding a cancelled part of a run, and any route that's offered is checked for one on every call. A train that's cancelled at the junction is off the list.
+- **Platforms.** Each train is at the platform last reported for it at that station, or else the timetable's, whatever else is reported or held. It's always one that the timetable has there. A platform report changes no expected time.
+- **Losing a train.** A group is stopped at the first train that it misses or loses, in the order that NOTES.md gives, and for the right reason. Holds don't count as lateness. With no cancellation, no train 20 minutes late and none let go, nobody loses one.
+- **The next service.** From where a group first misses or loses a train, they're only offered trains that are still to leave, and no route by those arrives sooner. They're only called stranded if there's no such route. That doesn't consider getting off at an earlier station, or a hold that you haven't chosen.
 - **Limits.** A hold that's advised or recorded is after the timetabled departure and within that train's limit. No train's departure from the junction is put past its limit, unless it's reported to be that late anyway.
-- **Holds.** A held train is expected to leave at the time that was last chosen, or later if it's reported later, unless it's cancelled at the junction or reported gone from it. From the minute of that departure, and until a newer report replaces it, it runs as reported at every station, as does a train that was never held.
-- **No train is early.** None is expected to leave before its timetable, and a hold brings none of its times forward. A report or a standing hold carries to the end of the line, less what long stops make up.
+- **Holds.** A held train is expected to leave at the time that you last chose, or later if it's reported later. The hold does nothing, at any station, while the train is cancelled at the junction or reported gone from it. A train that was never held runs as reported.
+- **No train is early.** None is expected to leave before its timetable, and a hold brings none of its times forward.
+- **Delays carry on.** A report's or a hold's delay carries to the end of the line, less what long stops make up. A hold's does so even if a later station reports the train sooner, unless it's been reported gone from the junction.
 - **Reports.** They're kept in order of `time`, and in a tie the later line is newer.
-- **Trips.** No trip between stations takes no minutes, unless it does in the timetable. A report changes the times before its station only by the rule above, for a train that would leave no sooner than it arrives.
-- **Advice.** If a group will miss a train at the junction, and has missed or lost none before, that train has a decision until it leaves. A hold's four figures are the totals for the groups that are listed with it, and count stranded passengers as people, never as minutes. Of the holds that were weighed and are within the limit, the advice is the best, or else to go, and it strands no more people than it rescues. Finding the holds and their groups is only tested.
-- **Notices.** Everyone who misses or loses a train has a notice for as long as they're stranded or waiting for another, and the STRANDED count has each stranded passenger once.
-- **Saving.** A live board acts on a key's choice only once the record has been saved and synced. A key drops no earlier choice, a rehearsal saves nothing, and no other file is written.
+- **Trips.** Every trip between stations takes at least a minute, unless it takes none in the timetable. A report changes the times before its station only by the first rule under "Where it falls short".
+- **Decisions.** If the first train that a group will miss or lose is one that it misses at the junction, that train has a decision until it leaves, or the group leaves by another. This doesn't cover those who lose a train first: if theirs leaves their station 20 minutes late, their connection may get no decision.
+- **Advice.** Of the holds that were weighed and are within the limit, the advice is the best, or else to go, and it strands no more people than it rescues. A hold's four figures are the totals for the groups that are listed with it, and count stranded passengers as people, never as minutes. Finding the holds, their groups and what becomes of each group either way is only tested.
+- **Notices.** Every group that's counted as stranded or as needing another route has a notice, and the STRANDED count has each stranded passenger once.
+- **Saving.** A live board acts on a choice only once the record has been saved and synced. A key drops none of that board's earlier choices, a rehearsal saves nothing, and no other file is written. Reading the record back is only tested, and nothing here proves that a second board can't overwrite it.
 
 ## What's only tested
 - **Against a slow model, on generated railways** whose walks differ by platform and direction, on ordinary days, on days with cancellations and long delays, and on days with platform changes too:
