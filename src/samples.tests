@@ -226,3 +226,15 @@ fn random_journey(edit rng: random.Rng, routes: [List<Int>]) -> Text {
 pub fn main_is_late(minutes: Int) -> List<u8> {
   concat(["time,train,station,event,minutes\n9:40,Main,Junction,arrives,{minutes}\n"])
 }
+
+// The files of a folder called "day", with these rows. Its junction is J, and a walk between two
+// platforms takes two minutes.
+pub fn small_folder(rows: Str, groups: Str, reports: Str) -> Map<Text, List<u8>> {
+  Map.of_pairs([
+    ("day/junction.csv", concat(["station,date\nJ,2027-01-08\n"])),
+    ("day/timetable.csv", concat([timetable("{rows}\n")])),
+    ("day/walks.csv", concat(["station,from,to,minutes\n*,*,*,2\n"])),
+    ("day/groups.csv", concat(["passengers,journey\n{groups}\n"])),
+    ("day/delays.csv", concat(["time,train,station,event,minutes\n{reports}\n"])),
+  ])
+}

@@ -1,0 +1,63 @@
+// What the board makes of a choice once there's more news.
+import ./clock
+import ./desk { Desk }
+import ./example
+import ./samples
+
+with Fs, Disk, FileInfo, FileControl = example.disk()
+
+// No notice wraps at this size.
+fn rehearse(time: Str) -> Desk {
+  Desk.new((220, 50), now: clock.parse(time) else panic("that's no time"))
+}
+
+// C is held to 17:40 for 10 people at J. At 17:31 they no longer need it, but 60 at K do.
+fn set_up_two_feeders() {
+  calls = """
+    F,A,1,,17:00,
+    F,J,1,17:30,,
+    C,J,2,,17:35,10
+    C,K,2,17:50,17:51,
+    C,B,1,18:10,,
+    G,D,1,,17:20,
+    G,K,1,17:45,,
+    """
+  Fs.files = samples.small_folder(
+    calls,
+    "10,A > F > J > C > B\n60,D > G > K > C > B",
+    "17:25,F,J,arrives,8\n17:25,G,K,arrives,8\n17:31,F,J,arrives,3",
+  )
+}
+
+test "a hold stays advised for those who board farther down the line" {
+  set_up_two_feeders()
+  var desk = rehearse("17:30")
+  expect desk.press("h").contains("Recorded: C hold 17:40.")
+  screen = desk.press("+")
+  expect screen.contains("HOLD 17:40 hold 17:40") and not screen.contains("!")
+  expect screen.contains("> Hold to 17:40 as chosen 0 50 60 0 advised")
+  expect screen.contains("60 B STRANDED, K 18:15")
+}
+
+test "a hold stays advised for those who have just been sent to its train" {
+  calls = """
+    F,A,1,,17:00,
+    F,J,1,17:30,,
+    C,J,2,,17:35,10
+    C,B,1,18:00,,
+    U,J,2,,17:39,
+    U,B,1,18:10,,
+    """
+  Fs.files = samples.small_folder(
+    calls,
+    "10,A > F > J > C > B\n100,J > U > B",
+    "17:20,F,J,arrives,10\n17:39,F,J,arrives,20\n17:39,U,J,cancelled,",
+  )
+  var desk = rehearse("17:30")
+  expect desk.press("h").contains("Recorded: C hold 17:42.")
+  screen = desk.press("+".repeat(9))
+  expect screen.starts_with("J 10 STRANDED")
+  expect screen.contains("HOLD 17:42 hold 17:42") and not screen.contains("!")
+  expect screen.contains("> Hold to 17:42 as chosen 0 0 100 0 advised")
+  expect screen.contains("Hold to 17:52 for F 0 0 110 0 over limit")
+}
