@@ -90,6 +90,37 @@ fn check_rescues(board: Board, crowd: Crowd) -> Int {
   rescues
 }
 
+fn stranded_count(board: Board, forecast: Forecast, crowd: Crowd) -> Int {
+  model.parties(board.network, forecast, crowd)
+    .sum(party => if party.arrives is none { party.passengers } else { 0 })
+}
+
+// Expects following the advice to strand no more people than leaving things as they are, and a hold
+// to stay an option while it does anyone good. Returns how many of those are for no connection.
+fn check_holds_in_force(board: Board, crowd: Crowd) -> Int {
+  (network, forecast) = (board.network, board.outlook.forecast)
+  var unmatched = 0
+  for stop in network.stations[network.junction].stops {
+    leaves = model.times(forecast, stop).departs
+    if leaves <= max(model.times(board.outlook.reported, stop).departs, board.now) { continue }
+    [decision] = board.decisions.filter(decision => decision.stop == stop)
+      else panic("a train that's being held is on the list")
+    gone = day(board, (stop, board.now))
+    advised = if decision.advice() is :hold(until) { day(board, (stop, until)) } else { gone }
+    expect stranded_count(board, advised, crowd) <= stranded_count(board, forecast, crowd)
+
+    balance = model.weigh(network, gone, forecast, crowd)
+    waiting = model.waiting_for(network, stop, gone, crowd, until => day(board, (stop, until)))
+    is_matched = waiting.any(party => party.ready == leaves)
+    does_good = balance.saved > 0 or balance.rescued > 0
+    expect decision.holds.count(hold => hold.until == leaves) == Int(is_matched or does_good)
+    if decision.advice() == :hold(leaves) { expect board.status(decision) is :settled(_) }
+    if does_good and not is_matched { unmatched += 1 }
+  }
+
+  unmatched
+}
+
 // Lets a minute pass with no news, and expects it to take away only the notices of those whose next
 // train leaves in it. Returns how many groups saw the train that they'd lost go without them.
 fn check_notices_stay(edit board: Board) -> Int {
@@ -118,7 +149,7 @@ fn check_notices_stay(edit board: Board) -> Int {
 test "all day, each group is where the board's directions have taken it, and no rescue is missed" {
   set_time_limit(120s)
   kind = each(Day.all)
-  var twice_missed = 0, rescues = 0, left_behind = 0
+  var twice_missed = 0, rescues = 0, unmatched = 0, left_behind = 0
   for seed in 0..20 {
     var rng = random.new(u32(seed)), delays: Text = header
     network = loading.load(samples.random_files(edit rng))
@@ -137,12 +168,13 @@ test "all day, each group is where the board's directions have taken it, and no 
       if rng.below(4) == 0 { choose(edit rng, edit board) }
       twice_missed += check(board, crowd)
       rescues += check_rescues(board, crowd)
+      unmatched += check_holds_in_force(board, crowd)
       crowd.listen(network, board.outlook.forecast, board.outlook.outcomes)
       left_behind += check_notices_stay(edit board)
     }
   }
 
-  expect twice_missed > 100 and rescues > 30
+  expect twice_missed > 100 and rescues > 30 and unmatched > 30
   if kind is :bad | :chaotic { expect left_behind > 10 }
 }
 
