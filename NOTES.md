@@ -20,6 +20,7 @@
 13. On a day with no cancellation and no train 20 minutes late, nobody loses a train, so the rules about that change no time, advice or notice.
 14. Every platform on the screen is the one last reported for that train at that station, or else the timetable's.
 15. On a day with no platform report, every train uses the timetable's platforms, so the rules about them change no time, advice or notice.
+16. The advice never strands more people than keeping the hold that's in force.
 
 ## Other rules
 **Forecasts**
@@ -67,7 +68,8 @@
 - A hold past the limit is never recorded. The board shows what it would do for those who planned to take that train.
 - Each train is weighed by itself, with the holds already recorded for the others. In a tie, it leaves sooner.
 - Trains are listed in the order that they'd leave without holds, five at a time. The list's title counts down to the next that needs a choice.
-- A choice can be changed until the train leaves. It's flagged if the advice changes to something else, or if its hold no longer matches a connection.
+- A hold that's in force stays among the options while it gets anyone home sooner than going would, or at all, wherever they board. If it matches no connection, it's listed "as chosen".
+- A choice can be changed until the train leaves. Unless it's the advice, it's flagged if the advice changes to something else, or if its hold no longer matches a connection.
 - When there's a train to decide on after a spell with none, ↑ ↓ go back to choosing trains.
 - If the board itself changes the selected train or the marked hold, h and g are refused for two seconds.
 - A choice that can't be saved isn't acted on. If the disk failed at the very end of the save, it may still be there after a restart.

@@ -282,12 +282,11 @@ fn as_reported(network: Network, mode: Mode, feed: Feed, now: Time) -> Forecast 
 }
 
 // The dispatcher may overrule the advice, and is only asked again if the facts have changed:
-// there's new advice, or the hold no longer matches any connection.
+// there's new advice, or the hold no longer matches any connection. Following it is never flagged.
 pub fn Board.status(self, decision: Decision) -> Status {
   choice = @record.latest(decision.stop) else return :undecided
   advice = decision.advice()
-  is_stale = choice.plan is :hold(until) and not decision.holds.any(hold => hold.until == until)
-  if is_stale or (advice != choice.plan and advice != choice.advice) {
+  if advice != choice.plan and (advice != choice.advice or decision.is_unmatched(choice.plan)) {
     :needs_review(choice.plan)
   } else {
     :settled(choice.plan)

@@ -77,7 +77,8 @@ fn hold_row(network: Network, decision: Decision, index: Size, is_highlighted: B
   feeders =
     hold.connections.map(connection => network.train_name(connection.feeder.stop)).join(", ")
   (mark, style) = if is_highlighted { (">", styles.strong) } else { (" ", styles.plain) }
-  name = "{mark} Hold to {clock.show(hold.until)} for {feeders}"
+  why = if hold.connections.is_empty() { "as chosen" } else { "for {feeders}" }
+  name = "{mark} Hold to {clock.show(hold.until)} {why}"
   figures = [
     hold.balance.saved,
     hold.balance.lost,

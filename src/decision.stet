@@ -23,7 +23,8 @@ pub Plan is FromText {
 // network's list.
 pub data Connection { feeder: Place, passengers: Int = 0, groups: List<Size> = [] }
 
-// Waiting just long enough for `connections`. That takes in those of any shorter hold too.
+// Waiting just long enough for `connections`. That takes in those of any shorter hold too. Only the
+// hold that's in force may have none.
 pub data Hold {
   until: Time,
   connections: List<Connection>,
@@ -112,6 +113,12 @@ pub fn Decision.new(stop: Stop, window: Window, take holds: List<Hold>) -> Decis
   }
 
   Decision { stop, window, holds, advised: position }
+}
+
+// Whether this is a hold that no connection needs just as it is.
+pub fn Decision.is_unmatched(self, plan: Plan) -> Bool {
+  plan is :hold(until)
+    and not @holds.any(hold => hold.until == until and not hold.connections.is_empty())
 }
 
 // This is what the screen shows and the record keeps.

@@ -150,3 +150,9 @@ pub fn Outcome.arrival(self) -> Time? {
     :stranded(_) => none
   }
 }
+
+// Whether they get home sooner, or at all.
+pub fn Outcome.is_better_than(self, other: Outcome) -> Bool {
+  arrives = @arrival() else return false
+  not (other.arrival() is some(otherwise) and otherwise <= arrives)
+}

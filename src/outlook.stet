@@ -215,13 +215,24 @@ fn Outlook.weigh(self, network: Network, stop: Stop) -> Decision {
     parties.push(@party(network, trial, group))
   }
 
-  waits = by_ready_time(network, trial, stop, @connections(network, trial, stop, parties))
+  var waits = by_ready_time(network, trial, stop, @connections(network, trial, stop, parties))
+
+  // People may have come to depend on the hold that's in force, wherever they board.
+  leaves = @forecast.departure(stop)
+  if leaves > window.earliest and not waits.any(((until, _)) => until == leaves) {
+    waits.insert(waits.partition_point(((until, _)) => until < leaves), (leaves, []))
+  }
 
   // Each hold is longer than the last, so it can be laid over it.
   var holds = List<Hold>()
   for (until, connections) in waits {
     trial.hold(stop, until)
     effects = parties.filter_map(party => @effect(network, trial, stop, party))
+    if connections.is_empty()
+        and not effects.any(effect => effect.if_held.is_better_than(effect.if_gone)) {
+      continue
+    }
+
     holds.push(Hold { until, connections, balance: Balance.of(effects), effects })
   }
 
@@ -286,8 +297,7 @@ fn Outlook.connections(
       until = @wait_for(network, gone, Change { from: setback.from, to: stop }) else continue
       held.runs[stop.train] = gone.runs[stop.train]
       held.hold(stop, until)
-      arrives = @outcome(network, held, group).arrival() else continue
-      if if_gone.arrival() is some(otherwise) and otherwise <= arrives { continue }
+      if not @outcome(network, held, group).is_better_than(if_gone) { continue }
     }
 
     edit connection = by_feeder.get_or_insert(setback.from, Connection { feeder: setback.from })
