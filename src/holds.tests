@@ -1,6 +1,6 @@
 // What the board makes of a choice once there's more news.
 import ./clock
-import ./desk { Desk }
+import ./desk { Desk, down }
 import ./example
 import ./samples
 
@@ -60,4 +60,49 @@ test "a hold stays advised for those who have just been sent to its train" {
   expect screen.contains("HOLD 17:42 hold 17:42") and not screen.contains("!")
   expect screen.contains("> Hold to 17:42 as chosen 0 0 100 0 advised")
   expect screen.contains("Hold to 17:52 for F 0 0 110 0 over limit")
+}
+
+fn add_report(line: Str) { Fs.files["day/delays.csv"].extend("{line}\n") }
+
+// Without it, those who miss RB 31 are stranded.
+const no_later_service = "17:41,RB 33,Alder Junction,cancelled,"
+
+test "letting a train go is flagged once that strands people, until it's chosen again" {
+  add_report(no_later_service)
+  var desk = rehearse("17:40")
+  expect desk.press("{down}g").contains("HOLD 17:48 go")
+  flagged = desk.press("+")
+  expect flagged.contains("HOLD 17:48 ! go") and flagged.contains("2 to decide")
+  expect flagged.contains("Unless held: STRANDED 30 for Kelby")
+  _ = desk.wait(2s)
+  cleared = desk.press("g")
+  expect not cleared.contains("!") and cleared.contains("1 to decide")
+}
+
+test "it isn't flagged while only minutes are at stake" {
+  var desk = rehearse("17:40")
+  screen = desk.press("{down}g+")
+  expect screen.contains("HOLD 17:48 go") and screen.contains("1 to decide")
+}
+
+fn start_live() -> Desk { Desk.new((220, 50), :live, 17 * 60 + 41) }
+
+test "a restart keeps both the flag and its clearing, even within one minute" {
+  var desk = start_live()
+  expect desk.press("g").contains("HOLD 17:48 go")
+  add_report(no_later_service)
+  desk = start_live()
+  expect desk.press().contains("HOLD 17:48 ! go")
+  expect desk.press("g").contains("HOLD 17:48 go")
+  desk = start_live()
+  expect desk.press().contains("HOLD 17:48 go")
+}
+
+test "a record that doesn't say what was at stake still opens, and is flagged if people are" {
+  Fs.files["day/decisions-2027-01-07.csv"] =
+    concat(["time,train,choice,advice\n17:40,RB 31,go,hold 17:48\n"])
+  var desk = start_live()
+  expect desk.press().contains("HOLD 17:48 go")
+  add_report(no_later_service)
+  expect desk.wait(1s).contains("HOLD 17:48 ! go")
 }
