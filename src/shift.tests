@@ -5,7 +5,7 @@ import random
 import system { FakeDisk }
 import ./balance { Balance }
 import ./clock { Time }
-import ./decision { Decision, Hold }
+import ./decision { Decision, Hold, Plan }
 import ./desk { Desk, down, left, right, up }
 import ./forecast { Forecast, Report }
 import ./model { Crowd, Party, Waiting }
@@ -19,14 +19,21 @@ with Fs, Disk, FileInfo, FileControl = FakeDisk.new()
 // Nothing has to scroll or wrap at this size, apart from the list of trains.
 const size = (220, 120)
 
+// How a choice compares with the advice. `margin` is how many more people it strands.
+data Standing { plan: Plan, advice: Plan, margin: Int, is_matched: Bool }
+
 type Shift {
   desk: Desk,
   network: Network,
   reported: Forecast,
   reports: List<(Time, Report)> = [],
   holds: Map<Stop, Time> = Map(),
+  // Each train's latest choice, as it stood when it was made.
+  chosen: Map<Stop, Standing> = Map(),
   crowd: Crowd,
   refusals: Int = 0,
+  // How often a choice was flagged for no reason but its margin.
+  raised_stakes: Int = 0,
 }
 
 fn Shift.new(edit rng: random.Rng) -> Shift {
@@ -50,26 +57,32 @@ fn Shift.step(edit self, edit rng: random.Rng, kind: Day) {
   match rng.below(11) {
     0..=1 => @report(samples.random_news(edit rng, @network, kind))
     2..=3 => @pass(1s * rng.below(600))
-    4 => {
-      @pass(1m)
-      @desk = Desk.new(size, :live, @now())
-    }
+    4 => @restart()
     5 => if rng.choice(@holds.keys()) is some(stop) {
       @pass(1m * max(@network.call(stop).planned.departs - @now(), 0))
       @report(samples.random_departure(edit rng, @network, stop, @now()))
     }
     else => {
-      // Most holds here are over the limit, so usually move on to a train that has one that isn't.
-      decisions = @desk.app.board.decisions
-      start = rng.below(decisions.size + 1)
-      skipped = decisions[start..].find_where(
-        decision => decision.holds.any(hold => decision.window.allows(hold.until))
-      )
-      rows = up.repeat(decisions.size) + down.repeat(start + (skipped else 0))
-      _ = @desk.press(rows + ["", "", left, right][rng.below(4)])
+      @select(edit rng)
       @choose(is_hold: rng.below(4) > 0)
     }
   }
+}
+
+fn Shift.restart(edit self) {
+  @pass(1m)
+  @desk = Desk.new(size, :live, @now())
+}
+
+// Most holds here are over the limit, so it usually moves on to a train that has one that isn't.
+fn Shift.select(edit self, edit rng: random.Rng) {
+  decisions = @desk.app.board.decisions
+  start = rng.below(decisions.size + 1)
+  skipped = decisions[start..].find_where(
+    decision => decision.holds.any(hold => decision.window.allows(hold.until))
+  )
+  rows = up.repeat(decisions.size) + down.repeat(start + (skipped else 0))
+  _ = @desk.press(rows + ["", "", left, right][rng.below(4)])
 }
 
 // The passengers hear what the board has for them at the end of each minute.
@@ -90,9 +103,16 @@ fn Shift.report(edit self, report: Report) {
 
 // Presses h or g, and notes what that should do, going by what was on the screen.
 fn Shift.choose(edit self, is_hold: Bool) {
-  stop = @desk.app.decision()?.stop else return
-  marked = marked_time(@desk.press())
+  decision = copy (@desk.app.decision() else return)
+  (stop, marked) = (decision.stop, marked_time(@desk.press()))
   screen = @desk.press(if is_hold { "h" } else { "g" })
+  plan: Plan? = if is_hold { marked.map(until => Plan.hold(until)) } else { Plan.go }
+  if plan is some(made)
+      and not screen.contains("can't be held")
+      and not @is_settled(decision, made) {
+    @chosen[stop] = @standing(decision, made)
+  }
+
   call = @network.trains[stop.train].calls[stop.call]
   if not is_hold {
     if @holds.get(stop) is some(until) { @holds[stop] = min(until, @now()) }
@@ -133,7 +153,7 @@ fn Shift.check(edit self) -> Bool {
   }
 
   screen = @desk.wait(3s)
-  board = @desk.app.board
+  board = copy @desk.app.board
   forecast = @forecast()
   expect board.outlook.forecast == forecast
 
@@ -152,6 +172,8 @@ fn Shift.check(edit self) -> Bool {
     words = "{notice.audience(@network, forecast)} {notice.directions(@network, forecast)}"
     expect screen.contains("│{unless}{mark}{words}")
   }
+
+  for decision in board.decisions { @check_flag(decision) }
 
   // Wherever the list has scrolled to, the next choice to be made is counted down to.
   waiting = board.decisions.filter(decision => board.status(decision) is not :settled(_))
@@ -202,18 +224,69 @@ fn Shift.countdown(self, stop: Stop) -> Text {
   "{seconds / 60}:{(seconds % 60).zero_pad(2)}"
 }
 
-fn Shift.check_decision(self, screen: Str, decision: Decision) {
+// The end of the best hold within the limit, unless it's best to go.
+fn Shift.advised(self, decision: Decision) -> Time? {
   stop = decision.stop
   call = @network.trains[stop.train].calls[stop.call]
-  latest = call.planned.departs + call.hold_limit
   gone = @forecast((stop, @now()))
   var advised: Time? = none, best = (0, 0)
   for hold in decision.holds {
+    if hold.until > call.planned.departs + call.hold_limit { continue }
     balance = model.weigh(@network, gone, @forecast((stop, hold.until)), @crowd)
     worth = (balance.rescued - balance.stranded, balance.saved - balance.lost)
-    if hold.until <= latest and worth > best { (advised, best) = (hold.until, worth) }
+    if worth > best { (advised, best) = (hold.until, worth) }
   }
 
+  advised
+}
+
+fn Shift.stranded_by(self, stop: Stop, plan: Plan) -> Int {
+  leaves = if plan is :hold(until) { max(until, @now()) } else { @now() }
+  model.parties(@network, @forecast((stop, leaves)), @crowd)
+    .sum(party => if party.arrives is none { party.passengers } else { 0 })
+}
+
+fn Shift.standing(self, decision: Decision, plan: Plan) -> Standing {
+  advice: Plan = if @advised(decision) is some(until) { :hold(until) } else { :go }
+  Standing {
+    plan,
+    advice,
+    margin: @stranded_by(decision.stop, plan) - @stranded_by(decision.stop, advice),
+    is_matched: plan == :go or @waiting_for(decision.stop).any(party => plan == :hold(party.ready)),
+  }
+}
+
+// Whether this is the train's latest choice, and nothing has overtaken it.
+fn Shift.is_settled(self, decision: Decision, plan: Plan) -> Bool {
+  was = @chosen.get(decision.stop) else return false
+  if was.plan != plan { return false }
+  now = @standing(decision, plan)
+  is_option = plan == :go or decision.holds.any(hold => plan == :hold(hold.until))
+  now.advice == plan
+    or (now.advice == was.advice
+      and now.margin <= was.margin
+      and is_option
+      and (now.is_matched or not was.is_matched))
+}
+
+fn Shift.check_flag(edit self, decision: Decision) {
+  status = @desk.app.board.status(decision)
+  was = copy (@chosen.get(decision.stop) else {
+    expect status == :undecided
+    return
+  })
+
+  is_settled = @is_settled(decision, was.plan)
+  expect status == if is_settled { :settled(was.plan) } else { :needs_review(was.plan) }
+  now = @standing(decision, was.plan)
+  if not is_settled and Standing { ..now, margin: was.margin } == was { @raised_stakes += 1 }
+}
+
+fn Shift.check_decision(self, screen: Str, decision: Decision) {
+  (stop, advised) = (decision.stop, @advised(decision))
+  call = @network.trains[stop.train].calls[stop.call]
+  latest = call.planned.departs + call.hold_limit
+  gone = @forecast((stop, @now()))
   platform = model.platform_words(@network, @reported, stop)
   expect screen.contains("{@network.trains[stop.train].name}, platform {platform}, due ")
 
@@ -279,4 +352,27 @@ test "through a shift, the screen agrees with the model, and a restart loses not
   }
 
   expect decisions > 300 and holds > 20 and refusals > 20 and beaten > 5
+}
+
+test "a choice is flagged just when it's overtaken, through bad news, restarts and choosing again" {
+  set_time_limit(120s)
+  var raised_stakes = 0
+  for seed in 0..20 {
+    var rng = random.new(u32(seed))
+    var shift = Shift.new(edit rng)
+    for _ in 0..12 {
+      _ = shift.check()
+      shift.select(edit rng)
+      shift.choose(is_hold: rng.below(4) == 0)
+      for _ in 0..2 {
+        shift.report(samples.random_news(edit rng, shift.network, :bad))
+      }
+
+      if rng.below(3) == 0 { shift.restart() }
+    }
+
+    raised_stakes += shift.raised_stakes
+  }
+
+  expect raised_stakes > 5
 }
