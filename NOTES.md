@@ -69,7 +69,8 @@
 - Each train is weighed by itself, with the holds already recorded for the others. In a tie, it leaves sooner.
 - Trains are listed in the order that they'd leave without holds, five at a time. The list's title counts down to the next that needs a choice.
 - A hold that's in force stays among the options while it gets anyone home sooner than going would, or at all, wherever they board. If it matches no connection, it's listed "as chosen".
-- A choice can be changed until the train leaves. Unless it's the advice, it's flagged if the advice changes to something else, or if its hold no longer matches a connection.
+- A choice can be changed until the train leaves. Unless it's the advice, it's flagged, and counted as "to decide", while the advice has changed to something else, its hold no longer matches a connection, or it strands more people than the advice by a larger margin than when it was made. Choosing again clears that, even across a restart.
+- A choice in a record with no `margin` column counts as having stranded no more people than the advice.
 - When there's a train to decide on after a spell with none, ↑ ↓ go back to choosing trains.
 - If the board itself changes the selected train or the marked hold, h and g are refused for two seconds.
 - A choice that can't be saved isn't acted on. If the disk failed at the very end of the save, it may still be there after a restart.

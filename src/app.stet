@@ -152,8 +152,7 @@ fn App.choose(edit self, plan: Plan) {
   if @board.status(decision) == :settled(plan) { return @say("Already recorded: {train} {plan}.") }
 
   var record = @board.record
-  choice = Choice { made_at: @board.now, stop: decision.stop, plan, advice: decision.advice() }
-  record.add(@board.network, choice) catch refusal {
+  record.add(@board.network, Choice.new(@board.now, decision, plan)) catch refusal {
     return @say("{train} can't be held past {clock.show(refusal.latest)}.")
   }
 

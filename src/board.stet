@@ -281,16 +281,9 @@ fn as_reported(network: Network, mode: Mode, feed: Feed, now: Time) -> Forecast 
   reported
 }
 
-// The dispatcher may overrule the advice, and is only asked again if the facts have changed:
-// there's new advice, or the hold no longer matches any connection. Following it is never flagged.
 pub fn Board.status(self, decision: Decision) -> Status {
   choice = @record.latest(decision.stop) else return :undecided
-  advice = decision.advice()
-  if advice != choice.plan and (advice != choice.advice or decision.is_unmatched(choice.plan)) {
-    :needs_review(choice.plan)
-  } else {
-    :settled(choice.plan)
-  }
+  if choice.is_overtaken(decision) { :needs_review(choice.plan) } else { :settled(choice.plan) }
 }
 
 // Whether the notice depends on a choice that the dispatcher still has to make.

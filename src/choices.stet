@@ -2,19 +2,57 @@
 // another entry.
 import csv
 import ./clock { Time }
-import ./decision { Plan }
+import ./decision { Decision, Plan }
 import ./network { Network, Stop }
 import ./sheet { BadRow }
 
-// `advice` is what the board recommended at the time.
-pub data Choice { made_at: Time, stop: Stop, plan: Plan, advice: Plan }
+// The last three say how it stood at the time: what the board recommended, how many more people
+// this stranded than that, and whether it was a hold that matched no connection.
+pub data Choice {
+  made_at: Time,
+  stop: Stop,
+  plan: Plan,
+  advice: Plan,
+  margin: Int = 0,
+  is_unmatched: Bool = false,
+}
+
+pub fn Choice.new(made_at: Time, decision: Decision, plan: Plan) -> Choice {
+  Choice {
+    made_at,
+    stop: decision.stop,
+    plan,
+    advice: decision.advice(),
+    margin: decision.margin(plan) else panic("only an option can be chosen"),
+    is_unmatched: decision.is_unmatched(plan),
+  }
+}
+
+// The dispatcher may overrule the advice, and is only asked again if the facts have changed since.
+pub fn Choice.is_overtaken(self, decision: Decision) -> Bool {
+  advice = decision.advice()
+  if advice == @plan { return false }
+  margin = decision.margin(@plan) else return true
+  advice != @advice or margin > @margin or (decision.is_unmatched(@plan) and not @is_unmatched)
+}
 
 pub type Record { pub readonly choices: List<Choice> }
 
 pub data OutsideLimit { latest: Time }
 
-data Row { time: clock.Written, train: Text, choice: Plan, advice: Plan }
+data Row {
+  time: clock.Written,
+  train: Text,
+  choice: Plan,
+  advice: Plan,
+  margin: Int = 0,
+  unmatched: Bool = false,
+}
+
 Row is csv.Csv { is_saved = true }
+
+// A record only has these last columns once one of its choices needs them.
+const optional_columns: [Str] = ["margin", "unmatched"]
 
 // Whether every choice is about a train at the junction, and every hold is within its limit.
 pub spec fn Record.is_for(self, network: Network) -> Bool {
@@ -84,14 +122,20 @@ pub fn Record.holds(self) -> Map<Stop, Time> {
 
 pub fn Record.to_csv(self, network: Network) -> Text {
   var writer = csv.Writer.for_programs(',', line_ending: :lf)
-  writer.write_header<Row>()
+  columns = csv.column_names<Row>()
+  is_full = @choices.any(choice => choice.margin != 0 or choice.is_unmatched)
+  width = if is_full { columns.size } else { columns.size - optional_columns.size }
+  writer.write_row(columns[..width])
   for choice in @choices {
-    writer.write_row([
+    cells: List<Text> = [
       clock.show(choice.made_at),
       network.train_name(choice.stop),
       "{choice.plan}",
       "{choice.advice}",
-    ])
+      "{choice.margin}",
+      "{choice.is_unmatched}",
+    ]
+    writer.write_row(cells[..width])
   }
 
   writer.take_text()
@@ -101,13 +145,15 @@ pub fn Record.from_csv(network: Network, file: Str, text: Str) -> Record {
   claim if succeeds and network.is_sound() { result.is_for(network) }
 
   var record = Record.new()
-  sheet.each_row<Row>(file, text, row => {
+  sheet.each_row<Row>(file, text, optional_columns, row => {
     stop = network.find_stop(row.train, network.stations[network.junction].name)
     record.add(network, Choice {
       made_at: row.time.time,
       stop,
       plan: row.choice,
       advice: row.advice,
+      margin: row.margin,
+      is_unmatched: row.unmatched,
     }) catch _ {
       fail BadRow { message: "the timetable doesn't let {row.train} {row.choice}" }
     }

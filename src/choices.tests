@@ -16,6 +16,12 @@ test "a record is written as it was read" {
   expect read(rows).to_csv(samples.network()) == header + rows
 }
 
+test "so is one that says what was at stake" {
+  rows = "09:58,Branch,go,hold 10:08,{each("7,false", "0,true")}\n10:06,Branch,go,go,0,false\n"
+  text = "time,train,choice,advice,margin,unmatched\n{rows}"
+  expect Record.from_csv(samples.network(), "decisions.csv", text).to_csv(samples.network()) == text
+}
+
 test "the latest choice counts, but a release can't undo the waiting so far" {
   expect branch_waits_until("9:58,Branch,go,go\n") is none
   expect branch_waits_until("9:58,Branch,hold 10:10,go\n9:59,Branch,hold 10:07,go\n") == 607

@@ -115,6 +115,13 @@ pub fn Decision.new(stop: Stop, window: Window, take holds: List<Hold>) -> Decis
   Decision { stop, window, holds, advised: position }
 }
 
+// How many more people this strands than the advice does. It's none if it isn't an option.
+pub fn Decision.margin(self, plan: Plan) -> Int? {
+  best = if @advised is some(i) { @holds[i].balance.net_rescued() } else { 0 }
+  :hold(until) = plan else return best
+  best - (try @holds.first_where(hold => hold.until == until)).balance.net_rescued()
+}
+
 // Whether this is a hold that no connection needs just as it is.
 pub fn Decision.is_unmatched(self, plan: Plan) -> Bool {
   plan is :hold(until)

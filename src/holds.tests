@@ -1,6 +1,6 @@
 // What the board makes of a choice once there's more news.
 import ./clock
-import ./desk { Desk, down }
+import ./desk { Desk, down, right }
 import ./example
 import ./samples
 
@@ -105,4 +105,12 @@ test "a record that doesn't say what was at stake still opens, and is flagged if
   expect desk.press().contains("HOLD 17:48 go")
   add_report(no_later_service)
   expect desk.wait(1s).contains("HOLD 17:48 ! go")
+}
+
+test "a hold that's longer than it need be is flagged until it's chosen again" {
+  add_report("17:41,IC 204,Alder Junction,arrives,8")
+  var desk = rehearse("17:40")
+  expect desk.press("{down}h+").contains("HOLD 17:47 ! hold 17:48")
+  _ = desk.wait(2s)
+  expect desk.press("{right}h").contains("HOLD 17:47 hold 17:48")
 }

@@ -12,21 +12,26 @@ pub Mistake is Shown {
 // What's wrong with one row. `each_row` adds the file and the line.
 pub data BadRow { message: Text }
 
-pub const record_options = csv.RecordOptions { trim_cells: true }
-
 pub fn describe(error: csv.RecordError) -> Text { "{error.column}: {error.message}" }
 
-pub fn each_row<Row: csv.Csv + Owned>(file: Str, text: Str, handle: fn(Row) fails BadRow) {
+// The file may lack the `optional` columns.
+pub fn each_row<Row: csv.Csv + Owned>(
+  file: Str,
+  text: Str,
+  optional: [Str] = [],
+  handle: fn(Row) fails BadRow,
+) {
+  options = csv.RecordOptions { allow_missing: optional, trim_cells: true }
   {
     var reader = csv.named_reader(text, ',')
     for column in csv.column_names<Row>() {
-      if not reader.names.any(name => name.trim() == column) {
+      if not optional.has(column) and not reader.names.any(name => name.trim() == column) {
         fail Mistake { file, line: 1, message: "there's no column called {column}" }
       }
     }
 
     while reader.next() {
-      handle(reader.decode<Row>(record_options)) catch BadRow(bad) {
+      handle(reader.decode<Row>(options)) catch BadRow(bad) {
         fail Mistake { file, line: reader.line, message: bad.message }
       }
     }

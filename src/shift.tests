@@ -17,7 +17,7 @@ import ./setbacks { Setback }
 with Fs, Disk, FileInfo, FileControl = FakeDisk.new()
 
 // Nothing has to scroll or wrap at this size, apart from the list of trains.
-const size = (220, 120)
+const size = (300, 120)
 
 // How a choice compares with the advice. `margin` is how many more people it strands.
 data Standing { plan: Plan, advice: Plan, margin: Int, is_matched: Bool }
@@ -364,9 +364,13 @@ test "a choice is flagged just when it's overtaken, through bad news, restarts a
       _ = shift.check()
       shift.select(edit rng)
       shift.choose(is_hold: rng.below(4) == 0)
-      for _ in 0..2 {
-        shift.report(samples.random_news(edit rng, shift.network, :bad))
-      }
+      shift.report(samples.random_news(edit rng, shift.network, :bad))
+
+      // The stakes mostly rise when someone's later service is cancelled.
+      services = shift.desk.app.board.notices.filter_map(
+        notice => if notice.outcome is :rerouted(_, route, _) { route[0].from } else { none }
+      )
+      if rng.choice(services) is some(stop) { shift.report(Report { stop, event: :cancelled }) }
 
       if rng.below(3) == 0 { shift.restart() }
     }
