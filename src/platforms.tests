@@ -166,3 +166,27 @@ test "those starting out set off from the platform that their own train was move
   var desk = rehearse("17:36")
   expect desk.press().contains("(17:41): RE 7 is cancelled. Please take RE 5 at 17:43")
 }
+
+test "the stranded stay so when the train that they got off is moved later" {
+  add("delays", "17:45,IC 204,Alder Junction,departs,30\n18:00,IC 204,Alder Junction,platform 6,")
+  var desk = rehearse("18:00")
+  screen = desk.press()
+  expect screen.starts_with("Alder Junction 26 STRANDED")
+  expect screen.contains("STRANDED 9 for Port Sill on IC 204")
+}
+
+test "those who have left don't come back when the train that they lost is moved" {
+  add("timetable", "RE 5,Alder Junction,2,,17:44,\nRE 5,Southport,1,18:25,,")
+  add("delays", "17:30,RE 7,Alder Junction,{each("cancelled,", "departs,90")}")
+  add("delays", "18:10,RE 7,Alder Junction,platform 3,")
+  var desk = rehearse("18:10")
+  screen = desk.press()
+  expect screen.starts_with("Alder Junction 26 STRANDED") and not screen.contains("190 for")
+}
+
+test "people get off at the platform that their train had in the minute that it arrived" {
+  (time, is_stranded) = each(("17:44", false), ("17:45", true))
+  add("delays", "17:40,RB 58,Alder Junction,departs,2\n{time},IC 204,Alder Junction,platform 6,")
+  var desk = rehearse("17:45")
+  expect desk.press().contains("STRANDED 9 for Port Sill") == is_stranded
+}
