@@ -178,6 +178,44 @@ test "all day, each group is where the board's directions have taken it, and no 
   if kind is :bad | :chaotic { expect left_behind > 10 }
 }
 
+// Where each group has boarded a train that left before this time.
+fn boardings_before(board: Board, time: Time) -> List<List<Stop>> {
+  forecast = board.outlook.forecast
+  List.filled_by(board.network.groups.size, i => {
+    stops = board.outlook.detours.journey(board.network, forecast, i).legs.map(leg => leg.from)
+    lost = board.outlook.outcomes[i].setback()
+    ridden = stops.find_where(stop => lost?.to == stop) else stops.size
+    stops[..ridden].filter(stop => model.times(forecast, stop).departs < time)
+  })
+}
+
+test "a platform report never changes who caught a train that left before its time" {
+  var rng = random.new(u32(each(0..20))), delays: Text = header
+  network = loading.load(samples.random_files(edit rng))
+  var board = Board.new(network, :live, Record.new(), 595)
+  for now in 598..680 by 3 {
+    delays.add(report_line(network, board.now, samples.random_news(edit rng, network, :chaotic)))
+    board.set_delays(copy delays.bytes)
+    choose(edit rng, edit board)
+    board.set_time(now)
+
+    moves = List.filled_by(20, _ => samples.random_move(edit rng, network))
+    var moved = copy board, unmoved = copy board
+    moved.set_delays(concat([delays, moves.map(move => report_line(network, now, move)).join("")]))
+    for time in [now, now + 30] {
+      moved.set_time(time)
+      unmoved.set_time(time)
+      expect boardings_before(moved, now) == boardings_before(unmoved, now)
+    }
+
+    // Moving a train that has left changes nothing for anyone.
+    late = moves.filter(move => model.times(board.outlook.forecast, move.stop).departs < now)
+    moved = copy board
+    moved.set_delays(concat([delays, late.map(move => report_line(network, now, move)).join("")]))
+    expect moved.notices == board.notices and moved.decisions == board.decisions
+  }
+}
+
 test "if reports have different times, the order of their lines changes nothing" {
   kind = each(Day.all)
   var rng = random.new(u32(each(0..20)))

@@ -134,7 +134,7 @@ pub fn random_report(edit rng: random.Rng, network: Network) -> Report {
 }
 
 // Half of these are at the junction. Some name the platform that the train has already.
-fn random_move(edit rng: random.Rng, network: Network) -> Report {
+pub fn random_move(edit rng: random.Rng, network: Network) -> Report {
   station = network.stations[
     if rng.below(2) == 0 { network.junction } else { rng.below(network.stations.size) }
   ]
