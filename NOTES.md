@@ -1,11 +1,11 @@
 # Notes
 
 ## Open questions about the spec
-- **Does a platform change alter the walk?** The ticket only names the screen, but rule 1 needs the full walk to fit. So here every walk is between the platforms that the two trains now use, and a change can make or break a connection, and alter a hold, the advice or a route.
+- **Does a move count if its `time` is the very minute that the train leaves?** The ticket only says that one after that minute doesn't. Here it does, as it does in the minute that a train arrives, so those who were waiting are shown as having missed the train. Otherwise, releasing a held train just after it's moved would count them on board.
 - **When does the walk start, if a train is moved after its passengers have arrived?** Here it still starts at their arrival, from the platform that they arrived at, however late the report comes. So people who were already waiting at the old platform aren't given a second walk, and nor are those whose journey starts on the moved train.
 
 ## Rules that must always hold
-1. A connection counts as made only when the full walking time fits, at the junction, farther down the line and on any service that's offered instead. The walk is between the platforms that the trains use, as last reported.
+1. A connection counts as made only when the full walking time fits, at the junction, farther down the line and on any service that's offered instead. The walk is from the platform that one train had when it arrived to the one that the next has when it leaves.
 2. No hold that the board recommends or records exceeds that train's limit.
 3. No train leaves early: not before its timetable, and a hold never brings anything forward.
 4. Passengers with no later service are shown as stranded, and are never turned into minutes. Nobody is called stranded who could still get there from where they miss their train.
@@ -21,6 +21,7 @@
 14. Every platform on the screen is the one last reported for that train at that station, or else the timetable's.
 15. On a day with no platform report, every train uses the timetable's platforms, so the rules about them change no time, advice or notice.
 16. The advice never strands more people than keeping the hold that's in force.
+17. A platform report never changes who caught a train that left before its `time`.
 
 ## Other rules
 **Forecasts**
@@ -32,7 +33,7 @@
 - Only a newer `arrives` or `departs` for the junction or an earlier call replaces that departure. One from farther down the line doesn't bring the hold back, even if it moves the departure earlier.
 - A train that's reported to have left early, as in `17:41,RB 31,Alder Junction,departs,-1`, has gone, from its timetabled minute.
 - For each departure, the newest `cancelled` or `restored` for that station or an earlier one decides. Neither changes or replaces an expected time, and no delay report restores a train. Either is a bad line if it has minutes, or is for the train's last station.
-- A `platform` report is for that train at that one station, which may be its last, and for both its arrival and its departure. The newest decides. It neither changes nor replaces an expected time, neither cancels nor restores the train, and no other kind of report undoes it. It's a bad line if it has minutes, has no name, or names a platform that the timetable doesn't have at that station.
+- A `platform` report is for that train at that one station, which may be its last. It counts from its `time`, so it moves the train's arrival or departure only if that's in the same minute or later. The newest so far decides. It neither changes nor replaces an expected time, neither cancels nor restores the train, and no other kind of report undoes it. It's a bad line if it has minutes, has no name, or names a platform that the timetable doesn't have at that station.
 - A live board uses a report at once, whatever its `time` says. But passengers are only taken to have heard of it from that time, so a sender's clock that's fast can show them as still waiting.
 - While any report's `time` is more than five minutes ahead of a live board's clock, the board warns and gives the first such line's number, since a mistyped time could hide later news.
 - A line of delays.csv counts once its line break is written. A bad line is skipped, with a warning that stays until the file is mended. A warning takes two rows at most. If the file can't be read, the board warns and keeps what it had.

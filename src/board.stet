@@ -45,12 +45,14 @@ pub type Board {
     @outlook.forecast.cancels(stop) == @outlook.reported.cancels(stop)
   }
 
-  // **Each train is at the platform last reported for it at that station, or else the
-  // timetable's.**
+  // **In each minute, a train is at the platform last reported for it by then at that station, or
+  // else the timetable's.**
   claim every stop: Stop {
     if @network.listed(stop) is some(call) {
-      @outlook.forecast.stands_at(stop)
-        == (reported_platform(counted(@mode, @feed, @now), stop) else call.platform)
+      every time: Int {
+        @outlook.forecast.stands_at(stop, time)
+          == (reported_platform(counted(@mode, @feed, @now), stop, time) else call.platform)
+      }
     }
   }
 
@@ -261,8 +263,10 @@ fn as_reported(network: Network, mode: Mode, feed: Feed, now: Time) -> Forecast 
   claim result.now == now and every run in result.runs { run.is_unheld() }
   claim every stop: Stop {
     if network.listed(stop) is some(call) {
-      result.stands_at(stop)
-        == (reported_platform(counted(mode, feed, now), stop) else call.platform)
+      every time: Int {
+        result.stands_at(stop, time)
+          == (reported_platform(counted(mode, feed, now), stop, time) else call.platform)
+      }
     }
   }
 
@@ -271,11 +275,14 @@ fn as_reported(network: Network, mode: Mode, feed: Feed, now: Time) -> Forecast 
   for done, entry in entries {
     invariant every stop: Stop {
       if network.listed(stop) is some(call) {
-        reported.stands_at(stop) == (reported_platform(entries[..done], stop) else call.platform)
+        every time: Int {
+          reported.stands_at(stop, time)
+            == (reported_platform(entries[..done], stop, time) else call.platform)
+        }
       }
     }
 
-    reported.apply(entry.report)
+    reported.apply(entry.report, entry.reported_at)
   }
 
   reported

@@ -56,14 +56,17 @@ pub spec fn is_reported_gone(network: Network, entries: [Entry], stop: Stop, now
   }
 }
 
-// The platform that the newest of these gives for this stop, if any does. They're oldest first.
-pub spec fn reported_platform(entries: [Entry], stop: Stop) -> Size? {
+// The platform that the newest of these to be made by that time gives for this stop, if any does.
+// They're oldest first.
+pub spec fn reported_platform(entries: [Entry], stop: Stop, time: Int) -> Size? {
   newest = try entries.last()
-  if newest.report.stop == stop and newest.report.event is :platform {
+  if newest.report.stop == stop
+      and newest.report.event is :platform
+      and newest.reported_at <= time {
     return newest.report.platform
   }
 
-  reported_platform(entries[..entries.size - 1], stop)
+  reported_platform(entries[..entries.size - 1], stop, time)
 }
 
 // Whether every platform that they name is one that its station has.

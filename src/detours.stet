@@ -55,7 +55,9 @@ pub fn Detours.replay(network: Network, feed: Feed, record: Record, now: Time) -
     if news.get(minute) is some(trains) {
       for train in trains {
         forecast.runs[train] = on_time.runs[train]
-        for entry in made_by(reports, train, minute) { forecast.apply(entry.report) }
+        for entry in made_by(reports, train, minute) {
+          forecast.apply(entry.report, entry.reported_at)
+        }
       }
 
       for stop, until in record.as_of(minute).holds() {

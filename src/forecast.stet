@@ -13,6 +13,9 @@ pub fn Event.is_timed(self) -> Bool { self is :arrives | :departs }
 // `platform` goes with that event, and is a position in the station's list.
 pub data Report { stop: Stop, event: Event, late: Minutes = 0, platform: Size = 0 }
 
+// From this minute, a train uses this platform at one of its calls.
+pub data Move { call: Size, time: Time, platform: Size }
+
 // One train's times, with an entry for each call. They carry on where it's cancelled.
 pub type Run {
   pub readonly planned: List<Times>,
@@ -21,8 +24,9 @@ pub type Run {
   pub readonly lateness: List<Int>,
   // The calls that it doesn't leave.
   pub readonly cancelled: List<Size> = [],
-  // The platform that it uses at each call.
+  // The timetable's platform at each call, and the reports of others, oldest first.
   pub readonly platforms: List<Size>,
+  pub readonly moves: List<Move> = [],
 }
   // **No train is early,** whatever is reported and whatever is held.
   claim @expected.size == @planned.size and every i in 0..@planned.size {
@@ -67,9 +71,16 @@ pub spec fn Forecast.late_by(self, stop: Stop) -> Int {
   @runs.get(stop.train)?.lateness.get(stop.call) else 0
 }
 
-// The same as `platform`, for claims.
-pub spec fn Forecast.stands_at(self, stop: Stop) -> Size? {
-  @runs.get(stop.train)?.platforms.get(stop.call)
+// The same as `platform_at`, for claims.
+pub spec fn Forecast.stands_at(self, stop: Stop, time: Int) -> Size? {
+  run = try @runs.get(stop.train)
+  moved_to(run.moves, stop.call, time) else run.platforms.get(stop.call)
+}
+
+spec fn moved_to(moves: [Move], call: Size, time: Int) -> Size? {
+  newest = try moves.last()
+  if newest.call == call and newest.time <= time { return newest.platform }
+  moved_to(moves[..moves.size - 1], call, time)
 }
 
 // The same as `is_cancelled`, for claims.
@@ -96,7 +107,9 @@ pub spec fn Forecast.is_for(self, network: Network) -> Bool {
     })
     and every stop: Stop {
       if network.listed(stop) is not none {
-        @stands_at(stop) is some(platform) and network.has_platform(stop, platform)
+        every time: Int {
+          @stands_at(stop, time) is some(platform) and network.has_platform(stop, platform)
+        }
       }
     }
 }
@@ -111,6 +124,7 @@ pub spec fn Forecast.is_no_earlier_than(self, other: Forecast) -> Bool {
         and @runs[train].cancelled == run.cancelled
         and @runs[train].lateness == run.lateness
         and @runs[train].platforms == run.platforms
+        and @runs[train].moves == run.moves
     })
     and every stop: Stop {
       @arrives(stop) >= other.arrives(stop) and @departs(stop) >= other.departs(stop)
@@ -123,7 +137,11 @@ pub fn Forecast.on_time(network: Network) -> Forecast {
     result.runs[i].planned == train.calls.map(call => call.planned)
   }
 
-  claim every stop: Stop { result.stands_at(stop) == network.listed(stop)?.platform }
+  claim every stop: Stop {
+    every time: Int {
+      result.stands_at(stop, time) == network.listed(stop)?.platform
+    }
+  }
 
   Forecast { runs: network.trains.map(train => Run.on_time(train.calls)) }
 }
@@ -143,23 +161,31 @@ pub fn Forecast.has_left(self, stop: Stop) -> Bool { @departure(stop) <= @now }
 
 pub fn Forecast.lateness(self, stop: Stop) -> Int { @runs[stop.train].lateness[stop.call] }
 
-pub fn Forecast.platform(self, stop: Stop) -> Size { @runs[stop.train].platforms[stop.call] }
+// The platform that a train has in this minute.
+pub fn Forecast.platform_at(self, stop: Stop, time: Time) -> Size {
+  claim @stands_at(stop, time) == result
 
-// As in "2", or "3 (not 2)" for a train that has been moved.
+  run = @runs[stop.train]
+  for at, move in reverse run.moves {
+    invariant moved_to(run.moves, stop.call, time) == moved_to(run.moves[..at], stop.call, time)
+
+    if move.call == stop.call and move.time <= time { return move.platform }
+  }
+
+  run.platforms[stop.call]
+}
+
+// The last one reported, as in "2", or "3 (not 2)" for a train that has been moved.
 pub fn Forecast.platform_text(self, network: Network, stop: Stop) -> Text {
-  (call, used) = (network.call(stop), @platform(stop))
+  (call, used) = (network.call(stop), @platform_at(stop, Int.max_value()))
   names = network.stations[call.station].platforms
   if used == call.platform { names[used] } else { "{names[used]} (not {names[call.platform]})" }
 }
 
-// Numbers the platforms of all the stations together, from 0.
+// The platform that a train arrives at, with those of all the stations numbered together from 0.
 pub fn Forecast.platform_id(self, network: Network, stop: Stop) -> Size {
-  network.stations[network.call(stop).station].first_platform_id + @platform(stop)
-}
-
-// The time to walk from one train to another at the same station.
-pub fn Forecast.walk(self, network: Network, from: Stop, to: Stop) -> Minutes {
-  network.stations[network.call(from).station].walks[@platform(from)][@platform(to)]
+  first = network.stations[network.call(stop).station].first_platform_id
+  first + @platform_at(stop, @arrival(stop))
 }
 
 pub fn Forecast.is_cancelled(self, stop: Stop) -> Bool {
@@ -180,7 +206,7 @@ pub fn Forecast.ends_at(self, leg: Leg) -> Stop? {
   none
 }
 
-pub fn Forecast.apply(edit self, report: Report) {
+pub fn Forecast.apply(edit self, report: Report, made_at: Time) {
   // **The newest `cancelled` or `restored` decides for its own departure and every later one,** and
   // no other report cancels or restores anything.
   claim every train, run in @runs {
@@ -196,14 +222,17 @@ pub fn Forecast.apply(edit self, report: Report) {
     }
   }
 
-  // **A platform report moves that train at that station alone,** and no other report moves any.
+  // **A platform report moves that train at that station alone, and only from its own time.** No
+  // other report moves any.
   claim every stop: Stop {
-    @stands_at(stop)
-      == if report.event is :platform and stop == report.stop {
-        some(report.platform)
-      } else {
-        (old self).stands_at(stop)
-      }
+    every time: Int {
+      @stands_at(stop, time)
+        == if report.event is :platform and stop == report.stop and made_at <= time {
+          some(report.platform)
+        } else {
+          (old self).stands_at(stop, time)
+        }
+    }
   }
 
   // **None of the three changes an expected time.**
@@ -216,7 +245,8 @@ pub fn Forecast.apply(edit self, report: Report) {
     :arrives | :departs => run.report(report.stop.call, report.event, report.late)
     :cancelled => run.cancel(report.stop.call)
     :restored => run.restore(report.stop.call)
-    :platform => run.platforms[report.stop.call] = report.platform
+    :platform =>
+      run.moves.push(Move { call: report.stop.call, time: made_at, platform: report.platform })
   }
 }
 
@@ -286,7 +316,8 @@ spec fn Run.is_worked_back(self, was: [Times], i: Int) -> Bool {
 fn Run.report(edit self, at: Size, event: Event, late: Minutes) {
   require event.is_timed()
 
-  claim @planned == old @planned and @cancelled == old @cancelled and @platforms == old @platforms
+  claim @planned == old @planned and @cancelled == old @cancelled
+  claim @platforms == old @platforms and @moves == old @moves
   claim if is_in_order(@planned) {
     if event is :arrives {
       @expected[at].arrives == @planned[at].arrives + late
@@ -358,7 +389,7 @@ pub fn Run.hold(edit self, at: Size, until: Time) {
   require at < @planned.size
 
   claim @planned == old @planned and @cancelled == old @cancelled and @lateness == old @lateness
-  claim @platforms == old @platforms
+  claim @platforms == old @platforms and @moves == old @moves
   claim @expected[at].departs == max((old @expected)[at].departs, until)
 
   // **Its cost reaches the end of the line,** and isn't added to a delay that's already expected.

@@ -77,7 +77,7 @@ test "the newest cancellation or restoration at or before a call decides, and mo
 ) {
   var forecast = Forecast { runs: [sample_run()] }, only_delayed = sample_run()
   for (call, event, late) in reports {
-    forecast.apply(Report { stop: Stop { train: 0, call }, event, late })
+    forecast.apply(Report { stop: Stop { train: 0, call }, event, late }, 0)
     if event is :arrives | :departs { only_delayed.report(call, event, late) }
   }
 
@@ -88,18 +88,20 @@ test "the newest cancellation or restoration at or before a call decides, and mo
   }
 }
 
-test "the newest platform report for a call decides, and no other report or hold does" (
+test "the newest platform report so far for a call decides, and no other report or hold does" (
   reports: List<(SampleCall, Event, u8)>,
   held_until: u8,
 ) {
   var forecast = Forecast { runs: [sample_run()] }
-  for (call, event, platform) in reports {
-    forecast.apply(Report { stop: Stop { train: 0, call }, event, platform })
+  for time, (call, event, platform) in reports {
+    forecast.apply(Report { stop: Stop { train: 0, call }, event, platform }, time + 1)
   }
 
   forecast.hold(Stop { train: 0, call: 1 }, held_until)
   for call in 0..4 {
-    newest = reports.last_where(((at, event, _)) => at == call and event is :platform)
-    expect forecast.platform(Stop { train: 0, call }) == (newest?.2 else 1)
+    for time in 0..=reports.size {
+      newest = reports[..time].last_where(((at, event, _)) => at == call and event is :platform)
+      expect forecast.platform_at(Stop { train: 0, call }, time) == (newest?.2 else 1)
+    }
   }
 }

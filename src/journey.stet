@@ -2,7 +2,7 @@
 import ./clock { Time }
 import ./forecast { Forecast }
 import ./network { Group, Leg, Network, Place, Stop }
-import ./routes { end_of, is_route, leads_to, sets_off, walk_fits }
+import ./routes { end_of, is_just_enough, is_route, leads_to, walk_ends, walk_fits }
 import ./search
 import ./setbacks { LetGo, Setback, is_clear }
 
@@ -51,22 +51,34 @@ pub spec fn Outcome.is_best(self, network: Network, forecast: Forecast, group: G
   }
 }
 
-// When the passengers reach the platform of the train that they're changing to.
-pub fn Change.ready(self, network: Network, forecast: Forecast) -> Time {
-  forecast.time_at(network, @from) + forecast.walk(network, @from.stop, @to)
+// When the passengers reach the platform that their next train has, if it leaves at that time. They
+// set off from the one that their last train had when it arrived.
+fn Change.walk_end(self, network: Network, forecast: Forecast, leaving: Time) -> Time {
+  claim walk_ends(network, forecast, @from, @to, leaving) == result
+
+  start = forecast.time_at(network, @from)
+  (off, on) = (forecast.platform_at(@from.stop, start), forecast.platform_at(@to, leaving))
+  start + network.walk(@from.stop, off, on)
 }
 
 pub fn Change.is_made(self, network: Network, forecast: Forecast) -> Bool {
-  // **The full walk has to fit,** between the platforms that the trains use.
-  spec station = network.trains[@from.stop.train].calls[@from.stop.call].station
-  spec off = forecast.runs[@from.stop.train].platforms[@from.stop.call]
-  spec on = forecast.runs[@to.train].platforms[@to.call]
-  spec gap =
-    forecast.runs[@to.train].expected[@to.call].departs - sets_off(network, forecast, @from)
-  claim result == (gap >= network.stations[station].walks[off][on])
+  // **The full walk has to fit.**
   claim result == walk_fits(network, forecast, @from, @to)
 
-  @ready(network, forecast) <= forecast.departure(@to)
+  leaving = forecast.departure(@to)
+  @walk_end(network, forecast, leaving) <= leaving
+}
+
+// When the train can leave with these passengers on it. That's its departure, if they make it.
+pub fn Change.ready(self, network: Network, forecast: Forecast) -> Time {
+  claim is_just_enough(network, forecast, @from, @to, result)
+
+  // A live board may know of a move that comes while the train waits, and changes the walk.
+  departure = forecast.departure(@to)
+  var time = departure
+  while @walk_end(network, forecast, time) > time { time = @walk_end(network, forecast, time) }
+  while time > departure and @walk_end(network, forecast, time - 1) < time { time -= 1 }
+  time
 }
 
 pub fn travel(network: Network, forecast: Forecast, group: Group, let_go: [LetGo] = []) -> Outcome {

@@ -68,7 +68,7 @@ test "no route has a cancelled part, but a train can be boarded where it starts 
   stop_at =
     ["Junction", "Market", "Harbor", "Hill"].map(name => samples.stop(network, "Slow", name))
   var forecast = samples.arriving_late(network, "Main", "Junction", 2)
-  forecast.apply(Report { stop: stop_at[1], event: :cancelled })
+  forecast.apply(Report { stop: stop_at[1], event: :cancelled }, 0)
   expect travel(network, forecast, network.groups[0]).arrival() == 670
   expect not can_follow(
     network,
@@ -79,7 +79,7 @@ test "no route has a cancelled part, but a train can be boarded where it starts 
   )
 
   // Coast bridges the gap.
-  forecast.apply(Report { stop: stop_at[2], event: :restored })
+  forecast.apply(Report { stop: stop_at[2], event: :restored }, 0)
   :rerouted(_, route, 660) = travel(network, forecast, network.groups[0]) else panic("it's quicker")
   expect route.map(leg => network.train_name(leg.from)) == ["Slow", "Coast", "Slow"]
 }
@@ -90,7 +90,7 @@ test "those starting out need no walk to their own train, and leave its platform
   network = loading.load(Files { ..samples.files("1,Junction > Branch > Hill"), walks })
   start = Place { stop: samples.stop(network, "Branch", "Junction"), is_origin: true }
   var forecast = Forecast.on_time(network)
-  forecast.apply(Report { stop: start.stop, event: :departs, late })
+  forecast.apply(Report { stop: start.stop, event: :departs, late }, 0)
   hill = network.destination(network.groups[0])
   some([leg]) =
     search.quickest_route(network, forecast, start, hill) else panic("one train will do")

@@ -1,5 +1,4 @@
 import random
-import ./forecast { Forecast }
 import ./samples
 
 fn mistake_in(files: Files) -> Text {
@@ -62,11 +61,7 @@ test "a walk's own row comes first, then the way back, then the defaults" {
     )
   )
   expect network.stations[network.junction].walks == [[0, 4, 5], [4, 0, 7], [6, 7, 1]]
-  expect Forecast.on_time(network).walk(
-    network,
-    samples.stop(network, "Branch", "Market"),
-    samples.stop(network, "Coast", "Market"),
-  ) == 9
+  expect network.walk(samples.stop(network, "Branch", "Market"), 0, 1) == 9
 }
 
 // The model takes its walks from the loaded network, so this ties those to the file.

@@ -151,14 +151,16 @@ pub fn time_at(network: Network, forecast: Forecast, place: Place) -> Time {
 }
 
 pub fn can_change(network: Network, forecast: Forecast, from: Place, to: Stop) -> Bool {
-  gap = times(forecast, to).departs - time_at(network, forecast, from)
   station(network, from.stop) == station(network, to)
-    and gap >= walk(network, forecast, from.stop, to)
+    and is_in_time(network, forecast, from, to, times(forecast, to).departs)
 }
 
-fn walk(network: Network, forecast: Forecast, from: Stop, to: Stop) -> Int {
-  here = network.stations[network.trains[from.train].calls[from.call].station]
-  here.walks[platform(forecast, from)][platform(forecast, to)]
+// Whether they'd catch the train if it left at that time.
+fn is_in_time(network: Network, forecast: Forecast, from: Place, to: Stop, leaving: Int) -> Bool {
+  here = network.stations[network.trains[to.train].calls[to.call].station]
+  arrives = time_at(network, forecast, from)
+  leaving - arrives
+    >= here.walks[platform(forecast, from.stop, arrives)][platform(forecast, to, leaving)]
 }
 
 // Lists every stop that someone could still arrive at, with the number of changes that it takes.
@@ -289,7 +291,8 @@ pub fn waiting_for(
     Setback { from, to, cause } = first_setback(network, gone, group, crowd) else continue
     off = network.trains[from.stop.train].calls[from.stop.call]
     if off.station != network.junction { continue }
-    ready: Time = time_at(network, gone, from) + walk(network, gone, from.stop, stop)
+    var ready = times(gone, stop).departs
+    while not is_in_time(network, gone, from, stop, ready) { ready += 1 }
     if to != stop or cause != :missed {
       if from.stop == stop { continue }
       if not times(gone, stop).departs < ready <= call.planned.departs + call.hold_limit {
@@ -332,12 +335,14 @@ pub fn times(forecast: Forecast, stop: Stop) -> Times {
 pub fn platform_words(network: Network, forecast: Forecast, stop: Stop) -> Text {
   call = network.trains[stop.train].calls[stop.call]
   names = network.stations[call.station].platforms
-  (actual, timetabled) = (names[platform(forecast, stop)], names[call.platform])
+  (actual, timetabled) = (names[platform(forecast, stop, Int.max_value())], names[call.platform])
   actual + if actual == timetabled { "" } else { " (not {timetabled})" }
 }
 
-fn platform(forecast: Forecast, stop: Stop) -> Size {
-  forecast.runs[stop.train].platforms[stop.call]
+fn platform(forecast: Forecast, stop: Stop, time: Int) -> Size {
+  run = forecast.runs[stop.train]
+  so_far = run.moves.filter(move => move.call == stop.call and move.time <= time)
+  so_far.last()?.platform else run.platforms[stop.call]
 }
 
 pub fn is_cancelled(forecast: Forecast, stop: Stop) -> Bool {

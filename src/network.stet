@@ -155,6 +155,11 @@ pub fn Station.find_platform(self, name: Str) -> Size {
     else fail BadRow { message: "the timetable has no platform {name} at {@name}" }
 }
 
+// The time to walk from one platform to another, at the stop's station.
+pub fn Network.walk(self, stop: Stop, from: Size, to: Size) -> Minutes {
+  @stations[@call(stop).station].walks[from][to]
+}
+
 pub fn Network.train_name(self, stop: Stop) -> Str { @trains[stop.train].name }
 
 pub fn Network.station_name(self, stop: Stop) -> Str { @stations[@call(stop).station].name }

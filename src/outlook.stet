@@ -6,7 +6,7 @@ import ./detours { Detours }
 import ./forecast { Forecast }
 import ./journey { Change, Outcome }
 import ./network { Network, Place, Stop }
-import ./routes { sets_off, walk_time }
+import ./routes { is_just_enough }
 import ./search
 
 pub type Outlook {
@@ -308,7 +308,7 @@ fn Outlook.connections(
   by_feeder.values()
 }
 
-spec fn is_just_enough(
+spec fn all_just_fit(
   network: Network,
   forecast: Forecast,
   stop: Stop,
@@ -316,8 +316,7 @@ spec fn is_just_enough(
   connections: [Connection],
 ) -> Bool {
   every connection in connections {
-    walk_time(network, forecast, connection.feeder.stop, stop)
-      == until - sets_off(network, forecast, connection.feeder)
+    is_just_enough(network, forecast, connection.feeder, stop, until)
   }
 }
 
@@ -329,12 +328,12 @@ fn by_ready_time(
   connections: [Connection],
 ) -> List<(Time, List<Connection>)> {
   // **A hold is just long enough for the full walk of each connection that it's for.**
-  claim every wait in result { is_just_enough(network, forecast, stop, wait.0, wait.1) }
+  claim every wait in result { all_just_fit(network, forecast, stop, wait.0, wait.1) }
 
   var by_time = Map<Time, List<Connection>>()
   for connection in connections {
     invariant every time, together in by_time {
-      is_just_enough(network, forecast, stop, time, together)
+      all_just_fit(network, forecast, stop, time, together)
     }
 
     ready = Change { from: connection.feeder, to: stop }.ready(network, forecast)

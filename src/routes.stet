@@ -3,19 +3,47 @@
 import ./forecast { Forecast }
 import ./network { Leg, Network, Place, Stop, due_out }
 
-pub spec fn walk_time(network: Network, forecast: Forecast, from: Stop, to: Stop) -> Int? {
-  call = try network.listed(from)
-  (off, on) = (try forecast.stands_at(from), try forecast.stands_at(to))
-  Int(try network.stations.get(call.station)?.walks.get(off)?.get(on))
-}
-
 pub spec fn sets_off(network: Network, forecast: Forecast, from: Place) -> Int {
   if from.is_origin { due_out(network.trains, from.stop) } else { forecast.arrives(from.stop) }
 }
 
+// When they reach the platform that the train has if it leaves at that time.
+pub spec fn walk_ends(
+  network: Network,
+  forecast: Forecast,
+  from: Place,
+  to: Stop,
+  leaving: Int,
+) -> Int? {
+  (call, start) = (try network.listed(from.stop), sets_off(network, forecast, from))
+  (off, on) = (try forecast.stands_at(from.stop, start), try forecast.stands_at(to, leaving))
+  start + try network.stations.get(call.station)?.walks.get(off)?.get(on)
+}
+
+pub spec fn fits_by(
+  network: Network,
+  forecast: Forecast,
+  from: Place,
+  to: Stop,
+  leaving: Int,
+) -> Bool {
+  walk_ends(network, forecast, from, to, leaving) is some(time) and time <= leaving
+}
+
 pub spec fn walk_fits(network: Network, forecast: Forecast, from: Place, to: Stop) -> Bool {
-  walk_time(network, forecast, from.stop, to) is some(walk)
-    and forecast.departs(to) - sets_off(network, forecast, from) >= walk
+  fits_by(network, forecast, from, to, forecast.departs(to))
+}
+
+// Whether the train has to wait until just then for the full walk to fit.
+pub spec fn is_just_enough(
+  network: Network,
+  forecast: Forecast,
+  from: Place,
+  to: Stop,
+  until: Int,
+) -> Bool {
+  fits_by(network, forecast, from, to, until)
+    and (until == forecast.departs(to) or not fits_by(network, forecast, from, to, until - 1))
 }
 
 pub spec fn can_change(network: Network, forecast: Forecast, from: Place, to: Stop) -> Bool {

@@ -48,7 +48,7 @@ pub fn stop(network: Network, train: Str, station: Str) -> Stop {
 
 pub fn arriving_late(network: Network, train: Str, station: Str, late: clock.Minutes) -> Forecast {
   var forecast = Forecast.on_time(network)
-  forecast.apply(Report { stop: stop(network, train, station), event: :arrives, late })
+  forecast.apply(Report { stop: stop(network, train, station), event: :arrives, late }, 0)
   forecast
 }
 
@@ -100,13 +100,13 @@ pub fn random_day(seed: u32, kind: Day = :ordinary) -> (Network, Forecast) {
   var rng = random.new(seed)
   day = loading.load(random_files(edit rng)) catch e { panic("{e}") }
   var forecast = Forecast.on_time(day)
-  for _ in 0..6 { forecast.apply(random_report(edit rng, day)) }
+  for _ in 0..6 { forecast.apply(random_report(edit rng, day), 0) }
   if kind is :bad | :chaotic {
-    for _ in 0..12 { forecast.apply(random_disruption(edit rng, day)) }
+    for _ in 0..12 { forecast.apply(random_disruption(edit rng, day), 0) }
   }
 
   if kind is :chaotic {
-    for _ in 0..20 { forecast.apply(random_move(edit rng, day)) }
+    for i in 0..20 { forecast.apply(random_move(edit rng, day), 580 + 4 * i) }
   }
 
   (day, forecast)

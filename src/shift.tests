@@ -96,7 +96,7 @@ fn Shift.pass(edit self, time: Duration) {
 }
 
 fn Shift.report(edit self, report: Report) {
-  @reported.apply(report)
+  @reported.apply(report, @now())
   @reports.push((@now(), report))
   Fs.files["day/delays.csv"].extend(samples.report_line(@network, @now(), report))
 }

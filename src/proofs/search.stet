@@ -11,7 +11,7 @@ spec fn is_searchable(network: Network, forecast: Forecast) -> Bool {
       if network.listed(stop) is some(call) {
         call.planned.departs <= forecast.departs(stop)
           and forecast.arrives(stop) <= forecast.departs(stop)
-          and forecast.stands_at(stop) is some(platform)
+          and arrives_at(forecast, stop) is some(platform)
           and network.has_platform(stop, platform)
       }
     })
@@ -22,6 +22,10 @@ spec fn is_searchable(network: Network, forecast: Forecast) -> Bool {
         }
       }
     }
+}
+
+spec fn arrives_at(forecast: Forecast, stop: Stop) -> Size? {
+  forecast.stands_at(stop, forecast.arrives(stop))
 }
 
 spec fn can_arrive(forecast: Forecast, stop: Stop) -> Bool {
@@ -40,7 +44,8 @@ spec fn Search.reaches(self, network: Network, forecast: Forecast, stop: Stop, t
   any arrival in @arrivals {
     network.listed(arrival.place.stop) is some(known)
       and network.listed(stop)?.station == known.station
-      and forecast.stands_at(arrival.place.stop) == forecast.stands_at(stop)
+      and forecast.stands_at(arrival.place.stop, sets_off(network, forecast, arrival.place))
+        == arrives_at(forecast, stop)
       and sets_off(network, forecast, arrival.place) <= time
   }
 }
@@ -56,7 +61,7 @@ spec fn Search.is_earliest_real(self, network: Network, forecast: Forecast) -> B
   every stop: Stop {
     if network.listed(stop) is some(call)
         and network.stations.get(call.station) is some(station)
-        and forecast.stands_at(stop) is some(platform)
+        and arrives_at(forecast, stop) is some(platform)
         and @earliest.get(station.first_platform_id + platform) is some(some(time)) {
       @reaches(network, forecast, stop, time)
     }
