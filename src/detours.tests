@@ -6,7 +6,7 @@ import ./decision { Plan }
 import ./forecast { Report }
 import ./loading
 import ./model { Crowd }
-import ./network { Network, Stop }
+import ./network { Leg, Network, Place, Stop }
 import ./samples { Day, report_line }
 
 const header = "time,train,station,event,minutes\n"
@@ -214,6 +214,85 @@ test "a platform report never changes who caught a train that left before its ti
     moved.set_delays(concat([delays, late.map(move => report_line(network, now, move)).join("")]))
     expect moved.notices == board.notices and moved.decisions == board.decisions
   }
+}
+
+// The train that a group is to leave on next, as the board has it, and where they wait for it.
+fn next_ride(board: Board, group: Size) -> (Place, Leg)? {
+  (network, forecast) = (board.network, board.outlook.forecast)
+  outcome = board.outlook.outcomes[group]
+  legs = board.outlook.detours.journey(network, forecast, group).legs
+  for i, leg in legs {
+    if outcome.setback()?.to == leg.from { break }
+    if model.times(forecast, leg.from).departs <= board.now { continue }
+    return (
+      if i == 0 {
+        Place { stop: leg.from, is_origin: true }
+      } else {
+        Place { stop: legs[i - 1].to }
+      },
+      leg,
+    )
+  }
+
+  :rerouted(setback, route, _) = outcome else return none
+  (setback.from, route[0])
+}
+
+// Moves a waiting group's train, or makes them lose it, with a report of each kind in turn.
+fn upsets(edit rng: random.Rng, board: Board, leg: Leg) -> List<Report> {
+  (stop, station) = (leg.from, board.network.stations[board.network.call(leg.from).station])
+  late = max(board.outlook.forecast.lateness(stop) + 1, 20)
+  [
+    Report { stop, event: :platform, platform: rng.below(station.platforms.size) },
+    Report { stop, event: :cancelled },
+    Report { stop: Stop { ..stop, call: leg.to.call - 1 }, event: :cancelled },
+    Report { stop, event: :departs, late },
+  ]
+}
+
+test "nobody whose train is moved or lost is counted on one that they can't walk to after the news" {
+  set_time_limit(120s)
+  var walks = 0
+  for seed in 0..20 {
+    var rng = random.new(u32(seed)), delays: Text = header
+    network = loading.load(samples.random_files(edit rng))
+    var board = Board.new(network, :live, Record.new(), 595)
+    for now in 597..680 by 2 {
+      delays.add(report_line(network, board.now, samples.random_news(edit rng, network, :chaotic)))
+      board.set_delays(copy delays.bytes)
+      if rng.below(3) == 0 { choose(edit rng, edit board) }
+      board.set_time(now)
+      forecast = copy board.outlook.forecast
+      waiting = List
+        .filled_by(network.groups.size, group => group)
+        .filter(
+          group => next_ride(board, group) is some((place, _))
+            and model.time_at(network, forecast, place) < now
+        )
+      group = rng.choice(waiting) else continue
+      (place, leg) = next_ride(board, group) else panic("they're waiting for one")
+      stands_at = model.platform(forecast, leg.from, now)
+      for report in upsets(edit rng, board, leg) {
+        var after = copy board
+        after.set_delays(concat([delays, report_line(network, now, report)]))
+        (from, next) = next_ride(after, group) else continue
+        goes_to = model.platform(after.outlook.forecast, next.from, now)
+
+        // Those who stay on board go wherever their train does.
+        is_aboard = leg.from == place.stop and not place.is_origin
+        is_news = report.event != :platform or (report.platform != stands_at and not is_aboard)
+        if from != place or not is_news or (next.from == leg.from and goes_to == stands_at) {
+          continue
+        }
+
+        walk = network.stations[network.call(leg.from).station].walks[stands_at][goes_to]
+        expect model.times(after.outlook.forecast, next.from).departs >= now + walk
+        walks += 1
+      }
+    }
+  }
+
+  expect walks > 300
 }
 
 test "if reports have different times, the order of their lines changes nothing" {

@@ -339,7 +339,7 @@ pub fn platform_words(network: Network, forecast: Forecast, stop: Stop) -> Text 
   actual + if actual == timetabled { "" } else { " (not {timetabled})" }
 }
 
-fn platform(forecast: Forecast, stop: Stop, time: Int) -> Size {
+pub fn platform(forecast: Forecast, stop: Stop, time: Int) -> Size {
   run = forecast.runs[stop.train]
   so_far = run.moves.filter(move => move.call == stop.call and move.time <= time)
   so_far.last()?.platform else run.platforms[stop.call]
