@@ -2,7 +2,8 @@
 
 ## Open questions about the spec
 - **Does a move count if its `time` is the very minute that the train leaves?** The ticket only says that one after that minute doesn't. Here it does, as it does in the minute that a train arrives, so those who were waiting are shown as having missed the train. Otherwise, releasing a held train just after it's moved would count them on board.
-- **When does the walk start, if a train is moved after its passengers have arrived?** Here it still starts at their arrival, from the platform that they arrived at, however late the report comes. So people who were already waiting at the old platform aren't given a second walk, and nor are those whose journey starts on the moved train.
+- **Is a train lost again if it's already 20 minutes late, and gets later?** Here it is, for those whose route still uses it, so their walk starts again. Otherwise they could be sent across the station with no time to get there.
+- **What if a train that they've given up is moved?** The ticket says that only their next train starts a walk again, but a move could then put them back on their planned train with no time to reach it, against rule 18. So here a move of their planned train, or of one that they've already had to leave, starts the walk to that train again, and no other.
 
 ## Rules that must always hold
 1. A connection counts as made only when the full walking time fits, at the junction, farther down the line and on any service that's offered instead. The walk is from the platform that one train had when it arrived to the one that the next has when it leaves.
@@ -19,9 +20,10 @@
 12. Everyone who loses a train has a notice until they leave that station, and nobody is called stranded who could still get home from there.
 13. On a day with no cancellation and no train 20 minutes late, nobody loses a train, so the rules about that change no time, advice or notice.
 14. Every platform on the screen is the one last reported for that train at that station, or else the timetable's.
-15. On a day with no platform report, every train uses the timetable's platforms, so the rules about them change no time, advice or notice.
+15. On a day with no platform report, every train uses the timetable's platforms, so the rules about moves change no time, advice or notice.
 16. The advice never strands more people than keeping the hold that's in force.
 17. A platform report never changes who caught a train that left before its `time`.
+18. When a group's train is moved or lost, they're never counted on a train that they couldn't walk to after the news.
 
 ## Other rules
 **Forecasts**
@@ -34,7 +36,7 @@
 - A train that's reported to have left early, as in `17:41,RB 31,Alder Junction,departs,-1`, has gone, from its timetabled minute.
 - For each departure, the newest `cancelled` or `restored` for that station or an earlier one decides. Neither changes or replaces an expected time, and no delay report restores a train. Either is a bad line if it has minutes, or is for the train's last station.
 - A `platform` report is for that train at that one station, which may be its last. It counts from its `time`, so it moves the train's arrival or departure only if that's in the same minute or later. The newest so far decides. It neither changes nor replaces an expected time, neither cancels nor restores the train, and no other kind of report undoes it. It's a bad line if it has minutes, has no name, or names a platform that the timetable doesn't have at that station.
-- A live board uses a report at once, whatever its `time` says. But passengers are only taken to have heard of it from that time, so a sender's clock that's fast can show them as still waiting.
+- A live board uses a report at once, whatever its `time` says. But passengers are only taken to have heard of it from that time, so a sender's clock that's fast can show them as still waiting, and starts their walk that much later.
 - While any report's `time` is more than five minutes ahead of a live board's clock, the board warns and gives the first such line's number, since a mistyped time could hide later news.
 - A line of delays.csv counts once its line break is written. A bad line is skipped, with a warning that stays until the file is mended. A warning takes two rows at most. If the file can't be read, the board warns and keeps what it had.
 - If delays.csv is rewritten, the board goes by what it now says. It warns for as long as the file has fewer reports than it has had since the board started.
@@ -45,7 +47,10 @@
   1. Where it was to board, if that departure is cancelled, whether or not the walk fits.
   2. Where it was to board and could, if the train ends short of the group's stop, or leaves there 20 minutes late or more. That's as last reported before the minute that it leaves, and holds don't count as lateness. The group's route may use the same train. If it doesn't, or there's none, they let that train go and aren't on it afterward.
   3. On board, where the train ends short.
-- A group whose journey starts there needs no walk to its own train. For any other, it sets off from its own train's platform at the timetabled departure. That time stands for its arrival, on its notice and in the list's order.
+- A group waits at the platform of its next train, whether planned or as told. If that train is moved or lost after the minute that they arrive, their walk starts again from that platform, at the report's `time`. If they're still on their way there, they get there first. No other report starts a walk again, and nor does a choice.
+- Reports with one `time` are one piece of news, and one that names the platform that a train already has isn't a move.
+- Stranded passengers keep to the train that they were last heading for, unless it has left or is lost. Those who are told to stay on board go wherever their train is moved. If they had got off for another, they have to walk back, and are told to "take" it.
+- A group whose journey starts there is already on its own train's platform, and walks from the report's `time` if that train is moved. For any other train, it sets off no sooner than its own train's timetabled departure. That time stands for its arrival, on its notice and in the list's order.
 - A notice gives the reason for a lost train. If the train both ends short and is late, it says that it ends short.
 - A train that's restored after its expected departure is taken to have left, without those who'd been told that it was cancelled. They keep their notice, which still gives that reason.
 - If a train turns out to have left later than the board thought, and so after a report that it ends short or is late, those whom the board had on board at that minute stay on board. If it ends short, they get their notice where it ends.
@@ -55,7 +60,7 @@
 - If a report comes after the last train that a group could have taken, they're shown as stranded. If they're told "Unless held: stay on", and no hold has been chosen when their train moves on, they've gone with it.
 - If a train turns out to have left before a group was told to take it, they weren't on it, even if they were in the station.
 - Changing on the same platform takes no time, unless walks.csv has a row for that platform to itself. Every other pair of platforms needs a time or a default, or the board won't start.
-- When a group misses or loses its train at the junction, the board considers every other train that's still to leave there before they can reach its platform. It weighs a hold until they do, if that's within the train's limit and gets them home sooner, or at all. They're counted among those that the hold is for, and it's never shown past the limit for their sake. Those starting out are listed as changing from the train that they lost, apart from any who arrive on it.
+- When a group misses or loses its train at the junction, the board considers every other train that's still to leave there before they can reach its platform. It weighs a hold until they do, if that's within the train's limit and gets them home sooner, or at all. They're counted among those that the hold is for, and it's never shown past the limit for their sake. Those starting out are listed as changing from the train that they missed or lost, apart from any who arrive on it.
 - A hold lists the groups that it affects, and those who miss its train. One that loses that train either way isn't listed, unless its outcome changes.
 - A notice says "Unless held" while a hold for that group is within the limit and still to be chosen, but not if the train is already held long enough for them.
 - A decision goes early if all those that it was for leave by another train first, as when they're told to stay on board.

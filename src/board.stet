@@ -134,8 +134,9 @@ pub type Board {
   // **Each group's journey is right for the times that are shown.**
   claim @outlook.outcomes.size == @network.groups.size and every i, outcome in @outlook.outcomes {
     group = @outlook.detours.journey(@network, @outlook.forecast, i)
-    outcome.is_right(@network, @outlook.forecast, group, @outlook.detours.let_go(i))
-      and outcome.is_best(@network, @outlook.forecast, group)
+    history = @outlook.detours.history(i)
+    outcome.is_right(@network, @outlook.forecast, group, history)
+      and outcome.is_best(@network, @outlook.forecast, group, history)
   }
 
   // A detour never changes where a group is going.
@@ -214,7 +215,7 @@ fn Board.of(
   proved require network.is_sound() and record.is_for(network)
   proved require name_real_platforms(network, feed.entries)
 
-  detours = Detours.replay(network, feed, record, now)
+  detours = Detours.replay(network, counted(mode, feed, now), record, now)
   reported = as_reported(network, mode, feed, now)
   var holds = record.holds()
   holds.retain((stop, _) => {
@@ -235,9 +236,9 @@ fn Board.of(
   }
 
   // So does the claim that nobody is sent to a train that has left.
-  prove every outcome in outlook.outcomes {
+  prove every i, outcome in outlook.outcomes {
     if outcome is :rerouted(setback, route, _) {
-      is_route(network, outlook.forecast, setback.from, route)
+      is_route(network, outlook.forecast, setback.from, outlook.detours.history(i).restarts, route)
     }
   }
 

@@ -3,11 +3,13 @@
 // off one.
 import ./choices { Record }
 import ./clock { Time }
-import ./delays { Entry, Feed, has_gone }
+import ./delays { Entry, has_gone }
 import ./forecast { Forecast }
-import ./journey { Change, Outcome }
-import ./network { Group, Leg, Network, Place }
-import ./setbacks { LetGo, Setback }
+import ./journey { Outcome }
+import ./network { Group, Leg, Network, Place, Stop }
+import ./setbacks { History, LetGo, Setback }
+import ./waiting { News }
+import ./walks { Change, Restart }
 
 // Directions that a group was given. They begin with `change`, whose two stops are the same if it's
 // to take their own train. `journey` is their whole trip, if they follow them. `since` is when they
@@ -15,7 +17,9 @@ import ./setbacks { LetGo, Setback }
 data Detour { change: Change, journey: Group, since: Time }
 
 // What one group has been told, oldest first. Only the last detour may be yet to begin.
-data Told { detours: List<Detour> = [], let_go: List<LetGo> = [] }
+data Told { detours: List<Detour> = [], let_go: List<LetGo> = [], restarts: List<Restart> = [] }
+
+const untold = Told {}
 
 // By the group's position in the network.
 pub type Detours { by_group: Map<Size, Told> }
@@ -39,20 +43,23 @@ pub spec fn Detours.is_for(self, network: Network) -> Bool {
 pub fn Detours.new() -> Detours { Detours { by_group: Map() } }
 
 // Goes through the day up to this minute, with each report and choice made at its own time. That
-// takes only the files, so a board that's restarted knows as much as one that never stopped.
-pub fn Detours.replay(network: Network, feed: Feed, record: Record, now: Time) -> Detours {
+// takes only the files, so a board that's restarted knows as much as one that never stopped. Any
+// reports that are dated later are taken in turn within this minute.
+pub fn Detours.replay(network: Network, entries: [Entry], record: Record, now: Time) -> Detours {
   claim result.is_for(network)
 
   on_time = Forecast.on_time(network)
-  reports = feed.entries.group_by(entry => entry.report.stop.train)
-  news = trains_with_news(network, feed, record)
-  var forecast = copy on_time, given = List.filled(network.groups.size, Told {})
-  for minute in 0..now {
+  reports = entries.group_by(entry => entry.report.stop.train)
+  with_news = trains_with_news(network, entries, record)
+  var forecast = copy on_time, before = copy on_time
+  var given = List.filled(network.groups.size, untold)
+  for minute in 0..max(now, entries.last()?.reported_at else 0) + 1 {
     invariant given.size == network.groups.size
       and every i, told in given { all_lead_home(network, network.groups[i], told.detours) }
 
-    forecast.now = minute
-    if news.get(minute) is some(trains) {
+    before.now = forecast.now
+    forecast.now = min(minute, now)
+    if with_news.get(minute) is some(trains) {
       for train in trains {
         forecast.runs[train] = on_time.runs[train]
         for entry in made_by(reports, train, minute) {
@@ -63,21 +70,48 @@ pub fn Detours.replay(network: Network, feed: Feed, record: Record, now: Time) -
       for stop, until in record.as_of(minute).holds() {
         if trains.has(stop.train)
             and not forecast.is_cancelled(stop)
-            and not has_gone(network, made_by(reports, stop.train, minute), stop, minute) {
+            and not has_gone(network, made_by(reports, stop.train, minute), stop, forecast.now) {
           forecast.hold(stop, until)
         }
       }
+
+      announce(network, News { time: minute, before, after: forecast }, trains, edit given)
+      for train in trains { before.runs[train] = forecast.runs[train] }
     }
 
-    given.parallel_each((i, edit told) => direct(network, forecast, network.groups[i], edit told))
+    if minute < now {
+      given.parallel_each((i, edit told) => direct(network, forecast, network.groups[i], edit told))
+    }
   }
 
   var by_group = Map<Size, Told>()
   for group, told in take given {
-    if not (told.detours.is_empty() and told.let_go.is_empty()) { by_group[group] = told }
+    if told != untold { by_group[group] = told }
   }
 
   Detours { by_group }
+}
+
+// Passes the news of these trains to the groups that it could concern.
+fn announce(network: Network, news: News, trains: Set<Size>, edit given: List<Told>) {
+  claim given.size == (old given).size
+    and every i, told in given { told.detours == (old given)[i].detours }
+
+  var is_upset = List.filled(network.trains.size, false)
+  for train in trains { is_upset[train] = news.may_upset(train) }
+  if not is_upset.has(true) { return }
+  given.parallel_each((i, edit told) => {
+    plan = network.groups[i]
+    if told.has_leg(plan, leg => is_upset[leg.from.train] and news.concerns(leg))
+        or told.has_waited_for(
+          stop => is_upset[stop.train] and news.concerns(Leg { from: stop, to: stop })
+        ) {
+      current = told.journey(network, news.before, plan)
+      outcome = journey.travel(network, news.before, current, told.history())
+      origin = Place { stop: plan.legs[0].from, is_origin: true }
+      news.tell(network, origin, current.legs, outcome, edit told.restarts)
+    }
+  })
 }
 
 // `reports` has each train's, oldest first.
@@ -86,9 +120,9 @@ fn made_by(reports: Map<Size, List<Entry>>, train: Size, minute: Time) -> [Entry
   entries[..entries.partition_point(entry => entry.reported_at <= minute)]
 }
 
-fn trains_with_news(network: Network, feed: Feed, record: Record) -> Map<Time, Set<Size>> {
+fn trains_with_news(network: Network, entries: [Entry], record: Record) -> Map<Time, Set<Size>> {
   var trains = Map<Time, Set<Size>>()
-  for entry in feed.entries {
+  for entry in entries {
     stop = entry.report.stop
     trains.get_or_insert(entry.reported_at, Set()).add(stop.train)
 
@@ -111,11 +145,11 @@ fn direct(network: Network, forecast: Forecast, group: Group, edit told: Told) {
     all_lead_home(network, group, told.detours)
   }
 
-  if told.detours.is_empty() and is_too_soon(network, forecast, group, told.let_go) { return }
+  if told.detours.is_empty() and is_too_soon(network, forecast, group, told.history()) { return }
 
-  unused = told.detours.split_off(begun_count(network, forecast, told.detours))
+  unused = told.detours.split_off(told.begun_count(network, forecast))
   current = told.detours.last()?.journey else group
-  outcome = journey.travel(network, forecast, current, told.let_go)
+  outcome = journey.travel(network, forecast, current, told.history())
   note_let_go(forecast, current, outcome, edit told.let_go)
   :rerouted(setback, route, _) = outcome else return
   var next = Detour.new(current, setback.from, route, forecast.now)
@@ -150,10 +184,10 @@ fn note_let_go(forecast: Forecast, group: Group, outcome: Outcome, edit let_go: 
 
 // No train is early, so they can't act on anything until their first is due out, and until it's due
 // in, only on losing it.
-fn is_too_soon(network: Network, forecast: Forecast, group: Group, let_go: [LetGo]) -> Bool {
+fn is_too_soon(network: Network, forecast: Forecast, group: Group, history: History) -> Bool {
   network.call(group.legs[0].from).planned.departs > forecast.now + 1
     or (network.call(group.legs[0].to).planned.arrives > forecast.now + 1
-      and setbacks.first(network, forecast, group.legs[..1], let_go) is none)
+      and setbacks.first(network, forecast, group.legs[..1], history) is none)
 }
 
 fn Detour.new(group: Group, from: Place, route: [Leg], since: Time) -> Detour {
@@ -180,18 +214,37 @@ fn Detour.new(group: Group, from: Place, route: [Leg], since: Time) -> Detour {
 
 // Whether its first train has left, with them on it. It may turn out to have gone before they were
 // told to take it, or not to have run.
-fn Detour.has_begun(self, network: Network, forecast: Forecast) -> Bool {
+fn Detour.has_begun(self, network: Network, forecast: Forecast, restarts: [Restart]) -> Bool {
   @since < forecast.departure(@change.to)
     and forecast.has_left(@change.to)
     and not forecast.is_cancelled(@change.to)
-    and (@change.from.stop == @change.to or @change.is_made(network, forecast))
+    and @change.is_made(network, forecast, restarts)
 }
 
 // Each detour sets off from the one before, so it only counts if that one does.
-fn begun_count(network: Network, forecast: Forecast, detours: [Detour]) -> Size {
-  claim result <= detours.size
+fn Told.begun_count(self, network: Network, forecast: Forecast) -> Size {
+  claim result <= @detours.size
 
-  detours.find_where(detour => not detour.has_begun(network, forecast)) else detours.size
+  @detours.find_where(detour => not detour.has_begun(network, forecast, @restarts))
+    else @detours.size
+}
+
+fn Told.journey(self, network: Network, forecast: Forecast, plan: Group) -> Group {
+  @detours[..@begun_count(network, forecast)].last()?.journey else plan
+}
+
+fn Told.history(self) -> History { History { let_go: @let_go, restarts: @restarts } }
+
+// Tries each leg of their plan, and of the directions that they've been given.
+fn Told.has_leg(self, plan: Group, is_wanted: fn(Leg) -> Bool) -> Bool {
+  plan.legs.any(is_wanted) or @detours.any(detour => detour.journey.legs.any(is_wanted))
+}
+
+// Tries each train that they've waited for outside their plan, which may be the one that they're
+// on.
+fn Told.has_waited_for(self, is_wanted: fn(Stop) -> Bool) -> Bool {
+  @detours.any(detour => is_wanted(detour.change.to))
+    or @restarts.any(restart => is_wanted(restart.train))
 }
 
 // The trip that a group is on: their plan, until they leave by another route.
@@ -200,21 +253,16 @@ pub fn Detours.journey(self, network: Network, forecast: Forecast, group: Size) 
     has_same_ends(network, result, plan)
   }
 
-  detours = @by_group.get(group)?.detours else return network.groups[group]
-  detours[..begun_count(network, forecast, detours)].last()?.journey else network.groups[group]
+  told = @by_group.get(group) else return network.groups[group]
+  told.journey(network, forecast, network.groups[group])
 }
 
-// The trains that a group has been told to let go, and when.
-pub fn Detours.let_go(self, group: Size) -> [LetGo] {
-  told = @by_group.get(group) else return []
-  told.let_go
+pub fn Detours.history(self, group: Size) -> History {
+  told = @by_group.get(group) else return History {}
+  told.history()
 }
 
 // Whether the train is in a group's plan, or in directions that they've been given.
 pub fn Detours.may_ride(self, network: Network, group: Size, train: Size) -> Bool {
-  rides(network.groups[group], train)
-    or (@by_group.get(group) is some(told)
-      and told.detours.any(detour => rides(detour.journey, train)))
+  (@by_group.get(group) else untold).has_leg(network.groups[group], leg => leg.from.train == train)
 }
-
-fn rides(group: Group, train: Size) -> Bool { group.legs.any(leg => leg.from.train == train) }

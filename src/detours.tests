@@ -71,7 +71,16 @@ fn check_rescues(board: Board, crowd: Crowd) -> Int {
       if leaves <= board.now or model.is_cancelled(forecast, stop) { continue }
       for until in leaves + 1..=call.planned.departs + call.hold_limit {
         held = day(board, (stop, until))
-        if not model.can_change(network, held, setback.from, stop) { continue }
+        if not model.can_change(
+          network,
+          held,
+          setback.from,
+          stop,
+          crowd.turns_at(group, setback.from),
+        ) {
+          continue
+        }
+
         if model.homecoming(network, held, group, crowd) is none { continue }
         expect board.decisions.any(
           decision => decision.stop == stop and decision.holds.any(hold => {
@@ -166,6 +175,7 @@ test "all day, each group is where the board's directions have taken it, and no 
 
       board.set_delays(copy delays.bytes)
       if rng.below(4) == 0 { choose(edit rng, edit board) }
+      crowd.hear(network, board.outlook.forecast)
       twice_missed += check(board, crowd)
       rescues += check_rescues(board, crowd)
       unmatched += check_holds_in_force(board, crowd)

@@ -2,12 +2,10 @@
 import ./clock { Time }
 import ./forecast { Forecast }
 import ./network { Group, Leg, Network, Place, Stop }
-import ./routes { end_of, is_just_enough, is_route, leads_to, walk_ends, walk_fits }
+import ./routes { end_of, is_route, leads_to }
 import ./search
-import ./setbacks { LetGo, Setback, is_clear }
-
-// Going from one train to another, at the same station.
-pub data Change { from: Place, to: Stop }
+import ./setbacks { History, Setback, is_clear }
+import ./walks { Change, Restart }
 
 // A group keeps to its plan until it misses or loses a train. It then takes the quickest route from
 // there, by trains that are still to leave.
@@ -22,89 +20,73 @@ pub spec fn Outcome.is_right(
   network: Network,
   forecast: Forecast,
   group: Group,
-  let_go: [LetGo],
+  history: History,
 ) -> Bool {
   (legs, end) = (group.legs, group.last_stop())
   match self {
     :as_planned(arrives) => arrives == forecast.arrives(end)
-      and every i in 0..legs.size { is_clear(network, forecast, legs, let_go, i) }
-    :rerouted(setback, route, arrives) => setback.is_first(network, forecast, legs, let_go)
+      and every i in 0..legs.size { is_clear(network, forecast, legs, history, i) }
+    :rerouted(setback, route, arrives) => setback.is_first(network, forecast, legs, history)
       and network.listed(end) is some(home)
-      and leads_to(network, forecast, setback.from, route, home.station)
+      and leads_to(network, forecast, setback.from, history.restarts, route, home.station)
       and arrives == forecast.arrives(end_of(setback.from.stop, route))
-    :stranded(setback) => setback.is_first(network, forecast, legs, let_go)
+    :stranded(setback) => setback.is_first(network, forecast, legs, history)
   }
 }
 
 // Whether those who miss or lose a train have no better way home: none at all if they're called
 // stranded.
-pub spec fn Outcome.is_best(self, network: Network, forecast: Forecast, group: Group) -> Bool {
+pub spec fn Outcome.is_best(
+  self,
+  network: Network,
+  forecast: Forecast,
+  group: Group,
+  history: History,
+) -> Bool {
   home = network.listed(group.last_stop())?.station else return self is :as_planned(_)
   every route: List<Leg> {
     match self {
       :as_planned(_) => true
-      :rerouted(setback, _, arrives) => if leads_to(network, forecast, setback.from, route, home) {
+      :rerouted(setback, _, arrives) => if leads_to(
+        network, forecast, setback.from, history.restarts, route, home,
+      ) {
         arrives <= forecast.arrives(end_of(setback.from.stop, route))
       }
-      :stranded(setback) => not leads_to(network, forecast, setback.from, route, home)
+      :stranded(setback) =>
+        not leads_to(network, forecast, setback.from, history.restarts, route, home)
     }
   }
 }
 
-// When the passengers reach the platform that their next train has, if it leaves at that time. They
-// set off from the one that their last train had when it arrived.
-fn Change.walk_end(self, network: Network, forecast: Forecast, leaving: Time) -> Time {
-  claim walk_ends(network, forecast, @from, @to, leaving) == result
-
-  start = forecast.time_at(network, @from)
-  (off, on) = (forecast.platform_at(@from.stop, start), forecast.platform_at(@to, leaving))
-  start + network.walk(@from.stop, off, on)
-}
-
-pub fn Change.is_made(self, network: Network, forecast: Forecast) -> Bool {
-  // **The full walk has to fit.**
-  claim result == walk_fits(network, forecast, @from, @to)
-
-  leaving = forecast.departure(@to)
-  @walk_end(network, forecast, leaving) <= leaving
-}
-
-// When the train can leave with these passengers on it. That's its departure, if they make it.
-pub fn Change.ready(self, network: Network, forecast: Forecast) -> Time {
-  claim is_just_enough(network, forecast, @from, @to, result)
-
-  // A live board may know of a move that comes while the train waits, and changes the walk.
-  departure = forecast.departure(@to)
-  var time = departure
-  while @walk_end(network, forecast, time) > time { time = @walk_end(network, forecast, time) }
-  while time > departure and @walk_end(network, forecast, time - 1) < time { time -= 1 }
-  time
-}
-
-pub fn travel(network: Network, forecast: Forecast, group: Group, let_go: [LetGo] = []) -> Outcome {
+pub fn travel(
+  network: Network,
+  forecast: Forecast,
+  group: Group,
+  history: History = History {},
+) -> Outcome {
   claim (result is :as_planned(_))
-    == every i in 0..group.legs.size { is_clear(network, forecast, group.legs, let_go, i) }
+    == every i in 0..group.legs.size { is_clear(network, forecast, group.legs, history, i) }
 
   claim if result is :rerouted(setback, route, _) {
-    can_follow(network, forecast, setback.from, route, network.destination(group))
+    can_follow(network, forecast, setback.from, history.restarts, route, network.destination(group))
   }
 
   // **No journey, planned or offered, has a change that the full walk doesn't fit, or a cancelled
   // part.**
-  claim result.is_right(network, forecast, group, let_go)
+  claim result.is_right(network, forecast, group, history)
 
   // **Nobody is called stranded who could still get there,** or sent by a slower way than need be.
   claim if network.is_sound() and forecast.is_for(network) {
-    result.is_best(network, forecast, group)
+    result.is_best(network, forecast, group, history)
   }
 
-  setback = setbacks.first(network, forecast, group.legs, let_go)
+  setback = setbacks.first(network, forecast, group.legs, history)
     else return :as_planned(forecast.arrival(group.legs[group.legs.size - 1].to))
 
   destination = network.destination(group)
-  route = search.quickest_route(network, forecast, setback.from, destination)
+  route = search.quickest_route(network, forecast, setback.from, history.restarts, destination)
     else return :stranded(setback)
-  if not can_follow(network, forecast, setback.from, route, destination) {
+  if not can_follow(network, forecast, setback.from, history.restarts, route, destination) {
     panic("the search found a route that can't be followed")
   }
 
@@ -117,22 +99,22 @@ fn can_follow(
   network: Network,
   forecast: Forecast,
   start: Place,
+  restarts: [Restart],
   route: [Leg],
   destination: Size,
 ) -> Bool {
   claim if route.size > 0 {
-    result == leads_to(network, forecast, start, route, destination)
+    result == leads_to(network, forecast, start, restarts, route, destination)
   }
 
   var here = start
   for done, leg in route {
     invariant here == (if done == 0 { start } else { Place { stop: route[done - 1].to } })
-      and is_route(network, forecast, start, route[..done])
+      and is_route(network, forecast, start, restarts, route[..done])
 
     change = Change { from: here, to: leg.from }
-    can_board = leg.from == here.stop
-      or (network.call(here.stop).station == network.call(leg.from).station
-        and change.is_made(network, forecast))
+    can_board = network.call(here.stop).station == network.call(leg.from).station
+      and change.is_made(network, forecast, if done == 0 { restarts } else { [] })
     if not can_board or forecast.has_left(leg.from) { return false }
     if leg.from.train != leg.to.train or leg.from.call >= leg.to.call { return false }
     if forecast.ends_at(leg) is not none { return false }

@@ -52,8 +52,8 @@ test "the check rejects routes that can't be followed" {
   )
   leg = Leg { from: samples.stop(network, train, from), to: samples.stop(network, train, to) }
   hill = network.call(samples.stop(network, "Later", "Hill")).station
-  expect can_follow(network, forecast, start, [leg], hill) == is_possible
-  expect not can_follow(network, forecast, start, [], hill)
+  expect can_follow(network, forecast, start, [], [leg], hill) == is_possible
+  expect not can_follow(network, forecast, start, [], [], hill)
 }
 
 test "no route has a cancelled part, but a train can be boarded where it starts again" {
@@ -74,6 +74,7 @@ test "no route has a cancelled part, but a train can be boarded where it starts 
     network,
     forecast,
     Place { stop: samples.stop(network, "Main", "Junction") },
+    [],
     [Leg { from: stop_at[0], to: stop_at[3] }],
     network.call(stop_at[3]).station,
   )
@@ -93,8 +94,9 @@ test "those starting out need no walk to their own train, and leave its platform
   forecast.apply(Report { stop: start.stop, event: :departs, late }, 0)
   hill = network.destination(network.groups[0])
   some([leg]) =
-    search.quickest_route(network, forecast, start, hill) else panic("one train will do")
-  expect forecast.arrival(leg.to) == arrives and can_follow(network, forecast, start, [leg], hill)
+    search.quickest_route(network, forecast, start, [], hill) else panic("one train will do")
+  expect forecast.arrival(leg.to) == arrives
+    and can_follow(network, forecast, start, [], [leg], hill)
 }
 
 test "every group arrives when the model says, with as few changes, or is stranded in both" {

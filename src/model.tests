@@ -40,19 +40,136 @@ pub fn standing_holds(
 // told to make that change in every minute `since` then.
 data Directions { from: Place, to: Stop, journey: Group, since: Int }
 
+// At `time`, news had a group make for `platform`, where `train` was, and walk on from there. If it
+// was news of a train that they had given up, only their walk to that one is affected.
+pub data Turn { time: Int, train: Stop, platform: Size, only_for: Stop? = none }
+
 // Passengers who do as the board tells them. By default, the day hasn't begun.
 pub type Crowd {
   now: Int = -1,
   told: Map<Group, List<Directions>> = Map(),
   // Why a group wasn't to be on a train if it left in the given minute.
   warned: Map<(Group, Stop, Int), Cause> = Map(),
+  // What the board showed at the end of the last minute.
+  shown: (Forecast, List<Outcome>)? = none,
+  turns: Map<(Group, Place), List<Turn>> = Map(),
 }
 
 pub fn Crowd.new(now: Int = -1) -> Crowd { Crowd { now } }
 
+pub fn Crowd.turns_at(self, group: Group, place: Place) -> [Turn] {
+  @turns.get((group, place)) else return []
+}
+
+// Takes in this minute's news so far, in place of any that they've heard in it already.
+pub fn Crowd.hear(edit self, network: Network, forecast: Forecast) {
+  for _, edit turns in @turns { turns.retain(turn => turn.time < @now) }
+  (was, outcomes) = copy (@shown else (Forecast.on_time(network), List<Outcome>()))
+  earlier = Crowd { ..self, now: @now - 1 }
+  var heard = Set<Group>()
+  for i, group in network.groups {
+    if heard.has(group) { continue }
+    heard.add(group)
+    for (place, turn) in earlier.reactions(network, was, forecast, group, outcomes.get(i)) {
+      @turns.get_or_insert((group, place), []).push(turn)
+    }
+  }
+}
+
+// What the next minute's news does to a group, at each of the places where they may be.
+fn Crowd.reactions(
+  self,
+  network: Network,
+  was: Forecast,
+  forecast: Forecast,
+  group: Group,
+  outcome: read Outcome?,
+) -> List<(Place, Turn)> {
+  (time, setback) = (@now + 1, if outcome is some(shown) { shown.setback() } else { none })
+  var waits = List<(Place, Leg)>(), turns = List<(Place, Turn)>()
+  var place = Place { stop: group.legs[0].from, is_origin: true }
+  legs = @journey(network, was, group).legs
+  for leg in legs {
+    if setback?.to != leg.from { waits.push((place, leg)) }
+    place = Place { stop: leg.to }
+    if not is_cancelled(forecast, leg.from)
+        and reason_not_to_board(forecast, leg) is some(:ends_short(end))
+        and not is_cancelled(was, end) {
+      turns.push(
+        (Place { stop: end }, Turn { time, train: end, platform: platform(was, end, time) })
+      )
+    }
+  }
+
+  if setback is some(Setback { from, to, cause, .. }) {
+    so_far = @turns_at(group, from)
+    var next: Leg? = none
+    if outcome is some(:rerouted(_, route, _)) {
+      if route[0].from == from.stop or not from.is_origin or time > time_at(network, was, from) {
+        next = route[0]
+      }
+    } else {
+      last = stand(network, was, from, so_far, to, time)
+      train = if last.is_aboard { to } else { last.train }
+      if times(was, train).departs > @now and not is_cancelled(was, train) {
+        if train != to { next = Leg { from: train, to: train } }
+        if train == to and cause is :missed { next = legs.first_where(leg => leg.from == to) }
+      }
+    }
+
+    if next is some(leg) { waits.push((from, leg)) }
+    for train in Set.of([to] + so_far.map(turn => turn.train)) {
+      if next?.from == train or platform(was, train, time) == platform(forecast, train, time) {
+        continue
+      }
+
+      last = stand(network, was, from, so_far, train, time)
+      (beside, on) = if next is some(leg) {
+        (leg.from, platform(was, leg.from, time))
+      } else {
+        (last.train, last.platform)
+      }
+
+      turns.push((from, Turn { time, train: beside, platform: on, only_for: train }))
+    }
+  }
+
+  for (here, leg) in waits {
+    (train, old_platform) = (leg.from, platform(was, leg.from, time))
+    is_lost = match (loss(was, leg, @now), loss(forecast, leg, time)) {
+      (some(:late(before)), some(:late(after))) => after > before
+      (before, after) => after is not none and after != before
+    }
+
+    if is_lost or platform(forecast, train, time) != old_platform {
+      is_over = not is_lost and times(forecast, train).departs < time
+      turns.push(
+        (
+          here,
+          Turn {
+            time,
+            train,
+            platform: old_platform,
+            only_for: if is_over { train } else { none },
+          },
+        )
+      )
+    }
+  }
+
+  turns
+}
+
+fn loss(forecast: Forecast, leg: Leg, now: Int) -> Cause? {
+  if is_cancelled(forecast, leg.from) { return :cancelled }
+  if times(forecast, leg.from).departs > now { reason_not_to_board(forecast, leg) } else { none }
+}
+
 // Ends a minute, with these outcomes on the board. They replace any directions that are still to be
 // acted on.
 pub fn Crowd.listen(edit self, network: Network, forecast: Forecast, outcomes: [Outcome]) {
+  @hear(network, forecast)
+  @shown = (forecast, copy outcomes)
   var told = Map<Group, List<Directions>>()
   for i, group in network.groups {
     told[group] = @obeyed(network, forecast, group)
@@ -67,7 +184,7 @@ pub fn Crowd.listen(edit self, network: Network, forecast: Forecast, outcomes: [
     (from, to) = (setback.from, route[0].from)
     journey = Group {
       ..group,
-      legs: as_far_as(@journey(network, forecast, group).legs, from) + route,
+      legs: joined(as_far_as(@journey(network, forecast, group).legs, from) + route),
     }
 
     same = @told.get(group)?.first_where(earlier => earlier.from == from and earlier.to == to)
@@ -119,6 +236,20 @@ fn as_far_as(legs: [Leg], place: Place) -> List<Leg> {
   panic("they aren't on that train")
 }
 
+// Staying on board is one ride.
+fn joined(legs: [Leg]) -> List<Leg> {
+  var rides = List<Leg>()
+  for leg in legs {
+    if edit rides.last() is some(last) and last.to == leg.from {
+      last.to = leg.to
+    } else {
+      rides.push(leg)
+    }
+  }
+
+  rides
+}
+
 fn Crowd.obeyed(self, network: Network, forecast: Forecast, group: Group) -> List<Directions> {
   told = @told.get(group) else return []
   var obeyed = List<Directions>()
@@ -128,7 +259,7 @@ fn Crowd.obeyed(self, network: Network, forecast: Forecast, group: Group) -> Lis
       break
     }
 
-    if from.stop != to and not can_change(network, forecast, from, to) { break }
+    if not can_change(network, forecast, from, to, @turns_at(group, from)) { break }
     obeyed.push(directions)
   }
 
@@ -150,36 +281,119 @@ pub fn time_at(network: Network, forecast: Forecast, place: Place) -> Time {
   times(forecast, stop).arrives
 }
 
-pub fn can_change(network: Network, forecast: Forecast, from: Place, to: Stop) -> Bool {
+pub fn can_change(
+  network: Network,
+  forecast: Forecast,
+  from: Place,
+  to: Stop,
+  turns: [Turn] = [],
+) -> Bool {
   station(network, from.stop) == station(network, to)
-    and is_in_time(network, forecast, from, to, times(forecast, to).departs)
+    and is_in_time(network, forecast, from, turns, to, times(forecast, to).departs)
 }
 
 // Whether they'd catch the train if it left at that time.
-fn is_in_time(network: Network, forecast: Forecast, from: Place, to: Stop, leaving: Int) -> Bool {
-  here = network.stations[network.trains[to.train].calls[to.call].station]
-  arrives = time_at(network, forecast, from)
-  leaving - arrives
-    >= here.walks[platform(forecast, from.stop, arrives)][platform(forecast, to, leaving)]
+fn is_in_time(
+  network: Network,
+  forecast: Forecast,
+  from: Place,
+  turns: [Turn],
+  to: Stop,
+  leaving: Int,
+) -> Bool {
+  var walker = stand(network, forecast, from, turns, to, leaving)
+  walker.walk(network, forecast, from, to, platform(forecast, to, leaving))
+  walker.time <= leaving
+}
+
+data Walker { train: Stop, platform: Size, time: Int, is_aboard: Bool }
+
+fn Walker.walk(
+  edit self,
+  network: Network,
+  forecast: Forecast,
+  from: Place,
+  train: Stop,
+  platform: Size,
+) {
+  if train != from.stop { @time = max(@time, time_at(network, forecast, from)) }
+  if train != @train { @is_aboard = false }
+  if not @is_aboard and (train, platform) != (@train, @platform) {
+    here = network.stations[network.trains[train.train].calls[train.call].station]
+    @time += here.walks[@platform][platform]
+  }
+
+  (@train, @platform) = (train, platform)
+}
+
+// Where they are after the last turn that comes before their walk to this train.
+fn stand(
+  network: Network,
+  forecast: Forecast,
+  from: Place,
+  turns: [Turn],
+  to: Stop,
+  leaving: Int,
+) -> Walker {
+  (own, arrives) = (from.stop, times(forecast, from.stop).arrives)
+  var walker = if from.is_origin {
+    Walker {
+      train: own,
+      platform: network.trains[own.train].calls[own.call].platform,
+      time: 0,
+      is_aboard: false,
+    }
+  } else {
+    Walker {
+      train: own,
+      platform: platform(forecast, own, arrives),
+      time: arrives,
+      is_aboard: true,
+    }
+  }
+
+  var path = List<Turn>()
+  for turn in reverse turns {
+    if turn.time > leaving or (turn.time <= arrives and not from.is_origin) { continue }
+    if turn.only_for is none or turn.only_for == (path.last()?.train else to) { path.push(turn) }
+  }
+
+  for turn in reverse path {
+    walker.walk(network, forecast, from, turn.train, turn.platform)
+    walker.time = max(walker.time, turn.time)
+  }
+
+  walker
 }
 
 // Lists every stop that someone could still arrive at, with the number of changes that it takes.
-pub fn reachable(network: Network, forecast: Forecast, start: Place, now: Int) -> Map<Stop, Int> {
+pub fn reachable(
+  network: Network,
+  forecast: Forecast,
+  start: Place,
+  turns: [Turn],
+  now: Int,
+) -> Map<Stop, Int> {
   var reached = Map<Stop, Int>(), changes = 0
   own = start.stop
   for call in own.call + 1..network.trains[own.train].calls.size {
     if is_cancelled(forecast, Stop { ..own, call: call - 1 }) { break }
-    if times(forecast, own).departs > now { reached[Stop { ..own, call }] = 0 }
+    if times(forecast, own).departs > now and can_change(network, forecast, start, own, turns) {
+      reached[Stop { ..own, call }] = 0
+    }
   }
 
   loop {
-    before = reached.keys().map(stop => Place { stop }) + [start]
+    before = reached.keys().map(stop => Place { stop })
     changes += 1
     for train, details in network.trains {
       for board in 0..details.calls.size {
         to = Stop { train, call: board }
         if times(forecast, to).departs <= now { continue }
-        if not before.any(from => can_change(network, forecast, from, to)) { continue }
+        if not can_change(network, forecast, start, to, turns)
+            and not before.any(from => can_change(network, forecast, from, to)) {
+          continue
+        }
 
         for call in board + 1..details.calls.size {
           if is_cancelled(forecast, Stop { train, call: call - 1 }) { break }
@@ -188,24 +402,36 @@ pub fn reachable(network: Network, forecast: Forecast, start: Place, now: Int) -
       }
     }
 
-    if reached.size + 1 == before.size { return reached }
+    if reached.size == before.size { return reached }
   }
 }
 
-// Follows a group from call to call, until it misses or loses a train.
 pub fn first_setback(
   network: Network,
   forecast: Forecast,
   group: Group,
   crowd: Crowd = Crowd {},
 ) -> Setback? {
+  (from, to, cause) = try follow(network, forecast, group, crowd)
+  leaving = times(forecast, from.stop).departs
+  last = stand(network, forecast, from, crowd.turns_at(group, from), from.stop, leaving)
+  Setback { from, to, cause, has_got_off: not from.is_origin and not last.is_aboard }
+}
+
+// Follows a group from call to call, until it misses or loses a train.
+fn follow(
+  network: Network,
+  forecast: Forecast,
+  group: Group,
+  crowd: Crowd,
+) -> (Place, Stop, Cause)? {
   legs = crowd.journey(network, forecast, group).legs
   var from = Place { stop: legs[0].from, is_origin: true }
   for leg in legs {
     to = leg.from
-    if is_cancelled(forecast, to) { return Setback { from, to, cause: :cancelled } }
-    if from.stop != to and not can_change(network, forecast, from, to) {
-      return Setback { from, to, cause: :missed }
+    if is_cancelled(forecast, to) { return (from, to, :cancelled) }
+    if not can_change(network, forecast, from, to, crowd.turns_at(group, from)) {
+      return (from, to, :missed)
     }
 
     is_to_come = times(forecast, to).departs > crowd.now
@@ -215,7 +441,7 @@ pub fn first_setback(
       crowd.warning(forecast, group, to)
     }
 
-    if reason is some(cause) { return Setback { from, to, cause } }
+    if reason is some(cause) { return (from, to, cause) }
 
     for call in to.call + 1..=leg.to.call {
       stop = Stop { ..to, call }
@@ -223,7 +449,7 @@ pub fn first_setback(
       if stop != leg.to
           and (is_cancelled(forecast, stop)
             or crowd.warning(forecast, group, stop) == :ends_short(stop)) {
-        return Setback { from, to: stop, cause: :ends_short(stop) }
+        return (from, stop, :ends_short(stop))
       }
     }
   }
@@ -245,7 +471,13 @@ pub fn homecoming(
   }
 
   var ways = List<(Int, Int)>()
-  for stop, changes in reachable(network, forecast, start, crowd.now) {
+  for stop, changes in reachable(
+    network,
+    forecast,
+    start,
+    crowd.turns_at(group, start),
+    crowd.now,
+  ) {
     if station(network, stop) == station(network, home) {
       ways.push((times(forecast, stop).arrives, changes))
     }
@@ -288,13 +520,15 @@ pub fn waiting_for(
   var waiting = List<Waiting>()
   if is_cancelled(gone, stop) { return waiting }
   for group in network.groups {
-    Setback { from, to, cause } = first_setback(network, gone, group, crowd) else continue
+    Setback { from, to, cause, .. } = first_setback(network, gone, group, crowd) else continue
     off = network.trains[from.stop.train].calls[from.stop.call]
     if off.station != network.junction { continue }
     var ready = times(gone, stop).departs
-    while not is_in_time(network, gone, from, stop, ready) { ready += 1 }
+    while not is_in_time(network, gone, from, crowd.turns_at(group, from), stop, ready) {
+      ready += 1
+    }
+
     if to != stop or cause != :missed {
-      if from.stop == stop { continue }
       if not times(gone, stop).departs < ready <= call.planned.departs + call.hold_limit {
         continue
       }

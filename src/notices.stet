@@ -81,7 +81,7 @@ fn Notice.rank(self, network: Network, forecast: Forecast) -> (Int, Time) {
 
 // Says who the notice is for and why, as in "12 for Kelby on IC 204 (Wexford 17:44) miss RB 31."
 pub fn Notice.audience(self, network: Network, forecast: Forecast) -> Text {
-  Setback { from, to, cause } = @outcome.setback() else panic("a notice is about a setback")
+  Setback { from, to, cause, .. } = @outcome.setback() else panic("a notice is about a setback")
   (station, time) = (network.station_name(from.stop), clock.show(forecast.time_at(network, from)))
   place = if from.is_origin {
     "starting at {station} ({time})"
@@ -104,7 +104,7 @@ pub fn Notice.directions(self, network: Network, forecast: Forecast) -> Text {
   :rerouted(setback, route, arrives) = @outcome else return "There is no later service."
   steps = route.map(leg => {
     (train, end) = (network.train_name(leg.from), network.station_name(leg.to))
-    if leg.from == setback.from.stop and not setback.from.is_origin {
+    if leg.from == setback.from.stop and not (setback.from.is_origin or setback.has_got_off) {
       return "stay on {train} to {end}"
     }
 

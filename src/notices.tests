@@ -81,7 +81,7 @@ test "stranded passengers move to the bottom once they've been there for 30 minu
 }
 
 fn audience_of(network: Network, forecast: Forecast, party: Party) -> Text {
-  Setback { from, to, cause } = party.setback
+  Setback { from, to, cause, .. } = party.setback
   (feeder, train) = (network.trains[from.stop.train].name, network.trains[to.train].name)
   (station, time) =
     (model.station(network, from.stop), clock.show(model.time_at(network, forecast, from)))
@@ -124,8 +124,7 @@ fn follow(network: Network, forecast: Forecast, party: Party, directions: Str) -
         platform = model.platform_words(network, forecast, boarded)
         expect step == "take {train} at {time} from platform {platform} to {end}"
         expect time == clock.show(model.times(forecast, boarded).departs)
-        expect here == Place { stop: boarded, is_origin: true }
-          or model.can_change(network, forecast, here, boarded)
+        expect model.can_change(network, forecast, here, boarded)
         departures.push(model.times(forecast, boarded).departs)
         here = ride(network, forecast, boarded, end)
       }

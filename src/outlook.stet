@@ -4,10 +4,11 @@ import ./clock { Time }
 import ./decision { Connection, Decision, Hold, Window }
 import ./detours { Detours }
 import ./forecast { Forecast }
-import ./journey { Change, Outcome }
+import ./journey { Outcome }
 import ./network { Network, Place, Stop }
 import ./routes { is_just_enough }
 import ./search
+import ./walks { Change, Restart }
 
 pub type Outlook {
   // The trains' times without the dispatcher's holds, and with them.
@@ -46,8 +47,8 @@ pub fn Outlook.new(
   claim if network.is_sound() and result.reported.is_for(network) {
     every i, outcome in result.outcomes {
       group = result.detours.journey(network, result.forecast, i)
-      outcome.is_right(network, result.forecast, group, result.detours.let_go(i))
-        and outcome.is_best(network, result.forecast, group)
+      outcome.is_right(network, result.forecast, group, result.detours.history(i))
+        and outcome.is_best(network, result.forecast, group, result.detours.history(i))
     }
   }
 
@@ -70,7 +71,7 @@ pub fn Outlook.new(
       network,
       forecast,
       detours.journey(network, forecast, group),
-      detours.let_go(group),
+      detours.history(group),
     ),
   )
   Outlook { reported, forecast, detours, outcomes }
@@ -115,14 +116,15 @@ pub fn Outlook.decisions(self, network: Network) -> List<Decision> {
     }
   }
 
-  feeders = Set.of(@outcomes.filter_map(outcome => outcome.setback()?.from))
+  feeders = @feeders(network)
   var stops = network.stations[network.junction].stops.filter(stop => {
     not @forecast.has_left(stop)
       and not @forecast.is_cancelled(stop)
       and (missed.has(stop)
         or @is_held(stop)
         or feeders.any(
-          from => @wait_for(network, @forecast, Change { from, to: stop }) is not none
+          ((from, restarts)) => @wait_for(network, @forecast, Change { from, to: stop }, restarts)
+            is not none
         ))
   })
 
@@ -167,6 +169,20 @@ pub fn Outlook.decisions(self, network: Network) -> List<Decision> {
   weighed
 }
 
+// Where those who miss or lose a train at the junction are, with the news that they've had there.
+fn Outlook.feeders(self, network: Network) -> Set<(Place, List<Restart>)> {
+  var feeders = Set<(Place, List<Restart>)>()
+  for group, outcome in @outcomes {
+    from = outcome.setback()?.from else continue
+    if network.call(from.stop).station != network.junction { continue }
+    feeders.add((from, @restarts(group).filter(restart => restart.place == from)))
+  }
+
+  feeders
+}
+
+fn Outlook.restarts(self, group: Size) -> [Restart] { @detours.history(group).restarts }
+
 fn Outlook.window(self, network: Network, stop: Stop) -> Window {
   call = network.call(stop)
   earliest = max(@reported.departure(stop), @forecast.now)
@@ -174,10 +190,15 @@ fn Outlook.window(self, network: Network, stop: Stop) -> Window {
 }
 
 // Returns the end of the hold that this change needs, if it's at one station and the limit allows.
-fn Outlook.wait_for(self, network: Network, gone: Forecast, change: Change) -> Time? {
-  if change.from.stop == change.to { return none }
+fn Outlook.wait_for(
+  self,
+  network: Network,
+  gone: Forecast,
+  change: Change,
+  restarts: [Restart],
+) -> Time? {
   if network.call(change.from.stop).station != network.call(change.to).station { return none }
-  ready = change.ready(network, gone)
+  ready = change.ready(network, gone, restarts)
   if @window(network, change.to).allows(ready) { ready } else { none }
 }
 
@@ -207,7 +228,8 @@ fn Outlook.weigh(self, network: Network, stop: Stop) -> Decision {
   var longest = window.latest()
   for party in parties {
     if party.if_gone.setback() is some(setback) and party.if_gone.missed_train() == some(stop) {
-      longest = max(longest, Change { from: setback.from, to: stop }.ready(network, trial))
+      change = Change { from: setback.from, to: stop }
+      longest = max(longest, change.ready(network, trial, @restarts(party.group)))
     }
   }
 
@@ -215,7 +237,7 @@ fn Outlook.weigh(self, network: Network, stop: Stop) -> Decision {
     parties.push(@party(network, trial, group))
   }
 
-  var waits = by_ready_time(network, trial, stop, @connections(network, trial, stop, parties))
+  var waits = @by_ready_time(network, trial, stop, @hopefuls(network, trial, stop, parties))
 
   // People may have come to depend on the hold that's in force, wherever they board.
   leaves = @forecast.departure(stop)
@@ -248,7 +270,7 @@ fn Outlook.outcome(self, network: Network, forecast: Forecast, group: Size) -> O
     network,
     forecast,
     @detours.journey(network, forecast, group),
-    @detours.let_go(group),
+    @detours.history(group),
   )
 }
 
@@ -282,62 +304,66 @@ fn Outlook.latecomers(
 
 // Returns those that this train could be held for: everyone who'd miss it, and anyone who misses or
 // loses another train here and would get home sooner, or at all, if this one waited within its
-// limit.
-fn Outlook.connections(
+// limit. Each group comes with the place where they are.
+fn Outlook.hopefuls(
   self,
   network: Network,
   gone: Forecast,
   stop: Stop,
   parties: [Party],
-) -> List<Connection> {
-  var by_feeder = Map<Place, Connection>(), held = copy gone
+) -> List<(Size, Place)> {
+  var hopefuls = List<(Size, Place)>(), held = copy gone
   for Party { group, if_gone } in parties {
-    setback = if_gone.setback() else continue
+    from = if_gone.setback()?.from else continue
     if if_gone.missed_train() != some(stop) {
-      until = @wait_for(network, gone, Change { from: setback.from, to: stop }) else continue
+      until = @wait_for(network, gone, Change { from, to: stop }, @restarts(group)) else continue
       held.runs[stop.train] = gone.runs[stop.train]
       held.hold(stop, until)
       if not @outcome(network, held, group).is_better_than(if_gone) { continue }
     }
 
-    edit connection = by_feeder.get_or_insert(setback.from, Connection { feeder: setback.from })
-    connection.passengers += network.groups[group].passengers
-    connection.groups.push(group)
+    hopefuls.push((group, from))
   }
 
-  by_feeder.values()
+  hopefuls
 }
 
-spec fn all_just_fit(
+spec fn Outlook.all_just_fit(
+  self,
   network: Network,
-  forecast: Forecast,
+  gone: Forecast,
   stop: Stop,
   until: Int,
   connections: [Connection],
 ) -> Bool {
   every connection in connections {
-    is_just_enough(network, forecast, connection.feeder, stop, until)
+    every group in connection.groups {
+      is_just_enough(network, gone, connection.feeder, @restarts(group), stop, until)
+    }
   }
 }
 
-// Groups the connections to this train by when their passengers reach its platform, in order.
-fn by_ready_time(
+// Sorts them by when they reach this train's platform, and then by where they come from.
+fn Outlook.by_ready_time(
+  self,
   network: Network,
-  forecast: Forecast,
+  gone: Forecast,
   stop: Stop,
-  connections: [Connection],
+  hopefuls: [(Size, Place)],
 ) -> List<(Time, List<Connection>)> {
-  // **A hold is just long enough for the full walk of each connection that it's for.**
-  claim every wait in result { all_just_fit(network, forecast, stop, wait.0, wait.1) }
+  // **A hold is just long enough for the full walk of each group that it's for.**
+  claim every wait in result { @all_just_fit(network, gone, stop, wait.0, wait.1) }
 
   var by_time = Map<Time, List<Connection>>()
-  for connection in connections {
-    invariant every time, together in by_time {
-      all_just_fit(network, forecast, stop, time, together)
-    }
+  for (group, feeder) in hopefuls {
+    invariant every time, together in by_time { @all_just_fit(network, gone, stop, time, together) }
 
-    ready = Change { from: connection.feeder, to: stop }.ready(network, forecast)
-    by_time.get_or_insert(ready, []).push(connection)
+    ready = Change { from: feeder, to: stop }.ready(network, gone, @restarts(group))
+    edit together = by_time.get_or_insert(ready, [])
+    at = together.find_where(connection => connection.feeder == feeder) else together.size
+    if at == together.size { together.push(Connection { feeder }) }
+    together[at].passengers += network.groups[group].passengers
+    together[at].groups.push(group)
   }
 
   by_time.map((ready, together) => (ready, together)).sorted_by(((ready, _)) => ready)

@@ -163,7 +163,8 @@ fn compare_with_model(seed: u32, kind: Day) -> Int {
 
   // Nobody's first missed train is one that the dispatcher wasn't asked about.
   for group in network.groups {
-    Setback { from, to, cause } = model.first_setback(network, actual, group, crowd) else continue
+    Setback { from, to, cause, .. } =
+      model.first_setback(network, actual, group, crowd) else continue
     if cause is :missed
         and network.call(to).station == network.junction
         and actual.departure(to) > now {

@@ -1,6 +1,6 @@
 // Trains that change platform, on the example's files with some lines added.
 import ./clock
-import ./desk { Desk, down }
+import ./desk { Desk, down, right }
 import ./example
 
 with Fs, Disk, FileInfo, FileControl = example.disk()
@@ -156,7 +156,7 @@ test "a hold is weighed for the new walk, and one that's now too short is flagge
   var desk = rehearse("17:40")
   expect desk.press("{down}h").contains("Recorded: RB 31 hold 17:48.")
   screen = desk.wait(1m)
-  expect screen.contains("! hold 17:48") and screen.contains("Hold to 17:50 for IC 204")
+  expect screen.contains("! hold 17:48") and desk.press(right).contains("Hold to 17:50 for IC 204")
   expect screen.contains("30 for Kelby on IC 204 (Alder Junction 17:44) miss RB 31.")
 }
 

@@ -2,9 +2,89 @@
 // timetable and the forecast for themselves, so a slip in the code's helpers can't be in them too.
 import ./forecast { Forecast }
 import ./network { Leg, Network, Place, Stop, due_out }
+import ./walks { Restart }
 
 pub spec fn sets_off(network: Network, forecast: Forecast, from: Place) -> Int {
   if from.is_origin { due_out(network.trains, from.stop) } else { forecast.arrives(from.stop) }
+}
+
+// The same as `walks.Start`.
+pub spec data Footing { train: Stop, platform: Size, time: Int, is_aboard: Bool }
+
+// Whether this news has a bearing on the walk to a train that leaves at that time.
+pub spec fn bears_on(
+  forecast: Forecast,
+  restart: Restart,
+  from: Place,
+  to: Stop,
+  leaving: Int,
+) -> Bool {
+  restart.place == from
+    and (from.is_origin or forecast.arrives(from.stop) < restart.time)
+    and if restart.only_for is some(train) {
+      train == to and restart.time <= leaving
+    } else {
+      restart.time <= leaving or (restart.train != to and forecast.now <= leaving)
+    }
+}
+
+// Where that walk starts: where they arrive, or else where the last such news found them.
+pub spec fn walk_start(
+  network: Network,
+  forecast: Forecast,
+  from: Place,
+  restarts: [Restart],
+  to: Stop,
+  leaving: Int,
+) -> Footing? {
+  last = restarts.last() else {
+    (train, is_aboard) = (from.stop, not from.is_origin)
+    time = if is_aboard { forecast.arrives(train) } else { 0 }
+    platform = if is_aboard {
+      forecast.stands_at(train, time)
+    } else {
+      network.listed(train)?.platform
+    }
+
+    return Footing { train, platform: try platform, time, is_aboard }
+  }
+
+  earlier = restarts[..restarts.size - 1]
+  if not bears_on(forecast, last, from, to, leaving) {
+    return walk_start(network, forecast, from, earlier, to, leaving)
+  }
+
+  start = try walk_start(network, forecast, from, earlier, last.train, last.time)
+  Footing {
+    train: last.train,
+    platform: last.platform,
+    time: max(last.time, try gets_to(network, forecast, from, start, last.train, last.platform)),
+    is_aboard: start.is_aboard and last.train == from.stop,
+  }
+}
+
+// When they reach a train's platform from there.
+spec fn gets_to(
+  network: Network,
+  forecast: Forecast,
+  from: Place,
+  start: Footing,
+  to: Stop,
+  platform: Size,
+) -> Int? {
+  time = if to == from.stop {
+    start.time
+  } else {
+    max(start.time, sets_off(network, forecast, from))
+  }
+
+  if to == start.train and (platform == start.platform or start.is_aboard) { return time }
+  time + try walk_time(network, from.stop, start.platform, platform)
+}
+
+pub spec fn walk_time(network: Network, stop: Stop, from: Size, to: Size) -> Int? {
+  call = try network.listed(stop)
+  Int(try network.stations.get(call.station)?.walks.get(from)?.get(to))
 }
 
 // When they reach the platform that the train has if it leaves at that time.
@@ -12,26 +92,33 @@ pub spec fn walk_ends(
   network: Network,
   forecast: Forecast,
   from: Place,
+  restarts: [Restart],
   to: Stop,
   leaving: Int,
 ) -> Int? {
-  (call, start) = (try network.listed(from.stop), sets_off(network, forecast, from))
-  (off, on) = (try forecast.stands_at(from.stop, start), try forecast.stands_at(to, leaving))
-  start + try network.stations.get(call.station)?.walks.get(off)?.get(on)
+  start = try walk_start(network, forecast, from, restarts, to, leaving)
+  gets_to(network, forecast, from, start, to, try forecast.stands_at(to, leaving))
 }
 
 pub spec fn fits_by(
   network: Network,
   forecast: Forecast,
   from: Place,
+  restarts: [Restart],
   to: Stop,
   leaving: Int,
 ) -> Bool {
-  walk_ends(network, forecast, from, to, leaving) is some(time) and time <= leaving
+  walk_ends(network, forecast, from, restarts, to, leaving) is some(time) and time <= leaving
 }
 
-pub spec fn walk_fits(network: Network, forecast: Forecast, from: Place, to: Stop) -> Bool {
-  fits_by(network, forecast, from, to, forecast.departs(to))
+pub spec fn walk_fits(
+  network: Network,
+  forecast: Forecast,
+  from: Place,
+  restarts: [Restart],
+  to: Stop,
+) -> Bool {
+  fits_by(network, forecast, from, restarts, to, forecast.departs(to))
 }
 
 // Whether the train has to wait until just then for the full walk to fit.
@@ -39,21 +126,35 @@ pub spec fn is_just_enough(
   network: Network,
   forecast: Forecast,
   from: Place,
+  restarts: [Restart],
   to: Stop,
   until: Int,
 ) -> Bool {
-  fits_by(network, forecast, from, to, until)
-    and (until == forecast.departs(to) or not fits_by(network, forecast, from, to, until - 1))
+  fits_by(network, forecast, from, restarts, to, until)
+    and (until == forecast.departs(to)
+      or not fits_by(network, forecast, from, restarts, to, until - 1))
 }
 
-pub spec fn can_change(network: Network, forecast: Forecast, from: Place, to: Stop) -> Bool {
+pub spec fn can_change(
+  network: Network,
+  forecast: Forecast,
+  from: Place,
+  restarts: [Restart],
+  to: Stop,
+) -> Bool {
   network.listed(from.stop)?.station == network.listed(to)?.station
-    and walk_fits(network, forecast, from, to)
+    and walk_fits(network, forecast, from, restarts, to)
 }
 
-// Whether someone who's `here` can still ride this leg. Their own train takes no walk.
-pub spec fn can_ride(network: Network, forecast: Forecast, here: Place, leg: Leg) -> Bool {
-  (leg.from == here.stop or can_change(network, forecast, here, leg.from))
+// Whether someone who's `here` can still ride this leg.
+pub spec fn can_ride(
+  network: Network,
+  forecast: Forecast,
+  here: Place,
+  restarts: [Restart],
+  leg: Leg,
+) -> Bool {
+  can_change(network, forecast, here, restarts, leg.from)
     and forecast.departs(leg.from) > forecast.now
     and leg.from.train == leg.to.train
     and leg.from.call < leg.to.call
@@ -62,9 +163,20 @@ pub spec fn can_ride(network: Network, forecast: Forecast, here: Place, leg: Leg
 
 pub spec fn end_of(start: Stop, route: [Leg]) -> Stop { route.last()?.to else start }
 
-pub spec fn is_route(network: Network, forecast: Forecast, start: Place, route: [Leg]) -> Bool {
+// They have yet to reach its later stations, so only its first walk may have been started again.
+pub spec fn is_route(
+  network: Network,
+  forecast: Forecast,
+  start: Place,
+  restarts: [Restart],
+  route: [Leg],
+) -> Bool {
   every i, leg in route {
-    can_ride(network, forecast, if i == 0 { start } else { Place { stop: route[i - 1].to } }, leg)
+    if i == 0 {
+      can_ride(network, forecast, start, restarts, leg)
+    } else {
+      can_ride(network, forecast, Place { stop: route[i - 1].to }, [], leg)
+    }
   }
 }
 
@@ -72,11 +184,12 @@ pub spec fn leads_to(
   network: Network,
   forecast: Forecast,
   start: Place,
+  restarts: [Restart],
   route: [Leg],
   destination: Int,
 ) -> Bool {
   route.size > 0
-    and is_route(network, forecast, start, route)
+    and is_route(network, forecast, start, restarts, route)
     and network.listed(end_of(start.stop, route)) is some(call)
     and call.station == destination
 }

@@ -3,9 +3,9 @@ part proofs/search
 
 import ./clock { Time }
 import ./forecast { Forecast }
-import ./journey { Change }
 import ./network { Leg, Network, Place, Stop }
 import ./routes { can_change, can_ride, end_of, is_route, leads_to, sets_off }
+import ./walks { Change, Restart }
 
 // A stop where the passengers could get off. `previous` is the position of the arrival from which
 // they walked to `boarded`.
@@ -25,19 +25,19 @@ type Search {
   best: Arrival? = none,
 }
 
-// Returns the route that arrives first, with the fewest changes if several do. The passengers need
-// no walk to their own train, at `start`. No train that has left is any use, and nor is a cancelled
-// part of a run.
+// Returns the route that arrives first, with the fewest changes if several do. No train that has
+// left is any use, and nor is a cancelled part of a run.
 pub fn quickest_route(
   network: Network,
   forecast: Forecast,
   start: Place,
+  restarts: [Restart],
   destination: Size,
 ) -> List<Leg>? {
   // **If there's any route, it finds one, and no other arrives sooner.**
   claim if network.is_sound() and forecast.is_for(network) {
     every other: List<Leg> {
-      if leads_to(network, forecast, start, other, destination) {
+      if leads_to(network, forecast, start, restarts, other, destination) {
         result is some(found)
           and forecast.arrives(end_of(start.stop, found))
             <= forecast.arrives(end_of(start.stop, other))
@@ -51,17 +51,22 @@ pub fn quickest_route(
   }
 
   var search = Search.new(network, start, destination)
-  if not forecast.has_left(start.stop) { search.ride(network, forecast, start.stop, 0) }
-  search.explore(network, forecast, 0)
+  own = Change { from: start, to: start.stop }
+  if not forecast.has_left(own.to) and own.is_made(network, forecast, restarts) {
+    search.ride(network, forecast, own.to, 0)
+  }
+
+  search.change_trains(network, forecast, 0, restarts)
+  search.explore(network, forecast)
 
   // A route that arrived before the best one would have been ridden to its end, and be the best.
   prove every other: List<Leg> {
-    if search.is_finished(network, forecast, start)
-        and leads_to(network, forecast, start, other, destination) {
+    if search.is_finished(network, forecast, start, restarts)
+        and leads_to(network, forecast, start, restarts, other, destination) {
       not search.is_open(forecast, forecast.arrives(end_of(start.stop, other)))
     }
   } by {
-    covers_route(search, network, forecast, start, other, other.size)
+    covers_route(search, network, forecast, start, restarts, other, other.size)
   }
 
   search.route_to(try search.best)
@@ -85,7 +90,7 @@ pub fn arrivals_by_way_of(network: Network, forecast: Forecast, start: Stop) -> 
     }
   }
 
-  search.explore(network, forecast, 1)
+  search.explore(network, forecast)
   network.stations.map(station => {
     search.earliest[station.first_platform_id..][..station.platforms.size]
       .filter_map(time => time)
@@ -102,34 +107,41 @@ fn Search.new(network: Network, start: Place, destination: Size?) -> Search {
   }
 }
 
-// Tries every change from the arrivals at this position and after it, including those that it adds.
-fn Search.explore(edit self, network: Network, forecast: Forecast, first: Size) {
+// Tries every change from the arrivals after the start, including those that it adds.
+fn Search.explore(edit self, network: Network, forecast: Forecast) {
   claim @builds_on(forecast, old self)
   claim if (old self).is_sound(network, forecast) {
     @is_sound(network, forecast)
-      and every i in first..@arrivals.size { @has_explored(network, forecast, @arrivals[i].place) }
+      and every i in 1..@arrivals.size { @has_explored(network, forecast, @arrivals[i].place, []) }
   }
 
   spec was_sound = @is_sound(network, forecast)
-  var next = first
+  var next: Size = 1
   while next < @arrivals.size {
     invariant if was_sound { @is_sound(network, forecast) }
     invariant if was_sound {
-      every i in first..min(next, @arrivals.size) {
-        @has_explored(network, forecast, @arrivals[i].place)
+      every i in 1..min(next, @arrivals.size) {
+        @has_explored(network, forecast, @arrivals[i].place, [])
       }
     }
 
-    @change_trains(network, forecast, next)
+    @change_trains(network, forecast, next, [])
     next += 1
   }
 }
 
 // Rides each train that can be reached from the arrival at this position.
-fn Search.change_trains(edit self, network: Network, forecast: Forecast, position: Size) {
+fn Search.change_trains(
+  edit self,
+  network: Network,
+  forecast: Forecast,
+  position: Size,
+  restarts: [Restart],
+) {
   claim position < old @arrivals.size and @builds_on(forecast, old self)
   claim if (old self).is_sound(network, forecast) {
-    @is_sound(network, forecast) and @has_explored(network, forecast, @arrivals[position].place)
+    @is_sound(network, forecast)
+      and @has_explored(network, forecast, @arrivals[position].place, restarts)
   }
 
   from = @arrivals[position].place
@@ -142,17 +154,21 @@ fn Search.change_trains(edit self, network: Network, forecast: Forecast, positio
     invariant if (old self).is_sound(network, forecast) { @is_sound(network, forecast) }
     invariant if (old self).is_sound(network, forecast) {
       every i in 0..done {
-        if can_catch(network, forecast, from, stops[i]) { @has_ridden(network, forecast, stops[i]) }
+        if can_catch(network, forecast, from, restarts, stops[i]) {
+          @has_ridden(network, forecast, stops[i])
+        }
       }
     }
 
+    if forecast.has_left(to) or forecast.departure(to) < time { continue }
+
     // The stops are in timetable order, and no train leaves early.
     if not @could_improve(forecast, network.call(to).planned.departs) { return }
-    if to.call >= @boarded_at[to.train] or forecast.has_left(to) or forecast.departure(to) < time {
-      continue
-    }
+    if to.call >= @boarded_at[to.train] { continue }
 
-    if Change { from, to }.is_made(network, forecast) { @ride(network, forecast, to, position) }
+    if Change { from, to }.is_made(network, forecast, restarts) {
+      @ride(network, forecast, to, position)
+    }
   }
 }
 

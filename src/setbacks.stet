@@ -1,24 +1,28 @@
 // Where a journey first goes wrong, and why.
 import ./clock { Time }
 import ./forecast { Forecast }
-import ./journey { Change }
 import ./network { Leg, Network, Place, Stop }
 import ./routes { walk_fits }
+import ./walks { Change, Restart }
 
 // Those who are about to board a train that's this many minutes late are given a route afresh.
-const long_delay = 20
+pub const long_delay = 20
 
 // A train is missed if the walk doesn't fit. For any other cause, it's lost.
 pub type Cause = missed | cancelled | ends_short(at: Stop) | late(minutes: Int)
 
 // Passengers at `from` can't go on as they meant to, by the departure at `to`. Those are the same
-// stop if they're starting out, or are on board where the train ends short.
-pub data Setback { from: Place, to: Stop, cause: Cause }
+// stop if they're starting out, or are on board where the train ends short. `has_got_off` is
+// whether they've left the train that they arrived on, and would have to walk back to it.
+pub data Setback { from: Place, to: Stop, cause: Cause, has_got_off: Bool = false }
 
 // In each minute from `since` until just before `until`, a group was to let this departure go
 // without them. If the train left straight after one of those, they weren't on it, whatever has
 // been reported since.
 pub data LetGo { stop: Stop, cause: Cause, since: Time, until: Time }
+
+// What has happened to a group so far, oldest first.
+pub data History { let_go: [LetGo] = [], restarts: [Restart] = [] }
 
 fn LetGo.stands(self, forecast: Forecast) -> Bool { @since < forecast.departure(@stop) <= @until }
 
@@ -34,17 +38,23 @@ spec fn got_off_at(forecast: Forecast, let_go: [LetGo], stop: Stop) -> Bool {
 }
 
 // Where they are before this leg.
-spec fn comes_from(legs: [Leg], i: Int, from: Place) -> Bool {
-  0 <= i < legs.size
-    and from.is_origin == (i == 0)
-    and from.stop == if i == 0 { legs[0].from } else { legs[i - 1].to }
+spec fn comes_from(legs: [Leg], i: Int) -> Place {
+  require 0 <= i < legs.size
+
+  Place { stop: if i == 0 { legs[0].from } else { legs[i - 1].to }, is_origin: i == 0 }
 }
 
 // Whether this leg's train leaves, and the full walk to it fits.
-spec fn can_board(network: Network, forecast: Forecast, legs: [Leg], i: Int) -> Bool {
-  0 <= i < legs.size
-    and not forecast.cancels(legs[i].from)
-    and (i == 0 or walk_fits(network, forecast, Place { stop: legs[i - 1].to }, legs[i].from))
+spec fn can_board(
+  network: Network,
+  forecast: Forecast,
+  legs: [Leg],
+  restarts: [Restart],
+  i: Int,
+) -> Bool {
+  leg = legs.get(i) else return false
+  not forecast.cancels(leg.from)
+    and walk_fits(network, forecast, comes_from(legs, i), restarts, leg.from)
 }
 
 // Whether those who can board keep to this train.
@@ -75,14 +85,16 @@ pub spec fn is_clear(
   network: Network,
   forecast: Forecast,
   legs: [Leg],
-  let_go: [LetGo],
+  history: History,
   i: Int,
 ) -> Bool {
-  can_board(network, forecast, legs, i)
-    and is_kept(forecast, let_go, legs[i])
+  can_board(network, forecast, legs, history.restarts, i)
+    and is_kept(forecast, history.let_go, legs[i])
     and forecast.runs_through(legs[i])
     and every stop: Stop {
-      if legs[i].leaves(stop) and stop != legs[i].from { not got_off_at(forecast, let_go, stop) }
+      if legs[i].leaves(stop) and stop != legs[i].from {
+        not got_off_at(forecast, history.let_go, stop)
+      }
     }
 }
 
@@ -92,15 +104,18 @@ spec fn Setback.is_on(
   network: Network,
   forecast: Forecast,
   legs: [Leg],
-  let_go: [LetGo],
+  history: History,
   i: Int,
 ) -> Bool {
   leg = legs.get(i) else return false
-  is_boarding = comes_from(legs, i, @from) and @to == leg.from
+  is_boarding = @from == comes_from(legs, i) and @to == leg.from
   if forecast.cancels(leg.from) { return is_boarding and @cause is :cancelled }
-  if not can_board(network, forecast, legs, i) { return is_boarding and @cause is :missed }
-  if not is_kept(forecast, let_go, leg) {
-    return is_boarding and is_reason(forecast, let_go, leg, @cause)
+  if not can_board(network, forecast, legs, history.restarts, i) {
+    return is_boarding and @cause is :missed
+  }
+
+  if not is_kept(forecast, history.let_go, leg) {
+    return is_boarding and is_reason(forecast, history.let_go, leg, @cause)
   }
 
   @cause == :ends_short(@to)
@@ -108,7 +123,7 @@ spec fn Setback.is_on(
     and leg.leaves(@to)
     and @to != leg.from
     and forecast.runs_through(Leg { ..leg, to: @to })
-    and (forecast.cancels(@to) or got_off_at(forecast, let_go, @to))
+    and (forecast.cancels(@to) or got_off_at(forecast, history.let_go, @to))
 }
 
 pub spec fn Setback.is_first(
@@ -116,54 +131,62 @@ pub spec fn Setback.is_first(
   network: Network,
   forecast: Forecast,
   legs: [Leg],
-  let_go: [LetGo],
+  history: History,
 ) -> Bool {
   any i in 0..legs.size {
-    @is_on(network, forecast, legs, let_go, i)
-      and every j in 0..i { is_clear(network, forecast, legs, let_go, j) }
+    @is_on(network, forecast, legs, history, i)
+      and every j in 0..i { is_clear(network, forecast, legs, history, j) }
   }
 }
 
-pub fn first(network: Network, forecast: Forecast, legs: [Leg], let_go: [LetGo]) -> Setback? {
-  claim (result is none) == every i in 0..legs.size { is_clear(network, forecast, legs, let_go, i) }
-  claim if result is some(setback) { setback.is_first(network, forecast, legs, let_go) }
+pub fn first(network: Network, forecast: Forecast, legs: [Leg], history: History) -> Setback? {
+  claim (result is none)
+    == every i in 0..legs.size { is_clear(network, forecast, legs, history, i) }
+  claim if result is some(setback) { setback.is_first(network, forecast, legs, history) }
 
   // **Nobody loses a train on an ordinary day.**
-  claim if let_go.is_empty()
+  claim if history.let_go.is_empty()
       and every stop: Stop { not forecast.cancels(stop) and forecast.late_by(stop) < 20 } {
     if result is some(setback) { setback.cause is :missed }
   }
 
   for i in 0..legs.size {
-    if on_leg(network, forecast, legs, let_go, i) is some(setback) { return setback }
+    if on_leg(network, forecast, legs, history, i) is some(setback) { return setback }
   }
 
   none
 }
 
-fn on_leg(network: Network, forecast: Forecast, legs: [Leg], let_go: [LetGo], i: Size) -> Setback? {
-  claim (result is none) == is_clear(network, forecast, legs, let_go, i)
-  claim if result is some(setback) { setback.is_on(network, forecast, legs, let_go, i) }
+fn on_leg(
+  network: Network,
+  forecast: Forecast,
+  legs: [Leg],
+  history: History,
+  i: Size,
+) -> Setback? {
+  claim (result is none) == is_clear(network, forecast, legs, history, i)
+  claim if result is some(setback) { setback.is_on(network, forecast, legs, history, i) }
 
   (leg, to) = (legs[i], legs[i].from)
   from = if i == 0 { Place { stop: to, is_origin: true } } else { Place { stop: legs[i - 1].to } }
-  if forecast.is_cancelled(to) { return Setback { from, to, cause: :cancelled } }
-  if i > 0 and not Change { from, to }.is_made(network, forecast) {
-    return Setback { from, to, cause: :missed }
-  }
-
-  reason = if forecast.has_left(to) {
-    let_go.first_where(told => told.stop == to and told.stands(forecast))?.cause
+  reason: Cause? = if forecast.is_cancelled(to) {
+    :cancelled
+  } else if not Change { from, to }.is_made(network, forecast, history.restarts) {
+    :missed
+  } else if forecast.has_left(to) {
+    history.let_go.first_where(told => told.stop == to and told.stands(forecast))?.cause
   } else {
     drawback(forecast, leg)
   }
 
-  if reason is some(cause) { return Setback { from, to, cause } }
+  if reason is some(cause) {
+    return Setback.new(network, forecast, history, from, to, cause)
+  }
 
   // They're on board. A train that's restored after it was to go on has gone on without them.
   short = forecast.ends_at(leg)
   last = short?.call else leg.to.call
-  got_off = let_go.first_where(told => {
+  got_off = history.let_go.first_where(told => {
     told.cause == :ends_short(told.stop)
       and told.stop.train == to.train
       and to.call < told.stop.call < last
@@ -171,7 +194,23 @@ fn on_leg(network: Network, forecast: Forecast, legs: [Leg], let_go: [LetGo], i:
   })
 
   end = got_off?.stop else try short
-  Setback { from: Place { stop: end }, to: end, cause: :ends_short(end) }
+  Setback.new(network, forecast, history, Place { stop: end }, end, :ends_short(end))
+}
+
+fn Setback.new(
+  network: Network,
+  forecast: Forecast,
+  history: History,
+  from: Place,
+  to: Stop,
+  cause: Cause,
+) -> Setback {
+  Setback {
+    from,
+    to,
+    cause,
+    has_got_off: walks.has_got_off(network, forecast, from, history.restarts),
+  }
 }
 
 // Returns why someone who could board this leg's train would lose it, as the reports stand.

@@ -156,6 +156,7 @@ fn Shift.check(edit self) -> Bool {
   board = copy @desk.app.board
   forecast = @forecast()
   expect board.outlook.forecast == forecast
+  @crowd.hear(@network, forecast)
 
   // **Everyone who's waiting for another train, or is stranded, has a notice that's true for
   // them.**

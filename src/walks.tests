@@ -1,7 +1,7 @@
 // News that comes when passengers are already waiting, on the example's files with some lines
 // added.
 import ./clock
-import ./desk { Desk }
+import ./desk { Desk, left }
 import ./example
 
 with Fs, Disk, FileInfo, FileControl = example.disk()
@@ -63,4 +63,102 @@ test "those on their way to the old platform get there first, unless they hear a
   missed = "12 for Southport on IC 204 (Alder Junction 17:44) miss RE 7. {take_re_9} Southport"
   expect screen.contains(missed) == is_missed and screen.contains("miss RE 7") == is_missed
   expect screen.contains("Hold to 17:51 for IC 204") == is_missed and not screen.contains("190 for")
+}
+
+test "a move in the minute that a train leaves counts, and a later one doesn't" {
+  (time, stranded) = each(("18:01", 158), ("18:02", 26))
+  add("delays", "{time},RE 9,Alder Junction,platform 6,")
+  var desk = rehearse("18:02")
+  expect desk.press().starts_with("Alder Junction {stranded} STRANDED")
+}
+
+test "a second move finds them on their way to the first, and going at once would strand them" {
+  add("delays", "17:57,RE 9,Alder Junction,platform 6,\n18:01,RE 9,Alder Junction,platform 1,")
+  add("walks", "Alder Junction,6,1,3")
+  var desk = rehearse("17:57")
+  expect desk.press("h").contains("Recorded: RE 9 hold 18:02.")
+  screen = desk.wait(4m)
+  expect screen.contains("HOLD 18:05 ! hold 18:02") and screen.contains(" 0 0 132 0 advised")
+}
+
+test "a move counts after all if the train turns out not to have left" {
+  add("delays", "18:02,RE 9,Alder Junction,platform 6,\n18:03,RE 9,Alder Junction,departs,4")
+  var desk = rehearse("18:03")
+  expect desk.press().contains("Hold to 18:07 for RE 9")
+}
+
+test "a live board counts the walk from a report's time, even if that's still to come" {
+  add("delays", "18:00,RE 9,Alder Junction,platform 6,")
+  var desk = Desk.new(size, :live, at("17:57"))
+  screen = desk.press()
+  expect screen.starts_with("Alder Junction 158 STRANDED") and screen.contains("HOLD 18:05")
+}
+
+test "those who lose a train that's to come on a live board wait for it until the report's time" {
+  add("timetable", "RE 5,Alder Junction,2,,17:42,\nRE 5,Southport,1,18:25,,")
+  add("delays", "17:30,RE 7,Alder Junction,departs,5\n17:43,RE 7,Alder Junction,cancelled,")
+  var desk = Desk.new(size, :live, at("17:41"))
+  expect desk.press().contains("(17:41): RE 7 is cancelled. {take_re_9} Southport")
+}
+
+test "it's the same at another station" {
+  (time, is_missed) = each(("18:02", false), ("18:03", true))
+  add("delays", "17:30,RE 7,Fenby,platform 2,\n{time},S 2,Fenby,platform 1,")
+  var desk = rehearse("18:03")
+  expect desk.press().contains("45 for Lakeside on RE 7 (Fenby 18:00) miss S 2.") == is_missed
+}
+
+test "those on board walk from when they hear that their train ends here" {
+  (time, train) = each(("17:56", "M 1"), ("17:59", "RB 33"))
+  add("timetable", "M 1,Millford,2,,18:00,\nM 1,Kelby,1,18:30,,")
+  add("walks", "Millford,*,*,4")
+  add("delays", "{time},RB 31,Millford,cancelled,")
+  var desk = rehearse(time)
+  expect desk.press().contains("RB 31 ends at Millford. Please take {train} at")
+}
+
+test "those who got off a train have to walk back to it, and aren't told to stay on" {
+  (time, directions) = each(
+    ("17:53", "Please take IC 204 at 17:55 from platform 1 to Eastcliff"),
+    ("17:54", "There is no later service."),
+  )
+  add("timetable", "E 1,Eastcliff,1,,18:40,\nE 1,Southport,1,19:00,,")
+  add("delays", "17:40,RE 7,Alder Junction,departs,15\n17:41,IC 204,Alder Junction,departs,18")
+  add("delays", "17:30,RE 9,Alder Junction,cancelled,\n17:30,IC 206,Stowe,cancelled,")
+  add("delays", "{time},RE 7,Alder Junction,cancelled,")
+  var desk = rehearse(time)
+  expect desk.press().contains("IC 204 (Alder Junction 17:44): RE 7 is cancelled. {directions}")
+}
+
+test "a move brings back a train that they'd missed only if they can walk to it from the news" {
+  // They've been sent to RE 9, and are two minutes from platform 1.
+  (time, is_missed) = each(("17:47", false), ("17:48", true))
+  add("delays", "17:30,RE 7,Alder Junction,platform 6,\n17:30,RE 7,Alder Junction,departs,8")
+  add("delays", "{time},RE 7,Alder Junction,platform 1,")
+  var desk = rehearse("17:48")
+  expect desk.press().contains("on IC 204 (Alder Junction 17:44) miss RE 7.") == is_missed
+}
+
+test "a very late train that they were still to take is lost again if it gets later" {
+  add("timetable", "M 1,Alder Junction,6,,18:01,5\nM 1,Millford,1,18:30,,")
+  add("delays", "17:30,RB 31,Alder Junction,departs,20\n18:00,RB 31,Alder Junction,departs,50")
+  var desk = rehearse("18:00")
+  expect desk.press().contains("HOLD 18:05")
+}
+
+test "no other report starts a walk again, and nor does a choice" {
+  add("timetable", "RE 5,Alder Junction,6,,17:45,5\nRE 5,Southport,1,18:25,,")
+  add("delays", "17:30,RE 7,Alder Junction,departs,90")
+  news = each(
+    "RE 7,Alder Junction,platform 3,",
+    "RE 7,Alder Junction,departs,95",
+    "RE 9,Alder Junction,departs,19",
+    "RE 9,Alder Junction,platform 2,",
+    "RE 5,Alder Junction,platform 3,",
+  )
+  add("delays", "17:43,{news}\n17:43,RB 58,Alder Junction,cancelled,")
+  var desk = rehearse("17:44")
+  expect desk.press().contains("Hold to 17:46 for RE 7")
+  expect desk.press("{left}h").contains("Please take RE 5 at 17:46")
+  expect not desk.wait(2m).contains("190 for")
 }

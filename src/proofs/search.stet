@@ -41,8 +41,10 @@ spec fn Search.is_open(self, forecast: Forecast, time: Int) -> Bool {
 
 // Whether the passengers are known to reach this stop's platform by that time.
 spec fn Search.reaches(self, network: Network, forecast: Forecast, stop: Stop, time: Int) -> Bool {
-  any arrival in @arrivals {
-    network.listed(arrival.place.stop) is some(known)
+  any i in 1..@arrivals.size {
+    arrival = @arrivals[i]
+    not arrival.place.is_origin
+      and network.listed(arrival.place.stop) is some(known)
       and network.listed(stop)?.station == known.station
       and forecast.stands_at(arrival.place.stop, sets_off(network, forecast, arrival.place))
         == arrives_at(forecast, stop)
@@ -86,14 +88,27 @@ spec fn Search.is_sound(self, network: Network, forecast: Forecast) -> Bool {
   }
 }
 
-spec fn can_catch(network: Network, forecast: Forecast, from: Place, to: Stop) -> Bool {
-  can_change(network, forecast, from, to) and forecast.departs(to) > forecast.now
+spec fn can_catch(
+  network: Network,
+  forecast: Forecast,
+  from: Place,
+  restarts: [Restart],
+  to: Stop,
+) -> Bool {
+  can_change(network, forecast, from, restarts, to) and forecast.departs(to) > forecast.now
 }
 
 // Whether it has boarded every train that's worth changing to from here.
-spec fn Search.has_explored(self, network: Network, forecast: Forecast, from: Place) -> Bool {
+spec fn Search.has_explored(
+  self,
+  network: Network,
+  forecast: Forecast,
+  from: Place,
+  restarts: [Restart],
+) -> Bool {
   every to: Stop {
-    if can_catch(network, forecast, from, to) and @is_open(forecast, forecast.departs(to)) {
+    if can_catch(network, forecast, from, restarts, to)
+        and @is_open(forecast, forecast.departs(to)) {
       @has_ridden(network, forecast, to)
     }
   }
@@ -108,11 +123,16 @@ spec fn Search.builds_on(self, forecast: Forecast, earlier: Search) -> Bool {
     and if earlier.best is some(was) { not @is_open(forecast, forecast.arrives(was.place.stop)) }
 }
 
-spec fn Search.is_finished(self, network: Network, forecast: Forecast, start: Place) -> Bool {
+spec fn Search.is_finished(
+  self,
+  network: Network,
+  forecast: Forecast,
+  start: Place,
+  restarts: [Restart],
+) -> Bool {
   @is_sound(network, forecast)
-    and (forecast.departs(start.stop) <= forecast.now or @has_ridden(network, forecast, start.stop))
-    and @has_explored(network, forecast, start)
-    and every arrival in @arrivals { @has_explored(network, forecast, arrival.place) }
+    and @has_explored(network, forecast, start, restarts)
+    and every i in 1..@arrivals.size { @has_explored(network, forecast, @arrivals[i].place, []) }
 }
 
 // A route that arrives early enough to matter only uses trains that the search has boarded.
@@ -121,11 +141,12 @@ proof fn covers_route(
   network: Network,
   forecast: Forecast,
   start: Place,
+  restarts: [Restart],
   route: [Leg],
   count: Int,
 ) {
-  require search.is_finished(network, forecast, start)
-  require is_route(network, forecast, start, route), 0 < count <= route.size
+  require search.is_finished(network, forecast, start, restarts)
+  require is_route(network, forecast, start, restarts, route), 0 < count <= route.size
 
   spec leg = route[count - 1]
   claim if network.listed(leg.to) is not none
@@ -134,7 +155,7 @@ proof fn covers_route(
   }
 
   if count > 1 {
-    covers_route(search, network, forecast, start, route, count - 1)
-    prove can_ride(network, forecast, Place { stop: route[count - 2].to }, leg)
+    covers_route(search, network, forecast, start, restarts, route, count - 1)
+    prove can_ride(network, forecast, Place { stop: route[count - 2].to }, [], leg)
   }
 }
