@@ -158,7 +158,7 @@ fn check_notices_stay(edit board: Board) -> Int {
 test "all day, each group is where the board's directions have taken it, and no rescue is missed" {
   set_time_limit(120s)
   kind = each(Day.all)
-  var twice_missed = 0, rescues = 0, unmatched = 0, left_behind = 0
+  var twice_missed = 0, rescues = 0, unmatched = 0, left_behind = 0, riding_on = 0
   for seed in 0..20 {
     var rng = random.new(u32(seed)), delays: Text = header
     network = loading.load(samples.random_files(edit rng))
@@ -168,6 +168,10 @@ test "all day, each group is where the board's directions have taken it, and no 
         delays.add(report_line(network, board.now, samples.random_news(edit rng, network, kind)))
       }
 
+      if kind is :bad | :chaotic and rng.below(8) == 0 {
+        delays.add(report_line(network, board.now, samples.random_near_miss(edit rng, network)))
+      }
+
       if rng.below(6) == 0 and rng.choice(board.record.choices.last_items(2)) is some(choice) {
         report = samples.random_departure(edit rng, network, choice.stop, board.now)
         delays.add(report_line(network, board.now, report))
@@ -175,17 +179,21 @@ test "all day, each group is where the board's directions have taken it, and no 
 
       board.set_delays(copy delays.bytes)
       if rng.below(4) == 0 { choose(edit rng, edit board) }
+      crowd.watch(board.outlook.reported, board.outlook.forecast)
       crowd.hear(network, board.outlook.forecast)
       twice_missed += check(board, crowd)
       rescues += check_rescues(board, crowd)
       unmatched += check_holds_in_force(board, crowd)
+      riding_on += network.groups.count(
+        group => model.rides_on(network, board.outlook.forecast, group, crowd)
+      )
       crowd.listen(network, board.outlook.forecast, board.outlook.outcomes)
       left_behind += check_notices_stay(edit board)
     }
   }
 
   expect twice_missed > 100 and rescues > 30 and unmatched > 30
-  if kind is :bad | :chaotic { expect left_behind > 10 }
+  if kind is :bad | :chaotic { expect left_behind > 10 and riding_on > 100 }
 }
 
 // Where each group has boarded a train that left before this time.

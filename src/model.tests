@@ -53,9 +53,15 @@ pub type Crowd {
   // What the board showed at the end of the last minute.
   shown: (Forecast, List<Outcome>)? = none,
   turns: Map<(Group, Place), List<Turn>> = Map(),
+  // The trains as they stand, without the holds and with them. It's none if nothing is held.
+  trains: (Forecast, Forecast)? = none,
 }
 
 pub fn Crowd.new(now: Int = -1) -> Crowd { Crowd { now } }
+
+pub fn Crowd.watch(edit self, reported: Forecast, forecast: Forecast) {
+  @trains = (reported, forecast)
+}
 
 pub fn Crowd.turns_at(self, group: Group, place: Place) -> [Turn] {
   @turns.get((group, place)) else return []
@@ -412,23 +418,67 @@ pub fn first_setback(
   group: Group,
   crowd: Crowd = Crowd {},
 ) -> Setback? {
-  (from, to, cause) = try follow(network, forecast, group, crowd)
+  kept = if rides_on(network, forecast, group, crowd) {
+    connection_at_stake(network, forecast, group, crowd)
+  } else {
+    none
+  }
+
+  (from, to, cause) = try follow(network, forecast, group, crowd, kept)
   leaving = times(forecast, from.stop).departs
   last = stand(network, forecast, from, crowd.turns_at(group, from), from.stop, leaving)
   Setback { from, to, cause, has_got_off: not from.is_origin and not last.is_aboard }
 }
 
-// Follows a group from call to call, until it misses or loses a train.
+// A group's next train at the junction, after the one that they'd lose for its lateness.
+fn connection_at_stake(network: Network, forecast: Forecast, group: Group, crowd: Crowd) -> Stop? {
+  some((_, late, :late(_))) = follow(network, forecast, group, crowd, none) else return none
+  if times(forecast, late).departs <= crowd.now { return none }
+  stops = crowd.journey(network, forecast, group).legs.map(leg => leg.from)
+  stops[(try stops.find(late)) + 1..].first_where(
+    stop => network.trains[stop.train].calls[stop.call].station == network.junction
+  )
+}
+
+// Whether a group keeps to a very late train, since their connection could wait for them.
+pub fn rides_on(network: Network, forecast: Forecast, group: Group, crowd: Crowd) -> Bool {
+  connection = connection_at_stake(network, forecast, group, crowd) else return false
+  (reported, actual) = crowd.trains else (forecast, forecast)
+  if times(actual, connection).departs <= crowd.now { return false }
+  var gone = copy forecast
+  gone.runs[connection.train] = reported.runs[connection.train]
+  gone.hold(connection, max(crowd.now, 0))
+  some((at_junction, to, :missed)) =
+    follow(network, gone, group, crowd, connection) else return false
+  call = network.trains[to.train].calls[to.call]
+  limit = call.planned.departs + call.hold_limit
+  turns = crowd.turns_at(group, at_junction)
+  could_wait = List
+    .filled_by(max(limit - times(gone, to).departs, 0), i => limit - i)
+    .any(until => is_in_time(network, gone, at_junction, turns, to, until))
+  if to != connection or not could_wait { return false }
+
+  (here, _, _) = follow(network, gone, group, crowd, none) else panic("they'd lose a train")
+  (by_any_route, _) = way_home(network, gone, group, crowd, here) else return true
+  way_home(network, gone, group, crowd, at_junction) is some((arrives, _))
+    and arrives <= by_any_route
+}
+
+// Follows a group from call to call, until it misses or loses a train. On the way to `connection`,
+// they don't mind how late a train is.
 fn follow(
   network: Network,
   forecast: Forecast,
   group: Group,
   crowd: Crowd,
+  connection: Stop?,
 ) -> (Place, Stop, Cause)? {
   legs = crowd.journey(network, forecast, group).legs
   var from = Place { stop: legs[0].from, is_origin: true }
+  var is_patient = connection is not none
   for leg in legs {
     to = leg.from
+    if to == connection { is_patient = false }
     if is_cancelled(forecast, to) { return (from, to, :cancelled) }
     if not can_change(network, forecast, from, to, crowd.turns_at(group, from)) {
       return (from, to, :missed)
@@ -441,7 +491,9 @@ fn follow(
       crowd.warning(forecast, group, to)
     }
 
-    if reason is some(cause) { return (from, to, cause) }
+    if reason is some(cause) and not (is_patient and is_to_come and cause is :late(_)) {
+      return (from, to, cause)
+    }
 
     for call in to.call + 1..=leg.to.call {
       stop = Stop { ..to, call }
@@ -464,12 +516,22 @@ pub fn homecoming(
   group: Group,
   crowd: Crowd = Crowd {},
 ) -> (Int, Int)? {
-  home = group.legs[group.legs.size - 1].to
   start = first_setback(network, forecast, group, crowd)?.from else {
     legs = crowd.journey(network, forecast, group).legs
     return (times(forecast, legs[legs.size - 1].to).arrives, 0)
   }
 
+  way_home(network, forecast, group, crowd, start)
+}
+
+fn way_home(
+  network: Network,
+  forecast: Forecast,
+  group: Group,
+  crowd: Crowd,
+  start: Place,
+) -> (Int, Int)? {
+  home = group.legs[group.legs.size - 1].to
   var ways = List<(Int, Int)>()
   for stop, changes in reachable(
     network,

@@ -1,7 +1,7 @@
 import ./board { Board }
 import ./choices { Choice, Record }
 import ./loading { Files }
-import ./model { Party }
+import ./model { Crowd, Party }
 import ./network { Place, Stop }
 import ./outlook { Outlook }
 import ./samples { Day }
@@ -156,7 +156,9 @@ fn compare_with_model(seed: u32, kind: Day) -> Int {
   outlook = Outlook.new(network, reported, holds)
   forecast = outlook.forecast
   notices = gather(network, outlook.outcomes)
-  parties = model.parties(network, forecast)
+  var crowd = Crowd.new()
+  crowd.watch(reported, forecast)
+  parties = model.parties(network, forecast, crowd)
   expect notices.size == parties.size
 
   // Each party's notice, when they reach the station, and when they leave it again.

@@ -118,10 +118,12 @@ fn check_connections(waiting: [Waiting], decision: Decision) {
 fn compare_with_model(seed: u32, kind: Day) -> Int {
   (network, reported) = samples.random_day(seed, kind)
   now: Time = 595 + seed % 30
-  crowd = Crowd.new(now)
   stops =
     network.stations[network.junction].stops.filter(stop => not model.is_cancelled(reported, stop))
   holds = Map.of(stops.first_items(seed % 4), stop => (stop, Time(reported.departure(stop) + 4)))
+  actual = Outlook.new(network, reported, holds).forecast
+  var crowd = Crowd.new(now)
+  crowd.watch(reported, actual)
   decisions = decisions_at(now, network, reported, holds)
   waiting = Map.of(stops, stop => {
     gone = day_with(reported, holds, stop, now)
@@ -154,7 +156,6 @@ fn compare_with_model(seed: u32, kind: Day) -> Int {
   }
 
   // The list has the trains that are held or could be, in the order that they'd leave unheld.
-  actual = Outlook.new(network, reported, holds).forecast
   listed = stops.filter(
     stop => actual.departure(stop) > now and (holds.has(stop) or not waiting[stop].is_empty())
   )

@@ -103,6 +103,7 @@ pub fn random_day(seed: u32, kind: Day = :ordinary) -> (Network, Forecast) {
   for _ in 0..6 { forecast.apply(random_report(edit rng, day), 0) }
   if kind is :bad | :chaotic {
     for _ in 0..12 { forecast.apply(random_disruption(edit rng, day), 0) }
+    for _ in 0..2 { forecast.apply(random_near_miss(edit rng, day), 0) }
   }
 
   if kind is :chaotic {
@@ -122,6 +123,25 @@ pub fn random_disruption(edit rng: random.Rng, network: Network) -> Report {
     2..=3 => Report { stop, event: :restored }
     else => Report { stop, event: :departs, late: 18 + rng.below(8) }
   }
+}
+
+// Makes someone's train so late that they lose it, unless their next can be held at the junction.
+// That would take a hold of up to its limit, or just over.
+pub fn random_near_miss(edit rng: random.Rng, network: Network) -> Report {
+  var reports = List<Report>()
+  for group in network.groups {
+    for i in 1..group.legs.size {
+      (feeder, next) = (group.legs[i - 1], network.call(group.legs[i].from))
+      off = network.call(feeder.to)
+      walk = network.stations[off.station].walks[off.platform][next.platform]
+      late = next.planned.departs - off.planned.arrives - walk + 1 + rng.below(next.hold_limit + 2)
+      if off.station == network.junction and late >= 20 {
+        reports.push(Report { stop: feeder.from, event: :departs, late })
+      }
+    }
+  }
+
+  rng.choice(reports) else random_disruption(edit rng, network)
 }
 
 pub fn random_report(edit rng: random.Rng, network: Network) -> Report {

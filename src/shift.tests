@@ -90,6 +90,7 @@ fn Shift.pass(edit self, time: Duration) {
   before = @now()
   @desk.clock_time += time
   for minute in before..@now() {
+    @crowd.watch(@reported, @forecast())
     @crowd.listen(@network, @forecast(), @desk.app.board.outlook.outcomes)
     @desk.app.set_clock(1m * (minute + 1))
   }
@@ -156,6 +157,7 @@ fn Shift.check(edit self) -> Bool {
   board = copy @desk.app.board
   forecast = @forecast()
   expect board.outlook.forecast == forecast
+  @crowd.watch(@reported, forecast)
   @crowd.hear(@network, forecast)
 
   // **Everyone who's waiting for another train, or is stranded, has a notice that's true for
