@@ -47,6 +47,9 @@
   1. Where it was to board, if that departure is cancelled, whether or not the walk fits.
   2. Where it was to board and could, if the train ends short of the group's stop, or leaves there 20 minutes late or more. That's as last reported before the minute that it leaves, and holds don't count as lateness. The group's route may use the same train. If it doesn't, or there's none, they let that train go and aren't on it afterward.
   3. On board, where the train ends short.
+- But a group doesn't lose a train for lateness if both of these are true. They then keep to their plan, with a notice, a decision and holds, as at 19 minutes.
+  1. Without a hold they'd miss their next connection at the junction, which may be several trains ahead, and it's still to leave and could wait for them within its limit.
+  2. No route gets them home sooner than riding on and missing it. That counts other trains' holds but not the connection's own. Once they're waiting for the late train, it only counts what they could still walk to.
 - A group waits at the platform of its next train, whether planned or as told. If that train is moved or lost after the minute that they arrive, their walk starts again from that platform, at the report's `time`. If they're still on their way there, they get there first. No other report starts a walk again, and nor does a choice.
 - Reports with one `time` are one piece of news, and one that names the platform that a train already has isn't a move.
 - Stranded passengers keep to the train that they were last heading for, unless it has left or is lost. Those who are told to stay on board go wherever their train is moved. If they had got off for another, they have to walk back, and are told to "take" it.

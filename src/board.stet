@@ -134,7 +134,7 @@ pub type Board {
   // **Each group's journey is right for the times that are shown.**
   claim @outlook.outcomes.size == @network.groups.size and every i, outcome in @outlook.outcomes {
     group = @outlook.detours.journey(@network, @outlook.forecast, i)
-    history = @outlook.detours.history(i)
+    history = @outlook.history(i)
     outcome.is_right(@network, @outlook.forecast, group, history)
       and outcome.is_best(@network, @outlook.forecast, group, history)
   }

@@ -6,6 +6,7 @@ import ./clock { Time }
 import ./delays { Entry, has_gone }
 import ./forecast { Forecast }
 import ./journey { Outcome }
+import ./lateness { Trains }
 import ./network { Group, Leg, Network, Place, Stop }
 import ./setbacks { History, LetGo, Setback }
 import ./waiting { News }
@@ -51,7 +52,10 @@ pub fn Detours.replay(network: Network, entries: [Entry], record: Record, now: T
   on_time = Forecast.on_time(network)
   reports = entries.group_by(entry => entry.report.stop.train)
   with_news = trains_with_news(network, entries, record)
-  var forecast = copy on_time, before = copy on_time
+  var reported = copy on_time, forecast = copy on_time
+
+  // The same two, before each minute's news.
+  var reported_before = copy on_time, before = copy on_time
   var given = List.filled(network.groups.size, untold)
   for minute in 0..max(now, entries.last()?.reported_at else 0) + 1 {
     invariant given.size == network.groups.size
@@ -61,10 +65,12 @@ pub fn Detours.replay(network: Network, entries: [Entry], record: Record, now: T
     forecast.now = min(minute, now)
     if with_news.get(minute) is some(trains) {
       for train in trains {
-        forecast.runs[train] = on_time.runs[train]
+        reported.runs[train] = on_time.runs[train]
         for entry in made_by(reports, train, minute) {
-          forecast.apply(entry.report, entry.reported_at)
+          reported.apply(entry.report, entry.reported_at)
         }
+
+        forecast.runs[train] = reported.runs[train]
       }
 
       for stop, until in record.as_of(minute).holds() {
@@ -75,12 +81,23 @@ pub fn Detours.replay(network: Network, entries: [Entry], record: Record, now: T
         }
       }
 
-      announce(network, News { time: minute, before, after: forecast }, trains, edit given)
-      for train in trains { before.runs[train] = forecast.runs[train] }
+      news = News { time: minute, before, after: forecast }
+      announce(
+        network,
+        Trains { reported: reported_before, forecast: before },
+        news,
+        trains,
+        edit given,
+      )
+      for train in trains {
+        reported_before.runs[train] = reported.runs[train]
+        before.runs[train] = forecast.runs[train]
+      }
     }
 
     if minute < now {
-      given.parallel_each((i, edit told) => direct(network, forecast, network.groups[i], edit told))
+      trains = Trains { reported, forecast }
+      given.parallel_each((i, edit told) => direct(network, trains, network.groups[i], edit told))
     }
   }
 
@@ -93,7 +110,13 @@ pub fn Detours.replay(network: Network, entries: [Entry], record: Record, now: T
 }
 
 // Passes the news of these trains to the groups that it could concern.
-fn announce(network: Network, news: News, trains: Set<Size>, edit given: List<Told>) {
+fn announce(
+  network: Network,
+  before: Trains,
+  news: News,
+  trains: Set<Size>,
+  edit given: List<Told>,
+) {
   claim given.size == (old given).size
     and every i, told in given { told.detours == (old given)[i].detours }
 
@@ -107,7 +130,7 @@ fn announce(network: Network, news: News, trains: Set<Size>, edit given: List<To
           stop => is_upset[stop.train] and news.concerns(Leg { from: stop, to: stop })
         ) {
       current = told.journey(network, news.before, plan)
-      outcome = journey.travel(network, news.before, current, told.history())
+      (outcome, _) = before.travel(network, news.before, current, told.history())
       origin = Place { stop: plan.legs[0].from, is_origin: true }
       news.tell(network, origin, current.legs, outcome, edit told.restarts)
     }
@@ -140,16 +163,21 @@ fn trains_with_news(network: Network, entries: [Entry], record: Record) -> Map<T
 }
 
 // Gives a group this minute's directions, in place of any that they haven't acted on.
-fn direct(network: Network, forecast: Forecast, group: Group, edit told: Told) {
+fn direct(network: Network, trains: Trains, group: Group, edit told: Told) {
   claim if all_lead_home(network, group, old told.detours) {
     all_lead_home(network, group, told.detours)
   }
 
+  forecast = trains.forecast
   if told.detours.is_empty() and is_too_soon(network, forecast, group, told.history()) { return }
 
   unused = told.detours.split_off(told.begun_count(network, forecast))
   current = told.detours.last()?.journey else group
-  outcome = journey.travel(network, forecast, current, told.history())
+  (outcome, is_spared) = trains.travel(network, forecast, current, told.history())
+  if is_spared and setbacks.first(network, forecast, current.legs, told.history()) is some(late) {
+    waiting.keep_waiting(network, forecast, late, edit told.restarts)
+  }
+
   note_let_go(forecast, current, outcome, edit told.let_go)
   :rerouted(setback, route, _) = outcome else return
   var next = Detour.new(current, setback.from, route, forecast.now)

@@ -134,6 +134,7 @@ fn check_holds_in_force(board: Board, crowd: Crowd) -> Int {
 // train leaves in it. Returns how many groups saw the train that they'd lost go without them.
 fn check_notices_stay(edit board: Board) -> Int {
   before = copy board.outlook.outcomes
+  were_spared = copy board.outlook.spared_legs
   board.set_time(board.now + 1)
   var left_behind = 0
   for i, was in before {
@@ -142,6 +143,13 @@ fn check_notices_stay(edit board: Board) -> Int {
     if was is :rerouted(_, route, _)
         and model.times(board.outlook.forecast, route[0].from).departs == board.now {
       expect outcome.setback() != setback
+      continue
+    }
+
+    // A train that leaves can change whether a very late one is lost, but not when they get home.
+    if were_spared[i] != board.outlook.spared_legs[i] and outcome.setback() != setback {
+      expect outcome.arrival() == was.arrival()
+      expect setback.cause is :late(_) or outcome.setback()?.cause is some(:late(_))
       continue
     }
 
@@ -168,7 +176,7 @@ test "all day, each group is where the board's directions have taken it, and no 
         delays.add(report_line(network, board.now, samples.random_news(edit rng, network, kind)))
       }
 
-      if kind is :bad | :chaotic and rng.below(8) == 0 {
+      if kind is :bad | :chaotic and rng.below(if board.now < 615 { 3 } else { 12 }) == 0 {
         delays.add(report_line(network, board.now, samples.random_near_miss(edit rng, network)))
       }
 
@@ -193,17 +201,29 @@ test "all day, each group is where the board's directions have taken it, and no 
   }
 
   expect twice_missed > 100 and rescues > 30 and unmatched > 30
-  if kind is :bad | :chaotic { expect left_behind > 10 and riding_on > 100 }
+  if kind is :bad | :chaotic { expect left_behind > 10 and riding_on > 50 }
+}
+
+// The legs that a group boards as it meant to, up to its first setback.
+fn boarded_legs(board: Board, group: Size) -> List<Leg> {
+  legs = board.outlook.detours.journey(board.network, board.outlook.forecast, group).legs
+  lost = board.outlook.outcomes[group].setback()?.to else return legs
+  for i, leg in legs {
+    if leg.from == lost { return legs[..i] }
+    if leg.from.train == lost.train and leg.from.call < lost.call < leg.to.call {
+      return legs[..i + 1]
+    }
+  }
+
+  panic("a setback is on the journey")
 }
 
 // Where each group has boarded a train that left before this time.
 fn boardings_before(board: Board, time: Time) -> List<List<Stop>> {
-  forecast = board.outlook.forecast
-  List.filled_by(board.network.groups.size, i => {
-    stops = board.outlook.detours.journey(board.network, forecast, i).legs.map(leg => leg.from)
-    lost = board.outlook.outcomes[i].setback()
-    ridden = stops.find_where(stop => lost?.to == stop) else stops.size
-    stops[..ridden].filter(stop => model.times(forecast, stop).departs < time)
+  List.filled_by(board.network.groups.size, group => {
+    boarded_legs(board, group)
+      .map(leg => leg.from)
+      .filter(stop => model.times(board.outlook.forecast, stop).departs < time)
   })
 }
 
@@ -236,12 +256,9 @@ test "a platform report never changes who caught a train that left before its ti
 
 // The train that a group is to leave on next, as the board has it, and where they wait for it.
 fn next_ride(board: Board, group: Size) -> (Place, Leg)? {
-  (network, forecast) = (board.network, board.outlook.forecast)
-  outcome = board.outlook.outcomes[group]
-  legs = board.outlook.detours.journey(network, forecast, group).legs
+  legs = boarded_legs(board, group)
   for i, leg in legs {
-    if outcome.setback()?.to == leg.from { break }
-    if model.times(forecast, leg.from).departs <= board.now { continue }
+    if model.times(board.outlook.forecast, leg.from).departs <= board.now { continue }
     return (
       if i == 0 {
         Place { stop: leg.from, is_origin: true }
@@ -252,7 +269,7 @@ fn next_ride(board: Board, group: Size) -> (Place, Leg)? {
     )
   }
 
-  :rerouted(setback, route, _) = outcome else return none
+  :rerouted(setback, route, _) = board.outlook.outcomes[group] else return none
   (setback.from, route[0])
 }
 

@@ -51,7 +51,7 @@ pub type Crowd {
   // Why a group wasn't to be on a train if it left in the given minute.
   warned: Map<(Group, Stop, Int), Cause> = Map(),
   // What the board showed at the end of the last minute.
-  shown: (Forecast, List<Outcome>)? = none,
+  shown: ((Forecast, Forecast), List<Outcome>)? = none,
   turns: Map<(Group, Place), List<Turn>> = Map(),
   // The trains as they stand, without the holds and with them. It's none if nothing is held.
   trains: (Forecast, Forecast)? = none,
@@ -70,8 +70,9 @@ pub fn Crowd.turns_at(self, group: Group, place: Place) -> [Turn] {
 // Takes in this minute's news so far, in place of any that they've heard in it already.
 pub fn Crowd.hear(edit self, network: Network, forecast: Forecast) {
   for _, edit turns in @turns { turns.retain(turn => turn.time < @now) }
-  (was, outcomes) = copy (@shown else (Forecast.on_time(network), List<Outcome>()))
-  earlier = Crowd { ..self, now: @now - 1 }
+  on_time = Forecast.on_time(network)
+  (trains, outcomes) = copy (@shown else ((on_time, on_time), List<Outcome>()))
+  (was, earlier) = (trains.1, Crowd { ..self, now: @now - 1, trains })
   var heard = Set<Group>()
   for i, group in network.groups {
     if heard.has(group) { continue }
@@ -105,6 +106,14 @@ fn Crowd.reactions(
         (Place { stop: end }, Turn { time, train: end, platform: platform(was, end, time) })
       )
     }
+  }
+
+  // Those who keep to a very late train only set off for another once they hear that they've lost
+  // it.
+  if rides_on(network, was, group, self)
+      and follow(network, was, group, self, none) is some((here, train, _))
+      and time_at(network, was, here) < time {
+    turns.push((here, Turn { time, train, platform: platform(was, train, time) }))
   }
 
   if setback is some(Setback { from, to, cause, .. }) {
@@ -175,7 +184,7 @@ fn loss(forecast: Forecast, leg: Leg, now: Int) -> Cause? {
 // acted on.
 pub fn Crowd.listen(edit self, network: Network, forecast: Forecast, outcomes: [Outcome]) {
   @hear(network, forecast)
-  @shown = (forecast, copy outcomes)
+  @shown = (@trains else (forecast, forecast), copy outcomes)
   var told = Map<Group, List<Directions>>()
   for i, group in network.groups {
     told[group] = @obeyed(network, forecast, group)
@@ -425,9 +434,11 @@ pub fn first_setback(
   }
 
   (from, to, cause) = try follow(network, forecast, group, crowd, kept)
-  leaving = times(forecast, from.stop).departs
-  last = stand(network, forecast, from, crowd.turns_at(group, from), from.stop, leaving)
-  Setback { from, to, cause, has_got_off: not from.is_origin and not last.is_aboard }
+  elsewhere =
+    crowd.turns_at(group, from).filter(turn => turn.train != from.stop and turn.only_for is none)
+  has_got_off =
+    not from.is_origin and elsewhere.any(turn => turn.time > time_at(network, forecast, from))
+  Setback { from, to, cause, has_got_off }
 }
 
 // A group's next train at the junction, after the one that they'd lose for its lateness.

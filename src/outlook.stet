@@ -5,9 +5,11 @@ import ./decision { Connection, Decision, Hold, Window }
 import ./detours { Detours }
 import ./forecast { Forecast }
 import ./journey { Outcome }
+import ./lateness { Trains }
 import ./network { Network, Place, Stop }
 import ./routes { is_just_enough }
 import ./search
+import ./setbacks { History }
 import ./walks { Change, Restart }
 
 pub type Outlook {
@@ -15,7 +17,8 @@ pub type Outlook {
   pub readonly reported: Forecast,
   pub readonly forecast: Forecast,
   pub readonly detours: Detours,
-  // There's one for each of the network's groups.
+  // These have an entry for each of the network's groups.
+  pub readonly spared_legs: List<Size>,
   pub readonly outcomes: List<Outcome>,
 }
 
@@ -44,11 +47,12 @@ pub fn Outlook.new(
   // Every group's journey is followed on those times.
   claim identical(result.detours, old detours)
   claim result.outcomes.size == network.groups.size
+    and result.spared_legs.size == network.groups.size
   claim if network.is_sound() and result.reported.is_for(network) {
     every i, outcome in result.outcomes {
       group = result.detours.journey(network, result.forecast, i)
-      outcome.is_right(network, result.forecast, group, result.detours.history(i))
-        and outcome.is_best(network, result.forecast, group, result.detours.history(i))
+      outcome.is_right(network, result.forecast, group, result.history(i))
+        and outcome.is_best(network, result.forecast, group, result.history(i))
     }
   }
 
@@ -65,16 +69,23 @@ pub fn Outlook.new(
     forecast.hold(stop, until)
   }
 
+  trains = Trains { reported, forecast }
+  spared_legs = List.filled_by(network.groups.size, i => {
+    trains.spared_legs(network, forecast, detours.journey(network, forecast, i), detours.history(i))
+  })
+
   outcomes = List.filled_by(
     network.groups.size,
-    group => journey.travel(
-      network,
-      forecast,
-      detours.journey(network, forecast, group),
-      detours.history(group),
-    ),
+    group => journey.travel(network, forecast, detours.journey(network, forecast, group), History {
+      ..detours.history(group),
+      spared_legs: spared_legs[group],
+    }),
   )
-  Outlook { reported, forecast, detours, outcomes }
+  Outlook { reported, forecast, detours, spared_legs, outcomes }
+}
+
+pub spec fn Outlook.history(self, group: Size) -> History {
+  History { ..@detours.history(group), spared_legs: @spared_legs.get(group) else 0 }
 }
 
 // Whether the decision has the timetable's departure and limit for its train, and has that train go
@@ -265,19 +276,16 @@ fn Outlook.party(self, network: Network, gone: Forecast, group: Size) -> Party {
   Party { group, if_gone: @outcome(network, gone, group) }
 }
 
-fn Outlook.outcome(self, network: Network, forecast: Forecast, group: Size) -> Outcome {
-  journey.travel(
-    network,
-    forecast,
-    @detours.journey(network, forecast, group),
-    @detours.history(group),
-  )
+fn Outlook.outcome(self, network: Network, trial: Forecast, group: Size) -> Outcome {
+  (current, history) = (@detours.journey(network, trial, group), @detours.history(group))
+  trains = Trains { reported: @reported, forecast: @forecast }
+  trains.travel(network, trial, current, history).0
 }
 
 // Returns the other groups that a hold of up to `longest` could affect: those who have missed or
-// lost a train, and might use this one instead. To keep the searches few, it leaves out anyone
-// whose setback comes after this train's trip is over, or who gets home sooner than it could ever
-// take them.
+// lost a train, or are riding on in a very late one, and might use this one instead. To keep the
+// searches few, it leaves out anyone whose setback comes after this train's trip is over, or who
+// gets home sooner than it could ever take them.
 fn Outlook.latecomers(
   self,
   network: Network,
@@ -292,11 +300,20 @@ fn Outlook.latecomers(
 
   var groups = List<Size>()
   for index, outcome in @outcomes {
-    setback = outcome.setback() else continue
-    if gone.time_at(network, setback.from) > trip_ends { continue }
+    (is_spared, setback) = (@spared_legs[index] > 0, outcome.setback())
+    origin = Place { stop: network.groups[index].legs[0].from, is_origin: true }
+    from = if is_spared { origin } else { setback?.from else continue }
+    if gone.time_at(network, from) > trip_ends { continue }
     if @detours.may_ride(network, index, stop.train) { continue }
-    at_best = soonest[network.destination(network.groups[index])] else continue
-    if not (outcome.arrival() is some(arrives) and arrives < at_best) { groups.push(index) }
+    at_best = soonest[network.destination(network.groups[index])]
+    could_gain =
+      at_best is some(time) and not (outcome.arrival() is some(arrives) and arrives < time)
+
+    // Whether they ride on in a very late train is judged as if their connection weren't held, so
+    // their arrival doesn't say which routes could matter.
+    may_switch = (is_spared or setback?.cause is some(:late(_)))
+      and @detours.journey(network, @forecast, index).legs.any(leg => @is_held(leg.from))
+    if could_gain or may_switch { groups.push(index) }
   }
 
   groups

@@ -85,8 +85,15 @@ pub fn random_files(edit rng: random.Rng) -> Files {
     files.groups.add("{1 + rng.below(30)},{random_journey(edit rng, routes)}\n")
   }
 
-  for journey in tight_journeys(edit rng, files) {
-    files.groups.add("{1 + rng.below(30)},{journey}\n")
+  // A random journey usually misses its train by far more than any limit. These few change at the
+  // junction with minutes to spare or to find, so that there are holds worth advising.
+  var tight = junction_journeys(files, -3, 8)
+  rng.shuffle(edit tight)
+  for journey in tight.first_items(8) { files.groups.add("{1 + rng.below(30)},{journey}\n") }
+
+  // And these could be held for, even if their first train is 20 minutes late.
+  for journey in junction_journeys(files, 18, 30).last_items(3) {
+    files.groups.add("7,{journey}\n")
   }
 
   files
@@ -203,16 +210,15 @@ fn random_walks(edit rng: random.Rng, platforms: [List<Int>]) -> Text {
   walks
 }
 
-// A random journey usually misses its train by far more than any limit. These few change at the
-// junction with minutes to spare or to find, so that there are holds worth advising.
-fn tight_journeys(edit rng: random.Rng, files: Files) -> List<Text> {
+// Journeys that change at the junction, with this many minutes between their trains.
+fn junction_journeys(files: Files, least: Int, most: Int) -> List<Text> {
   day = loading.load(files) catch e { panic("{e}") }
   stops = day.stations[day.junction].stops
   var journeys = List<Text>()
   for from in stops {
     for to in stops {
       gap = day.call(to).planned.departs - day.call(from).planned.arrives
-      if from.call == 0 or from == to or not -3 <= gap <= 8 { continue }
+      if from.call == 0 or from == to or not least <= gap <= most { continue }
       origin = day.station_name(Stop { ..from, call: 0 })
       end = day.terminus_name(to)
       if end == origin or end == "S0" { continue }
@@ -220,8 +226,6 @@ fn tight_journeys(edit rng: random.Rng, files: Files) -> List<Text> {
     }
   }
 
-  rng.shuffle(edit journeys)
-  journeys.truncate(8)
   journeys
 }
 

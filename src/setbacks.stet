@@ -21,8 +21,9 @@ pub data Setback { from: Place, to: Stop, cause: Cause, has_got_off: Bool = fals
 // been reported since.
 pub data LetGo { stop: Stop, cause: Cause, since: Time, until: Time }
 
-// What has happened to a group so far, oldest first.
-pub data History { let_go: [LetGo] = [], restarts: [Restart] = [] }
+// What has happened to a group so far, oldest first. They've also been left to ride their first
+// `spared_legs`, however late those are.
+pub data History { let_go: [LetGo] = [], restarts: [Restart] = [], spared_legs: Size = 0 }
 
 fn LetGo.stands(self, forecast: Forecast) -> Bool { @since < forecast.departure(@stop) <= @until }
 
@@ -58,11 +59,11 @@ spec fn can_board(
 }
 
 // Whether those who can board keep to this train.
-spec fn is_kept(forecast: Forecast, let_go: [LetGo], leg: Leg) -> Bool {
+spec fn is_kept(forecast: Forecast, history: History, leg: Leg, i: Int) -> Bool {
   if forecast.departs(leg.from) > forecast.now {
-    forecast.runs_through(leg) and forecast.late_by(leg.from) < 20
+    forecast.runs_through(leg) and (forecast.late_by(leg.from) < 20 or i < history.spared_legs)
   } else {
-    every told in let_go { not told.applies(forecast, leg.from) }
+    every told in history.let_go { not told.applies(forecast, leg.from) }
   }
 }
 
@@ -89,7 +90,7 @@ pub spec fn is_clear(
   i: Int,
 ) -> Bool {
   can_board(network, forecast, legs, history.restarts, i)
-    and is_kept(forecast, history.let_go, legs[i])
+    and is_kept(forecast, history, legs[i], i)
     and forecast.runs_through(legs[i])
     and every stop: Stop {
       if legs[i].leaves(stop) and stop != legs[i].from {
@@ -114,7 +115,7 @@ spec fn Setback.is_on(
     return is_boarding and @cause is :missed
   }
 
-  if not is_kept(forecast, history.let_go, leg) {
+  if not is_kept(forecast, history, leg, i) {
     return is_boarding and is_reason(forecast, history.let_go, leg, @cause)
   }
 
@@ -175,13 +176,13 @@ fn on_leg(
     :missed
   } else if forecast.has_left(to) {
     history.let_go.first_where(told => told.stop == to and told.stands(forecast))?.cause
+  } else if i < history.spared_legs and forecast.ends_at(leg) is none {
+    none
   } else {
     drawback(forecast, leg)
   }
 
-  if reason is some(cause) {
-    return Setback.new(network, forecast, history, from, to, cause)
-  }
+  if reason is some(cause) { return Setback.new(forecast, history, from, to, cause) }
 
   // They're on board. A train that's restored after it was to go on has gone on without them.
   short = forecast.ends_at(leg)
@@ -194,23 +195,17 @@ fn on_leg(
   })
 
   end = got_off?.stop else try short
-  Setback.new(network, forecast, history, Place { stop: end }, end, :ends_short(end))
+  Setback.new(forecast, history, Place { stop: end }, end, :ends_short(end))
 }
 
 fn Setback.new(
-  network: Network,
   forecast: Forecast,
   history: History,
   from: Place,
   to: Stop,
   cause: Cause,
 ) -> Setback {
-  Setback {
-    from,
-    to,
-    cause,
-    has_got_off: walks.has_got_off(network, forecast, from, history.restarts),
-  }
+  Setback { from, to, cause, has_got_off: walks.has_got_off(forecast, from, history.restarts) }
 }
 
 // Returns why someone who could board this leg's train would lose it, as the reports stand.

@@ -123,3 +123,21 @@ fn News.next_ride(
   if train != to { return Leg { from: train, to: train } }
   if cause is :missed { legs.first_where(leg => leg.from == to) } else { none }
 }
+
+// Those who keep to a very late train could lose it with any news. So for the next minute, a walk
+// to another train starts no sooner than then. `late` is the setback that they're being spared.
+pub fn keep_waiting(
+  network: Network,
+  forecast: Forecast,
+  late: Setback,
+  edit restarts: List<Restart>,
+) {
+  if forecast.now < forecast.time_at(network, late.from) { return }
+  platform = forecast.platform_at(late.to, forecast.now)
+  restart = Restart { place: late.from, train: late.to, platform, time: forecast.now + 1 }
+  if restarts.last() is some(last) and Restart { ..last, time: restart.time } == restart {
+    _ = restarts.pop()
+  }
+
+  restarts.push(restart)
+}

@@ -124,9 +124,12 @@ pub fn Change.ready(self, network: Network, forecast: Forecast, restarts: [Resta
   time
 }
 
-// Whether those who arrived here have left their train to wait for another.
-pub fn has_got_off(network: Network, forecast: Forecast, from: Place, restarts: [Restart]) -> Bool {
-  back = Change { from, to: from.stop }
-  not from.is_origin
-    and not back.start(network, forecast, restarts, forecast.departure(from.stop)).is_aboard
+// Whether news has found them waiting for another train than the one that they arrived on.
+pub fn has_got_off(forecast: Forecast, from: Place, restarts: [Restart]) -> Bool {
+  not from.is_origin and restarts.any(restart => {
+    restart.place == from
+      and restart.train != from.stop
+      and restart.only_for is none
+      and restart.time > forecast.arrival(from.stop)
+  })
 }

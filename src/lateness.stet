@@ -1,0 +1,71 @@
+// Who keeps to a very late train, because their connection at the junction could wait for them.
+import ./forecast { Forecast }
+import ./journey { Outcome }
+import ./network { Group, Network, Stop }
+import ./setbacks { History, long_delay }
+import ./walks { Change }
+
+// The trains' times as things stand: without the dispatcher's holds, and with them.
+pub data Trains { reported: read Forecast, forecast: read Forecast }
+
+// Returns what becomes of a group, and whether they're riding on in a very late train.
+pub fn Trains.travel(
+  self,
+  network: Network,
+  trial: Forecast,
+  group: Group,
+  history: History,
+) -> (Outcome, Bool) {
+  spared_legs = @spared_legs(network, trial, group, history)
+  (journey.travel(network, trial, group, History { ..history, spared_legs }), spared_legs > 0)
+}
+
+// Returns how many legs the group keeps to however late they are, which are those before their
+// connection, or else none at all. `trial` is the forecast, or that with one hold changed.
+pub fn Trains.spared_legs(
+  self,
+  network: Network,
+  trial: Forecast,
+  group: Group,
+  history: History,
+) -> Size {
+  legs = group.legs
+  late = legs.find_where(leg => {
+    trial.lateness(leg.from) >= long_delay and not trial.has_left(leg.from)
+  }) else return 0
+
+  farther = legs[late + 1..].find_where(leg => network.call(leg.from).station == network.junction)
+  count = late + 1 + (farther else return 0)
+  connection = legs[count].from
+  if @forecast.has_left(connection) { return 0 }
+
+  // A hold that has been chosen for them mustn't change the answer, so it's taken off.
+  is_spared = if trial.departure(connection) > max(@reported.departure(connection), trial.now) {
+    var gone = copy trial
+    gone.runs[connection.train] = @reported.runs[connection.train]
+    gone.hold(connection, gone.now)
+    should_ride_on(network, gone, group, history, count)
+  } else {
+    should_ride_on(network, trial, group, history, count)
+  }
+
+  if is_spared { count } else { 0 }
+}
+
+// Whether they'd miss the train after this many legs, though it could wait for them within its
+// limit, and no route gets them home sooner than riding on and missing it.
+fn should_ride_on(
+  network: Network,
+  gone: Forecast,
+  group: Group,
+  history: History,
+  count: Size,
+) -> Bool {
+  (to, riding_on) = (group.legs[count].from, History { ..history, spared_legs: count })
+  setback = setbacks.first(network, gone, group.legs, riding_on) else return false
+  if setback.to != to or setback.cause != :missed { return false }
+  ready = Change { from: setback.from, to }.ready(network, gone, history.restarts)
+  if ready > network.call(to).planned.departs + network.call(to).hold_limit { return false }
+  by_any_route = journey.travel(network, gone, group, history)
+  not by_any_route.is_better_than(journey.travel(network, gone, group, riding_on))
+}
