@@ -12,7 +12,7 @@ pub spec fn sets_off(network: Network, forecast: Forecast, from: Place) -> Int {
 pub spec data Footing { train: Stop, platform: Size, time: Int, is_aboard: Bool }
 
 // Whether this news has a bearing on the walk to a train that leaves at that time.
-pub spec fn bears_on(
+spec fn bears_on(
   forecast: Forecast,
   restart: Restart,
   from: Place,
@@ -28,6 +28,19 @@ pub spec fn bears_on(
     }
 }
 
+pub spec fn is_last_news(
+  forecast: Forecast,
+  restarts: [Restart],
+  i: Int,
+  from: Place,
+  to: Stop,
+  leaving: Int,
+) -> Bool {
+  0 <= i < restarts.size
+    and bears_on(forecast, restarts[i], from, to, leaving)
+    and every j in i + 1..restarts.size { not bears_on(forecast, restarts[j], from, to, leaving) }
+}
+
 // Where that walk starts: where they arrive, or else where the last such news found them.
 pub spec fn walk_start(
   network: Network,
@@ -37,6 +50,15 @@ pub spec fn walk_start(
   to: Stop,
   leaving: Int,
 ) -> Footing? {
+  claim every i, news in restarts {
+    if result is some(start) and is_last_news(forecast, restarts, i, from, to, leaving) {
+      start.train == news.train
+        and start.platform == news.platform
+        and start.time >= news.time
+        and if start.is_aboard { start.train == from.stop }
+    }
+  }
+
   last = restarts.last() else {
     (train, is_aboard) = (from.stop, not from.is_origin)
     time = if is_aboard { forecast.arrives(train) } else { 0 }

@@ -3,7 +3,7 @@
 import ./clock { Time }
 import ./forecast { Forecast }
 import ./network { Network, Place, Stop }
-import ./routes { is_just_enough, walk_ends, walk_fits }
+import ./routes { is_just_enough, is_last_news, walk_ends, walk_fits, walk_start, walk_time }
 
 // Going from one train to another, at the same station.
 pub data Change { from: Place, to: Stop }
@@ -25,7 +25,7 @@ pub fn Change.start(
   restarts: [Restart],
   leaving: Time,
 ) -> Start {
-  claim routes.walk_start(network, forecast, @from, restarts, @to, leaving) is some(start)
+  claim walk_start(network, forecast, @from, restarts, @to, leaving) is some(start)
     and (start.train, start.platform) == (result.train, result.platform)
     and (start.time, start.is_aboard) == (result.time, result.is_aboard)
 
@@ -103,6 +103,20 @@ pub fn Change.is_made(self, network: Network, forecast: Forecast, restarts: [Res
   // **The full walk has to fit.**
   claim result == walk_fits(network, forecast, @from, restarts, @to)
 
+  // **Nobody is counted on a train that they couldn't walk to after the last news that they had.**
+  spec departs = forecast.departs(@to)
+  claim every i, news in restarts {
+    if result and is_last_news(forecast, restarts, i, @from, @to, departs) {
+      forecast.stands_at(@to, departs) is some(platform)
+        and if news.train == @to and (news.platform == platform or @to == @from.stop) {
+          news.time <= departs
+        } else {
+          walk_time(network, @from.stop, news.platform, platform) is some(walk)
+            and news.time + walk <= departs
+        }
+    }
+  }
+
   leaving = forecast.departure(@to)
   @walk_end(network, forecast, restarts, leaving) <= leaving
 }
@@ -115,6 +129,8 @@ pub fn Change.ready(self, network: Network, forecast: Forecast, restarts: [Resta
   departure = forecast.departure(@to)
   var time = departure
   loop {
+    invariant time >= departure
+
     end = @walk_end(network, forecast, restarts, time)
     if end <= time { break }
     time = end

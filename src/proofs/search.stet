@@ -81,11 +81,14 @@ spec fn Search.has_ridden(self, network: Network, forecast: Forecast, from: Stop
 
 // Whether it covers every call of each train after the one where that was boarded.
 spec fn Search.is_sound(self, network: Network, forecast: Forecast) -> Bool {
-  is_searchable(network, forecast) and @is_earliest_real(network, forecast) and every stop: Stop {
-    if @boarded_at.get(stop.train) is some(call) and call < stop.call {
-      @covers(network, forecast, stop)
+  @arrivals.size > 0
+    and is_searchable(network, forecast)
+    and @is_earliest_real(network, forecast)
+    and every stop: Stop {
+      if @boarded_at.get(stop.train) is some(call) and call < stop.call {
+        @covers(network, forecast, stop)
+      }
     }
-  }
 }
 
 spec fn can_catch(
