@@ -89,13 +89,7 @@ fn Change.walk_end(
 ) -> Time {
   claim walk_ends(network, forecast, @from, restarts, @to, leaving) == result
 
-  // A search tries many changes that have no restarts.
-  start = if restarts.is_empty() {
-    first_start(network, forecast, @from)
-  } else {
-    @start(network, forecast, restarts, leaving)
-  }
-
+  start = @start(network, forecast, restarts, leaving)
   @reach(network, forecast, start, forecast.platform_at(@to, leaving))
 }
 
