@@ -169,15 +169,19 @@ fn direct(network: Network, trains: Trains, group: Group, edit told: Told) {
   }
 
   forecast = trains.forecast
-  if told.detours.is_empty() and is_too_soon(network, forecast, group, told.history()) { return }
+  is_early = told.detours.is_empty() and is_too_soon(network, forecast, group, told.history())
+
+  // Even then, they may have just set off after a late train that has been moved.
+  if is_early and told.restarts.last()?.time != some(forecast.now) { return }
 
   unused = told.detours.split_off(told.begun_count(network, forecast))
   current = told.detours.last()?.journey else group
   (outcome, is_spared) = trains.travel(network, forecast, current, told.history())
   if is_spared and setbacks.first(network, forecast, current.legs, told.history()) is some(late) {
-    waiting.keep_waiting(network, forecast, late, edit told.restarts)
+    waiting.keep_waiting(forecast, late, edit told.restarts)
   }
 
+  if is_early { return }
   note_let_go(forecast, current, outcome, edit told.let_go)
   :rerouted(setback, route, _) = outcome else return
   var next = Detour.new(current, setback.from, route, forecast.now)

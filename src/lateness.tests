@@ -114,3 +114,14 @@ test "the connection can be two trains ahead" {
   var desk = rehearse("16:30")
   expect desk.press().contains("> Hold to 17:52 for F 0 0 45 0 advised")
 }
+
+test "those who followed it to another platform set off from there, if they lose it after all" {
+  set_up("16:40,F,A,departs,20\n16:45,F,A,platform 2,\n16:50,C,J,cancelled,")
+  add("timetable", "D,A,1,,17:01,\nD,B,1,19:00,,\nE,A,2,,17:01,\nE,B,1,19:30,,")
+  add(
+    "delays",
+    "16:30,D,A,cancelled,\n16:30,E,A,cancelled,\n16:50,D,A,restored,\n16:50,E,A,restored,",
+  )
+  var desk = rehearse("16:50")
+  expect desk.press().contains("F is 20 minutes late. Please take E at 17:01 from platform 2")
+}

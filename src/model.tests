@@ -112,7 +112,7 @@ fn Crowd.reactions(
   // it.
   if rides_on(network, was, group, self)
       and follow(network, was, group, self, none) is some((here, train, _))
-      and time_at(network, was, here) < time {
+      and (here.is_origin or time_at(network, was, here) < time) {
     turns.push((here, Turn { time, train, platform: platform(was, train, time) }))
   }
 

@@ -126,13 +126,8 @@ fn News.next_ride(
 
 // Those who keep to a very late train could lose it with any news. So for the next minute, a walk
 // to another train starts no sooner than then. `late` is the setback that they're being spared.
-pub fn keep_waiting(
-  network: Network,
-  forecast: Forecast,
-  late: Setback,
-  edit restarts: List<Restart>,
-) {
-  if forecast.now < forecast.time_at(network, late.from) { return }
+pub fn keep_waiting(forecast: Forecast, late: Setback, edit restarts: List<Restart>) {
+  if not late.from.is_origin and forecast.now < forecast.arrival(late.from.stop) { return }
   platform = forecast.platform_at(late.to, forecast.now)
   restart = Restart { place: late.from, train: late.to, platform, time: forecast.now + 1 }
   if restarts.last() is some(last) and Restart { ..last, time: restart.time } == restart {
