@@ -2,9 +2,9 @@
 
 A live board for a junction's dispatcher. When a late train threatens a connection, it weighs the minutes that a hold would save against the delay to everyone else, including the next available service and connections farther down the line. It counts down to each departure, records your choice, and lists what to tell the passengers who will miss out.
 
-Passengers *lose* a train if it's cancelled, ends short of their stop, or will leave 20 minutes late or more. They get a notice with the reason and the quickest route from there, which may still be that train.
+Passengers *lose* a train if it's cancelled, ends short of their stop, or will leave 20 minutes late or more. They get a notice with the reason and the quickest route from there, which may still be that train. They keep to a late train, though, if they'd miss a connection at the junction that could wait for them, and no route beats riding on and missing it. You're then asked about that hold as usual.
 
-If a train changes platform, its title and any directions say so, as in "platform 3 (not 2)". Walks are to and from the new platform, so a change can make or break a connection.
+If a train changes platform, its title and any directions say so, as in "platform 3 (not 2)". From the report's `time`, walks are to and from the new platform, so a change can make or break a connection. People wait at the platform of their next train, and if it's moved or lost, their walk starts again from there.
 
     stet build
     tmp/main example --rehearse 17:36    # try it: IC 204 is late, and three trains are about to leave
@@ -21,7 +21,7 @@ For a live board, give it just a folder that's dated today. A rehearsal starts t
 | + | Skip a minute, in a rehearsal |
 | q | Quit |
 
-"Min saved" and "min lost" are passenger-minutes at the ends of their journeys, compared with going. "Rescued" passengers get there only with the hold, and "stranded" ones only without it. A `!` beside your choice means that newer delays have overtaken it.
+"Min saved" and "min lost" are passenger-minutes at the ends of their journeys, compared with going. "Rescued" passengers get there only with the hold, and "stranded" ones only without it. Your hold stays among the options while it does anyone good, and is listed "as chosen" if it matches no connection. A `!` beside your choice means that news has overtaken it: the advice has changed, the hold no longer matches a connection, or it strands more people than the advice, by more than when you chose. Choose again to clear it.
 
 ## The folder
 It holds one day, as CSV files with these columns. [example/](example) has one of each. After midnight, write 24:10.
@@ -33,14 +33,24 @@ It holds one day, as CSV files with these columns. [example/](example) has one o
 | walks.csv | station, from, to, minutes | Between platforms, and the same both ways unless both are listed. `Fenby,*,*,3` is a station's default, and `*,*,*,3` is everyone's. |
 | groups.csv | passengers, journey | As in `30,Norhaven > IC 204 > Alder Junction > RB 31 > Kelby`. List those who don't change trains too, since they're the ones that a hold delays. |
 | delays.csv | time, train, station, event, minutes | The event is `arrives` or `departs`, or else `cancelled` or `restored` with `minutes` blank. Those two apply to the departure from that station and every later one, so a train can end short or start partway. Or it's `platform` and a name, as in `platform 3`, with `minutes` blank, which moves the train at that one station. Keep adding lines: it's read every second. They count in order of `time`. |
-| decisions-DATE.csv | time, train, choice, advice | The board writes this, and carries on from it after a restart. |
+| decisions-DATE.csv | time, train, choice, advice | The board writes this, and carries on from it after a restart. It adds two columns once a choice needs them: `margin` is how many more people it stranded than the advice, and `unmatched` is whether its hold matched no connection. |
 
 ## Where it falls short
 - If a newer report has a train reach a station no later than it was to leave the one before, it's taken to have left one timetabled running time earlier, and to have arrived by then. Any departure before that arrival stands, however quick it makes the trip. So a train can be shown doing a 13-minute run in one, and people who missed it can be counted on board.
 - `cancelled` and `restored` change no expected time. So a train that's restored after its expected departure is taken to have left, without those who'd been told that it was cancelled. If it's still to leave, add a `departs` line that says when.
 - A train can only be moved to a platform that the timetable has at that station. A report that names any other is skipped with a warning, and the board keeps the platform that it had.
-- A walk always starts when the passengers arrive. If their train is moved while they're waiting for it, no time is added for a second walk.
-- People who miss or lose their train at the junction are offered a hold of any other train there that would get them home sooner, or at all, within its limit. Missing or losing one at another station raises no such hold.
+- Nobody reports where people stand. A walk only starts again when their train is moved or lost. No other report does that, and nor does a choice. So if either changes their directions, the new walk is counted from their arrival or their last such news, and they may have less time than the board thinks.
+- People who miss or lose their train at the junction are offered a hold of any other train there that would get them home sooner, or at all, within its limit. That hold is just long enough for their walk, so a longer one isn't tried, even if it would let them catch the train farther on. Missing or losing one at another station raises no such hold, and no "Unless held", even if a hold that's on offer would rescue them.
+- Nobody is told to get off early, so people can be called stranded who could change at an earlier stop.
+- If a journey rides through its last station and comes back to it, and the train ends short there, its passengers are called stranded at their own destination.
+- A hold outweighs a later report from down the line, unless the train was also reported gone from the junction.
+- A train that's reported to have left early can still be offered a hold, until its timetabled minute.
+- Passengers are taken to have heard a report at its `time`, and to have done as the board would then have said. If it's written late, they may be counted on a train that they were never told to take. If its sender's clock is fast, they may be shown as stranded when they could have left, with no warning unless it's over five minutes. If their train turns out to have left before news that had sent them elsewhere, they aren't put back on it.
+- After midnight, a report dated 00:02 in place of 24:02 counts as the day's oldest, so it's overridden with no warning.
+- The warning about lost reports goes once delays.csv has as many as it had, even if they're different ones.
+- If the folder is replaced under a live board, a second board can start, and one can overwrite the other's choices.
+- On a large day, h or g pressed just as a train leaves can be recorded for the next train. One that's typed during startup is recorded unseen.
+- The worst days are slow, and the screen waits: over a minute, with 1,200 trains cancelled at the junction. Refusing a folder that's a year old can take minutes.
 
 [NOTES.md](NOTES.md) has the finer rules.
 
@@ -48,13 +58,13 @@ It holds one day, as CSV files with these columns. [example/](example) has one o
 These rules hold after every report, choice and minute. They share four gaps:
 - Reading the files, choosing which reports count so far, turning them into each train's times and cancellations, and putting the results into words on the screen are only tested. What each single report does is proved, as below.
 - A group follows its plan until it leaves by a route that the board gave it. Working out who has left that way, or has let a train go, is only tested. It's only proved that their journey still starts and ends at the plan's stations.
-- A walk is counted from the passengers' arrival, between the platforms as they're reported now. That goes for a change that's already over too, so moving a train later can alter who's counted as having caught another.
+- Which news starts a group's walk again, and where it finds them, is only tested. So is which groups keep to a very late train. The proofs take both as given.
 - It isn't proved that the program never crashes.
 
 The rules:
-- **Walks.** A group is counted as traveling to plan exactly when the full walk fits at every change, and it loses no train. Any route that's offered instead is checked for its walks on every call, and the board stops if one fails.
+- **Walks.** A group is counted as traveling to plan exactly when the full walk fits at every change, and it loses no train. A walk is from the platform that one train had when it arrived to the one that the next has when it leaves. If news has started it again, they're only counted on a train that they can walk to from the last such news. Any route that's offered instead is checked for its walks on every call, and the board stops if one fails.
 - **Cancellations.** Each `cancelled` or `restored` decides for its departure and every later one, and changes no time. No other report, and no hold, cancels or restores anything. Nobody is counted as riding a cancelled part of a run, and any route that's offered is checked for one on every call. A train that's cancelled at the junction is off the list.
-- **Platforms.** Each train is at the platform last reported for it at that station, or else the timetable's, whatever else is reported or held. It's always one that the timetable has there. A platform report changes no expected time.
+- **Platforms.** In each minute, a train is at the platform last reported for it by then at that station, or else the timetable's, whatever else is reported or held. It's always one that the timetable has there. A platform report changes no expected time.
 - **Losing a train.** A group is stopped at the first train that it misses or loses, in the order that NOTES.md gives, and for the right reason. Holds don't count as lateness. With no cancellation, no train 20 minutes late and none let go, nobody loses one.
 - **The next service.** From where a group first misses or loses a train, they're only offered trains that are still to leave, and no route by those arrives sooner. They're only called stranded if there's no such route. That doesn't consider getting off at an earlier station, or a hold that you haven't chosen.
 - **Limits.** A hold that's advised or recorded is after the timetabled departure and within that train's limit. No train's departure from the junction is put past its limit, unless it's reported to be that late anyway.
@@ -63,8 +73,8 @@ The rules:
 - **Delays carry on.** A report's or a hold's delay carries to the end of the line, less what long stops make up. A hold's does so even if a later station reports the train sooner, unless it's been reported gone from the junction.
 - **Reports.** They're kept in order of `time`, and in a tie the later line is newer.
 - **Trips.** Every trip between stations takes at least a minute, unless it takes none in the timetable. A report changes the times before its station only by the first rule under "Where it falls short".
-- **Decisions.** If the first train that a group will miss or lose is one that it misses at the junction, that train has a decision until it leaves, or the group leaves by another. This doesn't cover those who lose a train first: if theirs leaves their station 20 minutes late, their connection may get no decision.
-- **Advice.** Of the holds that were weighed and are within the limit, the advice is the best, or else to go, and it strands no more people than it rescues. A hold's four figures are the totals for the groups that are listed with it, and count stranded passengers as people, never as minutes. Finding the holds, their groups and what becomes of each group either way is only tested.
+- **Decisions.** If the first train that a group will miss or lose is one that it misses at the junction, that train has a decision until it leaves, or the group leaves by another. That goes for those who keep to a very late train too, but not for those who lose a train first.
+- **Advice.** Of the holds that were weighed and are within the limit, the advice is the best, or else to go, and it strands no more people than it rescues. A hold's four figures are the totals for the groups that are listed with it, and count stranded passengers as people, never as minutes. Finding the holds, including the one in force, their groups and what becomes of each group either way is only tested.
 - **Notices.** Every group that's counted as stranded or as needing another route has a notice, and the STRANDED count has each stranded passenger once.
 - **Saving.** A live board acts on a choice only once the record has been saved and synced. A key drops none of that board's earlier choices, a rehearsal saves nothing, and no other file is written. Reading the record back is only tested, and nothing here proves that a second board can't overwrite it.
 
@@ -72,6 +82,11 @@ The rules:
 - **Against a slow model, on generated railways** whose walks differ by platform and direction, on ordinary days, on days with cancellations and long delays, and on days with platform changes too:
   - which groups have left by another route, and so when their notice goes, and that nobody is put on a train that had gone before they were told of it
   - which groups have let a train go, and that with no news, a notice stays until their next train leaves
+  - which news starts a walk again, and which groups keep to a very late train
+  - that nobody whose train is moved or lost is counted on one that they can't walk to after the news
+  - that a platform report doesn't change who caught a train that left before it (this compares two boards)
+  - that the advice strands no more people than the hold in force
+  - which choices have a `!`, through reports, restarts and choosing again
   - which holds are weighed, in what order, which groups each affects, and what becomes of them either way
   - that those who are stranded at the junction are offered every train that could wait for them and get them home
   - that every line of delays.csv is applied to its train
@@ -79,6 +94,6 @@ The rules:
   - that a route has the fewest changes in a tie
   - a notice's words, its "Unless held" mark, its number of passengers and its place in the list
   - that the screen shows the STRANDED count, the notices, the countdown to the next choice, and the selected train's platform, countdown, advice and figures, through a shift of reports, keys and restarts
-- **By examples and damaged files:** reading the files, the comparison's "loses", which reports a rehearsal lets in, the warning about a report from the future, the `!` mark, the clock, and the rest of the screen and the keys.
+- **By examples and damaged files:** reading the files, the comparison's "loses", which reports a rehearsal lets in, the warning about a report from the future, the walks that such a report starts, the clock, and the rest of the screen and the keys.
 - **By simulation:** that a choice which was shown as recorded reads back after a kill, a power cut or a disk failure during its save.
-- **Speed.** With 1,800 trains, 10,000 groups and a whole day's delays at once, an update takes one or two seconds on four cores early in the day, and three to five late in it, and the screen waits for it. Each group that loses a train needs a route too, so with half of the trains 20 minutes late and a tenth cancelled, late in the day it takes about twice as long, and measured by hand, with delays of up to an hour everywhere or every train cancelled partway, about ten times. Moving every train to another platform at the junction adds little. The script prints those times, and only fails after a minute. Its hold limits are 5 minutes, and longer ones mean more holds to weigh: measured by hand, an hour for every train takes 5 seconds, four hours takes 30, and 9,999 minutes takes over a minute.
+- **Speed.** With 1,800 trains, 10,000 groups and a whole day's delays at once, an update takes one or two seconds on four cores early in the day, and three to five late in it, and the screen waits for it. Each group that loses a train needs a route too, so with half of the trains 20 minutes late and a tenth cancelled, late in the day it takes about twice as long, and measured by hand, with delays of up to an hour everywhere or every train cancelled partway, about ten times. Moving every train to another platform at the junction adds about a quarter. The script prints those times, and only fails after a minute. Its hold limits are 5 minutes, and longer ones mean more holds to weigh: measured by hand, an hour for every train takes 5 seconds, four hours takes 30, and 9,999 minutes takes over a minute.
