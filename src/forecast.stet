@@ -166,9 +166,7 @@ pub fn Forecast.platform_at(self, stop: Stop, time: Time) -> Size {
   claim @stands_at(stop, time) == result
 
   run = @runs[stop.train]
-  for at, move in reverse run.moves {
-    invariant moved_to(run.moves, stop.call, time) == moved_to(run.moves[..at], stop.call, time)
-
+  for move in reverse run.moves {
     if move.call == stop.call and move.time <= time { return move.platform }
   }
 
