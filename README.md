@@ -62,7 +62,7 @@ These rules hold after every report, choice and minute. They share four gaps:
 - It isn't proved that the program never crashes.
 
 The rules:
-- **Walks.** A group is counted as traveling to plan exactly when the full walk fits at every change, and it loses no train. A walk is from the platform that one train had when it arrived to the one that the next has when it leaves. If news has started it again, they're only counted on a train that they can walk to from the last such news. Any route that's offered instead is checked for its walks on every call, and the board stops if one fails.
+- **Walks.** A group is counted as traveling to plan exactly when the full walk fits at every change, and it loses no train. A walk is from the platform that one train had when it arrived to the one that the next has when it leaves. If news has started it again, they're only counted on a train that they can walk to from the last such news, or on the one that they arrived on, if that news was of it. Any route that's offered instead is checked for its walks on every call, and the board stops if one fails.
 - **Cancellations.** Each `cancelled` or `restored` decides for its departure and every later one, and changes no time. No other report, and no hold, cancels or restores anything. Nobody is counted as riding a cancelled part of a run, and any route that's offered is checked for one on every call. A train that's cancelled at the junction is off the list.
 - **Platforms.** In each minute, a train is at the platform last reported for it by then at that station, or else the timetable's, whatever else is reported or held. It's always one that the timetable has there. A platform report changes no expected time.
 - **Losing a train.** A group is stopped at the first train that it misses or loses, in the order that NOTES.md gives, and for the right reason. Holds don't count as lateness. With no cancellation, no train 20 minutes late and none let go, nobody loses one.

@@ -50,12 +50,10 @@ pub spec fn walk_start(
   to: Stop,
   leaving: Int,
 ) -> Footing? {
+  claim if result is some(start) and start.is_aboard { from == Place { stop: start.train } }
   claim every i, news in restarts {
     if result is some(start) and is_last_news(forecast, restarts, i, from, to, leaving) {
-      start.train == news.train
-        and start.platform == news.platform
-        and start.time >= news.time
-        and if start.is_aboard { start.train == from.stop }
+      start.train == news.train and start.platform == news.platform and start.time >= news.time
     }
   }
 

@@ -102,7 +102,7 @@ pub fn Change.is_made(self, network: Network, forecast: Forecast, restarts: [Res
   claim every i, news in restarts {
     if result and is_last_news(forecast, restarts, i, @from, @to, departs) {
       forecast.stands_at(@to, departs) is some(platform)
-        and if news.train == @to and (news.platform == platform or @to == @from.stop) {
+        and if news.train == @to and (news.platform == platform or @from == Place { stop: @to }) {
           news.time <= departs
         } else {
           walk_time(network, @from.stop, news.platform, platform) is some(walk)
