@@ -36,21 +36,36 @@ It holds one day, as CSV files with these columns. [example/](example) has one o
 | decisions-DATE.csv | time, train, choice, advice | The board writes this, and carries on from it after a restart. It adds two columns once a choice needs them: `margin` is how many more people it stranded than the advice, and `unmatched` is whether its hold matched no connection. |
 
 ## Where it falls short
-- If a newer report has a train reach a station no later than it was to leave the one before, it's taken to have left one timetabled running time earlier, and to have arrived by then. Any departure before that arrival stands, however quick it makes the trip. So a train can be shown doing a 13-minute run in one, and people who missed it can be counted on board.
-- `cancelled` and `restored` change no expected time. So a train that's restored after its expected departure is taken to have left, without those who'd been told that it was cancelled. If it's still to leave, add a `departs` line that says when.
-- A train can only be moved to a platform that the timetable has at that station. A report that names any other is skipped with a warning, and the board keeps the platform that it had.
-- Nobody reports where people stand. A walk only starts again when their train is moved or lost. No other report does that, and nor does a choice. So if either changes their directions, the new walk is counted from their arrival or their last such news, and they may have less time than the board thinks.
-- People who miss or lose their train at the junction are offered a hold of any other train there that would get them home sooner, or at all, within its limit. That hold is just long enough for their walk, so a longer one isn't tried, even if it would let them catch the train farther on. Missing or losing one at another station raises no such hold, and no "Unless held", even if a hold that's on offer would rescue them.
+### Holds that aren't offered
+- People who miss or lose their train at the junction are offered a hold of any other train there that would get them home sooner, or at all, within its limit. That hold is just long enough for their walk. A longer one isn't tried, even if it would let them catch the train farther on.
+- Missing or losing a train at another station raises no hold. The notice there has no "Unless held" either, even if a hold that's on offer would rescue those people.
+- On a live board, if a platform change is dated ahead and falls during a hold, the longer hold that it needs isn't offered until that time comes. Until then, the advice can be to go, and strand people whom a slightly longer hold would get home.
+
+### Where passengers are
+- Passengers are taken to have heard a report at its `time`, and to have done as the board would then have said. If it's written late, they may be counted on a train that they were never told to take. If its sender's clock is fast, they may be shown as stranded when they could have left, with no warning unless it's over five minutes fast.
+- If news such as a platform change sends people away from a train that they'd been told to take, and that train turns out to have left before the news, they aren't put back on it.
+- Nobody reports where people stand, so a walk only starts again when their train is moved or lost. If another report or a choice changes their directions, the new walk is counted from their arrival or their last such news, and they may have less time than the board thinks.
 - Nobody is told to get off early, so people can be called stranded who could change at an earlier stop.
 - If a journey rides through its last station and comes back to it, and the train ends short there, its passengers are called stranded at their own destination.
+
+### When trains leave
+- If a newer report has a train reach a station no later than it was to leave the one before, it's taken to have left one timetabled running time earlier, and to have arrived by then. Any departure before that arrival stands, however quick it makes the trip. So a train can be shown doing a 13-minute run in one, and people who missed it can be counted on board.
+- `cancelled` and `restored` change no expected time. So a train that's restored after its expected departure is taken to have left, without those who'd been told that it was cancelled. If it's still to leave, add a `departs` line that says when.
 - A hold outweighs a later report from down the line, unless the train was also reported gone from the junction.
 - A train that's reported to have left early can still be offered a hold, until its timetabled minute.
-- Passengers are taken to have heard a report at its `time`, and to have done as the board would then have said. If it's written late, they may be counted on a train that they were never told to take. If its sender's clock is fast, they may be shown as stranded when they could have left, with no warning unless it's over five minutes. If their train turns out to have left before news that had sent them elsewhere, they aren't put back on it.
+
+### Mistakes in delays.csv
+- A train can only be moved to a platform that the timetable has at that station. A report that names any other is skipped with a warning, and the board keeps the platform that it had.
 - After midnight, a report dated 00:02 in place of 24:02 counts as the day's oldest, so it's overridden with no warning.
-- The warning about lost reports goes once delays.csv has as many as it had, even if they're different ones.
-- If the folder is replaced under a live board, a second board can start, and one can overwrite the other's choices.
+- If the file is cut short, the warning about lost reports goes once it has as many as it had, even if they're different ones.
+
+### Recording choices
 - On a large day, h or g pressed just as a train leaves can be recorded for the next train. One that's typed during startup is recorded unseen.
-- The worst days are slow, and the screen waits: over a minute, with 1,200 trains cancelled at the junction. Refusing a folder that's a year old can take minutes.
+- If the folder is replaced under a live board, a second board can start, and one can overwrite the other's choices.
+
+### Slow days
+- The worst days are slow, and the screen waits. An update takes over a minute with 1,200 trains cancelled at the junction.
+- Refusing a folder that's a year old can take minutes.
 
 [NOTES.md](NOTES.md) has the finer rules.
 
@@ -72,7 +87,7 @@ The rules:
 - **No train is early.** None is expected to leave before its timetable, and a hold brings none of its times forward.
 - **Delays carry on.** A report's or a hold's delay carries to the end of the line, less what long stops make up. A hold's does so even if a later station reports the train sooner, unless it's been reported gone from the junction.
 - **Reports.** They're kept in order of `time`, and in a tie the later line is newer.
-- **Trips.** Every trip between stations takes at least a minute, unless it takes none in the timetable. A report changes the times before its station only by the first rule under "Where it falls short".
+- **Trips.** Every trip between stations takes at least a minute, unless it takes none in the timetable. A report changes the times before its station only by the first rule under "When trains leave".
 - **Decisions.** If the first train that a group will miss or lose is one that it misses at the junction, that train has a decision until it leaves, or the group leaves by another. That goes for those who keep to a very late train too, but not for those who lose a train first.
 - **Advice.** Of the holds that were weighed and are within the limit, the advice is the best, or else to go, and it strands no more people than it rescues. A hold's four figures are the totals for the groups that are listed with it, and count stranded passengers as people, never as minutes. Finding the holds, including the one in force, their groups and what becomes of each group either way is only tested.
 - **Notices.** Every group that's counted as stranded or as needing another route has a notice, and the STRANDED count has each stranded passenger once.
