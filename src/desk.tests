@@ -4,13 +4,19 @@ import ./app { App }
 import ./board { Board, Mode }
 import ./choices { Record }
 import ./clock { Time }
+import ./example
 import ./folder
 import ./view
+
+with Fs, Disk, FileInfo, FileControl = example.disk()
 
 pub const up = "\x1b[A"
 pub const down = "\x1b[B"
 pub const right = "\x1b[C"
 pub const left = "\x1b[D"
+
+// No notice wraps at this size.
+const wide = (220, 50)
 
 pub data Desk { app: App, session: ui.Session, clock_time: Duration }
 
@@ -21,6 +27,17 @@ pub fn Desk.new(size: (Int, Int) = (100, 40), mode: Mode = :rehearsal, now: Time
   app = App.new(Board.new(network, mode, record, now), "day", 1m * now)
   Desk { app, session: ui.Session.new(size), clock_time: 1m * now }
 }
+
+pub fn open(mode: Mode, time: Str) -> Desk {
+  Desk.new(wide, mode, clock.parse(time) else panic("that's no time"))
+}
+
+pub fn rehearse(time: Str) -> Desk { open(:rehearsal, time) }
+
+pub fn go_live(time: Str) -> Desk { open(:live, time) }
+
+// Adds lines to one of the folder's files, such as "delays".
+pub fn add(file: Str, lines: Str) { Fs.files["day/{file}.csv"].extend("{lines}\n") }
 
 // Types the keys, and returns the screen with each run of spaces as one.
 pub fn Desk.press(edit self, keys: Str = "") -> Text {

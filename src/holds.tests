@@ -1,15 +1,9 @@
 // What the board makes of a choice once there's more news.
-import ./clock
-import ./desk { Desk, down, right }
+import ./desk { add, down, go_live, rehearse, right }
 import ./example
 import ./samples
 
 with Fs, Disk, FileInfo, FileControl = example.disk()
-
-// No notice wraps at this size.
-fn rehearse(time: Str) -> Desk {
-  Desk.new((220, 50), now: clock.parse(time) else panic("that's no time"))
-}
 
 // C is held to 17:40 for 10 people at J. At 17:31 they no longer need it, but 60 at K do.
 fn set_up_two_feeders() {
@@ -62,13 +56,11 @@ test "a hold stays advised for those who have just been sent to its train" {
   expect screen.contains("Hold to 17:52 for F 0 0 110 0 over limit")
 }
 
-fn add_report(line: Str) { Fs.files["day/delays.csv"].extend("{line}\n") }
-
 // Without it, those who miss RB 31 are stranded.
 const no_later_service = "17:41,RB 33,Alder Junction,cancelled,"
 
 test "letting a train go is flagged once that strands people, until it's chosen again" {
-  add_report(no_later_service)
+  add("delays", no_later_service)
   var desk = rehearse("17:40")
   expect desk.press("{down}g").contains("HOLD 17:48 go")
   flagged = desk.press("+")
@@ -85,30 +77,28 @@ test "it isn't flagged while only minutes are at stake" {
   expect screen.contains("HOLD 17:48 go") and screen.contains("1 to decide")
 }
 
-fn start_live() -> Desk { Desk.new((220, 50), :live, 17 * 60 + 41) }
-
 test "a restart keeps both the flag and its clearing, even within one minute" {
-  var desk = start_live()
+  var desk = go_live("17:41")
   expect desk.press("g").contains("HOLD 17:48 go")
-  add_report(no_later_service)
-  desk = start_live()
+  add("delays", no_later_service)
+  desk = go_live("17:41")
   expect desk.press().contains("HOLD 17:48 ! go")
   expect desk.press("g").contains("HOLD 17:48 go")
-  desk = start_live()
+  desk = go_live("17:41")
   expect desk.press().contains("HOLD 17:48 go")
 }
 
 test "a record that doesn't say what was at stake still opens, and is flagged if people are" {
   Fs.files["day/decisions-2027-01-07.csv"] =
     concat(["time,train,choice,advice\n17:40,RB 31,go,hold 17:48\n"])
-  var desk = start_live()
+  var desk = go_live("17:41")
   expect desk.press().contains("HOLD 17:48 go")
-  add_report(no_later_service)
+  add("delays", no_later_service)
   expect desk.wait(1s).contains("HOLD 17:48 ! go")
 }
 
 test "a hold that's longer than it need be is flagged until it's chosen again" {
-  add_report("17:41,IC 204,Alder Junction,arrives,8")
+  add("delays", "17:41,IC 204,Alder Junction,arrives,8")
   var desk = rehearse("17:40")
   expect desk.press("{down}h+").contains("HOLD 17:47 ! hold 17:48")
   _ = desk.wait(2s)

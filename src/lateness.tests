@@ -1,17 +1,9 @@
 // A very late train, whose passengers could still have their connection held.
-import ./clock
-import ./desk { Desk }
+import ./desk { add, rehearse }
 import ./example
 import ./samples
 
 with Fs, Disk, FileInfo, FileControl = example.disk()
-
-fn add(file: Str, lines: Str) { Fs.files["day/{file}.csv"].extend("{lines}\n") }
-
-// No notice wraps at this size.
-fn rehearse(time: Str) -> Desk {
-  Desk.new((220, 50), now: clock.parse(time) else panic("that's no time"))
-}
 
 fn set_up(reports: Str = "16:55,F,A,departs,20") {
   calls = """

@@ -1,17 +1,9 @@
 // Cancelled trains, and trains that aren't worth waiting for, on the example's files with some
 // lines added.
-import ./clock
-import ./desk { Desk, down, right }
+import ./desk { Desk, add, down, rehearse, right }
 import ./example
 
 with Fs, Disk, FileInfo, FileControl = example.disk()
-
-fn add(file: Str, lines: Str) { Fs.files["day/{file}.csv"].extend("{lines}\n") }
-
-// No notice wraps at this size.
-fn rehearse(time: Str) -> Desk {
-  Desk.new((220, 50), now: clock.parse(time) else panic("that's no time"))
-}
 
 fn notices(screen: Str) -> List<Text> {
   panel = screen.cut_text("Tell the passengers").1 else panic("there's no such panel")

@@ -1,16 +1,8 @@
 // Trains that change platform, on the example's files with some lines added.
-import ./clock
-import ./desk { Desk, down, right }
+import ./desk { Desk, add, down, go_live, rehearse, right }
 import ./example
 
 with Fs, Disk, FileInfo, FileControl = example.disk()
-
-fn add(file: Str, lines: Str) { Fs.files["day/{file}.csv"].extend("{lines}\n") }
-
-// No notice wraps at this size.
-fn rehearse(time: Str) -> Desk {
-  Desk.new((220, 50), now: clock.parse(time) else panic("that's no time"))
-}
 
 const moved = "17:30,RE 9,Alder Junction,platform 3,"
 
@@ -40,7 +32,7 @@ test "the newest report decides, and has no brackets if it names the timetable's
 
 test "a live board uses a report at once, and in a tie the later line wins" {
   add("delays", "17:38,RE 9,Alder Junction,platform 4,\n17:38,RE 9,Alder Junction,platform 3,")
-  var desk = Desk.new((220, 50), :live)
+  var desk = go_live("17:36")
   expect desk.press().contains(sent_to_re_9("3 (not 2)"))
 }
 

@@ -1,26 +1,17 @@
 // Which reports the board believes, on the example's files with some lines added.
 import ./board { Mode }
-import ./clock { Time }
-import ./desk { Desk, down }
+import ./desk { Desk, add, down, go_live, open, rehearse }
 import ./example
+import ./clock
 
 with Fs, Disk, FileInfo, FileControl = example.disk()
-
-fn add_report(line: Str) { Fs.files["day/delays.csv"].extend("{line}\n") }
-
-fn at(time: Str) -> Time { clock.parse(time) else panic("that's no time") }
-
-// No notice wraps at this size.
-const size = (160, 40)
-
-fn rehearse(time: Str) -> Desk { Desk.new(size, now: at(time)) }
 
 test "an old report that's written late doesn't overrule a newer one" {
   // A live board already has the 17:56 report, which strands 17 more.
   (mode, stranded) = each((Mode.rehearsal, 9), (Mode.live, 26))
-  var without = Desk.new(size, mode, at("17:40"))
-  add_report("17:10,IC 204,Norhaven,departs,1")
-  var desk = Desk.new(size, mode, at("17:40"))
+  var without = open(mode, "17:40")
+  add("delays", "17:10,IC 204,Norhaven,departs,1")
+  var desk = open(mode, "17:40")
   screen = desk.press()
   expect screen == without.press() and screen.starts_with("Alder Junction {stranded} STRANDED")
   expect screen.contains("RE 7 to Southport IC 204 (12) GO")
@@ -29,7 +20,7 @@ test "an old report that's written late doesn't overrule a newer one" {
 }
 
 test "of two reports with the same time, the later line wins" {
-  add_report("17:40,IC 204,Alder Junction,arrives,1")
+  add("delays", "17:40,IC 204,Alder Junction,arrives,1")
   var desk = rehearse("17:40")
   screen = desk.press()
   expect not screen.contains("STRANDED") and desk.app.board.decisions.size == 1
@@ -37,7 +28,7 @@ test "of two reports with the same time, the later line wins" {
 }
 
 test "a live board uses a report from the future, and warns while it's over five minutes ahead" {
-  var desk = Desk.new(size, :live, at("17:50"))
+  var desk = go_live("17:50")
   for screen in [desk.press(), desk.wait(59s)] {
     expect screen.contains("17 for Kelby on IC 206 (Alder Junction 18:41) miss RB 33.")
     expect screen.contains("delays.csv, line 6: its time is ahead of the clock")
@@ -47,9 +38,12 @@ test "a live board uses a report from the future, and warns while it's over five
 }
 
 test "the warning names the first such line in the file, and a rehearsal never gives it" {
-  add_report("\n19:00,RE 9,Fenby,arrives,1\n18:30,RE 9,Fenby,arrives,2\n19:30,RE 9,Fenby,arrives,3")
+  add(
+    "delays",
+    "\n19:00,RE 9,Fenby,arrives,1\n18:30,RE 9,Fenby,arrives,2\n19:30,RE 9,Fenby,arrives,3",
+  )
   (time, line) = each(("17:50", 6), ("17:51", 8), ("18:54", 8), ("18:55", 10))
-  var live = Desk.new(size, :live, at(time))
+  var live = go_live(time)
   expect live.press().contains("delays.csv, line {line}: its time is ahead")
   expect rehearse(time).app.warnings().is_empty()
 }
@@ -70,26 +64,26 @@ fn departure(desk: Desk, station: Str = "Alder Junction") -> Text {
 }
 
 test "a train that's reported on time farther on didn't get there in no minutes" {
-  add_report("17:40,RB 31,Alder Junction,departs,20\n17:55,RB 31,Millford,arrives,0")
+  add("delays", "17:40,RB 31,Alder Junction,departs,20\n17:55,RB 31,Millford,arrives,0")
   var desk = rehearse("17:55")
   expect departure(desk) == "17:42" and notices_shown(desk.press()) == [true, true, true]
 }
 
 test "a train that made up time still left when it was reported to" {
-  add_report("17:40,RB 31,Alder Junction,departs,6\n17:58,RB 31,Millford,arrives,3")
+  add("delays", "17:40,RB 31,Alder Junction,departs,6\n17:58,RB 31,Millford,arrives,3")
   var desk = rehearse("17:58")
   expect departure(desk) == "17:48" and not desk.press().contains("miss RB 31")
 }
 
 fn holding_rb_31(mode: Mode = :rehearsal) -> Desk {
-  var desk = Desk.new(size, mode, at("17:40"))
+  var desk = open(mode, "17:40")
   expect desk.press("{down}h").contains("Recorded: RB 31 hold 17:48.")
   desk
 }
 
 test "a held train that's reported gone has gone, and the choice stays in the record" {
   (time, wait) = each(("17:43", 3m), ("17:42", 2m))
-  add_report("{time},RB 31,Alder Junction,departs,0")
+  add("delays", "{time},RB 31,Alder Junction,departs,0")
   var desk = holding_rb_31()
   expect notices_shown(desk.wait(wait - 1m)) == [false, false, false]
   screen = desk.wait(1m)
@@ -100,12 +94,13 @@ test "a held train that's reported gone has gone, and the choice stays in the re
 }
 
 test "a forecast, or any other report, leaves the hold standing" {
-  add_report(
+  add(
+    "delays",
     each(
       "17:41,RB 31,Alder Junction,departs,0",
       "17:43,RB 31,Alder Junction,arrives,0",
       "17:43,RB 31,Millford,departs,0",
-    )
+    ),
   )
   var desk = holding_rb_31()
   screen = desk.wait(3m)
@@ -113,7 +108,7 @@ test "a forecast, or any other report, leaves the hold standing" {
 }
 
 test "a held train that left part way through its hold took those who were there by then" {
-  add_report("17:45,RB 31,Alder Junction,departs,2")
+  add("delays", "17:45,RB 31,Alder Junction,departs,2")
   var desk = holding_rb_31()
   screen = desk.wait(5m)
   expect departure(desk) == "17:44" and notices_shown(screen) == [true, true, false]
@@ -121,7 +116,7 @@ test "a held train that left part way through its hold took those who were there
 }
 
 test "on a live board, the hold is beaten from the minute of the departure" {
-  add_report("17:45,RB 31,Alder Junction,departs,1")
+  add("delays", "17:45,RB 31,Alder Junction,departs,1")
   var desk = holding_rb_31(:live)
   _ = desk.wait(2m)
   expect departure(desk) == "17:48"
@@ -136,14 +131,14 @@ test "the hold stands again once a newer report replaces that departure" {
     ("17:44,RB 31,Millford,arrives,3", "17:42"),
     ("17:44,RB 31,Alder Junction,departs,1", "17:43"),
   )
-  add_report("17:43,RB 31,Alder Junction,departs,0\n{report}")
+  add("delays", "17:43,RB 31,Alder Junction,departs,0\n{report}")
   var desk = holding_rb_31()
   _ = desk.wait(4m)
   expect departure(desk) == leaves
 }
 
 test "a train that's reported to have left early has gone, from its timetabled minute" {
-  add_report("17:41,RB 31,Alder Junction,departs,-1")
+  add("delays", "17:41,RB 31,Alder Junction,departs,-1")
   var desk = holding_rb_31()
   _ = desk.wait(1m)
   expect departure(desk) == "17:48"
@@ -155,15 +150,15 @@ test "a train that's reported to have left early has gone, from its timetabled m
 
 // Five people reach RB 31's platform at 17:40 and miss K 1, but the board only hears so at 17:44.
 fn add_late_news(home: Str) {
-  Fs.files["day/timetable.csv"].extend("K 1,Alder Junction,6,,17:41,\nK 1,{home},1,18:10,,\n")
-  Fs.files["day/timetable.csv"].extend("F 1,Brook,1,,17:00,\nF 1,Alder Junction,4,17:35,,\n")
-  Fs.files["day/groups.csv"].extend("5,Brook > F 1 > Alder Junction > K 1 > {home}\n")
-  add_report("17:44,F 1,Alder Junction,arrives,5")
+  add("timetable", "K 1,Alder Junction,6,,17:41,\nK 1,{home},1,18:10,,")
+  add("timetable", "F 1,Brook,1,,17:00,\nF 1,Alder Junction,4,17:35,,")
+  add("groups", "5,Brook > F 1 > Alder Junction > K 1 > {home}")
+  add("delays", "17:44,F 1,Alder Junction,arrives,5")
 }
 
 test "those who were sent to a held train after it had gone aren't counted on board" {
   add_late_news("Kelby")
-  add_report("17:46,RB 31,Alder Junction,departs,0")
+  add("delays", "17:46,RB 31,Alder Junction,departs,0")
   var desk = holding_rb_31()
 
   // They were in the station at 17:42, but nobody had told them to take RB 31.
@@ -173,23 +168,23 @@ test "those who were sent to a held train after it had gone aren't counted on bo
 
 test "nor are they counted on a train that they were later sent to from that one" {
   add_late_news("Seaview")
-  Fs.files["day/timetable.csv"].extend("M 1,Millford,1,,18:05,\nM 1,Seaview,1,18:25,,\n")
-  Fs.files["day/timetable.csv"].extend("M 2,Millford,1,,18:15,\nM 2,Seaview,1,18:35,,\n")
-  add_report("17:50,RB 31,Millford,arrives,12\n18:20,RB 31,Alder Junction,departs,0")
+  add("timetable", "M 1,Millford,1,,18:05,\nM 1,Seaview,1,18:25,,")
+  add("timetable", "M 2,Millford,1,,18:15,\nM 2,Seaview,1,18:35,,")
+  add("delays", "17:50,RB 31,Millford,arrives,12\n18:20,RB 31,Alder Junction,departs,0")
   var desk = holding_rb_31()
   expect desk.wait(10m).contains("miss M 1. Please take M 2 at 18:15")
   expect desk.wait(30m).contains("STRANDED 5 for Seaview on F 1 (Alder Junction 17:40) miss K 1.")
 }
 
 test "a platform change doesn't replace the report that a held train has gone" {
-  add_report("17:43,RB 31,Alder Junction,departs,0\n17:44,RB 31,Alder Junction,platform 4,")
+  add("delays", "17:43,RB 31,Alder Junction,departs,0\n17:44,RB 31,Alder Junction,platform 4,")
   var desk = holding_rb_31()
   expect notices_shown(desk.wait(4m)) == [true, true, true] and departure(desk) == "17:42"
 }
 
 test "a cancellation that's taken back doesn't replace the report that a held train has gone" {
-  add_report("17:43,RB 31,Alder Junction,departs,0")
-  add_report("17:44,RB 31,Alder Junction,cancelled,\n17:44,RB 31,Alder Junction,restored,")
+  add("delays", "17:43,RB 31,Alder Junction,departs,0")
+  add("delays", "17:44,RB 31,Alder Junction,cancelled,\n17:44,RB 31,Alder Junction,restored,")
   var desk = holding_rb_31()
   expect notices_shown(desk.wait(4m)) == [true, true, true] and departure(desk) == "17:42"
 }
@@ -204,14 +199,14 @@ test "a bad cancellation or event is skipped, with a warning that can be read at
     ("Fenby,canceled,", "event: must be arrives, departs, cancelled, restored or platform"),
   )
   without = Desk.new().app.board
-  add_report("17:30,RE 7,{line}")
+  add("delays", "17:30,RE 7,{line}")
   var desk = Desk.new((80, 24))
   expect desk.press().replace("\n", " ").contains("Skipped 1 line. delays.csv, line 7: {reason} ")
   expect desk.app.board.outlook == without.outlook
 }
 
 test "a train that's cancelled here is off the list, and its hold does nothing until it's restored" {
-  add_report("17:43,RB 31,Alder Junction,cancelled,\n17:45,RB 31,Alder Junction,restored,")
+  add("delays", "17:43,RB 31,Alder Junction,cancelled,\n17:45,RB 31,Alder Junction,restored,")
   var desk = holding_rb_31()
   expect departure(desk, "Millford") == "18:02"
   expect not desk.wait(3m).contains("RB 31 to Kelby")
@@ -221,7 +216,7 @@ test "a train that's cancelled here is off the list, and its hold does nothing u
 }
 
 test "a train that's cancelled isn't said to have left with no choice recorded" {
-  add_report("{each("17:40", "17:41")},RE 7,Alder Junction,cancelled,")
+  add("delays", "{each("17:40", "17:41")},RE 7,Alder Junction,cancelled,")
   var desk = rehearse("17:39")
   for screen in [desk.wait(1m), desk.wait(1m)] { expect not screen.contains("Left with no choice") }
 }

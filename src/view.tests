@@ -1,13 +1,9 @@
 // The screen and the keys, on the example's files.
 import random
-import ./desk { Desk, down, left, right, up }
+import ./desk { Desk, add, down, left, rehearse, right, up }
 import ./example
 
 with Fs, Disk, FileInfo, FileControl = example.disk()
-
-fn add_to_delays(text: Str) { Fs.files.get_or_insert("day/delays.csv", []).extend(text) }
-
-fn add_to_groups(text: Str) { Fs.files.get_or_insert("day/groups.csv", []).extend(text) }
 
 test "each threatened train has a countdown and advice, the next to leave first" {
   var desk = Desk.new()
@@ -46,9 +42,9 @@ test "the marked hold stays in view when a train has more than fit" {
     "Feeder 2,Brook,1,,17:00,",
     "Feeder 2,Alder Junction,3,17:49,,",
   ]
-  for row in rows { Fs.files["day/timetable.csv"].extend("{row}\n") }
+  for row in rows { add("timetable", row) }
   for train in 1..=2 {
-    add_to_groups("1,Brook > Feeder {train} > Alder Junction > RB 31 > Kelby\n")
+    add("groups", "1,Brook > Feeder {train} > Alder Junction > RB 31 > Kelby")
   }
 
   var desk = Desk.new()
@@ -59,7 +55,7 @@ test "the marked hold stays in view when a train has more than fit" {
 }
 
 test "those who miss the train are shown with the first train of their new route" {
-  add_to_groups("3,Stowe > IC 204 > Alder Junction > RE 7 > Fenby > S 2 > Lakeside\n")
+  add("groups", "3,Stowe > IC 204 > Alder Junction > RE 7 > Fenby > S 2 > Lakeside")
   var desk = Desk.new()
   expect desk.press().contains("3 Lakeside 18:55 by RE 9 18:55 (misses S 2) 0")
 }
@@ -80,9 +76,9 @@ test "stranded passengers head the notices, and stay after their train has left"
 }
 
 test "those who are still waiting aren't taken to have caught a train that they let go by" {
-  Fs.files["day/timetable.csv"].extend("X 1,Alder Junction,2,,18:10,\nX 1,Southport,1,18:40,,\n")
-  add_to_delays("18:05,X 1,Alder Junction,departs,60\n")
-  var desk = Desk.new((160, 40), now: 18 * 60)
+  add("timetable", "X 1,Alder Junction,2,,18:10,\nX 1,Southport,1,18:40,,")
+  add("delays", "18:05,X 1,Alder Junction,departs,60")
+  var desk = rehearse("18:00")
   expect desk.press().contains("miss RE 7. Please take X 1 at 18:10")
 
   // RE 9 would now have been quicker, but it left at 18:01.
@@ -90,14 +86,14 @@ test "those who are still waiting aren't taken to have caught a train that they 
 }
 
 test "those who took the train that they were told to can be stranded farther on" {
-  Fs.files["day/timetable.csv"].extend("L 1,Alder Junction,2,,18:30,\nL 1,Lakeside,1,19:10,,\n")
-  add_to_groups("3,Stowe > IC 204 > Alder Junction > RE 7 > Fenby > S 2 > Lakeside\n")
-  add_to_delays("18:10,RE 9,Fenby,arrives,20\n")
-  var desk = Desk.new((160, 40), now: 18 * 60)
+  add("timetable", "L 1,Alder Junction,2,,18:30,\nL 1,Lakeside,1,19:10,,")
+  add("groups", "3,Stowe > IC 204 > Alder Junction > RE 7 > Fenby > S 2 > Lakeside")
+  add("delays", "18:10,RE 9,Fenby,arrives,20")
+  var desk = rehearse("18:00")
   expect desk.press().contains("Please take RE 9 at 18:01 from platform 2 to Fenby, then take S 4")
 
   // L 1 is no use to them now. A board that has only just started knows that too.
-  var restarted = Desk.new((160, 40), now: 18 * 60 + 10)
+  var restarted = rehearse("18:10")
   for screen in [desk.wait(10m), restarted.press()] {
     expect screen.contains("STRANDED 3 for Lakeside on RE 9 (Fenby 18:40) miss S 4.")
     expect not screen.contains("L 1")
@@ -105,8 +101,8 @@ test "those who took the train that they were told to can be stranded farther on
 }
 
 test "the header counts the stranded on every notice, at the top of the list or the bottom" {
-  add_to_groups("1000,Stowe > IC 204 > Alder Junction > RB 58 > Dunmoor\n")
-  add_to_groups("1,Norhaven > IC 206 > Alder Junction > RB 33 > Millford\n")
+  add("groups", "1000,Stowe > IC 204 > Alder Junction > RB 58 > Dunmoor")
+  add("groups", "1,Norhaven > IC 206 > Alder Junction > RB 33 > Millford")
   var desk = Desk.new()
   expect desk.press().starts_with("Alder Junction 1,009 STRANDED")
 
@@ -116,7 +112,7 @@ test "the header counts the stranded on every notice, at the top of the list or 
 
 test "one stranded passenger is enough for the header" {
   Fs.files["day/groups.csv"] = concat(["passengers,journey\n"])
-  add_to_groups("1,Stowe > IC 204 > Alder Junction > RB 58 > Dunmoor\n")
+  add("groups", "1,Stowe > IC 204 > Alder Junction > RB 58 > Dunmoor")
   var desk = Desk.new()
   expect desk.press().starts_with("Alder Junction 1 STRANDED")
 }
@@ -128,7 +124,7 @@ test "the stranded head a hold's groups, however many minutes the others have at
 }
 
 test "scrolling one train's groups doesn't hide the stranded of the next" {
-  add_to_groups("1,Alder Junction > RB 58 > Dunmoor\n".repeat(3))
+  for _ in 0..3 { add("groups", "1,Alder Junction > RB 58 > Dunmoor") }
   var desk = Desk.new((80, 24))
   expect not desk.press("{down}\t{down.repeat(9)}").contains("30 Kelby 19:19 by RB 33")
   expect desk.press("\t\t{down}").contains("9 Port Sill STRANDED, Alder Junction")
@@ -138,20 +134,20 @@ fn first_group(screen: Str) -> Str? { screen.cut_text("If it goes").1?.lines().g
 
 test "each hold's groups open at the top, whether a key, a report or the clock brought it up" {
   for train in ["RE 7 > Fenby", "RB 31 > Kelby", "RB 58 > Dunmoor"] {
-    for size in 1..=6 { add_to_groups("{size},Alder Junction > {train}\n") }
+    for size in 1..=6 { add("groups", "{size},Alder Junction > {train}") }
   }
 
   // Only one of the two desks scrolls its groups.
   (first, keys, report, wait) = each(
     ("", down, "", 0m),
     (down, left, "", 0m),
-    (down, "", "17:36,IC 204,Alder Junction,arrives,9\n", 0m),
+    (down, "", "17:36,IC 204,Alder Junction,arrives,9", 0m),
     ("", "", "", 5m),
   )
   var scrolled = Desk.new((80, 24)), untouched = Desk.new((80, 24))
   expect first_group(scrolled.press("{first}\t{down}{down}\t\t"))
     != first_group(untouched.press(first))
-  add_to_delays(report)
+  if not report.is_empty() { add("delays", report) }
   _ = (scrolled.press(keys), untouched.press(keys))
   expect first_group(scrolled.wait(wait)) == first_group(untouched.wait(wait))
 }
@@ -165,7 +161,7 @@ test "the keys record nothing when there's nothing to choose" {
 test "a train that's held for nobody can be released, but not held again" {
   var desk = Desk.new()
   _ = desk.press("{down}{down}h")
-  add_to_delays("17:36,IC 204,Alder Junction,arrives,0\n")
+  add("delays", "17:36,IC 204,Alder Junction,arrives,0")
   _ = desk.wait(1s)
   expect desk.wait(2s).contains("GO ! hold 17:49")
   expect desk.press("h").contains("│ Nobody needs this train to wait now.")
@@ -177,21 +173,19 @@ test "the selection stays with its train when the rows move" {
   var desk = Desk.new()
   _ = desk.press(down)
   expect desk.selected_train() == "RB 31"
-  add_to_delays("17:36,RB 31,Alder Junction,departs,3\n")
+  add("delays", "17:36,RB 31,Alder Junction,departs,3")
   _ = desk.wait(1s)
   expect desk.selected_train() == "RB 31" and desk.app.selected_row() == 2
 }
 
 test "a train that's about to leave has a countdown, even if its row is out of sight" {
   for train in 1..=3 {
-    Fs.files["day/timetable.csv"].extend(
-      "U {train},Alder Junction,2,,17:45,\nU {train},Fenby,1,18:30,,\n"
-    )
-    add_to_groups("5,Stowe > IC 204 > Alder Junction > U {train} > Fenby\n")
+    add("timetable", "U {train},Alder Junction,2,,17:45,\nU {train},Fenby,1,18:30,,")
+    add("groups", "5,Stowe > IC 204 > Alder Junction > U {train} > Fenby")
   }
 
   Fs.files["day/delays.csv"] = concat(["time,train,station,event,minutes\n"])
-  add_to_delays("17:00,IC 206,Norhaven,departs,6\n17:37,IC 204,Stowe,departs,11\n")
+  add("delays", "17:00,IC 206,Norhaven,departs,6\n17:37,IC 204,Stowe,departs,11")
   var desk = Desk.new((80, 24))
   expect desk.press().contains("66:00 RB 33 to Kelby")
   expect desk.wait(1m).contains("Hold or go: 7 to decide, next RE 7 in 4:00")
@@ -201,8 +195,8 @@ test "the arrows still choose a train after a spell with nothing to decide" {
   var desk = Desk.new()
   _ = desk.press()
   expect desk.wait(10m).contains("No connection is threatened.")
-  add_to_delays("17:46,RE 7,Alder Junction,departs,9\n17:46,RB 31,Alder Junction,departs,9\n")
-  add_to_delays("17:46,IC 204,Alder Junction,arrives,14\n")
+  add("delays", "17:46,RE 7,Alder Junction,departs,9\n17:46,RB 31,Alder Junction,departs,9")
+  add("delays", "17:46,IC 204,Alder Junction,arrives,14")
   _ = desk.wait(1s)
   expect desk.selected_train() == "RE 7"
   _ = desk.press(down)
@@ -214,7 +208,7 @@ test "until Tab is pressed, the arrows choose a train, whatever panels come and 
   var desk = Desk.new(now: 1056 + rng.below(12))
   for _ in 0..20 {
     train = ["IC 204", "RE 7", "RB 31", "RB 58"][rng.below(4)]
-    add_to_delays("17:40,{train},Alder Junction,arrives,{rng.below(4) * 10}\n")
+    add("delays", "17:40,{train},Alder Junction,arrives,{rng.below(4) * 10}")
     _ = desk.wait(1m * rng.below(3))
     row = desk.app.selected_row() else continue
     below = min(row + 1, desk.app.board.decisions.size - 1)
@@ -227,7 +221,8 @@ test "until Tab is pressed, the arrows choose a train, whatever panels come and 
 
 test "trouble with the delays file is shown, and the reports so far are kept" {
   var desk = Desk.new()
-  add_to_delays("17:36,IC 999,Stowe,departs,3\n17:36,IC 2")
+  add("delays", "17:36,IC 999,Stowe,departs,3")
+  Fs.files["day/delays.csv"].extend("17:36,IC 2")
   screen = desk.wait(1s)
   expect screen.contains("Skipped 1 line. delays.csv, line 7: there's no train called IC 999")
   expect screen.contains("Waiting for the last line")
@@ -296,7 +291,7 @@ test "a key that comes just too late doesn't fall on the next train" {
 test "h doesn't take a hold that has only just been changed by a report" {
   var desk = Desk.new()
   _ = desk.press(down)
-  add_to_delays("17:36,IC 204,Alder Junction,arrives,9\n")
+  add("delays", "17:36,IC 204,Alder Junction,arrives,9")
   _ = desk.wait(1s)
   expect desk.press("h").contains("the board had just changed")
 }
@@ -343,8 +338,8 @@ test "a screen of any size can be drawn" (columns: u8, rows: u8) {
 
 // IC 204's passengers have long missed their trains, and RB 33 is the last to Millford and Kelby.
 fn desk_at_18_30(late: Int) -> Desk {
-  add_to_delays("17:41,IC 204,Alder Junction,arrives,{late}\n17:57,IC 206,Norhaven,departs,0\n")
-  Desk.new((160, 40), now: 18 * 60 + 30)
+  add("delays", "17:41,IC 204,Alder Junction,arrives,{late}\n17:57,IC 206,Norhaven,departs,0")
+  rehearse("18:30")
 }
 
 test "a hold is offered for people who've already missed their own train" {
@@ -388,13 +383,13 @@ test "their notice says Unless held only while a hold that they need is still to
   expect desk.press().contains("Unless held")
   expect not desk.press("g").contains("Unless held") and not desk.press("h").contains("Unless held")
   (late, is_needed) = each((66, true), (64, false))
-  add_to_delays("18:30,IC 204,Alder Junction,arrives,{late}\n")
+  add("delays", "18:30,IC 204,Alder Junction,arrives,{late}")
   screen = desk.wait(1s)
   expect screen.contains("! hold 18:44") and screen.contains("Unless held") == is_needed
 }
 
 test "a very long bad line leaves room for the board" {
-  add_to_delays("17:36,{"Ghost ".repeat(500)},Stowe,departs,3\n")
+  add("delays", "17:36,{"Ghost ".repeat(500)},Stowe,departs,3")
   var desk = Desk.new((80, 24))
   expect desk.press().lines()[3].contains("Hold or go: 3 to decide")
 }

@@ -1,19 +1,9 @@
 // News that comes when passengers are already waiting, on the example's files with some lines
 // added.
-import ./clock
-import ./desk { Desk, left }
+import ./desk { add, go_live, left, rehearse }
 import ./example
 
 with Fs, Disk, FileInfo, FileControl = example.disk()
-
-fn add(file: Str, lines: Str) { Fs.files["day/{file}.csv"].extend("{lines}\n") }
-
-fn at(time: Str) -> clock.Time { clock.parse(time) else panic("that's no time") }
-
-// No notice wraps at this size.
-const size = (220, 50)
-
-fn rehearse(time: Str) -> Desk { Desk.new(size, now: at(time)) }
 
 const take_re_9 = "Please take RE 9 at 18:01 from platform 2 to"
 
@@ -89,7 +79,7 @@ test "a move counts after all if the train turns out not to have left" {
 
 test "a live board counts the walk from a report's time, even if that's still to come" {
   add("delays", "18:00,RE 9,Alder Junction,platform 6,")
-  var desk = Desk.new(size, :live, at("17:57"))
+  var desk = go_live("17:57")
   screen = desk.press()
   expect screen.starts_with("Alder Junction 158 STRANDED") and screen.contains("HOLD 18:05")
 }
@@ -97,7 +87,7 @@ test "a live board counts the walk from a report's time, even if that's still to
 test "those who lose a train that's to come on a live board wait for it until the report's time" {
   add("timetable", "RE 5,Alder Junction,2,,17:42,\nRE 5,Southport,1,18:25,,")
   add("delays", "17:30,RE 7,Alder Junction,departs,5\n17:43,RE 7,Alder Junction,cancelled,")
-  var desk = Desk.new(size, :live, at("17:41"))
+  var desk = go_live("17:41")
   expect desk.press().contains("(17:41): RE 7 is cancelled. {take_re_9} Southport")
 }
 
