@@ -5,7 +5,7 @@ import ./choices { Choice }
 import ./decision { Plan }
 import ./forecast { Report }
 import ./loading
-import ./model { Crowd }
+import ./model { Crowd, Holds }
 import ./network { Leg, Network, Place, Stop }
 import ./samples { Day, report_line }
 
@@ -22,20 +22,16 @@ fn choose(edit rng: random.Rng, edit board: Board) {
   board.set_record(record)
 }
 
-// The day with every hold that stands, or with one train leaving at another time.
-fn day(board: Board, instead: (Stop, Time)? = none) -> Forecast {
+fn holds_on(board: Board) -> Holds {
   reports = board.feed.entries.map(entry => (entry.reported_at, entry.report))
-  var forecast = board.outlook.reported
-  var holds = model.standing_holds(board.network, board.record.holds(), reports)
-  if instead is some((stop, until)) { holds[stop] = until }
-  for held, until in holds { forecast.hold(held, until) }
-  forecast
+  standing = model.standing_holds(board.network, board.record.holds(), reports)
+  Holds { reported: board.outlook.reported, standing }
 }
 
 // Returns how many groups are on a detour that has gone wrong in its turn.
 fn check(board: Board, crowd: Crowd) -> Int {
-  (network, forecast) = (board.network, board.outlook.forecast)
-  expect forecast == day(board)
+  (network, forecast, holds) = (board.network, board.outlook.forecast, holds_on(board))
+  expect forecast == holds.day()
   var twice_missed = 0
   for i, group in network.groups {
     outcome = board.outlook.outcomes[i]
@@ -48,9 +44,9 @@ fn check(board: Board, crowd: Crowd) -> Int {
   }
 
   for decision in board.decisions {
-    gone = day(board, (decision.stop, board.now))
+    gone = holds.day_with(decision.stop, board.now)
     for hold in decision.holds {
-      held = day(board, (decision.stop, hold.until))
+      held = holds.day_with(decision.stop, hold.until)
       expect hold.balance == model.weigh(network, gone, held, crowd)
     }
   }
@@ -61,7 +57,7 @@ fn check(board: Board, crowd: Crowd) -> Int {
 // Tries every hold of every train for those who are stranded at the junction, and expects to be
 // offered each train that would get them home. Returns how many of those aren't their own train.
 fn check_rescues(board: Board, crowd: Crowd) -> Int {
-  (network, forecast) = (board.network, board.outlook.forecast)
+  (network, forecast, holds) = (board.network, board.outlook.forecast, holds_on(board))
   var rescues = 0
   for i, group in network.groups {
     :stranded(setback) = board.outlook.outcomes[i] else continue
@@ -70,7 +66,7 @@ fn check_rescues(board: Board, crowd: Crowd) -> Int {
       (call, leaves) = (network.call(stop), model.times(forecast, stop).departs)
       if leaves <= board.now or model.is_cancelled(forecast, stop) { continue }
       for until in leaves + 1..=call.planned.departs + call.hold_limit {
-        held = day(board, (stop, until))
+        held = holds.day_with(stop, until)
         if not model.can_change(
           network,
           held,
@@ -107,19 +103,19 @@ fn stranded_count(board: Board, forecast: Forecast, crowd: Crowd) -> Int {
 // Expects following the advice to strand no more people than leaving things as they are, and a hold
 // to stay an option while it does anyone good. Returns how many of those are for no connection.
 fn check_holds_in_force(board: Board, crowd: Crowd) -> Int {
-  (network, forecast) = (board.network, board.outlook.forecast)
+  (network, forecast, holds) = (board.network, board.outlook.forecast, holds_on(board))
   var unmatched = 0
   for stop in network.stations[network.junction].stops {
     leaves = model.times(forecast, stop).departs
     if leaves <= max(model.times(board.outlook.reported, stop).departs, board.now) { continue }
     [decision] = board.decisions.filter(decision => decision.stop == stop)
       else panic("a train that's being held is on the list")
-    gone = day(board, (stop, board.now))
-    advised = if decision.advice() is :hold(until) { day(board, (stop, until)) } else { gone }
+    gone = holds.day_with(stop, board.now)
+    advised = if decision.advice() is :hold(until) { holds.day_with(stop, until) } else { gone }
     expect stranded_count(board, advised, crowd) <= stranded_count(board, forecast, crowd)
 
     balance = model.weigh(network, gone, forecast, crowd)
-    waiting = model.waiting_for(network, stop, gone, crowd, until => day(board, (stop, until)))
+    waiting = model.waiting_for(network, stop, gone, crowd, until => holds.day_with(stop, until))
     is_matched = waiting.any(party => party.ready == leaves)
     does_good = balance.saved > 0 or balance.rescued > 0
     expect decision.holds.count(hold => hold.until == leaves) == Int(is_matched or does_good)

@@ -36,6 +36,23 @@ pub fn standing_holds(
   standing
 }
 
+// The trains as reported, and the holds that stand.
+pub data Holds { reported: Forecast, standing: Map<Stop, Time> }
+
+// Runs the whole day again from nothing, with these holds.
+pub fn Holds.day(self) -> Forecast {
+  var forecast = @reported
+  for stop, until in @standing { forecast.hold(stop, until) }
+  forecast
+}
+
+// The same, with one train leaving at another time.
+pub fn Holds.day_with(self, stop: Stop, leaves: Time) -> Forecast {
+  var changed = self
+  changed.standing[stop] = leaves
+  changed.day()
+}
+
 // The whole journey of a group that gets off at `from` and takes the train at `to`. They've been
 // told to make that change in every minute `since` then.
 data Directions { from: Place, to: Stop, journey: Group, since: Int }

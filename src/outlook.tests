@@ -1,6 +1,6 @@
 import ./clock
 import ./forecast { Report }
-import ./model { Crowd, Waiting }
+import ./model { Crowd, Holds, Waiting }
 import ./samples { Day }
 import ./setbacks { Setback }
 
@@ -61,17 +61,6 @@ test "a train that's being held can go now, but not in the past" {
   expect decision.holds[0].balance == Balance { saved: 10 * 25 }
 }
 
-// Runs the whole day again from nothing, with this train leaving at that time.
-fn day_with(reported: Forecast, holds: Map<Stop, Time>, stop: Stop, leaves: Time) -> Forecast {
-  var forecast = reported
-  for other, until in holds {
-    if other != stop { forecast.hold(other, until) }
-  }
-
-  forecast.hold(stop, leaves)
-  forecast
-}
-
 // A hold lists each group that it makes a difference to, and each that misses its train.
 fn check_groups(
   network: Network,
@@ -122,32 +111,24 @@ fn compare_with_model(seed: u32, kind: Day) -> Int {
     network.stations[network.junction].stops.filter(stop => not model.is_cancelled(reported, stop))
   holds = Map.of(stops.first_items(seed % 4), stop => (stop, Time(reported.departure(stop) + 4)))
   actual = Outlook.new(network, reported, holds).forecast
+  in_force = Holds { reported, standing: holds }
   var crowd = Crowd.new(now)
   crowd.watch(reported, actual)
   decisions = decisions_at(now, network, reported, holds)
   waiting = Map.of(stops, stop => {
-    gone = day_with(reported, holds, stop, now)
-    (
-      stop,
-      model.waiting_for(
-        network,
-        stop,
-        gone,
-        crowd,
-        until => day_with(reported, holds, stop, until),
-      ),
-    )
+    gone = in_force.day_with(stop, now)
+    (stop, model.waiting_for(network, stop, gone, crowd, until => in_force.day_with(stop, until)))
   })
 
   for decision in decisions {
-    gone = day_with(reported, holds, decision.stop, now)
+    gone = in_force.day_with(decision.stop, now)
     expect gone.departure(decision.stop) == decision.window.earliest
     check_connections(waiting[decision.stop], decision)
     for hold in decision.holds {
-      held = day_with(reported, holds, decision.stop, hold.until)
+      held = in_force.day_with(decision.stop, hold.until)
       expect hold.balance == model.weigh(network, gone, held, crowd)
       check_groups(network, gone, held, crowd, decision.stop, hold)
-      too_short = day_with(reported, holds, decision.stop, hold.until - 1)
+      too_short = in_force.day_with(decision.stop, hold.until - 1)
       for connection in hold.connections {
         expect model.can_change(network, held, connection.feeder, decision.stop)
         expect not model.can_change(network, too_short, connection.feeder, decision.stop)

@@ -6,9 +6,9 @@ import system { FakeDisk }
 import ./balance { Balance }
 import ./clock { Time }
 import ./decision { Decision, Hold, Plan }
-import ./desk { Desk, down, left, right, up }
+import ./desk { Desk, add, down, left, right, up }
 import ./forecast { Forecast, Report }
-import ./model { Crowd, Party, Waiting }
+import ./model { Crowd, Holds, Party, Waiting }
 import ./network { Group, Network, Stop }
 import ./notices { Notice }
 import ./samples { Day }
@@ -90,8 +90,8 @@ fn Shift.pass(edit self, time: Duration) {
   before = @now()
   @desk.clock_time += time
   for minute in before..@now() {
-    @crowd.watch(@reported, @forecast())
-    @crowd.listen(@network, @forecast(), @desk.app.board.outlook.outcomes)
+    @crowd.watch(@reported, @in_force().day())
+    @crowd.listen(@network, @in_force().day(), @desk.app.board.outlook.outcomes)
     @desk.app.set_clock(1m * (minute + 1))
   }
 }
@@ -99,7 +99,7 @@ fn Shift.pass(edit self, time: Duration) {
 fn Shift.report(edit self, report: Report) {
   @reported.apply(report, @now())
   @reports.push((@now(), report))
-  Fs.files["day/delays.csv"].extend(samples.report_line(@network, @now(), report))
+  add("delays", samples.report_line(@network, @now(), report).trim_end())
 }
 
 // Presses h or g, and notes what that should do, going by what was on the screen.
@@ -135,13 +135,11 @@ fn marked_time(screen: Str) -> Time? {
   clock.parse((try screen.cut_text("> Hold to ").1).first_bytes(5))
 }
 
-// The day with every hold that stands, or with one train leaving at another time.
-fn Shift.forecast(self, instead: (Stop, Time)? = none) -> Forecast {
-  var forecast = Forecast { ..@reported, now: @now() }
-  var holds = model.standing_holds(@network, @holds, @reports)
-  if instead is some((stop, until)) { holds[stop] = until }
-  for stop, until in holds { forecast.hold(stop, until) }
-  forecast
+fn Shift.in_force(self) -> Holds {
+  Holds {
+    reported: Forecast { ..@reported, now: @now() },
+    standing: model.standing_holds(@network, @holds, @reports),
+  }
 }
 
 // Returns whether it had a decision to check.
@@ -155,7 +153,7 @@ fn Shift.check(edit self) -> Bool {
 
   screen = @desk.wait(3s)
   board = copy @desk.app.board
-  forecast = @forecast()
+  forecast = @in_force().day()
   expect board.outlook.forecast == forecast
   @crowd.watch(@reported, forecast)
   @crowd.hear(@network, forecast)
@@ -191,8 +189,8 @@ fn Shift.check(edit self) -> Bool {
 }
 
 fn Shift.waiting_for(self, stop: Stop) -> List<Waiting> {
-  gone = @forecast((stop, @now()))
-  model.waiting_for(@network, stop, gone, @crowd, until => @forecast((stop, until)))
+  gone = @in_force().day_with(stop, @now())
+  model.waiting_for(@network, stop, gone, @crowd, until => @in_force().day_with(stop, until))
 }
 
 // Those whom a choice that's still to be made could help: their setback and their home.
@@ -223,7 +221,7 @@ fn party_of(network: Network, notice: Notice) -> Party {
 }
 
 fn Shift.countdown(self, stop: Stop) -> Text {
-  seconds = model.times(@forecast(), stop).departs * 60 - @desk.clock_time.seconds()
+  seconds = model.times(@in_force().day(), stop).departs * 60 - @desk.clock_time.seconds()
   "{seconds / 60}:{(seconds % 60).zero_pad(2)}"
 }
 
@@ -231,11 +229,11 @@ fn Shift.countdown(self, stop: Stop) -> Text {
 fn Shift.advised(self, decision: Decision) -> Time? {
   stop = decision.stop
   call = @network.trains[stop.train].calls[stop.call]
-  gone = @forecast((stop, @now()))
+  gone = @in_force().day_with(stop, @now())
   var advised: Time? = none, best = (0, 0)
   for hold in decision.holds {
     if hold.until > call.planned.departs + call.hold_limit { continue }
-    balance = model.weigh(@network, gone, @forecast((stop, hold.until)), @crowd)
+    balance = model.weigh(@network, gone, @in_force().day_with(stop, hold.until), @crowd)
     worth = (balance.rescued - balance.stranded, balance.saved - balance.lost)
     if worth > best { (advised, best) = (hold.until, worth) }
   }
@@ -245,7 +243,7 @@ fn Shift.advised(self, decision: Decision) -> Time? {
 
 fn Shift.stranded_by(self, stop: Stop, plan: Plan) -> Int {
   leaves = if plan is :hold(until) { max(until, @now()) } else { @now() }
-  model.parties(@network, @forecast((stop, leaves)), @crowd)
+  model.parties(@network, @in_force().day_with(stop, leaves), @crowd)
     .sum(party => if party.arrives is none { party.passengers } else { 0 })
 }
 
@@ -289,7 +287,7 @@ fn Shift.check_decision(self, screen: Str, decision: Decision) {
   (stop, advised) = (decision.stop, @advised(decision))
   call = @network.trains[stop.train].calls[stop.call]
   latest = call.planned.departs + call.hold_limit
-  gone = @forecast((stop, @now()))
+  gone = @in_force().day_with(stop, @now())
   platform = model.platform_words(@network, @reported, stop)
   expect screen.contains("{@network.trains[stop.train].name}, platform {platform}, due ")
 
@@ -307,7 +305,7 @@ fn Shift.check_decision(self, screen: Str, decision: Decision) {
     return
   }
 
-  held = @forecast((stop, until))
+  held = @in_force().day_with(stop, until)
   Balance { saved, lost, rescued, stranded } = model.weigh(@network, gone, held, @crowd)
   figures = [saved, lost, rescued, stranded].map(figure => figure.with_commas()).join(" ")
   verdict = if until > latest { " over limit" } else if advised == until { " advised" } else { " " }
