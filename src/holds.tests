@@ -1,7 +1,11 @@
 // What the board makes of a choice once there's more news.
+import ./board { Board }
+import ./days
 import ./desk { add, down, go_live, rehearse, right }
 import ./example
-import ./samples
+import ./forecast { Forecast }
+import ./model { Crowd }
+import ./samples { Day }
 
 with Fs, Disk, FileInfo, FileControl = example.disk()
 
@@ -103,4 +107,43 @@ test "a hold that's longer than it need be is flagged until it's chosen again" {
   expect desk.press("{down}h+").contains("HOLD 17:47 ! hold 17:48")
   _ = desk.wait(2s)
   expect desk.press("{right}h").contains("HOLD 17:47 hold 17:48")
+}
+
+fn stranded_count(board: Board, forecast: Forecast, crowd: Crowd) -> Int {
+  model.parties(board.network, forecast, crowd)
+    .sum(party => if party.arrives is none { party.passengers } else { 0 })
+}
+
+// Expects following the advice to strand no more people than leaving things as they are, and a hold
+// to stay an option while it does anyone good. Returns how many of those are for no connection.
+fn check_holds_in_force(board: Board, crowd: Crowd) -> Int {
+  (network, forecast, holds) = (board.network, board.outlook.forecast, days.holds_on(board))
+  var unmatched = 0
+  for stop in network.stations[network.junction].stops {
+    leaves = model.times(forecast, stop).departs
+    if leaves <= max(model.times(board.outlook.reported, stop).departs, board.now) { continue }
+    [decision] = board.decisions.filter(decision => decision.stop == stop)
+      else panic("a train that's being held is on the list")
+    gone = holds.day_with(stop, board.now)
+    advised = if decision.advice() is :hold(until) { holds.day_with(stop, until) } else { gone }
+    expect stranded_count(board, advised, crowd) <= stranded_count(board, forecast, crowd)
+
+    balance = model.weigh(network, gone, forecast, crowd)
+    waiting = model.waiting_for(network, stop, gone, crowd, until => holds.day_with(stop, until))
+    is_matched = waiting.any(party => party.ready == leaves)
+    does_good = balance.saved > 0 or balance.rescued > 0
+    expect decision.holds.count(hold => hold.until == leaves) == Int(is_matched or does_good)
+    if decision.advice() == :hold(leaves) { expect board.status(decision) is :settled(_) }
+    if does_good and not is_matched { unmatched += 1 }
+  }
+
+  unmatched
+}
+
+test "all day, the advice strands no more people than the hold that's in force" {
+  set_time_limit(120s)
+  kind = each(Day.all)
+  var unmatched = 0
+  days.each_minute(kind, (board, crowd) => { unmatched += check_holds_in_force(board, crowd) })
+  expect unmatched > 30
 }

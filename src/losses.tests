@@ -1,7 +1,14 @@
 // Cancelled trains, and trains that aren't worth waiting for, on the example's files with some
 // lines added.
+import random
+import ./board { Board }
+import ./choices { Record }
+import ./days
 import ./desk { Desk, add, down, rehearse, right }
 import ./example
+import ./forecast { Report }
+import ./loading
+import ./samples { report_line }
 
 with Fs, Disk, FileInfo, FileControl = example.disk()
 
@@ -215,4 +222,18 @@ test "nobody counts on the hold of a cancelled train where it starts again" {
   expect desk.press("{down}h").contains("Recorded: RB 31 hold 17:48.")
   expect desk.wait(3m).contains("M 1 is cancelled. Please take RB 33 at 19:00")
   expect not desk.wait(77m).contains("M 1")
+}
+
+test "nobody loses a train on a day with no cancellation and no train 20 minutes late" {
+  var rng = random.new(u32(each(0..20)))
+  network = loading.load(samples.random_files(edit rng))
+  var board = Board.new(network, :live, Record.new(), 595), delays: Text = samples.delays_header
+  for now in 596..700 by 3 {
+    report = Report { ..samples.random_report(edit rng, network), late: min(rng.below(25), 19) }
+    delays.add(report_line(network, board.now, report))
+    board.set_delays(copy delays.bytes)
+    days.choose_at_random(edit rng, edit board)
+    board.set_time(now)
+    expect board.notices.all(notice => notice.outcome.setback()?.cause == :missed)
+  }
 }

@@ -1,5 +1,6 @@
 import ./board { Board }
 import ./choices { Choice, Record }
+import ./days
 import ./loading { Files }
 import ./model { Crowd, Party }
 import ./network { Place, Stop }
@@ -188,4 +189,45 @@ test "on generated railways, everyone who misses a train is told the truth, most
   var followed = 0
   for seed in 0..100 { followed += compare_with_model(u32(seed), kind) }
   expect followed > 200
+}
+
+// Lets a minute pass with no news, and expects it to take away only the notices of those whose next
+// train leaves in it. Returns how many groups saw the train that they'd lost go without them.
+fn check_notices_stay(take board: Board) -> Int {
+  before = copy board.outlook.outcomes
+  were_spared = copy board.outlook.spared_legs
+  board.set_time(board.now + 1)
+  var left_behind = 0
+  for i, was in before {
+    setback = was.setback() else continue
+    outcome = board.outlook.outcomes[i]
+    if was is :rerouted(_, route, _)
+        and model.times(board.outlook.forecast, route[0].from).departs == board.now {
+      expect outcome.setback() != setback
+      continue
+    }
+
+    // A train that leaves can change whether a very late one is lost, but not when they get home.
+    if were_spared[i] != board.outlook.spared_legs[i] and outcome.setback() != setback {
+      expect outcome.arrival() == was.arrival()
+      expect setback.cause is :late(_) or outcome.setback()?.cause is some(:late(_))
+      continue
+    }
+
+    expect outcome.setback() == setback and outcome.arrival() == was.arrival()
+    if setback.cause is :ends_short(_) | :late(_)
+        and model.times(board.outlook.forecast, setback.to).departs == board.now {
+      left_behind += 1
+    }
+  }
+
+  left_behind
+}
+
+test "all day, with no news, a notice stays until its next train leaves" {
+  set_time_limit(120s)
+  kind = each(Day.all)
+  var left_behind = 0
+  days.each_minute(kind, (board, _) => { left_behind += check_notices_stay(board) })
+  if kind is :bad | :chaotic { expect left_behind > 10 }
 }

@@ -1,10 +1,19 @@
 // Trains that change platform, on the example's files with some lines added.
+import random
+import ./board { Board }
+import ./choices { Record }
+import ./clock { Time }
+import ./days
 import ./desk { Desk, add, down, go_live, rehearse, right }
 import ./example
+import ./loading
+import ./model
+import ./network { Stop }
+import ./samples { report_line }
 
 with Fs, Disk, FileInfo, FileControl = example.disk()
 
-const moved = "17:30,RE 9,Alder Junction,platform 3,"
+const re_9_moved = "17:30,RE 9,Alder Junction,platform 3,"
 
 // What the 12 for Southport on IC 204 are told.
 fn sent_to_re_9(platform: Str) -> Text {
@@ -12,7 +21,7 @@ fn sent_to_re_9(platform: Str) -> Text {
 }
 
 test "directions give the new platform and then the timetable's, and there's no other notice" {
-  add("delays", moved)
+  add("delays", re_9_moved)
   var desk = rehearse("17:36")
   screen = desk.press()
   expect screen.contains(
@@ -23,7 +32,7 @@ test "directions give the new platform and then the timetable's, and there's no 
 
 test "the newest report decides, and has no brackets if it names the timetable's platform" {
   add("delays", "17:39,RE 9,Alder Junction,platform 2,\n17:38,RE 9,Alder Junction,platform 4,")
-  add("delays", moved)
+  add("delays", re_9_moved)
   var desk = rehearse("17:36")
   expect desk.press().contains(sent_to_re_9("3 (not 2)"))
   expect desk.wait(2m).contains(sent_to_re_9("4 (not 2)"))
@@ -138,7 +147,7 @@ test "a move can break a connection, on a train's last call or farther down the 
 test "nobody is sent to a train that has moved out of their reach" {
   (walk, is_stranded) = each((18, false), (19, true))
   add("walks", "Alder Junction,1,3,{walk}")
-  add("delays", moved)
+  add("delays", re_9_moved)
   var desk = rehearse("17:36")
   expect desk.press().contains("STRANDED 12 for Southport on IC 204") == is_stranded
 }
@@ -181,4 +190,40 @@ test "people get off at the platform that their train had in the minute that it 
   add("delays", "17:40,RB 58,Alder Junction,departs,2\n{time},IC 204,Alder Junction,platform 6,")
   var desk = rehearse("17:45")
   expect desk.press().contains("STRANDED 9 for Port Sill") == is_stranded
+}
+
+// Where each group has boarded a train that left before this time.
+fn boardings_before(board: Board, time: Time) -> List<List<Stop>> {
+  List.filled_by(board.network.groups.size, group => {
+    days.boarded_legs(board, group)
+      .map(leg => leg.from)
+      .filter(stop => model.times(board.outlook.forecast, stop).departs < time)
+  })
+}
+
+test "a platform report never changes who caught a train that left before its time" {
+  var rng = random.new(u32(each(0..20))), delays: Text = samples.delays_header
+  network = loading.load(samples.random_files(edit rng))
+  var board = Board.new(network, :live, Record.new(), 595)
+  for now in 598..680 by 3 {
+    delays.add(report_line(network, board.now, samples.random_news(edit rng, network, :chaotic)))
+    board.set_delays(copy delays.bytes)
+    days.choose_at_random(edit rng, edit board)
+    board.set_time(now)
+
+    moves = List.filled_by(20, _ => samples.random_move(edit rng, network))
+    var moved = copy board, unmoved = copy board
+    moved.set_delays(concat([delays, moves.map(move => report_line(network, now, move)).join("")]))
+    for time in [now, now + 30] {
+      moved.set_time(time)
+      unmoved.set_time(time)
+      expect boardings_before(moved, now) == boardings_before(unmoved, now)
+    }
+
+    // Moving a train that has left changes nothing for anyone.
+    late = moves.filter(move => model.times(board.outlook.forecast, move.stop).departs < now)
+    moved = copy board
+    moved.set_delays(concat([delays, late.map(move => report_line(network, now, move)).join("")]))
+    expect moved.notices == board.notices and moved.decisions == board.decisions
+  }
 }

@@ -1,8 +1,13 @@
 // Which reports the board believes, on the example's files with some lines added.
-import ./board { Mode }
+import random
+import ./board { Board, Mode }
+import ./choices { Record }
+import ./clock
+import ./days
 import ./desk { Desk, add, down, go_live, open, rehearse }
 import ./example
-import ./clock
+import ./loading
+import ./samples { Day, report_line }
 
 with Fs, Disk, FileInfo, FileControl = example.disk()
 
@@ -219,4 +224,32 @@ test "a train that's cancelled isn't said to have left with no choice recorded" 
   add("delays", "{each("17:40", "17:41")},RE 7,Alder Junction,cancelled,")
   var desk = rehearse("17:39")
   for screen in [desk.wait(1m), desk.wait(1m)] { expect not screen.contains("Left with no choice") }
+}
+
+test "if reports have different times, the order of their lines changes nothing" {
+  kind = each(Day.all)
+  var rng = random.new(u32(each(0..20)))
+  network = loading.load(samples.random_files(edit rng))
+  var lines = List.filled_by(
+    50,
+    i => report_line(network, 595 + i, samples.random_news(edit rng, network, kind)),
+  )
+  var in_order = Board.new(network, each(Mode.all), Record.new(), 600)
+  var shuffled = copy in_order
+  in_order.set_delays(concat([samples.delays_header, lines.join("")]))
+
+  // The other file is read in two parts, so that old reports come after newer ones have been used.
+  rng.shuffle(edit lines)
+  for count in [25, 50] {
+    shuffled.set_delays(concat([samples.delays_header, lines[..count].join("")]))
+  }
+
+  for now in 600..660 by 10 {
+    in_order.set_time(now)
+    days.choose_at_random(edit rng, edit in_order)
+    shuffled.set_time(now)
+    shuffled.set_record(in_order.record)
+    expect shuffled.outlook == in_order.outlook
+    expect shuffled.decisions == in_order.decisions and shuffled.notices == in_order.notices
+  }
 }

@@ -246,9 +246,11 @@ fn random_journey(edit rng: random.Rng, routes: [List<Int>]) -> Text {
   journey
 }
 
+pub const delays_header = "time,train,station,event,minutes\n"
+
 // A delays file with one report, made at 9:40.
 pub fn main_is_late(minutes: Int) -> List<u8> {
-  concat(["time,train,station,event,minutes\n9:40,Main,Junction,arrives,{minutes}\n"])
+  concat(["{delays_header}9:40,Main,Junction,arrives,{minutes}\n"])
 }
 
 // The files of a folder called "day", with these rows. Its junction is J, and a walk between two
@@ -259,6 +261,6 @@ pub fn small_folder(rows: Str, groups: Str, reports: Str) -> Map<Text, List<u8>>
     ("day/timetable.csv", concat([timetable("{rows}\n")])),
     ("day/walks.csv", concat(["station,from,to,minutes\n*,*,*,2\n"])),
     ("day/groups.csv", concat(["passengers,journey\n{groups}\n"])),
-    ("day/delays.csv", concat(["time,train,station,event,minutes\n{reports}\n"])),
+    ("day/delays.csv", concat(["{delays_header}{reports}\n"])),
   ])
 }

@@ -43,7 +43,7 @@ fn Shift.new(edit rng: random.Rng) -> Shift {
     ("day/timetable.csv", concat([files.timetable])),
     ("day/walks.csv", concat([files.walks])),
     ("day/groups.csv", concat([files.groups])),
-    ("day/delays.csv", concat(["time,train,station,event,minutes\n"])),
+    ("day/delays.csv", concat([samples.delays_header])),
   ])
 
   desk = Desk.new(size, :live, 595)

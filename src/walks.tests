@@ -1,7 +1,16 @@
 // News that comes when passengers are already waiting, on the example's files with some lines
 // added.
+import random
+import ./board { Board }
+import ./choices { Record }
+import ./days
 import ./desk { add, go_live, left, rehearse }
 import ./example
+import ./forecast { Report }
+import ./loading
+import ./model
+import ./network { Leg }
+import ./samples { report_line }
 
 with Fs, Disk, FileInfo, FileControl = example.disk()
 
@@ -151,4 +160,80 @@ test "no other report starts a walk again, and nor does a choice" {
   expect desk.press().contains("Hold to 17:46 for RE 7")
   expect desk.press("{left}h").contains("Please take RE 5 at 17:46")
   expect not desk.wait(2m).contains("190 for")
+}
+
+// The train that a group is to leave on next, as the board has it, and where they wait for it.
+fn next_ride(board: Board, group: Size) -> (Place, Leg)? {
+  legs = days.boarded_legs(board, group)
+  for i, leg in legs {
+    if model.times(board.outlook.forecast, leg.from).departs <= board.now { continue }
+    return (
+      if i == 0 {
+        Place { stop: leg.from, is_origin: true }
+      } else {
+        Place { stop: legs[i - 1].to }
+      },
+      leg,
+    )
+  }
+
+  :rerouted(setback, route, _) = board.outlook.outcomes[group] else return none
+  (setback.from, route[0])
+}
+
+// Moves a waiting group's train, or makes them lose it, with a report of each kind in turn.
+fn upsets(edit rng: random.Rng, board: Board, leg: Leg) -> List<Report> {
+  (stop, station) = (leg.from, board.network.stations[board.network.call(leg.from).station])
+  late = max(board.outlook.forecast.lateness(stop) + 1, 20)
+  [
+    Report { stop, event: :platform, platform: rng.below(station.platforms.size) },
+    Report { stop, event: :cancelled },
+    Report { stop: Stop { ..stop, call: leg.to.call - 1 }, event: :cancelled },
+    Report { stop, event: :departs, late },
+  ]
+}
+
+test "nobody whose train is moved or lost is counted on one that they can't walk to after the news" {
+  set_time_limit(120s)
+  var walks = 0
+  for seed in 0..20 {
+    var rng = random.new(u32(seed)), delays: Text = samples.delays_header
+    network = loading.load(samples.random_files(edit rng))
+    var board = Board.new(network, :live, Record.new(), 595)
+    for now in 597..680 by 2 {
+      delays.add(report_line(network, board.now, samples.random_news(edit rng, network, :chaotic)))
+      board.set_delays(copy delays.bytes)
+      if rng.below(3) == 0 { days.choose_at_random(edit rng, edit board) }
+      board.set_time(now)
+      forecast = copy board.outlook.forecast
+      waiting = List
+        .filled_by(network.groups.size, group => group)
+        .filter(
+          group => next_ride(board, group) is some((place, _))
+            and model.time_at(network, forecast, place) < now
+        )
+      group = rng.choice(waiting) else continue
+      (place, leg) = next_ride(board, group) else panic("they're waiting for one")
+      stands_at = model.platform(forecast, leg.from, now)
+      for report in upsets(edit rng, board, leg) {
+        var after = copy board
+        after.set_delays(concat([delays, report_line(network, now, report)]))
+        (from, next) = next_ride(after, group) else continue
+        goes_to = model.platform(after.outlook.forecast, next.from, now)
+
+        // Those who stay on board go wherever their train does.
+        is_aboard = leg.from == place.stop and not place.is_origin
+        is_news = report.event != :platform or (report.platform != stands_at and not is_aboard)
+        if from != place or not is_news or (next.from == leg.from and goes_to == stands_at) {
+          continue
+        }
+
+        walk = network.stations[network.call(leg.from).station].walks[stands_at][goes_to]
+        expect model.times(after.outlook.forecast, next.from).departs >= now + walk
+        walks += 1
+      }
+    }
+  }
+
+  expect walks > 300
 }
