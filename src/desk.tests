@@ -60,3 +60,12 @@ pub fn Desk.wait(edit self, time: Duration) -> Text {
 pub fn Desk.selected_train(self) -> Str {
   @app.board.network.train_name((@app.decision() else panic("nothing is selected")).stop)
 }
+
+pub fn notices_on(screen: Str) -> List<Text> {
+  panel = screen.cut_text("Tell the passengers").1 else panic("there's no such panel")
+  panel.lines().filter(line => line.contains(" for ")).map(line => line.replace("│", "").trim())
+}
+
+pub fn notices_with(screen: Str, words: Str) -> List<Text> {
+  notices_on(screen).filter(notice => notice.contains(words))
+}

@@ -4,7 +4,7 @@ import random
 import ./board { Board }
 import ./choices { Record }
 import ./days
-import ./desk { Desk, add, down, rehearse, right }
+import ./desk { Desk, add, down, notices_on, notices_with, rehearse, right }
 import ./example
 import ./forecast { Report }
 import ./loading
@@ -12,22 +12,13 @@ import ./samples { report_line }
 
 with Fs, Disk, FileInfo, FileControl = example.disk()
 
-fn notices(screen: Str) -> List<Text> {
-  panel = screen.cut_text("Tell the passengers").1 else panic("there's no such panel")
-  panel.lines().filter(line => line.contains(" for ")).map(line => line.replace("│", "").trim())
-}
-
-fn notices_with(screen: Str, words: Str) -> List<Text> {
-  notices(screen).filter(notice => notice.contains(words))
-}
-
 fn listed(desk: Desk) -> List<Text> {
   desk.app.board.decisions.map(decision => desk.app.board.network.train_name(decision.stop))
 }
 
 const take_re_9 = "Please take RE 9 at 18:01 from platform 2 to"
 
-fn sent_to_re_9(reason: Str) -> List<Text> {
+pub fn sent_to_re_9(reason: Str) -> List<Text> {
   [
     "190 for Southport starting at Alder Junction (17:41): {reason} {take_re_9} Southport, arriving 18:50.",
     "45 for Lakeside starting at Alder Junction (17:41): {reason} {take_re_9} Fenby, "
@@ -166,7 +157,7 @@ test "a train can start partway, and those it left behind can miss a change on t
   var desk = rehearse("16:40")
   why = "starting at Norhaven (16:50): IC 204 is cancelled."
   ic_206 = "Please take IC 206 at 17:50 from platform 1 to"
-  expect notices(desk.press()) == [
+  expect notices_on(desk.press()) == [
     "STRANDED 12 for Southport {why} There is no later service.",
     "210 for Eastcliff {why} {ic_206} Eastcliff, arriving 19:10.",
     "30 for Kelby {why} {ic_206} Alder Junction, "
@@ -187,30 +178,6 @@ test "a held train's passengers lose it while it's cancelled, and have it back w
   expect not listed(desk).has("RB 31")
   screen = desk.wait(2m)
   expect screen.contains("HOLD 17:48 hold 17:48") and notices_with(screen, "RB 31").is_empty()
-}
-
-test "those who lose their train at the junction are offered a hold of another" {
-  add("timetable", "RE 5,Alder Junction,6,,17:43,5\nRE 5,Southport,1,18:25,,")
-  add("delays", "17:30,RE 7,Alder Junction,cancelled,")
-  var desk = rehearse("17:36")
-  screen = desk.press(down)
-  expect screen.contains("RE 5 to Southport RE 7 (190) HOLD 17:46") and screen.count("Hold to") == 1
-  expect screen.contains("> Hold to 17:46 for RE 7 4,180 0 0 0 advised")
-  expect screen.contains("190 Southport 18:50 (loses RE 7) 18:28 (loses RE 7) -22")
-  before = sent_to_re_9("RE 7 is cancelled.")
-  expect notices_with(screen, "RE 7") == ["Unless held: {before[0]}", before[1], before[2]]
-  expect notices_with(desk.press("h"), "190 for") == [
-    "190 for Southport starting at Alder Junction (17:41): RE 7 is cancelled. "
-      + "Please take RE 5 at 17:46 from platform 6 to Southport, arriving 18:28.",
-  ]
-}
-
-test "they're offered one even if their own train comes in after the other's trip is over" {
-  add("timetable", "X 1,Alder Junction,1,,17:36,5\nX 1,Eastcliff,1,18:10,,")
-  add("groups", "7,Alder Junction > IC 204 > Eastcliff")
-  add("delays", "17:31,IC 204,Alder Junction,arrives,90")
-  var desk = rehearse("17:32")
-  expect desk.press().contains("> Hold to 17:37 for IC 204 413 0 0 0 advised")
 }
 
 test "nobody counts on the hold of a cancelled train where it starts again" {

@@ -4,7 +4,7 @@ import ./board { Board, Mode }
 import ./choices { Record }
 import ./clock
 import ./days
-import ./desk { Desk, add, down, go_live, open, rehearse }
+import ./desk { Desk, add, down, open, rehearse }
 import ./example
 import ./loading
 import ./samples { Day, report_line }
@@ -30,27 +30,6 @@ test "of two reports with the same time, the later line wins" {
   screen = desk.press()
   expect not screen.contains("STRANDED") and desk.app.board.decisions.size == 1
   expect screen.contains("RB 31 to Kelby RE 12 (14) HOLD 17:44")
-}
-
-test "a live board uses a report from the future, and warns while it's over five minutes ahead" {
-  var desk = go_live("17:50")
-  for screen in [desk.press(), desk.wait(59s)] {
-    expect screen.contains("17 for Kelby on IC 206 (Alder Junction 18:41) miss RB 33.")
-    expect screen.contains("delays.csv, line 6: its time is ahead of the clock")
-  }
-
-  expect not desk.wait(1s).contains("delays.csv")
-}
-
-test "the warning names the first such line in the file, and a rehearsal never gives it" {
-  add(
-    "delays",
-    "\n19:00,RE 9,Fenby,arrives,1\n18:30,RE 9,Fenby,arrives,2\n19:30,RE 9,Fenby,arrives,3",
-  )
-  (time, line) = each(("17:50", 6), ("17:51", 8), ("18:54", 8), ("18:55", 10))
-  var live = go_live(time)
-  expect live.press().contains("delays.csv, line {line}: its time is ahead")
-  expect rehearse(time).app.warnings().is_empty()
 }
 
 // The notices for RB 31's 52 passengers, once it has left without them.
@@ -192,22 +171,6 @@ test "a cancellation that's taken back doesn't replace the report that a held tr
   add("delays", "17:44,RB 31,Alder Junction,cancelled,\n17:44,RB 31,Alder Junction,restored,")
   var desk = holding_rb_31()
   expect notices_shown(desk.wait(4m)) == [true, true, true] and departure(desk) == "17:42"
-}
-
-test "a bad cancellation or event is skipped, with a warning that can be read at 80 columns" {
-  (line, reason) = each(
-    ("Fenby,cancelled,5", "minutes: must be blank for cancelled"),
-    ("Fenby,restored,0", "minutes: must be blank for restored"),
-    ("Southport,cancelled,", "Southport is RE 7's last station"),
-    ("Southport,restored,", "Southport is RE 7's last station"),
-    ("Fenby,departs,", "minutes: is empty, but must be a whole number"),
-    ("Fenby,canceled,", "event: must be arrives, departs, cancelled, restored or platform"),
-  )
-  without = Desk.new().app.board
-  add("delays", "17:30,RE 7,{line}")
-  var desk = Desk.new((80, 24))
-  expect desk.press().replace("\n", " ").contains("Skipped 1 line. delays.csv, line 7: {reason} ")
-  expect desk.app.board.outlook == without.outlook
 }
 
 test "a train that's cancelled here is off the list, and its hold does nothing until it's restored" {

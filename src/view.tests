@@ -60,13 +60,6 @@ test "those who miss the train are shown with the first train of their new route
   expect desk.press().contains("3 Lakeside 18:55 by RE 9 18:55 (misses S 2) 0")
 }
 
-test "a hold that's over the limit is shown with the people that it would have rescued" {
-  var desk = Desk.new()
-  screen = desk.press("++++{down}{down}")
-  expect screen.contains("> Hold to 17:50 for IC 204 0 330 9 0 over limit")
-  expect screen.contains("9 Port Sill STRANDED, Alder Junction 18:46")
-}
-
 test "stranded passengers head the notices, and stay after their train has left" {
   var desk = Desk.new()
   expect desk.press().contains("Unless held: STRANDED 9 for Port Sill on IC 204")
@@ -219,36 +212,6 @@ test "until Tab is pressed, the arrows choose a train, whatever panels come and 
   }
 }
 
-test "trouble with the delays file is shown, and the reports so far are kept" {
-  var desk = Desk.new()
-  add("delays", "17:36,IC 999,Stowe,departs,3")
-  Fs.files["day/delays.csv"].extend("17:36,IC 2")
-  screen = desk.wait(1s)
-  expect screen.contains("Skipped 1 line. delays.csv, line 7: there's no train called IC 999")
-  expect screen.contains("Waiting for the last line")
-  _ = Fs.files.swap_remove("day/delays.csv")
-  expect desk.wait(1s).contains("can't read delays.csv") and desk.app.board.decisions.size == 3
-}
-
-test "a delays file that's been emptied isn't taken for good news without a warning" {
-  var desk = Desk.new()
-  Fs.files["day/delays.csv"] = concat([each("", "time,train,station,event,minutes\n")])
-  expect desk.wait(1s).contains("delays.csv has 5 fewer reports than it had")
-}
-
-test "wherever the delays file is cut, there's a warning until it's put back" {
-  var desk = Desk.new()
-  whole = copy Fs.files["day/delays.csv"]
-  for size in 0..whole.size {
-    Fs.files["day/delays.csv"] = copy whole[..size]
-    desk.app.read_delays()
-    expect not desk.app.warnings().is_empty()
-    Fs.files["day/delays.csv"] = whole
-    desk.app.read_delays()
-    expect desk.app.warnings().is_empty()
-  }
-}
-
 test "h holds the train for the highlighted connection, and g lets it go" {
   var desk = Desk.new()
   expect desk.press("g").contains("IC 204 (12) GO go")
@@ -265,16 +228,6 @@ test "the dispatcher can work down the list, since a hold doesn't move its row" 
   expect screen.lines()[4]
     .contains("11:00 RB 31 to Kelby RE 12 (14), IC 204 (38) HOLD 17:47 hold 17:47")
   expect screen.lines()[5].contains("13:00 RB 58 to Port Sill IC 204 (9) HOLD 17:49 hold 17:49")
-}
-
-test "a hold that's overtaken is flagged, and can't be stretched past the limit" {
-  var desk = Desk.new()
-  expect not desk.press("{down}{down}h").contains("9 STRANDED")
-  screen = desk.wait(4m)
-  expect screen.contains("GO ! hold 17:49") and screen.contains("9 STRANDED")
-  _ = desk.wait(5s)
-  expect desk.press("h").contains("RB 58 can't be held past 17:49.")
-  expect desk.app.board.record.choices.size == 1
 }
 
 test "a key that comes just too late doesn't fall on the next train" {
@@ -315,81 +268,7 @@ test "a choice that can't be saved isn't acted on, and can be made again" {
     == "time,train,choice,advice\n17:37,RB 31,hold 17:48,hold 17:48\n"
 }
 
-test "no keys, clicks or waits record a hold that's over its limit" (steps: List<u8>) {
-  var desk = Desk.new()
-  _ = desk.press()
-  for step in steps.first_items(60) {
-    events = desk.session.active_events()
-    desk.session.send_event(events[step % events.size])
-    _ = desk.wait(1s * (step % 7))
-    network = desk.app.board.network
-    for stop in network.stations[network.junction].stops {
-      if not desk.app.board.outlook.is_held(stop) { continue }
-      late = desk.app.board.outlook.forecast.departure(stop) - network.call(stop).planned.departs
-      expect 0 < late <= network.call(stop).hold_limit
-    }
-  }
-}
-
 test "a screen of any size can be drawn" (columns: u8, rows: u8) {
   var desk = Desk.new((Int(columns), Int(rows)))
   _ = desk.press(down)
-}
-
-// IC 204's passengers have long missed their trains, and RB 33 is the last to Millford and Kelby.
-fn desk_at_18_30(late: Int) -> Desk {
-  add("delays", "17:41,IC 204,Alder Junction,arrives,{late}\n17:57,IC 206,Norhaven,departs,0")
-  rehearse("18:30")
-}
-
-test "a hold is offered for people who've already missed their own train" {
-  var desk = desk_at_18_30(64)
-  screen = desk.press()
-  expect screen.starts_with("Alder Junction 59 STRANDED")
-  expect screen.contains("RB 33 to Kelby IC 204 (38) HOLD 18:43 to decide")
-  expect screen.contains("Go at 18:42, without 38 passengers") and screen.count("Hold to") == 1
-  expect screen.contains("> Hold to 18:43 for IC 204 0 0 38 0 advised")
-  for notice in ["30 for Kelby", "8 for Millford"] {
-    expect screen.contains("│Unless held: STRANDED {notice}")
-  }
-
-  for notice in ["12 for Southport", "9 for Port Sill"] {
-    expect screen.contains("│STRANDED {notice}")
-  }
-
-  held = desk.press("h")
-  expect held.starts_with("Alder Junction 21 STRANDED") and held.contains("HOLD 18:43 hold 18:43")
-  expect held.contains("Please take RB 33 at 18:43 from platform 4 to Kelby, arriving 19:19.")
-  expect held.contains("Please take RB 33 at 18:43 from platform 4 to Millford, arriving 18:56.")
-  expect not held.contains("Unless held")
-
-  // The choice isn't flagged while the train waits, and they leave on it.
-  expect desk.wait(12m).contains("HOLD 18:43 hold 18:43")
-  gone = desk.wait(1m)
-  expect gone.starts_with("Alder Junction 21 STRANDED") and not gone.contains("miss RB 31")
-}
-
-test "such a hold may run right up to the limit, and isn't shown past it" {
-  late = each(69, 70)
-  var desk = desk_at_18_30(late)
-  screen = desk.press()
-  expect screen.contains("> Hold to 18:48 for IC 204 0 112 38 0 advised") == (late == 69)
-  expect screen.contains("No connection is threatened.") == (late == 70)
-  expect screen.contains("Unless held") == (late == 69)
-}
-
-test "their notice says Unless held only while a hold that they need is still to be chosen" {
-  var desk = desk_at_18_30(65)
-  expect desk.press().contains("Unless held")
-  expect not desk.press("g").contains("Unless held") and not desk.press("h").contains("Unless held")
-  (late, is_needed) = each((66, true), (64, false))
-  add("delays", "18:30,IC 204,Alder Junction,arrives,{late}")
-  screen = desk.wait(1s)
-  expect screen.contains("! hold 18:44") and screen.contains("Unless held") == is_needed
-}
-
-test "a very long bad line leaves room for the board" {
-  add("delays", "17:36,{"Ghost ".repeat(500)},Stowe,departs,3")
-  var desk = Desk.new((80, 24))
-  expect desk.press().lines()[3].contains("Hold or go: 3 to decide")
 }
