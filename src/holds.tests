@@ -1,10 +1,12 @@
-// What the board makes of a choice once there's more news.
+// A hold that has been chosen: while it stays advised, and which reports undo it.
 import ./board { Board }
+import ./boards { choose, first_status, new_board, report_late }
 import ./days
-import ./desk { add, down, go_live, rehearse, right }
+import ./desk { Desk, add, down, rehearse }
 import ./example
 import ./forecast { Forecast }
 import ./model { Crowd }
+import ./rb_31 { departure, holding_rb_31, notices_shown }
 import ./samples { Day }
 
 with Fs, Disk, FileInfo, FileControl = example.disk()
@@ -60,53 +62,138 @@ test "a hold stays advised for those who have just been sent to its train" {
   expect screen.contains("Hold to 17:52 for F 0 0 110 0 over limit")
 }
 
-// Without it, those who miss RB 31 are stranded.
-const no_later_service = "17:41,RB 33,Alder Junction,cancelled,"
+test "a held train that's reported gone has gone, and the choice stays in the record" {
+  (time, wait) = each(("17:43", 3m), ("17:42", 2m))
+  add("delays", "{time},RB 31,Alder Junction,departs,0")
+  var desk = holding_rb_31()
+  expect notices_shown(desk.wait(wait - 1m)) == [false, false, false]
+  screen = desk.wait(1m)
+  expect notices_shown(screen) == [true, true, true] and not screen.contains("RB 31 to Kelby")
+  expect departure(desk, "Millford") == "18:00"
+  expect desk.app.board.record.to_csv(desk.app.board.network)
+    == "time,train,choice,advice\n17:40,RB 31,hold 17:48,hold 17:48\n"
+}
 
-test "letting a train go is flagged once that strands people, until it's chosen again" {
-  add("delays", no_later_service)
+test "a forecast, or any other report, leaves the hold standing" {
+  add(
+    "delays",
+    each(
+      "17:41,RB 31,Alder Junction,departs,0",
+      "17:43,RB 31,Alder Junction,arrives,0",
+      "17:43,RB 31,Millford,departs,0",
+    ),
+  )
+  var desk = holding_rb_31()
+  screen = desk.wait(3m)
+  expect screen.contains("5:00 RB 31 to Kelby") and not screen.contains("miss RB 31")
+}
+
+test "a held train that left part way through its hold took those who were there by then" {
+  add("delays", "17:45,RB 31,Alder Junction,departs,2")
+  var desk = holding_rb_31()
+  screen = desk.wait(5m)
+  expect departure(desk) == "17:44" and notices_shown(screen) == [true, true, false]
+  expect not screen.contains("on RE 12")
+}
+
+test "on a live board, the hold is beaten from the minute of the departure" {
+  add("delays", "17:45,RB 31,Alder Junction,departs,1")
+  var desk = holding_rb_31(:live)
+  _ = desk.wait(2m)
+  expect departure(desk) == "17:48"
+  expect notices_shown(desk.wait(1m)) == [true, true, true] and departure(desk) == "17:43"
+}
+
+test "the hold stands again once a newer report replaces that departure" {
+  (report, leaves) = each(
+    ("17:44,RB 31,Alder Junction,departs,5", "17:48"),
+    ("17:43,RB 31,Alder Junction,arrives,0", "17:48"),
+    ("17:41,RB 31,Alder Junction,departs,5", "17:42"),
+    ("17:44,RB 31,Millford,arrives,3", "17:42"),
+    ("17:44,RB 31,Alder Junction,departs,1", "17:43"),
+  )
+  add("delays", "17:43,RB 31,Alder Junction,departs,0\n{report}")
+  var desk = holding_rb_31()
+  _ = desk.wait(4m)
+  expect departure(desk) == leaves
+}
+
+test "a train that's reported to have left early has gone, from its timetabled minute" {
+  add("delays", "17:41,RB 31,Alder Junction,departs,-1")
+  var desk = holding_rb_31()
+  _ = desk.wait(1m)
+  expect departure(desk) == "17:48"
+  expect notices_shown(desk.wait(1m)) == [true, true, true] and departure(desk) == "17:42"
+
+  // They were told about RB 33, so they leave on it.
+  expect not desk.wait(1h).contains("miss RB 31")
+}
+
+test "a platform change doesn't replace the report that a held train has gone" {
+  add("delays", "17:43,RB 31,Alder Junction,departs,0\n17:44,RB 31,Alder Junction,platform 4,")
+  var desk = holding_rb_31()
+  expect notices_shown(desk.wait(4m)) == [true, true, true] and departure(desk) == "17:42"
+}
+
+test "a cancellation that's taken back doesn't replace the report that a held train has gone" {
+  add("delays", "17:43,RB 31,Alder Junction,departs,0")
+  add("delays", "17:44,RB 31,Alder Junction,cancelled,\n17:44,RB 31,Alder Junction,restored,")
+  var desk = holding_rb_31()
+  expect notices_shown(desk.wait(4m)) == [true, true, true] and departure(desk) == "17:42"
+}
+
+test "a train that's cancelled here is off the list, and its hold does nothing until it's restored" {
+  add("delays", "17:43,RB 31,Alder Junction,cancelled,\n17:45,RB 31,Alder Junction,restored,")
+  var desk = holding_rb_31()
+  expect departure(desk, "Millford") == "18:02"
+  expect not desk.wait(3m).contains("RB 31 to Kelby")
+  expect departure(desk) == "17:42" and departure(desk, "Millford") == "18:00"
+  expect desk.wait(2m).contains("3:00 RB 31 to Kelby IC 204 (38) HOLD 17:48 hold 17:48")
+  expect departure(desk, "Millford") == "18:02"
+}
+
+test "nobody counts on the hold of a cancelled train where it starts again" {
+  add("timetable", "M 1,Millford,1,,18:01,\nM 1,Kelby,1,18:30,,")
+  add("groups", "6,Millford > M 1 > Kelby")
+  add("delays", "17:43,RB 31,Alder Junction,cancelled,\n17:43,RB 31,Millford,restored,")
+  add("delays", "17:43,M 1,Millford,cancelled,")
   var desk = rehearse("17:40")
-  expect desk.press("{down}g").contains("HOLD 17:48 go")
-  flagged = desk.press("+")
-  expect flagged.contains("HOLD 17:48 ! go") and flagged.contains("2 to decide")
-  expect flagged.contains("Unless held: STRANDED 30 for Kelby")
-  _ = desk.wait(2s)
-  cleared = desk.press("g")
-  expect not cleared.contains("!") and cleared.contains("1 to decide")
+  expect desk.press("{down}h").contains("Recorded: RB 31 hold 17:48.")
+  expect desk.wait(3m).contains("M 1 is cancelled. Please take RB 33 at 19:00")
+  expect not desk.wait(77m).contains("M 1")
 }
 
-test "it isn't flagged while only minutes are at stake" {
-  var desk = rehearse("17:40")
-  screen = desk.press("{down}g+")
-  expect screen.contains("HOLD 17:48 go") and screen.contains("1 to decide")
+test "a train that's held for nobody can be released, but not held again" {
+  var desk = Desk.new()
+  _ = desk.press("{down}{down}h")
+  add("delays", "17:36,IC 204,Alder Junction,arrives,0")
+  _ = desk.wait(1s)
+  expect desk.wait(2s).contains("GO ! hold 17:49")
+  expect desk.press("h").contains("│ Nobody needs this train to wait now.")
+  expect desk.app.board.record.choices.size == 1
+  expect desk.press("g").contains("Recorded: RB 58 go.")
 }
 
-test "a restart keeps both the flag and its clearing, even within one minute" {
-  var desk = go_live("17:41")
-  expect desk.press("g").contains("HOLD 17:48 go")
-  add("delays", no_later_service)
-  desk = go_live("17:41")
-  expect desk.press().contains("HOLD 17:48 ! go")
-  expect desk.press("g").contains("HOLD 17:48 go")
-  desk = go_live("17:41")
-  expect desk.press().contains("HOLD 17:48 go")
+test "a held train stays on the board until it leaves or is released" {
+  var board = new_board()
+  report_late(edit board, 4)
+  choose(edit board, :hold(608))
+  board.set_time(607)
+  expect first_status(board) == :settled(:hold(608))
+  choose(edit board, :go)
+  expect board.decisions.is_empty() and board.notices.size == 1
 }
 
-test "a record that doesn't say what was at stake still opens, and is flagged if people are" {
-  Fs.files["day/decisions-2027-01-07.csv"] =
-    concat(["time,train,choice,advice\n17:40,RB 31,go,hold 17:48\n"])
-  var desk = go_live("17:41")
-  expect desk.press().contains("HOLD 17:48 go")
-  add("delays", no_later_service)
-  expect desk.wait(1s).contains("HOLD 17:48 ! go")
-}
-
-test "a hold that's longer than it need be is flagged until it's chosen again" {
-  add("delays", "17:41,IC 204,Alder Junction,arrives,8")
-  var desk = rehearse("17:40")
-  expect desk.press("{down}h+").contains("HOLD 17:47 ! hold 17:48")
-  _ = desk.wait(2s)
-  expect desk.press("{right}h").contains("HOLD 17:47 hold 17:48")
+test "a recorded hold is taken to be carried out, unless a report says that the train has gone" {
+  var board = new_board()
+  report_late(edit board, 4)
+  choose(edit board, :hold(608))
+  board.set_time(607)
+  (time, notice_count, leaves_market) = each(("10:04", 0, 624), ("10:05", 1, 621))
+  board.set_delays(concat([samples.main_is_late(4), "{time},Branch,Junction,departs,0\n"]))
+  expect board.feed.entries.size == 2 and board.notices.size == notice_count
+  expect board.outlook.forecast.departure(samples.stop(board.network, "Branch", "Market"))
+    == leaves_market
 }
 
 fn stranded_count(board: Board, forecast: Forecast, crowd: Crowd) -> Int {

@@ -180,15 +180,10 @@ test "a held train's passengers lose it while it's cancelled, and have it back w
   expect screen.contains("HOLD 17:48 hold 17:48") and notices_with(screen, "RB 31").is_empty()
 }
 
-test "nobody counts on the hold of a cancelled train where it starts again" {
-  add("timetable", "M 1,Millford,1,,18:01,\nM 1,Kelby,1,18:30,,")
-  add("groups", "6,Millford > M 1 > Kelby")
-  add("delays", "17:43,RB 31,Alder Junction,cancelled,\n17:43,RB 31,Millford,restored,")
-  add("delays", "17:43,M 1,Millford,cancelled,")
-  var desk = rehearse("17:40")
-  expect desk.press("{down}h").contains("Recorded: RB 31 hold 17:48.")
-  expect desk.wait(3m).contains("M 1 is cancelled. Please take RB 33 at 19:00")
-  expect not desk.wait(77m).contains("M 1")
+test "a train that's cancelled isn't said to have left with no choice recorded" {
+  add("delays", "{each("17:40", "17:41")},RE 7,Alder Junction,cancelled,")
+  var desk = rehearse("17:39")
+  for screen in [desk.wait(1m), desk.wait(1m)] { expect not screen.contains("Left with no choice") }
 }
 
 test "nobody loses a train on a day with no cancellation and no train 20 minutes late" {

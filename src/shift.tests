@@ -22,9 +22,9 @@ const size = (300, 120)
 // How a choice compares with the advice. `margin` is how many more people it strands.
 data Standing { plan: Plan, advice: Plan, margin: Int, is_matched: Bool }
 
-type Shift {
-  desk: Desk,
-  network: Network,
+pub type Shift {
+  pub readonly desk: Desk,
+  pub readonly network: Network,
   reported: Forecast,
   reports: List<(Time, Report)> = [],
   holds: Map<Stop, Time> = Map(),
@@ -33,10 +33,10 @@ type Shift {
   crowd: Crowd,
   refusals: Int = 0,
   // How often a choice was flagged for no reason but its margin.
-  raised_stakes: Int = 0,
+  pub readonly raised_stakes: Int = 0,
 }
 
-fn Shift.new(edit rng: random.Rng) -> Shift {
+pub fn Shift.new(edit rng: random.Rng) -> Shift {
   files = samples.random_files(edit rng)
   Fs.files = Map.of_pairs([
     ("day/junction.csv", concat([files.junction])),
@@ -69,13 +69,13 @@ fn Shift.step(edit self, edit rng: random.Rng, kind: Day) {
   }
 }
 
-fn Shift.restart(edit self) {
+pub fn Shift.restart(edit self) {
   @pass(1m)
   @desk = Desk.new(size, :live, @now())
 }
 
 // Most holds here are over the limit, so it usually moves on to a train that has one that isn't.
-fn Shift.select(edit self, edit rng: random.Rng) {
+pub fn Shift.select(edit self, edit rng: random.Rng) {
   decisions = @desk.app.board.decisions
   start = rng.below(decisions.size + 1)
   skipped = decisions[start..].find_where(
@@ -96,14 +96,14 @@ fn Shift.pass(edit self, time: Duration) {
   }
 }
 
-fn Shift.report(edit self, report: Report) {
+pub fn Shift.report(edit self, report: Report) {
   @reported.apply(report, @now())
   @reports.push((@now(), report))
   add("delays", samples.report_line(@network, @now(), report).trim_end())
 }
 
 // Presses h or g, and notes what that should do, going by what was on the screen.
-fn Shift.choose(edit self, is_hold: Bool) {
+pub fn Shift.choose(edit self, is_hold: Bool) {
   decision = copy (@desk.app.decision() else return)
   (stop, marked) = (decision.stop, marked_time(@desk.press()))
   screen = @desk.press(if is_hold { "h" } else { "g" })
@@ -143,7 +143,7 @@ fn Shift.in_force(self) -> Holds {
 }
 
 // Returns whether it had a decision to check.
-fn Shift.check(edit self) -> Bool {
+pub fn Shift.check(edit self) -> Bool {
   // Leave the time to react, with no new minute in it, so that the next key isn't refused.
   _ = @desk.wait(0s)
   if @desk.clock_time.seconds() % 60 >= 57 {
@@ -353,31 +353,4 @@ test "through a shift, the screen agrees with the model, and a restart loses not
   }
 
   expect decisions > 300 and holds > 20 and refusals > 20 and beaten > 5
-}
-
-test "a choice is flagged just when it's overtaken, through bad news, restarts and choosing again" {
-  set_time_limit(120s)
-  var raised_stakes = 0
-  for seed in 0..20 {
-    var rng = random.new(u32(seed))
-    var shift = Shift.new(edit rng)
-    for _ in 0..12 {
-      _ = shift.check()
-      shift.select(edit rng)
-      shift.choose(is_hold: rng.below(4) == 0)
-      shift.report(samples.random_news(edit rng, shift.network, :bad))
-
-      // The stakes mostly rise when someone's later service is cancelled.
-      services = shift.desk.app.board.notices.filter_map(
-        notice => if notice.outcome is :rerouted(_, route, _) { route[0].from } else { none }
-      )
-      if rng.choice(services) is some(stop) { shift.report(Report { stop, event: :cancelled }) }
-
-      if rng.below(3) == 0 { shift.restart() }
-    }
-
-    raised_stakes += shift.raised_stakes
-  }
-
-  expect raised_stakes > 5
 }

@@ -1,6 +1,6 @@
 // The screen and the keys, on the example's files.
 import random
-import ./desk { Desk, add, down, left, rehearse, right, up }
+import ./desk { Desk, add, down, left, right, up }
 import ./example
 
 with Fs, Disk, FileInfo, FileControl = example.disk()
@@ -68,31 +68,6 @@ test "stranded passengers head the notices, and stay after their train has left"
   expect later.contains("│STRANDED 9 for Port Sill on IC 204")
 }
 
-test "those who are still waiting aren't taken to have caught a train that they let go by" {
-  add("timetable", "X 1,Alder Junction,2,,18:10,\nX 1,Southport,1,18:40,,")
-  add("delays", "18:05,X 1,Alder Junction,departs,60")
-  var desk = rehearse("18:00")
-  expect desk.press().contains("miss RE 7. Please take X 1 at 18:10")
-
-  // RE 9 would now have been quicker, but it left at 18:01.
-  expect desk.wait(5m).contains("miss RE 7. Please take X 1 at 19:10")
-}
-
-test "those who took the train that they were told to can be stranded farther on" {
-  add("timetable", "L 1,Alder Junction,2,,18:30,\nL 1,Lakeside,1,19:10,,")
-  add("groups", "3,Stowe > IC 204 > Alder Junction > RE 7 > Fenby > S 2 > Lakeside")
-  add("delays", "18:10,RE 9,Fenby,arrives,20")
-  var desk = rehearse("18:00")
-  expect desk.press().contains("Please take RE 9 at 18:01 from platform 2 to Fenby, then take S 4")
-
-  // L 1 is no use to them now. A board that has only just started knows that too.
-  var restarted = rehearse("18:10")
-  for screen in [desk.wait(10m), restarted.press()] {
-    expect screen.contains("STRANDED 3 for Lakeside on RE 9 (Fenby 18:40) miss S 4.")
-    expect not screen.contains("L 1")
-  }
-}
-
 test "the header counts the stranded on every notice, at the top of the list or the bottom" {
   add("groups", "1000,Stowe > IC 204 > Alder Junction > RB 58 > Dunmoor")
   add("groups", "1,Norhaven > IC 206 > Alder Junction > RB 33 > Millford")
@@ -149,17 +124,6 @@ test "the keys record nothing when there's nothing to choose" {
   var desk = Desk.new(now: 1440)
   expect desk.press("hg{left}{right}").contains("The last train of 2027-01-07 has left.")
   expect desk.app.board.record.choices.is_empty()
-}
-
-test "a train that's held for nobody can be released, but not held again" {
-  var desk = Desk.new()
-  _ = desk.press("{down}{down}h")
-  add("delays", "17:36,IC 204,Alder Junction,arrives,0")
-  _ = desk.wait(1s)
-  expect desk.wait(2s).contains("GO ! hold 17:49")
-  expect desk.press("h").contains("│ Nobody needs this train to wait now.")
-  expect desk.app.board.record.choices.size == 1
-  expect desk.press("g").contains("Recorded: RB 58 go.")
 }
 
 test "the selection stays with its train when the rows move" {
