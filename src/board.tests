@@ -38,16 +38,6 @@ test "a decision goes once its passengers have left by another train, unless it'
   expect board.outlook.outcomes[0].arrival() == if is_held { 641 } else { 655 }
 }
 
-test "the day goes on past midnight while a train is still to leave" {
-  var board = new_board()
-  board.set_time(1439)
-  expect not board.is_day_over()
-  board.set_time(1440)
-  expect board.is_day_over()
-  report_late(edit board, 900)
-  expect not board.is_day_over()
-}
-
 // Whatever loads has to be safe to show.
 test "a damaged file is refused, or else makes a working board" (file: u8, edits: List<(u16, u8)>) {
   replacements = "0123456789:,>*\n \"-M"

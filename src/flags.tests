@@ -2,7 +2,7 @@
 import random
 import ./boards { choose, first_status, new_board, report_late }
 import ./decision { Plan }
-import ./desk { add, down, go_live, rehearse, right }
+import ./desk { add, down, go_live, notices_on, rehearse, right }
 import ./example
 import ./forecast { Report }
 import ./samples
@@ -57,6 +57,25 @@ test "a hold that's longer than it need be is flagged until it's chosen again" {
   expect desk.press("{down}h+").contains("HOLD 17:47 ! hold 17:48")
   _ = desk.wait(2s)
   expect desk.press("{right}h").contains("HOLD 17:47 hold 17:48")
+}
+
+test "a hold is flagged once the train that it was for ends short" {
+  calls = """
+    F,A,1,,17:00,
+    F,M,1,17:15,17:16,
+    F,J,1,17:30,,
+    C,J,2,,17:48,5
+    C,B,1,18:10,,
+    """
+  reports = "16:55,F,A,departs,20\n17:05,F,M,cancelled,"
+  Fs.files = samples.small_folder(calls, "40,A > F > J > C > B", reports)
+  var desk = rehearse("17:04")
+  expect desk.press("h").contains("HOLD 17:52 hold 17:52")
+  screen = desk.press("+")
+  expect notices_on(screen)
+    == ["STRANDED 40 for B starting at A (17:00): F ends at M. There is no later service."]
+  expect screen.contains("GO ! hold 17:52")
+  expect screen.contains("Nobody needs this train to wait now.")
 }
 
 test "a hold needs another look if the late train loses more time, or makes some up" {

@@ -1,5 +1,5 @@
 // No hold goes past its train's limit.
-import ./desk { Desk, down }
+import ./desk { Desk, add, down, notices_with, rehearse }
 import ./example
 
 with Fs, Disk, FileInfo, FileControl = example.disk()
@@ -19,6 +19,19 @@ test "a hold that's overtaken is flagged, and can't be stretched past the limit"
   _ = desk.wait(5s)
   expect desk.press("h").contains("RB 58 can't be held past 17:49.")
   expect desk.app.board.record.choices.size == 1
+}
+
+test "a train with no limit may not be held, though the board shows what a hold would do" {
+  add("groups", "5,Brook > RE 12 > Alder Junction > IC 204 > Eastcliff")
+  var desk = rehearse("17:36")
+  screen = desk.press(down + down)
+  expect screen.contains("IC 204, platform 1, due 17:37, may not be held")
+  expect screen.contains("> Hold to 17:47 for RE 12 250 630 0 0 over limit")
+  expect screen.contains("IC 204 to Eastcliff RE 12 (5) GO")
+  [notice] = notices_with(screen, "5 for Eastcliff") else panic("they have one notice")
+  expect not notice.contains("Unless held")
+  expect desk.press("h").contains("IC 204 can't be held past 17:37.")
+  expect desk.app.board.record.choices.is_empty()
 }
 
 test "no keys, clicks or waits record a hold that's over its limit" (steps: List<u8>) {

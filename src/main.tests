@@ -2,6 +2,8 @@
 import sockets { FakeSignals }
 import system { FakeEnv, FakeLog, FakeStdin, FakeStdout }
 import unix { FakeTerminal }
+import extra/tui
+import ./desk { add, down }
 import ./example
 
 with Env = FakeEnv { vars: Map(), arguments: ["day", "--rehearse", "17:36"] },
@@ -25,6 +27,37 @@ test "a rehearsal prints its choices, and saves nothing" {
   Stdin.after(1s, "gq")
   expect main() == 0 and Stdout.out.ends_with("time,train,choice,advice\n17:36,RE 7,go,go\n")
   expect Fs.files == example.disk().files
+}
+
+test "a rehearsal prints what was at stake, once one of its choices strands people" {
+  run_as_written()
+  add("delays", "17:41,RB 33,Alder Junction,cancelled,")
+  Env.arguments = ["day", "--rehearse", "17:40"]
+  files = copy Fs.files
+  Stdin.after(1s, "{down}g+")
+  Stdin.after(4s, "gq")
+  expect main() == 0 and Fs.files == files
+  expect Stdout.out.ends_with(
+    "time,train,choice,advice,margin,unmatched\n"
+      + "17:40,RB 31,go,hold 17:48,0,false\n"
+      + "17:41,RB 31,go,hold 17:48,52,false\n"
+  )
+}
+
+test "a rehearsal ignores the day's record, and leaves it alone" {
+  run_as_written()
+  Fs.files["day/decisions-2027-01-07.csv"] =
+    concat(["time,train,choice,advice\n17:30,RB 31,hold 17:47,hold 17:47\n"])
+  files = copy Fs.files
+  Stdin.after(1s, "q")
+  expect main() == 0 and Fs.files == files
+
+  // This is the screen as it was just before the terminal was put back.
+  var pane = tui.Pane.new(80, 24, 0)
+  _ = pane.push(Stdout.out.cut_bytes("\x1b[?1049l").0)
+  screen = pane.frame(0).text()
+  expect screen.contains("3 to decide")
+  expect screen.lines().any(line => line.contains("RB 31 to Kelby") and line.contains("to decide"))
 }
 
 test "Ctrl-C isn't a success" {

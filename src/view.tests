@@ -1,6 +1,7 @@
 // The screen and the keys, on the example's files.
 import random
-import ./desk { Desk, add, down, left, right, up }
+import ./board { Mode }
+import ./desk { Desk, add, down, left, notices_on, notices_with, open, right, up }
 import ./example
 
 with Fs, Disk, FileInfo, FileControl = example.disk()
@@ -230,6 +231,27 @@ test "a choice that can't be saved isn't acted on, and can be made again" {
   expect not desk.press("h").contains("NOT RECORDED")
   expect Fs.files["day/decisions-2027-01-07.csv"]
     == "time,train,choice,advice\n17:37,RB 31,hold 17:48,hold 17:48\n"
+}
+
+test "only a rehearsal can skip a minute" {
+  (mode, clock_after) = each((Mode.live, "17:36:00"), (Mode.rehearsal, "17:37:00"))
+  var desk = open(mode, "17:36")
+  screen = desk.press("+")
+  expect screen.lines()[0].ends_with(clock_after)
+  [keys] =
+    screen.lines().filter(line => line.contains("q quit")) else panic("there's one such line")
+  expect keys.contains("+") == (mode is :rehearsal)
+}
+
+test "Tab moves on to the notices so that they scroll, and then back to the trains" {
+  var desk = Desk.new((80, 24))
+  first = desk.press()
+  expect first.contains("Tell the passengers (5)")
+  expect notices_on(first).size == 2 and notices_with(first, "12 for Southport").is_empty()
+  scrolled = desk.press("\t\t{down.repeat(20)}")
+  expect notices_with(scrolled, "12 for Southport").size == 1 and desk.selected_train() == "RE 7"
+  _ = desk.press("\t{down}")
+  expect desk.selected_train() == "RB 31"
 }
 
 test "a screen of any size can be drawn" (columns: u8, rows: u8) {
