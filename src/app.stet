@@ -57,12 +57,12 @@ pub fn App.set_clock(edit self, clock_time: Duration) {
 
   var unanswered = @board.decisions.filter(decision => {
     @board.status(decision) is :undecided
-      and @board.outlook.forecast.departure(decision.stop) <= now
+      and @board.outlook.forecast().departure(decision.stop) <= now
   })
 
   @board.set_time(now)
   @keep_selection()
-  unanswered.retain(decision => not @board.outlook.forecast.is_cancelled(decision.stop))
+  unanswered.retain(decision => not @board.outlook.forecast().is_cancelled(decision.stop))
   if not unanswered.is_empty() {
     trains = unanswered.map(decision => @board.network.train_name(decision.stop)).join(", ")
     @say("Left with no choice recorded: {trains}.")

@@ -30,19 +30,19 @@ pub type Board {
   claim name_real_platforms(@network, @feed.entries)
 
   // It's never behind the reports that it has read.
-  claim @outlook.reported == as_reported(@network, @mode, @feed, @now)
-  claim @outlook.forecast.now == @now
+  claim @outlook.reported() == as_reported(@network, @mode, @feed, @now)
+  claim @outlook.forecast().now == @now
 
   // **No train is expected to leave before its timetable, or before the reports say that it can.**
   claim every stop: Stop {
     if @network.listed(stop) is some(call) {
-      call.planned.departs <= @outlook.reported.departs(stop) <= @outlook.forecast.departs(stop)
+      call.planned.departs <= @outlook.reported().departs(stop) <= @outlook.forecast().departs(stop)
     }
   }
 
   // A hold cancels nothing, and restores nothing.
   claim every stop: Stop {
-    @outlook.forecast.cancels(stop) == @outlook.reported.cancels(stop)
+    @outlook.forecast().cancels(stop) == @outlook.reported().cancels(stop)
   }
 
   // **In each minute, a train is at the platform last reported for it by then at that station, or
@@ -50,27 +50,27 @@ pub type Board {
   claim every stop: Stop {
     if @network.listed(stop) is some(call) {
       every time: Int {
-        @outlook.forecast.stands_at(stop, time)
+        @outlook.forecast().stands_at(stop, time)
           == (reported_platform(counted(@mode, @feed, @now), stop, time) else call.platform)
       }
     }
   }
 
   // Nobody is sent to a platform that the station doesn't have.
-  claim @outlook.forecast.is_for(@network)
+  claim @outlook.forecast().is_for(@network)
 
   // **Holds don't count as lateness.**
   claim every stop: Stop {
     if @network.listed(stop) is some(call) {
-      @outlook.forecast.late_by(stop) == @outlook.reported.departs(stop) - call.planned.departs
+      @outlook.forecast().late_by(stop) == @outlook.reported().departs(stop) - call.planned.departs
     }
   }
 
   // **No countdown runs past the train's limit,** unless the train is that late by itself.
   claim every stop: Stop {
     if @network.listed(stop) is some(call) and call.station == @network.junction {
-      @outlook.forecast.departs(stop)
-        <= max(@outlook.reported.departs(stop), call.planned.departs + call.hold_limit)
+      @outlook.forecast().departs(stop)
+        <= max(@outlook.reported().departs(stop), call.planned.departs + call.hold_limit)
     }
   }
 
@@ -79,11 +79,11 @@ pub type Board {
   claim every i, choice in @record.choices {
     if every later in @record.choices[i + 1..] { later.stop != choice.stop } {
       (reported, leaves) =
-        (@outlook.reported.departs(choice.stop), @outlook.forecast.departs(choice.stop))
+        (@outlook.reported().departs(choice.stop), @outlook.forecast().departs(choice.stop))
       match choice.plan {
         :hold(until) => leaves == max(reported, until)
           or is_reported_gone(@network, counted(@mode, @feed, @now), choice.stop, @now)
-          or @outlook.reported.cancels(choice.stop)
+          or @outlook.reported().cancels(choice.stop)
         :go => leaves <= max(reported, choice.made_at)
       }
     }
@@ -93,12 +93,12 @@ pub type Board {
   // whatever was chosen.
   claim every junction: Stop {
     if (is_reported_gone(@network, counted(@mode, @feed, @now), junction, @now)
-          or @outlook.reported.cancels(junction))
+          or @outlook.reported().cancels(junction))
         and @network.listed(junction)?.station == @network.junction {
       every stop: Stop {
         if stop.train == junction.train {
-          @outlook.forecast.arrives(stop) == @outlook.reported.arrives(stop)
-            and @outlook.forecast.departs(stop) == @outlook.reported.departs(stop)
+          @outlook.forecast().arrives(stop) == @outlook.reported().arrives(stop)
+            and @outlook.forecast().departs(stop) == @outlook.reported().departs(stop)
         }
       }
     }
@@ -106,7 +106,7 @@ pub type Board {
 
   // A train that the dispatcher has never held runs as reported.
   claim every stop: Stop {
-    @outlook.forecast.departs(stop) == @outlook.reported.departs(stop)
+    @outlook.forecast().departs(stop) == @outlook.reported().departs(stop)
       or any choice in @record.choices {
         choice.stop.train == stop.train and choice.plan is :hold(_)
       }
@@ -119,36 +119,36 @@ pub type Board {
   }
 
   // **A train that's cancelled here is off the list.**
-  claim every decision in @decisions { not @outlook.reported.cancels(decision.stop) }
+  claim every decision in @decisions { not @outlook.reported().cancels(decision.stop) }
 
   // **The dispatcher is asked about every train that someone will miss here,** until it has left.
   claim every outcome in @outlook.outcomes {
     if outcome is :rerouted(setback, _, _) | :stranded(setback)
         and setback.cause is :missed
         and @network.listed(setback.to)?.station == @network.junction
-        and @outlook.forecast.departs(setback.to) > @now {
+        and @outlook.forecast().departs(setback.to) > @now {
       any decision in @decisions { decision.stop == setback.to }
     }
   }
 
   // **Each group's journey is right for the times that are shown.**
   claim @outlook.outcomes.size == @network.groups.size and every i, outcome in @outlook.outcomes {
-    group = @outlook.detours.journey(@network, @outlook.forecast, i)
+    group = @outlook.detours.journey(@network, @outlook.forecast(), i)
     history = @outlook.history(i)
-    outcome.is_right(@network, @outlook.forecast, group, history)
-      and outcome.is_best(@network, @outlook.forecast, group, history)
+    outcome.is_right(@network, @outlook.forecast(), group, history)
+      and outcome.is_best(@network, @outlook.forecast(), group, history)
   }
 
   // A detour never changes where a group is going.
   claim every i, plan in @network.groups {
-    has_same_ends(@network, @outlook.detours.journey(@network, @outlook.forecast, i), plan)
+    has_same_ends(@network, @outlook.detours.journey(@network, @outlook.forecast(), i), plan)
   }
 
   // **Nobody is sent to a train that has already left, or on a cancelled part of a run.**
   claim every outcome in @outlook.outcomes {
     if outcome is :rerouted(_, route, _) {
       every leg in route {
-        @outlook.forecast.departs(leg.from) > @now and @outlook.forecast.runs_through(leg)
+        @outlook.forecast().departs(leg.from) > @now and @outlook.forecast().runs_through(leg)
       }
     }
   }
@@ -156,8 +156,8 @@ pub type Board {
   // **Nobody is counted as riding a cancelled part of a run.**
   claim every i, outcome in @outlook.outcomes {
     if outcome is :as_planned(_) {
-      every leg in @outlook.detours.journey(@network, @outlook.forecast, i).legs {
-        @outlook.forecast.runs_through(leg)
+      every leg in @outlook.detours.journey(@network, @outlook.forecast(), i).legs {
+        @outlook.forecast().runs_through(leg)
       }
     }
   }
@@ -226,19 +226,25 @@ fn Board.of(
 
   // The search for this reaches its limit if it's left until the end.
   prove every i, plan in network.groups {
-    has_same_ends(network, outlook.detours.journey(network, outlook.forecast, i), plan)
+    has_same_ends(network, outlook.detours.journey(network, outlook.forecast(), i), plan)
   }
 
   // The claim about the countdown needs this step to stay within the search's limit.
   prove every choice in record.choices {
-    outlook.forecast.departs(choice.stop)
-      == max(outlook.reported.departs(choice.stop), holds.get(choice.stop) else 0)
+    outlook.forecast().departs(choice.stop)
+      == max(outlook.reported().departs(choice.stop), holds.get(choice.stop) else 0)
   }
 
   // So does the claim that nobody is sent to a train that has left.
   prove every i, outcome in outlook.outcomes {
     if outcome is :rerouted(setback, route, _) {
-      is_route(network, outlook.forecast, setback.from, outlook.detours.history(i).restarts, route)
+      is_route(
+        network,
+        outlook.forecast(),
+        setback.from,
+        outlook.detours.history(i).restarts,
+        route,
+      )
     }
   }
 
@@ -247,7 +253,7 @@ fn Board.of(
   // Without this step, the claims about decisions take a long search.
   proof lists_own_stops(network, network.junction)
 
-  listed = notices.in_order(notices.gather(network, outlook.outcomes), network, outlook.forecast)
+  listed = notices.in_order(notices.gather(network, outlook.outcomes), network, outlook.forecast())
   Board { network, mode, feed, record, now, outlook, decisions, notices: listed }
 }
 
@@ -297,7 +303,7 @@ pub fn Board.status(self, decision: Decision) -> Status {
 // Whether the notice depends on a choice that the dispatcher still has to make.
 pub fn Board.is_provisional(self, notice: Notice) -> Bool {
   @decisions.any(decision => {
-    leaves = @outlook.forecast.departure(decision.stop)
+    leaves = @outlook.forecast().departure(decision.stop)
     decision.holds.any(hold => {
       hold.until > leaves
         and decision.window.allows(hold.until)
@@ -318,6 +324,6 @@ fn Board.is_for(self, notice: Notice, connection: Connection) -> Bool {
 pub fn Board.is_day_over(self) -> Bool {
   @now >= 24 * 60
     and @network.stations[@network.junction].stops.all(
-      stop => @outlook.forecast.departure(stop) < @now
+      stop => @outlook.forecast().departure(stop) < @now
     )
 }

@@ -59,7 +59,7 @@ test "a damaged file is refused, or else makes a working board" (file: u8, edits
   var board = Board.new(network, :live, Record.new(), 0)
   report_late(edit board, 4)
   for notice in board.notices {
-    expect not notice.audience(board.network, board.outlook.forecast).is_empty()
-    expect not notice.directions(board.network, board.outlook.forecast).is_empty()
+    expect not notice.audience(board.network, board.outlook.forecast()).is_empty()
+    expect not notice.directions(board.network, board.outlook.forecast()).is_empty()
   }
 }

@@ -31,10 +31,10 @@ pub fn each_minute(kind: Day, check: fn(Board, Crowd)) {
 
       board.set_delays(copy delays.bytes)
       if rng.below(4) == 0 { choose_at_random(edit rng, edit board) }
-      crowd.watch(board.outlook.reported, board.outlook.forecast)
-      crowd.hear(network, board.outlook.forecast)
+      crowd.watch(board.outlook.reported(), board.outlook.forecast())
+      crowd.hear(network, board.outlook.forecast())
       check(board, crowd)
-      crowd.listen(network, board.outlook.forecast, board.outlook.outcomes)
+      crowd.listen(network, board.outlook.forecast(), board.outlook.outcomes)
       board.set_time(next)
     }
   }
@@ -44,7 +44,7 @@ pub fn each_minute(kind: Day, check: fn(Board, Crowd)) {
 pub fn choose_at_random(edit rng: random.Rng, edit board: Board) {
   decision = rng.choice(board.decisions) else return
   latest = decision.window.latest()
-  is_hold = decision.window.allows(latest) and not board.outlook.is_held(decision.stop)
+  is_hold = decision.window.allows(latest) and not board.outlook.forecasts.is_held(decision.stop)
   plan: Plan = if is_hold { :hold(latest) } else { :go }
   var record = board.record
   record.add(board.network, Choice { made_at: board.now, stop: decision.stop, plan, advice: :go })
@@ -54,12 +54,12 @@ pub fn choose_at_random(edit rng: random.Rng, edit board: Board) {
 pub fn holds_on(board: Board) -> Holds {
   reports = board.feed.entries.map(entry => (entry.reported_at, entry.report))
   standing = model.standing_holds(board.network, board.record.holds(), reports)
-  Holds { reported: board.outlook.reported, standing }
+  Holds { reported: board.outlook.reported(), standing }
 }
 
 // The legs that a group boards as it meant to, up to its first setback.
 pub fn boarded_legs(board: Board, group: Size) -> List<Leg> {
-  legs = board.outlook.detours.journey(board.network, board.outlook.forecast, group).legs
+  legs = board.outlook.detours.journey(board.network, board.outlook.forecast(), group).legs
   lost = board.outlook.outcomes[group].setback()?.to else return legs
   for i, leg in legs {
     if leg.from == lost { return legs[..i] }

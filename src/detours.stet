@@ -4,9 +4,9 @@
 import ./choices { Record }
 import ./clock { Time }
 import ./delays { Entry, has_gone }
-import ./forecast { Forecast }
+import ./forecast { Forecast, Forecasts }
 import ./journey { Outcome }
-import ./lateness { Trains }
+import ./lateness
 import ./network { Group, Leg, Network, Place, Stop }
 import ./setbacks { History, LetGo, Setback }
 import ./waiting { News }
@@ -52,52 +52,50 @@ pub fn Detours.replay(network: Network, entries: [Entry], record: Record, now: T
   on_time = Forecast.on_time(network)
   reports = entries.group_by(entry => entry.report.stop.train)
   with_news = trains_with_news(network, entries, record)
-  var reported = copy on_time, forecast = copy on_time
+  var after = Forecasts { reported: on_time, with_holds: on_time }
 
-  // The same two, before each minute's news.
-  var reported_before = copy on_time, before = copy on_time
+  // The same, before each minute's news.
+  var before = copy after
   var given = List.filled(network.groups.size, untold)
   for minute in 0..max(now, entries.last()?.reported_at else 0) + 1 {
     invariant given.size == network.groups.size
       and every i, told in given { all_lead_home(network, network.groups[i], told.detours) }
 
-    before.now = forecast.now
-    forecast.now = min(minute, now)
+    before.with_holds.now = after.with_holds.now
+    after.with_holds.now = min(minute, now)
     if with_news.get(minute) is some(trains) {
       for train in trains {
-        reported.runs[train] = on_time.runs[train]
+        after.reported.runs[train] = on_time.runs[train]
         for entry in made_by(reports, train, minute) {
-          reported.apply(entry.report, entry.reported_at)
+          after.reported.apply(entry.report, entry.reported_at)
         }
 
-        forecast.runs[train] = reported.runs[train]
+        after.with_holds.runs[train] = after.reported.runs[train]
       }
 
       for stop, until in record.as_of(minute).holds() {
         if trains.has(stop.train)
-            and not forecast.is_cancelled(stop)
-            and not has_gone(network, made_by(reports, stop.train, minute), stop, forecast.now) {
-          forecast.hold(stop, until)
+            and not after.reported.is_cancelled(stop)
+            and not has_gone(
+              network,
+              made_by(reports, stop.train, minute),
+              stop,
+              min(minute, now),
+            ) {
+          after.with_holds.hold(stop, until)
         }
       }
 
-      news = News { time: minute, before, after: forecast }
-      announce(
-        network,
-        Trains { reported: reported_before, forecast: before },
-        news,
-        trains,
-        edit given,
-      )
+      news = News { time: minute, before: before.with_holds, after: after.with_holds }
+      announce(network, before, news, trains, edit given)
       for train in trains {
-        reported_before.runs[train] = reported.runs[train]
-        before.runs[train] = forecast.runs[train]
+        before.reported.runs[train] = after.reported.runs[train]
+        before.with_holds.runs[train] = after.with_holds.runs[train]
       }
     }
 
     if minute < now {
-      trains = Trains { reported, forecast }
-      given.parallel_each((i, edit told) => direct(network, trains, network.groups[i], edit told))
+      given.parallel_each((i, edit told) => direct(network, after, network.groups[i], edit told))
     }
   }
 
@@ -112,7 +110,7 @@ pub fn Detours.replay(network: Network, entries: [Entry], record: Record, now: T
 // Passes the news of these trains to the groups that it could concern.
 fn announce(
   network: Network,
-  before: Trains,
+  before: Forecasts,
   news: News,
   trains: Set<Size>,
   edit given: List<Told>,
@@ -130,7 +128,7 @@ fn announce(
           stop => is_upset[stop.train] and news.concerns(Leg { from: stop, to: stop })
         ) {
       current = told.journey(network, news.before, plan)
-      (outcome, _) = before.travel(network, news.before, current, told.history())
+      (outcome, _) = lateness.travel(network, before, news.before, current, told.history())
       origin = Place { stop: plan.legs[0].from, is_origin: true }
       news.tell(network, origin, current.legs, outcome, edit told.restarts)
     }
@@ -163,12 +161,12 @@ fn trains_with_news(network: Network, entries: [Entry], record: Record) -> Map<T
 }
 
 // Gives a group this minute's directions, in place of any that they haven't acted on.
-fn direct(network: Network, trains: Trains, group: Group, edit told: Told) {
+fn direct(network: Network, forecasts: Forecasts, group: Group, edit told: Told) {
   claim if all_lead_home(network, group, old told.detours) {
     all_lead_home(network, group, told.detours)
   }
 
-  forecast = trains.forecast
+  forecast = forecasts.with_holds
   is_early = told.detours.is_empty() and is_too_soon(network, forecast, group, told.history())
 
   // Even then, they may have just set off after a late train that has been moved.
@@ -176,7 +174,7 @@ fn direct(network: Network, trains: Trains, group: Group, edit told: Told) {
 
   unused = told.detours.split_off(told.begun_count(network, forecast))
   current = told.detours.last()?.journey else group
-  (outcome, is_spared) = trains.travel(network, forecast, current, told.history())
+  (outcome, is_spared) = lateness.travel(network, forecasts, forecast, current, told.history())
   if is_spared and setbacks.first(network, forecast, current.legs, told.history()) is some(late) {
     waiting.keep_waiting(forecast, late, edit told.restarts)
   }

@@ -64,7 +64,7 @@ test "nor are they counted on a train that they were later sent to from that one
 
 // Returns how many groups are on a detour that has gone wrong in its turn.
 fn check(board: Board, crowd: Crowd) -> Int {
-  (network, forecast, holds) = (board.network, board.outlook.forecast, days.holds_on(board))
+  (network, forecast, holds) = (board.network, board.outlook.forecast(), days.holds_on(board))
   expect forecast == holds.day()
   var twice_missed = 0
   for i, group in network.groups {
@@ -95,7 +95,7 @@ test "all day, each group is where the board's directions have taken it" {
   days.each_minute(kind, (board, crowd) => {
     twice_missed += check(board, crowd)
     riding_on += board.network.groups.count(
-      group => model.rides_on(board.network, board.outlook.forecast, group, crowd)
+      group => model.rides_on(board.network, board.outlook.forecast(), group, crowd)
     )
   })
 

@@ -54,8 +54,15 @@ pub spec fn Run.is_unheld(self) -> Bool {
     and every i in 0..@planned.size { @lateness[i] == @expected[i].departs - @planned[i].departs }
 }
 
-// `now` is when it was made.
+// `now` is the minute on the board's clock, so a train that's expected out by then has left.
 pub data Forecast { runs: List<Run>, now: Time = 0 }
+
+// The trains' times as things stand: without the dispatcher's holds, and with them.
+pub data Forecasts { reported: Forecast, with_holds: Forecast }
+
+pub fn Forecasts.is_held(self, stop: Stop) -> Bool {
+  @with_holds.departure(stop) > @reported.departure(stop)
+}
 
 // The same as `arrival` and `departure`, for claims. They're 0 if there's no such stop.
 pub spec fn Forecast.arrives(self, stop: Stop) -> Int {
@@ -259,6 +266,13 @@ pub fn Forecast.hold(edit self, stop: Stop, until: Time) {
   }
 
   @runs[stop.train].hold(stop.call, until)
+}
+
+// Makes this the day on which a train leaves at that time, in place of any hold that it had. It
+// still leaves no sooner than it's reported to.
+pub fn Forecast.reschedule(edit self, reported: Forecast, stop: Stop, leaves: Time) {
+  @runs[stop.train] = reported.runs[stop.train]
+  @hold(stop, leaves)
 }
 
 fn Run.on_time(calls: [Call]) -> Run {

@@ -192,7 +192,7 @@ test "a recorded hold is taken to be carried out, unless a report says that the 
   (time, notice_count, leaves_market) = each(("10:04", 0, 624), ("10:05", 1, 621))
   board.set_delays(concat([samples.main_is_late(4), "{time},Branch,Junction,departs,0\n"]))
   expect board.feed.entries.size == 2 and board.notices.size == notice_count
-  expect board.outlook.forecast.departure(samples.stop(board.network, "Branch", "Market"))
+  expect board.outlook.forecast().departure(samples.stop(board.network, "Branch", "Market"))
     == leaves_market
 }
 
@@ -204,11 +204,11 @@ fn stranded_count(board: Board, forecast: Forecast, crowd: Crowd) -> Int {
 // Expects following the advice to strand no more people than leaving things as they are, and a hold
 // to stay an option while it does anyone good. Returns how many of those are for no connection.
 fn check_holds_in_force(board: Board, crowd: Crowd) -> Int {
-  (network, forecast, holds) = (board.network, board.outlook.forecast, days.holds_on(board))
+  (network, forecast, holds) = (board.network, board.outlook.forecast(), days.holds_on(board))
   var unmatched = 0
   for stop in network.stations[network.junction].stops {
     leaves = model.times(forecast, stop).departs
-    if leaves <= max(model.times(board.outlook.reported, stop).departs, board.now) { continue }
+    if leaves <= max(model.times(board.outlook.reported(), stop).departs, board.now) { continue }
     [decision] = board.decisions.filter(decision => decision.stop == stop)
       else panic("a train that's being held is on the list")
     gone = holds.day_with(stop, board.now)

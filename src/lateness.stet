@@ -1,30 +1,27 @@
 // Who keeps to a very late train, because their connection at the junction could wait for them.
-import ./forecast { Forecast }
+import ./forecast { Forecast, Forecasts }
 import ./journey { Outcome }
 import ./network { Group, Network, Stop }
 import ./setbacks { History, long_delay }
 import ./walks { Change }
 
-// The trains' times as things stand: without the dispatcher's holds, and with them.
-pub data Trains { reported: read Forecast, forecast: read Forecast }
-
 // Returns what becomes of a group, and whether they're riding on in a very late train.
-pub fn Trains.travel(
-  self,
+pub fn travel(
   network: Network,
+  forecasts: Forecasts,
   trial: Forecast,
   group: Group,
   history: History,
 ) -> (Outcome, Bool) {
-  spared_legs = @spared_legs(network, trial, group, history)
+  spared_legs = count_spared_legs(network, forecasts, trial, group, history)
   (journey.travel(network, trial, group, History { ..history, spared_legs }), spared_legs > 0)
 }
 
 // Returns how many legs the group keeps to however late they are, which are those before their
 // connection, or else none at all. `trial` is the forecast, or that with one hold changed.
-pub fn Trains.spared_legs(
-  self,
+pub fn count_spared_legs(
   network: Network,
+  forecasts: Forecasts,
   trial: Forecast,
   group: Group,
   history: History,
@@ -37,13 +34,13 @@ pub fn Trains.spared_legs(
   farther = legs[late + 1..].find_where(leg => network.call(leg.from).station == network.junction)
   count = late + 1 + (farther else return 0)
   connection = legs[count].from
-  if @forecast.has_left(connection) { return 0 }
+  if forecasts.with_holds.has_left(connection) { return 0 }
 
   // A hold that has been chosen for them mustn't change the answer, so it's taken off.
-  is_spared = if trial.departure(connection) > max(@reported.departure(connection), trial.now) {
+  is_spared = if trial.departure(connection)
+      > max(forecasts.reported.departure(connection), trial.now) {
     var gone = copy trial
-    gone.runs[connection.train] = @reported.runs[connection.train]
-    gone.hold(connection, gone.now)
+    gone.reschedule(forecasts.reported, connection, gone.now)
     should_ride_on(network, gone, group, history, count)
   } else {
     should_ride_on(network, trial, group, history, count)

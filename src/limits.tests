@@ -43,8 +43,8 @@ test "no keys, clicks or waits record a hold that's over its limit" (steps: List
     _ = desk.wait(1s * (step % 7))
     network = desk.app.board.network
     for stop in network.stations[network.junction].stops {
-      if not desk.app.board.outlook.is_held(stop) { continue }
-      late = desk.app.board.outlook.forecast.departure(stop) - network.call(stop).planned.departs
+      if not desk.app.board.outlook.forecasts.is_held(stop) { continue }
+      late = desk.app.board.outlook.forecast().departure(stop) - network.call(stop).planned.departs
       expect 0 < late <= network.call(stop).hold_limit
     }
   }

@@ -28,7 +28,7 @@ fn board_at(
 }
 
 fn words(board: Board) -> List<Text> {
-  (network, forecast) = (board.network, board.outlook.forecast)
+  (network, forecast) = (board.network, board.outlook.forecast())
   board.notices.map(
     notice => "{notice.audience(network, forecast)} {notice.directions(network, forecast)}"
   )
@@ -155,7 +155,7 @@ fn compare_with_model(seed: u32, kind: Day) -> Int {
   stops = network.stations[network.junction].stops.last_items(seed % 5)
   holds = Map.of(stops, stop => (stop, Time(reported.departure(stop) + 4)))
   outlook = Outlook.new(network, reported, holds)
-  forecast = outlook.forecast
+  forecast = outlook.forecast()
   notices = gather(network, outlook.outcomes)
   var crowd = Crowd.new()
   crowd.watch(reported, forecast)
@@ -202,7 +202,7 @@ fn check_notices_stay(take board: Board) -> Int {
     setback = was.setback() else continue
     outcome = board.outlook.outcomes[i]
     if was is :rerouted(_, route, _)
-        and model.times(board.outlook.forecast, route[0].from).departs == board.now {
+        and model.times(board.outlook.forecast(), route[0].from).departs == board.now {
       expect outcome.setback() != setback
       continue
     }
@@ -216,7 +216,7 @@ fn check_notices_stay(take board: Board) -> Int {
 
     expect outcome.setback() == setback and outcome.arrival() == was.arrival()
     if setback.cause is :ends_short(_) | :late(_)
-        and model.times(board.outlook.forecast, setback.to).departs == board.now {
+        and model.times(board.outlook.forecast(), setback.to).departs == board.now {
       left_behind += 1
     }
   }

@@ -88,7 +88,7 @@ test "they're offered one even if their own train comes in after the other's tri
 // Tries every hold of every train for those who are stranded at the junction, and expects to be
 // offered each train that would get them home. Returns how many of those aren't their own train.
 fn check_rescues(board: Board, crowd: Crowd) -> Int {
-  (network, forecast, holds) = (board.network, board.outlook.forecast, days.holds_on(board))
+  (network, forecast, holds) = (board.network, board.outlook.forecast(), days.holds_on(board))
   var rescues = 0
   for i, group in network.groups {
     :stranded(setback) = board.outlook.outcomes[i] else continue

@@ -3,9 +3,9 @@ import ./balance { Balance, Effect }
 import ./clock { Time }
 import ./decision { Connection, Decision, Hold, Window }
 import ./detours { Detours }
-import ./forecast { Forecast }
+import ./forecast { Forecast, Forecasts }
 import ./journey { Outcome }
-import ./lateness { Trains }
+import ./lateness
 import ./network { Network, Place, Stop }
 import ./routes { is_just_enough }
 import ./search
@@ -13,9 +13,7 @@ import ./setbacks { History }
 import ./walks { Change, Restart }
 
 pub type Outlook {
-  // The trains' times without the dispatcher's holds, and with them.
-  pub readonly reported: Forecast,
-  pub readonly forecast: Forecast,
+  pub readonly forecasts: Forecasts,
   pub readonly detours: Detours,
   // These have an entry for each of the network's groups.
   pub readonly spared_legs: List<Size>,
@@ -42,17 +40,18 @@ pub fn Outlook.new(
   take detours: Detours = Detours.new(),
 ) -> Outlook {
   // **A hold keeps its train until the time that was chosen, and moves no other train.**
-  claim result.reported == old reported and is_held_by(result.forecast, result.reported, holds)
+  claim result.reported() == old reported
+    and is_held_by(result.forecast(), result.reported(), holds)
 
   // Every group's journey is followed on those times.
   claim identical(result.detours, old detours)
   claim result.outcomes.size == network.groups.size
     and result.spared_legs.size == network.groups.size
-  claim if network.is_sound() and result.reported.is_for(network) {
+  claim if network.is_sound() and result.reported().is_for(network) {
     every i, outcome in result.outcomes {
-      group = result.detours.journey(network, result.forecast, i)
-      outcome.is_right(network, result.forecast, group, result.history(i))
-        and outcome.is_best(network, result.forecast, group, result.history(i))
+      group = result.detours.journey(network, result.forecast(), i)
+      outcome.is_right(network, result.forecast(), group, result.history(i))
+        and outcome.is_best(network, result.forecast(), group, result.history(i))
     }
   }
 
@@ -69,20 +68,28 @@ pub fn Outlook.new(
     forecast.hold(stop, until)
   }
 
-  trains = Trains { reported, forecast }
+  forecasts = Forecasts { reported, with_holds: forecast }
   spared_legs = List.filled_by(network.groups.size, i => {
-    trains.spared_legs(network, forecast, detours.journey(network, forecast, i), detours.history(i))
+    group = detours.journey(network, forecasts.with_holds, i)
+    lateness.count_spared_legs(network, forecasts, forecasts.with_holds, group, detours.history(i))
   })
 
   outcomes = List.filled_by(
     network.groups.size,
-    group => journey.travel(network, forecast, detours.journey(network, forecast, group), History {
-      ..detours.history(group),
-      spared_legs: spared_legs[group],
-    }),
+    group => journey.travel(
+      network,
+      forecasts.with_holds,
+      detours.journey(network, forecasts.with_holds, group),
+      History { ..detours.history(group), spared_legs: spared_legs[group] },
+    ),
   )
-  Outlook { reported, forecast, detours, spared_legs, outcomes }
+  Outlook { forecasts, detours, spared_legs, outcomes }
 }
+
+// The times that the board shows.
+pub fn Outlook.forecast(self) -> read Forecast { @forecasts.with_holds }
+
+pub fn Outlook.reported(self) -> read Forecast { @forecasts.reported }
 
 pub spec fn Outlook.history(self, group: Size) -> History {
   History { ..@detours.history(group), spared_legs: @spared_legs.get(group) else 0 }
@@ -94,7 +101,7 @@ pub spec fn Outlook.is_basis_of(self, decision: Decision, network: Network) -> B
   network.listed(decision.stop) is some(call)
     and decision.window.planned == call.planned.departs
     and decision.window.limit == call.hold_limit
-    and decision.window.earliest == max(@reported.departs(decision.stop), @forecast.now)
+    and decision.window.earliest == max(@reported().departs(decision.stop), @forecast().now)
 }
 
 // Returns a decision for each train that's still to leave the junction, if it's being held,
@@ -107,15 +114,15 @@ pub fn Outlook.decisions(self, network: Network) -> List<Decision> {
     @is_basis_of(decision, network) and network.stations[network.junction].stops.has(decision.stop)
   }
 
-  claim every decision in result { not @forecast.cancels(decision.stop) }
+  claim every decision in result { not @forecast().cancels(decision.stop) }
 
   // **The dispatcher is asked about every train that someone will miss,** until it has left.
   claim every outcome in @outcomes {
     if outcome is :rerouted(setback, _, _) | :stranded(setback)
         and setback.cause is :missed
         and network.stations[network.junction].stops.has(setback.to)
-        and not @forecast.cancels(setback.to)
-        and @forecast.departs(setback.to) > @forecast.now {
+        and not @forecast().cancels(setback.to)
+        and @forecast().departs(setback.to) > @forecast().now {
       any decision in result { decision.stop == setback.to }
     }
   }
@@ -129,17 +136,17 @@ pub fn Outlook.decisions(self, network: Network) -> List<Decision> {
 
   feeders = @feeders(network)
   var stops = network.stations[network.junction].stops.filter(stop => {
-    not @forecast.has_left(stop)
-      and not @forecast.is_cancelled(stop)
+    not @forecast().has_left(stop)
+      and not @forecast().is_cancelled(stop)
       and (missed.has(stop)
-        or @is_held(stop)
+        or @forecasts.is_held(stop)
         or feeders.any(
-          ((from, restarts)) => @wait_for(network, @forecast, Change { from, to: stop }, restarts)
+          ((from, restarts)) => @wait_for(network, @forecast(), Change { from, to: stop }, restarts)
             is not none
         ))
   })
 
-  stops.sort_by(stop => @reported.departure(stop))
+  stops.sort_by(stop => @reported().departure(stop))
   var decisions: List<Decision?> = List.filled(stops.size, none)
   decisions.parallel_each((i, edit decision) => {
     invariant decisions.size == stops.size and every j in 0..i {
@@ -162,7 +169,7 @@ pub fn Outlook.decisions(self, network: Network) -> List<Decision> {
   spec all_weighed = weighed
   weighed.retain(
     decision => missed.has(decision.stop)
-      or @is_held(decision.stop)
+      or @forecasts.is_held(decision.stop)
       or not decision.holds.is_empty()
   )
 
@@ -196,7 +203,7 @@ fn Outlook.restarts(self, group: Size) -> [Restart] { @detours.history(group).re
 
 fn Outlook.window(self, network: Network, stop: Stop) -> Window {
   call = network.call(stop)
-  earliest = max(@reported.departure(stop), @forecast.now)
+  earliest = max(@reported().departure(stop), @forecast().now)
   Window { planned: call.planned.departs, earliest, limit: call.hold_limit }
 }
 
@@ -213,10 +220,6 @@ fn Outlook.wait_for(
   if @window(network, change.to).allows(ready) { ready } else { none }
 }
 
-pub fn Outlook.is_held(self, stop: Stop) -> Bool {
-  @forecast.departure(stop) > @reported.departure(stop)
-}
-
 // Other trains keep the holds that they've been given.
 fn Outlook.weigh(self, network: Network, stop: Stop) -> Decision {
   // **The decision is held to the timetable's own departure and limit for this train.**
@@ -227,9 +230,8 @@ fn Outlook.weigh(self, network: Network, stop: Stop) -> Decision {
   claim every hold in result.holds { hold.balance.adds_up(hold.effects) }
 
   window = @window(network, stop)
-  var trial = @forecast
-  trial.runs[stop.train] = @reported.runs[stop.train]
-  trial.hold(stop, window.earliest)
+  var trial = copy @forecast()
+  trial.reschedule(@reported(), stop, window.earliest)
 
   var parties = List<Party>()
   for group in 0..network.groups.size {
@@ -251,7 +253,7 @@ fn Outlook.weigh(self, network: Network, stop: Stop) -> Decision {
   var waits = @by_ready_time(network, trial, stop, @hopefuls(network, trial, stop, parties))
 
   // People may have come to depend on the hold that's in force, wherever they board.
-  leaves = @forecast.departure(stop)
+  leaves = @forecast().departure(stop)
   if leaves > window.earliest and not waits.any(((until, _)) => until == leaves) {
     waits.insert(waits.partition_point(((until, _)) => until < leaves), (leaves, []))
   }
@@ -278,8 +280,7 @@ fn Outlook.party(self, network: Network, gone: Forecast, group: Size) -> Party {
 
 fn Outlook.outcome(self, network: Network, trial: Forecast, group: Size) -> Outcome {
   (current, history) = (@detours.journey(network, trial, group), @detours.history(group))
-  trains = Trains { reported: @reported, forecast: @forecast }
-  trains.travel(network, trial, current, history).0
+  lateness.travel(network, @forecasts, trial, current, history).0
 }
 
 // Returns the other groups that a hold of up to `longest` could affect: those who have missed or
@@ -294,7 +295,7 @@ fn Outlook.latecomers(
   longest: Time,
 ) -> List<Size> {
   soonest = search.arrivals_by_way_of(network, gone, stop)
-  var run = @forecast.runs[stop.train]
+  var run = copy @forecast().runs[stop.train]
   run.hold(stop.call, longest)
   trip_ends = run.expected[run.expected.size - 1].arrives
 
@@ -312,7 +313,8 @@ fn Outlook.latecomers(
     // Whether they ride on in a very late train is judged as if their connection weren't held, so
     // their arrival doesn't say which routes could matter.
     may_switch = (is_spared or setback?.cause is some(:late(_)))
-      and @detours.journey(network, @forecast, index).legs.any(leg => @is_held(leg.from))
+      and @detours.journey(network, @forecast(), index).legs
+        .any(leg => @forecasts.is_held(leg.from))
     if could_gain or may_switch { groups.push(index) }
   }
 
@@ -334,8 +336,7 @@ fn Outlook.hopefuls(
     from = if_gone.setback()?.from else continue
     if if_gone.missed_train() != some(stop) {
       until = @wait_for(network, gone, Change { from, to: stop }, @restarts(group)) else continue
-      held.runs[stop.train] = gone.runs[stop.train]
-      held.hold(stop, until)
+      held.reschedule(@reported(), stop, until)
       if not @outcome(network, held, group).is_better_than(if_gone) { continue }
     }
 

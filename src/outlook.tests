@@ -110,7 +110,7 @@ fn compare_with_model(seed: u32, kind: Day) -> Int {
   stops =
     network.stations[network.junction].stops.filter(stop => not model.is_cancelled(reported, stop))
   holds = Map.of(stops.first_items(seed % 4), stop => (stop, Time(reported.departure(stop) + 4)))
-  actual = Outlook.new(network, reported, holds).forecast
+  actual = Outlook.new(network, reported, holds).forecast()
   in_force = Holds { reported, standing: holds }
   var crowd = Crowd.new(now)
   crowd.watch(reported, actual)

@@ -177,7 +177,7 @@ fn boardings_before(board: Board, time: Time) -> List<List<Stop>> {
   List.filled_by(board.network.groups.size, group => {
     days.boarded_legs(board, group)
       .map(leg => leg.from)
-      .filter(stop => model.times(board.outlook.forecast, stop).departs < time)
+      .filter(stop => model.times(board.outlook.forecast(), stop).departs < time)
   })
 }
 
@@ -201,7 +201,7 @@ test "a platform report never changes who caught a train that left before its ti
     }
 
     // Moving a train that has left changes nothing for anyone.
-    late = moves.filter(move => model.times(board.outlook.forecast, move.stop).departs < now)
+    late = moves.filter(move => model.times(board.outlook.forecast(), move.stop).departs < now)
     moved = copy board
     moved.set_delays(concat([delays, late.map(move => report_line(network, now, move)).join("")]))
     expect moved.notices == board.notices and moved.decisions == board.decisions

@@ -17,7 +17,7 @@ pub fn notices_shown(screen: Str) -> List<Bool> {
 // When RB 31 is taken to leave a station.
 pub fn departure(desk: Desk, station: Str = "Alder Junction") -> Text {
   board = desk.app.board
-  clock.show(board.outlook.forecast.departure(board.network.find_stop("RB 31", station)))
+  clock.show(board.outlook.forecast().departure(board.network.find_stop("RB 31", station)))
 }
 
 pub fn holding_rb_31(mode: Mode = :rehearsal) -> Desk {

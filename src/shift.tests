@@ -154,7 +154,7 @@ pub fn Shift.check(edit self) -> Bool {
   screen = @desk.wait(3s)
   board = copy @desk.app.board
   forecast = @in_force().day()
-  expect board.outlook.forecast == forecast
+  expect board.outlook.forecast() == forecast
   @crowd.watch(@reported, forecast)
   @crowd.hear(@network, forecast)
 

@@ -28,7 +28,12 @@ pub fn show(edit app: App) {
   for warning in app.warnings() { warning_text(warning) }
   decision_list(edit app)
   if app.decision() is some(decision) {
-    comparison.show(app.board.network, app.board.outlook.forecast, decision, app.highlighted_hold())
+    comparison.show(
+      app.board.network,
+      app.board.outlook.forecast(),
+      decision,
+      app.highlighted_hold(),
+    )
   }
 
   notice_list(app.board)
@@ -102,7 +107,7 @@ fn list_title(app: App) -> Text {
     decision.stop
   })
 
-  next = waiting.min_by(stop => board.outlook.forecast.departure(stop)) else return "Hold or go"
+  next = waiting.min_by(stop => board.outlook.forecast().departure(stop)) else return "Hold or go"
   left = countdown_text(time_left(app, next))
   "Hold or go: {waiting.size} to decide, next {board.network.train_name(next)} in {left}"
 }
@@ -133,7 +138,7 @@ fn choice_cell(status: Status) {
 }
 
 fn time_left(app: App, stop: Stop) -> Duration {
-  1m * app.board.outlook.forecast.departure(stop) - app.elapsed
+  1m * app.board.outlook.forecast().departure(stop) - app.elapsed
 }
 
 fn countdown(left: Duration) {
@@ -158,8 +163,8 @@ fn notice_text(board: Board, notice: Notice) {
   var runs = List<Run>()
   if board.is_provisional(notice) { runs.push(Run { text: "Unless held: ", style: caution }) }
   if notice.outcome is :stranded(_) { runs.push(Run { text: "STRANDED ", style: alarm }) }
-  runs.push(Run { text: notice.audience(board.network, board.outlook.forecast), style: strong })
+  runs.push(Run { text: notice.audience(board.network, board.outlook.forecast()), style: strong })
 
-  runs.push(Run { text: " {notice.directions(board.network, board.outlook.forecast)}" })
+  runs.push(Run { text: " {notice.directions(board.network, board.outlook.forecast())}" })
   ui.styled_text(runs)
 }

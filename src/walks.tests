@@ -166,7 +166,7 @@ test "no other report starts a walk again, and nor does a choice" {
 fn next_ride(board: Board, group: Size) -> (Place, Leg)? {
   legs = days.boarded_legs(board, group)
   for i, leg in legs {
-    if model.times(board.outlook.forecast, leg.from).departs <= board.now { continue }
+    if model.times(board.outlook.forecast(), leg.from).departs <= board.now { continue }
     return (
       if i == 0 {
         Place { stop: leg.from, is_origin: true }
@@ -184,7 +184,7 @@ fn next_ride(board: Board, group: Size) -> (Place, Leg)? {
 // Moves a waiting group's train, or makes them lose it, with a report of each kind in turn.
 fn upsets(edit rng: random.Rng, board: Board, leg: Leg) -> List<Report> {
   (stop, station) = (leg.from, board.network.stations[board.network.call(leg.from).station])
-  late = max(board.outlook.forecast.lateness(stop) + 1, 20)
+  late = max(board.outlook.forecast().lateness(stop) + 1, 20)
   [
     Report { stop, event: :platform, platform: rng.below(station.platforms.size) },
     Report { stop, event: :cancelled },
@@ -205,7 +205,7 @@ test "nobody whose train is moved or lost is counted on one that they can't walk
       board.set_delays(copy delays.bytes)
       if rng.below(3) == 0 { days.choose_at_random(edit rng, edit board) }
       board.set_time(now)
-      forecast = copy board.outlook.forecast
+      forecast = copy board.outlook.forecast()
       waiting = List
         .filled_by(network.groups.size, group => group)
         .filter(
@@ -219,7 +219,7 @@ test "nobody whose train is moved or lost is counted on one that they can't walk
         var after = copy board
         after.set_delays(concat([delays, report_line(network, now, report)]))
         (from, next) = next_ride(after, group) else continue
-        goes_to = model.platform(after.outlook.forecast, next.from, now)
+        goes_to = model.platform(after.outlook.forecast(), next.from, now)
 
         // Those who stay on board go wherever their train does.
         is_aboard = leg.from == place.stop and not place.is_origin
@@ -229,7 +229,7 @@ test "nobody whose train is moved or lost is counted on one that they can't walk
         }
 
         walk = network.stations[network.call(leg.from).station].walks[stands_at][goes_to]
-        expect model.times(after.outlook.forecast, next.from).departs >= now + walk
+        expect model.times(after.outlook.forecast(), next.from).departs >= now + walk
         walks += 1
       }
     }
