@@ -3,7 +3,9 @@
 import ./choices { Record }
 import ./clock { Time }
 import ./decision { Connection, Decision, Plan }
-import ./delays { Entry, Feed, has_gone, is_reported_gone, name_real_platforms, reported_platform }
+import ./delays {
+  Entry, Feed, hold_stands, is_reported_gone, name_real_platforms, reported_platform,
+}
 import ./detours { Detours, has_same_ends }
 import ./forecast { Forecast }
 import ./network { Network, Stop, lists_own_stops }
@@ -218,10 +220,7 @@ fn Board.of(
   detours = Detours.replay(network, counted(mode, feed, now), record, now)
   reported = as_reported(network, mode, feed, now)
   var holds = record.holds()
-  holds.retain((stop, _) => {
-    not has_gone(network, counted(mode, feed, now), stop, now) and not reported.is_cancelled(stop)
-  })
-
+  holds.retain((stop, _) => hold_stands(network, reported, counted(mode, feed, now), stop))
   outlook = Outlook.new(network, reported, holds, detours)
 
   // The search for this reaches its limit if it's left until the end.

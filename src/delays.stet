@@ -2,7 +2,7 @@
 // board down, so it's skipped and counted.
 import csv
 import ./clock { Minutes, Time }
-import ./forecast { Event, Report }
+import ./forecast { Event, Forecast, Report }
 import ./network { Network, Stop }
 import ./sheet { BadRow, Mistake }
 
@@ -78,8 +78,13 @@ pub spec fn name_real_platforms(network: Network, entries: [Entry]) -> Bool {
   }
 }
 
-// Whether a hold at this stop has been beaten by a report. The entries are oldest first.
-pub fn has_gone(network: Network, entries: [Entry], stop: Stop, now: Time) -> Bool {
+// A hold does nothing while its train is cancelled at that stop, or is reported gone from it. The
+// entries are oldest first, and need only be that train's.
+pub fn hold_stands(network: Network, reported: Forecast, entries: [Entry], stop: Stop) -> Bool {
+  not reported.is_cancelled(stop) and not has_gone(network, entries, stop, reported.now)
+}
+
+fn has_gone(network: Network, entries: [Entry], stop: Stop, now: Time) -> Bool {
   claim result == is_reported_gone(network, entries, stop, now)
 
   planned = network.call(stop).planned.departs

@@ -3,12 +3,13 @@
 // off one.
 import ./choices { Record }
 import ./clock { Time }
-import ./delays { Entry, has_gone }
+import ./delays { Entry }
 import ./forecast { Forecast, Forecasts }
 import ./journey { Outcome }
 import ./lateness
 import ./network { Group, Leg, Network, Place, Stop }
 import ./setbacks { History, LetGo, Setback }
+import ./timeline { Timeline }
 import ./waiting { News }
 import ./walks { Change, Restart }
 
@@ -49,53 +50,18 @@ pub fn Detours.new() -> Detours { Detours { by_group: Map() } }
 pub fn Detours.replay(network: Network, entries: [Entry], record: Record, now: Time) -> Detours {
   claim result.is_for(network)
 
-  on_time = Forecast.on_time(network)
-  reports = entries.group_by(entry => entry.report.stop.train)
-  with_news = trains_with_news(network, entries, record)
-  var after = Forecasts { reported: on_time, with_holds: on_time }
-
-  // The same, before each minute's news.
-  var before = copy after
+  var timeline = Timeline.new(network, entries, record, now)
   var given = List.filled(network.groups.size, untold)
   for minute in 0..max(now, entries.last()?.reported_at else 0) + 1 {
     invariant given.size == network.groups.size
       and every i, told in given { all_lead_home(network, network.groups[i], told.detours) }
 
-    before.with_holds.now = after.with_holds.now
-    after.with_holds.now = min(minute, now)
-    if with_news.get(minute) is some(trains) {
-      for train in trains {
-        after.reported.runs[train] = on_time.runs[train]
-        for entry in made_by(reports, train, minute) {
-          after.reported.apply(entry.report, entry.reported_at)
-        }
-
-        after.with_holds.runs[train] = after.reported.runs[train]
-      }
-
-      for stop, until in record.as_of(minute).holds() {
-        if trains.has(stop.train)
-            and not after.reported.is_cancelled(stop)
-            and not has_gone(
-              network,
-              made_by(reports, stop.train, minute),
-              stop,
-              min(minute, now),
-            ) {
-          after.with_holds.hold(stop, until)
-        }
-      }
-
-      news = News { time: minute, before: before.with_holds, after: after.with_holds }
-      announce(network, before, news, trains, edit given)
-      for train in trains {
-        before.reported.runs[train] = after.reported.runs[train]
-        before.with_holds.runs[train] = after.with_holds.runs[train]
-      }
-    }
-
+    timeline.advance(minute)
+    announce(network, timeline, minute, edit given)
     if minute < now {
-      given.parallel_each((i, edit told) => direct(network, after, network.groups[i], edit told))
+      given.parallel_each(
+        (i, edit told) => told.end_minute(network, timeline.after, network.groups[i])
+      )
     }
   }
 
@@ -107,19 +73,15 @@ pub fn Detours.replay(network: Network, entries: [Entry], record: Record, now: T
   Detours { by_group }
 }
 
-// Passes the news of these trains to the groups that it could concern.
-fn announce(
-  network: Network,
-  before: Forecasts,
-  news: News,
-  trains: Set<Size>,
-  edit given: List<Told>,
-) {
+// Passes this minute's news to the groups that it could concern.
+fn announce(network: Network, timeline: Timeline, minute: Time, edit given: List<Told>) {
   claim given.size == (old given).size
     and every i, told in given { told.detours == (old given)[i].detours }
 
+  if timeline.changed.is_empty() { return }
+  news = News { time: minute, before: timeline.before.with_holds, after: timeline.after.with_holds }
   var is_upset = List.filled(network.trains.size, false)
-  for train in trains { is_upset[train] = news.may_upset(train) }
+  for train in timeline.changed { is_upset[train] = news.may_upset(train) }
   if not is_upset.has(true) { return }
   given.parallel_each((i, edit told) => {
     plan = network.groups[i]
@@ -128,66 +90,49 @@ fn announce(
           stop => is_upset[stop.train] and news.concerns(Leg { from: stop, to: stop })
         ) {
       current = told.journey(network, news.before, plan)
-      (outcome, _) = lateness.travel(network, before, news.before, current, told.history())
+      (outcome, _) = lateness.travel(network, timeline.before, news.before, current, told.history())
       origin = Place { stop: plan.legs[0].from, is_origin: true }
       news.tell(network, origin, current.legs, outcome, edit told.restarts)
     }
   })
 }
 
-// `reports` has each train's, oldest first.
-fn made_by(reports: Map<Size, List<Entry>>, train: Size, minute: Time) -> [Entry] {
-  entries = reports.get(train) else return []
-  entries[..entries.partition_point(entry => entry.reported_at <= minute)]
-}
-
-fn trains_with_news(network: Network, entries: [Entry], record: Record) -> Map<Time, Set<Size>> {
-  var trains = Map<Time, Set<Size>>()
-  for entry in entries {
-    stop = entry.report.stop
-    trains.get_or_insert(entry.reported_at, Set()).add(stop.train)
-
-    // A train that's reported to have left early only counts as gone when it's due out.
-    if entry.early > 0 {
-      trains.get_or_insert(network.call(stop).planned.departs, Set()).add(stop.train)
-    }
-  }
-
-  for choice in record.choices {
-    trains.get_or_insert(choice.made_at, Set()).add(choice.stop.train)
-  }
-
-  trains
-}
-
-// Gives a group this minute's directions, in place of any that they haven't acted on.
-fn direct(network: Network, forecasts: Forecasts, group: Group, edit told: Told) {
-  claim if all_lead_home(network, group, old told.detours) {
-    all_lead_home(network, group, told.detours)
-  }
+fn Told.end_minute(edit self, network: Network, forecasts: Forecasts, plan: Group) {
+  claim if all_lead_home(network, plan, old @detours) { all_lead_home(network, plan, @detours) }
 
   forecast = forecasts.with_holds
-  is_early = told.detours.is_empty() and is_too_soon(network, forecast, group, told.history())
-
-  // Even then, they may have just set off after a late train that has been moved.
-  if is_early and told.restarts.last()?.time != some(forecast.now) { return }
-
-  unused = told.detours.split_off(told.begun_count(network, forecast))
-  current = told.detours.last()?.journey else group
-  (outcome, is_spared) = lateness.travel(network, forecasts, forecast, current, told.history())
-  if is_spared and setbacks.first(network, forecast, current.legs, told.history()) is some(late) {
-    waiting.keep_waiting(forecast, late, edit told.restarts)
+  if not @is_too_soon(network, forecast, plan) {
+    @direct(network, forecasts, plan)
+  } else if @restarts.last()?.time == some(forecast.now) {
+    // They can't act on directions yet, but may have followed a very late train that was moved.
+    (_, is_spared) = lateness.travel(network, forecasts, forecast, plan, @history())
+    if is_spared { @keep_waiting(network, forecast, plan) }
   }
+}
 
-  if is_early { return }
-  note_let_go(forecast, current, outcome, edit told.let_go)
+// Gives them this minute's directions, in place of any that they haven't acted on.
+fn Told.direct(edit self, network: Network, forecasts: Forecasts, plan: Group) {
+  claim if all_lead_home(network, plan, old @detours) { all_lead_home(network, plan, @detours) }
+
+  forecast = forecasts.with_holds
+  unused = @detours.split_off(@begun_count(network, forecast))
+  current = @detours.last()?.journey else plan
+  (outcome, is_spared) = lateness.travel(network, forecasts, forecast, current, @history())
+  if is_spared { @keep_waiting(network, forecast, current) }
+  note_let_go(forecast, current, outcome, edit @let_go)
   :rerouted(setback, route, _) = outcome else return
   var next = Detour.new(current, setback.from, route, forecast.now)
   if unused.first_where(detour => detour.change == next.change) is some(same) {
     next.since = same.since
   }
 
-  told.detours.push(next)
+  @detours.push(next)
+}
+
+// Notes that they're waiting for the very late train that they'd otherwise lose.
+fn Told.keep_waiting(edit self, network: Network, forecast: Forecast, group: Group) {
+  late = setbacks.first(network, forecast, group.legs, @history()) else return
+  waiting.keep_waiting(forecast, late, edit @restarts)
 }
 
 // Notes that the group is to let a train go in this minute, if it has lost one that its route
@@ -212,12 +157,13 @@ fn note_let_go(forecast: Forecast, group: Group, outcome: Outcome, edit let_go: 
   }
 }
 
-// No train is early, so they can't act on anything until their first is due out, and until it's due
-// in, only on losing it.
-fn is_too_soon(network: Network, forecast: Forecast, group: Group, history: History) -> Bool {
-  network.call(group.legs[0].from).planned.departs > forecast.now + 1
-    or (network.call(group.legs[0].to).planned.arrives > forecast.now + 1
-      and setbacks.first(network, forecast, group.legs[..1], history) is none)
+// No train is early, so those who have had no directions can't act on any until their first train
+// is due out, and until it's due in, only on losing it.
+fn Told.is_too_soon(self, network: Network, forecast: Forecast, plan: Group) -> Bool {
+  if not @detours.is_empty() { return false }
+  network.call(plan.legs[0].from).planned.departs > forecast.now + 1
+    or (network.call(plan.legs[0].to).planned.arrives > forecast.now + 1
+      and setbacks.first(network, forecast, plan.legs[..1], @history()) is none)
 }
 
 fn Detour.new(group: Group, from: Place, route: [Leg], since: Time) -> Detour {

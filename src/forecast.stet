@@ -60,6 +60,8 @@ pub data Forecast { runs: List<Run>, now: Time = 0 }
 // The trains' times as things stand: without the dispatcher's holds, and with them.
 pub data Forecasts { reported: Forecast, with_holds: Forecast }
 
+pub fn Forecasts.set_now(edit self, now: Time) { (@reported.now, @with_holds.now) = (now, now) }
+
 pub fn Forecasts.is_held(self, stop: Stop) -> Bool {
   @with_holds.departure(stop) > @reported.departure(stop)
 }
