@@ -124,8 +124,8 @@ pub type Board {
   claim every decision in @decisions { not @outlook.reported().cancels(decision.stop) }
 
   // **The dispatcher is asked about every train that someone will miss here,** until it has left.
-  claim every outcome in @outlook.outcomes {
-    if outcome is :rerouted(setback, _, _) | :stranded(setback)
+  claim every prospect in @outlook.prospects {
+    if prospect.outcome is :rerouted(setback, _, _) | :stranded(setback)
         and setback.cause is :missed
         and @network.listed(setback.to)?.station == @network.junction
         and @outlook.forecast().departs(setback.to) > @now {
@@ -134,12 +134,13 @@ pub type Board {
   }
 
   // **Each group's journey is right for the times that are shown.**
-  claim @outlook.outcomes.size == @network.groups.size and every i, outcome in @outlook.outcomes {
-    group = @outlook.detours.journey(@network, @outlook.forecast(), i)
-    history = @outlook.history(i)
-    outcome.is_right(@network, @outlook.forecast(), group, history)
-      and outcome.is_best(@network, @outlook.forecast(), group, history)
-  }
+  claim @outlook.prospects.size == @network.groups.size
+    and every i, prospect in @outlook.prospects {
+      group = @outlook.detours.journey(@network, @outlook.forecast(), i)
+      history = @outlook.detours.history(i)
+      prospect.outcome.is_right(@network, @outlook.forecast(), group, history, prospect.spared_legs)
+        and prospect.outcome.is_best(@network, @outlook.forecast(), group, history)
+    }
 
   // A detour never changes where a group is going.
   claim every i, plan in @network.groups {
@@ -147,8 +148,8 @@ pub type Board {
   }
 
   // **Nobody is sent to a train that has already left, or on a cancelled part of a run.**
-  claim every outcome in @outlook.outcomes {
-    if outcome is :rerouted(_, route, _) {
+  claim every prospect in @outlook.prospects {
+    if prospect.outcome is :rerouted(_, route, _) {
       every leg in route {
         @outlook.forecast().departs(leg.from) > @now and @outlook.forecast().runs_through(leg)
       }
@@ -156,8 +157,8 @@ pub type Board {
   }
 
   // **Nobody is counted as riding a cancelled part of a run.**
-  claim every i, outcome in @outlook.outcomes {
-    if outcome is :as_planned(_) {
+  claim every i, prospect in @outlook.prospects {
+    if prospect.outcome is :as_planned(_) {
       every leg in @outlook.detours.journey(@network, @outlook.forecast(), i).legs {
         @outlook.forecast().runs_through(leg)
       }
@@ -165,15 +166,16 @@ pub type Board {
   }
 
   // **Everyone who misses or loses a train is on the list,** until they've left by another.
-  claim @outlook.outcomes.size == @network.groups.size and every i, outcome in @outlook.outcomes {
-    outcome is :as_planned(_) or any notice in @notices {
-      notice.outcome == outcome
-        and @network.listed(@network.groups[i].last_stop())?.station == notice.destination
+  claim @outlook.prospects.size == @network.groups.size
+    and every i, prospect in @outlook.prospects {
+      prospect.outcome is :as_planned(_) or any notice in @notices {
+        notice.outcome == prospect.outcome
+          and @network.listed(@network.groups[i].last_stop())?.station == notice.destination
+      }
     }
-  }
 
   // **The list has every stranded passenger, once.**
-  claim notices.stranded_on(@notices) == notices.stranded_in(@network.groups, @outlook.outcomes)
+  claim notices.stranded_on(@notices) == notices.stranded_in(@network.groups, @outlook.prospects)
 
 pub type Status = undecided | settled(Plan) | needs_review(Plan)
 
@@ -235,8 +237,8 @@ fn Board.of(
   }
 
   // So does the claim that nobody is sent to a train that has left.
-  prove every i, outcome in outlook.outcomes {
-    if outcome is :rerouted(setback, route, _) {
+  prove every i, prospect in outlook.prospects {
+    if prospect.outcome is :rerouted(setback, route, _) {
       is_route(
         network,
         outlook.forecast(),
@@ -252,7 +254,7 @@ fn Board.of(
   // Without this step, the claims about decisions take a long search.
   proof lists_own_stops(network, network.junction)
 
-  listed = notices.in_order(notices.gather(network, outlook.outcomes), network, outlook.forecast())
+  listed = notices.in_order(notices.gather(network, outlook.prospects), network, outlook.forecast())
   Board { network, mode, feed, record, now, outlook, decisions, notices: listed }
 }
 
@@ -314,7 +316,7 @@ pub fn Board.is_provisional(self, notice: Notice) -> Bool {
 
 fn Board.is_for(self, notice: Notice, connection: Connection) -> Bool {
   connection.groups.any(group => {
-    @outlook.outcomes[group] == notice.outcome
+    @outlook.prospects[group].outcome == notice.outcome
       and @network.destination(@network.groups[group]) == notice.destination
   })
 }

@@ -35,7 +35,7 @@ test "a decision goes once its passengers have left by another train, unless it'
   // Main leaves, and the board had said to stay on it.
   board.set_time(603)
   expect board.decisions.is_empty() != is_held and board.notices.is_empty()
-  expect board.outlook.outcomes[0].arrival() == if is_held { 641 } else { 655 }
+  expect board.outlook.prospects[0].outcome.arrival() == if is_held { 641 } else { 655 }
 }
 
 // Whatever loads has to be safe to show.

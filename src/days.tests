@@ -34,7 +34,11 @@ pub fn each_minute(kind: Day, check: fn(Board, Crowd)) {
       crowd.watch(board.outlook.reported(), board.outlook.forecast())
       crowd.hear(network, board.outlook.forecast())
       check(board, crowd)
-      crowd.listen(network, board.outlook.forecast(), board.outlook.outcomes)
+      crowd.listen(
+        network,
+        board.outlook.forecast(),
+        board.outlook.prospects.map(prospect => prospect.outcome),
+      )
       board.set_time(next)
     }
   }
@@ -60,7 +64,7 @@ pub fn holds_on(board: Board) -> Holds {
 // The legs that a group boards as it meant to, up to its first setback.
 pub fn boarded_legs(board: Board, group: Size) -> List<Leg> {
   legs = board.outlook.detours.journey(board.network, board.outlook.forecast(), group).legs
-  lost = board.outlook.outcomes[group].setback()?.to else return legs
+  lost = board.outlook.prospects[group].outcome.setback()?.to else return legs
   for i, leg in legs {
     if leg.from == lost { return legs[..i] }
     if leg.from.train == lost.train and leg.from.call < lost.call < leg.to.call {

@@ -6,7 +6,7 @@ import ./clock { Time }
 import ./delays { Entry }
 import ./forecast { Forecast, Forecasts }
 import ./journey { Outcome }
-import ./lateness
+import ./lateness { Prospect }
 import ./network { Group, Leg, Network, Place, Stop }
 import ./setbacks { History, LetGo, Setback }
 import ./timeline { Timeline }
@@ -90,7 +90,7 @@ fn announce(network: Network, timeline: Timeline, minute: Time, edit given: List
           stop => is_upset[stop.train] and news.concerns(Leg { from: stop, to: stop })
         ) {
       current = told.journey(network, news.before, plan)
-      (outcome, _) = lateness.travel(network, timeline.before, news.before, current, told.history())
+      outcome = Prospect.of(network, timeline.before, news.before, current, told.history()).outcome
       origin = Place { stop: plan.legs[0].from, is_origin: true }
       news.tell(network, origin, current.legs, outcome, edit told.restarts)
     }
@@ -105,8 +105,8 @@ fn Told.end_minute(edit self, network: Network, forecasts: Forecasts, plan: Grou
     @direct(network, forecasts, plan)
   } else if @restarts.last()?.time == some(forecast.now) {
     // They can't act on directions yet, but may have followed a very late train that was moved.
-    (_, is_spared) = lateness.travel(network, forecasts, forecast, plan, @history())
-    if is_spared { @keep_waiting(network, forecast, plan) }
+    prospect = Prospect.of(network, forecasts, forecast, plan, @history())
+    if prospect.is_riding_on() { @keep_waiting(network, forecast, plan) }
   }
 }
 
@@ -117,10 +117,10 @@ fn Told.direct(edit self, network: Network, forecasts: Forecasts, plan: Group) {
   forecast = forecasts.with_holds
   unused = @detours.split_off(@begun_count(network, forecast))
   current = @detours.last()?.journey else plan
-  (outcome, is_spared) = lateness.travel(network, forecasts, forecast, current, @history())
-  if is_spared { @keep_waiting(network, forecast, current) }
-  note_let_go(forecast, current, outcome, edit @let_go)
-  :rerouted(setback, route, _) = outcome else return
+  prospect = Prospect.of(network, forecasts, forecast, current, @history())
+  if prospect.is_riding_on() { @keep_waiting(network, forecast, current) }
+  note_let_go(forecast, current, prospect.outcome, edit @let_go)
+  :rerouted(setback, route, _) = prospect.outcome else return
   var next = Detour.new(current, setback.from, route, forecast.now)
   if unused.first_where(detour => detour.change == next.change) is some(same) {
     next.since = same.since

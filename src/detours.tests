@@ -68,7 +68,7 @@ fn check(board: Board, crowd: Crowd) -> Int {
   expect forecast == holds.day()
   var twice_missed = 0
   for i, group in network.groups {
-    outcome = board.outlook.outcomes[i]
+    outcome = board.outlook.prospects[i].outcome
     setback = model.first_setback(network, forecast, group, crowd)
     expect outcome.setback() == setback
     expect outcome.arrival() == model.homecoming(network, forecast, group, crowd)?.0

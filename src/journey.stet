@@ -21,16 +21,19 @@ pub spec fn Outcome.is_right(
   forecast: Forecast,
   group: Group,
   history: History,
+  spared_legs: Size,
 ) -> Bool {
   (legs, end) = (group.legs, group.last_stop())
   match self {
     :as_planned(arrives) => arrives == forecast.arrives(end)
-      and every i in 0..legs.size { is_clear(network, forecast, legs, history, i) }
-    :rerouted(setback, route, arrives) => setback.is_first(network, forecast, legs, history)
+      and every i in 0..legs.size { is_clear(network, forecast, legs, history, spared_legs, i) }
+    :rerouted(setback, route, arrives) => setback.is_first(
+      network, forecast, legs, history, spared_legs,
+    )
       and network.listed(end) is some(home)
       and leads_to(network, forecast, setback.from, history.restarts, route, home.station)
       and arrives == forecast.arrives(end_of(setback.from.stop, route))
-    :stranded(setback) => setback.is_first(network, forecast, legs, history)
+    :stranded(setback) => setback.is_first(network, forecast, legs, history, spared_legs)
   }
 }
 
@@ -58,14 +61,17 @@ pub spec fn Outcome.is_best(
   }
 }
 
+// They keep to their first `spared_legs` however late those are.
 pub fn travel(
   network: Network,
   forecast: Forecast,
   group: Group,
   history: History = History {},
+  spared_legs: Size = 0,
 ) -> Outcome {
-  claim (result is :as_planned(_))
-    == every i in 0..group.legs.size { is_clear(network, forecast, group.legs, history, i) }
+  claim (result is :as_planned(_)) == every i in 0..group.legs.size {
+    is_clear(network, forecast, group.legs, history, spared_legs, i)
+  }
 
   claim if result is :rerouted(setback, route, _) {
     can_follow(network, forecast, setback.from, history.restarts, route, network.destination(group))
@@ -73,14 +79,14 @@ pub fn travel(
 
   // **No journey, planned or offered, has a change that the full walk doesn't fit, or a cancelled
   // part.**
-  claim result.is_right(network, forecast, group, history)
+  claim result.is_right(network, forecast, group, history, spared_legs)
 
   // **Nobody is called stranded who could still get there,** or sent by a slower way than need be.
   claim if network.is_sound() and forecast.is_for(network) {
     result.is_best(network, forecast, group, history)
   }
 
-  setback = setbacks.first(network, forecast, group.legs, history)
+  setback = setbacks.first(network, forecast, group.legs, history, spared_legs)
     else return :as_planned(forecast.arrival(group.legs[group.legs.size - 1].to))
 
   destination = network.destination(group)

@@ -5,21 +5,30 @@ import ./network { Group, Network, Stop }
 import ./setbacks { History, long_delay }
 import ./walks { Change }
 
-// Returns what becomes of a group, and whether they're riding on in a very late train.
-pub fn travel(
+// What becomes of a group on one forecast. `spared_legs` is how many legs they keep to however late
+// those are: all before their connection, or else none. It's judged afresh for each forecast.
+pub data Prospect { outcome: Outcome, spared_legs: Size }
+
+// `trial` is the forecast with holds, or that with one train rescheduled.
+pub fn Prospect.of(
   network: Network,
   forecasts: Forecasts,
   trial: Forecast,
   group: Group,
   history: History,
-) -> (Outcome, Bool) {
+) -> Prospect {
+  claim result.outcome.is_right(network, trial, group, history, result.spared_legs)
+  claim if network.is_sound() and trial.is_for(network) {
+    result.outcome.is_best(network, trial, group, history)
+  }
+
   spared_legs = count_spared_legs(network, forecasts, trial, group, history)
-  (journey.travel(network, trial, group, History { ..history, spared_legs }), spared_legs > 0)
+  Prospect { outcome: journey.travel(network, trial, group, history, spared_legs), spared_legs }
 }
 
-// Returns how many legs the group keeps to however late they are, which are those before their
-// connection, or else none at all. `trial` is the forecast, or that with one hold changed.
-pub fn count_spared_legs(
+pub fn Prospect.is_riding_on(self) -> Bool { @spared_legs > 0 }
+
+fn count_spared_legs(
   network: Network,
   forecasts: Forecasts,
   trial: Forecast,
@@ -58,11 +67,12 @@ fn should_ride_on(
   history: History,
   count: Size,
 ) -> Bool {
-  (to, riding_on) = (group.legs[count].from, History { ..history, spared_legs: count })
-  setback = setbacks.first(network, gone, group.legs, riding_on) else return false
+  to = group.legs[count].from
+  setback = setbacks.first(network, gone, group.legs, history, spared_legs: count) else return false
   if setback.to != to or setback.cause != :missed { return false }
   ready = Change { from: setback.from, to }.ready(network, gone, history.restarts)
   if ready > network.call(to).planned.departs + network.call(to).hold_limit { return false }
   by_any_route = journey.travel(network, gone, group, history)
-  not by_any_route.is_better_than(journey.travel(network, gone, group, riding_on))
+  riding_on = journey.travel(network, gone, group, history, spared_legs: count)
+  not by_any_route.is_better_than(riding_on)
 }

@@ -2,6 +2,7 @@
 import ./clock { Time }
 import ./forecast { Forecast }
 import ./journey { Outcome }
+import ./lateness { Prospect }
 import ./network { Group, Network }
 import ./setbacks { Setback }
 
@@ -15,9 +16,9 @@ pub spec fn stranded_on(notices: [Notice]) -> Int {
   notices.sum(notice => if notice.outcome is :stranded(_) { notice.passengers } else { 0 })
 }
 
-pub spec fn stranded_in(groups: [Group], outcomes: [Outcome]) -> Int {
-  range_list(0, min(groups.size, outcomes.size))
-    .sum(i => if outcomes[i] is :stranded(_) { groups[i].passengers } else { 0 })
+pub spec fn stranded_in(groups: [Group], prospects: [Prospect]) -> Int {
+  range_list(0, min(groups.size, prospects.size))
+    .sum(i => if prospects[i].outcome is :stranded(_) { groups[i].passengers } else { 0 })
 }
 
 pub fn stranded_count(notices: [Notice]) -> Int {
@@ -26,28 +27,32 @@ pub fn stranded_count(notices: [Notice]) -> Int {
   notices.sum(notice => if notice.outcome is :stranded(_) { notice.passengers } else { 0 })
 }
 
-// `outcomes` has an entry for each of the network's groups.
-pub fn gather(network: Network, outcomes: [Outcome]) -> List<Notice> {
-  require outcomes.size == network.groups.size
+// `prospects` has an entry for each of the network's groups.
+pub fn gather(network: Network, prospects: [Prospect]) -> List<Notice> {
+  require prospects.size == network.groups.size
 
   // **Everyone who misses or loses a train has a notice** that says what becomes of them.
-  claim every i, outcome in outcomes {
-    outcome is :as_planned(_) or any notice in result {
-      notice.outcome == outcome and notice.destination == network.destination(network.groups[i])
+  claim every i, prospect in prospects {
+    prospect.outcome is :as_planned(_) or any notice in result {
+      notice.outcome == prospect.outcome
+        and notice.destination == network.destination(network.groups[i])
     }
   }
 
   // **Every stranded passenger is counted, once.**
-  claim stranded_on(result) == stranded_in(network.groups, outcomes)
+  claim stranded_on(result) == stranded_in(network.groups, prospects)
 
   // So is everyone else who misses or loses a train, and nobody who doesn't.
   claim every notice in result { notice.outcome is not :as_planned(_) }
   claim result.sum(notice => notice.passengers)
-    == range_list(0, outcomes.size)
-      .sum(i => if outcomes[i] is :as_planned(_) { 0 } else { network.groups[i].passengers })
+    == range_list(0, prospects.size).sum(i => if prospects[i].outcome is :as_planned(_) {
+      0
+    } else {
+      network.groups[i].passengers
+    })
 
   var notices = List<Notice>()
-  for i, outcome in outcomes {
+  for i, Prospect { outcome, .. } in prospects {
     if outcome is :as_planned(_) { continue }
     group = network.groups[i]
     destination = network.destination(group)

@@ -1,6 +1,7 @@
 import ./board { Board }
 import ./choices { Choice, Record }
 import ./days
+import ./lateness { Prospect }
 import ./loading { Files }
 import ./model { Crowd, Party }
 import ./network { Place, Stop }
@@ -156,7 +157,7 @@ fn compare_with_model(seed: u32, kind: Day) -> Int {
   holds = Map.of(stops, stop => (stop, Time(reported.departure(stop) + 4)))
   outlook = Outlook.new(network, reported, holds)
   forecast = outlook.forecast()
-  notices = gather(network, outlook.outcomes)
+  notices = gather(network, outlook.prospects)
   var crowd = Crowd.new()
   crowd.watch(reported, forecast)
   parties = model.parties(network, forecast, crowd)
@@ -194,13 +195,12 @@ test "on generated railways, everyone who misses a train is told the truth, most
 // Lets a minute pass with no news, and expects it to take away only the notices of those whose next
 // train leaves in it. Returns how many groups saw the train that they'd lost go without them.
 fn check_notices_stay(take board: Board) -> Int {
-  before = copy board.outlook.outcomes
-  were_spared = copy board.outlook.spared_legs
+  before = copy board.outlook.prospects
   board.set_time(board.now + 1)
   var left_behind = 0
-  for i, was in before {
+  for i, Prospect { outcome: was, spared_legs } in before {
     setback = was.setback() else continue
-    outcome = board.outlook.outcomes[i]
+    outcome = board.outlook.prospects[i].outcome
     if was is :rerouted(_, route, _)
         and model.times(board.outlook.forecast(), route[0].from).departs == board.now {
       expect outcome.setback() != setback
@@ -208,7 +208,7 @@ fn check_notices_stay(take board: Board) -> Int {
     }
 
     // A train that leaves can change whether a very late one is lost, but not when they get home.
-    if were_spared[i] != board.outlook.spared_legs[i] and outcome.setback() != setback {
+    if spared_legs != board.outlook.prospects[i].spared_legs and outcome.setback() != setback {
       expect outcome.arrival() == was.arrival()
       expect setback.cause is :late(_) or outcome.setback()?.cause is some(:late(_))
       continue

@@ -91,7 +91,7 @@ fn check_rescues(board: Board, crowd: Crowd) -> Int {
   (network, forecast, holds) = (board.network, board.outlook.forecast(), days.holds_on(board))
   var rescues = 0
   for i, group in network.groups {
-    :stranded(setback) = board.outlook.outcomes[i] else continue
+    :stranded(setback) = board.outlook.prospects[i].outcome else continue
     if network.call(setback.from.stop).station != network.junction { continue }
     for stop in network.stations[network.junction].stops {
       (call, leaves) = (network.call(stop), model.times(forecast, stop).departs)

@@ -5,19 +5,17 @@ import ./decision { Connection, Decision, Hold, Window }
 import ./detours { Detours }
 import ./forecast { Forecast, Forecasts }
 import ./journey { Outcome }
-import ./lateness
+import ./lateness { Prospect }
 import ./network { Network, Place, Stop }
 import ./routes { is_just_enough }
 import ./search
-import ./setbacks { History }
 import ./walks { Change, Restart }
 
 pub type Outlook {
   pub readonly forecasts: Forecasts,
   pub readonly detours: Detours,
-  // These have an entry for each of the network's groups.
-  pub readonly spared_legs: List<Size>,
-  pub readonly outcomes: List<Outcome>,
+  // This has an entry for each of the network's groups.
+  pub readonly prospects: List<Prospect>,
 }
 
 // Someone that a decision could affect, and what becomes of them if the train isn't held.
@@ -45,13 +43,13 @@ pub fn Outlook.new(
 
   // Every group's journey is followed on those times.
   claim identical(result.detours, old detours)
-  claim result.outcomes.size == network.groups.size
-    and result.spared_legs.size == network.groups.size
+  claim result.prospects.size == network.groups.size
   claim if network.is_sound() and result.reported().is_for(network) {
-    every i, outcome in result.outcomes {
+    every i, prospect in result.prospects {
       group = result.detours.journey(network, result.forecast(), i)
-      outcome.is_right(network, result.forecast(), group, result.history(i))
-        and outcome.is_best(network, result.forecast(), group, result.history(i))
+      history = result.detours.history(i)
+      prospect.outcome.is_right(network, result.forecast(), group, history, prospect.spared_legs)
+        and prospect.outcome.is_best(network, result.forecast(), group, history)
     }
   }
 
@@ -69,31 +67,18 @@ pub fn Outlook.new(
   }
 
   forecasts = Forecasts { reported, with_holds: forecast }
-  spared_legs = List.filled_by(network.groups.size, i => {
+  prospects = List.filled_by(network.groups.size, i => {
     group = detours.journey(network, forecasts.with_holds, i)
-    lateness.count_spared_legs(network, forecasts, forecasts.with_holds, group, detours.history(i))
+    Prospect.of(network, forecasts, forecasts.with_holds, group, detours.history(i))
   })
 
-  outcomes = List.filled_by(
-    network.groups.size,
-    group => journey.travel(
-      network,
-      forecasts.with_holds,
-      detours.journey(network, forecasts.with_holds, group),
-      History { ..detours.history(group), spared_legs: spared_legs[group] },
-    ),
-  )
-  Outlook { forecasts, detours, spared_legs, outcomes }
+  Outlook { forecasts, detours, prospects }
 }
 
 // The times that the board shows.
 pub fn Outlook.forecast(self) -> read Forecast { @forecasts.with_holds }
 
 pub fn Outlook.reported(self) -> read Forecast { @forecasts.reported }
-
-pub spec fn Outlook.history(self, group: Size) -> History {
-  History { ..@detours.history(group), spared_legs: @spared_legs.get(group) else 0 }
-}
 
 // Whether the decision has the timetable's departure and limit for its train, and has that train go
 // no sooner than it's reported to, or than now.
@@ -117,8 +102,8 @@ pub fn Outlook.decisions(self, network: Network) -> List<Decision> {
   claim every decision in result { not @forecast().cancels(decision.stop) }
 
   // **The dispatcher is asked about every train that someone will miss,** until it has left.
-  claim every outcome in @outcomes {
-    if outcome is :rerouted(setback, _, _) | :stranded(setback)
+  claim every prospect in @prospects {
+    if prospect.outcome is :rerouted(setback, _, _) | :stranded(setback)
         and setback.cause is :missed
         and network.stations[network.junction].stops.has(setback.to)
         and not @forecast().cancels(setback.to)
@@ -127,9 +112,10 @@ pub fn Outlook.decisions(self, network: Network) -> List<Decision> {
     }
   }
 
-  missed = Set.of(@outcomes.filter_map(outcome => outcome.missed_train()))
-  prove every outcome in @outcomes {
-    if outcome is :rerouted(setback, _, _) | :stranded(setback) and setback.cause is :missed {
+  missed = Set.of(@prospects.filter_map(prospect => prospect.outcome.missed_train()))
+  prove every prospect in @prospects {
+    if prospect.outcome is :rerouted(setback, _, _) | :stranded(setback)
+        and setback.cause is :missed {
       missed.has(setback.to)
     }
   }
@@ -190,8 +176,8 @@ pub fn Outlook.decisions(self, network: Network) -> List<Decision> {
 // Where those who miss or lose a train at the junction are, with the news that they've had there.
 fn Outlook.feeders(self, network: Network) -> Set<(Place, List<Restart>)> {
   var feeders = Set<(Place, List<Restart>)>()
-  for group, outcome in @outcomes {
-    from = outcome.setback()?.from else continue
+  for group, prospect in @prospects {
+    from = prospect.outcome.setback()?.from else continue
     if network.call(from.stop).station != network.junction { continue }
     feeders.add((from, @restarts(group).filter(restart => restart.place == from)))
   }
@@ -280,7 +266,7 @@ fn Outlook.party(self, network: Network, gone: Forecast, group: Size) -> Party {
 
 fn Outlook.outcome(self, network: Network, trial: Forecast, group: Size) -> Outcome {
   (current, history) = (@detours.journey(network, trial, group), @detours.history(group))
-  lateness.travel(network, @forecasts, trial, current, history).0
+  Prospect.of(network, @forecasts, trial, current, history).outcome
 }
 
 // Returns the other groups that a hold of up to `longest` could affect: those who have missed or
@@ -300,10 +286,10 @@ fn Outlook.latecomers(
   trip_ends = run.expected[run.expected.size - 1].arrives
 
   var groups = List<Size>()
-  for index, outcome in @outcomes {
-    (is_spared, setback) = (@spared_legs[index] > 0, outcome.setback())
+  for index, prospect in @prospects {
+    (outcome, setback) = (prospect.outcome, prospect.outcome.setback())
     origin = Place { stop: network.groups[index].legs[0].from, is_origin: true }
-    from = if is_spared { origin } else { setback?.from else continue }
+    from = if prospect.is_riding_on() { origin } else { setback?.from else continue }
     if gone.time_at(network, from) > trip_ends { continue }
     if @detours.may_ride(network, index, stop.train) { continue }
     at_best = soonest[network.destination(network.groups[index])]
@@ -312,7 +298,7 @@ fn Outlook.latecomers(
 
     // Whether they ride on in a very late train is judged as if their connection weren't held, so
     // their arrival doesn't say which routes could matter.
-    may_switch = (is_spared or setback?.cause is some(:late(_)))
+    may_switch = (prospect.is_riding_on() or setback?.cause is some(:late(_)))
       and @detours.journey(network, @forecast(), index).legs
         .any(leg => @forecasts.is_held(leg.from))
     if could_gain or may_switch { groups.push(index) }

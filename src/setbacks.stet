@@ -21,9 +21,8 @@ pub data Setback { from: Place, to: Stop, cause: Cause, has_got_off: Bool = fals
 // been reported since.
 pub data LetGo { stop: Stop, cause: Cause, since: Time, until: Time }
 
-// What has happened to a group so far, oldest first. They've also been left to ride their first
-// `spared_legs`, however late those are.
-pub data History { let_go: [LetGo] = [], restarts: [Restart] = [], spared_legs: Size = 0 }
+// What has happened to a group so far, oldest first.
+pub data History { let_go: [LetGo] = [], restarts: [Restart] = [] }
 
 fn LetGo.stands(self, forecast: Forecast) -> Bool { @since < forecast.departure(@stop) <= @until }
 
@@ -59,9 +58,9 @@ spec fn can_board(
 }
 
 // Whether those who can board keep to this train.
-spec fn is_kept(forecast: Forecast, history: History, leg: Leg, i: Int) -> Bool {
+spec fn is_kept(forecast: Forecast, history: History, spared_legs: Size, leg: Leg, i: Int) -> Bool {
   if forecast.departs(leg.from) > forecast.now {
-    forecast.runs_through(leg) and (forecast.late_by(leg.from) < 20 or i < history.spared_legs)
+    forecast.runs_through(leg) and (forecast.late_by(leg.from) < 20 or i < spared_legs)
   } else {
     every told in history.let_go { not told.applies(forecast, leg.from) }
   }
@@ -87,10 +86,11 @@ pub spec fn is_clear(
   forecast: Forecast,
   legs: [Leg],
   history: History,
+  spared_legs: Size,
   i: Int,
 ) -> Bool {
   can_board(network, forecast, legs, history.restarts, i)
-    and is_kept(forecast, history, legs[i], i)
+    and is_kept(forecast, history, spared_legs, legs[i], i)
     and forecast.runs_through(legs[i])
     and every stop: Stop {
       if legs[i].leaves(stop) and stop != legs[i].from {
@@ -106,6 +106,7 @@ spec fn Setback.is_on(
   forecast: Forecast,
   legs: [Leg],
   history: History,
+  spared_legs: Size,
   i: Int,
 ) -> Bool {
   leg = legs.get(i) else return false
@@ -115,7 +116,7 @@ spec fn Setback.is_on(
     return is_boarding and @cause is :missed
   }
 
-  if not is_kept(forecast, history, leg, i) {
+  if not is_kept(forecast, history, spared_legs, leg, i) {
     return is_boarding and is_reason(forecast, history.let_go, leg, @cause)
   }
 
@@ -133,17 +134,27 @@ pub spec fn Setback.is_first(
   forecast: Forecast,
   legs: [Leg],
   history: History,
+  spared_legs: Size,
 ) -> Bool {
   any i in 0..legs.size {
-    @is_on(network, forecast, legs, history, i)
-      and every j in 0..i { is_clear(network, forecast, legs, history, j) }
+    @is_on(network, forecast, legs, history, spared_legs, i)
+      and every j in 0..i { is_clear(network, forecast, legs, history, spared_legs, j) }
   }
 }
 
-pub fn first(network: Network, forecast: Forecast, legs: [Leg], history: History) -> Setback? {
+// They keep to their first `spared_legs` however late those are, as lateness.stet decides.
+pub fn first(
+  network: Network,
+  forecast: Forecast,
+  legs: [Leg],
+  history: History,
+  spared_legs: Size = 0,
+) -> Setback? {
   claim (result is none)
-    == every i in 0..legs.size { is_clear(network, forecast, legs, history, i) }
-  claim if result is some(setback) { setback.is_first(network, forecast, legs, history) }
+    == every i in 0..legs.size { is_clear(network, forecast, legs, history, spared_legs, i) }
+  claim if result is some(setback) {
+    setback.is_first(network, forecast, legs, history, spared_legs)
+  }
 
   // **Nobody loses a train on an ordinary day.**
   claim if history.let_go.is_empty()
@@ -152,7 +163,7 @@ pub fn first(network: Network, forecast: Forecast, legs: [Leg], history: History
   }
 
   for i in 0..legs.size {
-    if on_leg(network, forecast, legs, history, i) is some(setback) { return setback }
+    if on_leg(network, forecast, legs, history, spared_legs, i) is some(setback) { return setback }
   }
 
   none
@@ -163,10 +174,13 @@ fn on_leg(
   forecast: Forecast,
   legs: [Leg],
   history: History,
+  spared_legs: Size,
   i: Size,
 ) -> Setback? {
-  claim (result is none) == is_clear(network, forecast, legs, history, i)
-  claim if result is some(setback) { setback.is_on(network, forecast, legs, history, i) }
+  claim (result is none) == is_clear(network, forecast, legs, history, spared_legs, i)
+  claim if result is some(setback) {
+    setback.is_on(network, forecast, legs, history, spared_legs, i)
+  }
 
   (leg, to) = (legs[i], legs[i].from)
   from = if i == 0 { Place { stop: to, is_origin: true } } else { Place { stop: legs[i - 1].to } }
@@ -176,7 +190,7 @@ fn on_leg(
     :missed
   } else if forecast.has_left(to) {
     history.let_go.first_where(told => told.stop == to and told.stands(forecast))?.cause
-  } else if i < history.spared_legs and forecast.ends_at(leg) is none {
+  } else if i < spared_legs and forecast.ends_at(leg) is none {
     none
   } else {
     drawback(forecast, leg)

@@ -91,7 +91,11 @@ fn Shift.pass(edit self, time: Duration) {
   @desk.clock_time += time
   for minute in before..@now() {
     @crowd.watch(@reported, @in_force().day())
-    @crowd.listen(@network, @in_force().day(), @desk.app.board.outlook.outcomes)
+    @crowd.listen(
+      @network,
+      @in_force().day(),
+      @desk.app.board.outlook.prospects.map(prospect => prospect.outcome),
+    )
     @desk.app.set_clock(1m * (minute + 1))
   }
 }

@@ -177,7 +177,7 @@ fn next_ride(board: Board, group: Size) -> (Place, Leg)? {
     )
   }
 
-  :rerouted(setback, route, _) = board.outlook.outcomes[group] else return none
+  :rerouted(setback, route, _) = board.outlook.prospects[group].outcome else return none
   (setback.from, route[0])
 }
 
