@@ -243,7 +243,7 @@ fn Board.of(
         network,
         outlook.forecast(),
         setback.from,
-        outlook.detours.history(i).restarts,
+        outlook.detours.history(i).waypoints,
         route,
       )
     }

@@ -11,7 +11,7 @@ import ./network { Group, Leg, Network, Place, Stop }
 import ./setbacks { History, LetGo, Setback }
 import ./timeline { Timeline }
 import ./waiting { News }
-import ./walks { Change, Restart }
+import ./walks { Change, Waypoint }
 
 // Directions that a group was given. They begin with `change`, whose two stops are the same if it's
 // to take their own train. `journey` is their whole trip, if they follow them. `since` is when they
@@ -19,7 +19,7 @@ import ./walks { Change, Restart }
 data Detour { change: Change, journey: Group, since: Time }
 
 // What one group has been told, oldest first. Only the last detour may be yet to begin.
-data Told { detours: List<Detour> = [], let_go: List<LetGo> = [], restarts: List<Restart> = [] }
+data Told { detours: List<Detour> = [], let_go: List<LetGo> = [], waypoints: List<Waypoint> = [] }
 
 const untold = Told {}
 
@@ -92,7 +92,7 @@ fn announce(network: Network, timeline: Timeline, minute: Time, edit given: List
       current = told.journey(network, news.before, plan)
       outcome = Prospect.of(network, timeline.before, news.before, current, told.history()).outcome
       origin = Place { stop: plan.legs[0].from, is_origin: true }
-      news.tell(network, origin, current.legs, outcome, edit told.restarts)
+      news.tell(network, origin, current.legs, outcome, edit told.waypoints)
     }
   })
 }
@@ -103,7 +103,7 @@ fn Told.end_minute(edit self, network: Network, forecasts: Forecasts, plan: Grou
   forecast = forecasts.with_holds
   if not @is_too_soon(network, forecast, plan) {
     @direct(network, forecasts, plan)
-  } else if @restarts.last()?.time == some(forecast.now) {
+  } else if @waypoints.last()?.time == some(forecast.now) {
     // They can't act on directions yet, but may have followed a very late train that was moved.
     prospect = Prospect.of(network, forecasts, forecast, plan, @history())
     if prospect.is_riding_on() { @keep_waiting(network, forecast, plan) }
@@ -132,7 +132,7 @@ fn Told.direct(edit self, network: Network, forecasts: Forecasts, plan: Group) {
 // Notes that they're waiting for the very late train that they'd otherwise lose.
 fn Told.keep_waiting(edit self, network: Network, forecast: Forecast, group: Group) {
   late = setbacks.first(network, forecast, group.legs, @history()) else return
-  waiting.keep_waiting(forecast, late, edit @restarts)
+  waiting.keep_waiting(forecast, late, edit @waypoints)
 }
 
 // Notes that the group is to let a train go in this minute, if it has lost one that its route
@@ -190,18 +190,18 @@ fn Detour.new(group: Group, from: Place, route: [Leg], since: Time) -> Detour {
 
 // Whether its first train has left, with them on it. It may turn out to have gone before they were
 // told to take it, or not to have run.
-fn Detour.has_begun(self, network: Network, forecast: Forecast, restarts: [Restart]) -> Bool {
+fn Detour.has_begun(self, network: Network, forecast: Forecast, waypoints: [Waypoint]) -> Bool {
   @since < forecast.departure(@change.to)
     and forecast.has_left(@change.to)
     and not forecast.is_cancelled(@change.to)
-    and @change.is_made(network, forecast, restarts)
+    and @change.is_made(network, forecast, waypoints)
 }
 
 // Each detour sets off from the one before, so it only counts if that one does.
 fn Told.begun_count(self, network: Network, forecast: Forecast) -> Size {
   claim result <= @detours.size
 
-  @detours.find_where(detour => not detour.has_begun(network, forecast, @restarts))
+  @detours.find_where(detour => not detour.has_begun(network, forecast, @waypoints))
     else @detours.size
 }
 
@@ -209,7 +209,7 @@ fn Told.journey(self, network: Network, forecast: Forecast, plan: Group) -> Grou
   @detours[..@begun_count(network, forecast)].last()?.journey else plan
 }
 
-fn Told.history(self) -> History { History { let_go: @let_go, restarts: @restarts } }
+fn Told.history(self) -> History { History { let_go: @let_go, waypoints: @waypoints } }
 
 // Tries each leg of their plan, and of the directions that they've been given.
 fn Told.has_leg(self, plan: Group, is_wanted: fn(Leg) -> Bool) -> Bool {
@@ -220,7 +220,7 @@ fn Told.has_leg(self, plan: Group, is_wanted: fn(Leg) -> Bool) -> Bool {
 // on.
 fn Told.has_waited_for(self, is_wanted: fn(Stop) -> Bool) -> Bool {
   @detours.any(detour => is_wanted(detour.change.to))
-    or @restarts.any(restart => is_wanted(restart.train))
+    or @waypoints.any(waypoint => is_wanted(waypoint.train))
 }
 
 // The trip that a group is on: their plan, until they leave by another route.

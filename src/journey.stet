@@ -5,7 +5,7 @@ import ./network { Group, Leg, Network, Place, Stop }
 import ./routes { end_of, is_route, leads_to }
 import ./search
 import ./setbacks { History, Setback, is_clear }
-import ./walks { Change, Restart }
+import ./walks { Change, Waypoint }
 
 // A group keeps to its plan until it misses or loses a train. It then takes the quickest route from
 // there, by trains that are still to leave.
@@ -31,7 +31,7 @@ pub spec fn Outcome.is_right(
       network, forecast, legs, history, spared_legs,
     )
       and network.listed(end) is some(home)
-      and leads_to(network, forecast, setback.from, history.restarts, route, home.station)
+      and leads_to(network, forecast, setback.from, history.waypoints, route, home.station)
       and arrives == forecast.arrives(end_of(setback.from.stop, route))
     :stranded(setback) => setback.is_first(network, forecast, legs, history, spared_legs)
   }
@@ -51,12 +51,12 @@ pub spec fn Outcome.is_best(
     match self {
       :as_planned(_) => true
       :rerouted(setback, _, arrives) => if leads_to(
-        network, forecast, setback.from, history.restarts, route, home,
+        network, forecast, setback.from, history.waypoints, route, home,
       ) {
         arrives <= forecast.arrives(end_of(setback.from.stop, route))
       }
       :stranded(setback) =>
-        not leads_to(network, forecast, setback.from, history.restarts, route, home)
+        not leads_to(network, forecast, setback.from, history.waypoints, route, home)
     }
   }
 }
@@ -74,7 +74,14 @@ pub fn travel(
   }
 
   claim if result is :rerouted(setback, route, _) {
-    can_follow(network, forecast, setback.from, history.restarts, route, network.destination(group))
+    can_follow(
+      network,
+      forecast,
+      setback.from,
+      history.waypoints,
+      route,
+      network.destination(group),
+    )
   }
 
   // **No journey, planned or offered, has a change that the full walk doesn't fit, or a cancelled
@@ -90,9 +97,9 @@ pub fn travel(
     else return :as_planned(forecast.arrival(group.legs[group.legs.size - 1].to))
 
   destination = network.destination(group)
-  route = search.quickest_route(network, forecast, setback.from, history.restarts, destination)
+  route = search.quickest_route(network, forecast, setback.from, history.waypoints, destination)
     else return :stranded(setback)
-  if not can_follow(network, forecast, setback.from, history.restarts, route, destination) {
+  if not can_follow(network, forecast, setback.from, history.waypoints, route, destination) {
     panic("the search found a route that can't be followed")
   }
 
@@ -105,22 +112,22 @@ fn can_follow(
   network: Network,
   forecast: Forecast,
   start: Place,
-  restarts: [Restart],
+  waypoints: [Waypoint],
   route: [Leg],
   destination: Size,
 ) -> Bool {
   claim if route.size > 0 {
-    result == leads_to(network, forecast, start, restarts, route, destination)
+    result == leads_to(network, forecast, start, waypoints, route, destination)
   }
 
   var here = start
   for done, leg in route {
     invariant here == (if done == 0 { start } else { Place { stop: route[done - 1].to } })
-      and is_route(network, forecast, start, restarts, route[..done])
+      and is_route(network, forecast, start, waypoints, route[..done])
 
     change = Change { from: here, to: leg.from }
     can_board = network.call(here.stop).station == network.call(leg.from).station
-      and change.is_made(network, forecast, if done == 0 { restarts } else { [] })
+      and change.is_made(network, forecast, if done == 0 { waypoints } else { [] })
     if not can_board or forecast.has_left(leg.from) { return false }
     if leg.from.train != leg.to.train or leg.from.call >= leg.to.call { return false }
     if forecast.ends_at(leg) is not none { return false }

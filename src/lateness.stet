@@ -70,7 +70,7 @@ fn should_ride_on(
   to = group.legs[count].from
   setback = setbacks.first(network, gone, group.legs, history, spared_legs: count) else return false
   if setback.to != to or setback.cause != :missed { return false }
-  ready = Change { from: setback.from, to }.ready(network, gone, history.restarts)
+  ready = Change { from: setback.from, to }.ready(network, gone, history.waypoints)
   if ready > network.call(to).planned.departs + network.call(to).hold_limit { return false }
   by_any_route = journey.travel(network, gone, group, history)
   riding_on = journey.travel(network, gone, group, history, spared_legs: count)

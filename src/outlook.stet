@@ -9,7 +9,7 @@ import ./lateness { Prospect }
 import ./network { Network, Place, Stop }
 import ./routes { is_just_enough }
 import ./search
-import ./walks { Change, Restart }
+import ./walks { Change, Waypoint }
 
 pub type Outlook {
   pub readonly forecasts: Forecasts,
@@ -127,8 +127,12 @@ pub fn Outlook.decisions(self, network: Network) -> List<Decision> {
       and (missed.has(stop)
         or @forecasts.is_held(stop)
         or feeders.any(
-          ((from, restarts)) => @wait_for(network, @forecast(), Change { from, to: stop }, restarts)
-            is not none
+          ((from, waypoints)) => @wait_for(
+            network,
+            @forecast(),
+            Change { from, to: stop },
+            waypoints,
+          ) is not none
         ))
   })
 
@@ -173,19 +177,19 @@ pub fn Outlook.decisions(self, network: Network) -> List<Decision> {
   weighed
 }
 
-// Where those who miss or lose a train at the junction are, with the news that they've had there.
-fn Outlook.feeders(self, network: Network) -> Set<(Place, List<Restart>)> {
-  var feeders = Set<(Place, List<Restart>)>()
+// Where those who miss or lose a train at the junction are, with their waypoints there.
+fn Outlook.feeders(self, network: Network) -> Set<(Place, List<Waypoint>)> {
+  var feeders = Set<(Place, List<Waypoint>)>()
   for group, prospect in @prospects {
     from = prospect.outcome.setback()?.from else continue
     if network.call(from.stop).station != network.junction { continue }
-    feeders.add((from, @restarts(group).filter(restart => restart.place == from)))
+    feeders.add((from, @waypoints(group).filter(waypoint => waypoint.place == from)))
   }
 
   feeders
 }
 
-fn Outlook.restarts(self, group: Size) -> [Restart] { @detours.history(group).restarts }
+fn Outlook.waypoints(self, group: Size) -> [Waypoint] { @detours.history(group).waypoints }
 
 fn Outlook.window(self, network: Network, stop: Stop) -> Window {
   call = network.call(stop)
@@ -199,10 +203,10 @@ fn Outlook.wait_for(
   network: Network,
   gone: Forecast,
   change: Change,
-  restarts: [Restart],
+  waypoints: [Waypoint],
 ) -> Time? {
   if network.call(change.from.stop).station != network.call(change.to).station { return none }
-  ready = change.ready(network, gone, restarts)
+  ready = change.ready(network, gone, waypoints)
   if @window(network, change.to).allows(ready) { ready } else { none }
 }
 
@@ -228,7 +232,7 @@ fn Outlook.weigh(self, network: Network, stop: Stop) -> Decision {
   for party in parties {
     if party.if_gone.setback() is some(setback) and party.if_gone.missed_train() == some(stop) {
       change = Change { from: setback.from, to: stop }
-      longest = max(longest, change.ready(network, trial, @restarts(party.group)))
+      longest = max(longest, change.ready(network, trial, @waypoints(party.group)))
     }
   }
 
@@ -321,7 +325,7 @@ fn Outlook.hopefuls(
   for Party { group, if_gone } in parties {
     from = if_gone.setback()?.from else continue
     if if_gone.missed_train() != some(stop) {
-      until = @wait_for(network, gone, Change { from, to: stop }, @restarts(group)) else continue
+      until = @wait_for(network, gone, Change { from, to: stop }, @waypoints(group)) else continue
       held.reschedule(@reported(), stop, until)
       if not @outcome(network, held, group).is_better_than(if_gone) { continue }
     }
@@ -342,7 +346,7 @@ spec fn Outlook.all_just_fit(
 ) -> Bool {
   every connection in connections {
     every group in connection.groups {
-      is_just_enough(network, gone, connection.feeder, @restarts(group), stop, until)
+      is_just_enough(network, gone, connection.feeder, @waypoints(group), stop, until)
     }
   }
 }
@@ -362,7 +366,7 @@ fn Outlook.by_ready_time(
   for (group, feeder) in hopefuls {
     invariant every time, together in by_time { @all_just_fit(network, gone, stop, time, together) }
 
-    ready = Change { from: feeder, to: stop }.ready(network, gone, @restarts(group))
+    ready = Change { from: feeder, to: stop }.ready(network, gone, @waypoints(group))
     edit together = by_time.get_or_insert(ready, [])
     at = together.find_where(connection => connection.feeder == feeder) else together.size
     if at == together.size { together.push(Connection { feeder }) }

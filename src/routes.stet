@@ -2,7 +2,7 @@
 // timetable and the forecast for themselves, so a slip in the code's helpers can't be in them too.
 import ./forecast { Forecast }
 import ./network { Leg, Network, Place, Stop, due_out }
-import ./walks { Restart }
+import ./walks { Waypoint }
 
 pub spec fn sets_off(network: Network, forecast: Forecast, from: Place) -> Int {
   if from.is_origin { due_out(network.trains, from.stop) } else { forecast.arrives(from.stop) }
@@ -11,53 +11,54 @@ pub spec fn sets_off(network: Network, forecast: Forecast, from: Place) -> Int {
 // The same as `walks.Start`.
 pub spec data Footing { train: Stop, platform: Size, time: Int, is_aboard: Bool }
 
-// Whether this news has a bearing on the walk to a train that leaves at that time.
+// Whether this waypoint has a bearing on the walk to a train that leaves at that time.
 spec fn bears_on(
   forecast: Forecast,
-  restart: Restart,
+  waypoint: Waypoint,
   from: Place,
   to: Stop,
   leaving: Int,
 ) -> Bool {
-  restart.place == from
-    and (from.is_origin or forecast.arrives(from.stop) < restart.time)
-    and if restart.only_for is some(train) {
-      train == to and restart.time <= leaving
-    } else {
-      restart.time <= leaving or (restart.train != to and forecast.now <= leaving)
+  waypoint.place == from
+    and (from.is_origin or forecast.arrives(from.stop) < waypoint.time)
+    and match waypoint.reason {
+      :upset | :still_waiting =>
+        waypoint.time <= leaving or (waypoint.train != to and forecast.now <= leaving)
+      :moved_after_leaving => waypoint.train == to and waypoint.time <= leaving
+      :given_up_train_moved(train) => train == to and waypoint.time <= leaving
     }
 }
 
 pub spec fn is_last_news(
   forecast: Forecast,
-  restarts: [Restart],
+  waypoints: [Waypoint],
   i: Int,
   from: Place,
   to: Stop,
   leaving: Int,
 ) -> Bool {
-  0 <= i < restarts.size
-    and bears_on(forecast, restarts[i], from, to, leaving)
-    and every j in i + 1..restarts.size { not bears_on(forecast, restarts[j], from, to, leaving) }
+  0 <= i < waypoints.size
+    and bears_on(forecast, waypoints[i], from, to, leaving)
+    and every j in i + 1..waypoints.size { not bears_on(forecast, waypoints[j], from, to, leaving) }
 }
 
-// Where that walk starts: where they arrive, or else where the last such news found them.
+// Where that walk starts: where they arrive, or else where the last such waypoint has them.
 pub spec fn walk_start(
   network: Network,
   forecast: Forecast,
   from: Place,
-  restarts: [Restart],
+  waypoints: [Waypoint],
   to: Stop,
   leaving: Int,
 ) -> Footing? {
   claim if result is some(start) and start.is_aboard { from == Place { stop: start.train } }
-  claim every i, news in restarts {
-    if result is some(start) and is_last_news(forecast, restarts, i, from, to, leaving) {
+  claim every i, news in waypoints {
+    if result is some(start) and is_last_news(forecast, waypoints, i, from, to, leaving) {
       start.train == news.train and start.platform == news.platform and start.time >= news.time
     }
   }
 
-  last = restarts.last() else {
+  last = waypoints.last() else {
     (train, is_aboard) = (from.stop, not from.is_origin)
     time = if is_aboard { forecast.arrives(train) } else { 0 }
     platform = if is_aboard {
@@ -69,7 +70,7 @@ pub spec fn walk_start(
     return Footing { train, platform: try platform, time, is_aboard }
   }
 
-  earlier = restarts[..restarts.size - 1]
+  earlier = waypoints[..waypoints.size - 1]
   if not bears_on(forecast, last, from, to, leaving) {
     return walk_start(network, forecast, from, earlier, to, leaving)
   }
@@ -112,11 +113,11 @@ pub spec fn walk_ends(
   network: Network,
   forecast: Forecast,
   from: Place,
-  restarts: [Restart],
+  waypoints: [Waypoint],
   to: Stop,
   leaving: Int,
 ) -> Int? {
-  start = try walk_start(network, forecast, from, restarts, to, leaving)
+  start = try walk_start(network, forecast, from, waypoints, to, leaving)
   gets_to(network, forecast, from, start, to, try forecast.stands_at(to, leaving))
 }
 
@@ -124,21 +125,21 @@ pub spec fn fits_by(
   network: Network,
   forecast: Forecast,
   from: Place,
-  restarts: [Restart],
+  waypoints: [Waypoint],
   to: Stop,
   leaving: Int,
 ) -> Bool {
-  walk_ends(network, forecast, from, restarts, to, leaving) is some(time) and time <= leaving
+  walk_ends(network, forecast, from, waypoints, to, leaving) is some(time) and time <= leaving
 }
 
 pub spec fn walk_fits(
   network: Network,
   forecast: Forecast,
   from: Place,
-  restarts: [Restart],
+  waypoints: [Waypoint],
   to: Stop,
 ) -> Bool {
-  fits_by(network, forecast, from, restarts, to, forecast.departs(to))
+  fits_by(network, forecast, from, waypoints, to, forecast.departs(to))
 }
 
 // Whether the train has to wait until just then for the full walk to fit.
@@ -146,24 +147,24 @@ pub spec fn is_just_enough(
   network: Network,
   forecast: Forecast,
   from: Place,
-  restarts: [Restart],
+  waypoints: [Waypoint],
   to: Stop,
   until: Int,
 ) -> Bool {
-  fits_by(network, forecast, from, restarts, to, until)
+  fits_by(network, forecast, from, waypoints, to, until)
     and (until == forecast.departs(to)
-      or not fits_by(network, forecast, from, restarts, to, until - 1))
+      or not fits_by(network, forecast, from, waypoints, to, until - 1))
 }
 
 pub spec fn can_change(
   network: Network,
   forecast: Forecast,
   from: Place,
-  restarts: [Restart],
+  waypoints: [Waypoint],
   to: Stop,
 ) -> Bool {
   network.listed(from.stop)?.station == network.listed(to)?.station
-    and walk_fits(network, forecast, from, restarts, to)
+    and walk_fits(network, forecast, from, waypoints, to)
 }
 
 // Whether someone who's `here` can still ride this leg.
@@ -171,10 +172,10 @@ pub spec fn can_ride(
   network: Network,
   forecast: Forecast,
   here: Place,
-  restarts: [Restart],
+  waypoints: [Waypoint],
   leg: Leg,
 ) -> Bool {
-  can_change(network, forecast, here, restarts, leg.from)
+  can_change(network, forecast, here, waypoints, leg.from)
     and forecast.departs(leg.from) > forecast.now
     and leg.from.train == leg.to.train
     and leg.from.call < leg.to.call
@@ -188,12 +189,12 @@ pub spec fn is_route(
   network: Network,
   forecast: Forecast,
   start: Place,
-  restarts: [Restart],
+  waypoints: [Waypoint],
   route: [Leg],
 ) -> Bool {
   every i, leg in route {
     if i == 0 {
-      can_ride(network, forecast, start, restarts, leg)
+      can_ride(network, forecast, start, waypoints, leg)
     } else {
       can_ride(network, forecast, Place { stop: route[i - 1].to }, [], leg)
     }
@@ -204,12 +205,12 @@ pub spec fn leads_to(
   network: Network,
   forecast: Forecast,
   start: Place,
-  restarts: [Restart],
+  waypoints: [Waypoint],
   route: [Leg],
   destination: Int,
 ) -> Bool {
   route.size > 0
-    and is_route(network, forecast, start, restarts, route)
+    and is_route(network, forecast, start, waypoints, route)
     and network.listed(end_of(start.stop, route)) is some(call)
     and call.station == destination
 }

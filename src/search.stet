@@ -5,7 +5,7 @@ import ./clock { Time }
 import ./forecast { Forecast }
 import ./network { Leg, Network, Place, Stop }
 import ./routes { can_change, can_ride, end_of, is_route, leads_to, sets_off }
-import ./walks { Change, Restart }
+import ./walks { Change, Waypoint }
 
 // A stop where the passengers could get off. `previous` is the position of the arrival from which
 // they walked to `boarded`.
@@ -31,13 +31,13 @@ pub fn quickest_route(
   network: Network,
   forecast: Forecast,
   start: Place,
-  restarts: [Restart],
+  waypoints: [Waypoint],
   destination: Size,
 ) -> List<Leg>? {
   // **If there's any route, it finds one, and no other arrives sooner.**
   claim if network.is_sound() and forecast.is_for(network) {
     every other: List<Leg> {
-      if leads_to(network, forecast, start, restarts, other, destination) {
+      if leads_to(network, forecast, start, waypoints, other, destination) {
         result is some(found)
           and forecast.arrives(end_of(start.stop, found))
             <= forecast.arrives(end_of(start.stop, other))
@@ -52,21 +52,21 @@ pub fn quickest_route(
 
   var search = Search.new(network, start, destination)
   own = Change { from: start, to: start.stop }
-  if not forecast.has_left(own.to) and own.is_made(network, forecast, restarts) {
+  if not forecast.has_left(own.to) and own.is_made(network, forecast, waypoints) {
     search.ride(network, forecast, own.to, 0)
   }
 
-  search.change_trains(network, forecast, 0, restarts)
+  search.change_trains(network, forecast, 0, waypoints)
   search.explore(network, forecast)
 
   // A route that arrived before the best one would have been ridden to its end, and be the best.
   prove every other: List<Leg> {
-    if search.is_finished(network, forecast, start, restarts)
-        and leads_to(network, forecast, start, restarts, other, destination) {
+    if search.is_finished(network, forecast, start, waypoints)
+        and leads_to(network, forecast, start, waypoints, other, destination) {
       not search.is_open(forecast, forecast.arrives(end_of(start.stop, other)))
     }
   } by {
-    covers_route(search, network, forecast, start, restarts, other, other.size)
+    covers_route(search, network, forecast, start, waypoints, other, other.size)
   }
 
   search.route_to(try search.best)
@@ -136,12 +136,12 @@ fn Search.change_trains(
   network: Network,
   forecast: Forecast,
   position: Size,
-  restarts: [Restart],
+  waypoints: [Waypoint],
 ) {
   claim position < old @arrivals.size and @builds_on(forecast, old self)
   claim if (old self).is_sound(network, forecast) {
     @is_sound(network, forecast)
-      and @has_explored(network, forecast, @arrivals[position].place, restarts)
+      and @has_explored(network, forecast, @arrivals[position].place, waypoints)
   }
 
   from = @arrivals[position].place
@@ -154,7 +154,7 @@ fn Search.change_trains(
     invariant if (old self).is_sound(network, forecast) { @is_sound(network, forecast) }
     invariant if (old self).is_sound(network, forecast) {
       every i in 0..done {
-        if can_catch(network, forecast, from, restarts, stops[i]) {
+        if can_catch(network, forecast, from, waypoints, stops[i]) {
           @has_ridden(network, forecast, stops[i])
         }
       }
@@ -166,7 +166,7 @@ fn Search.change_trains(
     if not @could_improve(forecast, network.call(to).planned.departs) { return }
     if to.call >= @boarded_at[to.train] { continue }
 
-    if Change { from, to }.is_made(network, forecast, restarts) {
+    if Change { from, to }.is_made(network, forecast, waypoints) {
       @ride(network, forecast, to, position)
     }
   }

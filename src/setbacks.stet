@@ -3,7 +3,7 @@ import ./clock { Time }
 import ./forecast { Forecast }
 import ./network { Leg, Network, Place, Stop }
 import ./routes { walk_fits }
-import ./walks { Change, Restart }
+import ./walks { Change, Waypoint }
 
 // Those who are about to board a train that's this many minutes late are given a route afresh.
 pub const long_delay = 20
@@ -22,7 +22,7 @@ pub data Setback { from: Place, to: Stop, cause: Cause, has_got_off: Bool = fals
 pub data LetGo { stop: Stop, cause: Cause, since: Time, until: Time }
 
 // What has happened to a group so far, oldest first.
-pub data History { let_go: [LetGo] = [], restarts: [Restart] = [] }
+pub data History { let_go: [LetGo] = [], waypoints: [Waypoint] = [] }
 
 fn LetGo.stands(self, forecast: Forecast) -> Bool { @since < forecast.departure(@stop) <= @until }
 
@@ -49,12 +49,12 @@ spec fn can_board(
   network: Network,
   forecast: Forecast,
   legs: [Leg],
-  restarts: [Restart],
+  waypoints: [Waypoint],
   i: Int,
 ) -> Bool {
   leg = legs.get(i) else return false
   not forecast.cancels(leg.from)
-    and walk_fits(network, forecast, comes_from(legs, i), restarts, leg.from)
+    and walk_fits(network, forecast, comes_from(legs, i), waypoints, leg.from)
 }
 
 // Whether those who can board keep to this train.
@@ -89,7 +89,7 @@ pub spec fn is_clear(
   spared_legs: Size,
   i: Int,
 ) -> Bool {
-  can_board(network, forecast, legs, history.restarts, i)
+  can_board(network, forecast, legs, history.waypoints, i)
     and is_kept(forecast, history, spared_legs, legs[i], i)
     and forecast.runs_through(legs[i])
     and every stop: Stop {
@@ -112,7 +112,7 @@ spec fn Setback.is_on(
   leg = legs.get(i) else return false
   is_boarding = @from == comes_from(legs, i) and @to == leg.from
   if forecast.cancels(leg.from) { return is_boarding and @cause is :cancelled }
-  if not can_board(network, forecast, legs, history.restarts, i) {
+  if not can_board(network, forecast, legs, history.waypoints, i) {
     return is_boarding and @cause is :missed
   }
 
@@ -186,7 +186,7 @@ fn on_leg(
   from = if i == 0 { Place { stop: to, is_origin: true } } else { Place { stop: legs[i - 1].to } }
   reason: Cause? = if forecast.is_cancelled(to) {
     :cancelled
-  } else if not Change { from, to }.is_made(network, forecast, history.restarts) {
+  } else if not Change { from, to }.is_made(network, forecast, history.waypoints) {
     :missed
   } else if forecast.has_left(to) {
     history.let_go.first_where(told => told.stop == to and told.stands(forecast))?.cause
@@ -219,7 +219,7 @@ fn Setback.new(
   to: Stop,
   cause: Cause,
 ) -> Setback {
-  Setback { from, to, cause, has_got_off: walks.has_got_off(forecast, from, history.restarts) }
+  Setback { from, to, cause, has_got_off: walks.has_got_off(forecast, from, history.waypoints) }
 }
 
 // Returns why someone who could board this leg's train would lose it, as the reports stand.

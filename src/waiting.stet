@@ -4,7 +4,7 @@ import ./forecast { Forecast }
 import ./journey { Outcome }
 import ./network { Leg, Network, Place, Stop }
 import ./setbacks { Cause, Setback }
-import ./walks { Change, Restart }
+import ./walks { Change, Reason, Waypoint }
 
 // What the reports with this `time` have changed.
 pub data News { time: Time, before: read Forecast, after: read Forecast }
@@ -48,56 +48,63 @@ pub fn News.tell(
   origin: Place,
   legs: [Leg],
   outcome: Outcome,
-  edit restarts: List<Restart>,
+  edit waypoints: List<Waypoint>,
 ) {
   for i, leg in legs {
     if outcome.setback()?.to != leg.from {
       place = if i == 0 { origin } else { Place { stop: legs[i - 1].to } }
-      if @restart(place, leg) is some(restart) { restarts.push(restart) }
+      if @waypoint(place, leg) is some(waypoint) { waypoints.push(waypoint) }
     }
 
     // They may be on board, at the station where it's now to end.
     end = @after.ends_at(leg) else continue
     if end != leg.from and not @before.is_cancelled(end) {
-      restarts.push(@restart_from(Place { stop: end }, end))
+      waypoints.push(@waypoint_at(Place { stop: end }, end))
     }
   }
 
   setback = outcome.setback() else return
-  next = @next_ride(network, legs, setback, outcome, restarts)
-  if next is some(leg) and @restart(setback.from, leg) is some(restart) { restarts.push(restart) }
+  next = @next_ride(network, legs, setback, outcome, waypoints)
+  if next is some(leg) and @waypoint(setback.from, leg) is some(waypoint) {
+    waypoints.push(waypoint)
+  }
 
   // A move may bring back a train that they had given up, but they still have to walk to it.
   var given_up = Set.of([setback.to])
-  for restart in restarts {
-    if restart.place == setback.from { given_up.add(restart.train) }
+  for waypoint in waypoints {
+    if waypoint.place == setback.from { given_up.add(waypoint.train) }
   }
 
   for train in given_up {
     if next?.from == train or not @moves(train) { continue }
     here = if next is some(leg) {
-      @restart_from(setback.from, leg.from)
+      @waypoint_at(setback.from, leg.from)
     } else {
-      start = Change { from: setback.from, to: train }.start(network, @before, restarts, @time)
-      Restart { place: setback.from, train: start.train, platform: start.platform, time: @time }
+      start = Change { from: setback.from, to: train }.start(network, @before, waypoints, @time)
+      Waypoint {
+        place: setback.from,
+        train: start.train,
+        platform: start.platform,
+        time: @time,
+        reason: :upset,
+      }
     }
 
-    restarts.push(Restart { ..here, only_for: train })
+    waypoints.push(Waypoint { ..here, reason: :given_up_train_moved(train) })
   }
 }
 
-fn News.restart_from(self, place: Place, train: Stop) -> Restart {
-  Restart { place, train, platform: @old_platform(train), time: @time }
+fn News.waypoint_at(self, place: Place, train: Stop) -> Waypoint {
+  Waypoint { place, train, platform: @old_platform(train), time: @time, reason: :upset }
 }
 
 // Returns what this means for those who are waiting to ride that leg.
-fn News.restart(self, place: Place, leg: Leg) -> Restart? {
-  if @loses(leg) { return @restart_from(place, leg.from) }
+fn News.waypoint(self, place: Place, leg: Leg) -> Waypoint? {
+  if @loses(leg) { return @waypoint_at(place, leg.from) }
   if not @moves(leg.from) { return none }
 
-  // If the train has left, this only matters should it turn out not to have.
-  only_for: Stop? = if @after.departure(leg.from) < @time { leg.from } else { none }
-  Restart { ..@restart_from(place, leg.from), only_for }
+  reason: Reason = if @after.departure(leg.from) < @time { :moved_after_leaving } else { :upset }
+  Waypoint { ..@waypoint_at(place, leg.from), reason }
 }
 
 // Returns the ride that those with a setback are waiting for, if they've set off for one.
@@ -107,7 +114,7 @@ fn News.next_ride(
   legs: [Leg],
   setback: Setback,
   outcome: Outcome,
-  restarts: [Restart],
+  waypoints: [Waypoint],
 ) -> Leg? {
   Setback { from, to, cause, .. } = setback
   if outcome is :rerouted(_, route, _) {
@@ -117,22 +124,32 @@ fn News.next_ride(
   }
 
   // The stranded keep to the train that they were last heading for, in case it's held.
-  start = Change { from, to }.start(network, @before, restarts, @time)
+  start = Change { from, to }.start(network, @before, waypoints, @time)
   train = if start.is_aboard { to } else { start.train }
   if @before.has_left(train) or @before.is_cancelled(train) { return none }
   if train != to { return Leg { from: train, to: train } }
   if cause is :missed { legs.first_where(leg => leg.from == to) } else { none }
 }
 
-// Those who keep to a very late train could lose it with any news. So for the next minute, a walk
-// to another train starts no sooner than then. `late` is the setback that they're being spared.
-pub fn keep_waiting(forecast: Forecast, late: Setback, edit restarts: List<Restart>) {
+// Those who keep to a very late train could lose it with any news, and would only set off for
+// another then. So they're taken to stay on its platform until the next minute. `late` is the
+// setback that they're being spared.
+pub fn keep_waiting(forecast: Forecast, late: Setback, edit waypoints: List<Waypoint>) {
   if not late.from.is_origin and forecast.now < forecast.arrival(late.from.stop) { return }
-  platform = forecast.platform_at(late.to, forecast.now)
-  restart = Restart { place: late.from, train: late.to, platform, time: forecast.now + 1 }
-  if restarts.last() is some(last) and Restart { ..last, time: restart.time } == restart {
-    _ = restarts.pop()
+  (place, train, platform) = (late.from, late.to, forecast.platform_at(late.to, forecast.now))
+
+  // A long wait in one spot is one waypoint, with the time that it ends.
+  if waypoints.last() is some(last)
+      and (last.place, last.train, last.platform) == (place, train, platform)
+      and last.only_for() is none {
+    _ = waypoints.pop()
   }
 
-  restarts.push(restart)
+  waypoints.push(Waypoint {
+    place,
+    train,
+    platform,
+    time: forecast.now + 1,
+    reason: :still_waiting,
+  })
 }

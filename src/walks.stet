@@ -8,34 +8,50 @@ import ./routes { is_just_enough, is_last_news, walk_ends, walk_fits, walk_start
 // Going from one train to another, at the same station.
 pub data Change { from: Place, to: Stop }
 
-// News that reached a group at `place`, when they were on `platform` for `train`, or on their way
-// there. They get there first, and then start their walk again. If the news was of another train,
-// which they had given up, it's `only_for` their walk back to that one.
-pub data Restart { place: Place, train: Stop, platform: Size, time: Time, only_for: Stop? = none }
+// A point that a group's walk at `place` goes by. They're on `platform` for `train`, or get there
+// first, and set off again from it no sooner than `time`.
+pub data Waypoint { place: Place, train: Stop, platform: Size, time: Time, reason: Reason }
+
+pub type Reason =
+  // The train that they were waiting for was moved or lost, or the one that they're on ends here.
+  | upset
+  // Their train was moved after it had left, which only matters if it turns out not to have.
+  | moved_after_leaving
+  // A train that they had given up was moved. They could take it after all, but have to walk to it.
+  | given_up_train_moved(Stop)
+  // There's no news, and they're still waiting for a very late train.
+  | still_waiting
+
+// The one train whose walk goes by it. It's none if their walks to all trains do.
+pub fn Waypoint.only_for(self) -> Stop? {
+  match @reason {
+    :upset | :still_waiting => none
+    :moved_after_leaving => @train
+    :given_up_train_moved(train) => train
+  }
+}
 
 // Where a walk starts: they've been on `platform` for `train` from that `time`. Until they head for
 // another train, those who have arrived can stay on board, wherever their own is moved.
 pub data Start { train: Stop, platform: Size, time: Time, is_aboard: Bool }
 
-// A group's restarts are oldest first. This takes the train to leave at `leaving`.
+// A group's waypoints are oldest first. This takes the train to leave at `leaving`.
 pub fn Change.start(
   self,
   network: Network,
   forecast: Forecast,
-  restarts: [Restart],
+  waypoints: [Waypoint],
   leaving: Time,
 ) -> Start {
-  claim walk_start(network, forecast, @from, restarts, @to, leaving) is some(start)
+  claim walk_start(network, forecast, @from, waypoints, @to, leaving) is some(start)
     and (start.train, start.platform) == (result.train, result.platform)
     and (start.time, start.is_aboard) == (result.time, result.is_aboard)
 
-  last = restarts.last() else return first_start(network, forecast, @from)
-  earlier = restarts[..restarts.size - 1]
-  if not @is_restarted_by(forecast, last, leaving) {
-    return @start(network, forecast, earlier, leaving)
-  }
+  last = waypoints.last() else return first_start(network, forecast, @from)
+  earlier = waypoints[..waypoints.size - 1]
+  if not @goes_by(forecast, last, leaving) { return @start(network, forecast, earlier, leaving) }
 
-  Restart { train, platform, time, .. } = last
+  Waypoint { train, platform, time, .. } = last
   walk = Change { from: @from, to: train }
   start = walk.start(network, forecast, earlier, time)
   Start {
@@ -58,13 +74,14 @@ fn first_start(network: Network, forecast: Forecast, place: Place) -> Start {
   Start { train, platform: forecast.platform_at(train, time), time, is_aboard: true }
 }
 
-fn Change.is_restarted_by(self, forecast: Forecast, restart: Restart, leaving: Time) -> Bool {
-  if restart.place != @from { return false }
-  if not @from.is_origin and restart.time <= forecast.arrival(@from.stop) { return false }
-  if restart.only_for is some(train) { return train == @to and restart.time <= leaving }
+// Whether the walk goes by this waypoint, if the train leaves at that time.
+fn Change.goes_by(self, forecast: Forecast, waypoint: Waypoint, leaving: Time) -> Bool {
+  if waypoint.place != @from { return false }
+  if not @from.is_origin and waypoint.time <= forecast.arrival(@from.stop) { return false }
+  if waypoint.only_for() is some(train) { return train == @to and waypoint.time <= leaving }
 
   // A live board may know of news that's yet to come. Until then, they wait for their own train.
-  restart.time <= leaving or (restart.train != @to and forecast.now <= leaving)
+  waypoint.time <= leaving or (waypoint.train != @to and forecast.now <= leaving)
 }
 
 // When they reach this platform, for the train that they're changing to.
@@ -84,23 +101,23 @@ fn Change.walk_end(
   self,
   network: Network,
   forecast: Forecast,
-  restarts: [Restart],
+  waypoints: [Waypoint],
   leaving: Time,
 ) -> Time {
-  claim walk_ends(network, forecast, @from, restarts, @to, leaving) == result
+  claim walk_ends(network, forecast, @from, waypoints, @to, leaving) == result
 
-  start = @start(network, forecast, restarts, leaving)
+  start = @start(network, forecast, waypoints, leaving)
   @reach(network, forecast, start, forecast.platform_at(@to, leaving))
 }
 
-pub fn Change.is_made(self, network: Network, forecast: Forecast, restarts: [Restart]) -> Bool {
+pub fn Change.is_made(self, network: Network, forecast: Forecast, waypoints: [Waypoint]) -> Bool {
   // **The full walk has to fit.**
-  claim result == walk_fits(network, forecast, @from, restarts, @to)
+  claim result == walk_fits(network, forecast, @from, waypoints, @to)
 
   // **Nobody is counted on a train that they couldn't walk to after the last news that they had.**
   spec departs = forecast.departs(@to)
-  claim every i, news in restarts {
-    if result and is_last_news(forecast, restarts, i, @from, @to, departs) {
+  claim every i, news in waypoints {
+    if result and is_last_news(forecast, waypoints, i, @from, @to, departs) {
       forecast.stands_at(@to, departs) is some(platform)
         and if news.train == @to and (news.platform == platform or @from == Place { stop: @to }) {
           news.time <= departs
@@ -112,12 +129,12 @@ pub fn Change.is_made(self, network: Network, forecast: Forecast, restarts: [Res
   }
 
   leaving = forecast.departure(@to)
-  @walk_end(network, forecast, restarts, leaving) <= leaving
+  @walk_end(network, forecast, waypoints, leaving) <= leaving
 }
 
 // When the train can leave with these passengers on it. That's its departure, if they make it.
-pub fn Change.ready(self, network: Network, forecast: Forecast, restarts: [Restart]) -> Time {
-  claim is_just_enough(network, forecast, @from, restarts, @to, result)
+pub fn Change.ready(self, network: Network, forecast: Forecast, waypoints: [Waypoint]) -> Time {
+  claim is_just_enough(network, forecast, @from, waypoints, @to, result)
 
   // A live board may know of a move that comes while the train waits, and changes the walk.
   departure = forecast.departure(@to)
@@ -125,21 +142,21 @@ pub fn Change.ready(self, network: Network, forecast: Forecast, restarts: [Resta
   loop {
     invariant time >= departure
 
-    end = @walk_end(network, forecast, restarts, time)
+    end = @walk_end(network, forecast, waypoints, time)
     if end <= time { break }
     time = end
   }
 
-  while time > departure and @walk_end(network, forecast, restarts, time - 1) < time { time -= 1 }
+  while time > departure and @walk_end(network, forecast, waypoints, time - 1) < time { time -= 1 }
   time
 }
 
 // Whether news has found them waiting for another train than the one that they arrived on.
-pub fn has_got_off(forecast: Forecast, from: Place, restarts: [Restart]) -> Bool {
-  not from.is_origin and restarts.any(restart => {
-    restart.place == from
-      and restart.train != from.stop
-      and restart.only_for is none
-      and restart.time > forecast.arrival(from.stop)
+pub fn has_got_off(forecast: Forecast, from: Place, waypoints: [Waypoint]) -> Bool {
+  not from.is_origin and waypoints.any(waypoint => {
+    waypoint.place == from
+      and waypoint.train != from.stop
+      and waypoint.only_for() is none
+      and waypoint.time > forecast.arrival(from.stop)
   })
 }

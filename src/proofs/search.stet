@@ -95,10 +95,10 @@ spec fn can_catch(
   network: Network,
   forecast: Forecast,
   from: Place,
-  restarts: [Restart],
+  waypoints: [Waypoint],
   to: Stop,
 ) -> Bool {
-  can_change(network, forecast, from, restarts, to) and forecast.departs(to) > forecast.now
+  can_change(network, forecast, from, waypoints, to) and forecast.departs(to) > forecast.now
 }
 
 // Whether it has boarded every train that's worth changing to from here.
@@ -107,10 +107,10 @@ spec fn Search.has_explored(
   network: Network,
   forecast: Forecast,
   from: Place,
-  restarts: [Restart],
+  waypoints: [Waypoint],
 ) -> Bool {
   every to: Stop {
-    if can_catch(network, forecast, from, restarts, to)
+    if can_catch(network, forecast, from, waypoints, to)
         and @is_open(forecast, forecast.departs(to)) {
       @has_ridden(network, forecast, to)
     }
@@ -131,10 +131,10 @@ spec fn Search.is_finished(
   network: Network,
   forecast: Forecast,
   start: Place,
-  restarts: [Restart],
+  waypoints: [Waypoint],
 ) -> Bool {
   @is_sound(network, forecast)
-    and @has_explored(network, forecast, start, restarts)
+    and @has_explored(network, forecast, start, waypoints)
     and every i in 1..@arrivals.size { @has_explored(network, forecast, @arrivals[i].place, []) }
 }
 
@@ -144,12 +144,12 @@ proof fn covers_route(
   network: Network,
   forecast: Forecast,
   start: Place,
-  restarts: [Restart],
+  waypoints: [Waypoint],
   route: [Leg],
   count: Int,
 ) {
-  require search.is_finished(network, forecast, start, restarts)
-  require is_route(network, forecast, start, restarts, route), 0 < count <= route.size
+  require search.is_finished(network, forecast, start, waypoints)
+  require is_route(network, forecast, start, waypoints, route), 0 < count <= route.size
 
   spec leg = route[count - 1]
   claim if network.listed(leg.to) is not none
@@ -158,7 +158,7 @@ proof fn covers_route(
   }
 
   if count > 1 {
-    covers_route(search, network, forecast, start, restarts, route, count - 1)
+    covers_route(search, network, forecast, start, waypoints, route, count - 1)
     prove can_ride(network, forecast, Place { stop: route[count - 2].to }, [], leg)
   }
 }
