@@ -85,14 +85,11 @@ fn announce(network: Network, timeline: Timeline, minute: Time, edit given: List
   if not is_upset.has(true) { return }
   given.parallel_each((i, edit told) => {
     plan = network.groups[i]
-    if told.has_leg(plan, leg => is_upset[leg.from.train] and news.concerns(leg))
-        or told.has_waited_for(
-          stop => is_upset[stop.train] and news.concerns(Leg { from: stop, to: stop })
-        ) {
+    if told.has_leg(plan, leg => is_upset[leg.from.train] and news.concerns(:ride(leg)))
+        or told.has_waited_for(stop => is_upset[stop.train] and news.concerns(:departure(stop))) {
       current = told.journey(network, news.before, plan)
       outcome = Prospect.of(network, timeline.before, news.before, current, told.history()).outcome
-      origin = Place { stop: plan.legs[0].from, is_origin: true }
-      news.tell(network, origin, current.legs, outcome, edit told.waypoints)
+      news.tell(network, plan.legs, current.legs, outcome, edit told.waypoints)
     }
   })
 }

@@ -49,6 +49,15 @@ pub spec fn Leg.leaves(self, stop: Stop) -> Bool {
   stop.train == @from.train and @from.call <= stop.call < @to.call
 }
 
+// Where passengers are before this leg: at the end of the last one, or else starting out.
+pub fn place_before(legs: [Leg], i: Size) -> Place {
+  if i == 0 {
+    Place { stop: legs[0].from, is_origin: true }
+  } else {
+    Place { stop: legs[i - 1].to }
+  }
+}
+
 pub type Passengers = Int where 0 <= it <= 1_000_000
 
 // People who are making the same journey. Each leg begins at the station where the last one ended.

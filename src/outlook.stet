@@ -6,7 +6,7 @@ import ./detours { Detours }
 import ./forecast { Forecast, Forecasts }
 import ./journey { Outcome }
 import ./lateness { Prospect }
-import ./network { Network, Place, Stop }
+import ./network { Network, Place, Stop, place_before }
 import ./routes { is_just_enough }
 import ./search
 import ./walks { Change, Waypoint }
@@ -292,7 +292,7 @@ fn Outlook.latecomers(
   var groups = List<Size>()
   for index, prospect in @prospects {
     (outcome, setback) = (prospect.outcome, prospect.outcome.setback())
-    origin = Place { stop: network.groups[index].legs[0].from, is_origin: true }
+    origin = place_before(network.groups[index].legs, 0)
     from = if prospect.is_riding_on() { origin } else { setback?.from else continue }
     if gone.time_at(network, from) > trip_ends { continue }
     if @detours.may_ride(network, index, stop.train) { continue }

@@ -1,7 +1,7 @@
 // Where a journey first goes wrong, and why.
 import ./clock { Time }
 import ./forecast { Forecast }
-import ./network { Leg, Network, Place, Stop }
+import ./network { Leg, Network, Place, Stop, place_before }
 import ./routes { walk_fits }
 import ./walks { Change, Waypoint }
 
@@ -182,8 +182,7 @@ fn on_leg(
     setback.is_on(network, forecast, legs, history, spared_legs, i)
   }
 
-  (leg, to) = (legs[i], legs[i].from)
-  from = if i == 0 { Place { stop: to, is_origin: true } } else { Place { stop: legs[i - 1].to } }
+  (leg, from, to) = (legs[i], place_before(legs, i), legs[i].from)
   reason: Cause? = if forecast.is_cancelled(to) {
     :cancelled
   } else if not Change { from, to }.is_made(network, forecast, history.waypoints) {
@@ -225,6 +224,11 @@ fn Setback.new(
 // Returns why someone who could board this leg's train would lose it, as the reports stand.
 pub fn drawback(forecast: Forecast, leg: Leg) -> Cause? {
   if forecast.ends_at(leg) is some(end) { return :ends_short(end) }
-  minutes = forecast.lateness(leg.from)
+  late_cause(forecast, leg.from)
+}
+
+// Returns how late this departure is, if that's enough for its train to be lost.
+pub fn late_cause(forecast: Forecast, stop: Stop) -> Cause? {
+  minutes = forecast.lateness(stop)
   if minutes >= long_delay { :late(minutes) } else { none }
 }
