@@ -308,7 +308,7 @@ pub fn Board.is_provisional(self, notice: Notice) -> Bool {
     decision.holds.any(hold => {
       hold.until > leaves
         and decision.window.allows(hold.until)
-        and hold.connections.any(connection => @is_for(notice, connection))
+        and hold.connections().any(connection => @is_for(notice, connection))
         and @status(decision) is not :settled(_)
     })
   })

@@ -55,7 +55,7 @@ fn totals_row(name: Str, style: Style, figures: [Text], verdict: Str, verdict_st
 }
 
 fn go_row(decision: Decision) {
-  missing = decision.holds.sum(hold => hold.connections.sum(connection => connection.passengers))
+  missing = decision.holds.sum(hold => hold.connections().sum(connection => connection.passengers))
   without = if missing > 0 {
     ", without {missing.with_noun("passenger", "passengers")}"
   } else {
@@ -74,10 +74,13 @@ fn go_row(decision: Decision) {
 
 fn hold_row(network: Network, decision: Decision, index: Size, is_highlighted: Bool) {
   hold = decision.holds[index]
-  feeders =
-    hold.connections.map(connection => network.train_name(connection.feeder.stop)).join(", ")
   (mark, style) = if is_highlighted { (">", styles.strong) } else { (" ", styles.plain) }
-  why = if hold.connections.is_empty() { "as chosen" } else { "for {feeders}" }
+  why = match hold.purpose {
+    :connections(connections) =>
+      "for " + connections.map(connection => network.train_name(connection.feeder.stop)).join(", ")
+    :as_chosen => "as chosen"
+  }
+
   name = "{mark} Hold to {clock.show(hold.until)} {why}"
   figures = [
     hold.balance.saved,

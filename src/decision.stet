@@ -23,13 +23,17 @@ pub Plan is FromText {
 // network's list.
 pub data Connection { feeder: Place, passengers: Int = 0, groups: List<Size> = [] }
 
-// Waiting just long enough for `connections`. That takes in those of any shorter hold too. Only the
-// hold that's in force may have none.
-pub data Hold {
-  until: Time,
-  connections: List<Connection>,
-  effects: List<Effect>,
-  balance: Balance,
+// A hold is just long enough for its `connections`, which takes in those of any shorter hold too.
+// The hold that's in force is weighed `as_chosen` if it matches none.
+pub type Purpose = connections(List<Connection>) | as_chosen
+
+pub data Hold { until: Time, purpose: Purpose, effects: List<Effect>, balance: Balance }
+
+pub fn Hold.connections(self) -> [Connection] {
+  match @purpose {
+    :connections(connections) => connections
+    :as_chosen => []
+  }
 }
 
 // `planned` is the timetabled departure, and `earliest` is when the train leaves if it isn't held.
@@ -125,7 +129,7 @@ pub fn Decision.margin(self, plan: Plan) -> Int? {
 // Whether this is a hold that no connection needs just as it is.
 pub fn Decision.is_unmatched(self, plan: Plan) -> Bool {
   plan is :hold(until)
-    and not @holds.any(hold => hold.until == until and not hold.connections.is_empty())
+    and not @holds.any(hold => hold.until == until and hold.purpose is :connections(_))
 }
 
 // This is what the screen shows and the record keeps.

@@ -2,7 +2,7 @@
 fn advice_for(options: [(Time, Int)], earliest: Time = 600) -> Plan {
   holds = options.map(((until, saved)) => Hold {
     until,
-    connections: [],
+    purpose: :as_chosen,
     effects: [],
     balance: Balance { saved },
   })

@@ -1,7 +1,7 @@
 // How the day will go as things stand, and how it would go if one train were held or let go.
 import ./balance { Balance, Effect }
 import ./clock { Time }
-import ./decision { Connection, Decision, Hold, Window }
+import ./decision { Connection, Decision, Hold, Purpose, Window }
 import ./detours { Detours }
 import ./forecast { Forecast, Forecasts }
 import ./journey { Outcome }
@@ -240,25 +240,30 @@ fn Outlook.weigh(self, network: Network, stop: Stop) -> Decision {
     parties.push(@party(network, trial, group))
   }
 
-  var waits = @by_ready_time(network, trial, stop, @hopefuls(network, trial, stop, parties))
+  var waits: List<(Time, Purpose)> = @by_ready_time(
+    network,
+    trial,
+    stop,
+    @hopefuls(network, trial, stop, parties),
+  ).map(((until, connections)) => (until, Purpose.connections(connections)))
 
   // People may have come to depend on the hold that's in force, wherever they board.
   leaves = @forecast().departure(stop)
   if leaves > window.earliest and not waits.any(((until, _)) => until == leaves) {
-    waits.insert(waits.partition_point(((until, _)) => until < leaves), (leaves, []))
+    waits.insert(waits.partition_point(((until, _)) => until < leaves), (leaves, :as_chosen))
   }
 
   // Each hold is longer than the last, so it can be laid over it.
   var holds = List<Hold>()
-  for (until, connections) in waits {
+  for (until, purpose) in waits {
     trial.hold(stop, until)
     effects = parties.filter_map(party => @effect(network, trial, stop, party))
-    if connections.is_empty()
+    if purpose is :as_chosen
         and not effects.any(effect => effect.if_held.is_better_than(effect.if_gone)) {
       continue
     }
 
-    holds.push(Hold { until, connections, balance: Balance.of(effects), effects })
+    holds.push(Hold { until, purpose, balance: Balance.of(effects), effects })
   }
 
   Decision.new(stop, window, holds)

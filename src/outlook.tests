@@ -96,7 +96,7 @@ fn check_connections(waiting: [Waiting], decision: Decision) {
     missing.get_or_insert(party.from, 0) += party.group.passengers
   }
 
-  connections = decision.holds.flat_map(hold => hold.connections)
+  connections = decision.holds.flat_map(hold => hold.connections())
   expect connections.size == missing.size
   expect Map.of(connections, connection => (connection.feeder, connection.passengers)) == missing
   times = decision.holds.map(hold => hold.until)
@@ -129,7 +129,7 @@ fn compare_with_model(seed: u32, kind: Day) -> Int {
       expect hold.balance == model.weigh(network, gone, held, crowd)
       check_groups(network, gone, held, crowd, decision.stop, hold)
       too_short = in_force.day_with(decision.stop, hold.until - 1)
-      for connection in hold.connections {
+      for connection in hold.connections() {
         expect model.can_change(network, held, connection.feeder, decision.stop)
         expect not model.can_change(network, too_short, connection.feeder, decision.stop)
       }
@@ -153,7 +153,7 @@ fn compare_with_model(seed: u32, kind: Day) -> Int {
       expect decisions.any(
         decision => decision.stop == to
           and decision.holds.any(
-            hold => hold.connections.any(connection => connection.feeder == from)
+            hold => hold.connections().any(connection => connection.feeder == from)
           )
       )
     }

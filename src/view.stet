@@ -118,7 +118,7 @@ fn decision_cell(app: App, decision: Decision, column: Size) {
     0 => countdown(time_left(app, decision.stop))
     1 => ui.label("{network.train_name(decision.stop)} to {network.terminus_name(decision.stop)}")
     2 => {
-      feeders = decision.holds.flat_map(hold => hold.connections.map(connection => {
+      feeders = decision.holds.flat_map(hold => hold.connections().map(connection => {
         "{network.train_name(connection.feeder.stop)} ({connection.passengers.with_commas()})"
       }))
 
