@@ -1,5 +1,6 @@
 // Everything that the board knows, kept up to date as reports come in, choices are made and time
 // passes. There are no ports here.
+import ./agenda
 import ./choices { Record }
 import ./clock { Time }
 import ./decision { Connection, Decision, Plan }
@@ -249,7 +250,7 @@ fn Board.of(
     }
   }
 
-  decisions = outlook.decisions(network)
+  decisions = agenda.decisions(network, outlook)
 
   // Without this step, the claims about decisions take a long search.
   proof lists_own_stops(network, network.junction)

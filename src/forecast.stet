@@ -277,6 +277,13 @@ pub fn Forecast.reschedule(edit self, reported: Forecast, stop: Stop, leaves: Ti
   @hold(stop, leaves)
 }
 
+// When a train would reach its last station, if it were held at this stop until then.
+pub fn Forecast.trip_end_if_held(self, stop: Stop, until: Time) -> Time {
+  var run = copy @runs[stop.train]
+  run.hold(stop.call, until)
+  run.expected[run.expected.size - 1].arrives
+}
+
 fn Run.on_time(calls: [Call]) -> Run {
   (planned, platforms) = (calls.map(call => call.planned), calls.map(call => call.platform))
   Run { planned, expected: planned, lateness: List.filled(planned.size, 0), platforms }

@@ -1,3 +1,4 @@
+import ./agenda
 import ./clock
 import ./forecast { Report }
 import ./model { Crowd, Holds, Waiting }
@@ -12,7 +13,7 @@ fn decisions_at(
   reported: Forecast,
   holds: Map<Stop, Time> = Map(),
 ) -> List<Decision> {
-  Outlook.new(network, Forecast { ..reported, now }, holds).decisions(network)
+  agenda.decisions(network, Outlook.new(network, Forecast { ..reported, now }, holds))
 }
 
 // Main reaches the junction this late, and the time is 9:50.
