@@ -11,21 +11,24 @@ const file = "delays.csv"
 // A train that's ahead of time has negative minutes.
 type Lateness = Int where -9999 <= it <= 9999
 
+// The first word of an event in the file.
+type Kind = arrives | departs | cancelled | restored | platform
+
 // An event in the file, with a message that names them all. Only `platform` is followed by a name.
-data WrittenEvent { event: Event, platform: Text = "" }
+data WrittenEvent { kind: Kind, platform: Text = "" }
 
 WrittenEvent is Shown {
-  fn text(self) -> Text { "{@event.name} {@platform}".trim_end() }
+  fn text(self) -> Text { "{@kind.name} {@platform}".trim_end() }
 }
 
 WrittenEvent is FromText {
   misfit = "must be arrives, departs, cancelled, restored or platform"
   fn read(text: Str) -> WrittenEvent? {
     if text.strip_prefix("platform ") is some(name) {
-      return WrittenEvent { event: :platform, platform: name.trim() }
+      return WrittenEvent { kind: :platform, platform: name.trim() }
     }
 
-    WrittenEvent { event: try Event.from_name(text) }
+    WrittenEvent { kind: try Kind.from_name(text) }
   }
 }
 
@@ -45,13 +48,13 @@ pub data Entry { line: Int, reported_at: Time, report: Report, early: Minutes = 
 pub spec fn is_reported_gone(network: Network, entries: [Entry], stop: Stop, now: Int) -> Bool {
   network.listed(stop) is some(call) and any i, entry in entries {
     entry.report.stop == stop
-      and entry.report.event is :departs
-      and call.planned.departs + entry.report.late - entry.early <= entry.reported_at
-      and call.planned.departs + entry.report.late <= now
+      and entry.report.event is :departs(late)
+      and call.planned.departs + late - entry.early <= entry.reported_at
+      and call.planned.departs + late <= now
       and every newer in entries[i + 1..] {
         newer.report.stop.train != stop.train
           or newer.report.stop.call > stop.call
-          or newer.report.event is :cancelled | :restored | :platform
+          or newer.report.event is :cancelled | :restored | :platform(_)
       }
   }
 }
@@ -61,9 +64,9 @@ pub spec fn is_reported_gone(network: Network, entries: [Entry], stop: Stop, now
 pub spec fn reported_platform(entries: [Entry], stop: Stop, time: Int) -> Size? {
   newest = try entries.last()
   if newest.report.stop == stop
-      and newest.report.event is :platform
+      and newest.report.event is :platform(platform)
       and newest.reported_at <= time {
-    return newest.report.platform
+    return platform
   }
 
   reported_platform(entries[..entries.size - 1], stop, time)
@@ -72,8 +75,8 @@ pub spec fn reported_platform(entries: [Entry], stop: Stop, time: Int) -> Size? 
 // Whether every platform that they name is one that its station has.
 pub spec fn name_real_platforms(network: Network, entries: [Entry]) -> Bool {
   every entry in entries {
-    if entry.report.event is :platform {
-      network.has_platform(entry.report.stop, entry.report.platform)
+    if entry.report.event is :platform(platform) {
+      network.has_platform(entry.report.stop, platform)
     }
   }
 }
@@ -94,11 +97,9 @@ fn has_gone(network: Network, entries: [Entry], stop: Stop, now: Time) -> Bool {
       and entry.report.event.is_timed()
   }) else return false
 
-  departs = planned + newest.report.late
-  newest.report.stop == stop
-    and newest.report.event is :departs
-    and departs - newest.early <= newest.reported_at
-    and departs <= now
+  :departs(late) = newest.report.event else return false
+  departs = planned + late
+  newest.report.stop == stop and departs - newest.early <= newest.reported_at and departs <= now
 }
 
 pub type Feed {
@@ -198,32 +199,45 @@ fn Feed.read_line(edit self, network: Network, bytes: [u8], edit entries: List<E
 fn Row.entry(self, network: Network, line: Int) -> Entry {
   claim if succeeds { name_real_platforms(network, [result]) }
 
-  (stop, event) = (network.find_stop(@train, @station), @event.event)
-  entry = Entry { line, reported_at: @time.time, report: Report { stop, event } }
-  if event.is_timed() {
-    minutes = @minutes else fail BadRow { message: "minutes: is empty, but must be a whole number" }
-
-    // Nobody is promised a connection on the strength of a train running early.
-    report = Report { ..entry.report, late: max(minutes, 0) }
-    return Entry { ..entry, report, early: max(-minutes, 0) }
+  stop = network.find_stop(@train, @station)
+  event: Event = match @event.kind {
+    :arrives => :arrives(@minutes_late())
+    :departs => :departs(@minutes_late())
+    :cancelled | :restored => @cancellation(network, stop)
+    :platform => :platform(@new_platform(network, stop))
   }
 
-  if event is :platform and @event.platform.is_empty() {
-    fail BadRow { message: "event: platform needs a name after it, as in platform 3" }
-  }
+  early = if @minutes is some(minutes) { max(-minutes, 0) } else { 0 }
+  Entry { line, reported_at: @time.time, report: Report { stop, event }, early }
+}
 
-  if @minutes is not none {
-    fail BadRow { message: "minutes: must be blank for {event.name}" }
-  }
+// Nobody is promised a connection on the strength of a train running early.
+fn Row.minutes_late(self) -> Minutes {
+  minutes = @minutes else fail BadRow { message: "minutes: is empty, but must be a whole number" }
+  max(minutes, 0)
+}
 
-  if event is :platform {
-    platform = network.stations[network.call(stop).station].find_platform(@event.platform)
-    return Entry { ..entry, report: Report { ..entry.report, platform } }
-  }
-
+// It's either made or taken back.
+fn Row.cancellation(self, network: Network, stop: Stop) -> Event {
+  @refuse_minutes()
   if stop.call == network.trains[stop.train].calls.size - 1 {
     fail BadRow { message: "{@station} is {@train}'s last station" }
   }
 
-  entry
+  if @event.kind is :cancelled { :cancelled } else { :restored }
+}
+
+fn Row.new_platform(self, network: Network, stop: Stop) -> Size {
+  if @event.platform.is_empty() {
+    fail BadRow { message: "event: platform needs a name after it, as in platform 3" }
+  }
+
+  @refuse_minutes()
+  network.stations[network.call(stop).station].find_platform(@event.platform)
+}
+
+fn Row.refuse_minutes(self) {
+  if @minutes is not none {
+    fail BadRow { message: "minutes: must be blank for {@event.kind.name}" }
+  }
 }

@@ -3,14 +3,20 @@ import ./samples { delays_header }
 
 fn Feed.read(edit self, text: Str) { @update(samples.network(), copy text.bytes) }
 
-fn Feed.minutes(self) -> List<Int> { @entries.map(entry => Int(entry.report.late)) }
+fn Feed.minutes(self) -> List<Int> {
+  @entries.map(entry => if entry.report.event is :arrives(late) | :departs(late) {
+    Int(late)
+  } else {
+    0
+  })
+}
 
 test "a report names a train, a station and an event" {
   var feed = Feed.new()
   feed.read("\u{feff}{delays_header}9:40, Main, Junction, arrives, 6\r\n\n")
   stop = samples.stop(samples.network(), "Main", "Junction")
   expect feed.entries
-    == [Entry { line: 2, reported_at: 580, report: Report { stop, event: :arrives, late: 6 } }]
+    == [Entry { line: 2, reported_at: 580, report: Report { stop, event: :arrives(6) } }]
   expect feed.skipped_count == 0
 }
 
@@ -22,7 +28,7 @@ test "a platform's name follows the event, and may have spaces in it" {
   event = each("platform 3 north", " platform  3 north ")
   feed.update(network, concat([delays_header, "9:40,Main,Junction,{event},\n"]))
   stop = samples.stop(network, "Main", "Junction")
-  expect feed.entries.map(entry => entry.report) == [Report { stop, event: :platform, platform: 2 }]
+  expect feed.entries.map(entry => entry.report) == [Report { stop, event: :platform(2) }]
 }
 
 test "an early train counts as on time" {

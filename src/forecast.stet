@@ -5,13 +5,18 @@ import ./network { Call, Leg, Network, Place, Stop, Times }
 // A late train cuts a longer stop down to this many minutes. It makes up no time between stations.
 const shortest_stop = 1
 
-pub type Event = arrives | departs | cancelled | restored | platform
+// A platform is a position in the station's list.
+pub type Event =
+  | arrives(late: Minutes)
+  | departs(late: Minutes)
+  | cancelled
+  | restored
+  | platform(Size)
 
-// Whether it says how late the train is. The others have no minutes.
-pub fn Event.is_timed(self) -> Bool { self is :arrives | :departs }
+// Whether it says how late the train is.
+pub fn Event.is_timed(self) -> Bool { self is :arrives(_) | :departs(_) }
 
-// `platform` goes with that event, and is a position in the station's list.
-pub data Report { stop: Stop, event: Event, late: Minutes = 0, platform: Size = 0 }
+pub data Report { stop: Stop, event: Event }
 
 // From this minute, a train uses this platform at one of its calls.
 pub data Move { call: Size, time: Time, platform: Size }
@@ -234,8 +239,8 @@ pub fn Forecast.apply(edit self, report: Report, made_at: Time) {
   claim every stop: Stop {
     every time: Int {
       @stands_at(stop, time)
-        == if report.event is :platform and stop == report.stop and made_at <= time {
-          some(report.platform)
+        == if report.event is :platform(platform) and stop == report.stop and made_at <= time {
+          some(platform)
         } else {
           (old self).stands_at(stop, time)
         }
@@ -243,17 +248,16 @@ pub fn Forecast.apply(edit self, report: Report, made_at: Time) {
   }
 
   // **None of the three changes an expected time.**
-  claim if report.event is :cancelled | :restored | :platform {
+  claim if report.event is :cancelled | :restored | :platform(_) {
     every train, run in @runs { run.expected == (old @runs)[train].expected }
   }
 
   edit run = @runs[report.stop.train]
   match report.event {
-    :arrives | :departs => run.report(report.stop.call, report.event, report.late)
+    :arrives(_) | :departs(_) => run.report(report.stop.call, report.event)
     :cancelled => run.cancel(report.stop.call)
     :restored => run.restore(report.stop.call)
-    :platform =>
-      run.moves.push(Move { call: report.stop.call, time: made_at, platform: report.platform })
+    :platform(platform) => run.moves.push(Move { call: report.stop.call, time: made_at, platform })
   }
 }
 
@@ -334,16 +338,16 @@ spec fn Run.is_worked_back(self, was: [Times], i: Int) -> Bool {
 }
 
 // The newest report replaces what was expected from its call onward.
-fn Run.report(edit self, at: Size, event: Event, late: Minutes) {
+fn Run.report(edit self, at: Size, event: Event) {
   require event.is_timed()
 
   claim @planned == old @planned and @cancelled == old @cancelled
   claim @platforms == old @platforms and @moves == old @moves
   claim if is_in_order(@planned) {
-    if event is :arrives {
-      @expected[at].arrives == @planned[at].arrives + late
-    } else {
-      @expected[at].departs == @planned[at].departs + late
+    match event {
+      :arrives(late) => @expected[at].arrives == @planned[at].arrives + late
+      :departs(late) => @expected[at].departs == @planned[at].departs + late
+      else => false
     }
   }
 
@@ -357,10 +361,10 @@ fn Run.report(edit self, at: Size, event: Event, late: Minutes) {
     every i in 0..at { @is_worked_back(old @expected, i) }
   }
 
-  @expected[at] = if event is :arrives {
-    after_arriving(@planned[at], late)
-  } else {
-    leaving_at(@planned[at], @expected[at], @planned[at].departs + late)
+  @expected[at] = match event {
+    :arrives(late) => after_arriving(@planned[at], late)
+    :departs(late) => leaving_at(@planned[at], @expected[at], @planned[at].departs + late)
+    else => panic("the event is timed")
   }
 
   spec reported = @expected[at]

@@ -91,7 +91,7 @@ test "those starting out need no walk to their own train, and leave its platform
   network = loading.load(Files { ..samples.files("1,Junction > Branch > Hill"), walks })
   start = Place { stop: samples.stop(network, "Branch", "Junction"), is_origin: true }
   var forecast = Forecast.on_time(network)
-  forecast.apply(Report { stop: start.stop, event: :departs, late }, 0)
+  forecast.apply(Report { stop: start.stop, event: :departs(late) }, 0)
   hill = network.destination(network.groups[0])
   some([leg]) =
     search.quickest_route(network, forecast, start, [], hill) else panic("one train will do")

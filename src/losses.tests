@@ -6,7 +6,6 @@ import ./choices { Record }
 import ./days
 import ./desk { Desk, add, down, notices_on, notices_with, rehearse, right }
 import ./example
-import ./forecast { Report }
 import ./loading
 import ./samples { report_line }
 
@@ -191,7 +190,9 @@ test "nobody loses a train on a day with no cancellation and no train 20 minutes
   network = loading.load(samples.random_files(edit rng))
   var board = Board.new(network, :live, Record.new(), 595), delays: Text = samples.delays_header
   for now in 596..700 by 3 {
-    report = Report { ..samples.random_report(edit rng, network), late: min(rng.below(25), 19) }
+    var report = samples.random_report(edit rng, network)
+    late = min(rng.below(25), 19)
+    report.event = if report.event is :arrives(_) { :arrives(late) } else { :departs(late) }
     delays.add(report_line(network, board.now, report))
     board.set_delays(copy delays.bytes)
     days.choose_at_random(edit rng, edit board)

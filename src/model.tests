@@ -17,14 +17,14 @@ pub fn standing_holds(
   for (time, report) in reports {
     for stop, until in holds {
       if stop.train != report.stop.train or stop.call < report.stop.call { continue }
-      if report.event is :platform { continue }
+      if report.event is :platform(_) { continue }
       if report.event is :cancelled | :restored {
         cancelled[stop] = report.event is :cancelled
         continue
       }
 
-      departure = network.trains[stop.train].calls[stop.call].planned.departs + report.late
-      if stop == report.stop and report.event is :departs and time >= departure {
+      planned = network.trains[stop.train].calls[stop.call].planned.departs
+      if stop == report.stop and report.event is :departs(late) and time >= planned + late {
         _ = standing.swap_remove(stop)
       } else {
         standing[stop] = until

@@ -48,7 +48,7 @@ pub fn stop(network: Network, train: Str, station: Str) -> Stop {
 
 pub fn arriving_late(network: Network, train: Str, station: Str, late: clock.Minutes) -> Forecast {
   var forecast = Forecast.on_time(network)
-  forecast.apply(Report { stop: stop(network, train, station), event: :arrives, late }, 0)
+  forecast.apply(Report { stop: stop(network, train, station), event: :arrives(late) }, 0)
   forecast
 }
 
@@ -128,7 +128,7 @@ pub fn random_disruption(edit rng: random.Rng, network: Network) -> Report {
   match rng.below(5) {
     0..=1 => Report { stop, event: :cancelled }
     2..=3 => Report { stop, event: :restored }
-    else => Report { stop, event: :departs, late: 18 + rng.below(8) }
+    else => Report { stop, event: :departs(18 + rng.below(8)) }
   }
 }
 
@@ -143,7 +143,7 @@ pub fn random_near_miss(edit rng: random.Rng, network: Network) -> Report {
       walk = network.stations[off.station].walks[off.platform][next.platform]
       late = next.planned.departs - off.planned.arrives - walk + 1 + rng.below(next.hold_limit + 2)
       if off.station == network.junction and late >= 20 {
-        reports.push(Report { stop: feeder.from, event: :departs, late })
+        reports.push(Report { stop: feeder.from, event: :departs(late) })
       }
     }
   }
@@ -151,13 +151,12 @@ pub fn random_near_miss(edit rng: random.Rng, network: Network) -> Report {
   rng.choice(reports) else random_disruption(edit rng, network)
 }
 
+// An arrival or a departure, up to 14 minutes late.
 pub fn random_report(edit rng: random.Rng, network: Network) -> Report {
   train = rng.below(network.trains.size)
-  Report {
-    stop: Stop { train, call: rng.below(network.trains[train].calls.size) },
-    event: if rng.below(2) == 0 { :arrives } else { :departs },
-    late: rng.below(15),
-  }
+  stop = Stop { train, call: rng.below(network.trains[train].calls.size) }
+  (is_arrival, late) = (rng.below(2) == 0, rng.below(15))
+  Report { stop, event: if is_arrival { :arrives(late) } else { :departs(late) } }
 }
 
 // Half of these are at the junction. Some name the platform that the train has already.
@@ -166,7 +165,7 @@ pub fn random_move(edit rng: random.Rng, network: Network) -> Report {
     if rng.below(2) == 0 { network.junction } else { rng.below(network.stations.size) }
   ]
   stop = station.stops[rng.below(station.stops.size)]
-  Report { stop, event: :platform, platform: rng.below(station.platforms.size) }
+  Report { stop, event: :platform(rng.below(station.platforms.size)) }
 }
 
 // On a chaotic day, half of the reports are platform changes. Unless the day is ordinary, half of
@@ -180,16 +179,22 @@ pub fn random_news(edit rng: random.Rng, network: Network, kind: Day) -> Report 
 // A line of delays.csv.
 pub fn report_line(network: Network, time: clock.Time, report: Report) -> Text {
   place = "{network.train_name(report.stop)},{network.station_name(report.stop)}"
-  minutes = if report.event is :arrives | :departs { "{report.late}" } else { "" }
   platforms = network.stations[network.call(report.stop).station].platforms
-  name = if report.event is :platform { " {platforms[report.platform]}" } else { "" }
-  "{clock.show(time)},{place},{report.event.name}{name},{minutes}\n"
+  cells = match report.event {
+    :arrives(late) => "arrives,{late}"
+    :departs(late) => "departs,{late}"
+    :cancelled => "cancelled,"
+    :restored => "restored,"
+    :platform(platform) => "platform {platforms[platform]},"
+  }
+
+  "{clock.show(time)},{place},{cells}\n"
 }
 
 // Says that the train left this stop at some time up to now, or is just about to.
 pub fn random_departure(edit rng: random.Rng, network: Network, stop: Stop, now: Int) -> Report {
   overdue = max(now - network.call(stop).planned.departs, 0)
-  Report { stop, event: :departs, late: rng.below(overdue + 2) }
+  Report { stop, event: :departs(rng.below(overdue + 2)) }
 }
 
 // A station may have only a default. At the others, a pair of platforms may be listed one way, both

@@ -186,10 +186,10 @@ fn upsets(edit rng: random.Rng, board: Board, leg: Leg) -> List<Report> {
   (stop, station) = (leg.from, board.network.stations[board.network.call(leg.from).station])
   late = max(board.outlook.forecast().lateness(stop) + 1, 20)
   [
-    Report { stop, event: :platform, platform: rng.below(station.platforms.size) },
+    Report { stop, event: :platform(rng.below(station.platforms.size)) },
     Report { stop, event: :cancelled },
     Report { stop: Stop { ..stop, call: leg.to.call - 1 }, event: :cancelled },
-    Report { stop, event: :departs, late },
+    Report { stop, event: :departs(late) },
   ]
 }
 
@@ -223,7 +223,12 @@ test "nobody whose train is moved or lost is counted on one that they can't walk
 
         // Those who stay on board go wherever their train does.
         is_aboard = leg.from == place.stop and not place.is_origin
-        is_news = report.event != :platform or (report.platform != stands_at and not is_aboard)
+        is_news = if report.event is :platform(platform) {
+          platform != stands_at and not is_aboard
+        } else {
+          true
+        }
+
         if from != place or not is_news or (next.from == leg.from and goes_to == stands_at) {
           continue
         }
