@@ -309,13 +309,14 @@ pub fn Board.is_provisional(self, notice: Notice) -> Bool {
     decision.holds.any(hold => {
       hold.until > leaves
         and decision.window.allows(hold.until)
-        and hold.connections().any(connection => @is_for(notice, connection))
+        and hold.connections().any(connection => @shares_a_group(connection, notice))
         and @status(decision) is not :settled(_)
     })
   })
 }
 
-fn Board.is_for(self, notice: Notice, connection: Connection) -> Bool {
+// Whether the notice is the one that any of this connection's groups is given.
+fn Board.shares_a_group(self, connection: Connection, notice: Notice) -> Bool {
   connection.groups.any(group => {
     @outlook.prospects[group].outcome == notice.outcome
       and @network.destination(@network.groups[group]) == notice.destination
