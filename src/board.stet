@@ -224,6 +224,14 @@ fn Board.of(
   reported = as_reported(network, mode, feed, now)
   var holds = record.holds()
   holds.retain((stop, _) => hold_stands(network, reported, counted(mode, feed, now), stop))
+
+  // Without this step, the claim about trains that are gone or cancelled takes a long search.
+  prove every stop, _ in holds {
+    network.listed(stop)?.station == network.junction
+      and not reported.cancels(stop)
+      and not is_reported_gone(network, counted(mode, feed, now), stop, now)
+  }
+
   outlook = Outlook.new(network, reported, holds, detours)
 
   // The search for this reaches its limit if it's left until the end.
