@@ -94,6 +94,7 @@ fn announce(network: Network, timeline: Timeline, minute: Time, edit given: List
   })
 }
 
+// Notes what they're told or wait for in this minute, once all its news is in.
 fn Told.end_minute(edit self, network: Network, forecasts: Forecasts, plan: Group) {
   claim if all_lead_home(network, plan, old @detours) { all_lead_home(network, plan, @detours) }
 
@@ -103,7 +104,8 @@ fn Told.end_minute(edit self, network: Network, forecasts: Forecasts, plan: Grou
   } else if @waypoints.last()?.time == some(forecast.now) {
     // They can't act on directions yet, but may have followed a very late train that was moved.
     prospect = Prospect.of(network, forecasts, forecast, plan, @history())
-    if prospect.is_riding_on() { @keep_waiting(network, forecast, plan) }
+    late = @spared_setback(network, forecast, plan, prospect) else return
+    waiting.keep_waiting(forecast, late, edit @waypoints)
   }
 }
 
@@ -115,7 +117,10 @@ fn Told.direct(edit self, network: Network, forecasts: Forecasts, plan: Group) {
   unused = @detours.split_off(@begun_count(network, forecast))
   current = @detours.last()?.journey else plan
   prospect = Prospect.of(network, forecasts, forecast, current, @history())
-  if prospect.is_riding_on() { @keep_waiting(network, forecast, current) }
+  if @spared_setback(network, forecast, current, prospect) is some(late) {
+    waiting.keep_waiting(forecast, late, edit @waypoints)
+  }
+
   note_let_go(forecast, current, prospect.outcome, edit @let_go)
   :rerouted(setback, route, _) = prospect.outcome else return
   var next = Detour.new(current, setback.from, route, forecast.now)
@@ -126,10 +131,16 @@ fn Told.direct(edit self, network: Network, forecasts: Forecasts, plan: Group) {
   @detours.push(next)
 }
 
-// Notes that they're waiting for the very late train that they'd otherwise lose.
-fn Told.keep_waiting(edit self, network: Network, forecast: Forecast, group: Group) {
-  late = setbacks.first(network, forecast, group.legs, @history()) else return
-  waiting.keep_waiting(forecast, late, edit @waypoints)
+// Returns what they'd lose, if they weren't keeping to a very late train.
+fn Told.spared_setback(
+  self,
+  network: Network,
+  forecast: Forecast,
+  group: Group,
+  prospect: Prospect,
+) -> Setback? {
+  if not prospect.is_riding_on() { return none }
+  setbacks.first(network, forecast, group.legs, @history())
 }
 
 // Notes that the group is to let a train go in this minute, if it has lost one that its route
@@ -194,8 +205,9 @@ fn Detour.has_begun(self, network: Network, forecast: Forecast, waypoints: [Wayp
     and @change.is_made(network, forecast, waypoints)
 }
 
-// Each detour sets off from the one before, so it only counts if that one does.
-fn Told.begun_count(self, network: Network, forecast: Forecast) -> Size {
+// Each detour sets off from the one before, so it only counts if that one does. This is inline
+// because the replay calls it for every group in every minute.
+inline fn Told.begun_count(self, network: Network, forecast: Forecast) -> Size {
   claim result <= @detours.size
 
   @detours.find_where(detour => not detour.has_begun(network, forecast, @waypoints))
